@@ -1,0 +1,44 @@
+# Notes
+
+## Open questions
+1. **Does a promise count before it's signed?** The brief says that only confirmed terms count, and that one more signature releases money. We count a promise once it's both confirmed and signed. What the confirmed promises would come to if they were all signed is shown beside the total, as a forecast.
+2. **Which edits remove counsel's confirmation?** We take it to be any change to the terms: the investor's legal name, the amount, the limit or the wording. Moving an investor towards signature, planning a follow-up, writing a note or handing the investor to a colleague doesn't.
+3. **Does an edit undo a signature too?** We leave the investor marked as signed. Their money stops counting until counsel has confirmed the new terms, and counsel is shown what changed.
+4. **Do affiliates share a limit?** We give each investor a limit of their own. Two entities that share one should be entered as one investor.
+
+## Rules that must always hold
+### The money
+- No investor's usable amount is more than they promised.
+- No investor's usable amount is more than their percentage of the final total, even if that leaves the total at zero.
+- The final total is the sum of the usable amounts, and nothing is trimmed without need: no larger total keeps every limit.
+- Only an investor who has signed, on terms that counsel has confirmed, counts.
+- One more signature never lowers anyone's usable amount, and its preview is what then happens.
+- No investor is listed twice, since two entries would each get the whole percentage.
+
+### Confirmation
+- Only counsel confirms terms or sends them back, and in their own name.
+- Counsel confirms the terms that were on their screen, and never ones that have changed since.
+- Any change to the terms removes the confirmation. Changing them back doesn't restore it.
+- Nobody confirms terms that they were the last to write, even after a change of role.
+
+### The record
+- Only an investor's own manager, or an admin, changes their terms, stage, follow-up or manager.
+- Every change to an investor goes in the history, under the name of whoever made it. Nobody can alter the history, or delete an investor.
+
+### Who may do what
+| | Sees the fund | Writes notes | Adds investors | Changes an investor | Confirms terms | Sets the target, gives roles |
+|-|-|-|-|-|-|-|
+| A visitor, or someone waiting for a role | no | no | no | no | no | no |
+| Viewer | yes | no | no | no | no | no |
+| Relationship manager | yes | yes | yes | their own | no | no |
+| Legal counsel | yes | yes | no | no | yes | no |
+| Admin | yes | yes | yes | any | no | yes |
+
+## Other rules
+- Amounts are whole euros, from €1 to €100 billion. A trimmed amount is rounded down, so that it's never over its limit.
+- A limit is from 0.01% to 100%, with at most two decimals. A blank one means no limit.
+- Two names are the same investor if they differ only in case or spacing.
+- An investor may be marked as signed before counsel has confirmed their terms. They count once both are done.
+- Counsel may take back a confirmation, by sending the terms back with a reason. Terms that were sent back return to counsel when they're edited, and counsel may also confirm them as they are.
+- An investor who drops out, or was entered by mistake, is marked as withdrawn, and can be brought back. Their terms can't be reviewed meanwhile.
+- A follow-up is overdue from the day after its date, in Luxembourg. A date that has passed is accepted, and shows as overdue.
