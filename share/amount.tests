@@ -1,0 +1,20 @@
+fn typed(text: Str) -> Int? { Amount.read(text)?.euros }
+
+test "an amount can be typed in full or in short" {
+  expect typed(each("25000000", "25,000,000", "25 000 000", " €25,000,000 ")) == 25_000_000
+  expect typed(each("25m", "25 M", "25000k", "0.025bn", "€ 25.0m")) == 25_000_000
+  expect typed("12.345678m") == 12_345_678
+  expect typed("1") == 1 and typed("100bn") == 100_000_000_000
+}
+
+test "an amount that could be misread is refused" {
+  expect typed(each("25.000", "25,00", "2,5m", "2,500m", "2500,000", ",250", "1.0005k")) is none
+}
+
+test "an amount that's out of range, or isn't a number, is refused" {
+  expect typed(each("0", "-5m", "100,000,000,001", "9999999999999bn", "", "m", "ten")) is none
+}
+
+test "an amount reads back as it's shown" (amount: Amount) {
+  expect Amount.read("{amount}") == amount
+}

@@ -1,0 +1,30 @@
+// The list of investors, and what relationship managers do to it.
+import server/backend { Tx, User }
+import ../share/terms { Terms }
+import ./account
+import ./investor { Investor }
+import ./state { State }
+
+pub data Listed { key id: Text, terms: Terms, manager: Text }
+
+pub data Pipeline { investors: List<Listed>, may_add: Bool }
+
+export query list(user: User, db: State) -> Pipeline {
+  me = state.viewer(user)
+  investors = db.all_investors(me).map(investor => Listed {
+    id: investor.id,
+    terms: investor.terms,
+    manager: account.name_of(db, investor.manager_id),
+  })
+
+  Pipeline { investors, may_add: me.may(:add_investor) }
+}
+
+// Returns the new investor's id.
+export mutation add(edit db: State, edit tx: Tx, terms: Terms) -> Text {
+  me = state.actor(tx)
+  me.permit(:add_investor)
+  id = tx.new_id()
+  db.save(Investor { id, terms, manager_id: me.id })
+  id
+}
