@@ -40,3 +40,36 @@ pub fn Teammate.permit(self, action: Action) {
 pub fn State.all_investors(self, _teammate: Teammate) -> List<Investor> {
   @investors.all().values()
 }
+
+pub type InvestorAction = read | change | confirm | send_back
+
+table investor_refusal(action: InvestorAction, role: Role, is_theirs: Bool) -> Str? {
+  :read                  | _        | _    => none
+  :change                | :admin   | _    => none
+  :change                | :manager | true => none
+  :change                | _        | _    => "Only this investor's manager, or an admin, can change that."
+  :confirm or :send_back | :counsel | _    => none
+  :confirm or :send_back | _        | _    => "Only legal counsel can confirm terms or send them back."
+}
+
+fn Teammate.refusal_on(self, saved: Investor, action: InvestorAction) -> Str? {
+  if investor_refusal(action, @role, saved.manager_id == @id) is some(reason) { return reason }
+  match action {
+    :confirm if saved.author_id == @id =>
+      "You wrote these terms, so someone else has to confirm them."
+    :confirm if saved.review is :confirmed(_) => "These terms have already been confirmed."
+    else => none
+  }
+}
+
+pub fn Teammate.may_on(self, saved: Investor, action: InvestorAction) -> Bool {
+  @refusal_on(saved, action) is none
+}
+
+// Returns the investor, if the teammate may do `action` to them.
+pub fn State.investor_to(self, teammate: Teammate, action: InvestorAction, id: Str) -> Investor {
+  saved = @investors.get(id) else fail calls.not_found("There's no such investor.")
+  if teammate.refusal_on(saved, action) is some(reason) { fail calls.forbidden(reason) }
+  if saved.id != id { panic("an investor is saved under their own id") }
+  saved
+}

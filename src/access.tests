@@ -1,9 +1,13 @@
+import calls { Seen }
 import server/access_test { Customer }
 import server/scenarios { anonymous }
 import server/two_worlds
 import ./account { joined, signed_in }
 import ./main { play }
 import ./people { invited }
+import ./team { confirm_terms, counsel, submission_of, terms_of }
+import ./pipeline
+import ./review
 
 // This fails if a user can see or change what's another's, or use what's only for admins. It finds
 // each export by itself. What the team is meant to share is listed here.
@@ -12,7 +16,9 @@ test "each route keeps users apart" with scenarios {
   access_test.run(play, set_up_users, [
     :shared("/_calls/account/join"),
     :shared("/_calls/reset/*"),
-    :shared("/_calls/pipeline/*"),
+    :shared("/_calls/pipeline/list"),
+    :shared("/_calls/pipeline/add"),
+    :shared("/_calls/dossier/open"),
   ])
 }
 
@@ -42,10 +48,14 @@ fn set_up_users(name: Str) -> Customer {
   (waiting, signed_out, admin) = (joined("new-{name}"), joined("old-{name}"), signed_in("admin"))
   expect signed_out.post("/_calls/sign_out", "").status() == 204
   ((user, _), (leaver, leaver_id)) = (invited(name, :manager), invited("left-{name}", :manager))
+  lawyer = counsel("counsel-{name}")
+  id = user.send(Server.pipeline.add(terms_of("{name} pensions", 9)))
+  confirm_terms(lawyer, id)
+  lawyer.send(Server.review.send_back(Seen.of(submission_of(lawyer, id)), "Ask {name}."))
   Customer {
     people: [user],
-    staff: [copy admin],
-    staff_only: ["/_calls/people/*"],
+    staff: [copy admin, lawyer],
+    staff_only: ["/_calls/people/*", "/_calls/review/*"],
     refused: [(signed_out, "/_calls/account/me"), (waiting, only_for_team)],
     leavers: [(leaver, admin.new_call(Server.people.set_disabled(leaver_id, true)))],
   }

@@ -1,4 +1,19 @@
 // An investor, as they're saved.
 import ../share/terms { Terms }
 
-pub data Investor { id: Text, terms: Terms, manager_id: Text }
+pub type Reason = Text
+  where not it.is_blank() and it.char_count() <= 1_000, "Give a reason of up to 1,000 characters."
+
+// Who made a decision, and when.
+pub data Stamp { by: Text, at: Moment }
+
+// What counsel has said about the terms as they now stand.
+pub type Review = waiting | confirmed(Stamp) | sent_back(stamp: Stamp, reason: Reason)
+
+pub data Investor {
+  id: Text,
+  terms: Terms,
+  author_id: Text,  // whoever last wrote the terms
+  manager_id: Text,
+  review: Review = :waiting,
+}

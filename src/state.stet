@@ -10,6 +10,7 @@ import server/store
 import ../share/roles { Role }
 import ../share/terms { name_key }
 import ./investor { Investor }
+import ./investor_rules
 
 pub type UserName = Text
   where not it.is_blank() and it.char_count() <= 100, "Enter a name of up to 100 characters."
@@ -55,19 +56,50 @@ pub State is saved_state.Stored {
     only_own_name = names.all_changes(before.names, (member_id, _, _) => member_id == tx.user_id)
     tx.guard_rule("only an admin can set someone else's name", only_own_name or role is :admin)
 
-    is_added_by_manager = investors.all_changes(before.investors, (_, was, now) => {
-      was is not none or (role is :manager | :admin and now?.manager_id == tx.user_id)
+    are_kept = investors.all_changes(before.investors, (_, _, now) => now is not none)
+    kept_rows = tx.keeps_rule("no investor is deleted", are_kept)
+    proved require kept_rows
+
+    by_manager = investors.all_changes(before.investors, (_, was, now) => {
+      investor_rules.is_managed_by(tx.user_id, role, was, now else return true)
     })
 
-    tx.guard_rule("only a manager or an admin adds an investor, as their own", is_added_by_manager)
+    kept_manager = tx.keeps_rule("only their manager or an admin changes an investor", by_manager)
+    proved require kept_manager
+
+    edits_unconfirm = investors.all_changes(before.investors, (_, was, now) => {
+      investor_rules.edit_removes_confirmation(tx.user_id, was, now else return true)
+    })
+
+    kept_edits =
+      tx.keeps_rule("new terms wait for counsel, in their author's name", edits_unconfirm)
+    proved require kept_edits
+
+    by_counsel = investors.all_changes(before.investors, (_, was, now) => {
+      investor_rules.is_reviewed_by(tx.user_id, role, was, now else return true)
+    })
+
+    kept_counsel = tx.keeps_rule("only counsel reviews terms, and never their own", by_counsel)
+    proved require kept_counsel
   }
 }
 
+// ## Changing rows
+
+pub fn State.add(edit self, take investor: Investor) {
+  @check_name_is_free(investor)
+  @investors.insert(copy investor.id, investor)
+}
+
 pub fn State.save(edit self, take investor: Investor) {
+  @check_name_is_free(investor)
+  @investors.put(copy investor.id, investor)
+}
+
+// The index would refuse a second one too, but not in words.
+fn State.check_name_is_free(self, investor: Investor) {
   same_name = @investors.find(it => it.name, name_key(investor.terms.name))
   if same_name is some((id, other)) and id != investor.id {
     fail calls.invalid("{other.terms.name} is already on the list.", field: "name")
   }
-
-  @investors.put(copy investor.id, investor)
 }

@@ -1,8 +1,12 @@
 // The people and the terms that the scenes share.
+import calls { Edit, Seen }
 import server/scenarios { TestClient }
 import ../share/amount { Amount }
 import ../share/terms { Limit, Terms }
 import ./people { invited }
+import ./review { Submission }
+import ./dossier
+import ./pipeline
 
 pub fn manager(name: Str = "mia") -> TestClient { invited(name, :manager).0 }
 
@@ -10,4 +14,18 @@ pub fn counsel(name: Str = "carl") -> TestClient { invited(name, :counsel).0 }
 
 pub fn terms_of(name: Str, millions: Int, limit: Limit? = none) -> Terms {
   Terms { name, amount: Amount { euros: millions * 1_000_000 }, limit }
+}
+
+pub fn submission_of(client: TestClient, id: Str) -> Submission {
+  copy client.send(Server.dossier.open(id)).submission
+}
+
+pub fn confirm_terms(client: TestClient, id: Str) {
+  client.send(Server.review.confirm(Seen.of(submission_of(client, id))))
+}
+
+pub fn change_terms(client: TestClient, id: Str, new_terms: Terms) {
+  _ = client.send(
+    Server.pipeline.edit_terms(id, Edit.of(submission_of(client, id).terms, new_terms))
+  )
 }
