@@ -55,6 +55,7 @@ table investor_refusal(action: InvestorAction, role: Role, is_theirs: Bool) -> S
 fn Teammate.refusal_on(self, saved: Investor, action: InvestorAction) -> Str? {
   if investor_refusal(action, @role, saved.manager_id == @id) is some(reason) { return reason }
   match action {
+    :confirm | :send_back if saved.stage is :withdrawn => "This investor has withdrawn."
     :confirm if saved.author_id == @id =>
       "You wrote these terms, so someone else has to confirm them."
     :confirm if saved.review is :confirmed(_) => "These terms have already been confirmed."
@@ -72,4 +73,9 @@ pub fn State.investor_to(self, teammate: Teammate, action: InvestorAction, id: S
   if teammate.refusal_on(saved, action) is some(reason) { fail calls.forbidden(reason) }
   if saved.id != id { panic("an investor is saved under their own id") }
   saved
+}
+
+// Whether an account can be given investors to look after.
+pub fn can_manage(member: members.Member) -> Bool {
+  roles.with_rank(member.role) is :manager | :admin and not member.disabled and not member.invited
 }

@@ -18,6 +18,8 @@ test "each route keeps users apart" with scenarios {
     :shared("/_calls/reset/*"),
     :shared("/_calls/pipeline/list"),
     :shared("/_calls/pipeline/add"),
+    :shared("/_calls/pipeline/managers"),
+    :shared_input("/_calls/pipeline/hand_over", "manager_id"),
     :shared("/_calls/dossier/open"),
   ])
 }

@@ -1,4 +1,7 @@
 // An investor, as they're saved.
+import time
+import ../share/follow_up { FollowUp }
+import ../share/stage { Stage }
 import ../share/terms { Terms }
 
 pub type Reason = Text
@@ -16,4 +19,10 @@ pub data Investor {
   author_id: Text,  // whoever last wrote the terms
   manager_id: Text,
   review: Review = :waiting,
+  stage: Stage = :in_talks,
+  follow_up: FollowUp = FollowUp {},
+}
+
+pub fn Investor.is_overdue(self, today: time.Date) -> Bool {
+  @stage is not :withdrawn and @follow_up.due is some(due) and due < today
 }

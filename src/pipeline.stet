@@ -1,21 +1,34 @@
 // The list of investors, and what relationship managers do to it.
-import calls { Edit }
-import server/backend { Tx, User }
+import calls { Edit, Seen }
+import server/backend { Now, Tx, User }
+import ../share/follow_up { FollowUp }
+import ../share/stage { Stage }
 import ../share/terms { Terms }
 import ./account
+import ./fund_time
 import ./investor { Investor }
-import ./state { State }
+import ./state { database, State }
 
-pub data Listed { key id: Text, terms: Terms, manager: Text }
+pub data Listed {
+  key id: Text,
+  terms: Terms,
+  stage: Stage,
+  manager: Text,
+  follow_up: FollowUp,
+  is_overdue: Bool,
+}
 
 pub data Pipeline { investors: List<Listed>, may_add: Bool }
 
-export query list(user: User, db: State) -> Pipeline {
-  me = state.viewer(user)
+export query list(user: User, db: State, now: Now) -> Pipeline {
+  (me, today) = (state.viewer(user), fund_time.today(now))
   investors = db.all_investors(me).map(investor => Listed {
     id: investor.id,
     terms: investor.terms,
+    stage: investor.stage,
     manager: account.name_of(db, investor.manager_id),
+    follow_up: investor.follow_up,
+    is_overdue: investor.is_overdue(today),
   })
 
   Pipeline { investors, may_add: me.may(:add_investor) }
@@ -40,4 +53,49 @@ export mutation edit_terms(edit db: State, edit tx: Tx, id: Text, change: Edit<T
   }
 
   new_terms
+}
+
+// What a manager saw when they moved an investor. The terms are here so that nobody records a
+// signature on an amount that they haven't seen.
+pub data Progress { key id: Text, terms: Terms, stage: Stage }
+
+pub fn progress(saved: Investor) -> Progress {
+  Progress { id: saved.id, terms: saved.terms, stage: saved.stage }
+}
+
+export mutation move(edit db: State, edit tx: Tx, seen: Seen<Progress>, stage: Stage) {
+  saved = db.investor_to(state.actor(tx), :change, seen.value.id)
+  seen.check_unchanged(progress(saved))
+  if stage != saved.stage { db.save(Investor { ..saved, stage }) }
+}
+
+export mutation plan(edit db: State, edit tx: Tx, id: Text, change: Edit<FollowUp>) -> FollowUp {
+  saved = db.investor_to(state.actor(tx), :change, id)
+  follow_up = change.over(saved.follow_up)
+  if follow_up != saved.follow_up { db.save(Investor { ..saved, follow_up }) }
+  follow_up
+}
+
+// Who looked after an investor when someone chose to hand them over.
+pub data Assignment { key id: Text, manager_id: Text }
+
+export mutation hand_over(edit db: State, edit tx: Tx, seen: Seen<Assignment>, manager_id: Text) {
+  saved = db.investor_to(state.actor(tx), :change, seen.value.id)
+  seen.check_unchanged(Assignment { id: saved.id, manager_id: saved.manager_id })
+  if not (tx.members.get(manager_id) is some(member) and state.can_manage(member)) {
+    fail calls.invalid("Choose a relationship manager or an admin.", field: "manager_id")
+  }
+
+  if manager_id != saved.manager_id { db.save(Investor { ..saved, manager_id }) }
+}
+
+pub data Colleague { key id: Text, name: Text }
+
+// Those whom an investor can be handed to.
+export query managers(user: User) -> List<Colleague> {
+  state.viewer(user).permit(:add_investor)
+  database.members()
+    .list().items
+    .filter(state.can_manage)
+    .map(member => Colleague { id: member.id, name: account.name_of(database.state(), member.id) })
 }

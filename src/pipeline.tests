@@ -1,9 +1,11 @@
 import test_tabs { css }
-import server/scenarios { anonymous, kill, start, wait }
-import ./account { joined }
+import time
+import server/scenarios { anonymous, kill, move_clock, start, wait }
+import ./account { joined, signed_in }
 import ./main { play }
 import ./people { invited }
-import ./team { counsel, manager, terms_of }
+import ./team { change_terms, confirm_terms, counsel, manager, move_to, submission_of, terms_of }
+import ./dossier
 
 test "the list shows each promise, the largest first" with scenarios, test_tabs {
   play(() => {
@@ -45,5 +47,64 @@ test "only the team sees the list, and only managers and admins add to it" with 
       expect not client.send(Server.pipeline.list()).may_add
       expect client.send(Server.pipeline.add(terms_of("Alder", 9))) fails e and e.kind is :forbidden
     }
+  })
+}
+
+test "following an investor to signature keeps counsel's confirmation" with scenarios {
+  play(() => {
+    (mia, (_, max_id)) = (manager(), invited("max", :manager))
+    id = mia.send(Server.pipeline.add(terms_of("Alder", 9)))
+    confirm_terms(counsel(), id)
+    move_to(mia, id, :signed)
+    _ = mia.send(Server.pipeline.plan(id, Edit.of(FollowUp {}, FollowUp { contact: "Ines" })))
+    mia.send(
+      Server.pipeline.hand_over(Seen.of(mia.send(Server.dossier.open(id)).assignment), max_id)
+    )
+
+    saved = mia.send(Server.dossier.open(id))
+    expect saved.submission.verdict is :confirmed(_) and saved.progress.stage is :signed
+    expect saved.follow_up.contact == "Ines" and saved.manager == "max" and not saved.may_change
+  })
+}
+
+test "a signature isn't recorded on terms that the manager hasn't seen" with scenarios {
+  play(() => {
+    mia = manager()
+    id = mia.send(Server.pipeline.add(terms_of("Alder", 9)))
+    seen = Seen.of(mia.send(Server.dossier.open(id)).progress)
+    change_terms(signed_in("admin"), id, terms_of("Alder", 90))
+    expect mia.send(Server.pipeline.move(seen, :signed)) fails e
+      and e.message.contains("changed since you saw it")
+  })
+}
+
+test "an investor can only be handed to someone who can look after them" with scenarios {
+  play(() => {
+    (mia, (_, carl_id), (_, left_id)) =
+      (manager(), invited("carl", :counsel), invited("left", :manager))
+    signed_in("admin").send(Server.people.set_disabled(left_id, true))
+    expect mia.send(Server.pipeline.managers()).map(it => it.name) == ["Admin", "mia"]
+    id = mia.send(Server.pipeline.add(terms_of("Alder", 9)))
+    seen = Seen.of(mia.send(Server.dossier.open(id)).assignment)
+    for other_id in [carl_id, left_id, "nobody"] {
+      expect mia.send(Server.pipeline.hand_over(seen, other_id)) fails e and e.kind is :invalid
+    }
+  })
+}
+
+test "a follow-up is overdue once its day has ended in Luxembourg" with scenarios {
+  play(() => {
+    mia = manager()
+    id = mia.send(Server.pipeline.add(terms_of("Alder", 9)))
+    call_today = FollowUp { next_step: "Call", due: time.Date.parse("2027-03-01") }
+    _ = mia.send(Server.pipeline.plan(id, Edit.of(FollowUp {}, call_today)))
+
+    // A scene starts just after 10:00 there.
+    move_clock(13h)
+    expect not mia.send(Server.pipeline.list()).investors[0].is_overdue
+    move_clock(1h)
+    expect mia.send(Server.pipeline.list()).investors[0].is_overdue
+    move_to(mia, id, :withdrawn)
+    expect not mia.send(Server.pipeline.list()).investors[0].is_overdue
   })
 }

@@ -54,6 +54,12 @@ test "only their manager or an admin edits an investor's terms, and in their own
   expect not may_save("ada", :admin, alder(), Investor { ..alder(), author_id: "ada" })
 }
 
+test "only their manager or an admin records a signature, or hands an investor over" {
+  changed = each(Investor { ..alder(), stage: :signed }, Investor { ..alder(), manager_id: "max" })
+  expect may_save("mia", :manager, alder(), changed) and may_save("ada", :admin, alder(), changed)
+  expect not may_save("max", each(:viewer, :manager, :counsel), alder(), changed)
+}
+
 test "an edit can't keep the confirmation" {
   new_terms = each(terms_of("Alder", 10), terms_of("Alder", 9, 5), terms_of("Aspen", 9))
   expect not may_save("mia", :manager, confirmed(), Investor { ..confirmed(), terms: new_terms })

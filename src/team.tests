@@ -2,6 +2,7 @@
 import calls { Edit, Seen }
 import server/scenarios { TestClient }
 import ../share/amount { Amount }
+import ../share/stage { Stage }
 import ../share/terms { Limit, Terms }
 import ./people { invited }
 import ./review { Submission }
@@ -28,4 +29,9 @@ pub fn change_terms(client: TestClient, id: Str, new_terms: Terms) {
   _ = client.send(
     Server.pipeline.edit_terms(id, Edit.of(submission_of(client, id).terms, new_terms))
   )
+}
+
+pub fn move_to(client: TestClient, id: Str, stage: Stage) {
+  progress = copy client.send(Server.dossier.open(id)).progress
+  client.send(Server.pipeline.move(Seen.of(progress), stage))
 }
