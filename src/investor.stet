@@ -23,6 +23,8 @@ pub data Investor {
   follow_up: FollowUp = FollowUp {},
 }
 
+pub fn Investor.counts(self) -> Bool { @stage is :signed and @review is :confirmed(_) }
+
 pub fn Investor.is_overdue(self, today: time.Date) -> Bool {
   @stage is not :withdrawn and @follow_up.due is some(due) and due < today
 }

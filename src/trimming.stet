@@ -4,17 +4,12 @@
 // more trimming. So we start from all that's promised, and come down in rounds. No round goes below
 // a total that would keep every limit, so the first such total that we reach is the largest.
 import ../share/amount { Euros }
-import ../share/terms { Terms }
 
 // Shares are counted in hundredths of a percent.
 pub const whole = 10_000
 
 // The part of an investor's terms that the arithmetic needs. No limit is a share of `whole`.
 pub data Pledge { euros: Euros, share: Int where 1 <= it <= whole }
-
-pub fn Pledge.of(terms: Terms) -> Pledge {
-  Pledge { euros: terms.amount.euros, share: terms.limit?.units else whole }
-}
 
 // Whether the full promise would be over its limit in a fund of this size.
 pub fn Pledge.is_over(self, total: Int) -> Bool { @euros * whole > @share * total }

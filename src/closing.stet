@@ -1,0 +1,98 @@
+// How much can really close: who counts, how much of each promise is usable, and what one more
+// signature would release. The claims here are worded from the investors' terms, and not from
+// trimming.stet's arithmetic.
+import ../share/amount { Euros }
+import ../share/terms { Limit, Terms }
+import ./investor { Investor }
+import ./trimming { Pledge }
+
+pub data Promise { id: Text, name: Text, euros: Euros, limit: Limit? }
+
+pub fn Promise.of(id: Str, terms: Terms) -> Promise {
+  Promise { id, name: terms.name, euros: terms.amount.euros, limit: terms.limit }
+}
+
+pub fn Promise.pledge(self) -> Pledge {
+  Pledge { euros: @euros, share: @limit?.units else trimming.whole }
+}
+
+pub data Line { promise: Promise, usable: Int }
+
+pub data Closing { total: Int, lines: List<Line> }
+
+// Whether the line is within its investor's promise, and their percentage of a fund of this size.
+spec fn keeps_terms(line: Line, total: Int) -> Bool {
+  0 <= line.usable <= line.promise.euros
+    and (if line.promise.limit is some(percent) {
+      line.usable * 100 * 100 <= percent.units * total
+    })
+}
+
+// The promises of those who count.
+pub fn counted(investors: [Investor]) -> List<Promise> {
+  claim result
+    == investors
+      .filter(it => it.stage is :signed and it.review is :confirmed(_))
+      .map(it => Promise {
+        id: it.id,
+        name: it.terms.name,
+        euros: it.terms.amount.euros,
+        limit: it.terms.limit,
+      })
+
+  investors.filter(it => it.counts()).map(it => Promise.of(it.id, it.terms))
+}
+
+pub fn close(promises: [Promise]) -> Closing {
+  claim result.lines.map(line => line.promise) == promises
+  claim every line in result.lines { keeps_terms(line, result.total) }
+  claim result.total == result.lines.sum(line => line.usable)
+  claim result.total == total_of(promises)
+
+  total = total_of(promises)
+  lines = promises.map(promise => Line { promise, usable: promise.pledge().usable(total) })
+  Closing { total, lines }
+}
+
+pub fn total_of(promises: [Promise]) -> Int {
+  trimming.usable_total(promises.map(promise => promise.pledge()))
+}
+
+// No other way of sharing out the fund keeps everyone's terms and comes to more.
+pub proof fn nothing_is_trimmed_without_need(other: [Line], total: Int) {
+  require total == other.sum(line => line.usable)
+  require every line in other { keeps_terms(line, total) }
+  claim total <= close(other.map(line => line.promise)).total
+
+  pledges = other.map(line => line.promise).map(promise => promise.pledge())
+  sum_le(other, line => line.usable, line => trimming.allowed(line.promise.pledge(), total))
+  prove trimming.is_reachable(pledges, total)
+}
+
+// What one more investor would bring: their own usable money, and the trimmed money that they'd
+// release for the others.
+pub data Preview { own: Int, released: Int, total: Int }
+
+pub fn preview(promises: [Promise], newcomer: Promise) -> Preview {
+  claim result.total == total_of(promises) + result.own + result.released
+  claim result.released >= 0
+    and keeps_terms(Line { promise: newcomer, usable: result.own }, result.total)
+
+  var pledges = promises.map(promise => promise.pledge())
+  before = trimming.usable_total(pledges)
+  pledges.push(newcomer.pledge())
+  total = trimming.usable_total(pledges)
+  own = newcomer.pledge().usable(total)
+  Preview { own, released: total - before - own, total }
+}
+
+// A preview is what then happens, and nobody is the worse for the newcomer.
+pub proof fn one_more_signature(before: [Promise], newcomer: Promise, after: [Promise]) {
+  require after == before + [newcomer]
+  claim preview(before, newcomer).total == close(after).total
+  claim every i in 0..before.size {
+    close(before).lines[i].usable <= close(after).lines[i].usable
+  }
+
+  prove total_of(before) <= total_of(after)
+}
