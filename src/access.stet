@@ -41,10 +41,12 @@ pub fn State.all_investors(self, _teammate: Teammate) -> List<Investor> {
   @investors.all().values()
 }
 
-pub type InvestorAction = read | change | confirm | send_back
+pub type InvestorAction = read | note | change | confirm | send_back
 
 table investor_refusal(action: InvestorAction, role: Role, is_theirs: Bool) -> Str? {
   :read                  | _        | _    => none
+  :note                  | :viewer  | _    => "A viewer can't write notes."
+  :note                  | _        | _    => none
   :change                | :admin   | _    => none
   :change                | :manager | true => none
   :change                | _        | _    => "Only this investor's manager, or an admin, can change that."
@@ -78,4 +80,21 @@ pub fn State.investor_to(self, teammate: Teammate, action: InvestorAction, id: S
 // Whether an account can be given investors to look after.
 pub fn can_manage(member: members.Member) -> Bool {
   roles.with_rank(member.role) is :manager | :admin and not member.disabled and not member.invited
+}
+
+// An investor's history, newest first.
+pub fn State.history_of(self, _teammate: Teammate, id: Str) -> List<((Text, Text), Entry)> {
+  @history.all().under(id).reversed().to_list()
+}
+
+const history_page_size = 40
+
+// A page of everyone's history, newest first. The first cursor is "".
+pub fn State.history_page(
+  self,
+  _teammate: Teammate,
+  cursor: Str,
+) -> store.Page<((Text, Text), Entry)> {
+  newest_first = @history.all_by(it => it.order).reversed()
+  newest_first.page(cursor, history_page_size, (key, entry) => some((copy key, copy entry)))
 }

@@ -21,6 +21,7 @@ test "each route keeps users apart" with scenarios {
     :shared("/_calls/pipeline/managers"),
     :shared_input("/_calls/pipeline/hand_over", "manager_id"),
     :shared("/_calls/dossier/open"),
+    :shared("/_calls/history/*"),
   ])
 }
 

@@ -15,6 +15,7 @@ pub data Dossier {
   is_overdue: Bool,
   author: Text,
   manager: Text,
+  may_note: Bool,
   may_change: Bool,
   may_confirm: Bool,
   may_send_back: Bool,
@@ -31,6 +32,7 @@ export query open(user: User, db: State, now: Now, id: Text) -> Dossier {
     is_overdue: saved.is_overdue(fund_time.today(now)),
     author: account.name_of(db, saved.author_id),
     manager: account.name_of(db, saved.manager_id),
+    may_note: me.may_on(saved, :note),
     may_change: me.may_on(saved, :change),
     may_confirm: me.may_on(saved, :confirm),
     may_send_back: me.may_on(saved, :send_back),

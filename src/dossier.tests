@@ -4,6 +4,7 @@ import ./account { signed_in }
 import ./main { play }
 import ./people { invited }
 import ./team { counsel, manager, move_to, terms_of }
+import ./history
 
 // Tries every change on the investor, and expects just those that the dossier offers to work.
 fn offers(client: TestClient, id: Str) -> (Bool, Bool, Bool) {
@@ -12,6 +13,7 @@ fn offers(client: TestClient, id: Str) -> (Bool, Bool, Bool) {
   plan = Edit.of(shown.follow_up, shown.follow_up)
   hand_over = Server.pipeline.hand_over(Seen.of(assignment), assignment.manager_id)
   move = Server.pipeline.move(Seen.of(shown.progress), shown.progress.stage)
+  expect shown.may_note != (client.send(Server.history.add_note(id, "Called")) fails _)
   expect shown.may_change != (client.send(Server.pipeline.plan(id, plan)) fails _)
   expect shown.may_change != (client.send(hand_over) fails _)
   expect shown.may_change != (client.send(move) fails _)

@@ -39,7 +39,7 @@ export mutation add(edit db: State, edit tx: Tx, terms: Terms) -> Text {
   me = state.actor(tx)
   me.permit(:add_investor)
   id = tx.new_id()
-  db.add(Investor { id, terms, author_id: me.id, manager_id: me.id })
+  db.add(edit tx, Investor { id, terms, author_id: me.id, manager_id: me.id })
   id
 }
 
@@ -49,7 +49,8 @@ export mutation edit_terms(edit db: State, edit tx: Tx, id: Text, change: Edit<T
   saved = db.investor_to(me, :change, id)
   new_terms = change.over(saved.terms)
   if new_terms != saved.terms {
-    db.save(Investor { ..saved, terms: new_terms, author_id: me.id, review: :waiting })
+    edited = Investor { ..saved, terms: new_terms, author_id: me.id, review: :waiting }
+    db.save(edit tx, edited, :edited(saved.terms, new_terms))
   }
 
   new_terms
@@ -66,13 +67,16 @@ pub fn progress(saved: Investor) -> Progress {
 export mutation move(edit db: State, edit tx: Tx, seen: Seen<Progress>, stage: Stage) {
   saved = db.investor_to(state.actor(tx), :change, seen.value.id)
   seen.check_unchanged(progress(saved))
-  if stage != saved.stage { db.save(Investor { ..saved, stage }) }
+  if stage != saved.stage { db.save(edit tx, Investor { ..saved, stage }, :moved(stage)) }
 }
 
 export mutation plan(edit db: State, edit tx: Tx, id: Text, change: Edit<FollowUp>) -> FollowUp {
   saved = db.investor_to(state.actor(tx), :change, id)
   follow_up = change.over(saved.follow_up)
-  if follow_up != saved.follow_up { db.save(Investor { ..saved, follow_up }) }
+  if follow_up != saved.follow_up {
+    db.save(edit tx, Investor { ..saved, follow_up }, :planned(follow_up))
+  }
+
   follow_up
 }
 
@@ -86,7 +90,9 @@ export mutation hand_over(edit db: State, edit tx: Tx, seen: Seen<Assignment>, m
     fail calls.invalid("Choose a relationship manager or an admin.", field: "manager_id")
   }
 
-  if manager_id != saved.manager_id { db.save(Investor { ..saved, manager_id }) }
+  if manager_id == saved.manager_id { return }
+  name = account.name_of(db, manager_id)
+  db.save(edit tx, Investor { ..saved, manager_id }, :handed_over(name))
 }
 
 pub data Colleague { key id: Text, name: Text }

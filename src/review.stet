@@ -37,7 +37,8 @@ export mutation confirm(edit db: State, edit tx: Tx, seen: Seen<Submission>) {
   me = state.actor(tx)
   saved = db.investor_to(me, :confirm, seen.value.id)
   seen.check_unchanged(submission(db, saved), message: has_changed)
-  db.save(Investor { ..saved, review: :confirmed(investor.Stamp { by: me.id, at: tx.now }) })
+  stamp = investor.Stamp { by: me.id, at: tx.now }
+  db.save(edit tx, Investor { ..saved, review: :confirmed(stamp) }, :confirmed(saved.terms))
 }
 
 // This also takes back a confirmation.
@@ -46,5 +47,5 @@ export mutation send_back(edit db: State, edit tx: Tx, seen: Seen<Submission>, r
   saved = db.investor_to(me, :send_back, seen.value.id)
   seen.check_unchanged(submission(db, saved), message: has_changed)
   stamp = investor.Stamp { by: me.id, at: tx.now }
-  db.save(Investor { ..saved, review: :sent_back(stamp, reason) })
+  db.save(edit tx, Investor { ..saved, review: :sent_back(stamp, reason) }, :sent_back(reason))
 }

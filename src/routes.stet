@@ -4,6 +4,7 @@ import server/http
 import ./account
 import ./account_mail
 import ./dossier
+import ./history
 import ./people
 import ./pipeline
 import ./reset
@@ -21,6 +22,7 @@ pub fn config() -> http.Config {
 pub fn add(edit router: backend.Router) {
   account.add_routes(edit router)
   dossier.add_routes(edit router)
+  history.add_routes(edit router)
   people.add_routes(edit router)
   pipeline.add_routes(edit router)
   reset.add_routes(edit router)

@@ -7,8 +7,10 @@ import server/backend { User }
 import server/members
 import server/saved_state { Tx }
 import server/store
+import ../share/event { Event }
 import ../share/roles { Role }
 import ../share/terms { name_key }
+import ./closing
 import ./investor { Investor }
 import ./investor_rules
 
@@ -24,10 +26,21 @@ pub InvestorIndexes is store.Indexes<Text, Investor> {
   }
 }
 
+// One line of an investor's history, with the fund's usable total before and after it.
+pub data Entry { author_id: Text, at: Moment, event: Event, total_before: Int, total_after: Int }
+
+pub data EntryIndexes { order: store.Index<Text> }
+
+// The key is the investor's id and the entry's own, which sorts after all earlier ones.
+pub EntryIndexes is store.Indexes<(Text, Text), Entry> {
+  fn add_keys(edit self, key: (Text, Text), _entry: Entry) { @order.add(key.1) }
+}
+
 // All but the team's names is private to this module, whose methods ask for a Teammate.
 pub type State {
   pub names: store.Table<Text, UserName> = store.Table(),  // by account id
   investors: store.Table<Text, Investor, store.InMemory, InvestorIndexes> = store.Table(),
+  history: store.Table<(Text, Text), Entry, store.InMemory, EntryIndexes> = store.Table(),
 }
 
 pub State is store.Tables
@@ -50,7 +63,7 @@ pub State is saved_state.Stored {
 
   // This runs after every change, and if a rule is broken, nothing is saved.
   fn rules(before: State, after: State, edit tx: Tx) {
-    State { names, investors } = after
+    State { names, investors, history } = after
     role = roles.with_rank(tx.role)
 
     only_own_name = names.all_changes(before.names, (member_id, _, _) => member_id == tx.user_id)
@@ -81,20 +94,52 @@ pub State is saved_state.Stored {
 
     kept_counsel = tx.keeps_rule("only counsel reviews terms, and never their own", by_counsel)
     proved require kept_counsel
+
+    is_recorded = investors.all_changes(before.investors, (id, _, _) => {
+      history.count_under(id) > before.history.count_under(id)
+    })
+
+    kept_record = tx.keeps_rule("every change to an investor is in their history", is_recorded)
+    proved require kept_record
+
+    only_grows = history.all_changes(before.history, (_, was, now) => {
+      was is none and now?.author_id == tx.user_id and role is :manager | :counsel | :admin
+    })
+
+    kept_history = tx.keeps_rule("the history is only added to, in one's own name", only_grows)
+    proved require kept_history
   }
 }
 
 // ## Changing rows
 
-pub fn State.add(edit self, take investor: Investor) {
+pub fn State.add(edit self, edit tx: Tx, investor: Investor) {
   @check_name_is_free(investor)
-  @investors.insert(copy investor.id, investor)
+  total_before = @usable_total()
+  @investors.insert(investor.id, investor)
+  @record(edit tx, investor.id, :added(investor.terms), total_before)
 }
 
-pub fn State.save(edit self, take investor: Investor) {
+pub fn State.save(edit self, edit tx: Tx, investor: Investor, take event: Event) {
   @check_name_is_free(investor)
-  @investors.put(copy investor.id, investor)
+  total_before = @usable_total()
+  @investors.put(investor.id, investor)
+  @record(edit tx, investor.id, event, total_before)
 }
+
+fn State.record(edit self, edit tx: Tx, investor_id: Str, take event: Event, total_before: Int) {
+  entry = Entry {
+    author_id: tx.user_id,
+    at: tx.now,
+    event,
+    total_before,
+    total_after: @usable_total(),
+  }
+
+  @history.insert((investor_id, tx.new_id()), entry)
+}
+
+fn State.usable_total(self) -> Int { closing.total_of(closing.counted(@investors.all().values())) }
 
 // The index would refuse a second one too, but not in words.
 fn State.check_name_is_free(self, investor: Investor) {

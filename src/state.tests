@@ -9,12 +9,17 @@ fn alder() -> Investor {
 
 fn stamp(by: Str) -> Stamp { Stamp { by, at: Moment.epoch() } }
 
+fn entry(author_id: Str) -> Entry {
+  Entry { author_id, at: Moment.epoch(), event: :noted("Called"), total_before: 0, total_after: 0 }
+}
+
 fn confirmed() -> Investor { Investor { ..alder(), review: :confirmed(stamp("carl")) } }
 
 // Returns the name of the rule that the edit breaks, starting from a State that has one investor.
 fn broken_rule(user_id: Str, role: Role, was: Investor, make_edit: fn(edit State)) -> Text? {
   var before = State {}
   before.investors.insert(was.id, copy was)
+  before.history.insert((was.id, "first"), entry(was.author_id))
   var after = copy before, tx = saved_state.fake_tx(user_id, Moment.epoch(), role.rank())
   make_edit(edit after)
   saved_state.run_rules(before, after, edit tx)
@@ -22,7 +27,10 @@ fn broken_rule(user_id: Str, role: Role, was: Investor, make_edit: fn(edit State
 }
 
 fn may_save(user_id: Str, role: Role, was: Investor, now: Investor) -> Bool {
-  broken_rule(user_id, role, was, db => db.save(copy now)) is none
+  broken_rule(user_id, role, was, db => {
+    db.investors.put(now.id, now)
+    db.history.put((now.id, "second"), entry(user_id))
+  }) is none
 }
 
 test "only an admin can set someone else's name" {
@@ -78,4 +86,23 @@ test "only counsel reviews terms, in their own name, and never confirms their ow
   })
 
   expect not may_save("mia", :manager, sent_back, alder())
+}
+
+test "every change to an investor is in their history" {
+  signed = Investor { ..alder(), stage: :signed }
+  expect broken_rule("mia", :manager, alder(), db => db.investors.put("1", signed))
+    == "every change to an investor is in their history"
+}
+
+test "the history is only added to, in one's own name" {
+  new_key: (Text, Text) = ("1", "second")
+  expect broken_rule("carl", :counsel, alder(), db => db.history.put(new_key, entry("carl")))
+    is none
+  expect broken_rule("carl", :counsel, alder(), db => db.history.put(new_key, entry("mia")))
+    is not none
+  expect broken_rule("vera", :viewer, alder(), db => db.history.put(new_key, entry("vera")))
+    is not none
+  expect broken_rule("ada", :admin, alder(), db => db.history.put(("1", "first"), entry("ada")))
+    is not none
+  expect broken_rule("ada", :admin, alder(), db => db.history.remove(("1", "first"))) is not none
 }

@@ -35,3 +35,11 @@ pub fn move_to(client: TestClient, id: Str, stage: Stage) {
   progress = copy client.send(Server.dossier.open(id)).progress
   client.send(Server.pipeline.move(Seen.of(progress), stage))
 }
+
+// Adds an investor, has their terms confirmed, and records their signature. Returns their id.
+pub fn add_signed(by: TestClient, lawyer: TestClient, terms: Terms) -> Text {
+  id = by.send(Server.pipeline.add(terms))
+  confirm_terms(lawyer, id)
+  move_to(by, id, :signed)
+  id
+}

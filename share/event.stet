@@ -1,0 +1,14 @@
+// What can happen to an investor, as their history tells it.
+import ./follow_up { FollowUp }
+import ./stage { Stage }
+import ./terms { Terms }
+
+pub type Event =
+  | added(Terms)
+  | edited(was: Terms, now: Terms)
+  | confirmed(Terms)
+  | sent_back(reason: Text)
+  | moved(Stage)
+  | planned(FollowUp)
+  | handed_over(manager: Text)
+  | noted(Text)

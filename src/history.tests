@@ -1,0 +1,42 @@
+import server/scenarios
+import ./main { play }
+import ./team { add_signed, change_terms, counsel, manager, terms_of }
+import ./pipeline
+
+test "the history says who did what, and what it did to the total" with scenarios {
+  play(() => {
+    (mia, carl) = (manager(), counsel())
+    _ = add_signed(mia, carl, terms_of("Alder", 60))
+    id = add_signed(mia, carl, terms_of("Birch", 40, 25))
+    carl.send(Server.history.add_note(id, "They may go to 30%."))
+    change_terms(mia, id, terms_of("Birch", 40, 30))
+
+    told = mia.send(Server.history.of_investor(id)).map(it => {
+      (it.by, it.event, it.total_before / 1_000_000, it.total_after / 1_000_000)
+    })
+
+    expect told == [
+      ("mia", :edited(terms_of("Birch", 40, 25), terms_of("Birch", 40, 30)), 80, 60),
+      ("carl", :noted("They may go to 30%."), 80, 80),
+      ("mia", :moved(:signed), 60, 80),
+      ("carl", :confirmed(terms_of("Birch", 40, 25)), 60, 60),
+      ("mia", :added(terms_of("Birch", 40, 25)), 60, 60),
+    ]
+  })
+}
+
+test "the fund's history is in order of time, and its pages join up" with scenarios {
+  play(() => {
+    mia = manager()
+    ids = ["Alder", "Birch"].map(name => mia.send(Server.pipeline.add(terms_of(name, 9))))
+    for number in 1..=41 {
+      mia.send(Server.history.add_note(ids[number % 2], "{number}"))
+    }
+
+    first = mia.send(Server.history.of_fund(none))
+    expect first.happenings.map(it => it.event) == List.filled_by(40, i => Event.noted("{41 - i}"))
+    second = mia.send(Server.history.of_fund(first.next))
+    expect second.happenings.map(it => it.investor) == ["Birch", "Birch", "Alder"]
+    expect second.next is none
+  })
+}
