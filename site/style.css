@@ -5,6 +5,9 @@
 
 :root { --font-heading: "Iowan Old Style", "Palatino Linotype", Palatino, Charter, Georgia, serif; --radius: 6px }
 
+/* Money has one color for each state, wherever it's drawn. */
+:root { --usable: light-dark(#2b5c9c, #79a9ea); --trimmed: #d9a33a; --released: light-dark(#2f9468, #52c495) }
+
 /* Signing in */
 .doorway { display: grid; grid-template-columns: 1fr 1fr; min-height: 100dvh }
 .doorway > aside { display: grid; align-content: center; gap: 1.25rem; padding: clamp(1.5rem, 6vw, 6rem); background: #12294a; color: #c9d7ea; font-size: 1.1rem }
@@ -26,3 +29,38 @@ fieldset[name=code] { display: contents }
 .me > a { display: flex; align-items: center; gap: .5rem; min-width: 0; color: inherit; text-decoration: none; line-height: 1.25 }
 .me small { display: block; color: var(--muted-foreground) }
 .short-form { max-width: 36rem }
+hgroup > p { color: var(--muted-foreground) }
+
+/* Bars */
+.bar { position: relative; display: flex; gap: 1px; height: 6px; margin-top: .4rem }
+.bar > span { min-width: 2px; border-radius: 2px }
+.usable { background: var(--usable) }
+.released { background: var(--released) }
+.trimmed { background: repeating-linear-gradient(135deg, var(--trimmed) 0 4px, color-mix(in srgb, var(--trimmed) 45%, transparent) 4px 7px) }
+.key { display: inline-flex; align-items: center; gap: .4em }
+.key > i { width: .7em; height: .7em; border-radius: 2px }
+
+/* The overview */
+.headline { --usable: #8fb8f0; display: grid; gap: .9rem; padding: clamp(1.25rem, 3vw, 2rem); border-radius: 10px; background: #12294a; color: #c9d7ea; print-color-adjust: exact }
+.headline p { margin: 0 }
+.headline h2 { margin: 0; font: 500 .8rem var(--font-sans); letter-spacing: .08em; text-transform: uppercase; color: #e2b75c }
+.headline .total { font: 600 clamp(2rem, 6vw, 3.5rem) / 1.15 var(--font-heading); font-variant-numeric: lining-nums; color: white }
+.headline .bar { height: 22px; border-radius: 2px; background: #ffffff14 }
+.headline .row { --gap: 1.25rem; font-size: .85rem }
+
+.candidates { margin: 0; padding: 0; list-style: none }
+.candidates > li { display: flex; flex-wrap: wrap; align-items: center; gap: .5rem 2rem; margin: 0; padding-block: .75rem }
+.candidates > li + li { border-top: 1px solid var(--border) }
+.candidates > li > div { flex: 1 1 18rem; min-width: 0 }
+.candidates small { display: block; color: var(--muted-foreground) }
+.candidates dl { display: grid; flex: 0 1 26rem; grid-template-columns: repeat(3, 1fr); gap: .75rem; margin: 0; text-align: end }
+.candidates dt { display: flex; justify-content: end; font-size: .8rem; font-weight: 400; color: var(--muted-foreground) }
+.candidates dd { margin: 0; font-weight: 600; font-variant-numeric: tabular-nums }
+.candidates a, td a { font-weight: 550; color: inherit; text-decoration: none }
+.candidates a:hover, td a:hover { text-decoration: underline }
+
+@media (min-width: 48rem) { .closing td:first-child { width: 36%; padding-block: .6rem } }
+.rounds { display: grid; gap: .6rem; margin: 0; padding: 0; list-style: none; counter-reset: round }
+.rounds > li { position: relative; margin: 0; padding-inline-start: 2.25rem }
+.rounds > li::before { counter-increment: round; content: counter(round); position: absolute; inset-inline-start: 0; width: 1.5rem; border-radius: 50%; background: var(--muted); font-size: .8rem; line-height: 1.5rem; text-align: center }
+.rounds > li:last-child::before { content: "✓"; background: var(--released); color: var(--background) }

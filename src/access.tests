@@ -20,6 +20,7 @@ test "each route keeps users apart" with scenarios {
     :shared("/_calls/pipeline/add"),
     :shared("/_calls/pipeline/managers"),
     :shared_input("/_calls/pipeline/hand_over", "manager_id"),
+    :shared("/_calls/overview/read"),
     :shared("/_calls/dossier/open"),
     :shared("/_calls/history/*"),
   ])

@@ -9,7 +9,7 @@ import ./dossier
 
 test "the list shows each promise, the largest first" with scenarios, test_tabs {
   play(() => {
-    tab = counsel().open_tab("/")
+    tab = counsel().open_tab("/investors")
     expect tab.is_visible("No promises have been recorded yet.")
     _ = manager("mia").send(Server.pipeline.add(terms_of("Alder", 9)))
     _ = manager("max").send(Server.pipeline.add(terms_of("Birch", 40, 24.9)))

@@ -5,6 +5,7 @@ import ./account
 import ./account_mail
 import ./dossier
 import ./history
+import ./overview
 import ./people
 import ./pipeline
 import ./reset
@@ -23,6 +24,7 @@ pub fn add(edit router: backend.Router) {
   account.add_routes(edit router)
   dossier.add_routes(edit router)
   history.add_routes(edit router)
+  overview.add_routes(edit router)
   people.add_routes(edit router)
   pipeline.add_routes(edit router)
   reset.add_routes(edit router)

@@ -43,3 +43,26 @@ pub fn add_signed(by: TestClient, lawyer: TestClient, terms: Terms) -> Text {
   move_to(by, id, :signed)
   id
 }
+
+// A fund in which €100m of €175m is usable, in two rounds of trimming. Each of the last five would
+// change the total if they were counted by mistake. Returns each investor's id, by name.
+pub fn set_up_fund(mia: TestClient, carl: TestClient) -> Map<Text, Text> {
+  var ids = Map<Text, Text>()
+  for (terms, is_confirmed, stage) in [
+    (terms_of("Alder", 55), true, Stage.signed),
+    (terms_of("Birch", 90, 25), true, Stage.signed),
+    (terms_of("Cedar", 30, 20), true, Stage.signed),
+    (terms_of("Damson", 11), true, Stage.documents_out),
+    (terms_of("Elm", 80, 15), true, Stage.due_diligence),
+    (terms_of("Fir", 22), false, Stage.signed),
+    (terms_of("Gorse", 33), false, Stage.in_talks),
+    (terms_of("Hazel", 44), true, Stage.withdrawn),
+  ] {
+    id = mia.send(Server.pipeline.add(terms))
+    if is_confirmed { confirm_terms(carl, id) }
+    move_to(mia, id, stage)
+    ids[terms.name] = id
+  }
+
+  ids
+}

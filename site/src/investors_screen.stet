@@ -20,7 +20,7 @@ fn row_for(listed: Listed) -> Row {
   }
 }
 
-view InvestorsScreen() at "/" in Shell {
+view InvestorsScreen() at "/investors" in Shell {
   live list = await Server.pipeline.list()
   live rows = @list.investors.map(row_for)
   live columns = [

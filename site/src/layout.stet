@@ -41,7 +41,10 @@ pub view Shell(children: view()) in Layout {
     <header>
       <a class="brand" href="/"><Icon name={icons.scale}/>"Really Close"</a>
       <nav aria-label="Main">
-        <a href="/" aria-current={mark_if_in("")}><Icon name={icons.landmark}/>"Investors"</a>
+        <a href="/" aria-current={mark_if_in("")}><Icon name={icons.gauge}/>"Overview"</a>
+        <a href="/investors" aria-current={mark_if_in("investors")}>
+          <Icon name={icons.landmark}/>"Investors"
+        </a>
         if @me.role is :admin {
           <a href="/people" aria-current={mark_if_in("people")}>
             <Icon name={icons.users}/>

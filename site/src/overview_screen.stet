@@ -1,0 +1,124 @@
+// The first screen: what can close today, and whose signature would release the most.
+import locale
+import ../../share/amount { euros }
+import ../../share/terms { limit_text }
+import ../../src/overview { Candidate, Overview }
+import ./bars { Bar, Key, Segment }
+import ./closing_parts { ClosingTable, Rounds, WhyZero }
+import ./layout { Shell }
+
+view OverviewScreen() at "/" in Shell {
+  live overview = await Server.overview.read()
+
+  <title>"Overview"</title>
+  <header><h1>"Overview"</h1></header>
+  <Headline overview={@overview}/>
+  <WhyZero closing={@overview.today.closing}/>
+  <section>
+    <hgroup>
+      <h2>"One more signature"</h2>
+      <p>"Each of these has confirmed terms. The figures are for that signature alone."</p>
+    </hgroup>
+    <Candidates candidates={@overview.candidates}/>
+  </section>
+  <section>
+    <hgroup>
+      <h2>"Who counts"</h2>
+      <p>"Investors who have signed, on terms that counsel has confirmed."</p>
+    </hgroup>
+    <ClosingTable closing={@overview.today.closing}/>
+  </section>
+  if not @overview.today.rounds.is_empty() {
+    <section>
+      <h2>"How the trimming went"</h2>
+      <Rounds explained={@overview.today}/>
+    </section>
+  }
+}
+
+view Headline(overview: Overview) {
+  live usable = overview.today.closing.total
+  live promised = overview.today.promised
+  live held_up = overview.signed_unconfirmed
+
+  <div class="headline">
+    <div>
+      <h2>"Usable today"</h2>
+      <p class="total">{euros(@usable)}</p>
+      <p class="of">"of {euros(@promised)} signed on confirmed terms"</p>
+    </div>
+    <Bar>
+      <Segment kind="usable" amount={@usable} scale={@promised}/>
+      <Segment kind="trimmed" amount={@promised - @usable} scale={@promised}/>
+    </Bar>
+    <p class="row"><Key kind="usable">"Usable"</Key><Key kind="trimmed">"Trimmed"</Key></p>
+  </div>
+  <dl class="stats">
+    <div>
+      <dt>"Trimmed by limits"</dt>
+      <dd>{euros(@promised - @usable)}</dd>
+      if overview.today.shortfall > 0 {
+        <dd>"{euros(overview.today.shortfall)} more with no limit would release it all"</dd>
+      }
+    </div>
+    <div>
+      <dt>"Signed, but not confirmed"</dt>
+      <dd>{euros(@held_up.sum(promise => promise.euros))}</dd>
+      if not @held_up.is_empty() {
+        <dd>"Not counted: {locale.list(@held_up.map(promise => copy promise.name))}"</dd>
+      }
+    </div>
+    <div>
+      <dt>"Usable if all confirmed investors sign"</dt>
+      <dd>{euros(overview.total_if_all_sign)}</dd>
+      <dd>"{overview.candidates.size.with_noun("signature", "signatures")} to go"</dd>
+    </div>
+  </dl>
+}
+
+const shown_at_first = 5
+
+view Candidates(candidates: List<Candidate>) {
+  var shows_all = false
+  live largest = candidates.map(it => it.preview.own + it.preview.released).max() else 0
+
+  if candidates.is_empty() {
+    <p class="empty">
+      "Nobody is ready to sign. An investor appears here once counsel has confirmed their terms."
+    </p>
+  }
+  <ol class="candidates">
+    for i, candidate in candidates key candidate.promise.id {
+      if @shows_all or i < shown_at_first { <CandidateRow candidate={candidate} scale={@largest}/> }
+    }
+  </ol>
+  if candidates.size > shown_at_first and not @shows_all {
+    <button class="link" on.click={@shows_all = true}>"Show all {candidates.size}"</button>
+  }
+}
+
+view CandidateRow(candidate: Candidate, scale: Int) {
+  live promise = candidate.promise
+  live preview = candidate.preview
+
+  <li>
+    <div>
+      <a href="/investors/{@promise.id}">{@promise.name}</a>
+      <small>
+        "{euros(@promise.euros)} · {limit_text(@promise.limit)} · {candidate.stage.label} · {candidate.manager}"
+      </small>
+      <Bar>
+        <Segment kind="released" amount={@preview.released} scale={scale}/>
+        <Segment kind="usable" amount={@preview.own} scale={scale}/>
+      </Bar>
+    </div>
+    <dl>
+      <div>
+        <dt><Key kind="released">"Releases"</Key></dt>
+        <dd class="success">{euros(@preview.released)}</dd>
+      </div>
+      <div><dt><Key kind="usable">"Brings"</Key></dt><dd>{euros(@preview.own)}</dd></div>
+      <div><dt>"New total"</dt><dd>{euros(@preview.total)}</dd></div>
+    </dl>
+  </li>
+}

@@ -1,0 +1,48 @@
+// Why a closing comes to what it does, for someone who has to explain it to an investor.
+import ./closing { Closing, Promise }
+import ./trimming
+
+// At the total `from`, these investors are found to be over their limits. Trimming them, and those
+// of earlier rounds, brings it down to `to`.
+pub data Round { from: Int, over: List<Text>, to: Int }
+
+pub data Explained { closing: Closing, promised: Int, rounds: List<Round>, shortfall: Int }
+
+pub fn explain(promises: [Promise]) -> Explained {
+  claim result.closing == closing.close(promises)
+
+  Explained {
+    closing: closing.close(promises),
+    promised: promised(promises),
+    rounds: rounds(promises),
+    shortfall: shortfall(promises),
+  }
+}
+
+fn promised(promises: [Promise]) -> Int { promises.sum(promise => promise.euros) }
+
+fn rounds(promises: [Promise]) -> List<Round> {
+  pledges = promises.map(promise => promise.pledge())
+  var found = List<Round>(), total = promised(promises), untrimmed: List<Promise> = copy promises
+  while trimming.next_round(pledges, total) is some(lower) {
+    over = untrimmed.filter(it => it.pledge().is_over(total)).map(it => copy it.name)
+    untrimmed.retain(it => not it.pledge().is_over(total))
+
+    // A round that trims nobody new only sheds the euros that were lost to rounding.
+    if over.is_empty() {
+      found[found.size - 1].to = lower
+    } else {
+      found.push(Round { from: total, over, to: lower })
+    }
+
+    total = lower
+  }
+
+  found
+}
+
+// How much more money with no limit would release all that's trimmed.
+fn shortfall(promises: [Promise]) -> Int {
+  smallest_funds = promises.map(it => (it.euros * trimming.whole).ceil_div(it.pledge().share))
+  max(0, (smallest_funds.max() else 0) - promised(promises))
+}

@@ -1,0 +1,43 @@
+// What can close today, and whose signature would release the most.
+import server/backend { User }
+import ../share/stage { Stage }
+import ./account
+import ./closing { Preview, Promise }
+import ./explanation { Explained }
+import ./investor { Investor }
+import ./state { State }
+
+// An investor whose terms are confirmed, and who has yet to sign.
+pub data Candidate { promise: Promise, stage: Stage, manager: Text, preview: Preview }
+
+pub data Overview {
+  today: Explained,
+  candidates: List<Candidate>,  // Those who would release the most come first.
+  total_if_all_sign: Int,
+  signed_unconfirmed: List<Promise>,
+}
+
+export query read(user: User, db: State) -> Overview {
+  investors = db.all_investors(state.viewer(user))
+  counted = closing.counted(investors)
+  ready = investors.filter(it => it.stage.is_open() and it.review is :confirmed(_))
+  held_up = investors.filter(it => it.stage is :signed and not it.counts())
+  var candidates = ready.map(it => candidate(db, counted, it))
+  candidates.sort_by(it => (-it.preview.released, -it.preview.total))
+  Overview {
+    today: explanation.explain(counted),
+    candidates,
+    total_if_all_sign: closing.total_of(counted + ready.map(it => Promise.of(it.id, it.terms))),
+    signed_unconfirmed: held_up.map(it => Promise.of(it.id, it.terms)),
+  }
+}
+
+fn candidate(db: State, counted: [Promise], investor: Investor) -> Candidate {
+  promise = Promise.of(investor.id, investor.terms)
+  Candidate {
+    promise,
+    stage: investor.stage,
+    manager: account.name_of(db, investor.manager_id),
+    preview: closing.preview(counted, promise),
+  }
+}

@@ -1,0 +1,87 @@
+import test_tabs { BrowserTab, css, wait }
+import server/scenarios { kill, start }
+import ./main { play }
+import ./team { add_signed, change_terms, counsel, manager, move_to, set_up_fund, terms_of }
+
+fn total(tab: BrowserTab) -> Text { tab.texts(css(".headline .total")).join("") }
+
+pub fn width(tab: BrowserTab, selector: Str) -> Text {
+  (tab.attribute(css(selector), "style") else "").replace("width:", "").replace(";", "").trim()
+}
+
+test "the overview adds up only what's signed and confirmed" with scenarios, test_tabs {
+  play(() => {
+    mia = manager()
+    _ = set_up_fund(mia, counsel())
+    tab = mia.open_tab("/")
+    expect total(tab) == "€100,000,000"
+    expect tab.is_visible("of €175,000,000 signed on confirmed terms")
+    expect width(tab, ".headline .bar .usable") == "57.1%"
+    expect width(tab, ".headline .bar .trimmed") == "42.9%"
+
+    // If Damson and Elm sign, Cedar fits, and €96m is the 60% that Birch and Elm leave.
+    expect tab.texts(css(".stats dd")) == [
+      "€75,000,000",
+      "€185,000,000 more with no limit would release it all",
+      "€22,000,000",
+      "Not counted: Fir",
+      "€160,000,000",
+      "2 signatures to go",
+    ]
+
+    expect tab.texts(css(".closing tbody td")) == [
+      "Birch", "€90,000,000", "€65,000,000", "€25,000,000", "25%", "25%",
+      "Alder", "€55,000,000", "–", "€55,000,000", "55%", "No limit",
+      "Cedar", "€30,000,000", "€10,000,000", "€20,000,000", "20%", "20%",
+    ]
+    expect width(tab, ".closing tbody tr:has(a[href]):first-of-type .usable") == "27.8%"
+
+    expect tab.texts(css(".rounds li")) == [
+      "At €175,000,000, Birch is over their limit. Trimming brings the total to €113,333,333.",
+      "At €113,333,333, Cedar is over their limit. Trimming brings the total to €100,000,000.",
+      "At €100,000,000, every limit holds.",
+    ]
+  })
+}
+
+test "the signature that releases most comes first, and does what was previewed"
+    with scenarios, test_tabs {
+  play(() => {
+    (mia, carl) = (manager(), counsel())
+    ids = set_up_fund(mia, carl)
+    tab = carl.open_tab("/")
+    expect tab.texts(css(".candidates a")) == ["Elm", "Damson"]
+    expect tab.texts(css(".candidates dd")) == [
+      "€16,875,000", "€20,625,000", "€137,500,000",
+      "€9,000,000", "€11,000,000", "€120,000,000",
+    ]
+    expect width(tab, ".candidates li:last-child .bar .released") == "24%"
+
+    move_to(mia, ids["Elm"], :signed)
+    wait(5s)
+    expect total(tab) == "€137,500,000" and tab.texts(css(".candidates a")) == ["Damson"]
+  })
+}
+
+test "an edit takes an investor out of the total, which may leave nothing"
+    with scenarios, test_tabs {
+  play(() => {
+    mia = manager()
+    ids = set_up_fund(mia, counsel())
+    change_terms(mia, ids["Alder"], terms_of("Alder", 56))
+    kill()
+    start([])
+    tab = mia.open_tab("/")
+    expect total(tab) == "€0" and tab.is_visible("Not counted: Alder and Fir")
+    expect tab.has_text(css(".alert"), "their limits add up to only 45%")
+  })
+}
+
+test "a fund with nobody in it says so" with scenarios, test_tabs {
+  play(() => {
+    tab = manager().open_tab("/")
+    expect total(tab) == "€0"
+      and tab.is_visible("Nobody counts yet.")
+      and tab.count(css(".alert")) == 0
+  })
+}
