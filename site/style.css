@@ -64,3 +64,14 @@ hgroup > p { color: var(--muted-foreground) }
 .rounds > li { position: relative; margin: 0; padding-inline-start: 2.25rem }
 .rounds > li::before { counter-increment: round; content: counter(round); position: absolute; inset-inline-start: 0; width: 1.5rem; border-radius: 50%; background: var(--muted); font-size: .8rem; line-height: 1.5rem; text-align: center }
 .rounds > li:last-child::before { content: "✓"; background: var(--released); color: var(--background) }
+
+/* The list of investors */
+.under { display: block; color: var(--muted-foreground) }
+.under.danger { color: var(--destructive) }
+.stages dd:first-of-type { font-size: 1.4rem }
+@media (min-width: 48rem) { .pipeline td { padding-block: .5rem } }
+
+/* Forms */
+.form-dialog { width: 34rem }
+.pair { display: grid; grid-template-columns: repeat(auto-fit, minmax(12rem, 1fr)); gap: 1rem; align-items: start }
+.hint { display: block; margin-top: .25rem; color: var(--muted-foreground) }

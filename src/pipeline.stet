@@ -5,14 +5,18 @@ import ../share/follow_up { FollowUp }
 import ../share/stage { Stage }
 import ../share/terms { Terms }
 import ./account
+import ./closing
 import ./fund_time
 import ./investor { Investor }
+import ./review { Verdict }
 import ./state { database, State }
 
 pub data Listed {
   key id: Text,
   terms: Terms,
+  usable: Int?,  // This is none unless they count.
   stage: Stage,
+  verdict: Verdict,
   manager: Text,
   follow_up: FollowUp,
   is_overdue: Bool,
@@ -22,10 +26,15 @@ pub data Pipeline { investors: List<Listed>, may_add: Bool }
 
 export query list(user: User, db: State, now: Now) -> Pipeline {
   (me, today) = (state.viewer(user), fund_time.today(now))
-  investors = db.all_investors(me).map(investor => Listed {
+  saved = db.all_investors(me)
+  lines = closing.close(closing.counted(saved)).lines
+  usable = Map.of(lines, line => (copy line.promise.id, line.usable))
+  investors = saved.map(investor => Listed {
     id: investor.id,
     terms: investor.terms,
+    usable: usable.get(investor.id),
     stage: investor.stage,
+    verdict: review.verdict(db, investor),
     manager: account.name_of(db, investor.manager_id),
     follow_up: investor.follow_up,
     is_overdue: investor.is_overdue(today),

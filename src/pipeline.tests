@@ -4,18 +4,62 @@ import server/scenarios { anonymous, kill, move_clock, start, wait }
 import ./account { joined, signed_in }
 import ./main { play }
 import ./people { invited }
-import ./team { change_terms, confirm_terms, counsel, manager, move_to, submission_of, terms_of }
+import ./team {
+  change_terms, confirm_terms, counsel, manager, move_to, set_up_fund, submission_of, terms_of,
+}
 import ./dossier
 
-test "the list shows each promise, the largest first" with scenarios, test_tabs {
+test "the list shows where each investor stands, and can be narrowed" with scenarios, test_tabs {
   play(() => {
-    tab = counsel().open_tab("/investors")
+    (mia, carl) = (manager(), counsel())
+    tab = carl.open_tab("/investors")
     expect tab.is_visible("No promises have been recorded yet.")
-    _ = manager("mia").send(Server.pipeline.add(terms_of("Alder", 9)))
-    _ = manager("max").send(Server.pipeline.add(terms_of("Birch", 40, 24.9)))
+      and not tab.is_visible("Record a promise")
+    _ = set_up_fund(mia, carl)
     wait(5s)
-    expect tab.texts(css("tbody td"))
-      == ["Birch", "€40,000,000", "24.9%", "max", "Alder", "€9,000,000", "No limit", "mia"]
+    column = [1, 2, 3, 4, 5, 6].map(n => tab.texts(css("tbody td:nth-child({n})")))
+    expect tab.texts(css("tbody a"))
+      == ["Birch", "Elm", "Alder", "Hazel", "Gorse", "Cedar", "Fir", "Damson"]
+    expect column[1][..3] == ["€90,000,000", "€80,000,000", "€55,000,000"]
+    expect column[2][..3] == ["25%", "15%", "No limit"]
+    expect column[3] == ["€25,000,000", "–", "€55,000,000", "–", "–", "€20,000,000", "–", "–"]
+    expect column[4][..5] == ["Signed", "Due diligence", "Signed", "Withdrawn", "In talks"]
+    expect column[5][..5] == ["Confirmed", "Confirmed", "Confirmed", "–", "With counsel"]
+    expect tab.texts(css(".stages dd:first-of-type"))
+      == ["€33,000,000", "€80,000,000", "€11,000,000", "€197,000,000"]
+
+    tab.visit("/investors?search=ed")
+    expect tab.texts(css("tbody a")).has("Cedar") and not tab.texts(css("tbody a")).has("Gorse")
+  })
+}
+
+test "a manager records a promise, after mending their mistakes" with scenarios, test_tabs {
+  play(() => {
+    mia = manager()
+    _ = mia.send(Server.pipeline.add(terms_of("Alder", 9)))
+    tab = mia.open_tab("/investors")
+    tab.click("Record a promise")
+    tab.type("Investor's legal name", "alder")
+    tab.type("Amount promised (€)", "25.000")
+    tab.type("Limit (% of the fund)", "120")
+    tab.click("Save for counsel")
+    expect tab.texts(css(".field-error")) == [
+      "This must be whole euros, such as 25,000,000 or 25m, up to 100bn.",
+      "Enter a percentage from 0.01 to 100.",
+    ]
+
+    tab.type("Amount promised (€)", "25m")
+    expect tab.is_visible("That's €25,000,000.")
+    tab.type("Limit (% of the fund)", "24.9")
+    tab.click("Save for counsel")
+    expect tab.is_visible("Alder is already on the list.")
+
+    tab.type("Investor's legal name", "Birch")
+    tab.set_network(:lost_reply(1))
+    tab.click("Save for counsel")
+    wait(10s)
+    expect mia.send(Server.pipeline.list()).investors.map(it => it.terms)
+      == [terms_of("Alder", 9), terms_of("Birch", 25, 24.9)]
   })
 }
 

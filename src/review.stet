@@ -17,13 +17,15 @@ pub type Verdict = waiting | confirmed(Decision) | sent_back(decision: Decision,
 pub data Submission { key id: Text, terms: Terms, verdict: Verdict }
 
 pub fn submission(db: State, saved: Investor) -> Submission {
-  verdict: Verdict = match saved.review {
+  Submission { id: saved.id, terms: saved.terms, verdict: verdict(db, saved) }
+}
+
+pub fn verdict(db: State, saved: Investor) -> Verdict {
+  match saved.review {
     :waiting => :waiting
     :confirmed(stamp) => :confirmed(decision(db, stamp))
     :sent_back(stamp, reason) => :sent_back(decision(db, stamp), reason)
   }
-
-  Submission { id: saved.id, terms: saved.terms, verdict }
 }
 
 fn decision(db: State, stamp: investor.Stamp) -> Decision {

@@ -1,0 +1,73 @@
+// The dialog that records a new promise, and the fields that it shares with the one that edits.
+import editing { Draft }
+import router
+import widgets/dialog
+import ../../share/amount { euros }
+import ../../share/terms { Terms }
+import ../../src/pipeline
+import ./layout { Field }
+
+pub view NewInvestorDialog(on.close) {
+  var draft = Draft<Terms>.blank()
+
+  <dialog.Dialog aria-label="Record a promise" class="form-dialog" on.close={on.close()}>
+    <h2>"Record a promise"</h2>
+    <form
+      edits={edit @draft}
+      key={1}
+      on.submit={
+        id = await Server.pipeline.add(form)
+        router.push("/investors/{id}")
+      }
+    >
+      <TermsFields terms={edit @draft}/>
+      <footer>
+        <button type="button" on.click={on.close()}>"Cancel"</button>
+        <button class="primary">"Save for counsel"</button>
+      </footer>
+    </form>
+  </dialog.Dialog>
+}
+
+view TermsFields(edit terms: Draft<Terms>) {
+  <Field
+    label="Investor's legal name"
+    value={edit @terms.name}
+    required
+    autofocus
+    autocomplete="off"
+  />
+  <div class="pair">
+    <div>
+      <Field label="Amount promised (€)" value={edit @terms.amount} required autocomplete="off"/>
+
+      // Reading the amount back catches a zero too many.
+      <small class="hint">
+        if @terms.amount.value() is some(typed) {
+          "That's {euros(typed.euros)}."
+        } else {
+          "Such as 25,000,000 or 25m."
+        }
+      </small>
+    </div>
+    <div>
+      <Field
+        label="Limit (% of the fund)"
+        value={edit @terms.limit}
+        inputmode="decimal"
+        autocomplete="off"
+      />
+      <small class="hint">"Leave it blank if there's none."</small>
+    </div>
+  </div>
+  <div>
+    <label>
+      "Wording, for counsel"
+      <textarea
+        rows="3"
+        value={edit @terms.wording}
+        placeholder="The condition as they put it, and where it's written"
+      ></textarea>
+    </label>
+  </div>
+}
