@@ -75,3 +75,26 @@ hgroup > p { color: var(--muted-foreground) }
 .form-dialog { width: 34rem }
 .pair { display: grid; grid-template-columns: repeat(auto-fit, minmax(12rem, 1fr)); gap: 1rem; align-items: start }
 .hint { display: block; margin-top: .25rem; color: var(--muted-foreground) }
+
+/* One investor */
+h1, td, dd, .candidates a { overflow-wrap: anywhere }
+.dossier { --column-width: 22rem; align-items: stretch }
+.card.stack { align-content: start }
+.card > .row:empty { display: none }
+.terms { display: grid; grid-template-columns: 3fr 2fr; gap: 1rem; margin: 0 }
+.terms dt { font-size: .85rem; font-weight: 400; color: var(--muted-foreground) }
+.terms dd { margin: 0; font: 600 1.5rem / 1.3 var(--font-heading); font-variant-numeric: lining-nums }
+.terms .long { grid-column: 1 / -1 }
+.terms .long dd { font: inherit; white-space: pre-wrap }
+.terms > div > dd.was { font: .85rem / 1.4 var(--font-sans); color: var(--muted-foreground) }
+.verdict { display: flex; flex-wrap: wrap; align-items: baseline; gap: .4rem .6rem }
+blockquote { flex-basis: 100%; margin: .25rem 0 0; white-space: pre-wrap; overflow-wrap: anywhere }
+
+.others { background: light-dark(#b9c4d3, #4a586c) }
+.bar.tall { height: 14px }
+.sum { display: grid; gap: .45rem; margin: 0 }
+.sum > div { display: flex; justify-content: space-between; gap: 1rem }
+.sum dt { font-weight: inherit; color: inherit }
+.sum dd { flex: none; margin: 0; font-variant-numeric: tabular-nums }
+.sum .part, .sum .under { padding-inline-start: 1.1rem; font-size: .85rem; color: var(--muted-foreground) }
+.sum .result { padding-top: .5rem; border-top: 1px solid var(--border); font-weight: 650 }

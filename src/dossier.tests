@@ -1,15 +1,16 @@
 import calls { Edit, Seen }
+import test_tabs { css, wait }
 import server/scenarios { TestClient }
 import ./account { signed_in }
 import ./main { play }
 import ./people { invited }
-import ./team { counsel, manager, move_to, terms_of }
+import ./team { change_terms, counsel, manager, move_to, set_up_fund, submission_of, terms_of }
 import ./history
 
 // Tries every change on the investor, and expects just those that the dossier offers to work.
 fn offers(client: TestClient, id: Str) -> (Bool, Bool, Bool) {
   shown = client.send(Server.dossier.open(id))
-  (terms, assignment) = (shown.submission.terms, shown.assignment)
+  (terms, assignment) = (shown.matter.submission.terms, shown.assignment)
   plan = Edit.of(shown.follow_up, shown.follow_up)
   hand_over = Server.pipeline.hand_over(Seen.of(assignment), assignment.manager_id)
   move = Server.pipeline.move(Seen.of(shown.progress), shown.progress.stage)
@@ -19,12 +20,13 @@ fn offers(client: TestClient, id: Str) -> (Bool, Bool, Bool) {
   expect shown.may_change != (client.send(move) fails _)
   expect shown.may_change
     != (client.send(Server.pipeline.edit_terms(id, Edit.of(terms, terms))) fails _)
-  expect shown.may_confirm
-    != (client.send(Server.review.confirm(Seen.of(shown.submission))) fails _)
+  expect shown.matter.may_confirm
+    != (client.send(Server.review.confirm(Seen.of(shown.matter.submission))) fails _)
 
-  seen = Seen.of(client.send(Server.dossier.open(id)).submission)
-  expect shown.may_send_back != (client.send(Server.review.send_back(seen, "Unclear")) fails _)
-  (shown.may_change, shown.may_confirm, shown.may_send_back)
+  seen = Seen.of(client.send(Server.dossier.open(id)).matter.submission)
+  expect shown.matter.may_send_back
+    != (client.send(Server.review.send_back(seen, "Unclear")) fails _)
+  (shown.may_change, shown.matter.may_confirm, shown.matter.may_send_back)
 }
 
 test "each person is offered just what the server allows them" with scenarios {
@@ -38,5 +40,71 @@ test "each person is offered just what the server allows them" with scenarios {
     expect offers(carl, id) == (false, true, true)
     move_to(mia, id, :withdrawn)
     expect offers(carl, id) == (false, false, false)
+  })
+}
+
+test "an investor's screen shows what they'd release, and for whom" with scenarios, test_tabs {
+  play(() => {
+    mia = manager()
+    ids = set_up_fund(mia, counsel())
+    tab = mia.open_tab("/investors/{ids["Elm"]}")
+    expect tab.is_visible("If they sign") and tab.is_visible("Their limit trims €59,375,000")
+    expect tab.texts(css(".sum > :not(.part) dd"))
+      == ["€100,000,000", "+ €20,625,000", "+ €16,875,000", "€137,500,000"]
+    expect tab.texts(css(".part > *")) == ["Birch", "€9,375,000", "Cedar", "€7,500,000"]
+
+    tab.visit("/investors/{ids["Cedar"]}")
+    expect tab.is_visible("What they add today")
+    expect tab.texts(css(".sum > :not(.part) dd"))
+      == ["€73,333,333", "+ €20,000,000", "+ €6,666,667", "€100,000,000"]
+
+    tab.visit("/investors/{ids["Fir"]}")
+    expect tab.is_visible("Once counsel confirms these terms")
+    tab.visit("/investors/{ids["Gorse"]}")
+    expect tab.is_visible("Once counsel confirms, and they sign")
+    tab.visit("/investors/{ids["Hazel"]}")
+    expect tab.count(css(".sum")) == 0
+    tab.visit("/investors/nobody")
+    expect tab.is_visible("There's no such investor.")
+  })
+}
+
+test "a manager is told what an edit will cost, and counsel what it changed"
+    with scenarios, test_tabs {
+  play(() => {
+    (mia, carl) = (manager(), counsel())
+    id = copy set_up_fund(mia, carl)["Cedar"]
+    (hers, his) = (mia.open_tab("/investors/{id}"), carl.open_tab("/investors/{id}"))
+    expect not hers.is_visible("Send back") and not his.is_visible("Edit terms")
+    hers.click("Edit terms")
+    expect hers.has_text(css("dialog .alert"), "The usable total will be €26,666,667 lower")
+    hers.type("Limit (% of the fund)", "")
+    hers.click("Save for counsel")
+    expect hers.is_visible("With counsel") and not hers.is_visible("Confirm terms")
+
+    his.reload()
+    expect his.texts(css(".terms dd")) == ["€30,000,000", "No limit", "Last confirmed as 20%"]
+    his.click("Send back the terms of Cedar")
+    his.type("What has to change?", "The side letter still says 20%.")
+    his.click("Send to the manager")
+    wait(5s)
+    expect hers.is_visible("Sent back")
+      and hers.texts(css(".verdict blockquote")) == ["The side letter still says 20%."]
+  })
+}
+
+test "Confirm stops once if the terms changed while counsel was reading" with scenarios, test_tabs {
+  play(() => {
+    mia = manager()
+    id = mia.send(Server.pipeline.add(terms_of("Alder", 9)))
+    tab = counsel().open_tab("/investors/{id}")
+    change_terms(mia, id, terms_of("Alder", 90))
+    wait(5s)
+    tab.click("Confirm the terms of Alder")
+    expect tab.has_text(css("body"), "has changed since")
+      and submission_of(mia, id).verdict is :waiting
+    tab.click("Confirm the terms of Alder")
+    expect tab.is_visible("by carl on Mar 1, 2027")
+      and submission_of(mia, id).verdict is :confirmed(_)
   })
 }

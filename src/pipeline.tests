@@ -106,7 +106,7 @@ test "following an investor to signature keeps counsel's confirmation" with scen
     )
 
     saved = mia.send(Server.dossier.open(id))
-    expect saved.submission.verdict is :confirmed(_) and saved.progress.stage is :signed
+    expect saved.matter.submission.verdict is :confirmed(_) and saved.progress.stage is :signed
     expect saved.follow_up.contact == "Ines" and saved.manager == "max" and not saved.may_change
   })
 }

@@ -4,7 +4,7 @@ import server/backend { Tx, User }
 import ../share/terms { Terms }
 import ./account
 import ./investor { Investor }
-import ./state { State }
+import ./state { State, Teammate }
 
 pub type Reason = investor.Reason
 
@@ -16,7 +16,34 @@ pub type Verdict = waiting | confirmed(Decision) | sent_back(decision: Decision,
 // decision is refused if any of it has changed since.
 pub data Submission { key id: Text, terms: Terms, verdict: Verdict }
 
-pub fn submission(db: State, saved: Investor) -> Submission {
+// A submission, with the rest of what's shown for it.
+pub data Matter {
+  submission: Submission,
+  author: Text,
+  last_confirmed: Terms?,
+  may_confirm: Bool,
+  may_send_back: Bool,
+}
+
+pub fn matter(db: State, me: Teammate, saved: Investor) -> Matter {
+  Matter {
+    submission: submission(db, saved),
+    author: account.name_of(db, saved.author_id),
+    last_confirmed: last_confirmed(db, me, saved.id),
+    may_confirm: me.may_on(saved, :confirm),
+    may_send_back: me.may_on(saved, :send_back),
+  }
+}
+
+fn last_confirmed(db: State, me: Teammate, id: Str) -> Terms? {
+  for (_, entry) in db.history_of(me, id) {
+    if entry.event is :confirmed(confirmed) { return copy confirmed }
+  }
+
+  none
+}
+
+fn submission(db: State, saved: Investor) -> Submission {
   Submission { id: saved.id, terms: saved.terms, verdict: verdict(db, saved) }
 }
 

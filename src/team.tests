@@ -18,7 +18,7 @@ pub fn terms_of(name: Str, millions: Int, limit: Limit? = none) -> Terms {
 }
 
 pub fn submission_of(client: TestClient, id: Str) -> Submission {
-  copy client.send(Server.dossier.open(id)).submission
+  copy client.send(Server.dossier.open(id)).matter.submission
 }
 
 pub fn confirm_terms(client: TestClient, id: Str) {

@@ -1,9 +1,10 @@
-// The dialog that records a new promise, and the fields that it shares with the one that edits.
+// The dialogs that record a promise and edit one.
 import editing { Draft }
 import router
 import widgets/dialog
 import ../../share/amount { euros }
 import ../../share/terms { Terms }
+import ../../src/dossier { Dossier }
 import ../../src/pipeline
 import ./layout { Field }
 
@@ -27,6 +28,38 @@ pub view NewInvestorDialog(on.close) {
       </footer>
     </form>
   </dialog.Dialog>
+}
+
+pub view EditTermsDialog(file: Dossier, on.close) {
+  live submission = file.matter.submission
+  var draft = Draft.of(@submission.terms)
+
+  <dialog.Dialog aria-label="Edit terms" class="form-dialog" on.close={on.close()}>
+    <h2>"Edit terms"</h2>
+    <form
+      edits={edit @draft}
+      key={@submission.id}
+      on.submit={
+        await Server.pipeline.edit_terms(@submission.id, form)
+        on.close()
+      }
+    >
+      if @submission.verdict is :confirmed(_) { <p class="alert warning">{edit_warning(file)}</p> }
+      <TermsFields terms={edit @draft}/>
+      <footer>
+        <button type="button" on.click={on.close()}>"Cancel"</button>
+        <button class="primary">"Save for counsel"</button>
+      </footer>
+    </form>
+  </dialog.Dialog>
+}
+
+fn edit_warning(file: Dossier) -> Text {
+  warning: Text = "Any change removes counsel's confirmation."
+  impact = file.impact else return warning
+  loss = impact.preview.own + impact.preview.released
+  if impact.needs is not :nothing or loss == 0 { return warning }
+  "{warning} The usable total will be {euros(loss)} lower until counsel confirms the new terms."
 }
 
 view TermsFields(edit terms: Draft<Terms>) {

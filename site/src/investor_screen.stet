@@ -1,0 +1,39 @@
+// One investor: their terms, what they do for the total, and how things stand with them.
+import icons { Icon }
+import ../../src/dossier
+import ./impact { ImpactFigures }
+import ./layout { Shell }
+import ./terms_card { TermsCard }
+import ./terms_form { EditTermsDialog }
+
+view InvestorScreen(id: Text) at "/investors/{id}" in Shell {
+  live file = await Server.dossier.open(id)
+  live terms = @file.matter.submission.terms
+  var is_editing = false
+
+  <title>{@terms.name}</title>
+  <header>
+    <hgroup>
+      <h1>{@terms.name}</h1>
+      <p>"Looked after by {@file.manager}"</p>
+    </hgroup>
+  </header>
+  <div class="columns dossier">
+    <section class="card stack">
+      <h2>"Terms"</h2>
+      <TermsCard matter={@file.matter}>
+        if @file.may_change {
+          <button on.click={@is_editing = true}><Icon name={icons.pencil}/>"Edit terms"</button>
+        }
+      </TermsCard>
+    </section>
+    if @file.impact is some(impact) {
+      <section class="card stack">
+        <ImpactFigures impact={impact} promised={@terms.amount.euros}/>
+      </section>
+    }
+  </div>
+  if @is_editing {
+    <EditTermsDialog file={@file} on.close={@is_editing = false}/>
+  }
+}

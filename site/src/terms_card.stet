@@ -1,0 +1,118 @@
+// An investor's terms, what counsel has said about them, and counsel's two buttons.
+import calls
+import icons { Icon }
+import locale
+import widgets/dialog
+import widgets/toasts
+import ../../share/amount { euros }
+import ../../share/terms { Terms, limit_text }
+import ../../src/review { Decision, Matter, Reason, Verdict }
+import ./badges { VerdictBadge }
+
+// `children` are any other buttons.
+pub view TermsCard(matter: Matter, children: view()) {
+  live submission = matter.submission
+  live name = @submission.terms.name
+  live decision = calls.deciding_on(@submission)
+  var is_sending_back = false
+
+  action send_back(reason: Reason) {
+    skip if running
+
+    await Server.review.send_back(@decision.seen, reason)
+    @is_sending_back = false
+  }
+
+  <TermsList now={@submission.terms} was={matter.last_confirmed}/>
+  <VerdictLine verdict={@submission.verdict} author={matter.author}/>
+  <div class="row">
+    if matter.may_confirm {
+      <button
+        class="primary"
+        aria-label="Confirm the terms of {@name}"
+        on.click={
+          message = "The terms of {@name} are confirmed."
+          await Server.review.confirm(@decision.seen)
+          toasts.show(message, kind: :success)
+        }
+      >
+        <Icon name={icons.check}/>
+        "Confirm terms"
+      </button>
+    }
+    if matter.may_send_back {
+      <button aria-label="Send back the terms of {@name}" on.click={@is_sending_back = true}>
+        "Send back"
+      </button>
+    }
+    children()
+  </div>
+  if @is_sending_back {
+    <dialog.Dialog aria-label="Send back" class="form-dialog" on.close={@is_sending_back = false}>
+      <h2>"Send back the terms of {@name}"</h2>
+      <form on.submit={send_back(form)}>
+        if @submission.verdict is :confirmed(_) {
+          <p class="alert warning">
+            "This takes back the confirmation, so their money won't count."
+          </p>
+        }
+        <div>
+          <label>
+            "What has to change?" <textarea name="reason" rows="3" required autofocus></textarea>
+          </label>
+        </div>
+        <footer>
+          <button type="button" on.click={@is_sending_back = false}>"Cancel"</button>
+          <button class="primary">"Send to the manager"</button>
+        </footer>
+      </form>
+    </dialog.Dialog>
+  }
+}
+
+// Shows the terms, and strikes out whatever was different in `was`.
+view TermsList(now: Terms, was: Terms?) {
+  live earlier = was else now
+
+  <dl class="terms">
+    if @earlier.name != now.name {
+      <Term label="Legal name" now={now.name} was={@earlier.name} class="long"/>
+    }
+    <Term label="Promised" now={euros(now.amount.euros)} was={euros(@earlier.amount.euros)}/>
+    <Term label="Limit" now={limit_text(now.limit)} was={limit_text(@earlier.limit)}/>
+    if not (now.wording.is_blank() and @earlier.wording.is_blank()) {
+      <Term label="Wording" now={now.wording} was={@earlier.wording} class="long"/>
+    }
+  </dl>
+}
+
+view Term(label: Str, now: Str, was: Str, ...div) {
+  <div ...>
+    <dt>{label}</dt>
+    <dd>{now}</dd>
+    if was != now {
+      <dd class="was">
+        "Last confirmed as "
+        <del>
+          if was.is_blank() { "blank" } else { {was} }
+        </del>
+      </dd>
+    }
+  </div>
+}
+
+view VerdictLine(verdict: Verdict, author: Str) {
+  <div class="verdict">
+    <VerdictBadge verdict={verdict}/>
+    match verdict {
+      :waiting => <span class="muted">"Written by {author}. These terms don't count yet."</span>
+      :confirmed(decided) => <span class="muted">{by_and_when(decided)}</span>
+      :sent_back(decided, reason) => {
+        <span class="muted">{by_and_when(decided)}</span>
+        <blockquote>{reason}</blockquote>
+      }
+    }
+  </div>
+}
+
+fn by_and_when(decided: Decision) -> Text { "by {decided.by} on {locale.moment_date(decided.at)}" }
