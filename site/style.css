@@ -98,3 +98,17 @@ blockquote { flex-basis: 100%; margin: .25rem 0 0; white-space: pre-wrap; overfl
 .sum dd { flex: none; margin: 0; font-variant-numeric: tabular-nums }
 .sum .part, .sum .under { padding-inline-start: 1.1rem; font-size: .85rem; color: var(--muted-foreground) }
 .sum .result { padding-top: .5rem; border-top: 1px solid var(--border); font-weight: 650 }
+
+.steps { display: grid; grid-template-columns: repeat(4, 1fr) auto; gap: 4px }
+.steps > button { padding: .5rem .25rem .4rem 0; border-top: 5px solid var(--border); border-radius: 0; opacity: 1; color: var(--muted-foreground); text-align: start; white-space: normal; align-self: start }
+.steps > button:disabled { cursor: default }
+.steps > button:enabled:hover { border-color: color-mix(in srgb, var(--usable) 55%, var(--border)); color: var(--foreground) }
+.steps > .passed, .steps > [aria-current] { border-color: var(--usable) }
+.steps > [aria-current] { font-weight: 650; color: var(--foreground) }
+.steps > .exit { margin-inline-start: clamp(0px, 2vw, 1.5rem) }
+.steps > .exit[aria-current] { border-color: var(--destructive) }
+@media (max-width: 30rem) { .steps { font-size: .8rem } }
+
+.facts { display: grid; gap: .75rem; margin-block: 0 1rem }
+.facts dt { font-size: .85rem; font-weight: 400; color: var(--muted-foreground) }
+.facts dd { margin: 0 }

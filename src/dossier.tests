@@ -108,3 +108,32 @@ test "Confirm stops once if the terms changed while counsel was reading" with sc
       and submission_of(mia, id).verdict is :confirmed(_)
   })
 }
+
+test "a manager follows an investor to signature, and hands them over" with scenarios, test_tabs {
+  play(() => {
+    (mia, _) = (manager("mia"), manager("max"))
+    id = mia.send(Server.pipeline.add(terms_of("Alder", 9, 10)))
+    tab = mia.open_tab("/investors/{id}")
+    tab.click("Plan follow-up")
+    tab.type("Next step", "Send the booklet")
+    tab.type("Due", "2027-02-26")
+    tab.click("Save")
+    expect tab.has_text(css(".facts"), "Send the booklet")
+      and tab.is_visible("Overdue: Feb 26, 2027")
+
+    tab.click("Documents out")
+    expect tab.texts(css(".steps .passed")) == ["In talks", "Due diligence"]
+    tab.click("Signed")
+    expect tab.is_visible("Promised: €9,000,000. Limit: 10%.")
+    tab.click("Record the signature")
+    tab.click("Withdrawn")
+    tab.click("Cancel")
+    expect tab.texts(css(".steps [aria-current]")) == ["Signed"]
+
+    tab.click("Hand over")
+    tab.type("New manager", "max")
+    tab.click("Hand them over")
+    expect tab.has_text(css(".facts"), "max") and tab.is_disabled("Withdrawn")
+    expect not tab.is_visible("Edit terms") and not tab.is_visible("Plan follow-up")
+  })
+}

@@ -3,6 +3,7 @@ import icons { Icon }
 import ../../src/dossier
 import ./impact { ImpactFigures }
 import ./layout { Shell }
+import ./relationship { Relationship, Stages }
 import ./terms_card { TermsCard }
 import ./terms_form { EditTermsDialog }
 
@@ -12,12 +13,8 @@ view InvestorScreen(id: Text) at "/investors/{id}" in Shell {
   var is_editing = false
 
   <title>{@terms.name}</title>
-  <header>
-    <hgroup>
-      <h1>{@terms.name}</h1>
-      <p>"Looked after by {@file.manager}"</p>
-    </hgroup>
-  </header>
+  <header><h1>{@terms.name}</h1></header>
+  <Stages progress={@file.progress} may_change={@file.may_change}/>
   <div class="columns dossier">
     <section class="card stack">
       <h2>"Terms"</h2>
@@ -32,6 +29,9 @@ view InvestorScreen(id: Text) at "/investors/{id}" in Shell {
         <ImpactFigures impact={impact} promised={@terms.amount.euros}/>
       </section>
     }
+  </div>
+  <div class="columns">
+    <section><h2>"Relationship"</h2><Relationship file={@file}/></section>
   </div>
   if @is_editing {
     <EditTermsDialog file={@file} on.close={@is_editing = false}/>
