@@ -112,3 +112,16 @@ blockquote { flex-basis: 100%; margin: .25rem 0 0; white-space: pre-wrap; overfl
 .facts { display: grid; gap: .75rem; margin-block: 0 1rem }
 .facts dt { font-size: .85rem; font-weight: 400; color: var(--muted-foreground) }
 .facts dd { margin: 0 }
+
+/* Histories */
+.timeline { margin-block-end: 0; padding: 0; list-style: none }
+.timeline > li { display: flex; flex-wrap: wrap; align-items: start; gap: .25rem .75rem; margin: 0; padding-block: .7rem }
+.timeline > li + li { border-top: 1px solid var(--border) }
+.timeline > li > div { flex: 1 1 14rem; min-width: 0; overflow-wrap: anywhere }
+.timeline p { margin: 0 }
+.timeline a { font-weight: 550; color: inherit; text-decoration: none }
+.timeline a:hover { text-decoration: underline }
+.timeline blockquote { margin-block: .35rem }
+.timeline .change { margin-inline-start: auto; text-align: end; font-variant-numeric: tabular-nums }
+.note-form { display: grid; grid-template-columns: 1fr auto; align-items: start; gap: .5rem }
+.note-form textarea { width: 100%; min-height: 0 }

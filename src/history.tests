@@ -1,5 +1,7 @@
+import test_tabs { css }
 import server/scenarios
 import ./main { play }
+import ./people { invited }
 import ./team { add_signed, change_terms, counsel, manager, terms_of }
 import ./pipeline
 
@@ -38,5 +40,31 @@ test "the fund's history is in order of time, and its pages join up" with scenar
     second = mia.send(Server.history.of_fund(first.next))
     expect second.happenings.map(it => it.investor) == ["Birch", "Birch", "Alder"]
     expect second.next is none
+  })
+}
+
+test "the page tells the history in words, and takes a note" with scenarios, test_tabs {
+  play(() => {
+    (mia, carl) = (manager(), counsel())
+    id = add_signed(mia, carl, terms_of("Alder", 60))
+    change_terms(mia, id, terms_of("Alder", 50, 25))
+    tab = carl.open_tab("/investors/{id}")
+    tab.type("Note", "Waiting for the side letter.")
+    tab.click("Add note")
+    expect tab.value("Note") == ""
+    expect tab.texts(css(".timeline blockquote")) == ["Waiting for the side letter."]
+
+    watching = invited("vera", :viewer).0.open_tab("/activity")
+    expect watching.texts(css(".told")) == [
+      "carl wrote a note.",
+      "mia changed the amount from €60,000,000 to €50,000,000 and the limit from no limit to 25%.",
+      "mia recorded their signature.",
+      "carl confirmed €60,000,000 with no limit.",
+      "mia recorded a promise of €60,000,000 with no limit.",
+    ]
+    expect watching.texts(css(".change > *"))
+      == ["− €60,000,000", "to €0 usable", "+ €60,000,000", "to €60,000,000 usable"]
+    watching.visit("/investors/{id}")
+    expect watching.count(css(".told")) == 5 and not watching.is_visible("Add note")
   })
 }

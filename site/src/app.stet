@@ -4,6 +4,7 @@ import calls { CallError }
 import site
 import ./layout { Doorway }
 import ./account_screen
+import ./activity_screen
 import ./investor_screen
 import ./investors_screen
 import ./overview_screen

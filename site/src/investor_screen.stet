@@ -1,14 +1,17 @@
 // One investor: their terms, what they do for the total, and how things stand with them.
 import icons { Icon }
 import ../../src/dossier
+import ../../src/history
 import ./impact { ImpactFigures }
 import ./layout { Shell }
 import ./relationship { Relationship, Stages }
 import ./terms_card { TermsCard }
 import ./terms_form { EditTermsDialog }
+import ./timeline { NoteForm, Timeline }
 
 view InvestorScreen(id: Text) at "/investors/{id}" in Shell {
   live file = await Server.dossier.open(id)
+  live happenings = await Server.history.of_investor(id)
   live terms = @file.matter.submission.terms
   var is_editing = false
 
@@ -32,6 +35,11 @@ view InvestorScreen(id: Text) at "/investors/{id}" in Shell {
   </div>
   <div class="columns">
     <section><h2>"Relationship"</h2><Relationship file={@file}/></section>
+    <section class="wide">
+      <h2>"History"</h2>
+      if @file.may_note { <NoteForm investor_id={id}/> }
+      <Timeline happenings={@happenings}/>
+    </section>
   </div>
   if @is_editing {
     <EditTermsDialog file={@file} on.close={@is_editing = false}/>

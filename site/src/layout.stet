@@ -47,6 +47,9 @@ pub view Shell(children: view()) in Layout {
         <a href="/investors" aria-current={mark_if_in("investors")}>
           <Icon name={icons.landmark}/>"Investors"
         </a>
+        <a href="/activity" aria-current={mark_if_in("activity")}>
+          <Icon name={icons.history}/>"Activity"
+        </a>
         if @me.role is :admin {
           <a href="/people" aria-current={mark_if_in("people")}>
             <Icon name={icons.users}/>

@@ -1,0 +1,115 @@
+// A history, told in sentences.
+import avatar { Avatar }
+import locale
+import ../../share/amount { euros }
+import ../../share/event { Event }
+import ../../share/follow_up { FollowUp }
+import ../../share/terms { Terms, limit_text }
+import ../../src/history { Happening }
+
+// With `names_investors`, each line also links to the investor that it's about.
+pub view Timeline(happenings: List<Happening>, names_investors: Bool = false) {
+  <ol class="timeline">
+    for happening in happenings {
+      <li>
+        <Avatar name={happening.by}/>
+        <div>
+          if names_investors {
+            <a href="/investors/{happening.investor_id}">{happening.investor}</a>
+          }
+          <p class="told">"{happening.by} {sentence(happening.event)}"</p>
+          if quotation(happening.event) is some(quoted) { <blockquote>{quoted}</blockquote> }
+          <small class="under">{locale.date_time(happening.at)}</small>
+        </div>
+        <TotalChange before={happening.total_before} after={happening.total_after}/>
+      </li>
+    }
+  </ol>
+}
+
+view TotalChange(before: Int, after: Int) {
+  if after != before {
+    <p class="change">
+      if after > before {
+        <b class="success">"+ {euros(after - before)}"</b>
+      } else {
+        <b class="danger">"− {euros(before - after)}"</b>
+      }
+      <small class="under">"to {euros(after)} usable"</small>
+    </p>
+  }
+}
+
+fn sentence(happened: Event) -> Text {
+  match happened {
+    :added(promised) => "recorded a promise of {summary(promised)}."
+    :edited(was, now) => "changed {locale.list(differences(was, now))}."
+    :confirmed(promised) => "confirmed {summary(promised)}."
+    :sent_back(_) => "sent the terms back."
+    :moved(:signed) => "recorded their signature."
+    :moved(stage) => "moved them to {stage.label}."
+    :planned(plan) => plan_sentence(plan)
+    :handed_over(manager) => "handed them over to {manager}."
+    :noted(_) => "wrote a note."
+  }
+}
+
+fn quotation(happened: Event) -> Text? {
+  match happened {
+    :sent_back(said) | :noted(said) => copy said
+    :confirmed(promised) if not promised.wording.is_blank() => copy promised.wording
+    else => none
+  }
+}
+
+fn summary(promised: Terms) -> Text {
+  condition = if promised.limit is none {
+    "no limit"
+  } else {
+    "a limit of {limit_text(promised.limit)}"
+  }
+
+  "{euros(promised.amount.euros)} with {condition}"
+}
+
+fn differences(was: Terms, now: Terms) -> List<Text> {
+  var found = List<Text>()
+  if was.name != now.name { found.push("the name from {was.name} to {now.name}") }
+  if was.amount != now.amount {
+    found.push("the amount from {euros(was.amount.euros)} to {euros(now.amount.euros)}")
+  }
+
+  if was.limit != now.limit {
+    found.push("the limit from {limit_text(was.limit)} to {limit_text(now.limit)}".lower_ascii())
+  }
+
+  if was.wording != now.wording { found.push("the wording") }
+  found
+}
+
+fn plan_sentence(plan: FollowUp) -> Text {
+  if plan.next_step.is_blank() { return "updated the follow-up." }
+  due = plan.due else return "planned “{plan.next_step}”."
+  "planned “{plan.next_step}” for {locale.date(due)}."
+}
+
+pub view NoteForm(investor_id: Text) {
+  <form
+    class="note-form"
+    on.submit={
+      await Server.history.add_note(investor_id, form)
+      form.reset()
+    }
+  >
+    <div>
+      <textarea
+        name="note"
+        aria-label="Note"
+        rows="1"
+        placeholder="Write a note for the team"
+        required
+      ></textarea>
+    </div>
+    <button>"Add note"</button>
+  </form>
+}
