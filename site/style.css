@@ -125,3 +125,11 @@ blockquote { flex-basis: 100%; margin: .25rem 0 0; white-space: pre-wrap; overfl
 .timeline .change { margin-inline-start: auto; text-align: end; font-variant-numeric: tabular-nums }
 .note-form { display: grid; grid-template-columns: 1fr auto; align-items: start; gap: .5rem }
 .note-form textarea { width: 100%; min-height: 0 }
+
+/* Counsel's desk */
+.pending { display: grid; grid-template-columns: repeat(auto-fill, minmax(min(24rem, 100%), 1fr)); gap: 1rem }
+.pending h3 { margin: 0 0 .35rem; font-size: 1.05rem; overflow-wrap: anywhere }
+.pending h3 a { color: inherit; text-decoration: none }
+.pending h3 a:hover { text-decoration: underline }
+.stake { margin: 0; font-size: .9rem }
+.to-do { margin-inline-start: auto }

@@ -22,6 +22,7 @@ test "each route keeps users apart" with scenarios {
     :shared_input("/_calls/pipeline/hand_over", "manager_id"),
     :shared("/_calls/overview/read"),
     :shared("/_calls/dossier/open"),
+    :shared("/_calls/review/queue"),
     :shared("/_calls/history/*"),
   ])
 }
@@ -59,7 +60,7 @@ fn set_up_users(name: Str) -> Customer {
   Customer {
     people: [user],
     staff: [copy admin, lawyer],
-    staff_only: ["/_calls/people/*", "/_calls/review/*"],
+    staff_only: ["/_calls/people/*", "/_calls/review/confirm", "/_calls/review/send_back"],
     refused: [(signed_out, "/_calls/account/me"), (waiting, only_for_team)],
     leavers: [(leaver, admin.new_call(Server.people.set_disabled(leaver_id, true)))],
   }

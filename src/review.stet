@@ -1,8 +1,10 @@
 // What legal counsel does: confirming an investor's terms, or sending them back.
 import calls { Seen }
 import server/backend { Tx, User }
+import ../share/stage { Stage }
 import ../share/terms { Terms }
 import ./account
+import ./closing { Promise }
 import ./investor { Investor }
 import ./state { State, Teammate }
 
@@ -57,6 +59,43 @@ pub fn verdict(db: State, saved: Investor) -> Verdict {
 
 fn decision(db: State, stamp: investor.Stamp) -> Decision {
   Decision { by: account.name_of(db, stamp.by), at: stamp.at }
+}
+
+// Terms that aren't confirmed. `gain` is what the investor would add to the usable total.
+pub data Pending { matter: Matter, stage: Stage, gain: Int }
+
+pub data Queue { waiting: List<Pending>, sent_back: List<Pending> }
+
+export query queue(user: User, db: State) -> Queue {
+  me = state.viewer(user)
+  investors = db.all_investors(me)
+  counted = closing.counted(investors)
+  unconfirmed =
+    investors.filter(it => it.stage is not :withdrawn and it.review is not :confirmed(_))
+  var pending = unconfirmed.map(saved => {
+    preview = closing.preview(counted, Promise.of(saved.id, saved.terms))
+    Pending {
+      matter: matter(db, me, saved),
+      stage: saved.stage,
+      gain: preview.own + preview.released,
+    }
+  })
+
+  pending.sort_by(it => (it.stage is not :signed, -it.gain))
+  Queue {
+    waiting: pending.filter(it => it.matter.submission.verdict is :waiting),
+    sent_back: pending.filter(it => it.matter.submission.verdict is not :waiting),
+  }
+}
+
+// How many sets of terms are waiting for this person, to confirm or to mend.
+export query to_do(user: User, db: State) -> Int {
+  me = state.viewer(user)
+  db.all_investors(me).count(saved => match saved.review {
+    :waiting => me.may_on(saved, :confirm)
+    :sent_back(_, _) => saved.stage is not :withdrawn and me.may_on(saved, :change)
+    :confirmed(_) => false
+  })
 }
 
 const has_changed =

@@ -1,9 +1,13 @@
 import calls { Edit }
+import tasks
+import test_tabs { css, wait }
 import server/scenarios
 import ./account { signed_in }
 import ./main { play }
 import ./people { invited }
-import ./team { change_terms, confirm_terms, counsel, manager, submission_of, terms_of }
+import ./team {
+  change_terms, confirm_terms, counsel, manager, set_up_fund, submission_of, terms_of,
+}
 import ./pipeline
 
 test "any edit of the terms removes the confirmation, even once it's undone" with scenarios {
@@ -64,7 +68,6 @@ test "a manager who becomes counsel can't confirm their own terms" with scenario
     (mia, mia_id) = invited("mia", :manager)
     id = mia.send(Server.pipeline.add(terms_of("Alder", 9)))
     signed_in("admin").send(Server.people.set_role(mia_id, :counsel))
-    expect confirm_terms(mia, id) fails _
     expect mia.send(Server.review.confirm(Seen.of(submission_of(mia, id)))) fails e
       and e.message == "You wrote these terms, so someone else has to confirm them."
   })
@@ -78,5 +81,47 @@ test "an edit from a form that's out of date doesn't undo another" with scenario
     stale = Edit.of(terms_of("Alder", 9), terms_of("Alder", 12))
     expect mia.send(Server.pipeline.edit_terms(id, stale)) fails _
     expect submission_of(mia, id).terms == terms_of("Alder", 9, 10)
+  })
+}
+
+test "however a confirmation races an edit, the edited terms aren't confirmed" with scenarios {
+  simulate(only: [], () => play(() => {
+    (mia, carl) = (manager(), counsel())
+    id = mia.send(Server.pipeline.add(terms_of("Alder", 9)))
+    seen = Seen.of(submission_of(carl, id))
+    change = Edit.of(terms_of("Alder", 9), terms_of("Alder", 90))
+    _ = tasks.all(
+      () => carl.send(Server.review.confirm(seen)) catch e { expect e.message == has_changed },
+      () => mia.send(Server.pipeline.edit_terms(id, change)),
+    )
+
+    expect submission_of(mia, id)
+      == Submission { id, terms: terms_of("Alder", 90), verdict: :waiting }
+  }))
+}
+
+test "counsel works through the queue, and a manager sees what's sent back"
+    with scenarios, test_tabs {
+  play(() => {
+    (mia, carl) = (manager(), counsel())
+    _ = set_up_fund(mia, carl)
+    (his, hers) = (carl.open_tab("/review"), mia.open_tab("/review"))
+    expect his.texts(css(".waiting h3")) == ["Fir", "Gorse"] and his.texts(css(".to-do")) == ["2"]
+    expect his.texts(css(".stake > :last-child")) == [
+      "Confirming adds €40,000,000 to the total.",
+      "Once signed, they'd add €57,333,333 to the total.",
+    ]
+    expect hers.count(css(".pending button")) == 0 and hers.count(css(".to-do")) == 0
+
+    his.click("Confirm the terms of Fir")
+    his.click("Send back the terms of Gorse")
+    his.type("What has to change?", "Which entity is investing?")
+    his.click("Send to the manager")
+    expect his.is_visible("No terms are waiting for counsel.") and his.count(css(".to-do")) == 0
+
+    wait(5s)
+    expect hers.texts(css(".sent-back h3")) == ["Gorse"] and hers.texts(css(".to-do")) == ["1"]
+    hers.click("Overview")
+    expect hers.texts(css(".total")) == ["€140,000,000"]
   })
 }

@@ -10,6 +10,7 @@ import ./investors_screen
 import ./overview_screen
 import ./people_screen
 import ./reset_screens
+import ./review_screen
 import ./sign_in { SignInForm }
 
 // The page's settings, which an ordinary app leaves as they are.

@@ -5,6 +5,7 @@ import router
 import widgets/dialog
 import widgets/toasts
 import ../../src/account
+import ../../src/review
 import ./sign_in { SignInAgain }
 
 // Goes around every screen.
@@ -47,6 +48,11 @@ pub view Shell(children: view()) in Layout {
         <a href="/investors" aria-current={mark_if_in("investors")}>
           <Icon name={icons.landmark}/>"Investors"
         </a>
+        <a href="/review" aria-current={mark_if_in("review")}>
+          <Icon name={icons.stamp}/>
+          "Review"
+          if @me.role is not :waiting { <ToDoBadge/> }
+        </a>
         <a href="/activity" aria-current={mark_if_in("activity")}>
           <Icon name={icons.history}/>"Activity"
         </a>
@@ -71,6 +77,12 @@ pub view Shell(children: view()) in Layout {
   </div>
   <dialog.ConfirmDialog/>
   <toasts.ToastList/>
+}
+
+view ToDoBadge() {
+  live to_do = Server.review.to_do()
+
+  if @to_do is some(count) and count > 0 { <span class="badge primary to-do">"{count}"</span> }
 }
 
 fn mark_if_in(section: Str) -> Literal? {
