@@ -133,3 +133,15 @@ blockquote { flex-basis: 100%; margin: .25rem 0 0; white-space: pre-wrap; overfl
 .pending h3 a:hover { text-decoration: underline }
 .stake { margin: 0; font-size: .9rem }
 .to-do { margin-inline-start: auto }
+
+/* What if. Its headline is pale and dashed, so that a picture of it isn't taken for the real total. */
+.what-if { display: grid; grid-template-columns: minmax(0, 1fr); align-items: start; gap: 1.5rem }
+@media (min-width: 72rem) { .what-if { grid-template-columns: 20rem minmax(0, 1fr) } }
+.what-if .card { --gap: .7rem }
+.what-if .card .row { --gap: .35rem }
+.what-if .pair { grid-template-columns: 1fr 1fr }
+.what-if .stale { opacity: .6; transition: opacity .2s .15s }
+.choice { display: flex; align-items: start; gap: .6rem; font-weight: 400 }
+.choice > input { flex: none; margin-top: .2rem }
+.headline.imagined { --usable: inherit; border: 1.5px dashed var(--usable); background: var(--card); color: var(--muted-foreground) }
+.headline.imagined :is(h2, .total) { color: var(--primary-text) }

@@ -23,6 +23,7 @@ test "each route keeps users apart" with scenarios {
     :shared("/_calls/overview/read"),
     :shared("/_calls/dossier/open"),
     :shared("/_calls/review/queue"),
+    :shared("/_calls/what_if/*"),
     :shared("/_calls/history/*"),
   ])
 }
