@@ -46,6 +46,9 @@ hgroup > p { color: var(--muted-foreground) }
 .headline h2 { margin: 0; font: 500 .8rem var(--font-sans); letter-spacing: .08em; text-transform: uppercase; color: #e2b75c }
 .headline .total { font: 600 clamp(2rem, 6vw, 3.5rem) / 1.15 var(--font-heading); font-variant-numeric: lining-nums; color: white }
 .headline .bar { height: 22px; border-radius: 2px; background: #ffffff14 }
+.headline .target { width: 2px; background: white }
+.bar > .target { position: absolute; inset-block: -6px }
+.key > .target { height: 1em }
 .headline .row { --gap: 1.25rem; font-size: .85rem }
 
 .candidates { margin: 0; padding: 0; list-style: none }

@@ -21,12 +21,14 @@ fn teammate(id: Str, rank: Int) -> Teammate {
   Teammate { id, role }
 }
 
-pub type Action = add_investor
+pub type Action = add_investor | set_fund
 
 // Returns why the action isn't allowed, or none if it is. The first row that matches wins.
 table refusal(action: Action, role: Role) -> Str? {
   :add_investor | :manager or :admin => none
   :add_investor | _                  => "Only a relationship manager or an admin can add an investor."
+  :set_fund     | :admin             => none
+  :set_fund     | _                  => "Only an admin can set the fund's name and target."
 }
 
 // The page is sent these answers, so it offers only what the server would allow.
@@ -35,6 +37,8 @@ pub fn Teammate.may(self, action: Action) -> Bool { refusal(action, @role) is no
 pub fn Teammate.permit(self, action: Action) {
   if refusal(action, @role) is some(reason) { fail calls.forbidden(reason) }
 }
+
+pub fn State.fund_details(self, _teammate: Teammate) -> Fund { @fund }
 
 // The whole team sees every investor, since each one's limit depends on all the others.
 pub fn State.all_investors(self, _teammate: Teammate) -> List<Investor> {

@@ -61,7 +61,10 @@ fn set_up_users(name: Str) -> Customer {
   Customer {
     people: [user],
     staff: [copy admin, lawyer],
-    staff_only: ["/_calls/people/*", "/_calls/review/confirm", "/_calls/review/send_back"],
+    staff_only: [
+      "/_calls/people/*", "/_calls/review/confirm", "/_calls/review/send_back",
+      "/_calls/overview/set_fund",
+    ],
     refused: [(signed_out, "/_calls/account/me"), (waiting, only_for_team)],
     leavers: [(leaver, admin.new_call(Server.people.set_disabled(leaver_id, true)))],
   }

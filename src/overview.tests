@@ -1,11 +1,12 @@
 import test_tabs { BrowserTab, css, wait }
 import server/scenarios { kill, start }
+import ./account { signed_in }
 import ./main { play }
-import ./team { add_signed, change_terms, counsel, manager, move_to, set_up_fund, terms_of }
+import ./team { change_terms, counsel, manager, move_to, set_up_fund, terms_of }
 
 fn total(tab: BrowserTab) -> Text { tab.texts(css(".headline .total")).join("") }
 
-pub fn width(tab: BrowserTab, selector: Str) -> Text {
+fn width(tab: BrowserTab, selector: Str) -> Text {
   (tab.attribute(css(selector), "style") else "").replace("width:", "").replace(";", "").trim()
 }
 
@@ -34,7 +35,7 @@ test "the overview adds up only what's signed and confirmed" with scenarios, tes
       "Alder", "€55,000,000", "–", "€55,000,000", "55%", "No limit",
       "Cedar", "€30,000,000", "€10,000,000", "€20,000,000", "20%", "20%",
     ]
-    expect width(tab, ".closing tbody tr:has(a[href]):first-of-type .usable") == "27.8%"
+    expect width(tab, ".closing tbody tr:first-of-type .usable") == "27.8%"
 
     expect tab.texts(css(".rounds li")) == [
       "At €175,000,000, Birch is over their limit. Trimming brings the total to €113,333,333.",
@@ -83,5 +84,30 @@ test "a fund with nobody in it says so" with scenarios, test_tabs {
     expect total(tab) == "€0"
       and tab.is_visible("Nobody counts yet.")
       and tab.count(css(".alert")) == 0
+  })
+}
+
+test "an admin sets a target, which only usable money counts towards" with scenarios, test_tabs {
+  play(() => {
+    mia = manager()
+    ids = set_up_fund(mia, counsel())
+    tab = signed_in("admin").open_tab("/")
+    tab.click("Name and target")
+    tab.type("Name", "Kirchberg I")
+    tab.type("Target (€)", "120m")
+    tab.click("Save")
+    expect tab.is_visible("Kirchberg I")
+      and tab.is_visible("€20,000,000 short of the €120,000,000 target")
+    expect (tab.attribute(css(".bar .target"), "style") else "").contains("68.6%")
+    move_to(mia, ids["Damson"], :signed)
+    wait(5s)
+    expect tab.is_visible("The target of €120,000,000 is met")
+
+    fund = mia.send(Server.overview.read()).fund
+    expect not mia.open_tab("/").is_visible("Name and target")
+    expect mia.send(Server.overview.set_fund(Edit.of(fund, FundDetails {
+      ..fund,
+      target: none,
+    }))) fails e and e.kind is :forbidden
   })
 }

@@ -7,6 +7,7 @@ import server/backend { User }
 import server/members
 import server/saved_state { Tx }
 import server/store
+import ../share/amount { Amount }
 import ../share/event { Event }
 import ../share/roles { Role }
 import ../share/terms { name_key }
@@ -16,6 +17,12 @@ import ./investor_rules
 
 pub type UserName = Text
   where not it.is_blank() and it.char_count() <= 100, "Enter a name of up to 100 characters."
+
+pub type FundName = Text
+  where not it.is_blank() and it.char_count() <= 120, "Enter a name of up to 120 characters."
+
+// The target is the total that the fund is aiming for. It has no bearing on the trimming.
+pub data Fund { name: FundName = "The fund", target: Amount? = none }
 
 pub data InvestorIndexes { name: store.Index<Text> }
 
@@ -39,6 +46,7 @@ pub EntryIndexes is store.Indexes<(Text, Text), Entry> {
 // All but the team's names is private to this module, whose methods ask for a Teammate.
 pub type State {
   pub names: store.Table<Text, UserName> = store.Table(),  // by account id
+  fund: Fund = Fund {},
   investors: store.Table<Text, Investor, store.InMemory, InvestorIndexes> = store.Table(),
   history: store.Table<(Text, Text), Entry, store.InMemory, EntryIndexes> = store.Table(),
 }
@@ -63,11 +71,17 @@ pub State is saved_state.Stored {
 
   // This runs after every change, and if a rule is broken, nothing is saved.
   fn rules(before: State, after: State, edit tx: Tx) {
-    State { names, investors, history } = after
+    State { names, fund, investors, history } = after
     role = roles.with_rank(tx.role)
 
     only_own_name = names.all_changes(before.names, (member_id, _, _) => member_id == tx.user_id)
     tx.guard_rule("only an admin can set someone else's name", only_own_name or role is :admin)
+
+    kept_fund = tx.keeps_rule(
+      "only an admin sets the fund's name and target",
+      fund == before.fund or role is :admin,
+    )
+    proved require kept_fund
 
     are_kept = investors.all_changes(before.investors, (_, _, now) => now is not none)
     kept_rows = tx.keeps_rule("no investor is deleted", are_kept)
@@ -112,6 +126,8 @@ pub State is saved_state.Stored {
 }
 
 // ## Changing rows
+
+pub fn State.set_fund(edit self, take fund: Fund) { @fund = fund }
 
 pub fn State.add(edit self, edit tx: Tx, investor: Investor) {
   @check_name_is_free(investor)

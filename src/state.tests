@@ -39,6 +39,13 @@ test "only an admin can set someone else's name" {
   expect broken_rule("carl", :counsel, alder(), db => db.names.put("mia", "Mia")) is not none
 }
 
+test "only an admin sets the fund's name and target" {
+  renamed = Fund { name: "Kirchberg I" }
+  expect broken_rule("ada", :admin, alder(), db => db.set_fund(renamed)) is none
+  expect broken_rule("mia", each(:manager, :counsel), alder(), db => db.set_fund(renamed))
+    is not none
+}
+
 test "no investor is deleted" {
   expect broken_rule("ada", :admin, alder(), db => db.investors.remove("1"))
     == "no investor is deleted"

@@ -1,18 +1,32 @@
 // The first screen: what can close today, and whose signature would release the most.
+import icons { Icon }
 import locale
 import ../../share/amount { euros }
 import ../../share/terms { limit_text }
 import ../../src/overview { Candidate, Overview }
-import ./bars { Bar, Key, Segment }
+import ./bars { Bar, Key, Segment, percent_of }
 import ./closing_parts { ClosingTable, Rounds, WhyZero }
+import ./fund_form { FundDialog }
 import ./layout { Shell }
 
 view OverviewScreen() at "/" in Shell {
   live overview = await Server.overview.read()
+  var is_setting_fund = false
 
   <title>"Overview"</title>
-  <header><h1>"Overview"</h1></header>
+  <header>
+    <h1>{@overview.fund.name}</h1>
+    if @overview.may_set_fund {
+      <button class="ghost" on.click={@is_setting_fund = true}>
+        <Icon name={icons.pencil}/>"Name and target"
+      </button>
+    }
+  </header>
+  if @is_setting_fund {
+    <FundDialog fund={@overview.fund} on.close={@is_setting_fund = false}/>
+  }
   <Headline overview={@overview}/>
+  <Figures overview={@overview}/>
   <WhyZero closing={@overview.today.closing}/>
   <section>
     <hgroup>
@@ -39,7 +53,8 @@ view OverviewScreen() at "/" in Shell {
 view Headline(overview: Overview) {
   live usable = overview.today.closing.total
   live promised = overview.today.promised
-  live held_up = overview.signed_unconfirmed
+  live target = overview.fund.target?.euros
+  live scale = max(@promised, @target else 0)
 
   <div class="headline">
     <div>
@@ -48,15 +63,32 @@ view Headline(overview: Overview) {
       <p class="of">"of {euros(@promised)} signed on confirmed terms"</p>
     </div>
     <Bar>
-      <Segment kind="usable" amount={@usable} scale={@promised}/>
-      <Segment kind="trimmed" amount={@promised - @usable} scale={@promised}/>
+      <Segment kind="usable" amount={@usable} scale={@scale}/>
+      <Segment kind="trimmed" amount={@promised - @usable} scale={@scale}/>
+      if @target is some(target) {
+        <i class="target" style.inset-inline-start="{percent_of(target, @scale)}%"></i>
+      }
     </Bar>
-    <p class="row"><Key kind="usable">"Usable"</Key><Key kind="trimmed">"Trimmed"</Key></p>
+    <p class="row">
+      <Key kind="usable">"Usable"</Key>
+      <Key kind="trimmed">"Trimmed"</Key>
+      if @target is some(target) { <Key kind="target">{distance(@usable, target)}</Key> }
+    </p>
   </div>
+}
+
+fn distance(usable: Int, target: Int) -> Text {
+  if usable >= target { return "The target of {euros(target)} is met" }
+  "{euros(target - usable)} short of the {euros(target)} target"
+}
+
+view Figures(overview: Overview) {
+  live held_up = overview.signed_unconfirmed
+
   <dl class="stats">
     <div>
       <dt>"Trimmed by limits"</dt>
-      <dd>{euros(@promised - @usable)}</dd>
+      <dd>{euros(overview.today.promised - overview.today.closing.total)}</dd>
       if overview.today.shortfall > 0 {
         <dd>"{euros(overview.today.shortfall)} more with no limit would release it all"</dd>
       }
