@@ -24,6 +24,7 @@ test "each route keeps users apart" with scenarios {
     :shared("/_calls/dossier/open"),
     :shared("/_calls/review/queue"),
     :shared("/_calls/what_if/*"),
+    :shared("GET /investors.csv"),
     :shared("/_calls/history/*"),
   ])
 }
@@ -45,7 +46,7 @@ test "only an admin can tell what a member's email address is" with scenarios {
 
 // Someone with no role may use only these, so a route that's added later has to refuse them too.
 const only_for_team = """
-  /_calls/* except /_calls/account/* /_calls/reset/* /_calls/session /_calls/sign_out
+  /investors.csv /_calls/* except /_calls/account/* /_calls/reset/* /_calls/session /_calls/sign_out
   """
 
 // This is called for each of two users, on one server. If the test can't make an export work, it

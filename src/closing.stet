@@ -20,6 +20,10 @@ pub data Line { promise: Promise, usable: Int }
 
 pub data Closing { total: Int, lines: List<Line> }
 
+pub fn Closing.usable_by_id(self) -> Map<Text, Int> {
+  Map.of(@lines, line => (copy line.promise.id, line.usable))
+}
+
 // Whether the line is within its investor's promise, and their percentage of a fund of this size.
 spec fn keeps_terms(line: Line, total: Int) -> Bool {
   0 <= line.usable <= line.promise.euros

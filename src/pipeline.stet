@@ -27,8 +27,7 @@ pub data Pipeline { investors: List<Listed>, may_add: Bool }
 export query list(user: User, db: State, now: Now) -> Pipeline {
   (me, today) = (state.viewer(user), fund_time.today(now))
   saved = db.all_investors(me)
-  lines = closing.close(closing.counted(saved)).lines
-  usable = Map.of(lines, line => (copy line.promise.id, line.usable))
+  usable = closing.close(closing.counted(saved)).usable_by_id()
   investors = saved.map(investor => Listed {
     id: investor.id,
     terms: investor.terms,

@@ -10,6 +10,7 @@ import ./people
 import ./pipeline
 import ./reset
 import ./review
+import ./spreadsheet
 import ./state { database }
 import ./what_if
 
@@ -30,6 +31,7 @@ pub fn add(edit router: backend.Router) {
   pipeline.add_routes(edit router)
   reset.add_routes(edit router)
   review.add_routes(edit router)
+  spreadsheet.add_download(edit router)
   what_if.add_routes(edit router)
   backend.add_sign_out(edit router, database)
   router.background(() => account_mail.send_codes(database))

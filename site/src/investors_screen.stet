@@ -85,6 +85,9 @@ view InvestorsScreen(
   <title>"Investors"</title>
   <header>
     <h1>"Investors"</h1>
+    <a class="button ghost" href="/investors.csv" download="">
+      <Icon name={icons.download}/>"Download"
+    </a>
     if @list.may_add {
       <button class="primary" on.click={@is_adding = true}>
         <Icon name={icons.plus}/>"Record a promise"
