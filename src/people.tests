@@ -1,7 +1,7 @@
-import test_tabs { open_tab }
+import test_tabs { css, wait }
 import server/scenarios { TestClient, anonymous, checkpoint }
 import ../share/roles { Role }
-import ./account { mailed_code, signed_in }
+import ./account { joined, mailed_code, signed_in }
 import ./main { play }
 import ./people
 import ./reset
@@ -24,17 +24,20 @@ test "an admin invites someone as an admin, demotes them, and disables them"
   play(() => {
     (office, since) = (signed_in("admin").open_tab("/account"), checkpoint())
     office.click("People")
+    office.click("Invite someone")
     office.type("Their name", "ann")
     office.type("Their email", "ann@example.com")
-    office.type("Their role", "Admin")
+    office.click(css("input[value=admin]"))
     office.click("Invite")
     anonymous().send(Server.reset.set_password(mailed_code("ann", since), "a-password"))
 
     ann = signed_in("ann")
     expect ann.send(Server.people.list()).size == 2
-    office.click("Make ann@example.com viewer")
+    office.click("Access for ann@example.com")
+    office.click("Viewer")
     expect ann.send(Server.people.list()) fails e and e.kind is :forbidden
-    office.click("Disable ann@example.com")
+    office.click("Access for ann@example.com")
+    office.click("Disable account")
     expect ann.send(Server.people.list()) fails e and e.kind is :signed_out
   })
 }
@@ -58,5 +61,18 @@ test "an admin can disable another, even the first, but not themselves" with sce
     ann.send(Server.people.set_disabled(id_of(ann, "admin"), true))
     expect first.send(Server.people.list()) fails e and e.kind is :signed_out
     expect ann.send(Server.people.set_disabled(ann_id, true)) fails e and e.kind is :forbidden
+  })
+}
+
+test "someone who joins sees nothing until an admin gives them a role" with scenarios, test_tabs {
+  play(() => {
+    tab = joined("ann").open_tab("/")
+    expect tab.is_visible("An admin has yet to give you access to the fund.")
+    office = signed_in("admin").open_tab("/people")
+    office.click("Access for ann@example.com")
+    office.click("Legal counsel")
+    wait(5s)
+    tab.reload()
+    expect tab.is_visible("Usable today") and not tab.is_visible("People")
   })
 }

@@ -1,72 +1,108 @@
 // The admins' list of accounts. For anyone else the query is refused, and they get the error page.
+import avatar { Avatar }
+import icons { Icon }
+import widgets/dialog
+import widgets/menus
+import widgets/toasts
 import ../../share/roles { Role }
 import ../../src/people { Person }
 import ./layout { Field, Shell }
 
+table duties(role: Role) -> Str {
+  :waiting => "Sees nothing about the fund."
+  :viewer  => "Sees everything, and changes nothing."
+  :manager => "Records promises, and follows their own investors to signature."
+  :counsel => "Confirms terms or sends them back, but can't edit them."
+  :admin   => "Can change any investor, and demote or disable anyone else. Can't confirm terms."
+}
+
 view PeopleScreen() at "/people" in Shell {
   live everyone = await Server.people.list()
+  var is_inviting = false
 
   <title>"People"</title>
-  <h1>"People"</h1>
-  <ul class="list">
+  <header>
+    <hgroup>
+      <h1>"People"</h1>
+      <p>
+        "Anyone can create an account, so check their email address before you give them a role."
+      </p>
+    </hgroup>
+    <button class="primary" on.click={@is_inviting = true}>
+      <Icon name={icons.user_plus}/>"Invite someone"
+    </button>
+  </header>
+  if @is_inviting { <InviteDialog on.close={@is_inviting = false}/> }
+  <ul class="list people">
     for person in @everyone { <PersonRow person={person}/> }
   </ul>
-  <h2>"Invite someone"</h2>
-  <form
-    class="card"
-    on.submit={
-      await Server.people.invite(form)
-      form.reset()
-    }
-  >
-    <Field label="Their name" name="name" required autocomplete="off"/>
-    <Field label="Their email" name="email" type="email" required autocomplete="off"/>
-    <label>
-      "Their role"
-      <select name="role">
-        for role in Role.all key role {
-          <option value={role}>{role.label}</option>
-        }
-      </select>
-    </label>
-    <p class="muted">"An admin can demote or disable any other admin, including you."</p>
-    <button class="primary">"Invite"</button>
-  </form>
 }
 
 view PersonRow(person: Person) {
   <li tabindex="-1">
-    <div>
-      "{person.name} ({person.email})"
-      <small>
-        {person.role.name}
-        if person.is_invited { ", invited" }
-      </small>
-    </div>
+    <Avatar name={person.name}/>
+    <div>{person.name}<small>{person.email}</small></div>
+    if person.is_invited { <span class="badge">"Invited"</span> }
+    if person.is_disabled { <span class="badge danger">"Disabled"</span> }
     if person.may_change {
-      for role in Role.all.filter(it => it != person.role) key role {
-        <button
-          aria-label="Make {person.email} {role.name}"
-          on.click={await Server.people.set_role(person.id, role)}
-        >
-          "Make {role.name}"
-        </button>
-      }
-      verb = if person.is_disabled { "Enable" } else { "Disable" }
-      <button
-        aria-label="{verb} {person.email}"
-        on.click={await Server.people.set_disabled(person.id, not person.is_disabled)}
-      >
-        {verb}
-      </button>
-      if person.is_invited {
-        <button
-          aria-label="Delete {person.email}"
-          on.click={await Server.people.withdraw(person.id)}
-        >
-          "Delete"
-        </button>
-      }
+      <AccessMenu person={person}/>
+    } else {
+      <span class="muted">"{person.role.label} (you)"</span>
     }
   </li>
+}
+
+view AccessMenu(person: Person) {
+  <menus.Menu aria-label="Access for {person.email}">
+    view label() {
+      <span class.warning={person.role is :waiting}>{person.role.label}</span>
+      <Icon name={icons.chevron_down}/>
+    }
+    for role in Role.all {
+      <menus.RadioItem
+        checked={role == person.role}
+        on.click={Server.people.set_role(person.id, role)}
+      >
+        {role.label}
+      </menus.RadioItem>
+    }
+    <hr/>
+    <menus.MenuItem on.click={Server.people.set_disabled(person.id, not person.is_disabled)}>
+      if person.is_disabled { "Enable account" } else { "Disable account" }
+    </menus.MenuItem>
+    if person.is_invited {
+      <menus.MenuItem on.click={Server.people.withdraw(person.id)}>
+        "Withdraw invitation"
+      </menus.MenuItem>
+    }
+  </menus.Menu>
+}
+
+view InviteDialog(on.close) {
+  <dialog.Dialog aria-label="Invitation" class="form-dialog" on.close={on.close()}>
+    <h2>"Invite someone"</h2>
+    <form
+      on.submit={
+        await Server.people.invite(form)
+        toasts.show("Their invitation is on its way.", kind: :success)
+        on.close()
+      }
+    >
+      <Field label="Their name" name="name" required autofocus autocomplete="off"/>
+      <Field label="Their email" name="email" type="email" required autocomplete="off"/>
+      <fieldset name="role" class="stack">
+        <legend>"Their role"</legend>
+        for role in Role.all if role is not :waiting {
+          <label class="choice">
+            <input type="radio" name="role" value={role} aria-label={role.label} required/>
+            <span>{role.label}<small class="under">{duties(role)}</small></span>
+          </label>
+        }
+      </fieldset>
+      <footer>
+        <button type="button" on.click={on.close()}>"Cancel"</button>
+        <button class="primary">"Invite"</button>
+      </footer>
+    </form>
+  </dialog.Dialog>
 }
