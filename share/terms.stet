@@ -1,6 +1,6 @@
 // What an investor promises, and on what condition. A form shows the message after each `where`.
 import unicode
-import ./amount { Amount }
+import ./amount { Amount, euros }
 
 pub type InvestorName = Text
   where not unicode.trim(it).is_empty() and it.char_count() <= 120,
@@ -29,6 +29,12 @@ pub fn limit_text(limit: Limit?) -> Text {
 
 expect [percent(10), percent(24.9), percent(0.05), percent(100)]
   == ["10%", "24.9%", "0.05%", "100%"]
+
+// Gives "€25,000,000 with a limit of 10%".
+pub fn summary(promised: Terms) -> Text {
+  condition = if promised.limit is some(share) { "a limit of {percent(share)}" } else { "no limit" }
+  "{euros(promised.amount.euros)} with {condition}"
+}
 
 // Two names with the same key are taken for the same investor.
 pub fn name_key(name: Str) -> Text {

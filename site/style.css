@@ -16,6 +16,8 @@
 .doorway > main { width: 100%; max-width: 27rem; margin: auto; padding: 1.5rem }
 @media (max-width: 48rem) { .doorway { grid-template-columns: 1fr; align-content: start } }
 
+.refusal { max-width: 30rem; margin: 20vh auto 0 }
+.refusal h1 { font-size: 1.4rem }
 .sign-in { width: 100%; max-width: 24rem; margin-inline: auto }
 .signed-out { visibility: hidden }
 .sign-in-again { width: 26rem; border: 0; background: none; box-shadow: none }
@@ -71,16 +73,18 @@ hgroup > p { color: var(--muted-foreground) }
 /* The list of investors */
 .under { display: block; color: var(--muted-foreground) }
 .under.danger { color: var(--destructive) }
+.stages { margin-bottom: 1rem }
 .stages dd:first-of-type { font-size: 1.4rem }
 @media (min-width: 48rem) { .pipeline td { padding-block: .5rem } }
 
 /* Forms */
 .form-dialog { width: 34rem }
+.form-dialog .alert { margin: 0 }
 .pair { display: grid; grid-template-columns: repeat(auto-fit, minmax(12rem, 1fr)); gap: 1rem; align-items: start }
 .hint { display: block; margin-top: .25rem; color: var(--muted-foreground) }
 
 /* One investor */
-h1, td, dd, .candidates a { overflow-wrap: anywhere }
+h1, td.wrap, .terms dd, .facts dd, .candidates a { overflow-wrap: anywhere }
 .dossier { --column-width: 22rem; align-items: stretch }
 .card.stack { align-content: start }
 .card > .row:empty { display: none }
@@ -90,14 +94,14 @@ h1, td, dd, .candidates a { overflow-wrap: anywhere }
 .terms .long { grid-column: 1 / -1 }
 .terms .long dd { font: inherit; white-space: pre-wrap }
 .terms > div > dd.was { font: .85rem / 1.4 var(--font-sans); color: var(--muted-foreground) }
-.verdict { display: flex; flex-wrap: wrap; align-items: baseline; gap: .4rem .6rem }
-blockquote { flex-basis: 100%; margin: .25rem 0 0; white-space: pre-wrap; overflow-wrap: anywhere }
+.verdict { display: flex; flex-wrap: wrap; align-items: center; gap: .4rem .6rem }
+blockquote { flex-basis: 100%; margin: .25rem 0 0; padding: .45rem .75rem; border: 0; border-radius: var(--radius); background: var(--muted); color: inherit; white-space: pre-wrap; overflow-wrap: anywhere }
 
 .others { background: light-dark(#b9c4d3, #4a586c) }
 .bar.tall { height: 14px }
 .sum { display: grid; gap: .45rem; margin: 0 }
 .sum > div { display: flex; justify-content: space-between; gap: 1rem }
-.sum dt { font-weight: inherit; color: inherit }
+.sum dt { font-size: inherit; font-weight: inherit; color: inherit }
 .sum dd { flex: none; margin: 0; font-variant-numeric: tabular-nums }
 .sum .part, .sum .under { padding-inline-start: 1.1rem; font-size: .85rem; color: var(--muted-foreground) }
 .sum .result { padding-top: .5rem; border-top: 1px solid var(--border); font-weight: 650 }
@@ -124,10 +128,12 @@ blockquote { flex-basis: 100%; margin: .25rem 0 0; white-space: pre-wrap; overfl
 .timeline p { margin: 0 }
 .timeline a { font-weight: 550; color: inherit; text-decoration: none }
 .timeline a:hover { text-decoration: underline }
-.timeline blockquote { margin-block: .35rem }
+.timeline blockquote { width: fit-content; margin-block: .35rem }
 .timeline .change { margin-inline-start: auto; text-align: end; font-variant-numeric: tabular-nums }
-.note-form { display: grid; grid-template-columns: 1fr auto; align-items: start; gap: .5rem }
+.note-form { max-width: none; display: grid; grid-template-columns: 1fr auto; align-items: start; gap: .5rem }
 .note-form textarea { width: 100%; min-height: 0 }
+
+.people > li { align-items: center; gap: .75rem }
 
 /* Counsel's desk */
 .pending { display: grid; grid-template-columns: repeat(auto-fill, minmax(min(24rem, 100%), 1fr)); gap: 1rem }
@@ -135,11 +141,11 @@ blockquote { flex-basis: 100%; margin: .25rem 0 0; white-space: pre-wrap; overfl
 .pending h3 a { color: inherit; text-decoration: none }
 .pending h3 a:hover { text-decoration: underline }
 .stake { margin: 0; font-size: .9rem }
-.to-do { margin-inline-start: auto }
+.to-do { padding-inline: .45rem; border-radius: 1rem; background: var(--primary); color: var(--primary-foreground) }
 
 /* What if. Its headline is pale and dashed, so that a picture of it isn't taken for the real total. */
 .what-if { display: grid; grid-template-columns: minmax(0, 1fr); align-items: start; gap: 1.5rem }
-@media (min-width: 72rem) { .what-if { grid-template-columns: 20rem minmax(0, 1fr) } }
+@media (min-width: 80rem) { .what-if { grid-template-columns: 19rem minmax(0, 1fr) } }
 .what-if .card { --gap: .7rem }
 .what-if .card .row { --gap: .35rem }
 .what-if .pair { grid-template-columns: 1fr 1fr }

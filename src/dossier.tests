@@ -80,7 +80,7 @@ test "a manager is told what an edit will cost, and counsel what it changed"
     expect hers.has_text(css("dialog .alert"), "The usable total will be €26,666,667 lower")
     hers.type("Limit (% of the fund)", "")
     hers.click("Save for counsel")
-    expect hers.is_visible("With counsel") and not hers.is_visible("Confirm terms")
+    expect hers.is_visible("Unconfirmed") and not hers.is_visible("Confirm terms")
 
     his.reload()
     expect his.texts(css(".terms dd")) == ["€30,000,000", "No limit", "Last confirmed as 20%"]
@@ -98,12 +98,15 @@ test "Confirm stops once if the terms changed while counsel was reading" with sc
     mia = manager()
     id = mia.send(Server.pipeline.add(terms_of("Alder", 9)))
     tab = counsel().open_tab("/investors/{id}")
+    tab.click("Confirm the terms of Alder")
     change_terms(mia, id, terms_of("Alder", 90))
     wait(5s)
-    tab.click("Confirm the terms of Alder")
+    tab.click("Yes, confirm")
     expect tab.has_text(css("body"), "has changed since")
       and submission_of(mia, id).verdict is :waiting
     tab.click("Confirm the terms of Alder")
+    expect tab.is_visible("They promise €90,000,000 with no limit.")
+    tab.click("Yes, confirm")
     expect tab.is_visible("by carl on Mar 1, 2027")
       and submission_of(mia, id).verdict is :confirmed(_)
   })
@@ -123,8 +126,8 @@ test "a manager follows an investor to signature, and hands them over" with scen
 
     tab.click("Documents out")
     expect tab.texts(css(".steps .passed")) == ["In talks", "Due diligence"]
-    tab.click("Signed")
-    expect tab.is_visible("Promised: €9,000,000. Limit: 10%.")
+    tab.click("They've signed")
+    expect tab.is_visible("They promise €9,000,000 with a limit of 10%.")
     tab.click("Record the signature")
     tab.click("Withdrawn")
     tab.click("Cancel")

@@ -24,12 +24,12 @@ test "the list shows where each investor stands, and can be narrowed" with scena
     expect column[2][..3] == ["25%", "15%", "No limit"]
     expect column[3] == ["€25,000,000", "–", "€55,000,000", "–", "–", "€20,000,000", "–", "–"]
     expect column[4][..5] == ["Signed", "Due diligence", "Signed", "Withdrawn", "In talks"]
-    expect column[5][..5] == ["Confirmed", "Confirmed", "Confirmed", "–", "With counsel"]
+    expect column[5][..5] == ["Confirmed", "Confirmed", "Confirmed", "–", "Unconfirmed"]
     expect tab.texts(css(".stages dd:first-of-type"))
       == ["€33,000,000", "€80,000,000", "€11,000,000", "€197,000,000"]
 
-    tab.visit("/investors?search=ed")
-    expect tab.texts(css("tbody a")).has("Cedar") and not tab.texts(css("tbody a")).has("Gorse")
+    tab.visit("/investors?search=ced")
+    expect tab.texts(css("tbody a")) == ["Cedar"]
   })
 }
 
@@ -50,6 +50,11 @@ test "a manager records a promise, after mending their mistakes" with scenarios,
 
     tab.type("Amount promised (€)", "25m")
     expect tab.is_visible("That's €25,000,000.")
+
+    // A decimal comma mustn't be taken for a separator, which would make this 25%.
+    tab.type("Limit (% of the fund)", "2,5")
+    tab.click("Save for counsel")
+    expect tab.has_text(css(".field-error"), "Enter a plain number such as 1.50")
     tab.type("Limit (% of the fund)", "24.9")
     tab.click("Save for counsel")
     expect tab.is_visible("Alder is already on the list.")

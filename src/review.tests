@@ -114,6 +114,7 @@ test "counsel works through the queue, and a manager sees what's sent back"
     expect hers.count(css(".pending button")) == 0 and hers.count(css(".to-do")) == 0
 
     his.click("Confirm the terms of Fir")
+    his.click("Yes, confirm")
     his.click("Send back the terms of Gorse")
     his.type("What has to change?", "Which entity is investing?")
     his.click("Send to the manager")

@@ -9,7 +9,7 @@ pub view StageBadge(stage: Stage) {
 }
 
 pub table verdict_label(verdict: Verdict) -> Str {
-  :waiting         => "With counsel"
+  :waiting         => "Unconfirmed"
   :confirmed(_)    => "Confirmed"
   :sent_back(_, _) => "Sent back"
 }

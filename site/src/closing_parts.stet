@@ -45,12 +45,7 @@ pub view ClosingTable(closing: Closing) {
   ]
   live table = data_table.table(@rows, row => row.id, @columns, default_sort: "-promised")
 
-  <data_table.Table
-    table={@table}
-    label="Who counts"
-    class="closing in-pane"
-    empty="Nobody counts yet."
-  >
+  <data_table.Table table={@table} label="Who counts" class="closing" empty="Nobody counts yet.">
     view cell(row, field) {
       match field {
         "name" => {

@@ -4,7 +4,7 @@ import ../../src/dossier
 import ../../src/history
 import ./impact { ImpactFigures }
 import ./layout { Shell }
-import ./relationship { Relationship, Stages }
+import ./relationship { Relationship, StageHeader }
 import ./terms_card { TermsCard }
 import ./terms_form { EditTermsDialog }
 import ./timeline { NoteForm, Timeline }
@@ -16,8 +16,7 @@ view InvestorScreen(id: Text) at "/investors/{id}" in Shell {
   var is_editing = false
 
   <title>{@terms.name}</title>
-  <header><h1>{@terms.name}</h1></header>
-  <Stages progress={@file.progress} may_change={@file.may_change}/>
+  <StageHeader progress={@file.progress} may_change={@file.may_change}/>
   <div class="columns dossier">
     <section class="card stack">
       <h2>"Terms"</h2>

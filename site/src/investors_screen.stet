@@ -20,7 +20,7 @@ data Row {
   limit: Limit?,
   usable: Int?,
   stage: Stage,
-  verdict: Text,
+  verdict: Text?,
   due: time.Date?,
 }
 
@@ -35,7 +35,7 @@ fn row_for(listed: Listed) -> Row {
     limit: listed.terms.limit,
     usable: listed.usable,
     stage: listed.stage,
-    verdict: verdict_label(listed.verdict),
+    verdict: if listed.stage is :withdrawn { none } else { Text(verdict_label(listed.verdict)) },
     due: listed.follow_up.due,
   }
 }

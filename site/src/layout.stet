@@ -21,7 +21,7 @@ pub view Layout(children: view()) {
 }
 
 // Goes around the screens that need no account.
-pub view Doorway(children: view()) in Layout {
+pub view Doorway(children: view()) {
   <div class="doorway">
     <aside>
       <Icon name={icons.scale}/>
@@ -85,7 +85,7 @@ pub view Shell(children: view()) in Layout {
 view ToDoBadge() {
   live to_do = Server.review.to_do()
 
-  if @to_do is some(count) and count > 0 { <span class="badge primary to-do">"{count}"</span> }
+  if @to_do is some(count) and count > 0 { <span class="badge to-do">"{count}"</span> }
 }
 
 fn mark_if_in(section: Str) -> Literal? {

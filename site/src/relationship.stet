@@ -3,15 +3,15 @@ import calls
 import editing { Draft }
 import icons { Icon }
 import widgets/dialog
-import ../../share/amount { euros }
 import ../../share/stage { Stage }
-import ../../share/terms { limit_text }
+import ../../share/terms { summary }
 import ../../src/dossier { Dossier }
 import ../../src/pipeline { Progress }
 import ./badges { DueDate }
 import ./layout { Field }
 
-pub view Stages(progress: Progress, may_change: Bool) {
+// The investor's name, and a button for each stage.
+pub view StageHeader(progress: Progress, may_change: Bool) {
   live decision = calls.deciding_on(progress)
 
   action move(stage: Stage) {
@@ -20,6 +20,17 @@ pub view Stages(progress: Progress, may_change: Bool) {
     if await is_sure(progress, stage) { await Server.pipeline.move(@decision.seen, stage) }
   }
 
+  <header>
+    <hgroup>
+      <h1>{progress.terms.name}</h1>
+      if may_change { <p>"Choose a stage to move them there."</p> }
+    </hgroup>
+    if may_change and progress.stage.is_open() {
+      <button class="primary" on.click={move(:signed)}>
+        <Icon name={icons.signature}/>"They've signed"
+      </button>
+    }
+  </header>
   <div class="steps" role="group" aria-label="Stage">
     for stage in Stage.all {
       <button
@@ -40,7 +51,7 @@ pub view Stages(progress: Progress, may_change: Bool) {
 fn is_sure(progress: Progress, stage: Stage) -> Bool {
   signed = progress.terms
   if stage is :signed {
-    detail = "Promised: {euros(signed.amount.euros)}. Limit: {limit_text(signed.limit)}."
+    detail = "They promise {summary(signed)}."
     await dialog.confirm(
       "Has {signed.name} signed?",
       detail: detail,

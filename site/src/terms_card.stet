@@ -3,9 +3,8 @@ import calls
 import icons { Icon }
 import locale
 import widgets/dialog
-import widgets/toasts
 import ../../share/amount { euros }
-import ../../share/terms { Terms, limit_text }
+import ../../share/terms { Terms, limit_text, summary }
 import ../../src/review { Decision, Matter, Reason, Verdict }
 import ./badges { VerdictBadge }
 
@@ -15,6 +14,23 @@ pub view TermsCard(matter: Matter, children: view()) {
   live name = @submission.terms.name
   live decision = calls.deciding_on(@submission)
   var is_sending_back = false
+
+  // Asking first also keeps a double click from confirming the next card in the queue.
+  action confirm() {
+    skip if running
+
+    shown = copy @submission.terms
+    question = "Confirm the terms of {shown.name}?"
+    if not await dialog.confirm(
+      question,
+      detail: "They promise {summary(shown)}.",
+      accept: "Yes, confirm",
+    ) {
+      return
+    }
+
+    await Server.review.confirm(@decision.seen)
+  }
 
   action send_back(reason: Reason) {
     skip if running
@@ -28,13 +44,9 @@ pub view TermsCard(matter: Matter, children: view()) {
   <div class="row">
     if matter.may_confirm {
       <button
-        class="primary"
+        class.primary={@submission.verdict is :waiting}
         aria-label="Confirm the terms of {@name}"
-        on.click={
-          message = "The terms of {@name} are confirmed."
-          await Server.review.confirm(@decision.seen)
-          toasts.show(message, kind: :success)
-        }
+        on.click={confirm()}
       >
         <Icon name={icons.check}/>
         "Confirm terms"

@@ -4,7 +4,7 @@ import locale
 import ../../share/amount { euros }
 import ../../share/event { Event }
 import ../../share/follow_up { FollowUp }
-import ../../share/terms { Terms, limit_text }
+import ../../share/terms { Terms, limit_text, summary }
 import ../../src/history { Happening }
 
 // With `names_investors`, each line also links to the investor that it's about.
@@ -60,16 +60,6 @@ fn quotation(happened: Event) -> Text? {
     :confirmed(promised) if not promised.wording.is_blank() => copy promised.wording
     else => none
   }
-}
-
-fn summary(promised: Terms) -> Text {
-  condition = if promised.limit is none {
-    "no limit"
-  } else {
-    "a limit of {limit_text(promised.limit)}"
-  }
-
-  "{euros(promised.amount.euros)} with {condition}"
 }
 
 fn differences(was: Terms, now: Terms) -> List<Text> {

@@ -33,6 +33,7 @@ view WhatIfScreen() at "/what-if" in Shell {
   </header>
   <div class="what-if">
     <div class="card stack">
+      <NewcomerFields on.enter={@newcomer = value}/>
       <h2>"Who's in"</h2>
       <div class="row">
         <button class="small" on.click={@ticks = Map()}>"As today"</button>
@@ -47,7 +48,6 @@ view WhatIfScreen() at "/what-if" in Shell {
           on.tick={@ticks[choice.promise.id] = value}
         />
       }
-      <NewcomerFields on.enter={@newcomer = value}/>
     </div>
     if @shown.value is some(outcome) {
       <div class="stack" class.stale={@shown.is_stale}>
