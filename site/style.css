@@ -12,6 +12,7 @@
 .doorway { display: grid; grid-template-columns: 1fr 1fr; min-height: 100dvh }
 .doorway > aside { display: grid; align-content: center; gap: 1.25rem; padding: clamp(1.5rem, 6vw, 6rem); background: #12294a; color: #c9d7ea; font-size: 1.1rem }
 .doorway > aside svg { width: 3rem; height: 3rem; color: #e2b75c }
+.doorway > aside p { margin: 0 }
 .doorway .name { font: 600 clamp(1.75rem, 4vw, 3rem) / 1.1 var(--font-heading); color: white }
 .doorway > main { width: 100%; max-width: 27rem; margin: auto; padding: 1.5rem }
 @media (max-width: 48rem) { .doorway { grid-template-columns: 1fr; align-content: start } }
@@ -148,8 +149,18 @@ blockquote { flex-basis: 100%; margin: .25rem 0 0; padding: .45rem .75rem; borde
 @media (min-width: 80rem) { .what-if { grid-template-columns: 19rem minmax(0, 1fr) } }
 .what-if .card { --gap: .7rem }
 .what-if .card .row { --gap: .35rem }
-.what-if .pair { grid-template-columns: 1fr 1fr }
-.what-if .stale { opacity: .6; transition: opacity .2s .15s }
+.what-if .pair { grid-template-columns: 1fr 1fr; margin-bottom: .75rem }
+.what-if .alert { max-width: none }
+.what-if .stale > * { opacity: .6; transition: opacity .2s .15s }
+
+/* The total stays in view while the boxes are ticked. */
+.choices { position: relative; max-height: max(14rem, 100dvh - 24rem); margin: -.25rem; padding: .25rem; overflow-y: auto }
+@media (width < 80rem) {
+  .what-if > .outcome { display: contents }
+  .outcome > .headline { order: -1 }
+  .choices { max-height: 40dvh }
+}
+
 .choice { display: flex; align-items: start; gap: .6rem; font-weight: 400 }
 .choice > input { flex: none; margin-top: .2rem }
 .headline.imagined { --usable: inherit; border: 1.5px dashed var(--usable); background: var(--card); color: var(--muted-foreground) }

@@ -21,6 +21,7 @@ pub data Candidate { promise: Promise, stage: Stage, manager: Text, preview: Pre
 pub data Overview {
   fund: FundDetails,
   may_set_fund: Bool,
+  has_investors: Bool,
   today: Explained,
   candidates: List<Candidate>,  // Those who would release the most come first.
   total_if_all_sign: Int,
@@ -38,6 +39,7 @@ export query read(user: User, db: State) -> Overview {
   Overview {
     fund: shown(db.fund_details(me)),
     may_set_fund: me.may(:set_fund),
+    has_investors: not investors.is_empty(),
     today: explanation.explain(counted),
     candidates,
     total_if_all_sign: closing.total_of(counted + ready.map(it => Promise.of(it.id, it.terms))),

@@ -3,6 +3,7 @@ import server/scenarios { kill, start }
 import ./account { signed_in }
 import ./main { play }
 import ./team { change_terms, counsel, manager, move_to, set_up_fund, terms_of }
+import ./pipeline
 
 fn total(tab: BrowserTab) -> Text { tab.texts(css(".headline .total")).join("") }
 
@@ -78,12 +79,15 @@ test "an edit takes an investor out of the total, which may leave nothing"
   })
 }
 
-test "a fund with nobody in it says so" with scenarios, test_tabs {
+test "a new fund says how to begin, and one promise doesn't yet count" with scenarios, test_tabs {
   play(() => {
-    tab = manager().open_tab("/")
-    expect total(tab) == "€0"
-      and tab.is_visible("Nobody counts yet.")
-      and tab.count(css(".alert")) == 0
+    mia = manager()
+    tab = mia.open_tab("/")
+    expect total(tab) == "€0" and tab.is_visible("How a promise comes to count")
+    _ = mia.send(Server.pipeline.add(terms_of("Alder", 9)))
+    wait(5s)
+    expect total(tab) == "€0" and tab.is_visible("Nobody counts yet.")
+    expect tab.count(css(".alert")) == 0 and tab.count(css(".candidates li")) == 0
   })
 }
 

@@ -26,26 +26,45 @@ view OverviewScreen() at "/" in Shell {
     <FundDialog fund={@overview.fund} on.close={@is_setting_fund = false}/>
   }
   <Headline overview={@overview}/>
-  <Figures overview={@overview}/>
-  <WhyZero closing={@overview.today.closing}/>
+  if @overview.has_investors { <Details overview={@overview}/> } else { <FirstSteps/> }
+}
+
+view FirstSteps() {
+  <section>
+    <h2>"How a promise comes to count"</h2>
+    <ol class="rounds">
+      <li>
+        "A relationship manager records it, with its percentage limit, under "
+        <a href="/investors">"Investors"</a> "."
+      </li>
+      <li>"Legal counsel confirms its terms, under " <a href="/review">"Review"</a> "."</li>
+      <li>"The manager records the signature."</li>
+      <li>"It counts, trimmed to whatever its limit allows of the final total."</li>
+    </ol>
+  </section>
+}
+
+view Details(overview: Overview) {
+  <Figures overview={overview}/>
+  <WhyZero closing={overview.today.closing}/>
   <section>
     <hgroup>
       <h2>"One more signature"</h2>
       <p>"Each of these has confirmed terms. The figures are for that signature alone."</p>
     </hgroup>
-    <Candidates candidates={@overview.candidates}/>
+    <Candidates candidates={overview.candidates}/>
   </section>
   <section>
     <hgroup>
       <h2>"Who counts"</h2>
       <p>"Investors who have signed, on terms that counsel has confirmed."</p>
     </hgroup>
-    <ClosingTable closing={@overview.today.closing}/>
+    <ClosingTable closing={overview.today.closing}/>
   </section>
-  if not @overview.today.rounds.is_empty() {
+  if not overview.today.rounds.is_empty() {
     <section>
       <h2>"How the trimming went"</h2>
-      <Rounds explained={@overview.today}/>
+      <Rounds explained={overview.today}/>
     </section>
   }
 }

@@ -41,16 +41,18 @@ view WhatIfScreen() at "/what-if" in Shell {
         <button class="small" on.click={tick_all(true)}>"Everyone"</button>
       </div>
       if @choices.is_empty() { <p class="muted">"There are no investors yet."</p> }
-      for choice in @choices key choice.promise.id {
-        <ChoiceBox
-          choice={choice}
-          is_in={@ids.has(choice.promise.id)}
-          on.tick={@ticks[choice.promise.id] = value}
-        />
-      }
+      <div class="choices stack">
+        for choice in @choices key choice.promise.id {
+          <ChoiceBox
+            choice={choice}
+            is_in={@ids.has(choice.promise.id)}
+            on.tick={@ticks[choice.promise.id] = value}
+          />
+        }
+      </div>
     </div>
     if @shown.value is some(outcome) {
-      <div class="stack" class.stale={@shown.is_stale}>
+      <div class="outcome stack" class.stale={@shown.is_stale}>
         <Result outcome={outcome} unconfirmed={@chosen.filter(choice => not choice.is_confirmed)}/>
       </div>
     }
@@ -71,7 +73,7 @@ view ChoiceBox(choice: Choice, is_in: Bool, on.tick: Bool) {
         } else if choice.is_confirmed {
           "Not signed"
         } else {
-          <span class="warning">"Not confirmed"</span>
+          <span class="warning">"Unconfirmed"</span>
         }
       </small>
     </span>
