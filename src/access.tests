@@ -1,13 +1,15 @@
-import calls { Seen }
+import calls { Edit, Seen }
 import server/access_test { Customer }
+import server/request_search
 import server/scenarios { anonymous }
 import server/two_worlds
 import ./account { joined, signed_in }
 import ./main { play }
 import ./people { invited }
-import ./team { confirm_terms, counsel, submission_of, terms_of }
+import ./team { add_signed, assignment_of, confirm_terms, counsel, submission_of, terms_of }
 import ./pipeline
 import ./review
+import ./overview
 
 // This fails if a user can see or change what's another's, or use what's only for admins. It finds
 // each export by itself. What the team is meant to share is listed here.
@@ -41,7 +43,49 @@ test "only an admin can tell what a member's email address is" with scenarios {
       () => admin.post_call(Server.people.invite("Ann", "ann@example.com", :viewer)),
       () => admin.post_call(Server.people.invite("Ann", "amy@example.com", :viewer)),
     )
+    terms = terms_of("Alder", 9)
+    _ = bo.post_call(Server.pipeline.edit_terms("some-id", Edit.of(terms, terms)))
   })
+}
+
+test "nobody outside the team can tell what's been promised, or by whom" with scenarios {
+  set_time_limit(5m)
+  two_worlds.run(play, worlds => {
+    (mia, stranger) = (invited("mia", :manager).0, joined("stranger"))
+    id = add_signed(mia, counsel(), terms_of("Alder", 9))
+    _ = worlds.secretly_either(
+      owner: mia,
+      outsiders: [copy stranger, anonymous()],
+      () => mia.post_call(Server.pipeline.add(terms_of("Birch", 40, 25))),
+      () => mia.post_call(Server.pipeline.add(terms_of("Cedar", 30))),
+    )
+
+    _ = stranger.post_call(Server.pipeline.hand_over(Seen.of(assignment_of(mia, id)), "someone"))
+    fund = mia.send(Server.overview.read()).fund
+    _ = stranger.post_call(Server.overview.set_fund(Edit.of(fund, fund)))
+
+    // A name that's taken would give an investor away.
+    _ = stranger.post_call(Server.pipeline.add(terms_of("Birch", 1)))
+    _ = stranger.post_call(
+      Server.pipeline.edit_terms(id, Edit.of(terms_of("Alder", 9), terms_of("Birch", 9)))
+    )
+  })
+}
+
+test "someone whose role is taken away is refused at once" with scenarios {
+  play(() => {
+    (mia, mia_id) = invited("mia", :manager)
+    id = mia.send(Server.pipeline.add(terms_of("Alder", 9)))
+    signed_in("admin").send(Server.people.set_role(mia_id, :waiting))
+    change = Edit.of(terms_of("Alder", 9), terms_of("Alder", 1))
+    expect mia.send(Server.pipeline.list()) fails e and e.kind is :forbidden
+    expect mia.send(Server.pipeline.edit_terms(id, change)) fails e and e.kind is :forbidden
+  })
+}
+
+test "no request breaks a rule, or panics" (seed: request_search.Seed) with scenarios {
+  set_time_limit(5m)
+  request_search.run(play, seed, set_up_users)
 }
 
 // Someone with no role may use only these, so a route that's added later has to refuse them too.
@@ -59,6 +103,8 @@ fn set_up_users(name: Str) -> Customer {
   id = user.send(Server.pipeline.add(terms_of("{name} pensions", 9)))
   confirm_terms(lawyer, id)
   lawyer.send(Server.review.send_back(Seen.of(submission_of(lawyer, id)), "Ask {name}."))
+  other_id = user.send(Server.pipeline.add(terms_of("{name} insurance", 5, 10)))
+  user.send(Server.pipeline.hand_over(Seen.of(assignment_of(user, other_id)), leaver_id))
   Customer {
     people: [user],
     staff: [copy admin, lawyer],

@@ -5,7 +5,8 @@ import ./account { joined, signed_in }
 import ./main { play }
 import ./people { invited }
 import ./team {
-  change_terms, confirm_terms, counsel, manager, move_to, set_up_fund, submission_of, terms_of,
+  assignment_of, change_terms, confirm_terms, counsel, manager, move_to, set_up_fund, submission_of,
+  terms_of,
 }
 import ./dossier
 
@@ -106,9 +107,7 @@ test "following an investor to signature keeps counsel's confirmation" with scen
     confirm_terms(counsel(), id)
     move_to(mia, id, :signed)
     _ = mia.send(Server.pipeline.plan(id, Edit.of(FollowUp {}, FollowUp { contact: "Ines" })))
-    mia.send(
-      Server.pipeline.hand_over(Seen.of(mia.send(Server.dossier.open(id)).assignment), max_id)
-    )
+    mia.send(Server.pipeline.hand_over(Seen.of(assignment_of(mia, id)), max_id))
 
     saved = mia.send(Server.dossier.open(id))
     expect saved.matter.submission.verdict is :confirmed(_) and saved.progress.stage is :signed
@@ -134,7 +133,7 @@ test "an investor can only be handed to someone who can look after them" with sc
     signed_in("admin").send(Server.people.set_disabled(left_id, true))
     expect mia.send(Server.pipeline.managers()).map(it => it.name) == ["Admin", "mia"]
     id = mia.send(Server.pipeline.add(terms_of("Alder", 9)))
-    seen = Seen.of(mia.send(Server.dossier.open(id)).assignment)
+    seen = Seen.of(assignment_of(mia, id))
     for other_id in [carl_id, left_id, "nobody"] {
       expect mia.send(Server.pipeline.hand_over(seen, other_id)) fails e and e.kind is :invalid
     }

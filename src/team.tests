@@ -21,6 +21,10 @@ pub fn submission_of(client: TestClient, id: Str) -> Submission {
   copy client.send(Server.dossier.open(id)).matter.submission
 }
 
+pub fn assignment_of(client: TestClient, id: Str) -> pipeline.Assignment {
+  copy client.send(Server.dossier.open(id)).assignment
+}
+
 pub fn confirm_terms(client: TestClient, id: Str) {
   client.send(Server.review.confirm(Seen.of(submission_of(client, id))))
 }
