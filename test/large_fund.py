@@ -1,0 +1,91 @@
+#!/usr/bin/env python3
+"""Fills the built server with 1,000 investors, and checks its figures against a plain version.
+
+The first three investors' limits add up to 99.97%, and the rest are tiny beside them. Such a fund is
+slow to trim, since it sheds the euros that are lost to rounding one round at a time.
+"""
+import json, os, random, re, subprocess, tempfile, time, urllib.request, uuid
+from decimal import Decimal
+
+URL = os.environ["URL"]
+PASSWORD = "a-long-test-password"
+
+
+class Client:
+    cookie = ""
+
+    def call(self, path, **arguments):
+        headers = {"content-type": "application/json", "origin": URL, "cookie": self.cookie,
+                   "idempotency-key": str(uuid.uuid4())}
+        request = urllib.request.Request(f"{URL}/_calls/{path}", json.dumps(arguments).encode(), headers)
+        with urllib.request.urlopen(request, timeout=60) as reply:
+            self.cookie = reply.headers.get("set-cookie", self.cookie).split(";")[0]
+            return json.loads(reply.read() or "null", parse_float=Decimal)
+
+
+def wait_for(find):
+    for _ in range(300):
+        if found := find():
+            return found
+        time.sleep(0.1)
+    raise TimeoutError("the server never got that far")
+
+
+def is_up():
+    try:
+        return urllib.request.urlopen(f"{URL}/healthz", timeout=5).status == 200
+    except OSError:
+        return False
+
+
+def sign_in_both(log_path):
+    admin, counsel = Client(), Client()
+    admin.call("account/sign_in", email="admin@example.com", password=PASSWORD)
+    admin.call("people/invite", name="Carl", email="carl@example.com", role="counsel")
+    code = wait_for(lambda: re.search(r"/reset#([\w-]+)", open(log_path).read()))[1]
+    counsel.call("reset/set_password", code=code, password=PASSWORD)
+    counsel.call("account/sign_in", email="carl@example.com", password=PASSWORD)
+    return admin, counsel
+
+
+def trim_repeatedly(promises):
+    """Takes (euros, hundredths of a percent) for each investor, and returns the usable total."""
+    unlimited = sum(euros for euros, share in promises if share is None)
+    limited = [(euros, share) for euros, share in promises if share is not None]
+    total = sum(euros for euros, _ in promises)
+    while (lower := unlimited + sum(min(e, total * s // 10_000) for e, s in limited)) < total:
+        total = lower
+    return total
+
+
+def check(admin, counsel):
+    draw = random.Random(1)
+    signed = [(100_000_000_000, share) for share in (3_333, 3_331, 3_333)]
+    signed += [(draw.randint(1, 999), None) for _ in range(497)]
+    unsigned = [(draw.randint(1, 999), None) for _ in range(500)]
+    for number, (euros, share) in enumerate(signed + unsigned):
+        terms = {"name": f"Investor {number}", "amount": str(euros), "limit": share and share / 100}
+        id = admin.call("pipeline/add", terms=terms)
+        counsel.call("review/confirm", seen={"id": id, "terms": terms, "verdict": "waiting"})
+        if number < len(signed):
+            admin.call("pipeline/move", seen={"id": id, "terms": terms, "stage": "in_talks"}, stage="signed")
+
+    began = time.monotonic()
+    overview = admin.call("overview/read")
+    print(f"The overview took {time.monotonic() - began:.2f} s.")
+    assert overview["today"]["closing"]["total"] == trim_repeatedly(signed)
+    assert overview["total_if_all_sign"] == trim_repeatedly(signed + unsigned)
+    best = overview["candidates"][0]["preview"]["total"]
+    assert best == trim_repeatedly(signed + [max(unsigned, key=lambda promise: promise[0])])
+
+
+with tempfile.TemporaryDirectory() as folder, open(f"{folder}/log", "w") as log:
+    settings = {"DATA": f"{folder}/data", "SMTP": "log",
+                "ADMIN_EMAIL": "admin@example.com", "ADMIN_PASSWORD": PASSWORD}
+    server = subprocess.Popen([os.environ["PROGRAM"]], env=os.environ | settings, stdout=log, stderr=log)
+    try:
+        wait_for(is_up)
+        check(*sign_in_both(log.name))
+    finally:
+        server.terminate()
+        server.wait()
