@@ -4,7 +4,9 @@ import server/scenarios { TestClient }
 import ./account { signed_in }
 import ./main { play }
 import ./people { invited }
-import ./team { change_terms, counsel, manager, move_to, set_up_fund, submission_of, terms_of }
+import ./team {
+  change_terms, counsel, manager, move_to, set_up_fund, submission_of, terms_of, width,
+}
 import ./history
 
 // Tries every change on the investor, and expects just those that the dossier offers to work.
@@ -52,6 +54,8 @@ test "an investor's screen shows what they'd release, and for whom" with scenari
     expect tab.texts(css(".sum > :not(.part) dd"))
       == ["€100,000,000", "+ €20,625,000", "+ €16,875,000", "€137,500,000"]
     expect tab.texts(css(".part > *")) == ["Birch", "€9,375,000", "Cedar", "€7,500,000"]
+    expect ["others", "usable", "released"].map(kind => width(tab, ".bar .{kind}"))
+      == ["72.7%", "15%", "12.3%"]
 
     tab.visit("/investors/{ids["Cedar"]}")
     expect tab.is_visible("What they add today")
@@ -124,6 +128,10 @@ test "a manager follows an investor to signature, and hands them over" with scen
     expect tab.has_text(css(".facts"), "Send the booklet")
       and tab.is_visible("Overdue: Feb 26, 2027")
 
+    tab.click("Investors")
+    expect tab.has_text(css("tbody"), "Send the booklet")
+      and tab.is_visible("Overdue: Feb 26, 2027")
+    tab.click("Alder")
     tab.click("Documents out")
     expect tab.texts(css(".steps .passed")) == ["In talks", "Due diligence"]
     tab.click("They've signed")

@@ -27,7 +27,7 @@ test "the history says who did what, and what it did to the total" with scenario
   })
 }
 
-test "the fund's history is in order of time, and its pages join up" with scenarios {
+test "the fund's history is in order of time, and its pages join up" with scenarios, test_tabs {
   play(() => {
     mia = manager()
     ids = ["Alder", "Birch"].map(name => mia.send(Server.pipeline.add(terms_of(name, 9))))
@@ -40,6 +40,10 @@ test "the fund's history is in order of time, and its pages join up" with scenar
     second = mia.send(Server.history.of_fund(first.next))
     expect second.happenings.map(it => it.investor) == ["Birch", "Birch", "Alder"]
     expect second.next is none
+
+    tab = mia.open_tab("/activity")
+    tab.click("Older")
+    expect tab.texts(css(".timeline a")) == ["Birch", "Birch", "Alder"]
   })
 }
 

@@ -2,14 +2,12 @@ import test_tabs { BrowserTab, css, wait }
 import server/scenarios { kill, start }
 import ./account { signed_in }
 import ./main { play }
-import ./team { change_terms, counsel, manager, move_to, set_up_fund, terms_of }
+import ./team {
+  change_terms, counsel, manager, confirm_terms, move_to, set_up_fund, terms_of, width,
+}
 import ./pipeline
 
 fn total(tab: BrowserTab) -> Text { tab.texts(css(".headline .total")).join("") }
-
-fn width(tab: BrowserTab, selector: Str) -> Text {
-  (tab.attribute(css(selector), "style") else "").replace("width:", "").replace(";", "").trim()
-}
 
 test "the overview adds up only what's signed and confirmed" with scenarios, test_tabs {
   play(() => {
@@ -113,5 +111,20 @@ test "an admin sets a target, which only usable money counts towards" with scena
       ..fund,
       target: none,
     }))) fails e and e.kind is :forbidden
+  })
+}
+
+test "only the best five signatures are shown, until the rest are asked for"
+    with scenarios, test_tabs {
+  play(() => {
+    (mia, carl) = (manager(), counsel())
+    for size in [3, 6, 1, 5, 2, 4] {
+      confirm_terms(carl, mia.send(Server.pipeline.add(terms_of("{size}", size))))
+    }
+
+    tab = mia.open_tab("/")
+    expect tab.texts(css(".candidates a")) == ["6", "5", "4", "3", "2"]
+    tab.click("Show all 6")
+    expect tab.texts(css(".candidates a")) == ["6", "5", "4", "3", "2", "1"]
   })
 }

@@ -107,7 +107,7 @@ pub data Colleague { key id: Text, name: Text }
 
 // Those whom an investor can be handed to.
 export query managers(user: User) -> List<Colleague> {
-  state.viewer(user).permit(:add_investor)
+  _ = state.viewer(user)
   database.members()
     .list().items
     .filter(state.can_manage)

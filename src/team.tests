@@ -1,5 +1,6 @@
 // The people and the terms that the scenes share.
 import calls { Edit, Seen }
+import test_tabs { BrowserTab, css }
 import server/scenarios { TestClient }
 import ../share/amount { Amount }
 import ../share/stage { Stage }
@@ -69,4 +70,9 @@ pub fn set_up_fund(mia: TestClient, carl: TestClient) -> Map<Text, Text> {
   }
 
   ids
+}
+
+// How much of its bar a segment fills, such as "57.1%".
+pub fn width(tab: BrowserTab, selector: Str) -> Text {
+  (tab.attribute(css(selector), "style") else "").replace("width:", "").replace(";", "").trim()
 }

@@ -3,7 +3,7 @@ import server/scenarios
 import ./main { play }
 import ./overview
 import ./people { invited }
-import ./team { counsel, manager, set_up_fund }
+import ./team { counsel, manager, set_up_fund, width }
 
 fn headline(tab: BrowserTab) -> Text { tab.texts(css(".headline p")).join(" ") }
 
@@ -17,6 +17,8 @@ test "investors can be put in and left out, without changing the fund" with scen
 
     tab.click("All confirmed")
     expect headline(tab) == "€160,000,000 of €266,000,000 promised, and €60,000,000 more than today"
+    expect width(tab, ".headline .usable") == "60.2%"
+      and width(tab, ".headline .trimmed") == "39.8%"
     tab.click("Everyone")
     expect tab.is_visible("This assumes that counsel confirms the terms of Gorse and Fir.")
 
@@ -45,5 +47,19 @@ test "someone new is tried with their limit, or left out if it's unreadable"
     tab.type("Limit (%)", "five")
     expect headline(tab).ends_with("the same as today")
       and tab.has_text(css("body"), "They're left out")
+  })
+}
+
+test "the page can work with the largest amount under the tightest limit"
+    with scenarios, test_tabs {
+  play(() => {
+    mia = manager()
+    _ = set_up_fund(mia, counsel())
+    tab = mia.open_tab("/what-if")
+    tab.type("Amount (€)", "100bn")
+    expect tab.texts(css(".total")) == ["€100,175,000,000"]
+    tab.type("Limit (%)", "0.01")
+    expect tab.texts(css(".closing tbody td"))[..6]
+      == ["A new investor", "€100,000,000,000", "€99,999,989,999", "€10,001", "0.01%", "0.01%"]
   })
 }

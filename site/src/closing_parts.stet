@@ -86,11 +86,11 @@ pub view Rounds(explained: Explained) {
 
 // Promises that come to nothing look like a fault, unless the reason is given.
 pub view WhyZero(closing: Closing) {
-  live limits = closing.lines.sum(line => line.promise.limit?.units else 10_000)
+  live limits = closing.lines.sum(line => Percent(line.promise.limit else 100))
 
-  if closing.total == 0 and 0 < @limits < 10_000 {
+  if closing.total == 0 and 0 < @limits < 100 {
     <p class="alert warning">
-      "Nothing can close yet. Everyone who counts has a limit, and their limits add up to only {percent(Percent.units(@limits))}. Someone has to hold the rest of the fund."
+      "Nothing can close yet. Everyone who counts has a limit, and their limits add up to only {percent(@limits)}. Someone has to hold the rest of the fund."
     </p>
   }
 }
