@@ -100,6 +100,19 @@ test "however a confirmation races an edit, the edited terms aren't confirmed" w
   }))
 }
 
+test "counsel is shown which words changed since they confirmed" with scenarios, test_tabs {
+  play(() => {
+    (mia, carl) = (manager(), counsel())
+    first = Terms { ..terms_of("Alder", 9, 10), wording: "At most 10% at the final closing." }
+    id = mia.send(Server.pipeline.add(first))
+    confirm_terms(carl, id)
+    change_terms(mia, id, Terms { ..first, wording: "At most 10% at the second closing." })
+    change_terms(mia, id, Terms { ..first, wording: "At most 10% at the first closing." })
+    tab = carl.open_tab("/review")
+    expect tab.texts(css(".terms del")) == ["final"] and tab.texts(css(".terms ins")) == ["first"]
+  })
+}
+
 test "counsel works through the queue, and a manager sees what's sent back"
     with scenarios, test_tabs {
   play(() => {

@@ -2,6 +2,8 @@
 import calls
 import icons { Icon }
 import locale
+import extra/diff_view
+import extra/prose_diff
 import widgets/dialog
 import ../../share/amount { euros }
 import ../../share/terms { Terms, limit_text, summary }
@@ -93,7 +95,7 @@ view TermsList(now: Terms, was: Terms?) {
     <Term label="Promised" now={euros(now.amount.euros)} was={euros(@earlier.amount.euros)}/>
     <Term label="Limit" now={limit_text(now.limit)} was={limit_text(@earlier.limit)}/>
     if not (now.wording.is_blank() and @earlier.wording.is_blank()) {
-      <Term label="Wording" now={now.wording} was={@earlier.wording} class="long"/>
+      <Wording now={now.wording} was={@earlier.wording}/>
     }
   </dl>
 }
@@ -102,12 +104,24 @@ view Term(label: Str, now: Str, was: Str, ...div) {
   <div ...>
     <dt>{label}</dt>
     <dd>{now}</dd>
-    if was != now {
-      <dd class="was">
-        "Last confirmed as "
-        <del>
-          if was.is_blank() { "blank" } else { {was} }
-        </del>
+    if was != now { <dd class="was">"Last confirmed as " <del>{was}</del></dd> }
+  </div>
+}
+
+// One changed word is easy to miss in a long clause, so this marks it.
+view Wording(now: Str, was: Str) {
+  <div class="long">
+    if was == now {
+      <dt>"Wording"</dt>
+      <dd>{now}</dd>
+    } else {
+      <dt>"Wording, against what was last confirmed"</dt>
+      <dd>
+        <diff_view.Prose
+          before={prose_diff.from_text(was)}
+          after={prose_diff.from_text(now)}
+          whole_text={true}
+        />
       </dd>
     }
   </div>
