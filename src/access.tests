@@ -6,7 +6,7 @@ import server/two_worlds
 import ./account { joined, signed_in }
 import ./main { play }
 import ./people { invited }
-import ./team { add_signed, assignment_of, confirm_terms, counsel, submission_of, terms_of }
+import ./team { add_signed, assignment_of, confirm_terms, counsel, move_to, submission_of, terms_of }
 import ./pipeline
 import ./review
 import ./overview
@@ -100,11 +100,12 @@ fn set_up_users(name: Str) -> Customer {
   expect signed_out.post("/_calls/sign_out", "").status() == 204
   ((user, _), (leaver, leaver_id)) = (invited(name, :manager), invited("left-{name}", :manager))
   lawyer = counsel("counsel-{name}")
-  id = user.send(Server.pipeline.add(terms_of("{name} pensions", 9)))
-  confirm_terms(lawyer, id)
-  lawyer.send(Server.review.send_back(Seen.of(submission_of(lawyer, id)), "Ask {name}."))
   other_id = user.send(Server.pipeline.add(terms_of("{name} insurance", 5, 10)))
   user.send(Server.pipeline.hand_over(Seen.of(assignment_of(user, other_id)), leaver_id))
+  id = user.send(Server.pipeline.add(terms_of("{name} pensions", 9)))
+  move_to(user, id, :documents_out)
+  confirm_terms(lawyer, id)
+  lawyer.send(Server.review.send_back(Seen.of(submission_of(lawyer, id)), "Ask {name}."))
   Customer {
     people: [user],
     staff: [copy admin, lawyer],

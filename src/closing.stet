@@ -94,6 +94,7 @@ pub fn preview(promises: [Promise], newcomer: Promise) -> Preview {
 pub proof fn one_more_signature(before: [Promise], newcomer: Promise, after: [Promise]) {
   require after == before + [newcomer]
   claim preview(before, newcomer).total == close(after).total
+  claim preview(before, newcomer).own == close(after).lines[before.size].usable
   claim every i in 0..before.size {
     close(before).lines[i].usable <= close(after).lines[i].usable
   }
