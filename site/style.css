@@ -17,7 +17,7 @@
 .doorway > main { width: 100%; max-width: 27rem; margin: auto; padding: 1.5rem }
 @media (max-width: 48rem) { .doorway { grid-template-columns: 1fr; align-content: start } }
 
-.refusal { max-width: 30rem; margin: 20vh auto 0 }
+.refusal { max-width: 30rem; margin: 15vh auto 0 }
 .refusal h1 { font-size: 1.4rem }
 .sign-in { width: 100%; max-width: 24rem; margin-inline: auto }
 .signed-out { visibility: hidden }
@@ -154,7 +154,7 @@ blockquote { flex-basis: 100%; margin: .25rem 0 0; padding: .45rem .75rem; borde
 .what-if .stale > * { opacity: .6; transition: opacity .2s .15s }
 
 /* The total stays in view while the boxes are ticked. */
-.choices { position: relative; max-height: max(14rem, 100dvh - 24rem); margin: -.25rem; padding: .25rem; overflow-y: auto }
+.choices { position: relative; max-height: max(14rem, 100dvh - 23rem); margin-inline: -.25rem; padding: .6rem .25rem; overflow-y: auto; border-block: 1px solid var(--border); gap: .7rem }
 @media (width < 80rem) {
   .what-if > .outcome { display: contents }
   .outcome > .headline { order: -1 }

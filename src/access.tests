@@ -6,7 +6,9 @@ import server/two_worlds
 import ./account { joined, signed_in }
 import ./main { play }
 import ./people { invited }
-import ./team { add_signed, assignment_of, confirm_terms, counsel, move_to, submission_of, terms_of }
+import ./team {
+  add_signed, assignment_of, confirm_terms, counsel, move_to, submission_of, terms_of,
+}
 import ./pipeline
 import ./review
 import ./overview

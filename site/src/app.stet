@@ -1,5 +1,4 @@
-// The page. Each screen is a view with an address. To add one, write it in a file of its own and
-// import that file here.
+// The page. Each screen is a view with an address, in one of the files that are imported here.
 import calls { CallError }
 import site
 import ./layout { Doorway, Layout }
@@ -24,13 +23,13 @@ view ErrorPage(error: CallError) at else in Layout {
   if error.kind is :signed_out and not Server.session_ended {
     <Doorway><SignInForm/></Doorway>
   } else {
-    <main class="card stack refusal">
+    <div class="card stack refusal">
       <h1>{error.message}</h1>
       <div class="row">
         // This loads the page afresh, in case they've been given a role meanwhile.
         <a href="/" class="button primary" rel="external">"Go to the overview"</a>
         <button class="ghost" on.click={Server.sign_out("/")}>"Sign out"</button>
       </div>
-    </main>
+    </div>
   }
 }

@@ -90,7 +90,7 @@ pub view WhyZero(closing: Closing) {
 
   if closing.total == 0 and 0 < @limits < 100 {
     <p class="alert warning">
-      "Nothing can close yet. Everyone who counts has a limit, and their limits add up to only {percent(@limits)}. Someone has to hold the rest of the fund."
+      "Nothing can close. Everyone who counts has a limit, and their limits add up to only {percent(@limits)}. Someone has to hold the rest of the fund."
     </p>
   }
 }
