@@ -148,3 +148,14 @@ test "a manager follows an investor to signature, and hands them over" with scen
     expect not tab.is_visible("Edit terms") and not tab.is_visible("Plan follow-up")
   })
 }
+
+test "an edit isn't said to lower the total if the investor doesn't count"
+    with scenarios, test_tabs {
+  play(() => {
+    mia = manager()
+    ids = set_up_fund(mia, counsel())
+    tab = mia.open_tab("/investors/{ids["Elm"]}")
+    tab.click("Edit terms")
+    expect tab.texts(css("dialog .alert")) == ["Any change removes counsel's confirmation."]
+  })
+}
