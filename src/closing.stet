@@ -90,13 +90,32 @@ pub fn preview(promises: [Promise], newcomer: Promise) -> Preview {
   Preview { own, released: total - before - own, total }
 }
 
-// A preview is what then happens, and nobody is the worse for the newcomer.
+// The order of the list makes no difference to the total, or to anyone's usable amount.
+pub proof fn order_is_ignored(one: [Promise], other: [Promise]) {
+  require is_permutation(one, other)
+  claim close(one).total == close(other).total
+  claim every line in close(one).lines {
+    every same in close(other).lines { same.promise != line.promise or same.usable == line.usable }
+  }
+
+  permutation_map(one, other, promise => promise.pledge())
+  trimming.order_is_ignored(
+    one.map(promise => promise.pledge()),
+    other.map(promise => promise.pledge()),
+  )
+}
+
+// A preview is what then happens, wherever the newcomer stands in the list, and nobody is the worse
+// for them.
 pub proof fn one_more_signature(before: [Promise], newcomer: Promise, after: [Promise]) {
-  require after == before + [newcomer]
+  require is_permutation(after, before + [newcomer])
   claim preview(before, newcomer).total == close(after).total
-  claim preview(before, newcomer).own == close(after).lines[before.size].usable
-  claim every i in 0..before.size {
-    close(before).lines[i].usable <= close(after).lines[i].usable
+  claim every line in close(after).lines {
+    line.promise != newcomer or line.usable == preview(before, newcomer).own
+  }
+
+  claim every was in close(before).lines {
+    every now in close(after).lines { now.promise != was.promise or was.usable <= now.usable }
   }
 
   prove total_of(before) <= total_of(after)

@@ -46,3 +46,12 @@ test "one signature can lift the total from zero, or fail to" {
     == Preview { own: 4 * million, released: 6 * million, total: 10 * million }
   expect preview(stuck, promise("Cedar", 400, 39.99)) == Preview { own: 0, released: 0, total: 0 }
 }
+
+test "a preview is what then happens, wherever the newcomer is listed" {
+  var promises: List<Promise> = [promise("Alder", 60), promise("Birch", 40, 25)]
+  promises.insert(each(0..=2), promise("Cedar", 90, 25))
+  closed = close(promises)
+  expect closed.total == 120 * million
+  expect closed.lines.map(line => (line.promise.name, line.usable / million)).sorted()
+    == [("Alder", 60), ("Birch", 30), ("Cedar", 30)]
+}

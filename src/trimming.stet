@@ -97,6 +97,11 @@ pub spec fn is_ceiling(pledges: [Pledge], total: Int) -> Bool {
 
 // ## Lemmas
 
+pub proof fn order_is_ignored(one: [Pledge], other: [Pledge]) {
+  require is_permutation(one, other)
+  claim every total: Int { allowed_sum(one, total) == allowed_sum(other, total) }
+}
+
 proof fn promises_are_ceiling(pledges: [Pledge]) {
   claim is_ceiling(pledges, pledges.sum(pledge => pledge.euros))
 
