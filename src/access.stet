@@ -40,8 +40,13 @@ pub fn Teammate.permit(self, action: Action) {
 
 pub fn State.fund_details(self, _teammate: Teammate) -> Fund { @fund }
 
+// Every investor who is saved, for claims to speak of.
+pub spec fn State.saved_investors(self) -> [Investor] { @investors.entries().map(entry => entry.1) }
+
 // The whole team sees every investor, since each one's limit depends on all the others.
 pub fn State.all_investors(self, _teammate: Teammate) -> List<Investor> {
+  claim identical(result, @saved_investors())
+
   @investors.all().values()
 }
 

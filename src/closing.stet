@@ -3,6 +3,7 @@
 // trimming.stet's arithmetic.
 import ../share/amount { Euros }
 import ../share/terms { Limit, Terms }
+import ./figures
 import ./investor { Investor }
 import ./trimming { Pledge }
 
@@ -25,7 +26,7 @@ pub fn Closing.usable_by_id(self) -> Map<Text, Int> {
 }
 
 // Whether the line is within its investor's promise, and their percentage of a fund of this size.
-spec fn keeps_terms(line: Line, total: Int) -> Bool {
+pub spec fn keeps_terms(line: Line, total: Int) -> Bool {
   0 <= line.usable <= line.promise.euros
     and (if line.promise.limit is some(percent) {
       line.usable * 100 * 100 <= percent.units * total
@@ -44,6 +45,8 @@ pub fn counted(investors: [Investor]) -> List<Promise> {
         limit: it.terms.limit,
       })
 
+  claim identical(result, figures.counting(investors))
+
   investors.filter(it => it.counts()).map(it => Promise.of(it.id, it.terms))
 }
 
@@ -52,6 +55,7 @@ pub fn close(promises: [Promise]) -> Closing {
   claim every line in result.lines { keeps_terms(line, result.total) }
   claim result.total == result.lines.sum(line => line.usable)
   claim result.total == total_of(promises)
+  claim figures.is_closing(promises, result)
 
   total = total_of(promises)
   lines = promises.map(promise => Line { promise, usable: promise.pledge().usable(total) })
@@ -59,6 +63,8 @@ pub fn close(promises: [Promise]) -> Closing {
 }
 
 pub fn total_of(promises: [Promise]) -> Int {
+  claim figures.is_total(promises, result)
+
   trimming.usable_total(promises.map(promise => promise.pledge()))
 }
 
@@ -81,6 +87,7 @@ pub fn preview(promises: [Promise], newcomer: Promise) -> Preview {
   claim result.total == total_of(promises) + result.own + result.released
   claim result.released >= 0
     and keeps_terms(Line { promise: newcomer, usable: result.own }, result.total)
+  claim figures.is_preview(promises, newcomer, result)
 
   var pledges = promises.map(promise => promise.pledge())
   before = trimming.usable_total(pledges)

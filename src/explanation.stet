@@ -10,6 +10,7 @@ pub data Explained { closing: Closing, promised: Int, rounds: List<Round>, short
 
 pub fn explain(promises: [Promise]) -> Explained {
   claim result.closing == closing.close(promises)
+  claim result.promised == promises.sum(promise => promise.euros)
 
   Explained {
     closing: closing.close(promises),

@@ -6,6 +6,7 @@ import ../share/stage { Stage }
 import ./account
 import ./closing { Preview, Promise }
 import ./explanation { Explained }
+import ./figures { counting, promise_of }
 import ./investor { Investor }
 import ./state { Fund, State }
 
@@ -28,14 +29,45 @@ pub data Overview {
   signed_unconfirmed: List<Promise>,
 }
 
+spec fn awaiting_signature(investors: [Investor]) -> [Promise] {
+  investors
+    .filter(it => it.stage is not :signed | :withdrawn and it.review is :confirmed(_))
+    .map(it => promise_of(it))
+}
+
+spec fn awaiting_counsel(investors: [Investor]) -> [Promise] {
+  investors
+    .filter(it => it.stage is :signed and it.review is not :confirmed(_))
+    .map(it => promise_of(it))
+}
+
 export query read(user: User, db: State) -> Overview {
+  spec today = counting(db.saved_investors())
+  spec unsigned = awaiting_signature(db.saved_investors())
+  claim if succeeds {
+    figures.is_closing(today, result.today.closing)
+      and result.today.promised == today.sum(it => it.euros)
+      and figures.is_total(today + unsigned, result.total_if_all_sign)
+      and result.signed_unconfirmed == awaiting_counsel(db.saved_investors())
+  }
+
+  // Everyone who is ready to sign is previewed once, with their own figures.
+  claim if succeeds {
+    is_permutation(result.candidates.map(it => it.promise), unsigned)
+      and every it in result.candidates { figures.is_preview(today, it.promise, it.preview) }
+  }
+
   me = state.viewer(user)
   investors = db.all_investors(me)
   counted = closing.counted(investors)
   ready = investors.filter(it => it.stage.is_open() and it.review is :confirmed(_))
   held_up = investors.filter(it => it.stage is :signed and not it.counts())
   var candidates = ready.map(it => candidate(db, counted, it))
+  prove identical(ready.map(it => Promise.of(it.id, it.terms)), unsigned)
+  prove identical(candidates.map(it => it.promise), unsigned)
+  spec unsorted = candidates
   candidates.sort_by(it => (-it.preview.released, -it.preview.total))
+  proof permutation_map(candidates, unsorted, it => it.promise)
   Overview {
     fund: shown(db.fund_details(me)),
     may_set_fund: me.may(:set_fund),
@@ -48,6 +80,9 @@ export query read(user: User, db: State) -> Overview {
 }
 
 fn candidate(db: State, counted: [Promise], investor: Investor) -> Candidate {
+  claim identical(result.promise, promise_of(investor))
+  claim figures.is_preview(counted, result.promise, result.preview)
+
   promise = Promise.of(investor.id, investor.terms)
   Candidate {
     promise,
