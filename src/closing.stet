@@ -21,10 +21,6 @@ pub data Line { promise: Promise, usable: Int }
 
 pub data Closing { total: Int, lines: List<Line> }
 
-pub fn Closing.usable_by_id(self) -> Map<Text, Int> {
-  Map.of(@lines, line => (copy line.promise.id, line.usable))
-}
-
 // Whether the line is within its investor's promise, and their percentage of a fund of this size.
 pub spec fn keeps_terms(line: Line, total: Int) -> Bool {
   0 <= line.usable <= line.promise.euros
@@ -66,6 +62,16 @@ pub fn total_of(promises: [Promise]) -> Int {
   claim figures.is_total(promises, result)
 
   trimming.usable_total(promises.map(promise => promise.pledge()))
+}
+
+// An investor's usable amount in a fund of this size, or none unless they count.
+pub fn usable_amount(investor: Investor, total: Int) -> Int? {
+  require total >= 0
+  claim (result is not none) == figures.counts(investor)
+  claim (result else 0) == figures.usable(investor, total)
+
+  if not investor.counts() { return none }
+  Promise.of(investor.id, investor.terms).pledge().usable(total)
 }
 
 // No other way of sharing out the fund keeps everyone's terms and comes to more.

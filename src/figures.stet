@@ -23,6 +23,10 @@ pub spec fn allowed(promise: Promise, total: Int) -> Int {
   min(promise.euros, (promise.limit?.units else 10_000) * total / 10_000)
 }
 
+pub spec fn usable(investor: Investor, total: Int) -> Int {
+  if counts(investor) { allowed(promise_of(investor), total) } else { 0 }
+}
+
 // Whether what the promises allow adds up to this total, and would fall short of any larger one.
 pub spec fn is_total(promises: [Promise], total: Int) -> Bool {
   total >= 0 and total == promises.sum(it => allowed(it, total)) and every larger: Int {
@@ -42,4 +46,24 @@ pub spec fn is_preview(promises: [Promise], newcomer: Promise, preview: Preview)
   is_total(promises + [newcomer], preview.total)
     and preview.own == allowed(newcomer, preview.total)
     and is_total(promises, preview.total - preview.own - preview.released)
+}
+
+// ## What follows from those
+
+// So two replies that each claim to have the total agree on it.
+pub proof fn there_is_one_total(promises: [Promise], one: Int, other: Int) {
+  require is_total(promises, one) and is_total(promises, other)
+  claim one == other
+}
+
+// The brief's own rule, for whatever shows `usable` amounts at such a total.
+pub proof fn usable_amounts_keep_terms(investors: [Investor], total: Int) {
+  require is_total(counting(investors), total)
+  claim investors.sum(it => usable(it, total)) == total
+  claim every it in investors {
+    0 <= usable(it, total) <= it.terms.amount.euros
+      and (if it.terms.limit is some(percent) {
+        usable(it, total) * 100 * 100 <= percent.units * total
+      })
+  }
 }

@@ -6,6 +6,7 @@ import ../share/stage { Stage }
 import ../share/terms { Terms }
 import ./account
 import ./closing
+import ./figures
 import ./fund_time
 import ./investor { Investor }
 import ./review { Verdict }
@@ -24,14 +25,30 @@ pub data Listed {
 
 pub data Pipeline { investors: List<Listed>, may_add: Bool }
 
+// Whether the row is this investor's, with their own usable amount in a fund of this size.
+spec fn is_row_of(investor: Investor, total: Int, listed: Listed) -> Bool {
+  (listed.id, listed.terms, listed.stage) == (investor.id, investor.terms, investor.stage)
+    and (listed.verdict is :confirmed(_)) == (investor.review is :confirmed(_))
+    and (listed.usable is not none) == figures.counts(investor)
+    and (listed.usable else 0) == figures.usable(investor, total)
+}
+
 export query list(user: User, db: State, now: Now) -> Pipeline {
+  spec everyone = db.saved_investors()
+  spec shown_total = result.investors.sum(listed => listed.usable else 0)
+  claim if succeeds {
+    figures.is_total(figures.counting(everyone), shown_total)
+      and result.investors.size == everyone.size
+      and every i, listed in result.investors { is_row_of(everyone[i], shown_total, listed) }
+  }
+
   (me, today) = (state.viewer(user), fund_time.today(now))
   saved = db.all_investors(me)
-  usable = closing.close(closing.counted(saved)).usable_by_id()
+  total = closing.total_of(closing.counted(saved))
   investors = saved.map(investor => Listed {
     id: investor.id,
     terms: investor.terms,
-    usable: usable.get(investor.id),
+    usable: closing.usable_amount(investor, total),
     stage: investor.stage,
     verdict: review.verdict(db, investor),
     manager: account.name_of(db, investor.manager_id),
@@ -39,6 +56,8 @@ export query list(user: User, db: State, now: Now) -> Pipeline {
     is_overdue: investor.is_overdue(today),
   })
 
+  proof figures.usable_amounts_keep_terms(saved, total)
+  prove investors.sum(listed => listed.usable else 0) == total
   Pipeline { investors, may_add: me.may(:add_investor) }
 }
 

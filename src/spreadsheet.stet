@@ -7,6 +7,8 @@ import server/sheets
 import server/verbs { Verbs }
 import ./account
 import ./closing
+import ./figures
+import ./investor { Investor }
 import ./state { database, State, Teammate }
 
 pub fn add_download(edit router: backend.Router) {
@@ -17,25 +19,53 @@ pub fn add_download(edit router: backend.Router) {
 }
 
 fn sheet(db: State, me: Teammate) -> csv.Writer {
-  investors = db.all_investors(me)
-  usable = closing.close(closing.counted(investors)).usable_by_id()
-  var rows = csv.Writer.for_people(',', [:words, :words, :words, :words])
-  rows.write_row([
+  var writer = csv.Writer.for_people(',', [:words, :words, :words, :words])
+  writer.write_row([
     "Investor", "Manager", "Stage", "Terms confirmed", "Promised (EUR)", "Limit (%)",
     "Usable (EUR)",
   ])
 
-  for investor in investors {
-    rows.write_row([
-      investor.terms.name,
-      account.name_of(db, investor.manager_id),
-      investor.stage.label,
-      if investor.review is :confirmed(_) { "Yes" } else { "No" },
-      "{investor.terms.amount.euros}",
-      if investor.terms.limit is some(limit) { "{limit}" } else { "" },
-      "{usable.get(investor.id) else 0}",
-    ])
+  for row in rows(db, me) { writer.write_row(row) }
+  writer
+}
+
+// The cells under those headings, with a row for each investor.
+fn rows(db: State, me: Teammate) -> List<List<Text>> {
+  spec everyone = db.saved_investors()
+  claim result.size == everyone.size
+  claim any total: Int {
+    figures.is_total(figures.counting(everyone), total)
+      and every i, row in result { is_row_of(everyone[i], total, row) }
   }
 
-  rows
+  investors = db.all_investors(me)
+  total = closing.total_of(closing.counted(investors))
+  investors.map(investor => cells(db, investor, total))
+}
+
+fn cells(db: State, investor: Investor, total: Int) -> List<Text> {
+  require total >= 0
+  claim is_row_of(investor, total, result)
+
+  [
+    investor.terms.name,
+    account.name_of(db, investor.manager_id),
+    investor.stage.label,
+    if investor.review is :confirmed(_) { "Yes" } else { "No" },
+    "{investor.terms.amount.euros}",
+    if investor.terms.limit is some(limit) { "{limit}" } else { "" },
+    "{closing.usable_amount(investor, total) else 0}",
+  ]
+}
+
+// Whether the row names this investor, and has their standing, their terms and their usable amount
+// in a fund of this size.
+spec fn is_row_of(investor: Investor, total: Int, row: [Text]) -> Bool {
+  row.size == 7
+    and row[0] == investor.terms.name
+    and row[2] == investor.stage.label
+    and (row[3] == "Yes") == (investor.review is :confirmed(_))
+    and row[4].to_int() == investor.terms.amount.euros
+    and (if investor.terms.limit is some(limit) { row[5] == "{limit}" } else { row[5] == "" })
+    and row[6].to_int() == figures.usable(investor, total)
 }
