@@ -1,6 +1,8 @@
 // How a saved investor may change. `State.rules` holds every change to these, whichever mutation
 // made it. They're written apart from access.stet's tests, so that a slip in one doesn't pass the
 // other. `was` is none for an investor who is being added.
+import ../share/event { Event }
+import ../share/follow_up { FollowUp }
 import ../share/roles { Role }
 import ./investor { Investor }
 
@@ -26,5 +28,35 @@ pub fn is_reviewed_by(user_id: Str, role: Role, was: Investor?, now: Investor) -
     :waiting => was?.terms != now.terms
     :confirmed(stamp) => role is :counsel and stamp.by == user_id and now.author_id != user_id
     :sent_back(stamp, _) => role is :counsel and stamp.by == user_id
+  }
+}
+
+// Whether the event tells what happened to the investor, and all of it. `manager` is the name of
+// whoever now looks after them.
+pub fn is_told_by(event: Event, was: Investor?, now: Investor, manager: Str) -> Bool {
+  previous = was
+    else return event == :added(now.terms)
+      and now.stage is :in_talks
+      and now.follow_up == FollowUp {}
+
+  match event {
+    :added(_) => false
+    :edited(old_terms, terms) => old_terms == previous.terms
+      and terms != old_terms
+      and now == Investor { ..previous, terms, author_id: now.author_id, review: :waiting }
+    :confirmed(terms) => terms == now.terms
+      and now.review is :confirmed(_)
+      and previous.review is not :confirmed(_)
+      and now == Investor { ..previous, review: now.review }
+    :sent_back(reason) => now.review is :sent_back(_, given)
+      and given == reason
+      and now == Investor { ..previous, review: now.review }
+    :moved(stage) => stage != previous.stage and now == Investor { ..previous, stage }
+    :planned(follow_up) => follow_up != previous.follow_up
+      and now == Investor { ..previous, follow_up }
+    :handed_over(name) => name == manager
+      and now.manager_id != previous.manager_id
+      and now == Investor { ..previous, manager_id: now.manager_id }
+    :noted(_) => now == previous
   }
 }

@@ -122,6 +122,18 @@ pub State is saved_state.Stored {
 
     kept_history = tx.keeps_rule("the history is only added to, in one's own name", only_grows)
     proved require kept_history
+
+    are_true = history.all_changes(before.history, (key, _, line) => {
+      (id, entry) = (key.0, line else return true)
+      now = investors.get(id) else return false
+      manager = names.get(now.manager_id) else ""
+      entry.at == tx.now
+        and history.count_under(id) == before.history.count_under(id) + 1
+        and investor_rules.is_told_by(entry.event, before.investors.get(id), now, manager)
+    })
+
+    kept_truth = tx.keeps_rule("a line of history tells its own change, once", are_true)
+    proved require kept_truth
   }
 }
 

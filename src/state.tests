@@ -1,5 +1,6 @@
 // These tests break each rule in `State.rules` on purpose. The mutations never do, so nothing else
 // would notice if a rule were weakened or removed.
+import ../share/follow_up { FollowUp }
 import ./investor { Stamp }
 import ./team { terms_of }
 
@@ -15,6 +16,12 @@ fn entry(author_id: Str) -> Entry {
 
 fn confirmed() -> Investor { Investor { ..alder(), review: :confirmed(stamp("carl")) } }
 
+fn sent_back() -> Investor {
+  Investor { ..alder(), review: :sent_back(stamp("carl"), "Unclear") }
+}
+
+fn birch() -> Investor { Investor { ..alder(), id: "2", terms: terms_of("Birch", 5) } }
+
 // Returns the name of the rule that the edit breaks, starting from a State that has one investor.
 fn broken_rule(user_id: Str, role: Role, was: Investor, make_edit: fn(edit State)) -> Text? {
   var before = State {}
@@ -26,12 +33,41 @@ fn broken_rule(user_id: Str, role: Role, was: Investor, make_edit: fn(edit State
   tx.broken_rule.map(error => Text(error.text()))
 }
 
-fn may_save(user_id: Str, role: Role, was: Investor, now: Investor) -> Bool {
+// The same, for saving an investor with a line of history that has this event.
+fn broken_by_telling(
+  user_id: Str,
+  role: Role,
+  was: Investor,
+  now: Investor,
+  event: Event,
+) -> Text? {
   broken_rule(user_id, role, was, db => {
     db.investors.put(now.id, now)
-    db.history.put((now.id, "second"), entry(user_id))
-  }) is none
+    db.history.put((now.id, "second"), Entry { ..entry(user_id), event })
+  })
 }
+
+// The same, with the event that fits best.
+fn broken_by(user_id: Str, role: Role, was: Investor, now: Investor) -> Text? {
+  broken_by_telling(user_id, role, was, now, event_for(was, now))
+}
+
+fn event_for(was: Investor, now: Investor) -> Event {
+  if now.id != was.id { return :added(now.terms) }
+  if now.terms != was.terms { return :edited(was.terms, now.terms) }
+  if now.stage != was.stage { return :moved(now.stage) }
+  if now.follow_up != was.follow_up { return :planned(now.follow_up) }
+  if now.manager_id != was.manager_id { return :handed_over("") }
+  if now.review == was.review { return :noted("Called") }
+  if now.review is :sent_back(_, reason) { :sent_back(reason) } else { :confirmed(now.terms) }
+}
+
+// Several rules may refuse one change, so the tests say which has to.
+const manager_rule = "only their manager or an admin changes an investor"
+const edit_rule = "new terms wait for counsel, in their author's name"
+const counsel_rule = "only counsel reviews terms, and never their own"
+const growth_rule = "the history is only added to, in one's own name"
+const truth_rule = "a line of history tells its own change, once"
 
 test "only an admin can set someone else's name" {
   expect broken_rule("mia", :manager, alder(), db => db.names.put("mia", "Mia")) is none
@@ -52,47 +88,48 @@ test "no investor is deleted" {
 }
 
 test "only a manager or an admin adds an investor, as their own and unconfirmed" {
-  birch = Investor { ..alder(), id: "2", terms: terms_of("Birch", 5) }
-  expect may_save("mia", each(:manager, :admin), alder(), birch)
-  expect not may_save("mia", each(:waiting, :viewer, :counsel), alder(), birch)
-  expect not may_save("max", :manager, alder(), Investor { ..birch, author_id: "max" })
-  expect not may_save("mia", :manager, alder(), Investor { ..birch, review: confirmed().review })
+  expect broken_by("mia", each(:manager, :admin), alder(), birch()) is none
+  expect broken_by("mia", each(:waiting, :viewer, :counsel), alder(), birch()) == manager_rule
+  expect broken_by("max", :manager, alder(), Investor { ..birch(), author_id: "max" })
+    == manager_rule
+  expect broken_by("mia", :manager, alder(), Investor { ..birch(), review: confirmed().review })
+    == edit_rule
 }
 
 test "only their manager or an admin edits an investor's terms, and in their own name" {
   edited = Investor { ..alder(), terms: terms_of("Alder", 10) }
-  expect may_save("mia", :manager, alder(), edited)
-  expect not may_save("mia", each(:viewer, :counsel), alder(), edited)
-  expect may_save("ada", :admin, alder(), Investor { ..edited, author_id: "ada" })
-  expect not may_save("ada", :admin, alder(), edited)
-  expect not may_save("max", :manager, alder(), Investor { ..edited, author_id: "max" })
-  expect not may_save("ada", :admin, alder(), Investor { ..alder(), author_id: "ada" })
+  expect broken_by("mia", :manager, alder(), edited) is none
+  expect broken_by("mia", each(:viewer, :counsel), alder(), edited) == manager_rule
+  expect broken_by("ada", :admin, alder(), Investor { ..edited, author_id: "ada" }) is none
+  expect broken_by("ada", :admin, alder(), edited) == edit_rule
+  expect broken_by("max", :manager, alder(), Investor { ..edited, author_id: "max" })
+    == manager_rule
+  expect broken_by("ada", :admin, alder(), Investor { ..alder(), author_id: "ada" }) == edit_rule
 }
 
 test "only their manager or an admin records a signature, or hands an investor over" {
   changed = each(Investor { ..alder(), stage: :signed }, Investor { ..alder(), manager_id: "max" })
-  expect may_save("mia", :manager, alder(), changed) and may_save("ada", :admin, alder(), changed)
-  expect not may_save("max", each(:viewer, :manager, :counsel), alder(), changed)
+  expect broken_by("mia", :manager, alder(), changed) is none
+  expect broken_by("ada", :admin, alder(), changed) is none
+  expect broken_by("max", each(:viewer, :manager, :counsel), alder(), changed) == manager_rule
 }
 
 test "an edit can't keep the confirmation" {
   new_terms = each(terms_of("Alder", 10), terms_of("Alder", 9, 5), terms_of("Aspen", 9))
-  expect not may_save("mia", :manager, confirmed(), Investor { ..confirmed(), terms: new_terms })
-  expect may_save("mia", :manager, confirmed(), Investor { ..alder(), terms: new_terms })
+  expect broken_by("mia", :manager, confirmed(), Investor { ..confirmed(), terms: new_terms })
+    == edit_rule
+  expect broken_by("mia", :manager, confirmed(), Investor { ..alder(), terms: new_terms }) is none
 }
 
 test "only counsel reviews terms, in their own name, and never confirms their own" {
-  sent_back = Investor { ..alder(), review: :sent_back(stamp("carl"), "Unclear") }
-  reviewed = each(confirmed(), copy sent_back)
-  expect may_save("carl", :counsel, alder(), reviewed)
-  expect not may_save("carl", each(:viewer, :manager, :admin), alder(), reviewed)
-  expect not may_save("cleo", :counsel, alder(), reviewed)
-  expect not may_save("mia", :counsel, alder(), Investor {
-    ..alder(),
-    review: :confirmed(stamp("mia")),
-  })
+  reviewed = each(confirmed(), sent_back())
+  expect broken_by("carl", :counsel, alder(), reviewed) is none
+  expect broken_by("carl", each(:viewer, :manager, :admin), alder(), reviewed) == counsel_rule
+  expect broken_by("cleo", :counsel, alder(), reviewed) == counsel_rule
 
-  expect not may_save("mia", :manager, sent_back, alder())
+  own = Investor { ..alder(), review: :confirmed(stamp("mia")) }
+  expect broken_by("mia", :counsel, alder(), own) == counsel_rule
+  expect broken_by("mia", :manager, sent_back(), alder()) == counsel_rule
 }
 
 test "every change to an investor is in their history" {
@@ -106,10 +143,70 @@ test "the history is only added to, in one's own name" {
   expect broken_rule("carl", :counsel, alder(), db => db.history.put(new_key, entry("carl")))
     is none
   expect broken_rule("carl", :counsel, alder(), db => db.history.put(new_key, entry("mia")))
-    is not none
+    == growth_rule
   expect broken_rule("vera", :viewer, alder(), db => db.history.put(new_key, entry("vera")))
-    is not none
+    == growth_rule
   expect broken_rule("ada", :admin, alder(), db => db.history.put(("1", "first"), entry("ada")))
-    is not none
-  expect broken_rule("ada", :admin, alder(), db => db.history.remove(("1", "first"))) is not none
+    == growth_rule
+  expect broken_rule("ada", :admin, alder(), db => db.history.remove(("1", "first"))) == growth_rule
+}
+
+// One change of each kind to Alder, and who may make it. Changes of one kind differ in a detail.
+fn changes() -> List<(Text, Role, Investor)> {
+  [
+    ("mia", :manager, birch()),
+    ("mia", :manager, Investor { ..birch(), terms: terms_of("Birch", 6) }),
+    ("mia", :manager, Investor { ..alder(), terms: terms_of("Alder", 10) }),
+    ("mia", :manager, Investor { ..alder(), terms: terms_of("Alder", 9, 5) }),
+    ("mia", :manager, Investor { ..alder(), stage: :signed }),
+    ("mia", :manager, Investor { ..alder(), stage: :withdrawn }),
+    ("mia", :manager, Investor { ..alder(), follow_up: FollowUp { contact: "Ines" } }),
+    ("mia", :manager, Investor { ..alder(), follow_up: FollowUp { contact: "Jan" } }),
+    ("mia", :manager, Investor { ..alder(), manager_id: "max" }),
+    ("mia", :manager, alder()),
+    ("carl", :counsel, confirmed()),
+    ("carl", :counsel, sent_back()),
+    ("carl", :counsel, Investor { ..alder(), review: :sent_back(stamp("carl"), "Too low") }),
+  ]
+}
+
+test "a line of history can't tell of another change" {
+  for (user_id, role, now) in changes() {
+    for (_, _, other) in changes() {
+      broken = broken_by_telling(user_id, role, alder(), now, event_for(alder(), other))
+      expect if other == now { broken is none } else { broken == truth_rule }
+    }
+  }
+}
+
+test "a line of history can't have the wrong terms or the wrong manager" {
+  (ten, other) = (terms_of("Alder", 10), terms_of("Alder", 8))
+  edited = Investor { ..alder(), terms: ten }
+  handed = Investor { ..alder(), manager_id: "max" }
+  expect broken_by_telling("mia", :manager, alder(), edited, :edited(other, ten)) == truth_rule
+  expect broken_by_telling("carl", :counsel, alder(), confirmed(), :confirmed(other)) == truth_rule
+  expect broken_by_telling("mia", :manager, alder(), handed, :handed_over("Moe")) == truth_rule
+}
+
+test "a line of history can't leave out part of a change" {
+  now = each(
+    birch(),
+    Investor { ..alder(), terms: terms_of("Alder", 10) },
+    Investor { ..alder(), manager_id: "max" },
+  )
+  also_signed = Investor { ..now, stage: :signed }
+  expect broken_by_telling("mia", :manager, alder(), also_signed, event_for(alder(), now))
+    == truth_rule
+}
+
+test "a line of history can't be backdated, doubled, or about nobody" {
+  backdated = Entry { ..entry("mia"), at: Moment.epoch() - 1s }
+  expect broken_rule("mia", :manager, alder(), db => db.history.put(("1", "second"), backdated))
+    == truth_rule
+  expect broken_rule("mia", :manager, alder(), db => db.history.put(("2", "second"), entry("mia")))
+    == truth_rule
+  expect broken_rule("mia", :manager, alder(), db => {
+    db.history.put(("1", "second"), entry("mia"))
+    db.history.put(("1", "third"), entry("mia"))
+  }) == truth_rule
 }
