@@ -91,6 +91,9 @@ pub fn can_manage(member: members.Member) -> Bool {
   roles.with_rank(member.role) is :manager | :admin and not member.disabled and not member.invited
 }
 
+// A line of the history, for claims to speak of.
+pub spec fn State.saved_line(self, key: (Text, Text)) -> Entry? { @history.row(key) }
+
 // An investor's history, newest first.
 pub fn State.history_of(self, _teammate: Teammate, id: Str) -> List<((Text, Text), Entry)> {
   @history.all().under(id).reversed().to_list()

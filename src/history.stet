@@ -18,6 +18,14 @@ pub data Happening {
   total_after: Int,
 }
 
+// Whether it's a saved line of that investor's history, with the event and the totals that were
+// saved.
+spec fn is_saved(db: State, shown: Happening) -> Bool {
+  db.saved_line((shown.investor_id, shown.id)) is some(entry)
+    and (shown.event, shown.at) == (entry.event, entry.at)
+    and (shown.total_before, shown.total_after) == (entry.total_before, entry.total_after)
+}
+
 fn happening(db: State, me: Teammate, key: (Text, Text), entry: Entry) -> Happening {
   (investor_id, id) = key
   Happening {
@@ -34,6 +42,10 @@ fn happening(db: State, me: Teammate, key: (Text, Text), entry: Entry) -> Happen
 
 // Gives one investor's whole history, newest first.
 export query of_investor(user: User, db: State, id: Text) -> List<Happening> {
+  claim if succeeds {
+    every shown in result { shown.investor_id == id and is_saved(db, shown) }
+  }
+
   me = state.viewer(user)
   db.history_of(me, id).map(((key, entry)) => happening(db, me, key, entry))
 }
@@ -43,6 +55,10 @@ pub data ActivityPage { happenings: List<Happening>, next: Text? }
 
 // Gives a page of the whole fund's history, newest first.
 export query of_fund(user: User, db: State, before: Text?) -> ActivityPage {
+  claim if succeeds {
+    every shown in result.happenings { is_saved(db, shown) }
+  }
+
   me = state.viewer(user)
   page = db.history_page(me, before else "")
   happenings = page.items.map(((key, entry)) => happening(db, me, key, entry))

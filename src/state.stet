@@ -12,6 +12,7 @@ import ../share/event { Event }
 import ../share/roles { Role }
 import ../share/terms { name_key }
 import ./closing
+import ./figures
 import ./investor { Investor }
 import ./investor_rules
 
@@ -134,7 +135,21 @@ pub State is saved_state.Stored {
 
     kept_truth = tx.keeps_rule("a line of history tells its own change, once", are_true)
     proved require kept_truth
+
+    // This has no guard, which would trim the whole fund twice more for each change.
+    if not tx.skips_proof {
+      proved require every key: (Text, Text) {
+        if before.history.row(key) is none and history.row(key) is some(entry) {
+          before.has_total(entry.total_before) and after.has_total(entry.total_after)
+        }
+      }
+    }
   }
+}
+
+// Whether this is the usable total of the saved investors who count.
+pub spec fn State.has_total(self, total: Int) -> Bool {
+  figures.is_total(figures.counting(@saved_investors()), total)
 }
 
 // ## Changing rows
@@ -167,7 +182,11 @@ fn State.record(edit self, edit tx: Tx, investor_id: Str, take event: Event, tot
   @history.insert((investor_id, tx.new_id()), entry)
 }
 
-fn State.usable_total(self) -> Int { closing.total_of(closing.counted(@investors.all().values())) }
+fn State.usable_total(self) -> Int {
+  claim @has_total(result)
+
+  closing.total_of(closing.counted(@investors.all().values()))
+}
 
 // The index would refuse a second one too, but not in words.
 fn State.check_name_is_free(self, investor: Investor) {
