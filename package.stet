@@ -9,6 +9,8 @@ limits src/main.stet
   may edit ($DATA or data) including $MORE_DATA
   // A history line's totals are proved and not guarded, so no change may skip the proof.
   nobody may use saved_state.Tx.skip_proof
+  // What someone saw has to come from their page.
+  nobody may use calls.Seen.of
 
 // The sites that the page may load from or send to. It checks each address against this as it runs (stet doc NEEDS, Pages).
 limits site

@@ -43,6 +43,8 @@ pub fn State.fund_details(self, _teammate: Teammate) -> Fund { @fund }
 // Every investor who is saved, for claims to speak of.
 pub spec fn State.saved_investors(self) -> [Investor] { @investors.entries().map(entry => entry.1) }
 
+pub spec fn State.saved_investor(self, id: Str) -> Investor? { @investors.row(id) }
+
 // The whole team sees every investor, since each one's limit depends on all the others.
 pub fn State.all_investors(self, _teammate: Teammate) -> List<Investor> {
   claim identical(result, @saved_investors())

@@ -1,6 +1,7 @@
 // Starts the server, which embeds the built page. Its settings are HOST, PORT, HOSTS, DATA,
 // STET_BEHIND_PROXY, ADMIN_NAME, ADMIN_EMAIL, ADMIN_PASSWORD and those in mail_settings.stet.
 
+import calls
 import cores
 import settings
 import system
@@ -12,8 +13,19 @@ import server/earlier_pages
 import server/http
 import server/saved_state
 import ./people
+import ./review
 import ./routes
 import ./state { database }
+
+// Whichever mutation records a confirmation, it's of the investor and the terms that the page sent
+// as seen. `State.rules` allows no confirmation without such a line of history.
+claim before state.State.record(_, _, id, event, _) {
+  if event is :confirmed(terms) {
+    any calls.Seen<review.Submission>.check_unchanged(seen, _, _) returned _ {
+      seen.value.id == id and seen.value.terms == terms
+    }
+  }
+}
 
 fn main() {
   system.private_file_modes()  // so that this machine's other users can't read what it saves

@@ -1,11 +1,12 @@
 // What legal counsel does: confirming an investor's terms, or sending them back.
 import calls { Seen }
 import server/backend { Tx, User }
+import ../share/roles { Role }
 import ../share/stage { Stage }
 import ../share/terms { Terms }
 import ./account
 import ./closing { Promise }
-import ./investor { Investor }
+import ./investor { Investor, Review, Stamp }
 import ./state { State, Teammate }
 
 pub type Reason = investor.Reason
@@ -57,7 +58,7 @@ pub fn verdict(db: State, saved: Investor) -> Verdict {
   }
 }
 
-fn decision(db: State, stamp: investor.Stamp) -> Decision {
+fn decision(db: State, stamp: Stamp) -> Decision {
   Decision { by: account.name_of(db, stamp.by), at: stamp.at }
 }
 
@@ -101,19 +102,60 @@ export query to_do(user: User, db: State) -> Int {
 const has_changed =
   "These terms, or the decision on them, changed after you opened them. Read them again."
 
+// Whether the saved terms are the ones that were shown, and the decision on them is too.
+spec fn is_as_shown(db: State, shown: Submission) -> Bool {
+  db.saved_investor(shown.id) is some(saved)
+    and submission(db, saved) == shown
+    and saved.terms == shown.terms
+}
+
+// Whether the two have the same investors, but for this one's review.
+spec fn differs_in_review(was: State, now: State, id: Str, review: Review) -> Bool {
+  was.saved_investor(id) is some(saved)
+    and now.saved_investor(id) == Investor { ..saved, review }
+    and every other: Text {
+      other == id or now.saved_investor(other) == was.saved_investor(other)
+    }
+}
+
+// Changes take effect one at a time, so these claims cover every race with an edit.
 export mutation confirm(edit db: State, edit tx: Tx, seen: Seen<Submission>) {
+  claim succeeds
+    == (is_as_shown(old db, seen.value)
+      and tx.role == Role.counsel.rank()
+      and (old db).saved_investor(seen.value.id) is some(was)
+      and was.stage is not :withdrawn
+      and was.review is not :confirmed(_)
+      and was.author_id != tx.user_id)
+  claim if succeeds {
+    differs_in_review(old db, db, seen.value.id, :confirmed(Stamp { by: tx.user_id, at: tx.now }))
+  }
+
   me = state.actor(tx)
   saved = db.investor_to(me, :confirm, seen.value.id)
   seen.check_unchanged(submission(db, saved), message: has_changed)
-  stamp = investor.Stamp { by: me.id, at: tx.now }
+  stamp = Stamp { by: me.id, at: tx.now }
   db.save(edit tx, Investor { ..saved, review: :confirmed(stamp) }, :confirmed(saved.terms))
 }
 
 // This also takes back a confirmation.
 export mutation send_back(edit db: State, edit tx: Tx, seen: Seen<Submission>, reason: Reason) {
+  claim succeeds
+    == (is_as_shown(old db, seen.value)
+      and tx.role == Role.counsel.rank()
+      and (old db).saved_investor(seen.value.id)?.stage != :withdrawn)
+  claim if succeeds {
+    differs_in_review(
+      old db,
+      db,
+      seen.value.id,
+      :sent_back(Stamp { by: tx.user_id, at: tx.now }, reason),
+    )
+  }
+
   me = state.actor(tx)
   saved = db.investor_to(me, :send_back, seen.value.id)
   seen.check_unchanged(submission(db, saved), message: has_changed)
-  stamp = investor.Stamp { by: me.id, at: tx.now }
+  stamp = Stamp { by: me.id, at: tx.now }
   db.save(edit tx, Investor { ..saved, review: :sent_back(stamp, reason) }, :sent_back(reason))
 }

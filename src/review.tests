@@ -1,6 +1,7 @@
 import calls { Edit }
 import tasks
 import test_tabs { css, wait }
+import server/saved_state
 import server/scenarios
 import ./account { signed_in }
 import ./main { play }
@@ -8,6 +9,7 @@ import ./people { invited }
 import ./team {
   change_terms, confirm_terms, counsel, manager, set_up_fund, submission_of, terms_of,
 }
+import ./history
 import ./pipeline
 
 test "any edit of the terms removes the confirmation, even once it's undone" with scenarios {
@@ -98,6 +100,79 @@ test "however a confirmation races an edit, the edited terms aren't confirmed" w
     expect submission_of(mia, id)
       == Submission { id, terms: terms_of("Alder", 90), verdict: :waiting }
   }))
+}
+
+test "whatever fails during that race, what's saved and its history agree" with scenarios {
+  set_time_limit(2m)
+  play(() => {
+    (ada, carl) = (signed_in("admin"), counsel())
+    (first, second) = (terms_of("Alder", 9), terms_of("Alder", 90))
+    id = ada.send(Server.pipeline.add(first))
+    seen = Seen.of(submission_of(carl, id))
+    (confirm_was_answered, edit_was_answered) = simulate(
+      () => tasks.all(
+        () => carl.send(Server.review.confirm(seen)) succeeds,
+        () => ada.send(Server.pipeline.edit_terms(id, Edit.of(first, second))) succeeds,
+      )
+    )
+
+    // A call that got no answer may or may not have been saved.
+    events = ada.send(Server.history.of_investor(id)).map(it => it.event)
+    is_confirmed = events.has(:confirmed(first))
+    is_edited = events.has(:edited(first, second))
+    expect events.size == 1 + Int(is_confirmed) + Int(is_edited)
+    expect (is_confirmed or not confirm_was_answered) and (is_edited or not edit_was_answered)
+
+    saved = submission_of(carl, id)
+    expect saved.terms == if is_edited { second } else { first }
+    expect (saved.verdict is :confirmed(_)) == (is_confirmed and not is_edited)
+  })
+}
+
+table Step        | user_id: Str | role: Role {
+  carl_looks      | "carl"       | :counsel
+  carl_confirms   | "carl"       | :counsel
+  cleo_sends_back | "cleo"       | :counsel
+  mia_writes_9m   | "mia"        | :manager
+  mia_writes_90m  | "mia"        | :manager
+}
+
+fn Step.tx_at(self, second: Int) -> Tx {
+  saved_state.fake_tx(@user_id, Moment.epoch() + 1s * second, @role.rank())
+}
+
+// With no server to start, this can try every order, where a simulation only tries some.
+test "in every order of five steps, counsel confirms just what they last looked at" {
+  var db = state.empty(), tx = Step.mia_writes_9m.tx_at(0)
+  id = pipeline.add(edit db, edit tx, terms_of("Alder", 9))
+  reader = state.actor(tx)
+  var on_screen = db.investor_to(reader, :read, id)
+  order = each(0..5 * 5 * 5 * 5 * 5)
+  for place in 0..5 {
+    step = Step.all[order / 5.pow(place) % 5]
+    tx = step.tx_at(place + 1)
+    was = db.investor_to(reader, :read, id)
+    match step {
+      :carl_looks => on_screen = copy was
+      :carl_confirms => {
+        is_taken = confirm(edit db, edit tx, Seen.of(submission(db, on_screen))) succeeds
+        expect is_taken == (on_screen == was and was.review is not :confirmed(_))
+        review = if is_taken {
+          Review.confirmed(Stamp { by: "carl", at: tx.now })
+        } else {
+          copy was.review
+        }
+
+        expect db.investor_to(reader, :read, id) == Investor { ..was, review }
+      }
+      :cleo_sends_back => send_back(edit db, edit tx, Seen.of(submission(db, was)), "Unclear")
+      :mia_writes_9m | :mia_writes_90m => {
+        terms = terms_of("Alder", if step is :mia_writes_9m { 9 } else { 90 })
+        _ = pipeline.edit_terms(edit db, edit tx, id, Edit.of(was.terms, terms))
+        expect terms == was.terms or db.investor_to(reader, :read, id).review is :waiting
+      }
+    }
+  }
 }
 
 test "counsel is shown which words changed since they confirmed" with scenarios, test_tabs {

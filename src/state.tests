@@ -4,6 +4,8 @@ import ../share/follow_up { FollowUp }
 import ./investor { Stamp }
 import ./team { terms_of }
 
+pub fn empty() -> State { State {} }
+
 fn alder() -> Investor {
   Investor { id: "1", terms: terms_of("Alder", 9), author_id: "mia", manager_id: "mia" }
 }
