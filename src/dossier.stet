@@ -3,6 +3,7 @@ import server/backend { Now, User }
 import ../share/follow_up { FollowUp }
 import ./account
 import ./closing { Preview, Promise }
+import ./figures { counting, promise_of }
 import ./fund_time
 import ./investor { Investor }
 import ./pipeline { Assignment, Progress }
@@ -30,13 +31,34 @@ pub data Dossier {
   may_change: Bool,
 }
 
+// Whether the preview is the newcomer's, and each release is what the investor it names would gain.
+spec fn is_impact(others: [Promise], newcomer: Promise, shown: Impact) -> Bool {
+  (total, gain) = (shown.preview.total, shown.preview.own + shown.preview.released)
+  figures.is_preview(others, newcomer, shown.preview)
+    and shown.releases.sum(release => release.euros) == shown.preview.released
+    and every release in shown.releases {
+      any other in others {
+        (release.id, release.name) == (other.id, other.name)
+          and release.euros == figures.allowed(other, total) - figures.allowed(other, total - gain)
+      }
+    }
+}
+
 export query open(user: User, db: State, now: Now, id: Text) -> Dossier {
+  spec others = counting(db.saved_investors()).filter(promise => promise.id != id)
+  claim if succeeds {
+    db.saved_investor(id) is some(investor)
+      and (result.matter.submission.id, result.matter.submission.terms) == (id, investor.terms)
+      and (result.impact is none) == (investor.stage is :withdrawn)
+      and (if result.impact is some(shown) { is_impact(others, promise_of(investor), shown) })
+  }
+
   me = state.viewer(user)
   saved = db.investor_to(me, :read, id)
-  others = closing.counted(db.all_investors(me)).filter(promise => promise.id != id)
+  counted = closing.counted(db.all_investors(me)).filter(promise => promise.id != id)
   Dossier {
     matter: review.matter(db, me, saved),
-    impact: if saved.stage is :withdrawn { none } else { impact(others, saved) },
+    impact: if saved.stage is :withdrawn { none } else { impact(counted, saved) },
     progress: pipeline.progress(saved),
     assignment: Assignment { id, manager_id: saved.manager_id },
     manager: account.name_of(db, saved.manager_id),
@@ -48,6 +70,8 @@ export query open(user: User, db: State, now: Now, id: Text) -> Dossier {
 }
 
 fn impact(others: [Promise], saved: Investor) -> Impact {
+  claim is_impact(others, promise_of(saved), result)
+
   preview = closing.preview(others, Promise.of(saved.id, saved.terms))
   var releases = closing.close(others).lines.map(line => Release {
     id: line.promise.id,
@@ -55,7 +79,11 @@ fn impact(others: [Promise], saved: Investor) -> Impact {
     euros: line.promise.pledge().usable(preview.total) - line.usable,
   })
 
+  prove releases.sum(release => release.euros) == preview.released
+  prove every release in releases { release.euros >= 0 }
+  proof filter_sum(releases, release => release.euros > 0, release => release.euros)
   releases.retain(release => release.euros > 0)
+  prove releases.sum(release => release.euros) == preview.released
   releases.sort_by(release => -release.euros)
   Impact { needs: needs(saved.stage is :signed, saved.review is :confirmed(_)), preview, releases }
 }

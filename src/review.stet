@@ -5,7 +5,8 @@ import ../share/roles { Role }
 import ../share/stage { Stage }
 import ../share/terms { Terms }
 import ./account
-import ./closing { Promise }
+import ./closing { Preview, Promise }
+import ./figures { counting }
 import ./investor { Investor, Review, Stamp }
 import ./state { State, Teammate }
 
@@ -67,21 +68,38 @@ pub data Pending { matter: Matter, stage: Stage, gain: Int }
 
 pub data Queue { waiting: List<Pending>, sent_back: List<Pending> }
 
+// Whether the gain is what the terms that are shown beside it would add to the total.
+spec fn is_gain(today: [Promise], shown: Pending) -> Bool {
+  submitted = shown.matter.submission
+  any preview: Preview {
+    figures.is_preview(today, Promise.of(submitted.id, submitted.terms), preview)
+      and shown.gain == preview.own + preview.released
+  }
+}
+
+fn pending_for(db: State, me: Teammate, counted: [Promise], saved: Investor) -> Pending {
+  claim is_gain(counted, result)
+
+  preview = closing.preview(counted, Promise.of(saved.id, saved.terms))
+  Pending {
+    matter: matter(db, me, saved),
+    stage: saved.stage,
+    gain: preview.own + preview.released,
+  }
+}
+
 export query queue(user: User, db: State) -> Queue {
+  spec today = counting(db.saved_investors())
+  claim if succeeds {
+    every shown in result.waiting + result.sent_back { is_gain(today, shown) }
+  }
+
   me = state.viewer(user)
   investors = db.all_investors(me)
   counted = closing.counted(investors)
   unconfirmed =
     investors.filter(it => it.stage is not :withdrawn and it.review is not :confirmed(_))
-  var pending = unconfirmed.map(saved => {
-    preview = closing.preview(counted, Promise.of(saved.id, saved.terms))
-    Pending {
-      matter: matter(db, me, saved),
-      stage: saved.stage,
-      gain: preview.own + preview.released,
-    }
-  })
-
+  var pending = unconfirmed.map(saved => pending_for(db, me, counted, saved))
   pending.sort_by(it => (it.stage is not :signed, -it.gain))
   Queue {
     waiting: pending.filter(it => it.matter.submission.verdict is :waiting),

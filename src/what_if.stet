@@ -4,6 +4,7 @@ import ../share/amount { Amount }
 import ../share/terms { Limit }
 import ./closing { Promise }
 import ./explanation { Explained }
+import ./figures { promise_of }
 import ./state { State }
 
 // An investor who can be put in or left out.
@@ -26,8 +27,19 @@ pub data Newcomer { amount: Amount, limit: Limit? }
 
 pub data Outcome { imagined: Explained, total_today: Int }
 
+spec fn made_up(newcomer: Newcomer?) -> [Promise] {
+  new = newcomer else return []
+  [Promise { id: "", name: "A new investor", euros: new.amount.euros, limit: new.limit }]
+}
+
 // Closes with just the investors whose ids are given, as if each were confirmed and signed.
 export query outcome(user: User, db: State, ids: List<Text>, newcomer: Newcomer?) -> Outcome {
+  spec picked = db.saved_investors().filter(it => ids.has(it.id)).map(it => promise_of(it))
+  claim if succeeds {
+    db.has_total(result.total_today)
+      and figures.is_closing(picked + made_up(newcomer), result.imagined.closing)
+  }
+
   (investors, chosen) = (db.all_investors(state.viewer(user)), Set.of(ids))
   var promises = investors.filter(it => chosen.has(it.id)).map(it => Promise.of(it.id, it.terms))
   if newcomer is some(new) {
