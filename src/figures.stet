@@ -45,6 +45,7 @@ pub spec fn is_closing(promises: [Promise], closed: Closing) -> Bool {
 pub spec fn is_preview(promises: [Promise], newcomer: Promise, preview: Preview) -> Bool {
   is_total(promises + [newcomer], preview.total)
     and preview.own == allowed(newcomer, preview.total)
+    and preview.released >= 0
     and is_total(promises, preview.total - preview.own - preview.released)
 }
 

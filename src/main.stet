@@ -15,6 +15,7 @@ import server/saved_state
 import ./people
 import ./review
 import ./routes
+import ./signing
 import ./state { database }
 
 // Whichever mutation records a confirmation, it's of the investor and the terms that the page sent

@@ -145,7 +145,35 @@ pub State is saved_state.Stored {
       }
     }
   }
+
+  // A start tests this on all the rows too.
+  fn invariants(before: State, after: State, edit checks: saved_state.Checks) {
+    // A proof doesn't know that a start counts every row as changed, so a start also walks them.
+    has_own_id = after.investors.all_changes(before.investors, (id, _, now) => {
+      (now else return true).id == id
+    })
+
+    checks.guard_rule(
+      "an investor is saved under their own id",
+      has_own_id and (before.investors.size() > 0 or after.has_own_ids()),
+    )
+    proved require if before.is_valid() and checks.have_passed() { after.is_valid() }
+  }
 }
+
+pub spec fn State.is_valid(self) -> Bool {
+  every id: Text {
+    if @investors.row(id) is some(investor) { investor.id == id }
+  }
+}
+
+fn State.has_own_ids(self) -> Bool {
+  claim if result { @is_valid() }
+
+  @investors.all().to_list().all(((id, investor)) => investor.id == id)
+}
+
+pub proof fn new_state_is_valid() { claim State {}.is_valid() }
 
 // Whether this is the usable total of the saved investors who count.
 pub spec fn State.has_total(self, total: Int) -> Bool {
@@ -164,6 +192,14 @@ pub fn State.add(edit self, edit tx: Tx, investor: Investor) {
 }
 
 pub fn State.save(edit self, edit tx: Tx, investor: Investor, take event: Event) {
+  // The investor keeps their place in the list, and nobody else changes.
+  claim if succeeds and (old self).is_valid() {
+    every i, was in (old self).saved_investors() {
+      was.id != investor.id
+        or identical(@saved_investors(), (old self).saved_investors().with_item_at(i, investor))
+    }
+  }
+
   @check_name_is_free(investor)
   total_before = @usable_total()
   @investors.put(investor.id, investor)

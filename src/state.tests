@@ -212,3 +212,10 @@ test "a line of history can't be backdated, doubled, or about nobody" {
     db.history.put(("1", "third"), entry("mia"))
   }) == truth_rule
 }
+
+test "an investor is saved under their own id" {
+  expect broken_rule("mia", :manager, alder(), db => {
+    db.investors.put("3", birch())
+    db.history.put(("3", "second"), Entry { ..entry("mia"), event: :added(birch().terms) })
+  }) == "an investor is saved under their own id"
+}
