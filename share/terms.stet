@@ -36,9 +36,25 @@ pub fn summary(promised: Terms) -> Text {
   "{euros(promised.amount.euros)} with {condition}"
 }
 
-// Two names with the same key are taken for the same investor.
+// Two names with the same key are taken for the same investor. A name that's pasted from a document
+// may have any kind of space in it, or a character that doesn't show.
 pub fn name_key(name: Str) -> Text {
-  unicode.name_key(name).replace("\u{a0}", " ").words().list().join(" ")
+  var visible = ""
+  for c in name.chars {
+    if not (c.is_space() or unicode.is_default_ignorable(c)) { visible.push_char(c) }
+  }
+
+  unicode.name_key(visible)
 }
 
 expect name_key(" Caisse  de\u{a0}RETRAITE ") == name_key("caisse de retraite")
+
+test "no kind of spacing makes a name another investor's" {
+  gap = each("", "\t", "\u{ad}", "\u{2009}", "\u{200b}", " \u{200b}", "\u{202f}", "\u{3000}")
+  expect name_key("Alder{gap}Life") == name_key("Alder Life")
+}
+
+test "names that differ in a letter, a digit or an accent are different investors" {
+  names = ["Alder I", "Alder II", "Alder 1", "Alder 2", "Älder I", "Alder-I"]
+  expect Set.of(names.map(name => name_key(name))).size == names.size
+}

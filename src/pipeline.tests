@@ -1,3 +1,4 @@
+import tasks
 import test_tabs { css }
 import time
 import server/scenarios { anonymous, kill, move_clock, start, wait }
@@ -5,10 +6,11 @@ import ./account { joined, signed_in }
 import ./main { play }
 import ./people { invited }
 import ./team {
-  assignment_of, change_terms, confirm_terms, counsel, manager, move_to, set_up_fund, submission_of,
-  terms_of,
+  add_signed, assignment_of, change_terms, confirm_terms, counsel, manager, move_to, set_up_fund,
+  submission_of, terms_of,
 }
 import ./dossier
+import ./history
 
 test "the list shows where each investor stands, and can be narrowed" with scenarios, test_tabs {
   play(() => {
@@ -86,6 +88,70 @@ test "no investor is listed twice" with scenarios {
     _ = manager("mia").send(Server.pipeline.add(terms_of("Alder Life", 9)))
     expect manager("max").send(Server.pipeline.add(terms_of(" ALDER  life", 5))) fails e
       and e.message == "Alder Life is already on the list."
+  })
+}
+
+test "an investor can't be renamed to a name that's on the list" with scenarios {
+  play(() => {
+    (mia, max) = (manager("mia"), manager("max"))
+    alder_id = max.send(Server.pipeline.add(terms_of("Alder Life", 9)))
+    id = add_signed(mia, counsel(), terms_of("Birch", 5))
+
+    // Someone who has withdrawn keeps their name, since they can be brought back.
+    for stage in [Stage.in_talks, :withdrawn] {
+      move_to(max, alder_id, stage)
+      for name in ["Alder Life", " ALDER  life", "Alder\u{202f}Life"] {
+        change = Edit.of(terms_of("Birch", 5), terms_of(name, 5))
+        expect mia.send(Server.pipeline.edit_terms(id, change)) fails e
+          and (e.message, e.field) == ("Alder Life is already on the list.", "name")
+      }
+    }
+
+    birch = submission_of(mia, id)
+    expect birch.terms == terms_of("Birch", 5) and birch.verdict is :confirmed(_)
+    expect mia.send(Server.history.of_investor(id)).size == 3
+  })
+}
+
+test "an investor's own name can be respelled, and one that's given up is free" with scenarios {
+  play(() => {
+    mia = manager()
+    id = mia.send(Server.pipeline.add(terms_of("alder life", 9)))
+    change_terms(mia, id, terms_of("Alder Life", 9))
+    change_terms(mia, id, terms_of("Aspen", 9))
+    _ = mia.send(Server.pipeline.add(terms_of("Alder Life", 5)))
+    expect mia.send(Server.pipeline.add(terms_of("aspen", 5))) fails e
+      and e.message == "Aspen is already on the list."
+    expect mia.send(Server.pipeline.list()).investors.map(it => it.terms.name)
+      == ["Aspen", "Alder Life"]
+  })
+}
+
+test "of three who reach for one name at once, just one gets it" with scenarios {
+  play(() => {
+    ada = signed_in("admin")
+    ids = ["Alder", "Birch"].map(name => ada.send(Server.pipeline.add(terms_of(name, 9))))
+    cedar = terms_of("Cedar", 9)
+    (first, second, third) = simulate(
+      only: [],
+      () => tasks.all(
+        () => ada.send(
+          Server.pipeline.edit_terms(ids[0], Edit.of(terms_of("Alder", 9), cedar))
+        ) succeeds,
+        () => ada.send(
+          Server.pipeline.edit_terms(ids[1], Edit.of(terms_of("Birch", 9), cedar))
+        ) succeeds,
+        () => ada.send(Server.pipeline.add(cedar)) succeeds,
+      ),
+    )
+
+    names = ada.send(Server.pipeline.list()).investors.map(it => it.terms.name)
+    expect match (first, second, third) {
+      (true, false, false) => names == ["Cedar", "Birch"]
+      (false, true, false) => names == ["Alder", "Cedar"]
+      (false, false, true) => names == ["Alder", "Birch", "Cedar"]
+      else => false
+    }
   })
 }
 
