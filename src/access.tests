@@ -5,7 +5,7 @@ import server/scenarios { anonymous }
 import server/two_worlds
 import ./account { joined, signed_in }
 import ./main { play }
-import ./people { invited }
+import ./people { id_of, invited }
 import ./team {
   add_signed, assignment_of, confirm_terms, counsel, move_to, submission_of, terms_of,
 }
@@ -87,7 +87,18 @@ test "someone whose role is taken away is refused at once" with scenarios {
 
 test "no request breaks a rule, or panics" (seed: request_search.Seed) with scenarios {
   set_time_limit(5m)
-  request_search.run(play, seed, set_up_users)
+  request_search.run(play, seed, set_up_for_search)
+}
+
+// The search replays its set-up, and wouldn't come upon an open invitation by chance.
+fn set_up_for_search(name: Str) -> Customer {
+  admin = signed_in("admin")
+  admin.send(Server.people.invite("Gone", "gone-{name}@example.com", :viewer))
+  id = id_of(admin, "gone-{name}")
+  admin.send(Server.people.set_role(id, :counsel))
+  admin.send(Server.people.withdraw(id))
+  admin.send(Server.people.invite("Late", "late-{name}@example.com", :viewer))
+  set_up_users(name)
 }
 
 // Someone with no role may use only these, so a route that's added later has to refuse them too.

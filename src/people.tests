@@ -1,7 +1,8 @@
+import tasks
 import test_tabs { css, wait }
 import server/scenarios { TestClient, anonymous, checkpoint }
 import ../share/roles { Role }
-import ./account { joined, mailed_code, signed_in }
+import ./account { Me, joined, mailed_code, signed_in }
 import ./main { play }
 import ./people
 import ./reset
@@ -14,7 +15,7 @@ pub fn invited(name: Str, role: Role = :waiting) -> (TestClient, Text) {
   (signed_in(name), id_of(admin, name))
 }
 
-fn id_of(admin: TestClient, name: Str) -> Text {
+pub fn id_of(admin: TestClient, name: Str) -> Text {
   everyone = admin.send(Server.people.list())
   copy (everyone.first_where(it => it.email == "{name}@example.com") else panic("not listed")).id
 }
@@ -42,13 +43,64 @@ test "an admin invites someone as an admin, demotes them, and disables them"
   })
 }
 
-test "only an admin can invite people, give roles or disable accounts" with scenarios {
+test "withdrawing an invitation ends its link, and frees its address" with scenarios, test_tabs {
   play(() => {
-    (_, bo_id) = invited("bo")
+    (admin, since) = (signed_in("admin"), checkpoint())
+    admin.send(Server.people.invite("ann", "ann@example.com", :counsel))
+    code = mailed_code("ann", since)
+    office = admin.open_tab("/people")
+    expect office.is_visible("Invited")
+    office.click("Access for ann@example.com")
+    office.click("Withdraw invitation")
+    expect office.count(css(".people > li")) == 1
+    expect admin.send(Server.people.list()).map(it => it.email) == ["admin@example.com"]
+    expect anonymous().send(Server.reset.set_password(code, "a-password")) fails e
+      and e.kind is :invalid
+
+    // Whoever joins with that address doesn't get the role that was offered.
+    expect joined("ann").send(Server.account.me()) == Me { name: "ann", role: :waiting }
+  })
+}
+
+test "an invitation that has been accepted can't be withdrawn" with scenarios {
+  play(() => {
+    (ann, ann_id) = invited("ann", :counsel)
+    expect signed_in("admin").post_call(Server.people.withdraw(ann_id)).status() == 409
+    expect ann.send(Server.account.me()) == Me { name: "ann", role: :counsel }
+  })
+}
+
+test "if a withdrawal races the acceptance, just one of them happens" with scenarios {
+  play(() => {
+    (admin, since) = (signed_in("admin"), checkpoint())
+    admin.send(Server.people.invite("ann", "ann@example.com", :counsel))
+    (code, id) = (mailed_code("ann", since), id_of(admin, "ann"))
+    (is_withdrawn, is_accepted) = simulate(
+      only: [],
+      () => tasks.all(
+        () => admin.send(Server.people.withdraw(id)) succeeds,
+        () => anonymous().send(Server.reset.set_password(code, "a-password")) succeeds,
+      ),
+    )
+
+    expect is_withdrawn != is_accepted
+    signing_in = Server.account.sign_in("ann@example.com", "a-password")
+    expect (anonymous().send(signing_in) succeeds) == is_accepted
+    expect admin.send(Server.people.list()).any(it => it.name == "ann") == is_accepted
+  })
+}
+
+test "only an admin can invite people, withdraw that, give roles or disable accounts"
+    with scenarios {
+  play(() => {
+    ((_, bo_id), admin) = (invited("bo"), signed_in("admin"))
+    admin.send(Server.people.invite("di", "di@example.com", :viewer))
+    di_id = id_of(admin, "di")
     for role in [Role.waiting, :viewer, :manager, :counsel] {
       (client, id) = invited(role.name, role)
       inviting = Server.people.invite("cy", "cy@example.com", :viewer)
       expect client.send(inviting) fails e and e.kind is :forbidden
+      expect client.send(Server.people.withdraw(di_id)) fails e and e.kind is :forbidden
       expect client.send(Server.people.set_role(id, :admin)) fails e and e.kind is :forbidden
       expect client.send(Server.people.set_disabled(bo_id, true)) fails e and e.kind is :forbidden
     }
