@@ -12,11 +12,11 @@ pub fn viewer(user: User) -> Teammate { teammate(user.id, user.role) }
 // For a mutation, where this is the same caller that `State.rules` judges.
 pub fn actor(tx: Tx) -> Teammate { teammate(tx.user_id, tx.role) }
 
+pub const no_access_yet = "An admin has yet to give you access to the fund."
+
 fn teammate(id: Str, rank: Int) -> Teammate {
   role = roles.with_rank(rank)
-  if role is :waiting {
-    fail calls.forbidden("An admin has yet to give you access to the fund.")
-  }
+  if role is :waiting { fail calls.forbidden(no_access_yet) }
 
   Teammate { id, role }
 }

@@ -13,6 +13,7 @@ import server/earlier_pages
 import server/http
 import server/saved_state
 import ./people
+import ./privacy
 import ./review
 import ./routes
 import ./signing

@@ -2,6 +2,7 @@
 import calls { Edit }
 import server/backend { Tx, User }
 import ../share/amount { Amount }
+import ../share/roles
 import ../share/stage { Stage }
 import ./account
 import ./closing { Preview, Promise }
@@ -44,6 +45,7 @@ spec fn awaiting_counsel(investors: [Investor]) -> [Promise] {
 export query read(user: User, db: State) -> Overview {
   spec today = counting(db.saved_investors())
   spec unsigned = awaiting_signature(db.saved_investors())
+  claim succeeds == (roles.with_rank(user.role) is not :waiting)
   claim if succeeds {
     figures.is_closing(today, result.today.closing)
       and result.today.promised == today.sum(it => it.euros)

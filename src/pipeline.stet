@@ -2,6 +2,7 @@
 import calls { Edit, Seen }
 import server/backend { Now, Tx, User }
 import ../share/follow_up { FollowUp }
+import ../share/roles
 import ../share/stage { Stage }
 import ../share/terms { Terms }
 import ./account
@@ -36,6 +37,7 @@ spec fn is_row_of(investor: Investor, total: Int, listed: Listed) -> Bool {
 export query list(user: User, db: State, now: Now) -> Pipeline {
   spec everyone = db.saved_investors()
   spec shown_total = result.investors.sum(listed => listed.usable else 0)
+  claim succeeds == (roles.with_rank(user.role) is not :waiting)
   claim if succeeds {
     figures.is_total(figures.counting(everyone), shown_total)
       and result.investors.size == everyone.size
