@@ -65,6 +65,11 @@ export query list(user: User, db: State, now: Now) -> Pipeline {
 
 // Returns the new investor's id.
 export mutation add(edit db: State, edit tx: Tx, terms: Terms) -> Text {
+  claim if succeeds {
+    db.saved_investor(result)
+      == Investor { id: result, terms, author_id: tx.user_id, manager_id: tx.user_id }
+  }
+
   me = state.actor(tx)
   me.permit(:add_investor)
   id = tx.new_id()
@@ -74,6 +79,12 @@ export mutation add(edit db: State, edit tx: Tx, terms: Terms) -> Text {
 
 // A save that changes nothing isn't an edit, so it keeps counsel's confirmation.
 export mutation edit_terms(edit db: State, edit tx: Tx, id: Text, change: Edit<Terms>) -> Terms {
+  claim if succeeds {
+    (old db).saved_investor(id) is some(was)
+      and change.over(was.terms) == result
+      and db.saved_investor(id)?.terms == result
+  }
+
   me = state.actor(tx)
   saved = db.investor_to(me, :change, id)
   new_terms = change.over(saved.terms)
@@ -94,6 +105,12 @@ pub fn progress(saved: Investor) -> Progress {
 }
 
 export mutation move(edit db: State, edit tx: Tx, seen: Seen<Progress>, stage: Stage) {
+  // A signature is recorded on the terms that the manager saw.
+  claim if succeeds {
+    db.saved_investor(seen.value.id) is some(now)
+      and (now.terms, now.stage) == (seen.value.terms, stage)
+  }
+
   saved = db.investor_to(state.actor(tx), :change, seen.value.id)
   seen.check_unchanged(progress(saved))
   if stage != saved.stage { db.save(edit tx, Investor { ..saved, stage }, :moved(stage)) }
