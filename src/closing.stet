@@ -22,7 +22,7 @@ pub data Line { promise: Promise, usable: Int }
 pub data Closing { total: Int, lines: List<Line> }
 
 // Whether the line is within its investor's promise, and their percentage of a fund of this size.
-pub spec fn keeps_terms(line: Line, total: Int) -> Bool {
+spec fn keeps_terms(line: Line, total: Int) -> Bool {
   0 <= line.usable <= line.promise.euros
     and (if line.promise.limit is some(percent) {
       line.usable * 100 * 100 <= percent.units * total

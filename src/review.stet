@@ -52,6 +52,14 @@ fn submission(db: State, saved: Investor) -> Submission {
 }
 
 pub fn verdict(db: State, saved: Investor) -> Verdict {
+  // The claims about counsel's decisions call this too, so they wouldn't notice a slip in it.
+  claim match saved.review {
+    :waiting => result is :waiting
+    :confirmed(stamp) => result is :confirmed(shown) and shown.at == stamp.at
+    :sent_back(stamp, reason) =>
+      result is :sent_back(shown, why) and shown.at == stamp.at and why == reason
+  }
+
   match saved.review {
     :waiting => :waiting
     :confirmed(stamp) => :confirmed(decision(db, stamp))

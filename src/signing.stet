@@ -23,6 +23,7 @@ pub fn signature_does_as_previewed(
   candidate =
     before.candidates.first_where(it => it.promise.id == seen.value.id) else return proof_only(true)
 
+  // The candidate is the one saved investor with that id, and the move changes only their stage.
   spec was = db.saved_investors()
   spec at = was.find_where(it => it.id == seen.value.id) else 0
   prove any it in was {
