@@ -5,6 +5,7 @@
 2. **Which edits remove counsel's confirmation?** We take it to be any change to the terms: the investor's legal name, the amount, the limit or the wording. Moving an investor towards signature, planning a follow-up, writing a note or handing the investor to a colleague doesn't.
 3. **Does an edit undo a signature too?** We leave the investor marked as signed. Their money stops counting until counsel has confirmed the new terms, and counsel is shown what changed.
 4. **Do affiliates share a limit?** We give each investor a limit of their own. Two entities that share one should be entered as one investor.
+5. **Have terms changed if they're edited and then put back while counsel is reading?** We take it that they haven't. They're again just what's on counsel's screen, so the confirmation is accepted. An edit that comes after a confirmation removes it for good.
 
 ## Rules that must always hold
 ### The money
@@ -13,6 +14,7 @@
 - The final total is the sum of the usable amounts, and nothing is trimmed without need: no larger total keeps every limit.
 - Only an investor who has signed, on terms that counsel has confirmed, counts.
 - One more signature never lowers anyone's usable amount, and its preview is what then happens.
+- Every total that's shown as today's is that of the investors who count, in whatever order they were added, and each usable amount is shown against its own investor.
 - No investor is listed twice, since two entries would each get the whole percentage.
 
 ### Confirmation
@@ -24,6 +26,7 @@
 ### The record
 - Only an investor's own manager, or an admin, changes their terms, stage, follow-up or manager.
 - Every change to an investor goes in the history, under the name of whoever made it. Nobody can alter the history, or delete an investor.
+- A line of history tells its own change and all of it, with the fund's usable total just before and just after.
 
 ### Who may do what
 | | Sees the fund | Writes notes | Adds investors | Changes an investor | Confirms terms | Sets the target, gives roles |
@@ -47,3 +50,4 @@
 - The fund's target is compared with the usable total, and has no bearing on the trimming.
 - The number beside Review counts the terms that wait for that person: for counsel, those to confirm, and for a manager or an admin, those that were sent back and that they may edit.
 - An investor can be handed to a relationship manager or an admin who has accepted their invitation and isn't disabled. Someone who leaves keeps their investors until an admin hands them over.
+- An admin may withdraw an invitation until it's accepted. That ends its link, and whoever then joins with that address has no role.

@@ -22,27 +22,52 @@ Anyone can create an account, and sees nothing about the fund until an admin giv
 To check it, run `stet prove --thorough` and `stet test --thorough --scripts`.
 
 ## What's proved
-Of the calculation, in src/closing.stet and src/trimming.stet, for any list of investors whose sums don't overflow:
+The proofs are about the server. They take Stet's store and sign-in on trust, and say nothing of a call that panics, as one would if its sums overflowed. No change skips them.
+
+Of the calculation, in src/closing.stet and src/trimming.stet, for any list of investors:
 - It counts just those who have signed on confirmed terms, with the amounts and limits in those terms.
 - No usable amount is over its investor's promise, or their percentage of the final total. That total is the sum of the usable amounts.
 - No other amounts in whole euros keep everyone's terms and come to more.
+- The order of the list makes no difference to the total, or to anyone's amount.
 - The trimming always ends.
-- A preview gives the total and the newcomer's usable amount that closing with them does, and nobody else's amount goes down.
+- A preview gives the total and the newcomer's usable amount that closing with them does, wherever they stand in the list, and nobody else's amount goes down.
 
-Of every change to the saved data, in src/state.stet and src/investor_rules.stet:
+Of the figures that the server sends, in the words of src/figures.stet:
+- The overview has the total of the saved investors who count, and each one's own usable amount. It previews everyone who is ready to sign, once, with their own figures. Its forecast, its sum of promises and its list of those who are signed but unconfirmed are right too.
+- If the next change records a signature that the overview previewed, the overview then has that total and that amount, the others have gained what it said, and none has lost (src/signing.stet).
+- The list of investors and the spreadsheet's cells have a row for each investor, with their own name, amount, limit and usable amount, at that same total.
+- The preview on an investor's screen, each gain that it lists for another investor, each gain in counsel's queue, and What if's totals and amounts are those of the terms in question.
+- Each line of history that's sent is a saved one, with its event and its totals.
+
+Of every change to the saved data, whichever mutation makes it, in src/state.stet and src/investor_rules.stet:
 - New or changed terms are unconfirmed.
 - Only counsel confirms terms or sends them back, in their own name. Nobody confirms terms that they were the last to write.
 - Only an investor's manager or an admin changes anything else about them, and nobody deletes one.
-- Each change to an investor adds a line to their history, in the name of whoever made it. No line is altered or removed.
+- Each change to an investor adds one line to their history, in the name of whoever made it. That line tells that change and all of it. No line is altered or removed.
+- A new line's totals are those of the investors who counted just before and just after. Lines that are already saved aren't checked again.
 - Only an admin sets the fund's name and target.
 
+Of what people ask for, in src/review.stet, src/pipeline.stet and src/privacy.stet:
+- Counsel's decision is accepted exactly when they may make it, and the saved terms and verdict are the ones that their page sent as seen. It changes only that investor's review. Changes take effect one at a time, so this covers any race with an edit.
+- Any mutation that confirms terms through `State.record`, as all do, confirms the ones that the page sent as seen (src/main.stet).
+- New and edited terms are saved as they were sent. A stage is too, and only on the terms that the page sent as seen.
+- Anyone with a role gets the overview and the list. Someone with none gets one and the same refusal from each query and mutation that src/privacy.stet lists, whatever is saved. That's all of those about the fund, but for the list of managers and the download.
+
+## What's checked as it runs
+- The rules about every change are also checked on each change, but for a history line's totals, which are only proved.
+- On each change, that no two investors have the same name, as NOTES.md compares names. The store can't tell that "Alder" and "Alder S.A." are one investor.
+- On each change, that each investor is saved under their own id, which the proof about a signature rests on. A new release checks this and the names on the data that it starts with.
+- On each change, that only an admin sets someone else's name.
+
 ## What's only tested
-- That each screen and the spreadsheet give the calculation the right investors, and show what it returns. The same goes for the rounds, the forecast, the money that would release everything, and who gains from a signature.
-- That people can do what their roles allow, and that a line of history describes its change correctly.
-- That counsel confirms just the terms that were on their screen, even during a race with an edit.
-- That someone with no role learns nothing about the investors. Those tables are private to one module, and reading them takes a `Teammate`, which only src/access.stet can make.
-- That no name is listed twice. The store checks that on every change, but can't tell that two spellings are the same investor.
-- Reading amounts such as "25m", lost replies, restarts and accounts.
+- All that the page does. That includes showing what the server sent, and sending back as seen the terms that were on the screen.
+- Turning the spreadsheet's cells into a file, and the headings over them.
+- The rounds, the money that would release everything, the order of each list, and the names of the team that are shown. Also who is in counsel's queue and among What if's choices, and that the history's pages leave out no line.
+- That managers and admins can do what their roles allow, and that a follow-up, a handover or a note is saved as it was sent.
+- The server as a whole, against a plain list, on generated steps by each role (src/model.tests).
+- That a visitor learns nothing about the investors, and that the list of managers and the download refuse someone with no role. Those tables are private to one module, and reading them takes a `Teammate`, which only src/access.stet can make.
+- Which spellings are one name, and that a clash is refused in words, also in a rename or a race.
+- Reading amounts such as "25m", lost replies, crashes, restarts, invitations and accounts.
 - A list of 1,000 investors, against a plain version of the trimming (test/large_fund.py).
 
 ## Stet's parts
