@@ -192,6 +192,22 @@ test "a signature isn't recorded on terms that the manager hasn't seen" with sce
   })
 }
 
+test "a signature that arrives late doesn't undo its taking back" with scenarios, test_tabs {
+  play(() => {
+    (mia, ada) = (manager(), signed_in("admin"))
+    id = mia.send(Server.pipeline.add(terms_of("Alder", 9)))
+    confirm_terms(counsel(), id)
+    tab = mia.open_tab("/investors/{id}")
+    tab.click("They've signed")
+    tab.set_network(:late_request(20s))
+    tab.click("Record the signature")
+    move_to(ada, id, :signed)
+    move_to(ada, id, :in_talks)
+    wait(40s)
+    expect ada.send(Server.dossier.open(id)).progress.stage is :in_talks
+  })
+}
+
 test "an investor can only be handed to someone who can look after them" with scenarios {
   play(() => {
     (mia, (_, carl_id), (_, left_id)) =

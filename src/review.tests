@@ -65,6 +65,23 @@ test "counsel can't confirm over a colleague's objection without seeing it" with
   })
 }
 
+test "a confirmation that arrives late doesn't outlive an edit that was undone"
+    with scenarios, test_tabs {
+  play(() => {
+    (mia, carl, cleo) = (manager(), counsel("carl"), counsel("cleo"))
+    id = mia.send(Server.pipeline.add(terms_of("Alder", 9)))
+    tab = carl.open_tab("/review")
+    tab.click("Confirm the terms of Alder")
+    tab.set_network(:late_request(20s))
+    tab.click("Yes, confirm")
+    cleo.send(Server.review.send_back(Seen.of(submission_of(cleo, id)), "The letter says 8m."))
+    change_terms(mia, id, terms_of("Alder", 8))
+    change_terms(mia, id, terms_of("Alder", 9))
+    wait(40s)
+    expect submission_of(mia, id).verdict is :waiting
+  })
+}
+
 test "a manager who becomes counsel can't confirm their own terms" with scenarios {
   play(() => {
     (mia, mia_id) = invited("mia", :manager)
