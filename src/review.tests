@@ -163,17 +163,19 @@ test "in every order of five steps, counsel confirms just what they last looked 
   var db = state.empty(), tx = Step.mia_writes_9m.tx_at(0)
   id = pipeline.add(edit db, edit tx, terms_of("Alder", 9))
   reader = state.actor(tx)
-  var on_screen = db.investor_to(reader, :read, id)
+  var on_screen = matter(db, reader, db.investor_to(reader, :read, id)).submission
+  var is_current = true
   order = each(0..5 * 5 * 5 * 5 * 5)
   for place in 0..5 {
     step = Step.all[order / 5.pow(place) % 5]
     tx = step.tx_at(place + 1)
     was = db.investor_to(reader, :read, id)
+    shown = matter(db, reader, was).submission
     match step {
-      :carl_looks => on_screen = copy was
+      :carl_looks => (on_screen, is_current) = (shown, true)
       :carl_confirms => {
-        is_taken = confirm(edit db, edit tx, Seen.of(submission(db, on_screen))) succeeds
-        expect is_taken == (on_screen == was and was.review is not :confirmed(_))
+        is_taken = confirm(edit db, edit tx, Seen.of(on_screen)) succeeds
+        expect is_taken == (is_current and was.review is not :confirmed(_))
         review = if is_taken {
           Review.confirmed(Stamp { by: "carl", at: tx.now })
         } else {
@@ -182,13 +184,15 @@ test "in every order of five steps, counsel confirms just what they last looked 
 
         expect db.investor_to(reader, :read, id) == Investor { ..was, review }
       }
-      :cleo_sends_back => send_back(edit db, edit tx, Seen.of(submission(db, was)), "Unclear")
+      :cleo_sends_back => send_back(edit db, edit tx, Seen.of(shown), "Unclear")
       :mia_writes_9m | :mia_writes_90m => {
         terms = terms_of("Alder", if step is :mia_writes_9m { 9 } else { 90 })
         _ = pipeline.edit_terms(edit db, edit tx, id, Edit.of(was.terms, terms))
         expect terms == was.terms or db.investor_to(reader, :read, id).review is :waiting
       }
     }
+
+    if db.investor_to(reader, :read, id) != was { is_current = false }
   }
 }
 
