@@ -5,7 +5,6 @@
 2. **Which edits remove counsel's confirmation?** We take it to be any change to the terms: the investor's legal name, the amount, the limit or the wording. Moving an investor towards signature, planning a follow-up, writing a note or handing the investor to a colleague doesn't.
 3. **Does an edit undo a signature too?** We leave the investor marked as signed. Their money stops counting until counsel has confirmed the new terms, and counsel is shown what changed.
 4. **Do affiliates share a limit?** We give each investor a limit of their own. Two entities that share one should be entered as one investor.
-5. **Have terms changed if they're edited and then put back while counsel is reading?** We take it that they haven't. They're again just what's on counsel's screen, so the confirmation is accepted. An edit that comes after a confirmation removes it for good.
 
 ## Rules that must always hold
 ### The money
@@ -19,7 +18,7 @@
 
 ### Confirmation
 - Only counsel confirms terms or sends them back, and in their own name.
-- Counsel confirms the terms that were on their screen, and never ones that have changed since.
+- Counsel confirms the terms that were on their screen, and never ones that have changed since, even if they were then changed back.
 - Any change to the terms removes the confirmation. Changing them back doesn't restore it.
 - Nobody confirms terms that they were the last to write, even after a change of role.
 
@@ -43,6 +42,7 @@
 - Two names are the same investor if they differ only in case or spacing, as "BlackRock" and "Black Rock" do, or in characters that don't show. Someone who has withdrawn keeps their name.
 - An investor may be marked as signed before counsel has confirmed their terms. They count once both are done.
 - Counsel may take back a confirmation, by sending the terms back with a reason. Terms that were sent back return to counsel when they're edited, and counsel may also confirm them as they are.
+- Sending terms back, moving an investor and handing one over are refused, as a confirmation is, if what they rest on has changed since it was shown, even if it was then changed back. A note or a follow-up stops none of them.
 - An investor who drops out, or was entered by mistake, is marked as withdrawn, and can be brought back. Their terms can't be reviewed meanwhile.
 - A follow-up is overdue from the day after its date, in Luxembourg. A date that has passed is accepted, and shows as overdue.
 - An amount may be typed as 25,000,000, 25 000 000, 25m, 250k or 1.2bn. One that could be misread, such as 25.000 or 2,5m, is refused.

@@ -48,9 +48,9 @@ Of every change to the saved data, whichever mutation makes it, in src/state.ste
 - Only an admin sets the fund's name and target.
 
 Of what people ask for, in src/review.stet, src/pipeline.stet and src/privacy.stet:
-- Counsel's decision is accepted exactly when they may make it, and the saved terms and verdict are the ones that their page sent as seen. It changes only that investor's review. Changes take effect one at a time, so this covers any race with an edit.
+- Counsel's decision is accepted exactly when they may make it, and the saved terms, verdict and revision are the ones that their page sent as seen. It changes only that investor's review. Changes take effect one at a time, so no edit can come between that check and the save.
 - Any mutation that confirms terms through `State.record`, as all do, confirms the ones that the page sent as seen (src/main.stet).
-- New and edited terms are saved as they were sent. A stage is too, and only on the terms that the page sent as seen.
+- New and edited terms are saved as they were sent. A stage is too, and only on the terms and revision that the page sent as seen.
 - Anyone with a role gets the overview and the list. Someone with none gets one and the same refusal from each query and mutation that src/privacy.stet lists, whatever is saved. That's all of those about the fund, but for the list of managers and the download.
 
 ## What's checked as it runs
@@ -64,6 +64,7 @@ Of what people ask for, in src/review.stet, src/pipeline.stet and src/privacy.st
 - Turning the spreadsheet's cells into a file, and the headings over them.
 - The rounds, the money that would release everything, the order of each list, and the names of the team that are shown. Also who is in counsel's queue and among What if's choices, and that the history's pages leave out no line.
 - That managers and admins can do what their roles allow, and that a follow-up, a handover or a note is saved as it was sent.
+- That a revision goes up with just the changes that a decision rests on, which is what stops a late decision after a change that was undone (src/decisions.tests).
 - The server as a whole, against a plain list, on generated steps by each role (src/model.tests).
 - That a visitor learns nothing about the investors, and that the list of managers and the download refuse someone with no role. Those tables are private to one module, and reading them takes a `Teammate`, which only src/access.stet can make.
 - Which spellings are one name, and that a clash is refused in words, also in a rename or a race.

@@ -101,6 +101,35 @@ pub fn State.history_of(self, _teammate: Teammate, id: Str) -> List<((Text, Text
   @history.all().under(id).reversed().to_list()
 }
 
+// What someone decides on: the terms with their review, the terms with the stage, or the manager.
+pub type Subject = review | progress | assignment
+
+fn is_change_to(event: Event, subject: Subject) -> Bool {
+  match event {
+    :edited(_, _) => subject is :review | :progress
+    :confirmed(_) | :sent_back(_) => subject is :review
+    :moved(_) => subject is :progress
+    :handed_over(_) => subject is :assignment
+    :added(_) | :planned(_) | :noted(_) => false
+  }
+}
+
+// Every change has a line of history, and none is removed, so this never returns to an old value.
+fn State.count_changes(self, id: Str, subject: Subject) -> Int {
+  @history.all().under(id).values().count(entry => is_change_to(entry.event, subject))
+}
+
+// How many times the subject has changed. A decision carries this beside the values that were seen,
+// or a late one would be accepted once they'd been changed and changed back.
+pub fn State.revision(self, _teammate: Teammate, id: Str, subject: Subject) -> Int {
+  @count_changes(id, subject)
+}
+
+// The same, for claims to speak of.
+pub spec fn State.saved_revision(self, id: Str, subject: Subject) -> Int {
+  @count_changes(id, subject)
+}
+
 const history_page_size = 40
 
 // A page of everyone's history, newest first. The first cursor is "".

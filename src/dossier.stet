@@ -59,8 +59,8 @@ export query open(user: User, db: State, now: Now, id: Text) -> Dossier {
   Dossier {
     matter: review.matter(db, me, saved),
     impact: if saved.stage is :withdrawn { none } else { impact(counted, saved) },
-    progress: pipeline.progress(saved),
-    assignment: Assignment { id, manager_id: saved.manager_id },
+    progress: pipeline.progress(db, me, saved),
+    assignment: pipeline.assignment(db, me, saved),
     manager: account.name_of(db, saved.manager_id),
     follow_up: saved.follow_up,
     is_overdue: saved.is_overdue(fund_time.today(now)),

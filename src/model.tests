@@ -14,6 +14,7 @@ import ./people { id_of, invited }
 import ./pipeline
 import ./review
 import ./team { assignment_of, submission_of }
+import ./dossier
 
 type Person = ada | mia | max | carl | vera
 
@@ -133,7 +134,8 @@ fn send(client: TestClient, deed: Deed, row: Row, max_id: Str) -> Text {
     :edit_terms(offer) =>
       _ = client.send(Server.pipeline.edit_terms(id, Edit.of(row.terms, offer.terms())))
     :move(stage) => {
-      seen = Seen.of(pipeline.Progress { id, terms: row.terms, stage: row.stage })
+      revision = client.send(Server.dossier.open(id)).progress.revision
+      seen = Seen.of(pipeline.Progress { id, terms: row.terms, stage: row.stage, revision })
       client.send(Server.pipeline.move(seen, stage))
     }
     :confirm => client.send(Server.review.confirm(Seen.of(submission_of(client, id))))

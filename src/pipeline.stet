@@ -11,7 +11,7 @@ import ./figures
 import ./fund_time
 import ./investor { Investor }
 import ./review { Verdict }
-import ./state { database, State }
+import ./state { database, State, Teammate }
 
 pub data Listed {
   key id: Text,
@@ -98,10 +98,11 @@ export mutation edit_terms(edit db: State, edit tx: Tx, id: Text, change: Edit<T
 
 // What a manager saw when they moved an investor. The terms are here so that nobody records a
 // signature on an amount that they haven't seen.
-pub data Progress { key id: Text, terms: Terms, stage: Stage }
+pub data Progress { key id: Text, terms: Terms, stage: Stage, revision: Int }
 
-pub fn progress(saved: Investor) -> Progress {
-  Progress { id: saved.id, terms: saved.terms, stage: saved.stage }
+pub fn progress(db: State, me: Teammate, saved: Investor) -> Progress {
+  revision = db.revision(me, saved.id, :progress)
+  Progress { id: saved.id, terms: saved.terms, stage: saved.stage, revision }
 }
 
 export mutation move(edit db: State, edit tx: Tx, seen: Seen<Progress>, stage: Stage) {
@@ -109,10 +110,12 @@ export mutation move(edit db: State, edit tx: Tx, seen: Seen<Progress>, stage: S
   claim if succeeds {
     db.saved_investor(seen.value.id) is some(now)
       and (now.terms, now.stage) == (seen.value.terms, stage)
+      and (old db).saved_revision(seen.value.id, :progress) == seen.value.revision
   }
 
-  saved = db.investor_to(state.actor(tx), :change, seen.value.id)
-  seen.check_unchanged(progress(saved))
+  me = state.actor(tx)
+  saved = db.investor_to(me, :change, seen.value.id)
+  seen.check_unchanged(progress(db, me, saved))
   if stage != saved.stage { db.save(edit tx, Investor { ..saved, stage }, :moved(stage)) }
 }
 
@@ -127,11 +130,17 @@ export mutation plan(edit db: State, edit tx: Tx, id: Text, change: Edit<FollowU
 }
 
 // Who looked after an investor when someone chose to hand them over.
-pub data Assignment { key id: Text, manager_id: Text }
+pub data Assignment { key id: Text, manager_id: Text, revision: Int }
+
+pub fn assignment(db: State, me: Teammate, saved: Investor) -> Assignment {
+  revision = db.revision(me, saved.id, :assignment)
+  Assignment { id: saved.id, manager_id: saved.manager_id, revision }
+}
 
 export mutation hand_over(edit db: State, edit tx: Tx, seen: Seen<Assignment>, manager_id: Text) {
-  saved = db.investor_to(state.actor(tx), :change, seen.value.id)
-  seen.check_unchanged(Assignment { id: saved.id, manager_id: saved.manager_id })
+  me = state.actor(tx)
+  saved = db.investor_to(me, :change, seen.value.id)
+  seen.check_unchanged(assignment(db, me, saved))
   if not (tx.members.get(manager_id) is some(member) and state.can_manage(member)) {
     fail calls.invalid("Choose a relationship manager or an admin.", field: "manager_id")
   }

@@ -18,7 +18,7 @@ pub type Verdict = waiting | confirmed(Decision) | sent_back(decision: Decision,
 
 // All that counsel's decision depends on. The page passes this back in place of an id, and the
 // decision is refused if any of it has changed since.
-pub data Submission { key id: Text, terms: Terms, verdict: Verdict }
+pub data Submission { key id: Text, terms: Terms, verdict: Verdict, revision: Int }
 
 // A submission, with the rest of what's shown for it.
 pub data Matter {
@@ -31,7 +31,7 @@ pub data Matter {
 
 pub fn matter(db: State, me: Teammate, saved: Investor) -> Matter {
   Matter {
-    submission: submission(db, saved),
+    submission: submission(db, me, saved),
     author: account.name_of(db, saved.author_id),
     last_confirmed: last_confirmed(db, me, saved.id),
     may_confirm: me.may_on(saved, :confirm),
@@ -47,8 +47,9 @@ fn last_confirmed(db: State, me: Teammate, id: Str) -> Terms? {
   none
 }
 
-fn submission(db: State, saved: Investor) -> Submission {
-  Submission { id: saved.id, terms: saved.terms, verdict: verdict(db, saved) }
+fn submission(db: State, me: Teammate, saved: Investor) -> Submission {
+  revision = db.revision(me, saved.id, :review)
+  Submission { id: saved.id, terms: saved.terms, verdict: verdict(db, saved), revision }
 }
 
 pub fn verdict(db: State, saved: Investor) -> Verdict {
@@ -128,11 +129,13 @@ export query to_do(user: User, db: State) -> Int {
 const has_changed =
   "These terms, or the decision on them, changed after you opened them. Read them again."
 
-// Whether the saved terms are the ones that were shown, and the decision on them is too.
+// Whether the saved terms are the ones that were shown, the decision on them is too, and neither
+// has changed in between.
 spec fn is_as_shown(db: State, shown: Submission) -> Bool {
   db.saved_investor(shown.id) is some(saved)
-    and submission(db, saved) == shown
     and saved.terms == shown.terms
+    and verdict(db, saved) == shown.verdict
+    and db.saved_revision(shown.id, :review) == shown.revision
 }
 
 // Whether the two have the same investors, but for this one's review.
@@ -159,7 +162,7 @@ export mutation confirm(edit db: State, edit tx: Tx, seen: Seen<Submission>) {
 
   me = state.actor(tx)
   saved = db.investor_to(me, :confirm, seen.value.id)
-  seen.check_unchanged(submission(db, saved), message: has_changed)
+  seen.check_unchanged(submission(db, me, saved), message: has_changed)
   stamp = Stamp { by: me.id, at: tx.now }
   db.save(edit tx, Investor { ..saved, review: :confirmed(stamp) }, :confirmed(saved.terms))
 }
@@ -181,7 +184,7 @@ export mutation send_back(edit db: State, edit tx: Tx, seen: Seen<Submission>, r
 
   me = state.actor(tx)
   saved = db.investor_to(me, :send_back, seen.value.id)
-  seen.check_unchanged(submission(db, saved), message: has_changed)
+  seen.check_unchanged(submission(db, me, saved), message: has_changed)
   stamp = Stamp { by: me.id, at: tx.now }
   db.save(edit tx, Investor { ..saved, review: :sent_back(stamp, reason) }, :sent_back(reason))
 }

@@ -114,8 +114,8 @@ test "however a confirmation races an edit, the edited terms aren't confirmed" w
       () => mia.send(Server.pipeline.edit_terms(id, change)),
     )
 
-    expect submission_of(mia, id)
-      == Submission { id, terms: terms_of("Alder", 90), verdict: :waiting }
+    saved = submission_of(mia, id)
+    expect (saved.id, saved.terms, saved.verdict) == (id, terms_of("Alder", 90), :waiting)
   }))
 }
 

@@ -66,9 +66,10 @@ def check(admin, counsel):
     for number, (euros, share) in enumerate(signed + unsigned):
         terms = {"name": f"Investor {number}", "amount": str(euros), "limit": share and share / 100}
         id = admin.call("pipeline/add", terms=terms)
-        counsel.call("review/confirm", seen={"id": id, "terms": terms, "verdict": "waiting"})
+        counsel.call("review/confirm", seen={"id": id, "terms": terms, "verdict": "waiting", "revision": 0})
         if number < len(signed):
-            admin.call("pipeline/move", seen={"id": id, "terms": terms, "stage": "in_talks"}, stage="signed")
+            seen = {"id": id, "terms": terms, "stage": "in_talks", "revision": 0}
+            admin.call("pipeline/move", seen=seen, stage="signed")
 
     began = time.monotonic()
     overview = admin.call("overview/read")
