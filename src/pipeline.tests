@@ -91,6 +91,30 @@ test "no investor is listed twice" with scenarios {
   })
 }
 
+test "a control character in a pasted name doesn't list an investor twice" with scenarios {
+  play(() => {
+    mia = manager()
+    _ = mia.send(Server.pipeline.add(terms_of("Alder Life", 9, 25)))
+    for name in ["Alder Li\u{2}fe", "Al\u{1f}der Life", "Alder Life\u{fffc}", "Alder\u{2800}Life"] {
+      expect mia.send(Server.pipeline.add(terms_of(name, 9, 25))) fails e
+        and e.message == "Alder Life is already on the list."
+    }
+  })
+}
+
+test "a name has to have something in it that shows" with scenarios {
+  play(() => {
+    (mia, alder) = (manager(), terms_of("Alder", 9))
+    id = mia.send(Server.pipeline.add(alder))
+    for name in ["\u{200b}", " \u{2}\u{ad} "] {
+      expect mia.send(Server.pipeline.add(terms_of(name, 9))) fails e
+        and (e.message, e.field) == ("Enter a name.", "name")
+      expect mia.send(Server.pipeline.edit_terms(id, Edit.of(alder, terms_of(name, 9)))) fails e
+        and (e.message, e.field) == ("Enter a name.", "name")
+    }
+  })
+}
+
 test "an investor can't be renamed to a name that's on the list" with scenarios {
   play(() => {
     (mia, max) = (manager("mia"), manager("max"))
