@@ -39,7 +39,7 @@
 ## Other rules
 - Amounts are whole euros, from €1 to €100 billion. A trimmed amount is rounded down, so that it's never over its limit.
 - A limit is from 0.01% to 100%, with at most two decimals. A blank one means no limit.
-- Two names are the same investor if they differ only in case or spacing, as "BlackRock" and "Black Rock" do, or in characters that don't show. Someone who has withdrawn keeps their name.
+- Two names are the same investor if they differ only in case or spacing, as "BlackRock" and "Black Rock" do, or in characters that don't show. A name needs at least one that does. Someone who has withdrawn keeps their name.
 - An investor may be marked as signed before counsel has confirmed their terms. They count once both are done.
 - Counsel may take back a confirmation, by sending the terms back with a reason. Terms that were sent back return to counsel when they're edited, and counsel may also confirm them as they are.
 - Sending terms back, moving an investor and handing one over are refused, as a confirmation is, if what they rest on has changed since it was shown, even if it was then changed back. A note or a follow-up stops none of them.

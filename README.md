@@ -84,4 +84,4 @@ For a hosting service, run `stet release --verify --target x86_64-linux-gnu` and
 - ADMIN_EMAIL and ADMIN_PASSWORD add an admin, whom the history calls ADMIN_NAME. Use an address that's yours, since its mail can reset the password. If no admin can sign in, a new address adds another.
 - SMTP is the mail relay's HOST:PORT, or `log` to print the mail, and SMTP_LOGIN is user:password@HOST if it needs a login. MAIL_FROM is the sender's address, and SITE_URL is where a mail's links lead.
 
-A release won't start on data in which two investors' names differ only in spacing, which the first release could let through. Its log has their ids, and nothing is changed. Rename one of them in the release that's serving, and deploy again.
+A release won't start on data in which two investors' names differ only in spacing or in characters that don't show, which earlier releases could let through. Its log has their ids, and nothing is changed. Rename one of them in the release that's serving, and deploy again.

@@ -41,10 +41,18 @@ pub fn summary(promised: Terms) -> Text {
 pub fn name_key(name: Str) -> Text {
   var visible = ""
   for c in name.chars {
-    if not (c.is_space() or unicode.is_default_ignorable(c)) { visible.push_char(c) }
+    if shows(c) { visible.push_char(c) }
   }
 
   unicode.name_key(visible)
+}
+
+fn shows(c: Char) -> Bool {
+  // The last two are the braille blank, and the placeholder that a pasted picture leaves.
+  not (c.is_space()
+    or unicode.is_default_ignorable(c)
+    or unicode.category(c) is :control | :format
+    or c is '\u{2800}' | '\u{fffc}')
 }
 
 expect name_key(" Caisse  de\u{a0}RETRAITE ") == name_key("caisse de retraite")
@@ -67,7 +75,7 @@ test "no character that takes up no room makes another name, and every letter an
     is_ignored = name_key("Alder {c}Life") == plain
     if unicode.is_letter(c) or unicode.is_digit(c) or unicode.mark_category(c) is not none {
       expect (code, is_ignored) == (code, unicode.is_default_ignorable(c))
-    } else if unicode.char_width(c) == 0 {
+    } else if unicode.char_width(c) == 0 and unicode.category(c) is not :unassigned {
       expect (code, is_ignored) == (code, true)
     }
   }

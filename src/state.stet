@@ -185,6 +185,7 @@ pub spec fn State.has_total(self, total: Int) -> Bool {
 pub fn State.set_fund(edit self, take fund: Fund) { @fund = fund }
 
 pub fn State.add(edit self, edit tx: Tx, investor: Investor) {
+  check_name_shows(investor)
   @check_name_is_free(investor)
   total_before = @usable_total()
   @investors.insert(investor.id, investor)
@@ -200,6 +201,7 @@ pub fn State.save(edit self, edit tx: Tx, investor: Investor, take event: Event)
     }
   }
 
+  if event is :edited(_, _) { check_name_shows(investor) }
   @check_name_is_free(investor)
   total_before = @usable_total()
   @investors.put(investor.id, investor)
@@ -222,6 +224,11 @@ fn State.usable_total(self) -> Int {
   claim @has_total(result)
 
   closing.total_of(closing.counted(@investors.all().values()))
+}
+
+// InvestorName can't say this, since the history may have such a name, and has to stay readable.
+fn check_name_shows(investor: Investor) {
+  if name_key(investor.terms.name).is_empty() { fail calls.invalid("Enter a name.", field: "name") }
 }
 
 // The index would refuse a second one too, but not in words.
