@@ -11,6 +11,11 @@ test "an amount that could be misread is refused" {
   expect typed(each("25.000", "25,00", "2,5m", "2,500m", "2500,000", ",250", "1.0005k")) is none
 }
 
+test "a point that could be a thousands separator is refused before k and m too" {
+  expect typed(each("1.500m", "250.000k", "2.500 K")) is none
+  expect typed("1.5m") == 1_500_000 and typed("1.250bn") == 1_250_000_000
+}
+
 test "an amount that's out of range, or isn't a number, is refused" {
   expect typed(each("0", "-5m", "100,000,000,001", "9999999999999bn", "", "m", "ten")) is none
 }
