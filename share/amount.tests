@@ -23,3 +23,29 @@ test "an amount that's out of range, or isn't a number, is refused" {
 test "an amount reads back as it's shown" (amount: Amount) {
   expect Amount.read("{amount}") == amount
 }
+
+// What people could mean by two runs of digits with a mark between them, times `size`. The mark is
+// a decimal one to some of them, and separates thousands to others.
+fn readings(before: Int, after: Int, places: Int, size: Int) -> List<Int> {
+  (digits, scale) = (before * 10.pow(places) + after, 10.pow(places))
+  var found = List<Int>()
+  if digits * size % scale == 0 and (size > 1 or places <= 2) { found.push(digits * size / scale) }
+  if places == 3 and before > 0 { found.push(digits * size) }
+  found.filter(euros => 1 <= euros <= 100_000_000_000)
+}
+
+test "an amount is only accepted as the one thing that it could mean" {
+  (suffix, size) = each(("", 1), ("k", 1_000), ("m", 1_000_000), ("bn", 1_000_000_000))
+  (mark, places) = (each(".", ","), each(1..=4))
+  for before in [0, 1, 25, 100, 101, 999] {
+    for after in 0..10.pow(places) {
+      text: Text = "{before}{mark}{after.zero_pad(places)}{suffix}"
+      meanings = readings(before, after, places, size)
+      if typed(text) is some(euros) { expect (text, meanings) == (text, [euros]) }
+
+      // The forms that the page suggests have to work.
+      is_suggested = if mark == "." { size > 1 } else { size == 1 and places == 3 }
+      if is_suggested and meanings is [only] { expect (text, typed(text)) == (text, some(only)) }
+    }
+  }
+}
