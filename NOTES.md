@@ -45,7 +45,7 @@
 - Sending terms back, moving an investor and handing one over are refused, as a confirmation is, if what they rest on has changed since it was shown, even if it was then changed back. A note or a follow-up stops none of them.
 - An investor who drops out, or was entered by mistake, is marked as withdrawn, and can be brought back. Their terms can't be reviewed meanwhile.
 - A follow-up is overdue from the day after its date, in Luxembourg. A date that has passed is accepted, and shows as overdue.
-- An amount may be typed as 25,000,000, 25 000 000, 25m, 250k or 1.2bn. One that could be misread, such as 25.000 or 2,5m, is refused.
+- An amount may be typed as 25,000,000, 25 000 000, 25m, 250k or 1.2bn. One that could be misread, such as 25.000, 2,5m or 1.500m, is refused.
 - The overview previews only investors whose terms are confirmed. An investor's own screen, the review queue and What if also show what unconfirmed terms would do, and say that they're unconfirmed.
 - The fund's target is compared with the usable total, and has no bearing on the trimming.
 - The number beside Review counts the terms that wait for that person: for counsel, those to confirm, and for a manager or an admin, those that were sent back and that they may edit.

@@ -27,11 +27,20 @@ const suffixes: List<(Text, Int)> = [("k", 1_000), ("m", 1_000_000), ("bn", 1_00
 fn read_euros(number: Str) -> Int? {
   for (suffix, size) in suffixes {
     multiple = number.strip_suffix(suffix) else continue
-    millionths = try (try Multiple.read(multiple.trim())).units.checked_mul(size)
-    return if millionths % 1_000_000 == 0 { millionths / 1_000_000 } else { none }
+    return read_multiple(multiple.trim(), size)
   }
 
   read_grouped(number)
+}
+
+fn read_multiple(multiple: Str, size: Int) -> Int? {
+  millionths = try (try Multiple.read(multiple)).units.checked_mul(size)
+  if millionths % 1_000_000 != 0 { return none }
+  whole_euros = millionths / 1_000_000
+
+  // To much of Europe, 1.500m is fifteen hundred million. Nobody means that by 0.025bn or 1.250bn.
+  looks_grouped = multiple.cut('.').1?.size == 3 and whole_euros >= size
+  if looks_grouped and Euros.of(whole_euros * 1_000) is not none { none } else { whole_euros }
 }
 
 // Reads digits that may be in groups of three. A comma anywhere else might be meant as a decimal
@@ -39,6 +48,7 @@ fn read_euros(number: Str) -> Int? {
 fn read_grouped(number: Str) -> Int? {
   spaced = number.replace(",", " ")
   groups = spaced.split(' ').list()
+  if groups.size > 1 and number.starts_with("0") { return none }
   for i, group in groups {
     fits = if i > 0 { group.size == 3 } else { groups.size == 1 or 1 <= group.size <= 3 }
     if not fits { return none }
