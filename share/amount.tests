@@ -7,6 +7,12 @@ test "an amount can be typed in full or in short" {
   expect typed("1") == 1 and typed("100bn") == 100_000_000_000
 }
 
+test "an amount that's pasted from a document may have any kind of space" {
+  gap = each("\u{a0}", "\u{2009}", "\u{202f}")
+  expect typed(each("25{gap}000{gap}000", "€{gap}25{gap}m{gap}")) == 25_000_000
+  expect typed("25{gap}00") is none
+}
+
 test "an amount that could be misread is refused" {
   expect typed(each("25.000", "25,00", "2,5m", "2,500m", "2500,000", ",250", "1.0005k")) is none
 }
