@@ -1,4 +1,5 @@
 // Sums of money, as people type them and read them.
+import unicode
 
 pub type Euros = Int where 1 <= it <= 100_000_000_000
 
@@ -13,7 +14,7 @@ pub Amount is FromText {
   misfit = "must be whole euros, such as 25,000,000 or 25m, up to 100bn"
 
   fn read(text: Str) -> Amount? {
-    typed = text.trim().lower_ascii()
+    typed = unicode.words(text).join(" ").lower_ascii()
     number = (typed.strip_prefix("€") else typed).trim()
     Amount { euros: try Euros.of(try read_euros(number)) }
   }
