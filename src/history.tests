@@ -1,5 +1,8 @@
+import calls { Edit }
 import test_tabs { css }
 import server/scenarios
+import ../share/follow_up { FollowUp }
+import ../share/terms { Terms }
 import ./main { play }
 import ./people { invited }
 import ./team { add_signed, change_terms, counsel, manager, terms_of }
@@ -70,5 +73,26 @@ test "the page tells the history in words, and takes a note" with scenarios, tes
       == ["− €60,000,000", "to €0 usable", "+ €60,000,000", "to €60,000,000 usable"]
     watching.visit("/investors/{id}")
     expect watching.count(css(".told")) == 5 and not watching.is_visible("Add note")
+  })
+}
+
+test "the page's history has the wording that was replaced, and a new contact"
+    with scenarios, test_tabs {
+  play(() => {
+    mia = manager()
+    first = Terms { ..terms_of("Alder", 9), wording: "At the final closing." }
+    id = mia.send(Server.pipeline.add(first))
+    change_terms(mia, id, Terms { ..first, wording: "At the first closing." })
+    (call, call_ines) =
+      (FollowUp { next_step: "Call" }, FollowUp { next_step: "Call", contact: "Ines" })
+    _ = mia.send(Server.pipeline.plan(id, Edit.of(FollowUp {}, call)))
+    _ = mia.send(Server.pipeline.plan(id, Edit.of(call, call_ines)))
+
+    tab = mia.open_tab("/activity")
+    expect tab.texts(css(".told"))[..2]
+      == ["mia planned “Call”, with Ines as the contact.", "mia planned “Call”."]
+    expect tab.texts(css(".timeline del")) == ["final"]
+      and tab.texts(css(".timeline ins")) == ["first"]
+    expect tab.texts(css(".timeline li:last-child blockquote")) == ["At the final closing."]
   })
 }
