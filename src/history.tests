@@ -1,12 +1,21 @@
-import calls { Edit }
-import test_tabs { css }
-import server/scenarios
+import calls { Edit, Seen }
+import test_tabs { BrowserTab, css, wait }
+import time
+import server/scenarios { TestClient }
+import ../share/amount { Amount }
 import ../share/follow_up { FollowUp }
+import ../share/stage { Stage }
 import ../share/terms { Terms }
+import ./account { signed_in }
+import ./dossier
 import ./main { play }
 import ./people { invited }
-import ./team { add_signed, change_terms, counsel, manager, terms_of }
 import ./pipeline
+import ./review
+import ./team {
+  add_signed, assignment_of, change_terms, confirm_terms, counsel, manager, move_to, submission_of,
+  terms_of,
+}
 
 test "the history says who did what, and what it did to the total" with scenarios {
   play(() => {
@@ -95,4 +104,83 @@ test "the page's history has the wording that was replaced, and a new contact"
       and tab.texts(css(".timeline ins")) == ["first"]
     expect tab.texts(css(".timeline li:last-child blockquote")) == ["At the final closing."]
   })
+}
+
+// A new field won't compile until it's listed here.
+fn parts_of(terms: Terms) -> List<Text> {
+  Terms { name, amount, limit, wording } = terms
+  [name, "€{amount}", if limit is some(share) { "{share.units / 100}%" } else { "" }, wording]
+}
+
+// What a reader has to be able to find in the event's line. The name is the heading over it.
+fn to_be_told(event: Event) -> List<Text> {
+  match event {
+    :added(terms) | :confirmed(terms) => parts_of(terms)
+    :edited(was, now) => (parts_of(was) + parts_of(now)).filter(part => {
+      parts_of(was).has(part) != parts_of(now).has(part)
+    })
+    :planned(plan) => {
+      FollowUp { contact, next_step, due } = plan
+      [contact, next_step, if due is some(day) { "Apr {day.day}, 2027" } else { "" }]
+    }
+    :moved(:signed) => ["signature"]
+    :moved(stage) => [stage.label]
+    :sent_back(said) | :noted(said) | :handed_over(said) => [said]
+  }
+}
+
+test "the page leaves out no part of any change" with scenarios, test_tabs {
+  play(() => {
+    (ada, carl, (_, max_id)) = (signed_in("admin"), counsel(), invited("max", :manager))
+    first = Terms { ..terms_of("Alder", 9, 10), wording: "Unconditional" }
+    id = ada.send(Server.pipeline.add(first))
+    tab = ada.open_tab("/activity")
+    expect_newest_is_told(ada, tab)
+
+    // Each bit says whether one part changes, so this tries every set of them.
+    for bits in 1..16 {
+      edited = Terms {
+        name: if bits & 1 == 0 { "Alder" } else { "Aspen" },
+        amount: Amount { euros: if bits & 2 == 0 { 9_000_000 } else { 8_000_000 } },
+        limit: if bits & 4 == 0 { 10 } else { 25 },
+        wording: if bits & 8 == 0 { "Unconditional" } else { "Revocable" },
+      }
+
+      for terms in [edited, first] {
+        change_terms(ada, id, terms)
+        expect_newest_is_told(ada, tab)
+      }
+    }
+
+    for bits in reverse 0..8 {
+      plan = FollowUp {
+        contact: if bits & 1 == 0 { "" } else { "Ines" },
+        next_step: if bits & 2 == 0 { "" } else { "Call" },
+        due: if bits & 4 == 0 { none } else { time.Date.parse("2027-04-12") },
+      }
+
+      saved = ada.send(Server.dossier.open(id)).follow_up
+      _ = ada.send(Server.pipeline.plan(id, Edit.of(saved, plan)))
+      expect_newest_is_told(ada, tab)
+    }
+
+    for stage in Stage.all.reversed() {
+      move_to(ada, id, stage)
+      expect_newest_is_told(ada, tab)
+    }
+
+    confirm_terms(carl, id)
+    expect_newest_is_told(ada, tab)
+    carl.send(Server.review.send_back(Seen.of(submission_of(carl, id)), "Unclear"))
+    expect_newest_is_told(ada, tab)
+    ada.send(Server.pipeline.hand_over(Seen.of(assignment_of(ada, id)), max_id))
+    expect_newest_is_told(ada, tab)
+  })
+}
+
+fn expect_newest_is_told(reader: TestClient, tab: BrowserTab) {
+  wait(5s)
+  newest = copy reader.send(Server.history.of_fund(none)).happenings[0].event
+  line = tab.texts(css(".timeline > li:first-child")).join("")
+  expect to_be_told(newest).filter(part => not line.contains(part)) == []
 }
