@@ -108,7 +108,6 @@ view Term(label: Str, now: Str, was: Str, ...div) {
   </div>
 }
 
-// One changed word is easy to miss in a long clause, so this marks it.
 view Wording(now: Str, was: Str) {
   <div class="long">
     if was == now {
@@ -116,15 +115,18 @@ view Wording(now: Str, was: Str) {
       <dd>{now}</dd>
     } else {
       <dt>"Wording, against what was last confirmed"</dt>
-      <dd>
-        <diff_view.Prose
-          before={prose_diff.from_text(was)}
-          after={prose_diff.from_text(now)}
-          whole_text={true}
-        />
-      </dd>
+      <dd><WordingChange was={was} now={now}/></dd>
     }
   </div>
+}
+
+// One changed word is easy to miss in a long clause, so this marks it.
+pub view WordingChange(was: Str, now: Str) {
+  <diff_view.Prose
+    before={prose_diff.from_text(was)}
+    after={prose_diff.from_text(now)}
+    whole_text={true}
+  />
 }
 
 view VerdictLine(verdict: Verdict, author: Str) {

@@ -6,6 +6,7 @@ import ../../share/event { Event }
 import ../../share/follow_up { FollowUp }
 import ../../share/terms { Terms, limit_text, summary }
 import ../../src/history { Happening }
+import ./terms_card { WordingChange }
 
 // With `names_investors`, each line also links to the investor that it's about.
 pub view Timeline(happenings: List<Happening>, names_investors: Bool = false) {
@@ -19,6 +20,9 @@ pub view Timeline(happenings: List<Happening>, names_investors: Bool = false) {
           }
           <p class="told">"{happening.by} {sentence(happening.event)}"</p>
           if quotation(happening.event) is some(quoted) { <blockquote>{quoted}</blockquote> }
+          if happening.event is :edited(was, now) and was.wording != now.wording {
+            <blockquote><WordingChange was={was.wording} now={now.wording}/></blockquote>
+          }
           <small class="under">{locale.date_time(happening.at)}</small>
         </div>
         <TotalChange before={happening.total_before} after={happening.total_after}/>
@@ -57,7 +61,7 @@ fn sentence(happened: Event) -> Text {
 fn quotation(happened: Event) -> Text? {
   match happened {
     :sent_back(said) | :noted(said) => copy said
-    :confirmed(promised) if not promised.wording.is_blank() => copy promised.wording
+    :added(promised) | :confirmed(promised) if not promised.wording.is_blank() => copy promised.wording
     else => none
   }
 }
@@ -78,9 +82,15 @@ fn differences(was: Terms, now: Terms) -> List<Text> {
 }
 
 fn plan_sentence(plan: FollowUp) -> Text {
-  if plan.next_step.is_blank() { return "updated the follow-up." }
-  due = plan.due else return "planned “{plan.next_step}”."
-  "planned “{plan.next_step}” for {locale.date(due)}."
+  var told: Text = match (plan.next_step.is_blank(), plan.due) {
+    (false, _) => "planned “{plan.next_step}”"
+    (true, some(_)) => "planned a follow-up"
+    (true, none) => "planned no next step"
+  }
+
+  if plan.due is some(due) { told += " for {locale.date(due)}" }
+  if not plan.contact.is_blank() { told += ", with {plan.contact} as the contact" }
+  "{told}."
 }
 
 pub view NoteForm(investor_id: Text) {
