@@ -19,7 +19,7 @@ Sign in at http://127.0.0.1:8081, and under People, invite someone as legal coun
 
 Anyone can create an account, and sees nothing about the fund until an admin gives it a role. Admins can demote or disable each other. They could also give the role of counsel to a second account of their own, which the app can't tell from another person.
 
-To check it, run `stet prove --thorough` and `stet test --thorough --scripts`.
+To check it, run `stet prove --thorough` and `stet test --thorough --scripts`. One test needs Chromium, and only runs with `stet test --browser src/dossier.tests`.
 
 ## What's proved
 The proofs are about the server. They take Stet's store and sign-in on trust, and say nothing of a call that panics, as one would if its sums overflowed. No change skips them.

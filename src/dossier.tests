@@ -1,5 +1,5 @@
 import calls { Edit, Seen }
-import test_tabs { css, wait }
+import test_tabs { browser_only, css, wait }
 import server/scenarios { TestClient }
 import ./account { signed_in }
 import ./main { play }
@@ -157,5 +157,23 @@ test "an edit isn't said to lower the total if the investor doesn't count"
     tab = mia.open_tab("/investors/{ids["Elm"]}")
     tab.click("Edit terms")
     expect tab.texts(css("dialog .alert")) == ["Any change removes counsel's confirmation."]
+  })
+}
+
+test "a click beside the form doesn't throw away the wording that was typed"
+    with scenarios, test_tabs {
+  browser_only()
+  play(() => {
+    mia = manager()
+    tab = mia.open_tab("/investors/{mia.send(Server.pipeline.add(terms_of("Alder", 9)))}")
+    tab.click("Edit terms")
+    tab.type("Wording, for counsel", "A long clause")
+    tab.point_at(css("dialog"), -50.0, 20.0)
+    tab.pointer_down()
+    tab.pointer_up()
+    expect tab.count(css("dialog")) == 1 and tab.value("Wording, for counsel") == "A long clause"
+
+    tab.press("escape")
+    expect tab.count(css("dialog")) == 0
   })
 }
