@@ -172,6 +172,7 @@ test "a click beside the form doesn't throw away the wording that was typed"
     tab.pointer_down()
     tab.pointer_up()
     expect tab.count(css("dialog")) == 1 and tab.value("Wording, for counsel") == "A long clause"
+    expect tab.attribute(css("dialog"), "role") == "dialog"
 
     tab.press("escape")
     expect tab.count(css("dialog")) == 0

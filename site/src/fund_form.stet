@@ -1,13 +1,12 @@
 // The dialog in which an admin names the fund and sets its target.
 import editing { Draft }
-import widgets/dialog
 import ../../src/overview { FundDetails }
-import ./layout { Field }
+import ./layout { Field, FormDialog }
 
 pub view FundDialog(fund: FundDetails, on.close) {
   var draft = Draft.of(fund)
 
-  <dialog.Dialog aria-label="The fund's name and target" class="form-dialog" on.close={on.close()}>
+  <FormDialog label="The fund's name and target" on.close={on.close()}>
     <h2>"The fund's name and target"</h2>
     <form
       edits={edit @draft}
@@ -29,5 +28,5 @@ pub view FundDialog(fund: FundDetails, on.close) {
         <button class="primary">"Save"</button>
       </footer>
     </form>
-  </dialog.Dialog>
+  </FormDialog>
 }

@@ -95,3 +95,10 @@ fn mark_if_in(section: Str) -> Literal? {
 // An input and its label. If what's typed is refused, Stet puts the reason after the label, inside
 // the div.
 pub view Field(label: Str, ...input) {<div><label>{label} <input .../></label></div>}
+
+// Escape closes this. A click outside doesn't, as it may be a slip, and would lose what was typed.
+pub view FormDialog(label: Str, on.close, children: view()) {
+  <dialog.AlertDialog role="dialog" aria-label={label} class="form-dialog" on.close={on.close()}>
+    children()
+  </dialog.AlertDialog>
+}

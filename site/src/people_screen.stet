@@ -1,12 +1,11 @@
 // The admins' list of accounts. For anyone else the query is refused, and they get the error page.
 import avatar { Avatar }
 import icons { Icon }
-import widgets/dialog
 import widgets/menus
 import widgets/toasts
 import ../../share/roles { Role }
 import ../../src/people { Person }
-import ./layout { Field, Shell }
+import ./layout { Field, FormDialog, Shell }
 
 table duties(role: Role) -> Str {
   :waiting => "Sees nothing about the fund."
@@ -79,7 +78,7 @@ view AccessMenu(person: Person) {
 }
 
 view InviteDialog(on.close) {
-  <dialog.Dialog aria-label="Invitation" class="form-dialog" on.close={on.close()}>
+  <FormDialog label="Invitation" on.close={on.close()}>
     <h2>"Invite someone"</h2>
     <form
       on.submit={
@@ -104,5 +103,5 @@ view InviteDialog(on.close) {
         <button class="primary">"Invite"</button>
       </footer>
     </form>
-  </dialog.Dialog>
+  </FormDialog>
 }

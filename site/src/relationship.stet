@@ -8,7 +8,7 @@ import ../../share/terms { summary }
 import ../../src/dossier { Dossier }
 import ../../src/pipeline { Progress }
 import ./badges { DueDate }
-import ./layout { Field }
+import ./layout { Field, FormDialog }
 
 // The investor's name, and a button for each stage.
 pub view StageHeader(progress: Progress, may_change: Bool) {
@@ -109,7 +109,7 @@ pub view Relationship(file: Dossier) {
 view PlanDialog(file: Dossier, on.close) {
   var draft = Draft.of(file.follow_up)
 
-  <dialog.Dialog aria-label="Plan follow-up" class="form-dialog" on.close={on.close()}>
+  <FormDialog label="Plan follow-up" on.close={on.close()}>
     <h2>"Plan follow-up"</h2>
     <form
       edits={edit @draft}
@@ -127,14 +127,14 @@ view PlanDialog(file: Dossier, on.close) {
         <button class="primary">"Save"</button>
       </footer>
     </form>
-  </dialog.Dialog>
+  </FormDialog>
 }
 
 view HandOverDialog(file: Dossier, on.close) {
   live colleagues = Server.pipeline.managers()
   live decision = calls.deciding_on(file.assignment)
 
-  <dialog.Dialog aria-label="Hand over to a colleague" class="form-dialog" on.close={on.close()}>
+  <FormDialog label="Hand over to a colleague" on.close={on.close()}>
     <h2>"Hand over to a colleague"</h2>
     <form
       on.submit={
@@ -159,5 +159,5 @@ view HandOverDialog(file: Dossier, on.close) {
         <button class="primary">"Hand them over"</button>
       </footer>
     </form>
-  </dialog.Dialog>
+  </FormDialog>
 }

@@ -9,6 +9,7 @@ import ../../share/amount { euros }
 import ../../share/terms { Terms, limit_text, summary }
 import ../../src/review { Decision, Matter, Reason, Verdict }
 import ./badges { VerdictBadge }
+import ./layout { FormDialog }
 
 // `children` are any other buttons.
 pub view TermsCard(matter: Matter, children: view()) {
@@ -62,7 +63,7 @@ pub view TermsCard(matter: Matter, children: view()) {
     children()
   </div>
   if @is_sending_back {
-    <dialog.Dialog aria-label="Send back" class="form-dialog" on.close={@is_sending_back = false}>
+    <FormDialog label="Send back" on.close={@is_sending_back = false}>
       <h2>"Send back the terms of {@name}"</h2>
       <form on.submit={send_back(form)}>
         if @submission.verdict is :confirmed(_) {
@@ -80,7 +81,7 @@ pub view TermsCard(matter: Matter, children: view()) {
           <button class="primary">"Send to the manager"</button>
         </footer>
       </form>
-    </dialog.Dialog>
+    </FormDialog>
   }
 }
 

@@ -1,17 +1,16 @@
 // The dialogs that record a promise and edit one.
 import editing { Draft }
 import router
-import widgets/dialog
 import ../../share/amount { euros }
 import ../../share/terms { Terms }
 import ../../src/dossier { Dossier }
 import ../../src/pipeline
-import ./layout { Field }
+import ./layout { Field, FormDialog }
 
 pub view NewInvestorDialog(on.close) {
   var draft = Draft<Terms>.blank()
 
-  <dialog.Dialog aria-label="Record a promise" class="form-dialog" on.close={on.close()}>
+  <FormDialog label="Record a promise" on.close={on.close()}>
     <h2>"Record a promise"</h2>
     <form
       edits={edit @draft}
@@ -27,14 +26,14 @@ pub view NewInvestorDialog(on.close) {
         <button class="primary">"Save for counsel"</button>
       </footer>
     </form>
-  </dialog.Dialog>
+  </FormDialog>
 }
 
 pub view EditTermsDialog(file: Dossier, on.close) {
   live submission = file.matter.submission
   var draft = Draft.of(@submission.terms)
 
-  <dialog.Dialog aria-label="Edit terms" class="form-dialog" on.close={on.close()}>
+  <FormDialog label="Edit terms" on.close={on.close()}>
     <h2>"Edit terms"</h2>
     <form
       edits={edit @draft}
@@ -51,7 +50,7 @@ pub view EditTermsDialog(file: Dossier, on.close) {
         <button class="primary">"Save for counsel"</button>
       </footer>
     </form>
-  </dialog.Dialog>
+  </FormDialog>
 }
 
 fn edit_warning(file: Dossier) -> Text {

@@ -61,7 +61,8 @@ fn sentence(happened: Event) -> Text {
 fn quotation(happened: Event) -> Text? {
   match happened {
     :sent_back(said) | :noted(said) => copy said
-    :added(promised) | :confirmed(promised) if not promised.wording.is_blank() => copy promised.wording
+    :added(promised) | :confirmed(promised) if not promised.wording.is_blank() =>
+      copy promised.wording
     else => none
   }
 }
