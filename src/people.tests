@@ -116,6 +116,24 @@ test "an admin can disable another, even the first, but not themselves" with sce
   })
 }
 
+test "if two admins remove each other at once, one of them is left" with scenarios {
+  play(() => {
+    ((ann, ann_id), first) = (invited("ann", :admin), signed_in("admin"))
+    first_id = id_of(ann, "admin")
+    (ann_won, first_won) = simulate(
+      only: [],
+      () => tasks.all(
+        () => ann.send(Server.people.set_role(first_id, :viewer)) succeeds,
+        () => first.send(Server.people.set_disabled(ann_id, true)) succeeds,
+      ),
+    )
+
+    expect ann_won != first_won
+    expect (ann.send(Server.people.list()) succeeds) == ann_won
+    expect (first.send(Server.people.list()) succeeds) == first_won
+  })
+}
+
 test "someone who joins sees nothing until an admin gives them a role" with scenarios, test_tabs {
   play(() => {
     tab = joined("ann").open_tab("/")
