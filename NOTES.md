@@ -3,15 +3,17 @@
 ## Open questions
 1. **Does a promise count before it's signed?** The brief says that only confirmed terms count, and that one more signature releases money. We count a promise once it's both confirmed and signed. What the confirmed promises would come to if they were all signed is shown beside the total, as a forecast.
 2. **Which edits remove counsel's confirmation?** We take it to be any change to the terms: the investor's legal name, the amount, the limit or the wording. Moving an investor towards signature, planning a follow-up, writing a note or handing the investor to a colleague doesn't.
-3. **Does an edit undo a signature too?** We leave the investor marked as signed. Their money stops counting until counsel has confirmed the new terms, and counsel is shown what changed.
-4. **Do affiliates share a limit?** We give each investor a limit of their own. Two entities that share one should be entered as one investor.
+3. **Does an edit undo a signature too?** We leave the investor marked as signed. Their money stops counting until counsel has confirmed the new terms, and counsel is shown what changed. But nobody is asked whether the new terms were signed. So €9m that was signed can be edited to €900m, even under another name, and counts as signed once counsel confirms it. The alternative is for an edit to take the signature back, which a manager would then record again, even after mending a typo.
+4. **Do affiliates share a limit?** We give each investor a limit of their own. Two entities that share one should be entered as one investor. Names that differ in punctuation are different investors too, so L'Aune and L’Aune can both be listed, and hold 50% on limits of 25%. The alternative is to ignore punctuation, which would also make "Fund I-A" and "Fund IA" one.
+5. **Is an admin trusted to stay out of counsel's work?** We take it that they are. An admin can invite a second address of their own as counsel, and so write terms, confirm them and record the signature alone. Activity doesn't show who gave whom a role. The alternative is to show that, or to have a second admin approve each new counsel.
+6. **Should counsel's objection stay on the card after an edit?** Any edit returns the terms to the queue as unconfirmed, and the objection is then only in the investor's history. So a colleague may confirm the very terms that were sent back, without having read why. The alternative is to show the last objection until the terms are confirmed.
 
 ## Rules that must always hold
 ### The money
 - No investor's usable amount is more than they promised.
 - No investor's usable amount is more than their percentage of the final total, even if that leaves the total at zero.
 - The final total is the sum of the usable amounts, and nothing is trimmed without need: no larger total keeps every limit.
-- Only an investor who has signed, on terms that counsel has confirmed, counts.
+- Only an investor who is marked as signed, and whose present terms counsel has confirmed, counts.
 - One more signature never lowers anyone's usable amount, and its preview is what then happens.
 - Every total that's shown as today's is that of the investors who count, in whatever order they were added, and each usable amount is shown against its own investor.
 - No investor is listed twice, since two entries would each get the whole percentage.

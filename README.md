@@ -22,10 +22,10 @@ Anyone can create an account, and sees nothing about the fund until an admin giv
 To check it, run `stet prove --thorough` and `stet test --thorough --scripts`. One test needs Chromium, and only runs with `stet test --browser src/dossier.tests`.
 
 ## What's proved
-The proofs are about the server. They take Stet's store and sign-in on trust, and say nothing of a call that panics, as one would if its sums overflowed. No change skips them.
+The proofs are about the server. They take Stet's store and sign-in on trust, and say nothing of a call that panics, as one would if its sums overflowed, which takes some €900 trillion of promises. No change skips them.
 
 Of the calculation, in src/closing.stet and src/trimming.stet, for any list of investors:
-- It counts just those who have signed on confirmed terms, with the amounts and limits in those terms.
+- It counts just those who are marked as signed and whose terms are confirmed, with the amounts and limits in those terms. The signature may have been recorded on earlier terms (question 3 in NOTES.md).
 - No usable amount is over its investor's promise, or their percentage of the final total. That total is the sum of the usable amounts.
 - No other amounts in whole euros keep everyone's terms and come to more.
 - The order of the list makes no difference to the total, or to anyone's amount.
@@ -60,7 +60,7 @@ Of what people ask for, in src/review.stet, src/pipeline.stet and src/privacy.st
 - On each change, that only an admin sets someone else's name.
 
 ## What's only tested
-- All that the page does. That includes showing what the server sent, and sending back as seen the terms that were on the screen.
+- All that the page does. That includes showing what the server sent, such as each part of a line of history, and sending back as seen the terms that were on the screen.
 - Turning the spreadsheet's cells into a file, and the headings over them.
 - The rounds, the money that would release everything, the order of each list, and the names of the team that are shown. Also who is in counsel's queue and among What if's choices, and that the history's pages leave out no line.
 - That managers and admins can do what their roles allow, and that a follow-up, a handover or a note is saved as it was sent.
