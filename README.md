@@ -64,7 +64,7 @@ Of what people ask for, in src/review.stet, src/pipeline.stet and src/privacy.st
 - Turning the spreadsheet's cells into a file, and the headings over them.
 - The rounds, the money that would release everything, the order of each list, and the names of the team that are shown. Also who is in counsel's queue and among What if's choices, and that the history's pages leave out no line.
 - That managers and admins can do what their roles allow, and that a follow-up, a handover or a note is saved as it was sent.
-- That a revision goes up with just the changes that a decision rests on, which is what stops a late decision after a change that was undone (src/decisions.tests).
+- That a late decision is refused after a change that was undone, and that other changes don't stop it (src/decisions.tests). No claim says when a revision goes up.
 - The server as a whole, against a plain list, on generated steps by each role (src/model.tests).
 - That a visitor learns nothing about the investors, and that the list of managers and the download refuse someone with no role. Those tables are private to one module, and reading them takes a `Teammate`, which only src/access.stet can make.
 - Which spellings are one name, and that a clash is refused in words, also in a rename or a race.
