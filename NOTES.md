@@ -1,11 +1,8 @@
 # Notes
 
 ## Open questions
-1. **Does a promise count before it's signed?** The brief says that only confirmed terms count, and that one more signature releases money. We count a promise once it's both confirmed and signed. What the confirmed promises would come to if they were all signed is shown beside the total, as a forecast.
-2. **Which edits remove counsel's confirmation?** We take it to be any change to the terms: the investor's legal name, the amount, the limit or the wording. Moving an investor towards signature, planning a follow-up, writing a note or handing the investor to a colleague doesn't.
 3. **Does an edit undo a signature too?** We leave the investor marked as signed. Their money stops counting until counsel has confirmed the new terms, and counsel is shown what changed. But nobody is asked whether the new terms were signed. So €9m that was signed can be edited to €900m, even under another name, and counts as signed once counsel confirms it. The alternative is for an edit to take the signature back, which a manager would then record again, even after mending a typo.
-4. **Do affiliates share a limit?** We give each investor a limit of their own. Two entities that share one should be entered as one investor. Names that differ in punctuation are different investors too, so L'Aune and L’Aune can both be listed, and hold 50% on limits of 25%. The alternative is to ignore punctuation, which would also make "Fund I-A" and "Fund IA" one.
-5. **Is an admin trusted to stay out of counsel's work?** We take it that they are. An admin can invite a second address of their own as counsel, and so write terms, confirm them and record the signature alone. Activity doesn't show who gave whom a role. The alternative is to show that, or to have a second admin approve each new counsel.
+4. **Which names are one investor?** Names that differ in punctuation are different investors, so L'Aune and L’Aune can both be listed, and hold 50% on limits of 25%. The alternative is to ignore punctuation, which would also make "Fund I-A" and "Fund IA" one.
 6. **Should counsel's objection stay on the card after an edit?** Any edit returns the terms to the queue as unconfirmed, and the objection is then only in the investor's history. So a colleague may confirm the very terms that were sent back, without having read why. The alternative is to show the last objection until the terms are confirmed.
 
 ## Rules that must always hold
@@ -21,7 +18,7 @@
 ### Confirmation
 - Only counsel confirms terms or sends them back, and in their own name.
 - Counsel confirms the terms that were on their screen, and never ones that have changed since, even if they were then changed back.
-- Any change to the terms removes the confirmation. Changing them back doesn't restore it.
+- Any change to the terms removes the confirmation: to the legal name, the amount, the limit or the wording. Changing them back doesn't restore it.
 - Nobody confirms terms that they were the last to write, even after a change of role.
 
 ### The record
@@ -41,8 +38,11 @@
 ## Other rules
 - Amounts are whole euros, from €1 to €100 billion. A trimmed amount is rounded down, so that it's never over its limit.
 - A limit is from 0.01% to 100%, with at most two decimals. A blank one means no limit.
+- Each investor has a limit of their own. Two entities that share one should be entered as one investor.
 - Two names are the same investor if they differ only in case or spacing, as "BlackRock" and "Black Rock" do, or in characters that don't show. A name needs at least one that does. Someone who has withdrawn keeps their name.
 - An investor may be marked as signed before counsel has confirmed their terms. They count once both are done.
+- What the confirmed promises would come to if they were all signed is shown beside the total, as a forecast.
+- Moving an investor, planning a follow-up, writing a note or handing the investor to a colleague keeps counsel's confirmation.
 - Counsel may take back a confirmation, by sending the terms back with a reason. Terms that were sent back return to counsel when they're edited, and counsel may also confirm them as they are.
 - Sending terms back, moving an investor and handing one over are refused, as a confirmation is, if what they rest on has changed since it was shown, even if it was then changed back. A note or a follow-up stops none of them.
 - An investor who drops out, or was entered by mistake, is marked as withdrawn, and can be brought back. Their terms can't be reviewed meanwhile.
@@ -53,3 +53,4 @@
 - The number beside Review counts the terms that wait for that person: for counsel, those to confirm, and for a manager or an admin, those that were sent back and that they may edit.
 - An investor can be handed to a relationship manager or an admin who has accepted their invitation and isn't disabled. Someone who leaves keeps their investors until an admin hands them over.
 - An admin may withdraw an invitation until it's accepted. That ends its link, and whoever then joins with that address has no role.
+- Admins are trusted to stay out of counsel's work. Nothing stops one from making a second account of their own counsel, and Activity doesn't show who gave whom a role.
