@@ -4,6 +4,7 @@
 import ../share/event { Event }
 import ../share/follow_up { FollowUp }
 import ../share/roles { Role }
+import ../share/terms { Terms }
 import ./investor { Investor }
 
 // All but the review is the business of the investor's own manager, or an admin.
@@ -20,6 +21,14 @@ pub fn edit_removes_confirmation(user_id: Str, was: Investor?, now: Investor) ->
   } else {
     now.review is :waiting and now.author_id == user_id
   }
+}
+
+// Whoever is signed after a change had that very name, amount and limit before it. Only the wording
+// is let off, so a signature also covers any field that Terms gets later.
+pub fn signature_keeps_its_terms(was: Investor?, now: Investor) -> Bool {
+  now.stage is not :signed
+    or (was is some(previous)
+      and now.terms == Terms { ..previous.terms, wording: now.terms.wording })
 }
 
 pub fn is_reviewed_by(user_id: Str, role: Role, was: Investor?, now: Investor) -> Bool {

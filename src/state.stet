@@ -103,6 +103,14 @@ pub State is saved_state.Stored {
       tx.keeps_rule("new terms wait for counsel, in their author's name", edits_unconfirm)
     proved require kept_edits
 
+    are_signed_for = investors.all_changes(before.investors, (_, was, now) => {
+      investor_rules.signature_keeps_its_terms(was, now else return true)
+    })
+
+    kept_signatures =
+      tx.keeps_rule("no signature outlives its name, amount or limit", are_signed_for)
+    proved require kept_signatures
+
     by_counsel = investors.all_changes(before.investors, (_, was, now) => {
       investor_rules.is_reviewed_by(tx.user_id, role, was, now else return true)
     })

@@ -67,6 +67,7 @@ fn event_for(was: Investor, now: Investor) -> Event {
 // Several rules may refuse one change, so the tests say which has to.
 const manager_rule = "only their manager or an admin changes an investor"
 const edit_rule = "new terms wait for counsel, in their author's name"
+const signature_rule = "no signature outlives its name, amount or limit"
 const counsel_rule = "only counsel reviews terms, and never their own"
 const growth_rule = "the history is only added to, in one's own name"
 const truth_rule = "a line of history tells its own change, once"
@@ -121,6 +122,19 @@ test "an edit can't keep the confirmation" {
   expect broken_by("mia", :manager, confirmed(), Investor { ..confirmed(), terms: new_terms })
     == edit_rule
   expect broken_by("mia", :manager, confirmed(), Investor { ..alder(), terms: new_terms }) is none
+}
+
+test "nobody's edit of a name, an amount or a limit can keep a signature, or bring one" {
+  (user_id, role) = each(("mia", Role.manager), ("ada", Role.admin))
+  was = Investor { ..each(alder(), confirmed(), sent_back()), stage: each(:signed, :in_talks) }
+  new_terms = each(terms_of("Alder", 10), terms_of("Alder", 9, 5), terms_of("alder", 9))
+  now = Investor { ..alder(), terms: new_terms, author_id: user_id, stage: :signed }
+  expect broken_by(user_id, role, was, now) == signature_rule
+}
+
+test "nobody is added with a signature" {
+  expect broken_by("mia", :manager, alder(), Investor { ..birch(), stage: :signed })
+    == signature_rule
 }
 
 test "only counsel reviews terms, in their own name, and never confirms their own" {
@@ -196,9 +210,10 @@ test "a line of history can't leave out part of a change" {
     Investor { ..alder(), terms: terms_of("Alder", 10) },
     Investor { ..alder(), manager_id: "max" },
   )
-  also_signed = Investor { ..now, stage: :signed }
-  expect broken_by_telling("mia", :manager, alder(), also_signed, event_for(alder(), now))
-    == truth_rule
+  also_moved = Investor { ..now, stage: each(:signed, :documents_out) }
+  signs_new_terms = also_moved.stage is :signed and now.terms != alder().terms
+  expect broken_by_telling("mia", :manager, alder(), also_moved, event_for(alder(), now))
+    == if signs_new_terms { signature_rule } else { truth_rule }
 }
 
 test "a line of history can't be backdated, doubled, or about nobody" {
