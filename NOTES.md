@@ -1,7 +1,6 @@
 # Notes
 
 ## Open questions
-3. **Does an edit undo a signature too?** We leave the investor marked as signed. Their money stops counting until counsel has confirmed the new terms, and counsel is shown what changed. But nobody is asked whether the new terms were signed. So €9m that was signed can be edited to €900m, even under another name, and counts as signed once counsel confirms it. The alternative is for an edit to take the signature back, which a manager would then record again, even after mending a typo.
 4. **Which names are one investor?** Names that differ in punctuation are different investors, so L'Aune and L’Aune can both be listed, and hold 50% on limits of 25%. The alternative is to ignore punctuation, which would also make "Fund I-A" and "Fund IA" one.
 6. **Should counsel's objection stay on the card after an edit?** Any edit returns the terms to the queue as unconfirmed, and the objection is then only in the investor's history. So a colleague may confirm the very terms that were sent back, without having read why. The alternative is to show the last objection until the terms are confirmed.
 
@@ -11,6 +10,7 @@
 - No investor's usable amount is more than their percentage of the final total, even if that leaves the total at zero.
 - The final total is the sum of the usable amounts, and nothing is trimmed without need: no larger total keeps every limit.
 - Only an investor who is marked as signed, and whose present terms counsel has confirmed, counts.
+- A signature never outlives a change to the name, amount or limit that it was recorded on, whoever makes the change and in whatever order requests arrive. Changing them back doesn't restore it. One that an earlier release left standing stays until the next such change.
 - One more signature never lowers anyone's usable amount, and its preview is what then happens.
 - Every total that's shown as today's is that of the investors who count, in whatever order they were added, and each usable amount is shown against its own investor.
 - No investor is listed twice, since two entries would each get the whole percentage.
@@ -41,6 +41,7 @@
 - Each investor has a limit of their own. Two entities that share one should be entered as one investor.
 - Two names are the same investor if they differ only in case or spacing, as "BlackRock" and "Black Rock" do, or in characters that don't show. A name needs at least one that does. Someone who has withdrawn keeps their name.
 - An investor may be marked as signed before counsel has confirmed their terms. They count once both are done.
+- An edit that changes a signed investor's name, amount or limit, however slightly, moves them to Documents out, whatever counsel has said. Its one line of history says that it took back the signature. An edit of the wording alone, or at another stage, moves nobody.
 - What the confirmed promises would come to if they were all signed is shown beside the total, as a forecast.
 - Moving an investor, planning a follow-up, writing a note or handing the investor to a colleague keeps counsel's confirmation.
 - Counsel may take back a confirmation, by sending the terms back with a reason. Terms that were sent back return to counsel when they're edited, and counsel may also confirm them as they are.

@@ -6,6 +6,7 @@ import ./terms { Terms }
 pub type Event =
   | added(Terms)
   | edited(was: Terms, now: Terms)
+  | edited_and_unsigned(was: Terms, now: Terms)  // The edit also took back their signature.
   | confirmed(Terms)
   | sent_back(reason: Text)
   | moved(Stage)

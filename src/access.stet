@@ -106,7 +106,7 @@ pub type Subject = review | progress | assignment
 
 fn is_change_to(event: Event, subject: Subject) -> Bool {
   match event {
-    :edited(_, _) => subject is :review | :progress
+    :edited(_, _) | :edited_and_unsigned(_, _) => subject is :review | :progress
     :confirmed(_) | :sent_back(_) => subject is :review
     :moved(_) => subject is :progress
     :handed_over(_) => subject is :assignment

@@ -30,7 +30,7 @@ test "the history says who did what, and what it did to the total" with scenario
     })
 
     expect told == [
-      ("mia", :edited(terms_of("Birch", 40, 25), terms_of("Birch", 40, 30)), 80, 60),
+      ("mia", :edited_and_unsigned(terms_of("Birch", 40, 25), terms_of("Birch", 40, 30)), 80, 60),
       ("carl", :noted("They may go to 30%."), 80, 80),
       ("mia", :moved(:signed), 60, 80),
       ("carl", :confirmed(terms_of("Birch", 40, 25)), 60, 60),
@@ -73,7 +73,7 @@ test "the page tells the history in words, and takes a note" with scenarios, tes
     watching = invited("vera", :viewer).0.open_tab("/activity")
     expect watching.texts(css(".told")) == [
       "carl wrote a note.",
-      "mia changed the amount from €60,000,000 to €50,000,000 and the limit from no limit to 25%.",
+      "mia changed the amount from €60,000,000 to €50,000,000 and the limit from no limit to 25%, which took back their signature.",
       "mia recorded their signature.",
       "carl confirmed €60,000,000 with no limit.",
       "mia recorded a promise of €60,000,000 with no limit.",
@@ -119,6 +119,7 @@ fn to_be_told(event: Event) -> List<Text> {
     :edited(was, now) => (parts_of(was) + parts_of(now)).filter(part => {
       parts_of(was).has(part) != parts_of(now).has(part)
     })
+    :edited_and_unsigned(was, now) => to_be_told(:edited(was, now)) + ["took back their signature"]
     :planned(plan) => {
       FollowUp { contact, next_step, due } = plan
       [contact, next_step, if due is some(day) { "Apr {day.day}, 2027" } else { "" }]
@@ -146,9 +147,12 @@ test "the page leaves out no part of any change" with scenarios, test_tabs {
         wording: if bits & 8 == 0 { "Unconditional" } else { "Revocable" },
       }
 
-      for terms in [edited, first] {
-        change_terms(ada, id, terms)
-        expect_newest_is_told(ada, tab)
+      for stage in [Stage.signed, :in_talks] {
+        for terms in [edited, first] {
+          move_to(ada, id, stage)
+          change_terms(ada, id, terms)
+          expect_newest_is_told(ada, tab)
+        }
       }
     }
 

@@ -53,6 +53,16 @@ pub fn is_told_by(event: Event, was: Investor?, now: Investor, manager: Str) -> 
     :edited(old_terms, terms) => old_terms == previous.terms
       and terms != old_terms
       and now == Investor { ..previous, terms, author_id: now.author_id, review: :waiting }
+    :edited_and_unsigned(old_terms, terms) => old_terms == previous.terms
+      and previous.stage is :signed
+      and terms != Terms { ..old_terms, wording: terms.wording }
+      and now == Investor {
+        ..previous,
+        terms,
+        author_id: now.author_id,
+        review: :waiting,
+        stage: :documents_out,
+      }
     :confirmed(terms) => terms == now.terms
       and now.review is :confirmed(_)
       and previous.review is not :confirmed(_)

@@ -23,7 +23,15 @@ type Name = alder | birch | cedar | damson
 type Share = no_limit | half | third | tenth
 data Offer { name: Name, tens: Int where 1 <= it <= 9, share: Share }
 
-type Deed = add(Offer) | edit_terms(Offer) | move(Stage) | confirm | send_back | hand_to_max | note
+type Deed =
+  | add(Offer)
+  | edit_terms(Offer)
+  | reword
+  | move(Stage)
+  | confirm
+  | send_back
+  | hand_to_max
+  | note
 
 // With no `by`, it's someone who would usually do that, so that most steps are accepted.
 data Step { deed: Deed, row: u8, by: Person? }
@@ -45,6 +53,8 @@ fn Offer.terms(self) -> Terms {
 
   Terms { name: @name.name, amount: Amount { euros: @tens * 10_001 }, limit }
 }
+
+fn reworded(terms: Terms) -> Terms { Terms { ..terms, wording: "{terms.wording}A clause. " } }
 
 // The brief's own method. Someone who doesn't count has 0.
 fn trim_repeatedly(rows: [Row]) -> List<Int> {
@@ -76,7 +86,7 @@ fn Model.allows(self, by: Person, deed: Deed, row: Row) -> Bool {
   match deed {
     :add(offer) => by is :ada | :mia | :max and not @is_taken(offer.name, "")
     :edit_terms(offer) => may_change and not @is_taken(offer.name, row.id)
-    :move(_) | :hand_to_max => may_change
+    :reword | :move(_) | :hand_to_max => may_change
     :confirm => may_review and not row.is_confirmed
     :send_back => may_review
     :note => by is not :vera
@@ -101,7 +111,18 @@ fn Model.apply(edit self, by: Person, deed: Deed, at: Int, id: Str) {
     :edit_terms(offer) => {
       if offer.terms() == @rows[at].terms { return }
       @rows[at].is_confirmed = false
-      :edited(replace(edit @rows[at].terms, offer.terms()), offer.terms())
+      was = replace(edit @rows[at].terms, offer.terms())
+      if @rows[at].stage is :signed and Terms { ..was, wording: "" } != offer.terms() {
+        @rows[at].stage = :documents_out
+        :edited_and_unsigned(was, offer.terms())
+      } else {
+        :edited(was, offer.terms())
+      }
+    }
+    :reword => {
+      @rows[at].is_confirmed = false
+      now = reworded(@rows[at].terms)
+      :edited(replace(edit @rows[at].terms, now), now)
     }
     :move(stage) => {
       if replace(edit @rows[at].stage, stage) == stage { return }
@@ -133,6 +154,8 @@ fn send(client: TestClient, deed: Deed, row: Row, max_id: Str) -> Text {
     :add(offer) => return client.send(Server.pipeline.add(offer.terms()))
     :edit_terms(offer) =>
       _ = client.send(Server.pipeline.edit_terms(id, Edit.of(row.terms, offer.terms())))
+    :reword =>
+      _ = client.send(Server.pipeline.edit_terms(id, Edit.of(row.terms, reworded(row.terms))))
     :move(stage) => {
       revision = client.send(Server.dossier.open(id)).progress.revision
       seen = Seen.of(pipeline.Progress { id, terms: row.terms, stage: row.stage, revision })

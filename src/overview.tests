@@ -6,6 +6,7 @@ import ./team {
   change_terms, counsel, manager, confirm_terms, move_to, set_up_fund, terms_of, width,
 }
 import ./pipeline
+import ../share/terms { Terms }
 
 fn total(tab: BrowserTab) -> Text { tab.texts(css(".headline .total")).join("") }
 
@@ -65,14 +66,18 @@ test "the signature that releases most comes first, and does what was previewed"
 
 test "an edit takes an investor out of the total, which may leave nothing"
     with scenarios, test_tabs {
+  (edited, signed_unconfirmed) = each(
+    (terms_of("Alder", 56), "Fir"),
+    (Terms { ..terms_of("Alder", 55), wording: "Clause 4" }, "Alder and Fir"),
+  )
   play(() => {
     mia = manager()
     ids = set_up_fund(mia, counsel())
-    change_terms(mia, ids["Alder"], terms_of("Alder", 56))
+    change_terms(mia, ids["Alder"], edited)
     kill()
     start([])
     tab = mia.open_tab("/")
-    expect total(tab) == "€0" and tab.is_visible("Not counted: Alder and Fir")
+    expect total(tab) == "€0" and tab.is_visible("Not counted: {signed_unconfirmed}")
     expect tab.has_text(css(".alert"), "their limits add up to only 45%")
   })
 }

@@ -85,15 +85,30 @@ export mutation edit_terms(edit db: State, edit tx: Tx, id: Text, change: Edit<T
       and db.saved_investor(id)?.terms == result
   }
 
+  // It moves just those who had signed, and only if more than the wording changes.
+  claim if succeeds and (old db).saved_investor(id) is some(was) {
+    keeps_stage = was.stage is not :signed
+      or result == Terms { ..was.terms, wording: result.wording }
+    db.saved_investor(id)?.stage == if keeps_stage { was.stage } else { Stage.documents_out }
+  }
+
   me = state.actor(tx)
   saved = db.investor_to(me, :change, id)
   new_terms = change.over(saved.terms)
-  if new_terms != saved.terms {
-    edited = Investor { ..saved, terms: new_terms, author_id: me.id, review: :waiting }
+  edited = Investor { ..saved, terms: new_terms, author_id: me.id, review: :waiting }
+  if saved.stage is :signed and needs_new_signature(saved.terms, new_terms) {
+    unsigned = Investor { ..edited, stage: :documents_out }
+    db.save(edit tx, unsigned, :edited_and_unsigned(saved.terms, new_terms))
+  } else if new_terms != saved.terms {
     db.save(edit tx, edited, :edited(saved.terms, new_terms))
   }
 
   new_terms
+}
+
+// Even a name that's only spelled differently does, so this doesn't go by `name_key`.
+fn needs_new_signature(was: Terms, now: Terms) -> Bool {
+  was.name != now.name or was.amount != now.amount or was.limit != now.limit
 }
 
 // What a manager saw when they moved an investor. The terms are here so that nobody records a

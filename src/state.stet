@@ -209,7 +209,7 @@ pub fn State.save(edit self, edit tx: Tx, investor: Investor, take event: Event)
     }
   }
 
-  if event is :edited(_, _) { check_name_shows(investor) }
+  if event is :edited(_, _) | :edited_and_unsigned(_, _) { check_name_shows(investor) }
   @check_name_is_free(investor)
   total_before = @usable_total()
   @investors.put(investor.id, investor)

@@ -1,6 +1,8 @@
 // These tests break each rule in `State.rules` on purpose. The mutations never do, so nothing else
 // would notice if a rule were weakened or removed.
 import ../share/follow_up { FollowUp }
+import ../share/stage { Stage }
+import ../share/terms { Terms }
 import ./investor { Stamp }
 import ./team { terms_of }
 
@@ -214,6 +216,22 @@ test "a line of history can't leave out part of a change" {
   signs_new_terms = also_moved.stage is :signed and now.terms != alder().terms
   expect broken_by_telling("mia", :manager, alder(), also_moved, event_for(alder(), now))
     == if signs_new_terms { signature_rule } else { truth_rule }
+}
+
+test "a line of history says that an edit took back a signature just if it did" {
+  was = Investor { ..alder(), stage: Stage.all[each(0..Stage.all.size)] }
+  (raised, reworded) = (terms_of("Alder", 10), Terms { ..was.terms, wording: "Clause 4" })
+  for terms in [raised, reworded] {
+    takes_it_back = was.stage is :signed and terms == raised
+    for stage in Stage.all {
+      now = Investor { ..was, terms, stage }
+      as_plain = broken_by_telling("mia", :manager, was, now, :edited(was.terms, terms))
+      as_unsigned =
+        broken_by_telling("mia", :manager, was, now, :edited_and_unsigned(was.terms, terms))
+      expect (as_plain is none) == (not takes_it_back and stage == was.stage)
+      expect (as_unsigned is none) == (takes_it_back and stage is :documents_out)
+    }
+  }
 }
 
 test "a line of history can't be backdated, doubled, or about nobody" {

@@ -20,7 +20,8 @@ pub view Timeline(happenings: List<Happening>, names_investors: Bool = false) {
           }
           <p class="told">"{happening.by} {sentence(happening.event)}"</p>
           if quotation(happening.event) is some(quoted) { <blockquote>{quoted}</blockquote> }
-          if happening.event is :edited(was, now) and was.wording != now.wording {
+          if happening.event is :edited(was, now) | :edited_and_unsigned(was, now)
+              and was.wording != now.wording {
             <blockquote><WordingChange was={was.wording} now={now.wording}/></blockquote>
           }
           <small class="under">{locale.date_time(happening.at)}</small>
@@ -48,6 +49,8 @@ fn sentence(happened: Event) -> Text {
   match happened {
     :added(promised) => "recorded a promise of {summary(promised)}."
     :edited(was, now) => "changed {locale.list(differences(was, now))}."
+    :edited_and_unsigned(was, now) =>
+      "changed {locale.list(differences(was, now))}, which took back their signature."
     :confirmed(promised) => "confirmed {summary(promised)}."
     :sent_back(_) => "sent the terms back."
     :moved(:signed) => "recorded their signature."
