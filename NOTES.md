@@ -41,7 +41,7 @@
 - Each investor has a limit of their own. Two entities that share one should be entered as one investor.
 - Two names are the same investor if they differ only in case or spacing, as "BlackRock" and "Black Rock" do, or in characters that don't show. A name needs at least one that does. Someone who has withdrawn keeps their name.
 - An investor may be marked as signed before counsel has confirmed their terms. They count once both are done.
-- An edit that changes a signed investor's name, amount or limit, however slightly, moves them to Documents out, whatever counsel has said. Its one line of history says that it took back the signature. An edit of the wording alone, or at another stage, moves nobody.
+- An edit that changes a signed investor's name, amount or limit, however slightly, moves them to Documents out, whatever counsel has said. The form warns of that, and the edit's one line of history says that it took back the signature. An edit of the wording alone, or at another stage, moves nobody.
 - What the confirmed promises would come to if they were all signed is shown beside the total, as a forecast.
 - Moving an investor, planning a follow-up, writing a note or handing the investor to a colleague keeps counsel's confirmation.
 - Counsel may take back a confirmation, by sending the terms back with a reason. Terms that were sent back return to counsel when they're edited, and counsel may also confirm them as they are.

@@ -1,12 +1,15 @@
 // A signature is for one name, amount and limit.
 import calls { Seen }
+import test_tabs { css, wait }
 import server/scenarios { TestClient }
 import ../share/amount { Amount }
 import ../share/stage { Stage }
 import ../share/terms { Terms }
 import ./dossier
+import ./history
 import ./main { play }
 import ./overview
+import ./pipeline
 import ./review
 import ./team {
   add_signed, change_terms, confirm_terms, counsel, manager, move_to, submission_of, terms_of,
@@ -62,6 +65,96 @@ test "the least change of name, amount or limit takes back the signature, even o
       expect (stage_of(mia, id), total(mia)) == (:documents_out, 60_000_000)
       move_to(mia, id, :signed)
       expect total(mia) == 80_000_000
+    }
+  })
+}
+
+const signature_warning =
+  "Changing the name, amount or limit takes back their signature, and moves them to Documents out."
+
+test "a manager is warned, edits signed terms, and records the new signature"
+    with scenarios, test_tabs {
+  play(() => {
+    (mia, carl) = (manager(), counsel())
+    id = set_up(mia, carl)
+    tab = mia.open_tab("/investors/{id}")
+    tab.click("Edit terms")
+    expect tab.texts(css("dialog .alert")) == [
+      signature_warning,
+      "Any change removes counsel's confirmation. The usable total will be €20,000,000 lower until"
+        + " counsel confirms the new terms and, if the signature is taken back, a new one is recorded.",
+    ]
+    tab.type("Amount promised (€)", "50m")
+    tab.type("Limit (% of the fund)", "50")
+    tab.click("Save for counsel")
+    expect tab.texts(css(".steps [aria-current]")) == ["Documents out"]
+    expect tab.is_visible("Unconfirmed") and total(mia) == 60_000_000
+    expect tab.texts(css(".told"))[..2] == [
+      "mia changed the amount from €30,000,000 to €50,000,000 and the limit from 25% to 50%,"
+        + " which took back their signature.",
+      "mia recorded their signature.",
+    ]
+    expect tab.texts(css(".change > *"))[..2] == ["− €20,000,000", "to €60,000,000 usable"]
+
+    confirm_terms(carl, id)
+    expect total(mia) == 60_000_000
+    expect mia.send(Server.overview.read()).candidates.map(it => (it.preview.total, it.preview.own))
+      == [(110_000_000, 50_000_000)]
+    wait(5s)
+    tab.click("They've signed")
+    tab.click("Record the signature")
+    expect total(mia) == 110_000_000
+  })
+}
+
+test "the form warns of the signature whatever counsel has said, and only if there is one"
+    with scenarios, test_tabs {
+  play(() => {
+    (mia, carl) = (manager(), counsel())
+    id = mia.send(Server.pipeline.add(alder()))
+    tab = mia.open_tab("/investors/{id}")
+    tab.click("Edit terms")
+    expect tab.count(css("dialog .alert")) == 0
+
+    // They don't count, so nothing is said of the total.
+    move_to(mia, id, :signed)
+    wait(5s)
+    expect tab.texts(css("dialog .alert")) == [signature_warning]
+    carl.send(Server.review.send_back(Seen.of(submission_of(carl, id)), "Unclear"))
+    wait(5s)
+    expect tab.texts(css("dialog .alert")) == [signature_warning]
+  })
+}
+
+test "a signature outlasts a save that changes nothing, and new wording" with scenarios, test_tabs {
+  play(() => {
+    (mia, carl) = (manager(), counsel())
+    id = set_up(mia, carl)
+    tab = mia.open_tab("/investors/{id}")
+    tab.click("Edit terms")
+    tab.type("Amount promised (€)", "30m")
+    tab.click("Save for counsel")
+    expect (stage_of(mia, id), total(mia), tab.count(css(".told"))) == (:signed, 80_000_000, 3)
+
+    tab.click("Edit terms")
+    tab.type("Wording, for counsel", "Clause 4")
+    tab.click("Save for counsel")
+    expect (stage_of(mia, id), total(mia)) == (:signed, 60_000_000)
+    expect tab.texts(css(".told"))[0] == "mia changed the wording."
+    confirm_terms(carl, id)
+    expect total(mia) == 80_000_000
+  })
+}
+
+test "an edit moves nobody who isn't signed" with scenarios {
+  play(() => {
+    mia = manager()
+    id = set_up(mia, counsel())
+    for i, stage in [Stage.withdrawn, :in_talks, :due_diligence, :documents_out] {
+      move_to(mia, id, stage)
+      change_terms(mia, id, terms_of("Alder", 31 + i, 25))
+      expect stage_of(mia, id) == stage
+      expect mia.send(Server.history.of_investor(id))[0].event is :edited(_, _)
     }
   })
 }

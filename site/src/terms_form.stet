@@ -43,6 +43,12 @@ pub view EditTermsDialog(file: Dossier, on.close) {
         on.close()
       }
     >
+      if file.progress.stage is :signed {
+        <p class="alert warning">
+          "Changing the name, amount or limit takes back their signature, "
+          "and moves them to Documents out."
+        </p>
+      }
       if @submission.verdict is :confirmed(_) { <p class="alert warning">{edit_warning(file)}</p> }
       <TermsFields terms={edit @draft}/>
       <footer>
@@ -58,7 +64,8 @@ fn edit_warning(file: Dossier) -> Text {
   impact = file.impact else return warning
   loss = impact.preview.own + impact.preview.released
   if impact.needs is not :nothing or loss == 0 { return warning }
-  "{warning} The usable total will be {euros(loss)} lower until counsel confirms the new terms."
+  "{warning} The usable total will be {euros(loss)} lower until counsel confirms the new terms"
+    + " and, if the signature is taken back, a new one is recorded."
 }
 
 view TermsFields(edit terms: Draft<Terms>) {
