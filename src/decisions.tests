@@ -63,6 +63,7 @@ test "a decision is accepted just if what it rests on has stayed the same all al
     with scenarios {
   set_time_limit(2m)
   decision = each(Deed.confirm, Deed.send_back, Deed.sign, Deed.hand_to_max)
+  starts_signed = each(false, true)
   play(() => {
     ada = signed_in("admin")
     (ada_id, max_id) = (id_of(ada, "admin"), invited("max", :manager).1)
@@ -70,6 +71,7 @@ test "a decision is accepted just if what it rests on has stayed the same all al
     for first in Deed.all {
       for second in Deed.all {
         id = ada.send(Server.pipeline.add(terms_of("{first.name} {second.name}", 9)))
+        if starts_signed { office.send(:sign, office.open(id)) }
         on_screen = office.open(id)
         var is_unchanged = true
         for deed in [first, second] {

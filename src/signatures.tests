@@ -1,10 +1,12 @@
 // A signature is for one name, amount and limit.
-import calls { Seen }
+import calls { Edit, Seen }
+import tasks
 import test_tabs { css, wait }
 import server/scenarios { TestClient }
 import ../share/amount { Amount }
 import ../share/stage { Stage }
 import ../share/terms { Terms }
+import ./account { signed_in }
 import ./dossier
 import ./history
 import ./main { play }
@@ -156,5 +158,43 @@ test "an edit moves nobody who isn't signed" with scenarios {
       expect stage_of(mia, id) == stage
       expect mia.send(Server.history.of_investor(id))[0].event is :edited(_, _)
     }
+  })
+}
+
+test "however a signature races an edit, the edited terms aren't signed" with scenarios {
+  play(() => {
+    (mia, ada) = (manager(), signed_in("admin"))
+    id = mia.send(Server.pipeline.add(alder()))
+    seen = Seen.of(mia.send(Server.dossier.open(id)).progress)
+    raised = terms_of("Alder", 900, 25)
+    (was_recorded, _) = simulate(
+      only: [],
+      () => tasks.all(
+        () => mia.send(Server.pipeline.move(seen, :signed)) succeeds,
+        () => ada.send(Server.pipeline.edit_terms(id, Edit.of(alder(), raised))),
+      ),
+    )
+
+    expect submission_of(mia, id).terms == raised
+    expect stage_of(mia, id) == if was_recorded { :documents_out } else { :in_talks }
+  })
+}
+
+test "a late signature or confirmation is refused, though the terms are back as they were seen"
+    with scenarios {
+  play(() => {
+    (mia, carl) = (manager(), counsel())
+    id = mia.send(Server.pipeline.add(alder()))
+    move_to(mia, id, :documents_out)
+    on_screen = mia.send(Server.dossier.open(id))
+    for terms in [terms_of("Alder", 900), alder()] {
+      move_to(mia, id, :signed)
+      change_terms(mia, id, terms)
+    }
+
+    expect mia.send(Server.pipeline.move(Seen.of(on_screen.progress), :signed)) fails e
+      and e.message.contains("changed since you saw it")
+    expect carl.send(Server.review.confirm(Seen.of(on_screen.matter.submission))) fails e
+      and e.message.contains("changed after you opened them")
   })
 }

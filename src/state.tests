@@ -1,9 +1,11 @@
 // These tests break each rule in `State.rules` on purpose. The mutations never do, so nothing else
 // would notice if a rule were weakened or removed.
+import calls { Edit }
 import ../share/follow_up { FollowUp }
 import ../share/stage { Stage }
 import ../share/terms { Terms }
 import ./investor { Stamp }
+import ./pipeline
 import ./team { terms_of }
 
 pub fn empty() -> State { State {} }
@@ -251,4 +253,22 @@ test "an investor is saved under their own id" {
     db.investors.put("3", birch())
     db.history.put(("3", "second"), Entry { ..entry("mia"), event: :added(birch().terms) })
   }) == "an investor is saved under their own id"
+}
+
+test "a signature that an earlier release left standing lasts until the next edit of the amount" {
+  (nine, twelve) = (terms_of("Alder", 9), terms_of("Alder", 12))
+  saved = Investor { ..confirmed(), terms: twelve, stage: :signed }
+  events: List<Event> = [:added(nine), :moved(:signed), :edited(nine, twelve), :confirmed(twelve)]
+  var db = State {}
+  db.investors.insert("1", saved)
+  for i, event in events {
+    db.history.insert(("1", "{i}"), Entry { ..entry("mia"), event })
+  }
+
+  expect db.usable_total() == 12_000_000
+  expect broken_by("mia", :manager, saved, Investor { ..saved, manager_id: "max" }) is none
+
+  var tx = saved_state.fake_tx("mia", Moment.epoch(), Role.manager.rank())
+  _ = pipeline.edit_terms(edit db, edit tx, "1", Edit.of(twelve, terms_of("Alder", 13)))
+  expect db.investors.get("1")?.stage == :documents_out
 }
