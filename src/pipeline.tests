@@ -91,6 +91,39 @@ test "no investor is listed twice" with scenarios {
   })
 }
 
+test "punctuation, accents and full-width letters don't list an investor twice" with scenarios {
+  play(() => {
+    (mia, oak) = (manager(), terms_of("Oak", 60))
+    oak_id = mia.send(Server.pipeline.add(oak))
+    for (listed, twin) in [
+      ("L'Aune", "L’Aune"),
+      ("Alder S.A.", "Alder SA"),
+      ("Société Générale", "SOCIETE GENERALE"),
+      ("Café SA", "Ｃａｆé SA"),
+    ] {
+      id = mia.send(Server.pipeline.add(terms_of(listed, 30, 25)))
+      again = terms_of(twin, 30, 25)
+      expect mia.send(Server.pipeline.add(again)) fails e
+        and (e.message, e.field) == ("{listed} is already on the list.", "name")
+      expect mia.send(Server.pipeline.edit_terms(oak_id, Edit.of(oak, again))) fails e
+        and (e.message, e.field) == ("{listed} is already on the list.", "name")
+
+      // The investor who has the name may spell it either way.
+      change_terms(mia, id, again)
+      expect submission_of(mia, id).terms.name == twin
+    }
+  })
+}
+
+test "names with other letters or digits are listed side by side" with scenarios {
+  play(() => {
+    mia = manager()
+    names: List<Text> = ["Fir I", "Fir II", "Fir 1", "北京基金", "南京基金", "Alder", "Alder S.A."]
+    for name in names { _ = mia.send(Server.pipeline.add(terms_of(name, 9))) }
+    expect mia.send(Server.pipeline.list()).investors.map(it => it.terms.name) == names
+  })
+}
+
 test "a control character in a pasted name doesn't list an investor twice" with scenarios {
   play(() => {
     mia = manager()
@@ -102,11 +135,13 @@ test "a control character in a pasted name doesn't list an investor twice" with 
   })
 }
 
-test "a name has to have something in it that shows" with scenarios {
+test "a name has to have a letter or a digit" with scenarios {
+  stage = each(Stage.in_talks, Stage.signed)
   play(() => {
     (mia, alder) = (manager(), terms_of("Alder", 9))
     id = mia.send(Server.pipeline.add(alder))
-    for name in ["\u{200b}", " \u{2}\u{ad} "] {
+    move_to(mia, id, stage)
+    for name in ["\u{200b}", " \u{2}\u{ad} ", "???"] {
       expect mia.send(Server.pipeline.add(terms_of(name, 9))) fails e
         and (e.message, e.field) == ("Enter a name.", "name")
       expect mia.send(Server.pipeline.edit_terms(id, Edit.of(alder, terms_of(name, 9)))) fails e
