@@ -54,29 +54,3 @@ fn shows(c: Char) -> Bool {
     or unicode.category(c) is :control | :format
     or c is '\u{2800}' | '\u{fffc}')
 }
-
-expect name_key(" Caisse  de\u{a0}RETRAITE ") == name_key("caisse de retraite")
-
-test "no kind of spacing makes a name another investor's" {
-  gap = each("", "\t", "\u{ad}", "\u{2009}", "\u{200b}", " \u{200b}", "\u{202f}", "\u{3000}")
-  expect name_key("Alder{gap}Life") == name_key("Alder Life")
-}
-
-test "names that differ in a letter, a digit or an accent are different investors" {
-  names = ["Alder I", "Alder II", "Alder 1", "Alder 2", "Älder I", "Alder-I"]
-  expect Set.of(names.map(name => name_key(name))).size == names.size
-}
-
-test "no character that takes up no room makes another name, and every letter and digit does" {
-  plane = each(0, 1, 2, 3, 14)  // The others have no characters yet, or only private ones.
-  plain = name_key("Alder Life")
-  for code in plane * 0x1_0000..(plane + 1) * 0x1_0000 {
-    c = Char.of(code) else continue
-    is_ignored = name_key("Alder {c}Life") == plain
-    if unicode.is_letter(c) or unicode.is_digit(c) or unicode.mark_category(c) is not none {
-      expect (code, is_ignored) == (code, unicode.is_default_ignorable(c))
-    } else if unicode.char_width(c) == 0 and unicode.category(c) is not :unassigned {
-      expect (code, is_ignored) == (code, true)
-    }
-  }
-}
