@@ -1,7 +1,6 @@
 # Notes
 
 ## Open questions
-4. **Which names are one investor?** Names that differ in punctuation are different investors, so L'Aune and L’Aune can both be listed, and hold 50% on limits of 25%. The alternative is to ignore punctuation, which would also make "Fund I-A" and "Fund IA" one.
 6. **Should counsel's objection stay on the card after an edit?** Any edit returns the terms to the queue as unconfirmed, and the objection is then only in the investor's history. So a colleague may confirm the very terms that were sent back, without having read why. The alternative is to show the last objection until the terms are confirmed.
 
 ## Rules that must always hold
@@ -39,7 +38,8 @@
 - Amounts are whole euros, from €1 to €100 billion. A trimmed amount is rounded down, so that it's never over its limit.
 - A limit is from 0.01% to 100%, with at most two decimals. A blank one means no limit.
 - Each investor has a limit of their own. Two entities that share one should be entered as one investor.
-- Two names are the same investor if they differ only in case or spacing, as "BlackRock" and "Black Rock" do, or in characters that don't show. A name needs at least one that does. Someone who has withdrawn keeps their name.
+- Two names are the same investor if they have the same letters and digits in the same order, ignoring case, accents on Latin letters, and full-width forms. A name needs at least one letter or digit, and is saved and shown as typed. Someone who has withdrawn keeps their name.
+- In comparing names, a stroke or a hook is an accent, so ø is o. Other forms of letters and digits are the plain ones, so ß is ss, œ is oe, Ⅱ is II and ² is 2. Signs such as & and ™ are left out.
 - An investor may be marked as signed before counsel has confirmed their terms. They count once both are done.
 - An edit that changes a signed investor's name, amount or limit, however slightly, moves them to Documents out, whatever counsel has said. The form warns of that, and the edit's one line of history says that it took back the signature. An edit of the wording alone, or at another stage, moves nobody.
 - What the confirmed promises would come to if they were all signed is shown beside the total, as a forecast.

@@ -8,7 +8,9 @@ Investors in a new fund often promise an amount on condition that they hold no m
 - **What if** tries several signatures at once, an investor dropping out, or a new one.
 - **Activity** says who did what, and what it did to the total.
 
-[NOTES.md](NOTES.md) has the rules, who may do what, and the open questions.
+No investor is listed twice. Two names are the same if they have the same letters and digits in the same order, ignoring case, accents on Latin letters, and full-width forms. That rule has limits: "Fund I-A" and "Fund IA" are one, while "Alder" and "Alder S.A." are two.
+
+[NOTES.md](NOTES.md) has the rules, and who may do what.
 
 ## Starting it
 It's written in Stet, and needs Node 22.15 or later. One test script needs Python 3.9 or later.
@@ -55,7 +57,7 @@ Of what people ask for, in src/review.stet, src/pipeline.stet and src/privacy.st
 
 ## What's checked as it runs
 - The rules about every change are also checked on each change, but for a history line's totals, which are only proved.
-- On each change, that no two investors have the same name, as NOTES.md compares names. The store can't tell that "Alder" and "Alder S.A." are one investor.
+- On each change, that no two investors have the same name, as NOTES.md compares names.
 - On each change, that each investor is saved under their own id, which the proof about a signature rests on. A new release checks this and the names on the data that it starts with.
 - On each change, that only an admin sets someone else's name.
 
@@ -84,4 +86,8 @@ For a hosting service, run `stet release --verify --target x86_64-linux-gnu` and
 - ADMIN_EMAIL and ADMIN_PASSWORD add an admin, whom the history calls ADMIN_NAME. Use an address that's yours, since its mail can reset the password. If no admin can sign in, a new address adds another.
 - SMTP is the mail relay's HOST:PORT, or `log` to print the mail, and SMTP_LOGIN is user:password@HOST if it needs a login. MAIL_FROM is the sender's address, and SITE_URL is where a mail's links lead.
 
-A release won't start on data in which two investors' names differ only in spacing or in characters that don't show, which earlier releases could let through. Its log has their ids, and nothing is changed. Rename one of them in the release that's serving, and deploy again.
+When you upgrade:
+- A release won't start on data in which two investors have the same name by today's rule, such as L'Aune and L’Aune, which earlier releases could let through. That includes anyone who has withdrawn, and two names with no letter or digit. Its log has their ids, and nothing is changed. Rename one of them in the release that's serving, withdraw it if it's a duplicate, and deploy again.
+- A single saved name with no letter or digit stays, but has to be changed at the next edit of those terms.
+- Investors who are already saved keep their stage, so no total changes. Their signature may predate an edit of their name, amount or limit, which their history shows.
+- Once an edit has taken back a signature, going back to a release from before that rule takes a backup.

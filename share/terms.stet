@@ -1,4 +1,5 @@
 // What an investor promises, and on what condition. A form shows the message after each `where`.
+import text_search
 import unicode
 import ./amount { Amount, euros }
 
@@ -36,21 +37,40 @@ pub fn summary(promised: Terms) -> Text {
   "{euros(promised.amount.euros)} with {condition}"
 }
 
-// Two names with the same key are taken for the same investor. A name that's pasted from a document
-// may have any kind of space in it, or a character that doesn't show.
+// Two names with the same key are taken for the same investor. It has their letters and digits,
+// without case, accents on Latin letters or full-width forms.
 pub fn name_key(name: Str) -> Text {
-  var visible = ""
-  for c in name.chars {
-    if shows(c) { visible.push_char(c) }
+  // Signs go before NFKD, which would spell ™ as TM, and again after, since it makes ⑴ into (1).
+  plain = without_signs(unicode.nfkd(without_signs(name)))
+  var key = "", keeps_marks = false
+  for c in plain.chars {
+    if unicode.mark_category(c) is not none {
+      if keeps_marks { key.push_char(c) }
+    } else if unicode.script(c) is :latin {
+      key.add(text_search.fold("{c}"))  // NFKD leaves the stroke in ø and ł.
+      keeps_marks = false
+    } else {
+      key.push_char(c)
+      keeps_marks = unicode.is_letter(c)  // In other scripts a mark may be a vowel.
+    }
   }
 
-  unicode.name_key(visible)
+  unicode.name_key(key)
 }
 
-fn shows(c: Char) -> Bool {
-  // The last two are the braille blank, and the placeholder that a pasted picture leaves.
-  not (c.is_space()
-    or unicode.is_default_ignorable(c)
-    or unicode.category(c) is :control | :format
-    or c is '\u{2800}' | '\u{fffc}')
+fn without_signs(text: Str) -> Text {
+  var kept = ""
+  for c in text.chars {
+    if is_spelling(c) { kept.push_char(c) }
+  }
+
+  kept
+}
+
+// Whether it's a letter, a digit or a mark on one.
+fn is_spelling(c: Char) -> Bool {
+  // Unicode counts these as letters: apostrophes and lone accents, and Arabic's joining stroke.
+  is_sign = c is '\u{2b9}'..='\u{2d1}' | '\u{2ec}' | '\u{2ee}' | '\u{640}'
+  (unicode.is_word_char(c) or unicode.category(c) is :other_number)
+    and not (is_sign or unicode.is_default_ignorable(c))
 }

@@ -43,10 +43,11 @@ test "every letter and digit makes another name, and no other character does" {
   for c in characters(planes[each(0..planes.size)]) {
     // Some of Unicode's letters are only an accent, an apostrophe or a stroke that joins two
     // others.
-    is_only_a_sign = unicode.nfkd("{c}")
-        .trim().chars
-        .all(part => is_of_class(part, "M") or part == 'ـ')
-      or (c is 'ʹ'..='˿' and unicode.script(c) is :common)
+    is_only_a_sign = unicode.nfkd("{c}").trim().chars.all(part => {
+      is_of_class(part, "M")
+        or (part is '\u{2b0}'..='\u{2ff}' | '\u{640}' and unicode.script(part) is :common)
+    })
+
     counts = (is_of_class(c, "L") or is_of_class(c, "N"))
       and not (is_only_a_sign or unicode.is_default_ignorable(c))
     expect (c, name_key("Alder {c}Life") != plain) == (c, counts)

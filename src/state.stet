@@ -193,7 +193,7 @@ pub spec fn State.has_total(self, total: Int) -> Bool {
 pub fn State.set_fund(edit self, take fund: Fund) { @fund = fund }
 
 pub fn State.add(edit self, edit tx: Tx, investor: Investor) {
-  check_name_shows(investor)
+  check_has_name(investor)
   @check_name_is_free(investor)
   total_before = @usable_total()
   @investors.insert(investor.id, investor)
@@ -209,7 +209,7 @@ pub fn State.save(edit self, edit tx: Tx, investor: Investor, take event: Event)
     }
   }
 
-  if event is :edited(_, _) | :edited_and_unsigned(_, _) { check_name_shows(investor) }
+  if event is :edited(_, _) | :edited_and_unsigned(_, _) { check_has_name(investor) }
   @check_name_is_free(investor)
   total_before = @usable_total()
   @investors.put(investor.id, investor)
@@ -235,7 +235,7 @@ fn State.usable_total(self) -> Int {
 }
 
 // InvestorName can't say this, since the history may have such a name, and has to stay readable.
-fn check_name_shows(investor: Investor) {
+fn check_has_name(investor: Investor) {
   if name_key(investor.terms.name).is_empty() { fail calls.invalid("Enter a name.", field: "name") }
 }
 
