@@ -2,10 +2,12 @@
 import calls { Seen }
 import test_tabs { css, wait }
 import server/scenarios { TestClient, kill, move_clock, start }
+import ../share/terms { Terms }
+import ./history
 import ./main { play }
 import ./pipeline
 import ./review
-import ./team { change_terms, confirm_terms, counsel, manager, submission_of, terms_of }
+import ./team { change_terms, confirm_terms, counsel, manager, move_to, submission_of, terms_of }
 
 fn send_back(client: TestClient, id: Str, reason: review.Reason) {
   client.send(Server.review.send_back(Seen.of(submission_of(client, id)), reason))
@@ -51,6 +53,55 @@ test "an objection stays on the card through edits, until counsel decides again"
     for tab in [queue, screen] {
       expect tab.texts(css(".verdict > *"))
         == ["Unconfirmed", "Written by mia. These terms don't count yet."]
+    }
+  })
+}
+
+type Deed = object | confirm | reword | sign_and_raise | note_and_withdraw_for_a_while
+
+test "after any four deeds, the card has the latest objection unless a confirmation followed it"
+    with scenarios, test_tabs {
+  set_time_limit(5m)
+  first_two = each(0..5 * 5)
+  play(() => {
+    (mia, carl, cleo) = (manager(), counsel("carl"), counsel("cleo"))
+    tab = carl.open_tab("/review")
+    for last_two in 0..5 * 5 {
+      order = last_two * 25 + first_two
+      id = mia.send(Server.pipeline.add(terms_of("Fir {order}", 9)))
+      var on_card = List<Text>(), is_edited_since = false
+      for place in 0..4 {
+        saved = submission_of(mia, id)
+        match Deed.all[order / 5.pow(place) % 5] {
+          :object => {
+            send_back(cleo, id, "Objection {place}")
+            (on_card, is_edited_since) = (["Objection {place}"], false)
+          }
+          :confirm => {
+            if saved.verdict is not :confirmed(_) { confirm_terms(carl, id) }
+            on_card.clear()
+          }
+          :reword => {
+            change_terms(mia, id, Terms { ..saved.terms, wording: "Clause {place}" })
+            is_edited_since = true
+          }
+          :sign_and_raise => {
+            move_to(mia, id, :signed)
+            change_terms(mia, id, terms_of(saved.terms.name, 10 + place))
+            is_edited_since = true
+          }
+          :note_and_withdraw_for_a_while => {
+            mia.send(Server.history.add_note(id, "Called"))
+            move_to(mia, id, :withdrawn)
+            move_to(mia, id, :in_talks)
+          }
+        }
+      }
+
+      tab.visit("/investors/{id}")
+      expect (order, tab.texts(css(".verdict blockquote"))) == (order, on_card)
+      expect (order, tab.is_visible("Sent back before the last edit"))
+        == (order, is_edited_since and not on_card.is_empty())
     }
   })
 }
