@@ -1,7 +1,7 @@
 # Notes
 
 ## Open questions
-6. **Should counsel's objection stay on the card after an edit?** Any edit returns the terms to the queue as unconfirmed, and the objection is then only in the investor's history. So a colleague may confirm the very terms that were sent back, without having read why. The alternative is to show the last objection until the terms are confirmed.
+There are none.
 
 ## Rules that must always hold
 ### The money
@@ -18,6 +18,7 @@
 - Only counsel confirms terms or sends them back, and in their own name.
 - Counsel confirms the terms that were on their screen, and never ones that have changed since, even if they were then changed back.
 - Any change to the terms removes the confirmation: to the legal name, the amount, the limit or the wording. Changing them back doesn't restore it.
+- An objection stays in front of counsel until it's followed by a confirmation or a newer objection.
 - Nobody confirms terms that they were the last to write, even after a change of role.
 
 ### The record
@@ -45,6 +46,7 @@
 - What the confirmed promises would come to if they were all signed is shown beside the total, as a forecast.
 - Moving an investor, planning a follow-up, writing a note or handing the investor to a colleague keeps counsel's confirmation.
 - Counsel may take back a confirmation, by sending the terms back with a reason. Terms that were sent back return to counsel when they're edited, and counsel may also confirm them as they are.
+- The card shows the latest objection, with who made it and when, in Review and on the investor's own screen. After an edit it's marked as made before that edit, and blocks nothing.
 - Sending terms back, moving an investor and handing one over are refused, as a confirmation is, if what they rest on has changed since it was shown, even if it was then changed back. A note or a follow-up stops none of them.
 - An investor who drops out, or was entered by mistake, is marked as withdrawn, and can be brought back. Their terms can't be reviewed meanwhile.
 - A follow-up is overdue from the day after its date, in Luxembourg. A date that has passed is accepted, and shows as overdue.

@@ -8,7 +8,7 @@ import ./account
 import ./closing { Preview, Promise }
 import ./figures { counting }
 import ./investor { Investor, Review, Stamp }
-import ./state { State, Teammate }
+import ./state { Entry, State, Teammate }
 
 pub type Reason = investor.Reason
 
@@ -20,31 +20,45 @@ pub type Verdict = waiting | confirmed(Decision) | sent_back(decision: Decision,
 // decision is refused if any of it has changed since.
 pub data Submission { key id: Text, terms: Terms, verdict: Verdict, revision: Int }
 
+pub data Objection { decision: Decision, reason: Text }
+
 // A submission, with the rest of what's shown for it.
 pub data Matter {
   submission: Submission,
   author: Text,
   last_confirmed: Terms?,
+  objection: Objection?,
   may_confirm: Bool,
   may_send_back: Bool,
 }
 
 pub fn matter(db: State, me: Teammate, saved: Investor) -> Matter {
+  newest_first = db.history_of(me, saved.id)
   Matter {
     submission: submission(db, me, saved),
     author: account.name_of(db, saved.author_id),
-    last_confirmed: last_confirmed(db, me, saved.id),
+    last_confirmed: last_confirmed(newest_first),
+    objection: standing_objection(db, newest_first),
     may_confirm: me.may_on(saved, :confirm),
     may_send_back: me.may_on(saved, :send_back),
   }
 }
 
-fn last_confirmed(db: State, me: Teammate, id: Str) -> Terms? {
-  for (_, entry) in db.history_of(me, id) {
+fn last_confirmed(newest_first: [((Text, Text), Entry)]) -> Terms? {
+  for (_, entry) in newest_first {
     if entry.event is :confirmed(confirmed) { return copy confirmed }
   }
 
   none
+}
+
+// Counsel's latest decision, if that was to send the terms back. An edit resets the investor's
+// review, so this comes from their history.
+fn standing_objection(db: State, newest_first: [((Text, Text), Entry)]) -> Objection? {
+  (_, latest) =
+    try newest_first.first_where(((_, entry)) => entry.event is :confirmed(_) | :sent_back(_))
+  :sent_back(reason) = latest.event else return none
+  Objection { decision: decision(db, Stamp { by: latest.author_id, at: latest.at }), reason }
 }
 
 fn submission(db: State, me: Teammate, saved: Investor) -> Submission {

@@ -7,7 +7,7 @@ import extra/prose_diff
 import widgets/dialog
 import ../../share/amount { euros }
 import ../../share/terms { Terms, limit_text, summary }
-import ../../src/review { Decision, Matter, Reason, Verdict }
+import ../../src/review { Decision, Matter, Objection, Reason, Verdict }
 import ./badges { VerdictBadge }
 import ./layout { FormDialog }
 
@@ -44,6 +44,9 @@ pub view TermsCard(matter: Matter, children: view()) {
 
   <TermsList now={@submission.terms} was={matter.last_confirmed}/>
   <VerdictLine verdict={@submission.verdict} author={matter.author}/>
+  if @submission.verdict is :waiting and matter.objection is some(objection) {
+    <EarlierObjection objection={objection}/>
+  }
   <div class="row">
     if matter.may_confirm {
       <button
@@ -141,6 +144,15 @@ view VerdictLine(verdict: Verdict, author: Str) {
         <blockquote>{reason}</blockquote>
       }
     }
+  </div>
+}
+
+// Terms that were sent back only wait for counsel again once they've been edited.
+view EarlierObjection(objection: Objection) {
+  <div class="verdict">
+    <span class="status danger">"Sent back before the last edit"</span>
+    <span class="muted">{by_and_when(objection.decision)}</span>
+    <blockquote>{objection.reason}</blockquote>
   </div>
 }
 
