@@ -4,11 +4,11 @@ Investors in a new fund often promise an amount on condition that they hold no m
 
 - **Overview** has the usable total, how the trimming went, and how much each next signature would release.
 - **Investors** is where relationship managers record promises and follow them to signature.
-- **Review** is where legal counsel confirms terms or sends them back, and sees what changed since last time.
+- **Review** is where legal counsel confirms terms or sends them back, and sees what changed since last time, and any objection that still stands.
 - **What if** tries several signatures at once, an investor dropping out, or a new one.
 - **Activity** says who did what, and what it did to the total.
 
-No investor is listed twice. Two names are the same if they have the same letters and digits in the same order, ignoring case, accents on Latin letters, and full-width forms. That rule has limits: "Fund I-A" and "Fund IA" are one, while "Alder" and "Alder S.A." are two.
+No investor is listed twice. Two names are the same if they have the same letters and digits in the same order, ignoring case, accents on Latin letters, and full-width forms. That rule has limits: "Fund I-A" and "Fund IA" are one, while "Alder" and "Alder S.A." are two. So are names with letters that only look alike, such as a Latin A and a Cyrillic one.
 
 [NOTES.md](NOTES.md) has the rules, and who may do what.
 
@@ -27,7 +27,7 @@ To check it, run `stet prove --thorough` and `stet test --thorough --scripts`. O
 The proofs are about the server. They take Stet's store and sign-in on trust, and say nothing of a call that panics, as one would if its sums overflowed, which takes some €900 trillion of promises. No change skips them.
 
 Of the calculation, in src/closing.stet and src/trimming.stet, for any list of investors:
-- It counts just those who are marked as signed and whose terms are confirmed, with the amounts and limits in those terms. The signature may have been recorded on earlier terms (question 3 in NOTES.md).
+- It counts just those who are marked as signed and whose terms are confirmed, with the amounts and limits in those terms.
 - No usable amount is over its investor's promise, or their percentage of the final total. That total is the sum of the usable amounts.
 - No other amounts in whole euros keep everyone's terms and come to more.
 - The order of the list makes no difference to the total, or to anyone's amount.
@@ -43,9 +43,10 @@ Of the figures that the server sends, in the words of src/figures.stet:
 
 Of every change to the saved data, whichever mutation makes it, in src/state.stet and src/investor_rules.stet:
 - New or changed terms are unconfirmed.
+- No change to an investor's name, amount or limit leaves them signed. A signature that an earlier release saved may predate an edit.
 - Only counsel confirms terms or sends them back, in their own name. Nobody confirms terms that they were the last to write.
 - Only an investor's manager or an admin changes anything else about them, and nobody deletes one.
-- Each change to an investor adds one line to their history, in the name of whoever made it. That line tells that change and all of it. No line is altered or removed.
+- Each change to an investor adds one line to their history, in the name of whoever made it. That line tells that change and all of it, so an edit's says that it took back a signature just if it did. No line is altered or removed.
 - A new line's totals are those of the investors who counted just before and just after. Lines that are already saved aren't checked again.
 - Only an admin sets the fund's name and target.
 
@@ -53,6 +54,7 @@ Of what people ask for, in src/review.stet, src/pipeline.stet and src/privacy.st
 - Counsel's decision is accepted exactly when they may make it, and the saved terms, verdict and revision are the ones that their page sent as seen. It changes only that investor's review. Changes take effect one at a time, so no edit can come between that check and the save.
 - Any mutation that confirms terms through `State.record`, as all do, confirms the ones that the page sent as seen (src/main.stet).
 - New and edited terms are saved as they were sent. A stage is too, and only on the terms and revision that the page sent as seen.
+- An edit of a signed investor's name, amount or limit moves them to Documents out. Any other edit keeps their stage.
 - Anyone with a role gets the overview and the list. Someone with none gets one and the same refusal from each query and mutation that src/privacy.stet lists, whatever is saved. That's all of those about the fund, but for the list of managers and the download.
 
 ## What's checked as it runs
@@ -67,6 +69,7 @@ Of what people ask for, in src/review.stet, src/pipeline.stet and src/privacy.st
 - The rounds, the money that would release everything, the order of each list, and the names of the team that are shown. Also who is in counsel's queue and among What if's choices, and that the history's pages leave out no line.
 - That managers and admins can do what their roles allow, and that a follow-up, a handover or a note is saved as it was sent.
 - That a late decision is refused after a change that was undone, and that other changes don't stop it (src/decisions.tests). No claim says when a revision goes up.
+- That an objection stays on the card until a confirmation or a newer objection follows it (src/objections.tests).
 - The server as a whole, against a plain list, on generated steps by each role (src/model.tests).
 - That a visitor learns nothing about the investors, and that the list of managers and the download refuse someone with no role. Those tables are private to one module, and reading them takes a `Teammate`, which only src/access.stet can make.
 - Which spellings are one name, and that a clash is refused in words, also in a rename or a race.
