@@ -14,6 +14,14 @@ There are none.
 - Every total that's shown as today's is that of the investors who count, in whatever order they were added, and each usable amount is shown against its own investor.
 - No investor is listed twice, since two entries would each get the whole percentage.
 
+### Closings
+- Every investor's admitted amount is within their present promise and their present percentage of the admitted total, whoever acts and in whatever order requests arrive.
+- The admitted amounts add up to the admitted total, which is that of the latest closing.
+- A closing admits exactly what the admin saw, all of it or none, and only on signed, confirmed terms. It never lowers anyone's admitted amount.
+- Holding a closing changes no terms, stage, confirmation or usable amount.
+- Nothing that happens later alters a held closing.
+- Nobody withdraws an admitted investor, or moves them by hand to any stage but Signed, not even an admin.
+
 ### Confirmation
 - Only counsel confirms terms or sends them back, and in their own name.
 - Counsel confirms the terms that were on their screen, and never ones that have changed since, even if they were then changed back.
@@ -27,7 +35,7 @@ There are none.
 - A line of history tells its own change and all of it, with the fund's usable total just before and just after.
 
 ### Who may do what
-| | Sees the fund | Writes notes | Adds investors | Changes an investor | Confirms terms | Sets the target, gives roles |
+| | Sees the fund | Writes notes | Adds investors | Changes an investor | Confirms terms | Holds closings, sets the target, gives roles |
 |-|-|-|-|-|-|-|
 | A visitor, or someone waiting for a role | no | no | no | no | no | no |
 | Viewer | yes | no | no | no | no | no |
@@ -48,7 +56,7 @@ There are none.
 - Counsel may take back a confirmation, by sending the terms back with a reason. Terms that were sent back return to counsel when they're edited, and counsel may also confirm them as they are.
 - The card shows the latest objection, with who made it and when, in Review and on the investor's own screen. After an edit it's marked as made before that edit, and blocks nothing.
 - Sending terms back, moving an investor and handing one over are refused, as a confirmation is, if what they rest on has changed since it was shown, even if it was then changed back. A note or a follow-up stops none of them.
-- An investor who drops out, or was entered by mistake, is marked as withdrawn, and can be brought back. Their terms can't be reviewed meanwhile.
+- An investor who drops out, or was entered by mistake, is marked as withdrawn unless they've been admitted, and can be brought back. Their terms can't be reviewed meanwhile.
 - A follow-up is overdue from the day after its date, in Luxembourg. A date that has passed is accepted, and shows as overdue.
 - An amount may be typed as 25,000,000, 25 000 000, 25m, 250k or 1.2bn. One that could be misread, such as 25.000, 2,5m or 1.500m, is refused.
 - The overview previews only investors whose terms are confirmed. An investor's own screen, the review queue and What if also show what unconfirmed terms would do, and say that they're unconfirmed.
@@ -57,3 +65,19 @@ There are none.
 - An investor can be handed to a relationship manager or an admin who has accepted their invitation and isn't disabled. Someone who leaves keeps their investors until an admin hands them over.
 - An admin may withdraw an invitation until it's accepted. That ends its link, and whoever then joins with that address has no role.
 - Admins are trusted to stay out of counsel's work. Nothing stops one from making a second account of their own counsel, and Activity doesn't show who gave whom a role.
+
+### Holding a closing
+- The draft of the next closing has a row for each investor whose usable amount today is above €0, and admits them for that amount. Rows go by what's added, largest first, and then by name as a reader would sort them, whatever the case or accents.
+- A row is a newcomer's if they had nothing before, a top-up if they had something and get more, and otherwise unchanged.
+- There's no draft while any admitted investor doesn't count. Each of them is named, with what they need: counsel's confirmation, a signature or both.
+- The admin is warned that a closing is final. Its date is today in Luxembourg unless they change it, and can't be in the future or before the last closing's. Closings are numbered from 1.
+- A closing is refused in words if there's no draft, if it adds nothing, or if the draft's rows are no longer those on the admin's screen. Only the rows are compared, so the server lets through a change that left them alone, or was undone.
+- A held closing keeps its number, its date, who held it, and its rows as they were then. Anyone with a role can download the rows.
+- Each investor whose admitted amount grows gets one line of history, in the admin's name, with the closing's number, what was added and what they now have. It bears the time when the closing was held, whatever date that was given.
+
+### Once admitted
+- An investor is admitted once a closing has given them more than €0.
+- An edit is refused if their admitted amount would be over the new promise, or over the new limit's percentage of the admitted total. Exactly at either is allowed. The refusal gives the lowest amount or limit that's allowed, or both if both are too low.
+- Any other edit, or sending their terms back, stops them counting towards the usable total, but they stay admitted. Both forms warn that this holds up the next closing.
+- Once there's a closing, the overview has the admitted total, with what the next closing would add or who holds it up.
+- The list of investors and its spreadsheet have a column of admitted amounts, even before the first closing. An admitted investor's screen has theirs, and each closing that added to it.
