@@ -144,6 +144,10 @@ blockquote { flex-basis: 100%; margin: .25rem 0 0; padding: .45rem .75rem; borde
 .stake { margin: 0; font-size: .9rem }
 .to-do { padding-inline: .45rem; border-radius: 1rem; background: var(--primary); color: var(--primary-foreground) }
 
+/* Closings */
+.kind { margin-inline-start: .25rem }
+.holdups { margin-block: .5rem 0; overflow-wrap: anywhere }
+
 /* What if. Its headline is pale and dashed, so that a picture of it isn't taken for the real total. */
 .what-if { display: grid; grid-template-columns: minmax(0, 1fr); align-items: start; gap: 1.5rem }
 @media (min-width: 80rem) { .what-if { grid-template-columns: 19rem minmax(0, 1fr) } }

@@ -27,6 +27,7 @@ test "each route keeps users apart" with scenarios {
     :shared("/_calls/overview/read"),
     :shared("/_calls/dossier/open"),
     :shared("/_calls/review/queue"),
+    :shared("/_calls/register/read"),
     :shared("/_calls/what_if/*"),
     :shared("GET /investors.csv"),
     :shared("/_calls/history/*"),

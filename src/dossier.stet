@@ -1,6 +1,7 @@
 // All that's known about one investor, and what the person who is looking may do about it.
 import server/backend { Now, User }
 import ../share/follow_up { FollowUp }
+import ../share/needs { Needs }
 import ./account
 import ./closing { Preview, Promise }
 import ./figures { counting, promise_of }
@@ -9,9 +10,6 @@ import ./investor { Investor }
 import ./pipeline { Assignment, Progress }
 import ./review { Matter }
 import ./state { State }
-
-// What has yet to happen before an investor counts.
-pub type Needs = nothing | signature | confirmation | both
 
 // How much of another investor's trimmed money this one releases.
 pub data Release { id: Text, name: Text, euros: Int }
@@ -85,12 +83,5 @@ fn impact(others: [Promise], saved: Investor) -> Impact {
   releases.retain(release => release.euros > 0)
   prove releases.sum(release => release.euros) == preview.released
   releases.sort_by(release => -release.euros)
-  Impact { needs: needs(saved.stage is :signed, saved.review is :confirmed(_)), preview, releases }
-}
-
-table needs(is_signed: Bool, is_confirmed: Bool) -> Needs {
-  true  | true  => :nothing
-  false | true  => :signature
-  true  | false => :confirmation
-  false | false => :both
+  Impact { needs: saved.needs(), preview, releases }
 }

@@ -1,6 +1,8 @@
 // An investor, as they're saved.
 import time
+import ../share/admission { Admitted }
 import ../share/follow_up { FollowUp }
+import ../share/needs { Needs }
 import ../share/stage { Stage }
 import ../share/terms { Terms }
 
@@ -21,9 +23,21 @@ pub data Investor {
   review: Review = :waiting,
   stage: Stage = :in_talks,
   follow_up: FollowUp = FollowUp {},
+  admitted: Admitted = 0,  // what the closings so far have given them, in euros
 }
 
 pub fn Investor.counts(self) -> Bool { @stage is :signed and @review is :confirmed(_) }
+
+pub fn Investor.needs(self) -> Needs { needs_of(@stage is :signed, @review is :confirmed(_)) }
+
+table needs_of(is_signed: Bool, is_confirmed: Bool) -> Needs {
+  true  | true  => :nothing
+  false | true  => :signature
+  true  | false => :confirmation
+  false | false => :both
+}
+
+pub fn Investor.is_admitted(self) -> Bool { @admitted > 0 }
 
 pub fn Investor.is_overdue(self, today: time.Date) -> Bool {
   @stage is not :withdrawn and @follow_up.due is some(due) and due < today

@@ -11,6 +11,7 @@ import ./dossier
 import ./history { Note }
 import ./overview { FundDetails }
 import ./pipeline { Assignment, Progress }
+import ./register
 import ./review { Reason, Submission }
 import ./state { State }
 import ./what_if { Newcomer }
@@ -25,6 +26,7 @@ pub type Query =
   | outcome(ids: List<Text>, newcomer: Newcomer?)
   | history_of_investor(id: Text)
   | history_of_fund(before: Text?)
+  | register
 
 pub type Mutation =
   | set_fund(Edit<FundDetails>)
@@ -51,6 +53,7 @@ pub fn no_query_answers_an_outsider(user: User, db: State, now: Now, query: Quer
     :outcome(ids, newcomer) => _ = what_if.outcome(user, db, ids, newcomer)
     :history_of_investor(id) => _ = history.of_investor(user, db, id)
     :history_of_fund(before) => _ = history.of_fund(user, db, before)
+    :register => _ = register.read(user, db)
   })
 }
 

@@ -8,6 +8,7 @@ import ./history
 import ./overview
 import ./people
 import ./pipeline
+import ./register
 import ./reset
 import ./review
 import ./spreadsheet
@@ -28,6 +29,7 @@ pub fn add(edit router: backend.Router) {
   overview.add_routes(edit router)
   people.add_routes(edit router)
   pipeline.add_routes(edit router)
+  register.add_routes(edit router)
   reset.add_routes(edit router)
   review.add_routes(edit router)
   spreadsheet.add_download(edit router)

@@ -4,6 +4,7 @@ import site
 import ./layout { Doorway, Layout }
 import ./account_screen
 import ./activity_screen
+import ./closings_screen
 import ./investor_screen
 import ./investors_screen
 import ./overview_screen

@@ -53,6 +53,9 @@ pub view Shell(children: view()) in Layout {
           "Review"
           if @me.role is not :waiting { <ToDoBadge/> }
         </a>
+        <a href="/closings" aria-current={mark_if_in("closings")}>
+          <Icon name={icons.book_check}/>"Closings"
+        </a>
         <a href="/what-if" aria-current={mark_if_in("what-if")}>
           <Icon name={icons.flask_conical}/>"What if"
         </a>
