@@ -13,3 +13,4 @@ pub type Event =
   | planned(FollowUp)
   | handed_over(manager: Text)
   | noted(Text)
+  | admitted(closing: Int, added: Int, now: Int)  // A closing gave them more.

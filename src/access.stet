@@ -21,7 +21,7 @@ fn teammate(id: Str, rank: Int) -> Teammate {
   Teammate { id, role }
 }
 
-pub type Action = add_investor | set_fund
+pub type Action = add_investor | set_fund | hold_closing
 
 // Returns why the action isn't allowed, or none if it is. The first row that matches wins.
 table refusal(action: Action, role: Role) -> Str? {
@@ -29,6 +29,8 @@ table refusal(action: Action, role: Role) -> Str? {
   :add_investor | _                  => "Only a relationship manager or an admin can add an investor."
   :set_fund     | :admin             => none
   :set_fund     | _                  => "Only an admin can set the fund's name and target."
+  :hold_closing | :admin             => none
+  :hold_closing | _                  => "Only an admin can hold a closing."
 }
 
 // The page is sent these answers, so it offers only what the server would allow.
@@ -93,6 +95,13 @@ pub fn can_manage(member: members.Member) -> Bool {
   roles.with_rank(member.role) is :manager | :admin and not member.disabled and not member.invited
 }
 
+// The closings that were held, with their numbers, newest first.
+pub fn State.all_closings(self, _teammate: Teammate) -> List<(Int, Held)> {
+  @closings.all().reversed().to_list()
+}
+
+pub fn State.last_closing(self, _teammate: Teammate) -> Held? { @closings.get(@closings.size()) }
+
 // A line of the history, for claims to speak of.
 pub spec fn State.saved_line(self, key: (Text, Text)) -> Entry? { @history.row(key) }
 
@@ -110,7 +119,7 @@ fn is_change_to(event: Event, subject: Subject) -> Bool {
     :confirmed(_) | :sent_back(_) => subject is :review
     :moved(_) => subject is :progress
     :handed_over(_) => subject is :assignment
-    :added(_) | :planned(_) | :noted(_) => false
+    :added(_) | :planned(_) | :noted(_) | :admitted(_, _, _) => false
   }
 }
 

@@ -7,9 +7,11 @@ import ./account { joined, signed_in }
 import ./main { play }
 import ./people { id_of, invited }
 import ./team {
-  add_signed, assignment_of, confirm_terms, counsel, move_to, submission_of, terms_of,
+  add_signed, assignment_of, confirm_terms, counsel, draft_of, hold_closing, march, move_to,
+  submission_of, terms_of,
 }
 import ./pipeline
+import ./register
 import ./review
 import ./overview
 
@@ -17,7 +19,7 @@ import ./overview
 // each export by itself. What the team is meant to share is listed here.
 test "each route keeps users apart" with scenarios {
   set_time_limit(5m)
-  access_test.run(play, set_up_users, [
+  access_test.run(play_after_a_closing, set_up_users, [
     :shared("/_calls/account/join"),
     :shared("/_calls/reset/*"),
     :shared("/_calls/pipeline/list"),
@@ -48,6 +50,7 @@ test "only an admin can tell what a member's email address is" with scenarios {
     )
     terms = terms_of("Alder", 9)
     _ = bo.post_call(Server.pipeline.edit_terms("some-id", Edit.of(terms, terms)))
+    _ = bo.post_call(Server.register.hold(Seen.of(draft_of(bo)), march(1)))
   })
 }
 
@@ -56,6 +59,8 @@ test "nobody outside the team can tell what's been promised, or by whom" with sc
   two_worlds.run(play, worlds => {
     (mia, stranger) = (invited("mia", :manager).0, joined("stranger"))
     id = add_signed(mia, counsel(), terms_of("Alder", 9))
+    hold_closing(signed_in("admin"))
+    draft = draft_of(mia)
     _ = worlds.secretly_either(
       owner: mia,
       outsiders: [copy stranger, anonymous()],
@@ -66,6 +71,7 @@ test "nobody outside the team can tell what's been promised, or by whom" with sc
     _ = stranger.post_call(Server.pipeline.hand_over(Seen.of(assignment_of(mia, id)), "someone"))
     fund = mia.send(Server.overview.read()).fund
     _ = stranger.post_call(Server.overview.set_fund(Edit.of(fund, fund)))
+    _ = stranger.post_call(Server.register.hold(Seen.of(draft), march(1)))
 
     // A name that's taken would give an investor away.
     _ = stranger.post_call(Server.pipeline.add(terms_of("Birch", 1)))
@@ -91,7 +97,20 @@ test "no request breaks a rule, or panics" (seed: request_search.Seed) with scen
   request_search.run(play, seed, set_up_for_search)
 }
 
-// The search replays its set-up, and wouldn't come upon an open invitation by chance.
+// A draft has the whole fund in it, so the two users' set-ups can't each hold the same one.
+// This leaves two investors admitted, and a draft that would top one of them up.
+fn play_after_a_closing(scene: fn()) {
+  play(() => {
+    (admin, lawyer) = (signed_in("admin"), counsel())
+    _ = add_signed(admin, lawyer, terms_of("Oak", 3))
+    _ = add_signed(admin, lawyer, terms_of("Pine", 8, 25))
+    hold_closing(admin, march(0))
+    _ = add_signed(admin, lawyer, terms_of("Yew", 3))
+    scene()
+  })
+}
+
+// The search replays its set-up, and wouldn't come upon an open invitation or a closing by chance.
 fn set_up_for_search(name: Str) -> Customer {
   admin = signed_in("admin")
   admin.send(Server.people.invite("Gone", "gone-{name}@example.com", :viewer))
@@ -99,7 +118,13 @@ fn set_up_for_search(name: Str) -> Customer {
   admin.send(Server.people.set_role(id, :counsel))
   admin.send(Server.people.withdraw(id))
   admin.send(Server.people.invite("Late", "late-{name}@example.com", :viewer))
-  set_up_users(name)
+  customer = set_up_users(name)
+  (user, lawyer) = (customer.people[0], customer.staff[1])
+  _ = add_signed(user, lawyer, terms_of("{name} trust", 3))
+  _ = add_signed(user, lawyer, terms_of("{name} bank", 8, 25))
+  hold_closing(admin)
+  _ = add_signed(user, lawyer, terms_of("{name} foundation", 3))
+  customer
 }
 
 // Someone with no role may use only these, so a route that's added later has to refuse them too.
@@ -125,7 +150,7 @@ fn set_up_users(name: Str) -> Customer {
     staff: [copy admin, lawyer],
     staff_only: [
       "/_calls/people/*", "/_calls/review/confirm", "/_calls/review/send_back",
-      "/_calls/overview/set_fund",
+      "/_calls/overview/set_fund", "/_calls/register/hold",
     ],
     refused: [(signed_out, "/_calls/account/me"), (waiting, only_for_team)],
     leavers: [(leaver, admin.new_call(Server.people.set_disabled(leaver_id, true)))],

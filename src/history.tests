@@ -13,8 +13,8 @@ import ./people { invited }
 import ./pipeline
 import ./review
 import ./team {
-  add_signed, assignment_of, change_terms, confirm_terms, counsel, manager, move_to, submission_of,
-  terms_of,
+  add_signed, assignment_of, change_terms, confirm_terms, counsel, hold_closing, manager, move_to,
+  submission_of, terms_of,
 }
 
 test "the history says who did what, and what it did to the total" with scenarios {
@@ -127,6 +127,11 @@ fn to_be_told(event: Event) -> List<Text> {
     :moved(:signed) => ["signature"]
     :moved(stage) => [stage.label]
     :sent_back(said) | :noted(said) | :handed_over(said) => [said]
+    :admitted(number, added, now) => [
+      "closing {number}",
+      "added €{added.with_commas()}",
+      "for €{now.with_commas()}",
+    ]
   }
 }
 
@@ -179,6 +184,13 @@ test "the page leaves out no part of any change" with scenarios, test_tabs {
     expect_newest_is_told(ada, tab)
     ada.send(Server.pipeline.hand_over(Seen.of(assignment_of(ada, id)), max_id))
     expect_newest_is_told(ada, tab)
+    for millions in [9, 13] {
+      change_terms(ada, id, terms_of("Alder", millions))
+      confirm_terms(carl, id)
+      move_to(ada, id, :signed)
+      hold_closing(ada)
+      expect_newest_is_told(ada, tab)
+    }
   })
 }
 

@@ -47,6 +47,7 @@ pub fn is_told_by(event: Event, was: Investor?, now: Investor, manager: Str) -> 
     else return event == :added(now.terms)
       and now.stage is :in_talks
       and now.follow_up == FollowUp {}
+      and now.admitted == 0
 
   match event {
     :added(_) => false
@@ -77,5 +78,8 @@ pub fn is_told_by(event: Event, was: Investor?, now: Investor, manager: Str) -> 
       and now.manager_id != previous.manager_id
       and now == Investor { ..previous, manager_id: now.manager_id }
     :noted(_) => now == previous
+    :admitted(_, added, admitted) => added > 0
+      and added == admitted - previous.admitted
+      and now == Investor { ..previous, admitted }
   }
 }

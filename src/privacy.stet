@@ -3,11 +3,13 @@
 import calls { CallError, Edit, Seen }
 import error
 import server/backend { Now, Tx, User }
+import time
 import ../share/follow_up { FollowUp }
 import ../share/roles { Role }
 import ../share/stage { Stage }
 import ../share/terms { Terms }
 import ./dossier
+import ./drafting { Draft }
 import ./history { Note }
 import ./overview { FundDetails }
 import ./pipeline { Assignment, Progress }
@@ -38,6 +40,7 @@ pub type Mutation =
   | confirm(Seen<Submission>)
   | send_back(seen: Seen<Submission>, reason: Reason)
   | add_note(id: Text, note: Note)
+  | hold(seen: Seen<Draft>, date: time.Date)
 
 pub fn no_query_answers_an_outsider(user: User, db: State, now: Now, query: Query) -> Bool
     fails nothing {
@@ -72,6 +75,7 @@ pub fn no_mutation_answers_an_outsider(edit db: State, edit tx: Tx, mutation: Mu
     :confirm(seen) => review.confirm(edit db, edit tx, seen)
     :send_back(seen, reason) => review.send_back(edit db, edit tx, seen, reason)
     :add_note(id, note) => history.add_note(edit db, edit tx, id, note)
+    :hold(seen, date) => _ = register.hold(edit db, edit tx, seen, date)
   })
 }
 

@@ -1,11 +1,64 @@
 // The register of closings: the draft of the next, and those that were held.
-import server/backend { User }
+import calls { Seen }
+import time
+import server/backend { Tx, User }
+import ../share/admission { Admission }
+import ./account
 import ./drafting { Draft }
-import ./state { State }
+import ./fund_time
+import ./state { State, Teammate }
 
-pub data Register { draft: Draft }
+pub data HeldClosing { key number: Int, date: time.Date, by: Text, rows: List<Admission> }
+
+pub data Register {
+  draft: Draft,
+  held: List<HeldClosing>,  // The newest comes first.
+  may_hold: Bool,
+}
 
 export query read(user: User, db: State) -> Register {
   me = state.viewer(user)
-  Register { draft: drafting.draft(db.all_investors(me)) }
+  held = db.all_closings(me).map(((number, saved)) => HeldClosing {
+    number,
+    date: saved.date,
+    by: account.name_of(db, saved.stamp.by),
+    rows: saved.rows,
+  })
+
+  Register { draft: drafting.draft(db.all_investors(me)), held, may_hold: me.may(:hold_closing) }
+}
+
+const has_changed = "The draft changed after you opened it. Read it again."
+
+// Returns the closing's number. A draft needs no revision: a closing changes its own rows for good,
+// so a late request can't hold it twice.
+export mutation hold(edit db: State, edit tx: Tx, seen: Seen<Draft>, date: time.Date) -> Int {
+  me = state.actor(tx)
+  me.permit(:hold_closing)
+  draft = drafting.draft(db.all_investors(me))
+  rows = match draft {
+    :rows(rows) => rows
+    :held_up(holdups) => {
+      reasons = holdups.map(it => "{it.name} needs {it.needs.label}.")
+      fail calls.invalid("There's no draft to hold. {reasons.join(" ")}")
+    }
+  }
+
+  seen.check_unchanged(draft, message: has_changed)
+  if not rows.any(row => row.added() > 0) { fail calls.invalid("This closing would add nothing.") }
+  check_date(date, fund_time.today(tx.now), db.last_closing(me)?.date)
+  db.hold(edit tx, date, rows)
+}
+
+fn check_date(date: time.Date, today: time.Date, last: time.Date?) {
+  if date > today {
+    fail calls.invalid("A closing can't be dated in the future.", field: "date")
+  }
+
+  if last is some(earliest) and date < earliest {
+    fail calls.invalid(
+      "A closing can't be dated before the last one, on {earliest}.",
+      field: "date",
+    )
+  }
 }

@@ -3,17 +3,20 @@
 part access
 
 import calls
+import time
 import server/backend { User }
 import server/members
 import server/saved_state { Tx }
 import server/store
+import ../share/admission { Admission }
 import ../share/amount { Amount }
 import ../share/event { Event }
 import ../share/roles { Role }
 import ../share/terms { name_key }
 import ./closing
 import ./figures
-import ./investor { Investor }
+import ./fund_time
+import ./investor { Investor, Stamp }
 import ./investor_rules
 
 pub type UserName = Text
@@ -44,12 +47,16 @@ pub EntryIndexes is store.Indexes<(Text, Text), Entry> {
   fn add_keys(edit self, key: (Text, Text), _entry: Entry) { @order.add(key.1) }
 }
 
+// A closing that was held. `total` is all that it leaves admitted, and not just what it added.
+pub data Held { date: time.Date, stamp: Stamp, total: Int, rows: List<Admission> }
+
 // All but the team's names is private to this module, whose methods ask for a Teammate.
 pub type State {
   pub names: store.Table<Text, UserName> = store.Table(),  // by account id
   fund: Fund = Fund {},
   investors: store.Table<Text, Investor, store.InMemory, InvestorIndexes> = store.Table(),
   history: store.Table<(Text, Text), Entry, store.InMemory, EntryIndexes> = store.Table(),
+  closings: store.Table<Int, Held> = store.Table(),  // by number, from 1
 }
 
 pub State is store.Tables
@@ -72,7 +79,7 @@ pub State is saved_state.Stored {
 
   // This runs after every change, and if a rule is broken, nothing is saved.
   fn rules(before: State, after: State, edit tx: Tx) {
-    State { names, fund, investors, history } = after
+    State { names, fund, investors, history, closings } = after
     role = roles.with_rank(tx.role)
 
     only_own_name = names.all_changes(before.names, (member_id, _, _) => member_id == tx.user_id)
@@ -144,6 +151,37 @@ pub State is saved_state.Stored {
     kept_truth = tx.keeps_rule("a line of history tells its own change, once", are_true)
     proved require kept_truth
 
+    are_final = closings.all_changes(before.closings, (_, was, _) => was is none)
+    kept_closings = tx.keeps_rule("a held closing is never altered", are_final)
+    proved require kept_closings
+
+    by_admin = closings.all_changes(before.closings, (_, _, now) => {
+      role is :admin and now?.stamp == Stamp { by: tx.user_id, at: tx.now }
+    })
+
+    kept_admin = tx.keeps_rule("only an admin holds a closing, in their own name", by_admin)
+    proved require kept_admin
+
+    are_in_order = closings.all_changes(before.closings, (number, _, now) => {
+      date = (now else return true).date
+      number == before.closings.size() + 1
+        and date <= fund_time.today(tx.now)
+        and (if before.closings.get(number - 1) is some(last) { last.date <= date } else { true })
+    })
+
+    kept_order =
+      tx.keeps_rule("closings are numbered and dated in order, up to today", are_in_order)
+    proved require kept_order
+
+    // With the rule on what a line tells, this lets nothing but a closing change what's admitted.
+    name_their_closing = history.all_changes(before.history, (_, _, line) => {
+      :admitted(number, _, _) = (line else return true).event else return true
+      closings.has(number) and not before.closings.has(number)
+    })
+
+    kept_admissions = tx.keeps_rule("only a closing admits money", name_their_closing)
+    proved require kept_admissions
+
     // This has no guard, which would trim the whole fund twice more for each change.
     if not tx.skips_proof {
       proved require every key: (Text, Text) {
@@ -214,6 +252,31 @@ pub fn State.save(edit self, edit tx: Tx, investor: Investor, take event: Event)
   total_before = @usable_total()
   @investors.put(investor.id, investor)
   @record(edit tx, investor.id, event, total_before)
+}
+
+// Admits everyone for their usable amount. Returns the closing's number.
+pub fn State.hold(edit self, edit tx: Tx, date: time.Date, take rows: List<Admission>) -> Int {
+  (number, total) = (@closings.size() + 1, @usable_total())
+  for (id, saved) in @investors.all().to_list() {
+    admitted = closing.usable_amount(saved, total) else 0
+    if admitted <= saved.admitted { continue }
+    @investors.put(id, Investor { ..saved, admitted })
+
+    // `record` would trim the whole fund again for each line, to find the same total.
+    event: Event = :admitted(number, admitted - saved.admitted, admitted)
+    entry = Entry {
+      author_id: tx.user_id,
+      at: tx.now,
+      event,
+      total_before: total,
+      total_after: total,
+    }
+
+    @history.insert((id, tx.new_id()), entry)
+  }
+
+  @closings.insert(number, Held { date, stamp: Stamp { by: tx.user_id, at: tx.now }, total, rows })
+  number
 }
 
 fn State.record(edit self, edit tx: Tx, investor_id: Str, take event: Event, total_before: Int) {

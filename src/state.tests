@@ -4,6 +4,7 @@ import calls { Edit }
 import ../share/follow_up { FollowUp }
 import ../share/stage { Stage }
 import ../share/terms { Terms }
+import ./drafting
 import ./investor { Stamp }
 import ./pipeline
 import ./team { terms_of }
@@ -33,6 +34,10 @@ fn broken_rule(user_id: Str, role: Role, was: Investor, make_edit: fn(edit State
   var before = State {}
   before.investors.insert(was.id, copy was)
   before.history.insert((was.id, "first"), entry(was.author_id))
+  broken_from(before, user_id, role, make_edit)
+}
+
+fn broken_from(before: State, user_id: Str, role: Role, make_edit: fn(edit State)) -> Text? {
   var after = copy before, tx = saved_state.fake_tx(user_id, Moment.epoch(), role.rank())
   make_edit(edit after)
   saved_state.run_rules(before, after, edit tx)
@@ -271,4 +276,83 @@ test "a signature that an earlier release left standing lasts until the next edi
   var tx = saved_state.fake_tx("mia", Moment.epoch(), Role.manager.rank())
   _ = pipeline.edit_terms(edit db, edit tx, "1", Edit.of(twelve, terms_of("Alder", 13)))
   expect db.investors.get("1")?.stage == :documents_out
+}
+
+// ## Closings
+
+fn day(number: Int) -> time.Date {
+  time.date(Moment.epoch()).plus_days(number) else panic("a day")
+}
+
+fn signed(investor: Investor) -> Investor {
+  Investor { ..investor, review: confirmed().review, stage: :signed }
+}
+
+// Holds the draft as `user_id`, without the mutation's tests.
+fn hold_draft(edit db: State, user_id: Str, date: time.Date) {
+  var tx = saved_state.fake_tx(user_id, Moment.epoch(), Role.admin.rank())
+  _ = db.hold(edit tx, date, drafting.rows_at(db.investors.all().values(), db.usable_total()))
+}
+
+// Yesterday's closing admitted Alder for all of the fund's €9m. Birch has since signed for €5m.
+fn after_a_closing() -> State {
+  var db = State {}
+  db.investors.insert("1", signed(alder()))
+  hold_draft(edit db, "ada", day(-1))
+  db.investors.insert("2", signed(birch()))
+  db
+}
+
+fn broken_after_closing(user_id: Str, role: Role, make_edit: fn(edit State)) -> Text? {
+  broken_from(after_a_closing(), user_id, role, make_edit)
+}
+
+fn edit_closing(edit db: State, number: Int, make_edit: fn(edit Held)) {
+  expect db.closings.update(number, make_edit)
+}
+
+test "a held closing is never altered" {
+  rule: Text = "a held closing is never altered"
+  expect broken_after_closing("ada", :admin, db => db.closings.remove(1)) == rule
+  expect broken_after_closing("ada", :admin, db => {
+    edit_closing(edit db, 1, held => { held.rows[0].name = "Aspen" })
+  }) == rule
+}
+
+test "only an admin holds a closing, in their own name" {
+  rule: Text = "only an admin holds a closing, in their own name"
+  expect broken_after_closing("ada", :admin, db => hold_draft(edit db, "ada", day(0))) is none
+  expect broken_after_closing("mia", :manager, db => hold_draft(edit db, "mia", day(0))) == rule
+  expect broken_after_closing("ada", :admin, db => {
+    hold_draft(edit db, "ada", day(0))
+    edit_closing(edit db, 2, held => { held.stamp.by = "abe" })
+  }) == rule
+}
+
+test "closings are numbered and dated in order, up to today" {
+  rule: Text = "closings are numbered and dated in order, up to today"
+  for number in -2..=1 {
+    broken = broken_after_closing("ada", :admin, db => hold_draft(edit db, "ada", day(number)))
+    expect if number is -1 | 0 { broken is none } else { broken == rule }
+  }
+
+  expect broken_after_closing("ada", :admin, db => {
+    db.closings.insert(3, db.closings.get(1) else panic("it was held"))
+  }) == rule
+}
+
+test "only a closing admits money, and its line says how much" {
+  raised = Investor { ..signed(birch()), admitted: 1 }
+  broken_with = [
+    Event.admitted(1, 1, 1), :admitted(2, 1, 1), :admitted(2, 2, 1), :noted("Paid"),
+  ].map(event => {
+    broken_after_closing("ada", :admin, db => {
+      db.investors.put("2", raised)
+      db.history.put(("2", "second"), Entry { ..entry("ada"), event })
+    }) else ""
+  })
+
+  expect broken_with
+    == ["only a closing admits money", "only a closing admits money", truth_rule, truth_rule]
+  expect broken_by("mia", :manager, alder(), Investor { ..birch(), admitted: 1 }) == truth_rule
 }

@@ -2,13 +2,16 @@
 import calls { Edit, Seen }
 import test_tabs { BrowserTab, css }
 import server/scenarios { TestClient }
+import time
 import ../share/amount { Amount }
 import ../share/stage { Stage }
 import ../share/terms { Limit, Terms }
 import ./people { invited }
 import ./review { Submission }
 import ./dossier
+import ./drafting { Draft }
 import ./pipeline
+import ./register
 
 pub fn manager(name: Str = "mia") -> TestClient { invited(name, :manager).0 }
 
@@ -70,6 +73,17 @@ pub fn set_up_fund(mia: TestClient, carl: TestClient) -> Map<Text, Text> {
   }
 
   ids
+}
+
+// A scene starts on the 1st, so day 0 is yesterday.
+pub fn march(day: Int) -> time.Date {
+  time.Date.parse("2027-02-28")?.plus_days(day) else panic("there's such a day")
+}
+
+pub fn draft_of(client: TestClient) -> Draft { copy client.send(Server.register.read()).draft }
+
+pub fn hold_closing(client: TestClient, date: time.Date = march(1)) {
+  _ = client.send(Server.register.hold(Seen.of(draft_of(client)), date))
 }
 
 // How much of its bar a segment fills, such as "57.1%".

@@ -58,6 +58,8 @@ fn sentence(happened: Event) -> Text {
     :planned(plan) => plan_sentence(plan)
     :handed_over(manager) => "handed them over to {manager}."
     :noted(_) => "wrote a note."
+    :admitted(number, added, now) =>
+      "held closing {number}, which added {euros(added)}. They're now admitted for {euros(now)}."
   }
 }
 
