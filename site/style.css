@@ -145,6 +145,7 @@ blockquote { flex-basis: 100%; margin: .25rem 0 0; padding: .45rem .75rem; borde
 .to-do { padding-inline: .45rem; border-radius: 1rem; background: var(--primary); color: var(--primary-foreground) }
 
 /* Closings */
+.draft > .row > h2 { margin: 0 }
 .kind { margin-inline-start: .25rem }
 .holdups { margin-block: .5rem 0; overflow-wrap: anywhere }
 

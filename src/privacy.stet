@@ -29,6 +29,7 @@ pub type Query =
   | history_of_investor(id: Text)
   | history_of_fund(before: Text?)
   | register
+  | today
 
 pub type Mutation =
   | set_fund(Edit<FundDetails>)
@@ -57,6 +58,7 @@ pub fn no_query_answers_an_outsider(user: User, db: State, now: Now, query: Quer
     :history_of_investor(id) => _ = history.of_investor(user, db, id)
     :history_of_fund(before) => _ = history.of_fund(user, db, before)
     :register => _ = register.read(user, db)
+    :today => _ = register.today(user, now)
   })
 }
 

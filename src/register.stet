@@ -1,7 +1,7 @@
 // The register of closings: the draft of the next, and those that were held.
 import calls { Seen }
 import time
-import server/backend { Tx, User }
+import server/backend { Now, Tx, User }
 import ../share/admission { Admission }
 import ./account
 import ./drafting { Draft }
@@ -26,6 +26,12 @@ export query read(user: User, db: State) -> Register {
   })
 
   Register { draft: drafting.draft(db.all_investors(me)), held, may_hold: me.may(:hold_closing) }
+}
+
+// The date that a closing has unless the admin changes it.
+export query today(user: User, now: Now) -> time.Date {
+  _ = state.viewer(user)
+  fund_time.today(now)
 }
 
 const has_changed = "The draft changed after you opened it. Read it again."

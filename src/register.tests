@@ -15,7 +15,7 @@ import ./team {
 }
 
 // Each row's cells, joined.
-fn rows_on(tab: BrowserTab, section: Str) -> List<Text> {
+pub fn rows_on(tab: BrowserTab, section: Str) -> List<Text> {
   tab.texts(css("{section} tbody td")).chunks(6).map(cells => cells.join(" | "))
 }
 
