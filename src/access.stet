@@ -102,6 +102,8 @@ pub fn State.all_closings(self, _teammate: Teammate) -> List<(Int, Held)> {
 
 pub fn State.last_closing(self, _teammate: Teammate) -> Held? { @closings.get(@closings.size()) }
 
+pub fn State.admitted_total(self, _teammate: Teammate) -> Int { @last_total() }
+
 // A line of the history, for claims to speak of.
 pub spec fn State.saved_line(self, key: (Text, Text)) -> Entry? { @history.row(key) }
 

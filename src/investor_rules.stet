@@ -31,6 +31,22 @@ pub fn signature_keeps_its_terms(was: Investor?, now: Investor) -> Bool {
       and now.terms == Terms { ..previous.terms, wording: now.terms.wording })
 }
 
+// Only an edit that takes back their signature moves an admitted investor anywhere but Signed.
+pub fn admission_stands(was: Investor, now: Investor) -> Bool {
+  now.admitted >= was.admitted
+    and (now.admitted == 0
+      or now.stage == was.stage
+      or now.stage is :signed
+      or (now.stage is :documents_out and now.terms != was.terms))
+}
+
+// Whether their terms allow what they're admitted for, in this admitted total. A limit's units are
+// hundredths of a percent.
+pub fn allows_admitted(investor: Investor, total: Int) -> Bool {
+  investor.admitted <= investor.terms.amount.euros
+    and investor.admitted * 10_000 <= (investor.terms.limit?.units else 10_000) * total
+}
+
 pub fn is_reviewed_by(user_id: Str, role: Role, was: Investor?, now: Investor) -> Bool {
   if was?.review == now.review { return true }
   match now.review {
@@ -80,6 +96,8 @@ pub fn is_told_by(event: Event, was: Investor?, now: Investor, manager: Str) -> 
     :noted(_) => now == previous
     :admitted(_, added, admitted) => added > 0
       and added == admitted - previous.admitted
+      and previous.stage is :signed
+      and previous.review is :confirmed(_)
       and now == Investor { ..previous, admitted }
   }
 }

@@ -6,6 +6,7 @@ import ../share/roles
 import ../share/stage { Stage }
 import ../share/terms { Terms }
 import ./account
+import ./admitted
 import ./closing
 import ./figures
 import ./fund_time
@@ -95,6 +96,7 @@ export mutation edit_terms(edit db: State, edit tx: Tx, id: Text, change: Edit<T
   me = state.actor(tx)
   saved = db.investor_to(me, :change, id)
   new_terms = change.over(saved.terms)
+  admitted.check_terms(new_terms, saved.admitted, db.admitted_total(me))
   edited = Investor { ..saved, terms: new_terms, author_id: me.id, review: :waiting }
   if saved.stage is :signed and needs_new_signature(saved.terms, new_terms) {
     unsigned = Investor { ..edited, stage: :documents_out }
@@ -131,7 +133,9 @@ export mutation move(edit db: State, edit tx: Tx, seen: Seen<Progress>, stage: S
   me = state.actor(tx)
   saved = db.investor_to(me, :change, seen.value.id)
   seen.check_unchanged(progress(db, me, saved))
-  if stage != saved.stage { db.save(edit tx, Investor { ..saved, stage }, :moved(stage)) }
+  if stage == saved.stage { return }
+  admitted.check_move(saved, stage)
+  db.save(edit tx, Investor { ..saved, stage }, :moved(stage))
 }
 
 export mutation plan(edit db: State, edit tx: Tx, id: Text, change: Edit<FollowUp>) -> FollowUp {

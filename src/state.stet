@@ -118,6 +118,14 @@ pub State is saved_state.Stored {
       tx.keeps_rule("no signature outlives its name, amount or limit", are_signed_for)
     proved require kept_signatures
 
+    stay_admitted = investors.all_changes(before.investors, (_, was, now) => {
+      investor_rules.admission_stands(was else return true, now else return true)
+    })
+
+    kept_admitted =
+      tx.keeps_rule("an admitted investor stays in the fund, for no less", stay_admitted)
+    proved require kept_admitted
+
     by_counsel = investors.all_changes(before.investors, (_, was, now) => {
       investor_rules.is_reviewed_by(tx.user_id, role, was, now else return true)
     })
@@ -204,6 +212,22 @@ pub State is saved_state.Stored {
       has_own_id and (before.investors.size() > 0 or after.has_own_ids()),
     )
     proved require if before.is_valid() and checks.have_passed() { after.is_valid() }
+
+    // A total that doesn't fall can't put anyone else over their limit.
+    (old_total, total) = (before.last_total(), after.last_total())
+    are_within = after.investors.all_changes(before.investors, (_, _, now) => {
+      investor_rules.allows_admitted(now else return true, total)
+    })
+
+    checks.guard_rule(
+      "what's admitted is within each investor's terms",
+      are_within and total >= old_total,
+    )
+    checks.guard_rule(
+      "the admitted amounts add up to the last closing's total",
+      after.investors.total_change(before.investors, it => it.admitted)
+        == i128(total) - i128(old_total),
+    )
   }
 }
 
@@ -290,6 +314,9 @@ fn State.record(edit self, edit tx: Tx, investor_id: Str, take event: Event, tot
 
   @history.insert((investor_id, tx.new_id()), entry)
 }
+
+// The admitted total, which is 0 before the first closing.
+fn State.last_total(self) -> Int { @closings.get(@closings.size())?.total else 0 }
 
 fn State.usable_total(self) -> Int {
   claim @has_total(result)
