@@ -2,7 +2,8 @@
 // €25m and €20m.
 import calls { Edit, Seen }
 import tasks
-import server/scenarios { TestClient }
+import test_tabs { css, wait }
+import server/scenarios { TestClient, kill, start }
 import ../share/amount { Amount }
 import ./account { signed_in }
 import ./dossier
@@ -141,4 +142,81 @@ test "the limit that a refusal gives is the lowest that's allowed" (
     admitted,
     total,
   ) fails e and e.message.ends_with(" is {percent(Percent.units(lowest))}.")
+}
+
+test "an investor's screen has what each closing added, and offers no way out"
+    with scenarios, test_tabs {
+  play(() => {
+    (mia, ada) = (manager(), signed_in("admin"))
+    ids = set_up_fund(mia, counsel())
+    tab = mia.open_tab("/investors/{ids["Birch"]}")
+    expect tab.count(css(".admitted")) == 0 and not tab.is_disabled("Withdrawn")
+    hold_closing(ada)
+    move_to(mia, ids["Damson"], :signed)
+    hold_closing(ada)
+    kill()
+    start([])
+    tab.reload()
+    expect tab.texts(css(".admitted dt")) == ["From closing 1", "From closing 2", "Admitted in all"]
+    expect tab.texts(css(".admitted dd")) == ["+ €25,000,000", "+ €5,000,000", "€30,000,000"]
+    expect tab.texts(css(".told"))[0]
+      == "Admin held closing 2, which added €5,000,000. They're now admitted for €30,000,000."
+    expect Stage.all.all(stage => tab.is_disabled(stage.label))
+
+    tab.visit("/investors/{ids["Alder"]}")
+    expect tab.texts(css(".admitted dd")) == ["+ €55,000,000", "€55,000,000"]
+    change_terms(mia, ids["Alder"], terms_of("Alder", 56))
+    wait(5s)
+    expect tab.texts(css(".admitted dd")) == ["+ €55,000,000", "€55,000,000"]
+    expect Stage.all.filter(stage => not tab.is_disabled(stage.label)) == [:signed]
+  })
+}
+
+test "both forms warn of holding up the next closing, but only for someone who is admitted"
+    with scenarios, test_tabs {
+  play(() => {
+    (mia, carl) = (manager(), counsel())
+    ids = set_up_fund(mia, carl)
+    hold_closing(signed_in("admin"))
+    move_to(mia, ids["Damson"], :signed)
+    for name in ["Birch", "Damson"] {
+      for (client, button) in [
+        (copy mia, Text("Edit terms")),
+        (copy carl, "Send back the terms of {name}"),
+      ] {
+        tab = client.open_tab("/investors/{ids[name]}")
+        tab.click(button)
+        expect tab.has_text(css("dialog"), "holds up the next closing") == (name == "Birch")
+        tab.close()
+      }
+    }
+
+    change_terms(mia, ids["Cedar"], Terms { ..terms_of("Cedar", 30, 20), wording: "Clause 4" })
+    queue = carl.open_tab("/review")
+    queue.click("Send back the terms of Cedar")
+    expect queue.texts(css("dialog .alert"))
+      == ["They stay admitted, and this holds up the next closing until they count again."]
+  })
+}
+
+test "the form gives the lowest amount and limit at their fields" with scenarios, test_tabs {
+  play(() => {
+    mia = manager()
+    birch = copy set_up_fund(mia, counsel())["Birch"]
+    hold_closing(signed_in("admin"))
+    tab = mia.open_tab("/investors/{birch}")
+    tab.click("Edit terms")
+    for (field, low, lowest) in [
+      ("Amount promised (€)", "24,999,999", "€25,000,000"),
+      ("Limit (% of the fund)", "24.99", "25%"),
+    ] {
+      tab.type(field, low)
+      tab.click("Save for counsel")
+      expect tab.has_text(css(".field-error"), "allowed is {lowest}.") and tab.is_focused(field)
+      tab.type(field, lowest.replace("%", ""))
+    }
+
+    tab.click("Save for counsel")
+    expect mia.send(Server.dossier.open(birch)).progress.terms == terms_of("Birch", 25, 25)
+  })
 }

@@ -9,7 +9,7 @@ import ./fund_time
 import ./investor { Investor }
 import ./pipeline { Assignment, Progress }
 import ./review { Matter }
-import ./state { State }
+import ./state { State, Teammate }
 
 // How much of another investor's trimmed money this one releases.
 pub data Release { id: Text, name: Text, euros: Int }
@@ -17,9 +17,14 @@ pub data Release { id: Text, name: Text, euros: Int }
 // The closing with this investor, against the one without.
 pub data Impact { needs: Needs, preview: Preview, releases: List<Release> }
 
+// What one closing added to an investor's admitted amount.
+pub data Addition { key closing: Int, euros: Int }
+
 pub data Dossier {
   matter: Matter,
   impact: Impact?,  // An investor who has withdrawn has none.
+  admitted: Int,
+  additions: List<Addition>,  // The oldest comes first.
   progress: Progress,
   assignment: Assignment,
   manager: Text,
@@ -57,6 +62,8 @@ export query open(user: User, db: State, now: Now, id: Text) -> Dossier {
   Dossier {
     matter: review.matter(db, me, saved),
     impact: if saved.stage is :withdrawn { none } else { impact(counted, saved) },
+    admitted: saved.admitted,
+    additions: if saved.is_admitted() { additions(db, me, id) } else { [] },
     progress: pipeline.progress(db, me, saved),
     assignment: pipeline.assignment(db, me, saved),
     manager: account.name_of(db, saved.manager_id),
@@ -65,6 +72,13 @@ export query open(user: User, db: State, now: Now, id: Text) -> Dossier {
     may_note: me.may_on(saved, :note),
     may_change: me.may_on(saved, :change),
   }
+}
+
+fn additions(db: State, me: Teammate, id: Str) -> List<Addition> {
+  db.history_of(me, id).reversed().filter_map(((_, entry)) => {
+    :admitted(number, euros, _) = entry.event else return none
+    some(Addition { closing: number, euros })
+  })
 }
 
 fn impact(others: [Promise], saved: Investor) -> Impact {

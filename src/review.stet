@@ -28,6 +28,7 @@ pub data Matter {
   author: Text,
   last_confirmed: Terms?,
   objection: Objection?,
+  is_admitted: Bool,
   may_confirm: Bool,
   may_send_back: Bool,
 }
@@ -39,6 +40,7 @@ pub fn matter(db: State, me: Teammate, saved: Investor) -> Matter {
     author: account.name_of(db, saved.author_id),
     last_confirmed: last_confirmed(newest_first),
     objection: standing_objection(db, newest_first),
+    is_admitted: saved.is_admitted(),
     may_confirm: me.may_on(saved, :confirm),
     may_send_back: me.may_on(saved, :send_back),
   }

@@ -1,6 +1,7 @@
 // One investor: their terms, what they do for the total, and how things stand with them.
 import icons { Icon }
-import ../../src/dossier
+import ../../share/amount { euros }
+import ../../src/dossier { Addition }
 import ../../src/history
 import ./impact { ImpactFigures }
 import ./layout { Shell }
@@ -16,7 +17,7 @@ view InvestorScreen(id: Text) at "/investors/{id}" in Shell {
   var is_editing = false
 
   <title>{@terms.name}</title>
-  <StageHeader progress={@file.progress} may_change={@file.may_change}/>
+  <StageHeader progress={@file.progress} may_change={@file.may_change} is_admitted={@file.matter.is_admitted}/>
   <div class="columns dossier">
     <section class="card stack">
       <h2>"Terms"</h2>
@@ -31,6 +32,7 @@ view InvestorScreen(id: Text) at "/investors/{id}" in Shell {
         <ImpactFigures impact={impact} promised={@terms.amount.euros}/>
       </section>
     }
+    if @file.matter.is_admitted { <Admitted amount={@file.admitted} additions={@file.additions}/> }
   </div>
   <div class="columns">
     <section><h2>"Relationship"</h2><Relationship file={@file}/></section>
@@ -43,4 +45,16 @@ view InvestorScreen(id: Text) at "/investors/{id}" in Shell {
   if @is_editing {
     <EditTermsDialog file={@file} on.close={@is_editing = false}/>
   }
+}
+
+view Admitted(amount: Int, additions: List<Addition>) {
+  <section class="card stack admitted">
+    <h2>"Admitted"</h2>
+    <dl class="sum">
+      for addition in additions {
+        <div><dt>"From closing {addition.closing}"</dt><dd>"+ {euros(addition.euros)}"</dd></div>
+      }
+      <div class="result"><dt>"Admitted in all"</dt><dd>{euros(amount)}</dd></div>
+    </dl>
+  </section>
 }

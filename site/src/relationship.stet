@@ -11,7 +11,7 @@ import ./badges { DueDate }
 import ./layout { Field, FormDialog }
 
 // The investor's name, and a button for each stage.
-pub view StageHeader(progress: Progress, may_change: Bool) {
+pub view StageHeader(progress: Progress, may_change: Bool, is_admitted: Bool) {
   live decision = calls.deciding_on(progress)
 
   action move(stage: Stage) {
@@ -23,7 +23,11 @@ pub view StageHeader(progress: Progress, may_change: Bool) {
   <header>
     <hgroup>
       <h1>{progress.terms.name}</h1>
-      if may_change { <p>"Choose a stage to move them there."</p> }
+      if may_change and is_admitted {
+        <p>"They've been admitted, so they can't be withdrawn, or moved to any stage but Signed."</p>
+      } else if may_change {
+        <p>"Choose a stage to move them there."</p>
+      }
     </hgroup>
     if may_change and progress.stage.is_open() {
       <button class="primary" on.click={move(:signed)}>
@@ -38,7 +42,7 @@ pub view StageHeader(progress: Progress, may_change: Bool) {
         class.passed={progress.stage is not :withdrawn and Int(stage) < Int(progress.stage)}
         class.exit={stage is :withdrawn}
         aria-current={if stage == progress.stage { "step" }}
-        disabled={not may_change or stage == progress.stage}
+        disabled={not may_change or stage == progress.stage or (is_admitted and stage is not :signed)}
         on.click={move(stage)}
       >
         {stage.label}

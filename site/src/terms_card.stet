@@ -74,6 +74,11 @@ pub view TermsCard(matter: Matter, children: view()) {
             "This takes back the confirmation, so their money won't count."
           </p>
         }
+        if matter.is_admitted {
+          <p class="alert warning">
+            "They stay admitted, and this holds up the next closing until they count again."
+          </p>
+        }
         <div>
           <label>
             "What has to change?" <textarea name="reason" rows="3" required autofocus></textarea>

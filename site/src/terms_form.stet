@@ -50,6 +50,12 @@ pub view EditTermsDialog(file: Dossier, on.close) {
         </p>
       }
       if @submission.verdict is :confirmed(_) { <p class="alert warning">{edit_warning(file)}</p> }
+      if file.matter.is_admitted {
+        <p class="alert warning">
+          "They stay admitted for {euros(file.admitted)}, "
+          "and any change holds up the next closing until they count again."
+        </p>
+      }
       <TermsFields terms={edit @draft}/>
       <footer>
         <button type="button" on.click={on.close()}>"Cancel"</button>
