@@ -48,6 +48,8 @@ hgroup > p { color: var(--muted-foreground) }
 .headline p { margin: 0 }
 .headline h2 { margin: 0; font: 500 .8rem var(--font-sans); letter-spacing: .08em; text-transform: uppercase; color: #e2b75c }
 .headline .total { font: 600 clamp(2rem, 6vw, 3.5rem) / 1.15 var(--font-heading); font-variant-numeric: lining-nums; color: white }
+.headline .totals { display: flex; flex-wrap: wrap; justify-content: space-between; gap: 1rem 3rem }
+.headline .admitted a { color: white }
 .headline .bar { height: 22px; border-radius: 2px; background: #ffffff14 }
 .headline .target { width: 2px; background: white }
 .bar > .target { position: absolute; inset-block: -6px }

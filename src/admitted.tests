@@ -13,8 +13,8 @@ import ./overview
 import ./pipeline
 import ./register
 import ./team {
-  add_signed, change_terms, confirm_terms, counsel, draft_of, hold_closing, manager, march, move_to,
-  set_up_fund, terms_of,
+  add_signed, change_terms, confirm_terms, counsel, draft_of, hold_closing, lines_of, manager,
+  march, move_to, set_up_fund, terms_of,
 }
 
 fn promising(name: Str, amount: Int, limit: terms.Limit?) -> Terms {
@@ -218,5 +218,50 @@ test "the form gives the lowest amount and limit at their fields" with scenarios
 
     tab.click("Save for counsel")
     expect mia.send(Server.dossier.open(birch)).progress.terms == terms_of("Birch", 25, 25)
+  })
+}
+
+test "the overview has the admitted total, and what comes next" with scenarios, test_tabs {
+  play(() => {
+    (mia, carl, ada) = (manager(), counsel(), signed_in("admin"))
+    ids = set_up_fund(mia, carl)
+    tab = mia.open_tab("/")
+    expect tab.texts(css(".headline .total")) == ["€100,000,000"]
+    hold_closing(ada)
+    move_to(mia, ids["Damson"], :signed)
+    wait(5s)
+    expect tab.texts(css(".headline .total")) == ["€120,000,000", "€100,000,000"]
+    expect tab.is_visible("The next closing would add €20,000,000")
+
+    hold_closing(ada)
+    change_terms(mia, ids["Alder"], terms_of("Alder", 55, 45.84))
+    wait(5s)
+    expect tab.texts(css(".headline .total")) == ["€20,000,000", "€120,000,000"]
+    expect tab.texts(css(".holdups li")) == ["Alder needs counsel's confirmation and a signature."]
+    confirm_terms(carl, ids["Alder"])
+    change_terms(mia, ids["Cedar"], Terms { ..terms_of("Cedar", 30, 20), wording: "Clause 4" })
+    wait(5s)
+    expect tab.texts(css(".holdups li"))
+      == ["Alder needs a signature.", "Cedar needs counsel's confirmation."]
+    expect not tab.has_text(css(".headline"), "would add")
+  })
+}
+
+test "the list and its spreadsheet have each admitted amount beside the usable one"
+    with scenarios, test_tabs {
+  play(() => {
+    mia = manager()
+    ids = set_up_fund(mia, counsel())
+    hold_closing(signed_in("admin"))
+    move_to(mia, ids["Damson"], :signed)
+    tab = mia.open_tab("/investors?sort=name")
+    expect tab.texts(css("tbody td:nth-child(4)"))[..4]
+      == ["€55,000,000", "€30,000,000", "€24,000,000", "€11,000,000"]
+    expect tab.texts(css("tbody td:nth-child(5)"))[..4]
+      == ["€55,000,000", "€25,000,000", "€20,000,000", "–"]
+    lines = lines_of(mia, "/investors.csv")
+    expect lines[0].ends_with(",Usable (EUR),Admitted (EUR)")
+    expect lines[2] == "Birch,mia,Signed,Yes,90000000,25.00,30000000,25000000"
+    expect lines[4] == "Damson,mia,Signed,Yes,11000000,,11000000,0"
   })
 }

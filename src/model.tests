@@ -181,7 +181,7 @@ fn expect_same(model: Model, reader: TestClient) {
   for i, row in model.rows {
     expect (listed[i].id, listed[i].terms, listed[i].stage) == (row.id, row.terms, row.stage)
     expect listed[i].usable == if row.counts() { usable[i] } else { none }
-    expect lines[i].starts_with("{row.terms.name},") and lines[i].ends_with(",{usable[i]}")
+    expect lines[i].starts_with("{row.terms.name},") and lines[i].ends_with(",{usable[i]},0")
   }
 
   shown = reader.send(Server.overview.read())

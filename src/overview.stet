@@ -2,10 +2,12 @@
 import calls { Edit }
 import server/backend { Tx, User }
 import ../share/amount { Amount }
+import ../share/needs { Holdup }
 import ../share/roles
 import ../share/stage { Stage }
 import ./account
 import ./closing { Preview, Promise }
+import ./drafting
 import ./explanation { Explained }
 import ./figures { counting, promise_of }
 import ./investor { Investor }
@@ -20,11 +22,16 @@ fn shown(fund: Fund) -> FundDetails { FundDetails { name: fund.name, target: fun
 // An investor whose terms are confirmed, and who has yet to sign.
 pub data Candidate { promise: Promise, stage: Stage, manager: Text, preview: Preview }
 
+pub type NextClosing = adds(Int) | held_up(List<Holdup>)
+
+pub data AdmittedSoFar { total: Int, next: NextClosing }
+
 pub data Overview {
   fund: FundDetails,
   may_set_fund: Bool,
   has_investors: Bool,
   today: Explained,
+  admitted: AdmittedSoFar?,     // This is none before the first closing.
   candidates: List<Candidate>,  // Those who would release the most come first.
   total_if_all_sign: Int,
   signed_unconfirmed: List<Promise>,
@@ -70,15 +77,24 @@ export query read(user: User, db: State) -> Overview {
   spec unsorted = candidates
   candidates.sort_by(it => (-it.preview.released, -it.preview.total))
   proof permutation_map(candidates, unsorted, it => it.promise)
+  explained = explanation.explain(counted)
   Overview {
     fund: shown(db.fund_details(me)),
     may_set_fund: me.may(:set_fund),
     has_investors: not investors.is_empty(),
-    today: explanation.explain(counted),
+    today: explained,
+    admitted: db.last_closing(me)
+      .map(last => so_far(investors, last.total, explained.closing.total)),
     candidates,
     total_if_all_sign: closing.total_of(counted + ready.map(it => Promise.of(it.id, it.terms))),
     signed_unconfirmed: held_up.map(it => Promise.of(it.id, it.terms)),
   }
+}
+
+fn so_far(investors: [Investor], admitted: Int, usable: Int) -> AdmittedSoFar {
+  holdups = drafting.holdups(investors)
+  next: NextClosing = if holdups.is_empty() { :adds(usable - admitted) } else { :held_up(holdups) }
+  AdmittedSoFar { total: admitted, next }
 }
 
 fn candidate(db: State, counted: [Promise], investor: Investor) -> Candidate {

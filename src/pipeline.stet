@@ -18,6 +18,7 @@ pub data Listed {
   key id: Text,
   terms: Terms,
   usable: Int?,  // This is none unless they count.
+  admitted: Int,
   stage: Stage,
   verdict: Verdict,
   manager: Text,
@@ -33,6 +34,7 @@ spec fn is_row_of(investor: Investor, total: Int, listed: Listed) -> Bool {
     and (listed.verdict is :confirmed(_)) == (investor.review is :confirmed(_))
     and (listed.usable is not none) == figures.counts(investor)
     and (listed.usable else 0) == figures.usable(investor, total)
+    and listed.admitted == investor.admitted
 }
 
 export query list(user: User, db: State, now: Now) -> Pipeline {
@@ -52,6 +54,7 @@ export query list(user: User, db: State, now: Now) -> Pipeline {
     id: investor.id,
     terms: investor.terms,
     usable: closing.usable_amount(investor, total),
+    admitted: investor.admitted,
     stage: investor.stage,
     verdict: review.verdict(db, investor),
     manager: account.name_of(db, investor.manager_id),

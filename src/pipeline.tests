@@ -20,14 +20,15 @@ test "the list shows where each investor stands, and can be narrowed" with scena
       and not tab.is_visible("Record a promise")
     _ = set_up_fund(mia, carl)
     wait(5s)
-    column = [1, 2, 3, 4, 5, 6].map(n => tab.texts(css("tbody td:nth-child({n})")))
+    column = [1, 2, 3, 4, 5, 6, 7].map(n => tab.texts(css("tbody td:nth-child({n})")))
     expect tab.texts(css("tbody a"))
       == ["Birch", "Elm", "Alder", "Hazel", "Gorse", "Cedar", "Fir", "Damson"]
     expect column[1][..3] == ["€90,000,000", "€80,000,000", "€55,000,000"]
     expect column[2][..3] == ["25%", "15%", "No limit"]
     expect column[3] == ["€25,000,000", "–", "€55,000,000", "–", "–", "€20,000,000", "–", "–"]
-    expect column[4][..5] == ["Signed", "Due diligence", "Signed", "Withdrawn", "In talks"]
-    expect column[5][..5] == ["Confirmed", "Confirmed", "Confirmed", "–", "Unconfirmed"]
+    expect column[4].all(admitted => admitted == "–")
+    expect column[5][..5] == ["Signed", "Due diligence", "Signed", "Withdrawn", "In talks"]
+    expect column[6][..5] == ["Confirmed", "Confirmed", "Confirmed", "–", "Unconfirmed"]
     expect tab.texts(css(".stages dd:first-of-type"))
       == ["€33,000,000", "€80,000,000", "€11,000,000", "€197,000,000"]
 

@@ -22,7 +22,7 @@ fn sheet(db: State, me: Teammate) -> csv.Writer {
   var writer = csv.Writer.for_people(',', [:words, :words, :words, :words])
   writer.write_row([
     "Investor", "Manager", "Stage", "Terms confirmed", "Promised (EUR)", "Limit (%)",
-    "Usable (EUR)",
+    "Usable (EUR)", "Admitted (EUR)",
   ])
 
   for row in rows(db, me) { writer.write_row(row) }
@@ -55,17 +55,19 @@ fn cells(db: State, investor: Investor, total: Int) -> List<Text> {
     "{investor.terms.amount.euros}",
     if investor.terms.limit is some(limit) { "{limit}" } else { "" },
     "{closing.usable_amount(investor, total) else 0}",
+    "{investor.admitted}",
   ]
 }
 
-// Whether the row names this investor, and has their standing, their terms and their usable amount
-// in a fund of this size.
+// Whether the row names this investor, and has their standing, their terms, their usable amount
+// in a fund of this size, and their admitted amount.
 spec fn is_row_of(investor: Investor, total: Int, row: [Text]) -> Bool {
-  row.size == 7
+  row.size == 8
     and row[0] == investor.terms.name
     and row[2] == investor.stage.label
     and (row[3] == "Yes") == (investor.review is :confirmed(_))
     and row[4].to_int() == investor.terms.amount.euros
     and (if investor.terms.limit is some(limit) { row[5] == "{limit}" } else { row[5] == "" })
     and row[6].to_int() == figures.usable(investor, total)
+    and row[7].to_int() == investor.admitted
 }

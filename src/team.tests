@@ -86,6 +86,11 @@ pub fn hold_closing(client: TestClient, date: time.Date = march(1)) {
   _ = client.send(Server.register.hold(Seen.of(draft_of(client)), date))
 }
 
+// A spreadsheet's lines, without their quotes.
+pub fn lines_of(client: TestClient, path: Str) -> List<Text> {
+  client.get(path).body.replace("\"", "").lines().map(line => Text(line.trim()))
+}
+
 // How much of its bar a segment fills, such as "57.1%".
 pub fn width(tab: BrowserTab, selector: Str) -> Text {
   (tab.attribute(css(selector), "style") else "").replace("width:", "").replace(";", "").trim()

@@ -19,6 +19,7 @@ data Row {
   promised: Int,
   limit: Limit?,
   usable: Int?,
+  admitted: Int,
   stage: Stage,
   verdict: Text?,
   due: time.Date?,
@@ -34,6 +35,7 @@ fn row_for(listed: Listed) -> Row {
     promised: listed.terms.amount.euros,
     limit: listed.terms.limit,
     usable: listed.usable,
+    admitted: listed.admitted,
     stage: listed.stage,
     verdict: if listed.stage is :withdrawn { none } else { Text(verdict_label(listed.verdict)) },
     due: listed.follow_up.due,
@@ -47,6 +49,7 @@ fn columns() -> List<data_table.Column> {
     data_table.column("promised", "Promised"),
     data_table.column("limit", "Limit"),
     data_table.column("usable", "Usable"),
+    data_table.column("admitted", "Admitted"),
     data_table.column("stage", "Stage", options: stages),
     data_table.column("verdict", "Terms", filter: true),
     data_table.column("manager", "Manager", filter: true, hidden: true),
@@ -132,6 +135,7 @@ view Cell(listed: Listed, field: Str) {
       {limit_text(listed.terms.limit)}
     </span>
     "usable" => if listed.usable is some(usable) { <b>{euros(usable)}</b> } else { "–" }
+    "admitted" => if listed.admitted > 0 { "{euros(listed.admitted)}" } else { "–" }
     "stage" => <StageBadge stage={listed.stage}/>
     "verdict" => if listed.stage is :withdrawn {
       "–"

@@ -3,7 +3,8 @@ import icons { Icon }
 import locale
 import ../../share/amount { euros }
 import ../../share/terms { limit_text }
-import ../../src/overview { Candidate, Overview }
+import ../../src/overview { AdmittedSoFar, Candidate, Overview }
+import ./admissions { Holdups }
 import ./bars { Bar, Key, Segment, percent_of }
 import ./closing_parts { ClosingTable, Rounds, WhyZero }
 import ./fund_form { FundDialog }
@@ -76,10 +77,13 @@ view Headline(overview: Overview) {
   live scale = max(@promised, @target else 0)
 
   <div class="headline">
-    <div>
-      <h2>"Usable today"</h2>
-      <p class="total">{euros(@usable)}</p>
-      <p class="of">"of {euros(@promised)} signed on confirmed terms"</p>
+    <div class="totals">
+      <div>
+        <h2>"Usable today"</h2>
+        <p class="total">{euros(@usable)}</p>
+        <p class="of">"of {euros(@promised)} signed on confirmed terms"</p>
+      </div>
+      if overview.admitted is some(admitted) { <AdmittedTotal admitted={admitted}/> }
     </div>
     <Bar>
       <Segment kind="usable" amount={@usable} scale={@scale}/>
@@ -93,6 +97,20 @@ view Headline(overview: Overview) {
       <Key kind="trimmed">"Trimmed"</Key>
       if @target is some(target) { <Key kind="target">{distance(@usable, target)}</Key> }
     </p>
+  </div>
+}
+
+view AdmittedTotal(admitted: AdmittedSoFar) {
+  <div class="admitted">
+    <h2>"Admitted"</h2>
+    <p class="total">{euros(admitted.total)}</p>
+    match admitted.next {
+      :adds(added) => <p>"The " <a href="/closings">"next closing"</a> " would add {euros(added)}"</p>
+      :held_up(holdups) => {
+        <p>"The " <a href="/closings">"next closing"</a> " is held up:"</p>
+        <Holdups holdups={holdups}/>
+      }
+    }
   </div>
 }
 
