@@ -100,6 +100,8 @@ pub fn State.all_closings(self, _teammate: Teammate) -> List<(Int, Held)> {
   @closings.all().reversed().to_list()
 }
 
+pub fn State.held_closing(self, _teammate: Teammate, number: Int) -> Held? { @closings.get(number) }
+
 pub fn State.last_closing(self, _teammate: Teammate) -> Held? { @closings.get(@closings.size()) }
 
 pub fn State.admitted_total(self, _teammate: Teammate) -> Int { @last_total() }

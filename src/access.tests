@@ -32,6 +32,7 @@ test "each route keeps users apart" with scenarios {
     :shared("/_calls/register/read"),
     :shared("/_calls/what_if/*"),
     :shared("GET /investors.csv"),
+    :shared("GET /closings/:number/rows.csv"),
     :shared("/_calls/history/*"),
   ])
 }
@@ -129,7 +130,8 @@ fn set_up_for_search(name: Str) -> Customer {
 
 // Someone with no role may use only these, so a route that's added later has to refuse them too.
 const only_for_team = """
-  /investors.csv /_calls/* except /_calls/account/* /_calls/reset/* /_calls/session /_calls/sign_out
+  /investors.csv /closings/* /_calls/*
+  except /_calls/account/* /_calls/reset/* /_calls/session /_calls/sign_out
   """
 
 // This is called for each of two users, on one server. If the test can't make an export work, it

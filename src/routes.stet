@@ -32,7 +32,7 @@ pub fn add(edit router: backend.Router) {
   register.add_routes(edit router)
   reset.add_routes(edit router)
   review.add_routes(edit router)
-  spreadsheet.add_download(edit router)
+  spreadsheet.add_downloads(edit router)
   what_if.add_routes(edit router)
   backend.add_sign_out(edit router, database)
   router.background(() => account_mail.send_codes(database))

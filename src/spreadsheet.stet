@@ -1,22 +1,38 @@
-// The list of investors as a file, for whoever has to check the figures or report on them.
+// The list of investors and each closing as files, for whoever has to check the figures or report
+// on them.
 import csv
 import error
 import server/backend { User }
 import server/http { Request }
 import server/sheets
 import server/verbs { Verbs }
+import ../share/admission { Admission }
 import ./account
 import ./closing
 import ./figures
 import ./investor { Investor }
 import ./state { database, State, Teammate }
 
-pub fn add_download(edit router: backend.Router) {
+pub fn add_downloads(edit router: backend.Router) {
   router.read("GET /investors.csv", (user: User, request: Request) => {
-    me = state.viewer(user) catch _ { fail error.new(403, "You have no access to the fund yet.") }
+    me = downloader(user)
     database.read(request, db => sheets.download("investors.csv", sheet(db, me)))
   })
+
+  router.read("GET /closings/:number/rows.csv", (user: User, request: Request, number: Int) => {
+    me = downloader(user)
+    database.read(request, db => {
+      held = error.found(db.held_closing(me, number))
+      sheets.download("closing-{number}.csv", closing_sheet(held.rows))
+    })
+  })
 }
+
+fn downloader(user: User) -> Teammate {
+  state.viewer(user) catch _ { fail error.new(403, "You have no access to the fund yet.") }
+}
+
+// ## The list of investors
 
 fn sheet(db: State, me: Teammate) -> csv.Writer {
   var writer = csv.Writer.for_people(',', [:words, :words, :words, :words])
@@ -70,4 +86,33 @@ spec fn is_row_of(investor: Investor, total: Int, row: [Text]) -> Bool {
     and (if investor.terms.limit is some(limit) { row[5] == "{limit}" } else { row[5] == "" })
     and row[6].to_int() == figures.usable(investor, total)
     and row[7].to_int() == investor.admitted
+}
+
+// ## A closing
+
+fn closing_sheet(admissions: [Admission]) -> csv.Writer {
+  var writer = csv.Writer.for_people(',', [:words, :words])
+  writer.write_row([
+    "Investor",
+    "Kind",
+    "Promised (EUR)",
+    "Limit (%)",
+    "Admitted before (EUR)",
+    "Added (EUR)",
+    "Admitted after (EUR)",
+  ])
+
+  for row in admissions {
+    writer.write_row([
+      row.name,
+      row.kind().label,
+      "{row.promised}",
+      if row.limit is some(limit) { "{limit}" } else { "" },
+      "{row.before}",
+      "{row.added()}",
+      "{row.after}",
+    ])
+  }
+
+  writer
 }

@@ -1,7 +1,12 @@
+import test_tabs
 import server/scenarios { anonymous }
-import ./account { joined }
+import ./account { joined, signed_in }
 import ./main { play }
-import ./team { counsel, lines_of, manager, set_up_fund }
+import ./people { invited }
+import ./team {
+  change_terms, confirm_terms, counsel, hold_closing, lines_of, manager, move_to, set_up_fund,
+  terms_of,
+}
 
 test "the team can download every investor's figures, and nobody else can" with scenarios {
   play(() => {
@@ -20,5 +25,44 @@ test "the team can download every investor's figures, and nobody else can" with 
     ]
     expect joined("stranger").get("/investors.csv").status() == 403
     expect anonymous().get("/investors.csv").status() == 401
+  })
+}
+
+test "the team can download each closing as it was held, and nobody else can"
+    with scenarios, test_tabs {
+  play(() => {
+    (mia, carl, ada, vera) = (manager(), counsel(), signed_in("admin"), invited("vera", :viewer).0)
+    ids = set_up_fund(mia, carl)
+    hold_closing(ada)
+    move_to(mia, ids["Damson"], :signed)
+    change_terms(mia, ids["Cedar"], terms_of("Cedar Life", 40, 20))
+    confirm_terms(carl, ids["Cedar"])
+    move_to(mia, ids["Cedar"], :signed)
+    hold_closing(ada)
+
+    tab = vera.open_tab("/closings")
+    links = [1, 2].map(number => tab.attribute("Download closing {number}", "href") else "")
+    expect lines_of(vera, links[0])[0].ends_with(
+      "Investor,Kind,Promised (EUR),Limit (%),Admitted before (EUR),Added (EUR),Admitted after (EUR)"
+    )
+    expect lines_of(vera, links[0])[1..] == [
+      "Alder,Newcomer,55000000,,0,55000000,55000000",
+      "Birch,Newcomer,90000000,25.00,0,25000000,25000000",
+      "Cedar,Newcomer,30000000,20.00,0,20000000,20000000",
+    ]
+    expect lines_of(vera, links[1])[1..] == [
+      "Damson,Newcomer,11000000,,0,11000000,11000000",
+      "Birch,Top-up,90000000,25.00,25000000,5000000,30000000",
+      "Cedar Life,Top-up,40000000,20.00,20000000,4000000,24000000",
+      "Alder,Unchanged,55000000,,55000000,0,55000000",
+    ]
+
+    // An outsider can't tell how many closings there are.
+    stranger = joined("stranger")
+    for number in 0..=3 {
+      path: Text = "/closings/{number}/rows.csv"
+      expect vera.get(path).status() == if number is 1 | 2 { 200 } else { 404 }
+      expect (stranger.get(path).status(), anonymous().get(path).status()) == (403, 401)
+    }
   })
 }

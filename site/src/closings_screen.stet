@@ -77,10 +77,15 @@ view NextClosing(draft: Draft, number: Int, may_hold: Bool) {
 
 view PastClosing(held: HeldClosing) {
   <section class="held">
-    <hgroup>
-      <h2>"Closing {held.number}"</h2>
-      <p>"{locale.date(held.date)}, held by {held.by}"</p>
-    </hgroup>
+    <div class="row">
+      <hgroup>
+        <h2>"Closing {held.number}"</h2>
+        <p>"{locale.date(held.date)}, held by {held.by}"</p>
+      </hgroup>
+      <a class="button ghost end" href="/closings/{held.number}/rows.csv" download="" aria-label="Download closing {held.number}">
+        <Icon name={icons.download}/>"Download"
+      </a>
+    </div>
     <Admissions admissions={held.rows} label="Closing {held.number}" added="Added"/>
   </section>
 }
