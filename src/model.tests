@@ -2,18 +2,21 @@
 // model is written from SPEC.md and NOTES.md, and calls none of the server's helpers.
 import calls { Edit, Seen }
 import server/scenarios { TestClient, kill, start }
+import ../share/admission { Admission }
 import ../share/amount { Amount }
 import ../share/event { Event }
 import ../share/stage { Stage }
 import ../share/terms { Limit, Terms }
 import ./account { signed_in }
+import ./drafting { Draft }
 import ./history
 import ./main { play }
 import ./overview
 import ./people { id_of, invited }
 import ./pipeline
+import ./register
 import ./review
-import ./team { assignment_of, submission_of }
+import ./team { assignment_of, draft_of, lines_of, march, submission_of }
 import ./dossier
 
 type Person = ada | mia | max | carl | vera
@@ -22,6 +25,8 @@ type Person = ada | mia | max | carl | vera
 type Name = alder | birch | cedar | damson
 type Share = no_limit | half | third | tenth
 data Offer { name: Name, tens: Int where 1 <= it <= 9, share: Share }
+
+type StepsAgo = Int where 1 <= it <= 3
 
 type Deed =
   | add(Offer)
@@ -32,16 +37,30 @@ type Deed =
   | send_back
   | hand_to_max
   | note
+  | hold
+  | hold_as_seen(StepsAgo)
 
 // With no `by`, it's someone who would usually do that, so that most steps are accepted.
 data Step { deed: Deed, row: u8, by: Person? }
 type Steps = List<Step> where it.size <= 16
 
-data Row { id: Text, terms: Terms, manager: Person, is_confirmed: Bool, stage: Stage }
+data Row {
+  id: Text,
+  terms: Terms,
+  manager: Person,
+  is_confirmed: Bool,
+  stage: Stage,
+  admitted: Int = 0,
+}
 
 data Told { id: Text, event: Event, by: Text, before: Int, after: Int }
 
-type Model { rows: List<Row> = [], history: List<Told> = [] }
+type Model {
+  rows: List<Row> = [],
+  history: List<Told> = [],
+  closings: List<List<Admission>> = [],
+  drafts: List<List<Admission>?> = [],  // as it was before each step
+}
 
 fn Offer.terms(self) -> Terms {
   limit: Limit? = match @share {
@@ -76,6 +95,45 @@ fn Row.counts(self) -> Bool { @is_confirmed and @stage is :signed }
 
 fn Model.total(self) -> Int { trim_repeatedly(@rows).sum() }
 
+fn Model.admitted_total(self) -> Int { @closings.last()?.sum(row => row.after) else 0 }
+
+fn Model.holding_up(self) -> List<Row> {
+  @rows.filter(row => row.admitted > 0 and not row.counts())
+}
+
+fn Model.draft(self) -> List<Admission>? {
+  if not @holding_up().is_empty() { return none }
+  var drafted = List<Admission>()
+  for i, after in trim_repeatedly(@rows) {
+    if after == 0 { continue }
+    Row { id, terms, admitted, .. } = @rows[i]
+    (name, promised, limit) = (terms.name, terms.amount.euros, terms.limit)
+    drafted.push(Admission { id, name, promised, limit, before: admitted, after })
+  }
+
+  drafted.sorted_by(row => (row.before - row.after, copy row.name))
+}
+
+fn Model.would_add(self) -> Bool { @draft()?.any(row => row.after > row.before) == true }
+
+fn Model.fits(self, admitted: Int, terms: Terms) -> Bool {
+  admitted <= terms.amount.euros
+    and not (terms.limit is some(limit) and admitted * 10_000 > limit.units * @admitted_total())
+}
+
+fn Model.hold(edit self) {
+  (drafted, total) = (@draft() else panic("there's no draft"), @total())
+  for edit row in @rows {
+    after = drafted.first_where(it => it.id == row.id)?.after else 0
+    was = replace(edit row.admitted, after)
+    if after == was { continue }
+    event: Event = :admitted(@closings.size + 1, after - was, after)
+    @history.push(Told { id: row.id, event, by: "Admin", before: total, after: total })
+  }
+
+  @closings.push(drafted)
+}
+
 fn Model.is_taken(self, name: Name, except_id: Str) -> Bool {
   @rows.any(row => row.terms.name == name.name and row.id != except_id)
 }
@@ -85,11 +143,16 @@ fn Model.allows(self, by: Person, deed: Deed, row: Row) -> Bool {
   may_review = by is :carl and row.stage is not :withdrawn
   match deed {
     :add(offer) => by is :ada | :mia | :max and not @is_taken(offer.name, "")
-    :edit_terms(offer) => may_change and not @is_taken(offer.name, row.id)
-    :reword | :move(_) | :hand_to_max => may_change
+    :edit_terms(offer) =>
+      may_change and not @is_taken(offer.name, row.id) and @fits(row.admitted, offer.terms())
+    :move(stage) => may_change and (row.admitted == 0 or stage is :signed or stage == row.stage)
+    :reword | :hand_to_max => may_change
     :confirm => may_review and not row.is_confirmed
     :send_back => may_review
     :note => by is not :vera
+    :hold => by is :ada and @would_add()
+    :hold_as_seen(ago) =>
+      by is :ada and @would_add() and @drafts[@drafts.size - 1 - ago] == @draft()
   }
 }
 
@@ -141,6 +204,7 @@ fn Model.apply(edit self, by: Person, deed: Deed, at: Int, id: Str) {
       :handed_over("max")
     }
     :note => :noted("Called")
+    :hold | :hold_as_seen(_) => return @hold()
   }
 
   name = if by is :ada { "Admin" } else { by.name }
@@ -148,7 +212,7 @@ fn Model.apply(edit self, by: Person, deed: Deed, at: Int, id: Str) {
 }
 
 // Returns the id of the investor that it was done to.
-fn send(client: TestClient, deed: Deed, row: Row, max_id: Str) -> Text {
+fn send(client: TestClient, deed: Deed, row: Row, max_id: Str, drafts: [Draft]) -> Text {
   id = row.id
   match deed {
     :add(offer) => return client.send(Server.pipeline.add(offer.terms()))
@@ -167,6 +231,9 @@ fn send(client: TestClient, deed: Deed, row: Row, max_id: Str) -> Text {
     :hand_to_max =>
       client.send(Server.pipeline.hand_over(Seen.of(assignment_of(client, id)), max_id))
     :note => client.send(Server.history.add_note(id, "Called"))
+    :hold => team.hold_closing(client)
+    :hold_as_seen(ago) =>
+      _ = client.send(Server.register.hold(Seen.of(drafts[drafts.size - 1 - ago]), march(1)))
   }
 
   copy id
@@ -175,17 +242,40 @@ fn send(client: TestClient, deed: Deed, row: Row, max_id: Str) -> Text {
 fn expect_same(model: Model, reader: TestClient) {
   usable = trim_repeatedly(model.rows)
   listed = reader.send(Server.pipeline.list()).investors
-  lines =
-    reader.get("/investors.csv").body.replace("\"", "").lines()[1..].map(it => Text(it.trim()))
+  lines = lines_of(reader, "/investors.csv")[1..]
   expect listed.size == model.rows.size and lines.size == model.rows.size
   for i, row in model.rows {
     expect (listed[i].id, listed[i].terms, listed[i].stage) == (row.id, row.terms, row.stage)
     expect listed[i].usable == if row.counts() { usable[i] } else { none }
-    expect lines[i].starts_with("{row.terms.name},") and lines[i].ends_with(",{usable[i]},0")
+    expect lines[i].starts_with("{row.terms.name},")
+      and lines[i].ends_with(",{usable[i]},{row.admitted}")
+    expect listed[i].admitted == row.admitted and model.fits(row.admitted, row.terms)
+  }
+
+  book = reader.send(Server.register.read())
+  expect book.held.reversed().map(it => copy it.rows) == model.closings
+  expect listed.sum(it => it.admitted) == model.admitted_total()
+  match book.draft {
+    :rows(drafted) => expect model.draft() == drafted
+    :held_up(holdups) => {
+      named = holdups.map(
+        it => (copy it.id, it.needs is :signature | :both, it.needs is :confirmation | :both)
+      )
+      expect model.draft() is none
+      expect named
+        == model.holding_up().map(it => (copy it.id, it.stage is not :signed, not it.is_confirmed))
+    }
   }
 
   shown = reader.send(Server.overview.read())
   expect shown.today.closing.total == usable.sum()
+  expect shown.admitted?.total
+    == if model.closings.is_empty() { none } else { model.admitted_total() }
+  if shown.admitted is some(so_far) {
+    added: Int? = if so_far.next is :adds(euros) { euros } else { none }
+    expect added == model.draft()?.sum(row => row.after - row.before)
+  }
+
   for i, row in model.rows {
     preview = shown.candidates.first_where(it => it.promise.id == row.id)?.preview
     expect (preview is not none) == (row.is_confirmed and row.stage is not :signed | :withdrawn)
@@ -198,7 +288,13 @@ fn expect_same(model: Model, reader: TestClient) {
     }
   }
 
-  told = reader.send(Server.history.of_fund(none)).happenings.reversed().map(it => Told {
+  var page = reader.send(Server.history.of_fund(none)), happenings = copy page.happenings
+  while copy page.next is some(cursor) {
+    page = reader.send(Server.history.of_fund(cursor))
+    happenings += page.happenings
+  }
+
+  told = happenings.reversed().map(it => Told {
     id: it.investor_id,
     event: it.event,
     by: it.by,
@@ -225,8 +321,22 @@ fn opening() -> List<Step> {
   deeds.map(((deed, row)) => Step { deed, row, by: none })
 }
 
+// The two are admitted, and the third then signs, so that the next closing would top one up.
+fn first_closing() -> List<Step> {
+  [Step { deed: :hold, row: 0, by: none }, Step { deed: :move(:signed), row: 1, by: none }]
+}
+
 test "the server agrees with a plain list of investors" (steps: Steps) with scenarios {
   set_time_limit(5m)
+  play_beside_model(opening() + steps)
+}
+
+test "the server agrees with a plain list after a closing" (steps: Steps) with scenarios {
+  set_time_limit(5m)
+  play_beside_model(opening() + first_closing() + steps)
+}
+
+fn play_beside_model(steps: [Step]) {
   play(() => {
     (other_manager, max_id) = invited("max", :manager)
     clients = [
@@ -237,8 +347,10 @@ test "the server agrees with a plain list of investors" (steps: Steps) with scen
       invited("vera", :viewer).0,
     ]
 
-    var model = Model {}
-    for step in opening() + steps {
+    var model = Model {}, drafts = List<Draft>()
+    for step in steps {
+      model.drafts.push(model.draft())
+      drafts.push(draft_of(clients[Int(Person.ada)]))
       at = Int(step.row) % max(model.rows.size, 1)
       row = copy model.rows.get(at) else Row {
         id: "",
@@ -248,8 +360,13 @@ test "the server agrees with a plain list of investors" (steps: Steps) with scen
         stage: :in_talks,
       }
 
-      by = step.by else if step.deed is :confirm | :send_back { Person.carl } else { row.manager }
-      id: Text? = send(clients[Int(by)], step.deed, row, max_id) catch refusal {
+      by = step.by else match step.deed {
+        :confirm | :send_back => Person.carl
+        :hold | :hold_as_seen(_) => Person.ada
+        else => row.manager
+      }
+
+      id: Text? = send(clients[Int(by)], step.deed, row, max_id, drafts) catch refusal {
         expect refusal.kind is :forbidden | :invalid
         none
       }
