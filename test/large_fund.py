@@ -1,5 +1,6 @@
 #!/usr/bin/env python3
-"""Fills the built server with 1,000 investors, and checks its figures against a plain version.
+"""Fills the built server with 1,000 investors, and checks its figures and two closings
+against a plain version.
 
 The first three investors' limits add up to 99.97%, and the rest are tiny beside them. Such a fund is
 slow to trim, since it sheds the euros that are lost to rounding one round at a time.
@@ -17,7 +18,8 @@ class Client:
     def call(self, path, **arguments):
         headers = {"content-type": "application/json", "origin": URL, "cookie": self.cookie,
                    "idempotency-key": str(uuid.uuid4())}
-        request = urllib.request.Request(f"{URL}/_calls/{path}", json.dumps(arguments).encode(), headers)
+        body = json.dumps(arguments, default=float).encode()
+        request = urllib.request.Request(f"{URL}/_calls/{path}", body, headers)
         with urllib.request.urlopen(request, timeout=60) as reply:
             self.cookie = reply.headers.get("set-cookie", self.cookie).split(";")[0]
             return json.loads(reply.read() or "null", parse_float=Decimal)
@@ -78,6 +80,25 @@ def check(admin, counsel):
     assert overview["total_if_all_sign"] == trim_repeatedly(signed + unsigned)
     best = overview["candidates"][0]["preview"]["total"]
     assert best == trim_repeatedly(signed + [max(unsigned, key=lambda promise: promise[0])])
+    check_closing(admin, signed)
+
+    # This tops up the first three.
+    for candidate in overview["candidates"]:
+        progress = admin.call("dossier/open", id=candidate["promise"]["id"])["progress"]
+        admin.call("pipeline/move", seen=progress, stage="signed")
+    check_closing(admin, signed + unsigned)
+
+
+def check_closing(admin, promises):
+    total = trim_repeatedly(promises)
+    usable = [min(euros, total * (share or 10_000) // 10_000) for euros, share in promises]
+    draft, today = admin.call("register/read")["draft"], admin.call("register/today")
+    began = time.monotonic()
+    admin.call("register/hold", seen=draft, date=today)
+    print(f"A closing of {len(promises)} rows took {time.monotonic() - began:.2f} s.")
+    assert admin.call("register/read")["held"][0]["rows"] == draft["rows"]
+    admitted = [investor["admitted"] for investor in admin.call("pipeline/list")["investors"]]
+    assert admitted == usable + [0] * (len(admitted) - len(usable))
 
 
 with tempfile.TemporaryDirectory() as folder, open(f"{folder}/log", "w") as log:
