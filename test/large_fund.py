@@ -5,7 +5,7 @@ against a plain version.
 The first three investors' limits add up to 99.97%, and the rest are tiny beside them. Such a fund is
 slow to trim, since it sheds the euros that are lost to rounding one round at a time.
 """
-import json, os, random, re, subprocess, tempfile, time, urllib.request, uuid
+import contextlib, json, os, random, re, subprocess, tempfile, time, urllib.request, uuid
 from decimal import Decimal
 
 URL = os.environ["URL"]
@@ -101,13 +101,21 @@ def check_closing(admin, promises):
     assert admitted == usable + [0] * (len(admitted) - len(usable))
 
 
-with tempfile.TemporaryDirectory() as folder, open(f"{folder}/log", "w") as log:
+@contextlib.contextmanager
+def serving(folder):
+    """Runs the built server on the data in folder/data, and gives the path of its log."""
     settings = {"DATA": f"{folder}/data", "SMTP": "log",
                 "ADMIN_EMAIL": "admin@example.com", "ADMIN_PASSWORD": PASSWORD}
-    server = subprocess.Popen([os.environ["PROGRAM"]], env=os.environ | settings, stdout=log, stderr=log)
-    try:
-        wait_for(is_up)
-        check(*sign_in_both(log.name))
-    finally:
-        server.terminate()
-        server.wait()
+    with open(f"{folder}/log", "w") as log:
+        server = subprocess.Popen([os.environ["PROGRAM"]], env=os.environ | settings, stdout=log, stderr=log)
+        try:
+            wait_for(is_up)
+            yield log.name
+        finally:
+            server.terminate()
+            server.wait()
+
+
+if __name__ == "__main__":
+    with tempfile.TemporaryDirectory() as folder, serving(folder) as log_path:
+        check(*sign_in_both(log_path))
