@@ -95,6 +95,9 @@ pub fn can_manage(member: members.Member) -> Bool {
   roles.with_rank(member.role) is :manager | :admin and not member.disabled and not member.invited
 }
 
+// A closing, for claims to speak of.
+pub spec fn State.saved_closing(self, number: Int) -> Held? { @closings.row(number) }
+
 // The closings that were held, with their numbers, newest first.
 pub fn State.all_closings(self, _teammate: Teammate) -> List<(Int, Held)> {
   @closings.all().reversed().to_list()

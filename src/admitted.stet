@@ -16,6 +16,12 @@ pub fn check_move(saved: Investor, stage: Stage) {
 
 // Refuses terms that wouldn't allow an investor's admitted amount in this admitted total.
 pub fn check_terms(new_terms: Terms, admitted: Int, total: Int) {
+  claim if 0 <= admitted <= total {
+    succeeds
+      == (admitted <= new_terms.amount.euros
+        and (if new_terms.limit is some(limit) { admitted * 100 * 100 <= limit.units * total }))
+  }
+
   if admitted == 0 { return }
   lowest_limit = Percent.units((admitted * trimming.whole).ceil_div(total))
   amount_is_low = new_terms.amount.euros < admitted

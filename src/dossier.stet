@@ -52,6 +52,7 @@ export query open(user: User, db: State, now: Now, id: Text) -> Dossier {
   claim if succeeds {
     db.saved_investor(id) is some(investor)
       and (result.matter.submission.id, result.matter.submission.terms) == (id, investor.terms)
+      and result.admitted == investor.admitted
       and (result.impact is none) == (investor.stage is :withdrawn)
       and (if result.impact is some(shown) { is_impact(others, promise_of(investor), shown) })
   }

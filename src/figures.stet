@@ -1,5 +1,7 @@
 // What the fund's figures mean. The claims about the replies and the history are worded with these.
 // They call none of the code that works the figures out, so a slip there can't pass for the rule.
+import ../share/admission { Admission }
+import ../share/needs { Holdup }
 import ./closing { Closing, Preview, Promise }
 import ./investor { Investor }
 
@@ -49,6 +51,69 @@ pub spec fn is_preview(promises: [Promise], newcomer: Promise, preview: Preview)
     and is_total(promises, preview.total - preview.own - preview.released)
 }
 
+// Whether their admitted amount is within their promise, and their percentage of this total.
+pub spec fn is_within_terms(investor: Investor, total: Int) -> Bool {
+  investor.admitted <= investor.terms.amount.euros
+    and investor.admitted * 100 * 100 <= (investor.terms.limit?.units else 10_000) * total
+}
+
+// Whether everyone's is, and they add up to that total.
+pub spec fn is_admitted_total(investors: [Investor], total: Int) -> Bool {
+  investors.sum(it => it.admitted) == total and every it in investors { is_within_terms(it, total) }
+}
+
+// The admitted investors who don't count.
+pub spec fn holding_up(investors: [Investor]) -> [Investor] {
+  investors.filter(it => it.admitted > 0 and not counts(it))
+}
+
+// Whether each of those is named, with what they need.
+pub spec fn are_holdups(investors: [Investor], holdups: [Holdup]) -> Bool {
+  holdups.size == holding_up(investors).size and every i, it in holding_up(investors) {
+    (holdups[i].id, holdups[i].name) == (it.id, it.terms.name)
+      and (holdups[i].needs is :signature | :both) == (it.stage is not :signed)
+      and (holdups[i].needs is :confirmation | :both) == (it.review is not :confirmed(_))
+  }
+}
+
+// Whether the row takes this investor from their admitted amount to their usable one.
+pub spec fn is_admission(investor: Investor, total: Int, row: Admission) -> Bool {
+  terms = investor.terms
+  (row.id, row.name, row.promised, row.limit)
+      == (investor.id, terms.name, terms.amount.euros, terms.limit)
+    and row.before == investor.admitted
+    and row.after == usable(investor, total)
+}
+
+// Whether the rows are those of everyone who has usable money at this total, and add up to it.
+pub spec fn is_draft(investors: [Investor], total: Int, rows: [Admission]) -> Bool {
+  is_total(counting(investors), total)
+    and rows.sum(row => row.after) == total
+    and (every row in rows {
+      row.after > 0 and any it in investors { is_admission(it, total, row) }
+    })
+    and every it in investors {
+      usable(it, total) == 0 or any row in rows { is_admission(it, total, row) }
+    }
+}
+
+// Whether each investor is as they were, but admitted for just what was usable at this total.
+pub spec fn admits_usable(was: [Investor], total: Int, now: [Investor]) -> Bool {
+  now.size == was.size and every i, it in was {
+    now[i].admitted == usable(it, total) and now[i] == Investor { ..it, admitted: now[i].admitted }
+  }
+}
+
+// Whether all that has changed is that they're admitted for at least their usable amount.
+pub spec fn is_topped_up(was: Investor, total: Int, now: Investor) -> Bool {
+  now.admitted == max(was.admitted, usable(was, total))
+    and identical(now, Investor { ..was, admitted: now.admitted })
+}
+
+pub spec fn are_topped_up(was: [Investor], total: Int, now: [Investor]) -> Bool {
+  now.size == was.size and every i, it in was { is_topped_up(it, total, now[i]) }
+}
+
 // ## What follows from those
 
 // So two replies that each claim to have the total agree on it.
@@ -66,5 +131,46 @@ pub proof fn usable_amounts_keep_terms(investors: [Investor], total: Int) {
       and (if it.terms.limit is some(percent) {
         usable(it, total) * 100 * 100 <= percent.units * total
       })
+  }
+}
+
+// What was admitted is one way of keeping everyone's terms, so the usable amounts can't be less.
+pub proof fn a_closing_lowers_nobody(investors: [Investor], admitted: Int, total: Int) {
+  require is_admitted_total(investors, admitted) and holding_up(investors).is_empty()
+  require is_total(counting(investors), total)
+  claim admitted <= total
+  claim every it in investors { it.admitted <= usable(it, total) }
+
+  prove every it in investors { it.admitted <= usable(it, admitted) }
+
+  sum_le(investors, it => it.admitted, it => usable(it, admitted))
+  prove investors.sum(it => usable(it, admitted))
+    == counting(investors).sum(it => allowed(it, admitted))
+}
+
+// Topping everyone up changes no usable amount, and keeps what's admitted within everyone's terms.
+pub proof fn topping_up(was: [Investor], admitted: Int, total: Int, now: [Investor]) {
+  require is_total(counting(was), total)
+  require are_topped_up(was, total, now)
+  claim is_total(counting(now), total)
+  claim if is_admitted_total(was, admitted) and holding_up(was).is_empty() {
+    admits_usable(was, total, now) and is_admitted_total(now, total)
+  }
+
+  top_ups_add_up(was, total, now)
+  if is_admitted_total(was, admitted) and holding_up(was).is_empty() {
+    a_closing_lowers_nobody(was, admitted, total)
+    usable_amounts_keep_terms(was, total)
+    sum_same(was, it => max(it.admitted, usable(it, total)), it => usable(it, total))
+  }
+}
+
+proof fn top_ups_add_up(was: [Investor], total: Int, now: [Investor]) {
+  require are_topped_up(was, total, now)
+  claim identical(counting(now), counting(was))
+  claim now.sum(it => it.admitted) == was.sum(it => max(it.admitted, usable(it, total)))
+
+  if was.size > 0 {
+    top_ups_add_up(was[..was.size - 1], total, now[..now.size - 1])
   }
 }

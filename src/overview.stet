@@ -66,6 +66,14 @@ export query read(user: User, db: State) -> Overview {
       and every it in result.candidates { figures.is_preview(today, it.promise, it.preview) }
   }
 
+  claim if succeeds and result.admitted is some(shown) {
+    shown.total == db.saved_admitted_total() and match shown.next {
+      :adds(added) => figures.holding_up(db.saved_investors()).is_empty()
+        and figures.is_total(today, shown.total + added)
+      :held_up(named) => not named.is_empty() and figures.are_holdups(db.saved_investors(), named)
+    }
+  }
+
   me = state.viewer(user)
   investors = db.all_investors(me)
   counted = closing.counted(investors)

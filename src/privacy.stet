@@ -2,8 +2,8 @@
 // Nothing calls this code. Add each new export about the fund to it.
 import calls { CallError, Edit, Seen }
 import error
-import server/backend { Now, Tx, User }
 import time
+import server/backend { Now, Tx, User }
 import ../share/follow_up { FollowUp }
 import ../share/roles { Role }
 import ../share/stage { Stage }

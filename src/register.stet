@@ -3,6 +3,7 @@ import calls { Seen }
 import time
 import server/backend { Now, Tx, User }
 import ../share/admission { Admission }
+import ../share/roles
 import ./account
 import ./drafting { Draft }
 import ./fund_time
@@ -17,6 +18,15 @@ pub data Register {
 }
 
 export query read(user: User, db: State) -> Register {
+  claim succeeds == (roles.with_rank(user.role) is not :waiting)
+  claim if succeeds { drafting.is_draft_of(db.saved_investors(), result.draft) }
+  claim if succeeds {
+    every shown in result.held {
+      db.saved_closing(shown.number) is some(saved)
+        and (shown.date, shown.rows) == (saved.date, saved.rows)
+    }
+  }
+
   me = state.viewer(user)
   held = db.all_closings(me).map(((number, saved)) => HeldClosing {
     number,
@@ -39,6 +49,15 @@ const has_changed = "The draft changed after you opened it. Read it again."
 // Returns the closing's number. A draft needs no revision: a closing changes its own rows for good,
 // so a late request can't hold it twice.
 export mutation hold(edit db: State, edit tx: Tx, seen: Seen<Draft>, date: time.Date) -> Int {
+  // `State.rules` says that a closing's rows are what it admits.
+  claim if succeeds {
+    (old db).saved_closing(result) is none
+      and db.saved_closing(result) is some(held)
+      and seen.value == :rows(held.rows)
+      and held.date == date
+      and any row in held.rows { row.after > row.before }
+  }
+
   me = state.actor(tx)
   me.permit(:hold_closing)
   draft = drafting.draft(db.all_investors(me))

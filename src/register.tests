@@ -7,7 +7,6 @@ import ./account { joined, signed_in }
 import ./main { play }
 import ./people { invited }
 import ./history
-import ./pipeline
 import ./review
 import ./team {
   add_signed, change_terms, confirm_terms, counsel, draft_of, hold_closing, manager, march, move_to,

@@ -197,6 +197,19 @@ pub State is saved_state.Stored {
           before.has_total(entry.total_before) and after.has_total(entry.total_after)
         }
       }
+
+      // `invariants` guards this. Here it's proved that no change has to be stopped by that.
+      proved require if before.admissions_hold() { after.admissions_hold() }
+
+      // A closing's rows are the draft of that moment, and say what everyone is then admitted for.
+      proved require every number: Int {
+        if before.admissions_hold()
+            and before.closings.row(number) is none
+            and closings.row(number) is some(held) {
+          figures.is_draft(before.saved_investors(), held.total, held.rows)
+            and figures.admits_usable(before.saved_investors(), held.total, after.saved_investors())
+        }
+      }
     }
   }
 
@@ -213,20 +226,9 @@ pub State is saved_state.Stored {
     )
     proved require if before.is_valid() and checks.have_passed() { after.is_valid() }
 
-    // A total that doesn't fall can't put anyone else over their limit.
-    (old_total, total) = (before.last_total(), after.last_total())
-    are_within = after.investors.all_changes(before.investors, (_, _, now) => {
-      investor_rules.allows_admitted(now else return true, total)
-    })
-
     checks.guard_rule(
-      "what's admitted is within each investor's terms",
-      are_within and total >= old_total,
-    )
-    checks.guard_rule(
-      "the admitted amounts add up to the last closing's total",
-      after.investors.total_change(before.investors, it => it.admitted)
-        == i128(total) - i128(old_total),
+      "what's admitted is within each investor's terms, and adds up to the last closing's total",
+      after.has_sound_admissions(),
     )
   }
 }
@@ -243,7 +245,26 @@ fn State.has_own_ids(self) -> Bool {
   @investors.all().to_list().all(((id, investor)) => investor.id == id)
 }
 
-pub proof fn new_state_is_valid() { claim State {}.is_valid() }
+// Whether the admitted amounts are within their investors' terms, and add up to the last closing's
+// total.
+pub spec fn State.admissions_hold(self) -> Bool {
+  figures.is_admitted_total(@saved_investors(), @saved_admitted_total())
+}
+
+fn State.has_sound_admissions(self) -> Bool {
+  claim result == @admissions_hold()
+
+  (investors, total) = (@investors.all().values(), @last_total())
+  investors.sum(it => it.admitted) == total
+    and investors.all(it => investor_rules.allows_admitted(it, total))
+}
+
+// `last_total`, for claims to speak of.
+pub spec fn State.saved_admitted_total(self) -> Int {
+  @closings.row(@closings.size())?.total else 0
+}
+
+pub proof fn new_state_is_valid() { claim State {}.is_valid() and State {}.admissions_hold() }
 
 // Whether this is the usable total of the saved investors who count.
 pub spec fn State.has_total(self, total: Int) -> Bool {
@@ -278,16 +299,66 @@ pub fn State.save(edit self, edit tx: Tx, investor: Investor, take event: Event)
   @record(edit tx, investor.id, event, total_before)
 }
 
-// Admits everyone for their usable amount. Returns the closing's number.
+// Returns the closing's number.
 pub fn State.hold(edit self, edit tx: Tx, date: time.Date, take rows: List<Admission>) -> Int {
+  claim @closings.row(result) is some(held)
+    and (old self).has_total(held.total)
+    and @has_total(held.total)
+    and @has_a_line_for_each_raise(old self)
+    and @has_only_lines_of(old self, result, held.total, tx.now)
+  claim if (old self).admissions_hold()
+      and figures.holding_up((old self).saved_investors()).is_empty() {
+    @admissions_hold()
+      and figures.admits_usable(
+        (old self).saved_investors(),
+        @saved_admitted_total(),
+        @saved_investors(),
+      )
+  }
+
   (number, total) = (@closings.size() + 1, @usable_total())
-  for (id, saved) in @investors.all().to_list() {
+  spec was = @saved_investors()
+  spec admitted_before = @saved_admitted_total()
+  @admit_everyone(edit tx, number, total)
+  proof figures.topping_up(was, admitted_before, total, @saved_investors())
+  @closings.insert(number, Held { date, stamp: Stamp { by: tx.user_id, at: tx.now }, total, rows })
+  prove @has_total(total) and @saved_admitted_total() == total
+  number
+}
+
+// Raises each admitted amount to the usable one, with a line of history.
+fn State.admit_everyone(edit self, edit tx: Tx, number: Int, total: Int) {
+  require total >= 0
+  claim @has_a_line_for_each_raise(old self) and @has_only_lines_of(old self, number, total, tx.now)
+  claim figures.are_topped_up((old self).saved_investors(), total, @saved_investors())
+  claim identical(@closings, old @closings) and identical(@names, old @names)
+
+  spec start = self
+  spec entries = @investors.entries()
+  for done, id in @investors.all().keys() {
+    invariant @investors.entries().size == entries.size
+    invariant every i, (key, now) in @investors.entries() {
+      key == entries[i].0
+        and if i < done {
+          figures.is_topped_up(entries[i].1, total, now)
+        } else {
+          identical(now, entries[i].1)
+        }
+    }
+
+    invariant @has_a_line_for_each_raise(start)
+    invariant @has_only_lines_of(start, number, total, tx.now)
+
+    saved = @investors.get(id) else panic("no investor is deleted")
     admitted = closing.usable_amount(saved, total) else 0
     if admitted <= saved.admitted { continue }
-    @investors.put(id, Investor { ..saved, admitted })
+    prove identical(start.investors.row(id), some(saved))
+    event: Event = :admitted(number, admitted - saved.admitted, admitted)
+    raised = Investor { ..saved, admitted }
+    prove investor_rules.is_told_by(event, start.investors.row(id), raised, "")
+    @investors.put(id, raised)
 
     // `record` would trim the whole fund again for each line, to find the same total.
-    event: Event = :admitted(number, admitted - saved.admitted, admitted)
     entry = Entry {
       author_id: tx.user_id,
       at: tx.now,
@@ -298,9 +369,30 @@ pub fn State.hold(edit self, edit tx: Tx, date: time.Date, take rows: List<Admis
 
     @history.insert((id, tx.new_id()), entry)
   }
+}
 
-  @closings.insert(number, Held { date, stamp: Stamp { by: tx.user_id, at: tx.now }, total, rows })
-  number
+// Whether each investor who has changed since `start` has one more line, and nobody else has.
+spec fn State.has_a_line_for_each_raise(self, start: State) -> Bool {
+  every id: Text {
+    new_lines = @history.count_in(:under(id)) - start.history.count_in(:under(id))
+    new_lines == if identical(@investors.row(id), start.investors.row(id)) { 0 } else { 1 }
+  }
+}
+
+// Whether each line that's new since `start` tells what this closing gave its investor.
+spec fn State.has_only_lines_of(self, start: State, number: Int, total: Int, at: Moment) -> Bool {
+  every key: (Text, Text) {
+    identical(@history.row(key), start.history.row(key))
+      or (@history.row(key) is some(entry)
+        and entry.at == at
+        and @history.count_in(:under(key.0)) == start.history.count_in(:under(key.0)) + 1
+        and (entry.total_before, entry.total_after) == (total, total)
+        and start.investors.row(key.0) is some(was)
+        and @investors.row(key.0) is some(now)
+        and entry.event is :admitted(closing_number, _, _)
+        and closing_number == number
+        and investor_rules.is_told_by(entry.event, was, now, ""))
+  }
 }
 
 fn State.record(edit self, edit tx: Tx, investor_id: Str, take event: Event, total_before: Int) {

@@ -280,6 +280,9 @@ test "a signature that an earlier release left standing lasts until the next edi
 
 // ## Closings
 
+const admitted_rule =
+  "what's admitted is within each investor's terms, and adds up to the last closing's total"
+
 fn day(number: Int) -> time.Date {
   time.date(Moment.epoch()).plus_days(number) else panic("a day")
 }
@@ -385,14 +388,14 @@ test "what's admitted is within each investor's terms" {
   expect broken_by_admitted(Investor {
     ..edited,
     terms: each(terms_of("Alder", 8), terms_of("Alder", 9, 99.99)),
-  }) == "what's admitted is within each investor's terms"
+  }) == admitted_rule
 }
 
 test "the admitted amounts add up to the last closing's total" {
   expect broken_after_closing("ada", :admin, db => {
     hold_draft(edit db, "ada", day(0))
     edit_closing(edit db, 2, held => { held.total += 1 })
-  }) == "the admitted amounts add up to the last closing's total"
+  }) == admitted_rule
 }
 
 test "a closing admits nobody whose terms aren't signed and confirmed" {

@@ -1,8 +1,8 @@
 // The people and the terms that the scenes share.
 import calls { Edit, Seen }
 import test_tabs { BrowserTab, css }
-import server/scenarios { TestClient }
 import time
+import server/scenarios { TestClient }
 import ../share/amount { Amount }
 import ../share/stage { Stage }
 import ../share/terms { Limit, Terms }

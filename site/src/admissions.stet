@@ -56,7 +56,11 @@ pub view Admissions(admissions: List<Admission>, label: Str, added: Str) {
         "name" => {
           <a href="/investors/{row.id}">{row.name}</a>
           " "
-          <span class="badge kind" class.primary={row.kind is :newcomer} class.success={row.kind is :top_up}>
+          <span
+            class="badge kind"
+            class.primary={row.kind is :newcomer}
+            class.success={row.kind is :top_up}
+          >
             {row.kind.label}
           </span>
         }

@@ -82,7 +82,12 @@ view PastClosing(held: HeldClosing) {
         <h2>"Closing {held.number}"</h2>
         <p>"{locale.date(held.date)}, held by {held.by}"</p>
       </hgroup>
-      <a class="button ghost end" href="/closings/{held.number}/rows.csv" download="" aria-label="Download closing {held.number}">
+      <a
+        class="button ghost end"
+        href="/closings/{held.number}/rows.csv"
+        download=""
+        aria-label="Download closing {held.number}"
+      >
         <Icon name={icons.download}/>"Download"
       </a>
     </div>

@@ -17,7 +17,11 @@ view InvestorScreen(id: Text) at "/investors/{id}" in Shell {
   var is_editing = false
 
   <title>{@terms.name}</title>
-  <StageHeader progress={@file.progress} may_change={@file.may_change} is_admitted={@file.matter.is_admitted}/>
+  <StageHeader
+    progress={@file.progress}
+    may_change={@file.may_change}
+    is_admitted={@file.matter.is_admitted}
+  />
   <div class="columns dossier">
     <section class="card stack">
       <h2>"Terms"</h2>
@@ -32,7 +36,9 @@ view InvestorScreen(id: Text) at "/investors/{id}" in Shell {
         <ImpactFigures impact={impact} promised={@terms.amount.euros}/>
       </section>
     }
-    if @file.matter.is_admitted { <Admitted amount={@file.admitted} additions={@file.additions}/> }
+    if @file.matter.is_admitted {
+      <Admitted amount={@file.admitted} additions={@file.additions}/>
+    }
   </div>
   <div class="columns">
     <section><h2>"Relationship"</h2><Relationship file={@file}/></section>

@@ -105,7 +105,9 @@ view AdmittedTotal(admitted: AdmittedSoFar) {
     <h2>"Admitted"</h2>
     <p class="total">{euros(admitted.total)}</p>
     match admitted.next {
-      :adds(added) => <p>"The " <a href="/closings">"next closing"</a> " would add {euros(added)}"</p>
+      :adds(added) => <p>
+        "The " <a href="/closings">"next closing"</a> " would add {euros(added)}"
+      </p>
       :held_up(holdups) => {
         <p>"The " <a href="/closings">"next closing"</a> " is held up:"</p>
         <Holdups holdups={holdups}/>

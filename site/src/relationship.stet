@@ -24,7 +24,9 @@ pub view StageHeader(progress: Progress, may_change: Bool, is_admitted: Bool) {
     <hgroup>
       <h1>{progress.terms.name}</h1>
       if may_change and is_admitted {
-        <p>"They've been admitted, so they can't be withdrawn, or moved to any stage but Signed."</p>
+        <p>
+          "They've been admitted, so they can't be withdrawn, or moved to any stage but Signed."
+        </p>
       } else if may_change {
         <p>"Choose a stage to move them there."</p>
       }
@@ -42,7 +44,9 @@ pub view StageHeader(progress: Progress, may_change: Bool, is_admitted: Bool) {
         class.passed={progress.stage is not :withdrawn and Int(stage) < Int(progress.stage)}
         class.exit={stage is :withdrawn}
         aria-current={if stage == progress.stage { "step" }}
-        disabled={not may_change or stage == progress.stage or (is_admitted and stage is not :signed)}
+        disabled={
+          not may_change or stage == progress.stage or (is_admitted and stage is not :signed)
+        }
         on.click={move(stage)}
       >
         {stage.label}
