@@ -9,7 +9,7 @@ import ./main { play }
 import ./people { id_of, invited }
 import ./pipeline
 import ./review
-import ./team { counsel, terms_of }
+import ./team { add_signed, counsel, hold_closing, terms_of }
 
 type Deed =
   | write_9m
@@ -88,5 +88,18 @@ test "a decision is accepted just if what it rests on has stayed the same all al
         expect is_accepted or office.open(id) == before
       }
     }
+  })
+}
+
+test "a closing stops no late decision but one that would move an investor it admitted"
+    with scenarios {
+  decision = each(Deed.send_back, Deed.hand_to_max, Deed.write_90m, Deed.take_signature_back)
+  play(() => {
+    ada = signed_in("admin")
+    (ada_id, max_id) = (id_of(ada, "admin"), invited("max", :manager).1)
+    office = Office { ada, carl: counsel(), ada_id, max_id }
+    on_screen = office.open(add_signed(ada, office.carl, terms_of("Alder", 9)))
+    hold_closing(ada)
+    expect (office.send(decision, on_screen) succeeds) == (decision is not :take_signature_back)
   })
 }
