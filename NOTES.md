@@ -71,7 +71,7 @@ There are none.
 - A row is a newcomer's if they had nothing before, a top-up if they had something and get more, and otherwise unchanged.
 - There's no draft while any admitted investor doesn't count. Each of them is named, with what they need: counsel's confirmation, a signature or both.
 - The admin is warned that a closing is final. Its date is today in Luxembourg unless they change it, and can't be in the future or before the last closing's. Closings are numbered from 1.
-- A closing is refused in words if there's no draft, if it adds nothing, or if the draft's rows are no longer those on the admin's screen. Only the rows are compared, so the server lets through a change that left them alone, or was undone.
+- A closing is refused in words if there's no draft, if it adds nothing, or if the draft's rows are no longer those on the admin's screen. A change that leaves the rows alone doesn't stop it. If they change on the screen while it's open, the admin's next press is stopped once, even if they've changed back.
 - A held closing keeps its number, its date, who held it, and its rows as they were then. Anyone with a role can download the rows.
 - Each investor whose admitted amount grows gets one line of history, in the admin's name, with the closing's number, what was added and what they now have. It bears the time when the closing was held, whatever date that was given.
 

@@ -2,18 +2,21 @@
 
 Investors in a new fund often promise an amount on condition that they hold no more than a certain percentage of it. Trimming one promise shrinks the fund, which can put others over their limits. This web app keeps the list of investors, and works out how much of their money is usable once every limit holds.
 
-- **Overview** has the usable total, how the trimming went, and how much each next signature would release.
+- **Overview** has the usable total, how the trimming went, and how much each next signature would release. Once there's a closing, it has the admitted total too.
 - **Investors** is where relationship managers record promises and follow them to signature.
 - **Review** is where legal counsel confirms terms or sends them back, and sees what changed since last time, and any objection that still stands.
+- **Closings** has a draft of the next closing, which an admin can hold, over those that were held. Each can be downloaded.
 - **What if** tries several signatures at once, an investor dropping out, or a new one.
 - **Activity** says who did what, and what it did to the total.
+
+A closing admits each investor for what's usable that day, and later ones top up those who were trimmed. It's final: an admitted investor can't be withdrawn, and their terms can't be cut below what they were admitted for. **Transfers and defaults aren't handled.** Nothing passes admitted money to another investor, or takes it back from one who doesn't pay, and an admitted investor who never signs their edited terms holds up every later closing.
 
 No investor is listed twice. Two names are the same if they have the same letters and digits in the same order, ignoring case, accents on Latin letters, and full-width forms. That rule has limits: "Fund I-A" and "Fund IA" are one, while "Alder" and "Alder S.A." are two. So are names with letters that only look alike, such as a Latin A and a Cyrillic one.
 
 [NOTES.md](NOTES.md) has the rules, and who may do what.
 
 ## Starting it
-It's written in Stet, and needs Node 22.15 or later. One test script needs Python 3.9 or later.
+It's written in Stet, and needs Node 22.15 or later. Two test scripts need Python 3.9 or later.
 
     ADMIN_NAME=Ada ADMIN_EMAIL=ada@example.com ADMIN_PASSWORD=… stet run --watch
 
@@ -37,7 +40,9 @@ Of the calculation, in src/closing.stet and src/trimming.stet, for any list of i
 Of the figures that the server sends, in the words of src/figures.stet:
 - The overview has the total of the saved investors who count, and each one's own usable amount. It previews everyone who is ready to sign, once, with their own figures. Its forecast, its sum of promises and its list of those who are signed but unconfirmed are right too.
 - If the next change records a signature that the overview previewed, the overview then has that total and that amount, the others have gained what it said, and none has lost (src/signing.stet).
-- The list of investors and the spreadsheet's cells have a row for each investor, with their own name, amount, limit and usable amount, at that same total.
+- The list of investors and the spreadsheet's cells have a row for each investor, with their own name, amount, limit, admitted amount and usable amount, at that same total.
+- The draft has a row for each investor with usable money, with their own terms, their admitted amount and their usable one, and no other rows. There's none just if an admitted investor doesn't count, and then each is named with what they need. Each held closing that's sent has its saved date and rows.
+- An admitted total on the overview is the last closing's, with what the next would add or who holds it up. An investor's screen has their own admitted amount.
 - The preview on an investor's screen, each gain that it lists for another investor, each gain in counsel's queue, and What if's totals and amounts are those of the terms in question.
 - Each line of history that's sent is a saved one, with its event and its totals.
 
@@ -49,32 +54,41 @@ Of every change to the saved data, whichever mutation makes it, in src/state.ste
 - Each change to an investor adds one line to their history, in the name of whoever made it. That line tells that change and all of it, so an edit's says that it took back a signature just if it did. No line is altered or removed.
 - A new line's totals are those of the investors who counted just before and just after. Lines that are already saved aren't checked again.
 - Only an admin sets the fund's name and target.
+- Every admitted amount stays within its investor's present promise and percentage of the admitted total, and the amounts add up to that total, which is the last closing's.
+- Only a closing changes an admitted amount, and never downwards. Nothing moves an admitted investor to a stage other than Signed, except an edit, to Documents out.
+- A closing's rows are the draft of that moment. It leaves every investor admitted for just their usable amount, so only on signed and confirmed terms, and changes nothing else about them.
+- Only an admin holds a closing, in their own name. It takes the next number, and a date from the last closing's up to today. Which day that is in Luxembourg is only tested. No held closing is altered or removed.
 
-Of what people ask for, in src/review.stet, src/pipeline.stet and src/privacy.stet:
+Of what people ask for, in src/review.stet, src/pipeline.stet, src/register.stet and src/privacy.stet:
 - Counsel's decision is accepted exactly when they may make it, and the saved terms, verdict and revision are the ones that their page sent as seen. It changes only that investor's review. Changes take effect one at a time, so no edit can come between that check and the save.
 - Any mutation that confirms terms through `State.record`, as all do, confirms the ones that the page sent as seen (src/main.stet).
 - New and edited terms are saved as they were sent. A stage is too, and only on the terms and revision that the page sent as seen.
 - An edit of a signed investor's name, amount or limit moves them to Documents out. Any other edit keeps their stage.
-- Anyone with a role gets the overview and the list. Someone with none gets one and the same refusal from each query and mutation that src/privacy.stet lists, whatever is saved. That's all of those about the fund, but for the list of managers and the download.
+- The test of an admitted investor's new terms refuses just those that their admitted amount would be over (src/admitted.stet).
+- A closing that's held has the rows that the page sent as seen, and the date that was given, and adds something.
+- Anyone with a role gets the overview, the list and the closings. Someone with none gets one and the same refusal from each query and mutation that src/privacy.stet lists, whatever is saved. That's all of those about the fund, but for the list of managers and the downloads.
 
 ## What's checked as it runs
-- The rules about every change are also checked on each change, but for a history line's totals, which are only proved.
+- The rules about every change are also checked on each change, but for a history line's totals and that a closing is its draft, which are only proved. A new release checks the admitted amounts on the data that it starts with.
 - On each change, that no two investors have the same name, as NOTES.md compares names.
 - On each change, that each investor is saved under their own id, which the proof about a signature rests on. A new release checks this and the names on the data that it starts with.
 - On each change, that only an admin sets someone else's name.
 
 ## What's only tested
 - All that the page does. That includes showing what the server sent, such as each part of a line of history, and sending back as seen the terms that were on the screen.
-- Turning the spreadsheet's cells into a file, and the headings over them.
+- Turning the spreadsheet's cells into a file, and the headings over them. All of a closing's download.
+- That a closing is accepted whenever it should be, the words of each refusal, and the lowest amount or limit that one gives.
+- What each closing added, on an investor's screen. That the Closings screen leaves out no closing, and that the overview has the admitted total whenever there is one.
 - The rounds, the money that would release everything, the order of each list, and the names of the team that are shown. Also who is in counsel's queue and among What if's choices, and that the history's pages leave out no line.
 - That managers and admins can do what their roles allow, and that a follow-up, a handover or a note is saved as it was sent.
 - That a late decision is refused after a change that was undone, and that other changes don't stop it (src/decisions.tests). No claim says when a revision goes up.
 - That an objection stays on the card until a confirmation or a newer objection follows it (src/objections.tests).
 - The server as a whole, against a plain list, on generated steps by each role (src/model.tests).
-- That a visitor learns nothing about the investors, and that the list of managers and the download refuse someone with no role. Those tables are private to one module, and reading them takes a `Teammate`, which only src/access.stet can make.
+- That a visitor learns nothing about the investors, and that the list of managers and the downloads refuse someone with no role. Those tables are private to one module, and reading them takes a `Teammate`, which only src/access.stet can make.
 - Which spellings are one name, and that a clash is refused in words, also in a rename or a race.
 - Reading amounts such as "25m", lost replies, crashes, restarts, invitations and accounts.
-- A list of 1,000 investors, against a plain version of the trimming (test/large_fund.py).
+- A list of 1,000 investors, and two closings of it, against a plain version of the trimming (test/large_fund.py).
+- That data from before there were closings opens with none, and with nobody admitted (test/before_closings.py).
 
 ## Stet's parts
 The page uses the starter's look, extra/data_table, extra/diff_view, icons, avatars, dialogs, menus and toasts. It leaves out extra/sortable's board for the stages, since a signature moves the total and shouldn't be recorded by a stray drag, and widgets/combobox for handing over, since there are only a few managers to choose from. The bars are drawn by hand, as there's no part for charts.
@@ -89,8 +103,11 @@ For a hosting service, run `stet release --verify --target x86_64-linux-gnu` and
 - ADMIN_EMAIL and ADMIN_PASSWORD add an admin, whom the history calls ADMIN_NAME. Use an address that's yours, since its mail can reset the password. If no admin can sign in, a new address adds another.
 - SMTP is the mail relay's HOST:PORT, or `log` to print the mail, and SMTP_LOGIN is user:password@HOST if it needs a login. MAIL_FROM is the sender's address, and SITE_URL is where a mail's links lead.
 
+Holding a closing sends its rows back to the server, which takes requests of up to 2 MB. That's over 10,000 investors with names of a usual length. For more, raise `max_body` in src/routes.stet.
+
 When you upgrade:
 - A release won't start on data in which two investors have the same name by today's rule, such as L'Aune and L’Aune, which earlier releases could let through. That includes anyone who has withdrawn, and two names with no letter or digit. Its log has their ids, and nothing is changed. Rename one of them in the release that's serving, withdraw it if it's a duplicate, and deploy again.
 - A single saved name with no letter or digit stays, but has to be changed at the next edit of those terms.
 - Investors who are already saved keep their stage, so no total changes. Their signature may predate an edit of their name, amount or limit, which their history shows.
 - Once an edit has taken back a signature, going back to a release from before that rule takes a backup.
+- Saved data starts with no closings. Once one has been held, going back to a release without closings takes a backup.

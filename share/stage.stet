@@ -1,4 +1,5 @@
-// How far an investor has come. A manager may move them between any two of these.
+// How far an investor has come. Until they're admitted, a manager may move them between any two of
+// these.
 pub table Stage | label: Str {
   in_talks      | "In talks"
   due_diligence | "Due diligence"
