@@ -1,7 +1,7 @@
 # Notes
 
 ## Open questions
-There are none.
+- Should a closing be annulled even if that puts someone over their limit? Annulling lowers the admitted total, and a limit may have been cut since the closing. An investor with €55m of €120m may cut theirs to 45.84%, and would then have 55% of €100m. The ticket on annulling doesn't cover this, and the rule that admitted amounts stay within present limits must always hold. So such an annulment is refused until that limit is raised.
 
 ## Rules that must always hold
 ### The money
@@ -16,10 +16,12 @@ There are none.
 
 ### Closings
 - Every investor's admitted amount is within their present promise and their present percentage of the admitted total, whoever acts and in whatever order requests arrive.
-- The admitted amounts add up to the admitted total, which is that of the latest closing.
+- The admitted amounts add up to the admitted total, which is that of the latest closing that stands. A closing stands until it's annulled.
 - A closing admits exactly what the admin saw, all of it or none, and only on signed, confirmed terms. It never lowers anyone's admitted amount.
 - Holding a closing changes no terms, stage, confirmation or usable amount.
-- Nothing that happens later alters a held closing.
+- Nothing that happens later alters a held closing, except to mark it as annulled. It then stays on record with its rows as they were, can't be brought back, and its number is never used again.
+- Only an admin annuls a closing, and just the one that they chose, all of it or none. Nothing else lowers an admitted amount.
+- Annulling a closing changes no terms, stage, confirmation or usable amount.
 - Nobody withdraws an admitted investor, or moves them by hand to any stage but Signed, not even an admin.
 
 ### Confirmation
@@ -35,7 +37,7 @@ There are none.
 - A line of history tells its own change and all of it, with the fund's usable total just before and just after.
 
 ### Who may do what
-| | Sees the fund | Writes notes | Adds investors | Changes an investor | Confirms terms | Holds closings, sets the target, gives roles |
+| | Sees the fund | Writes notes | Adds investors | Changes an investor | Confirms terms | Holds and annuls closings, sets the target, gives roles |
 |-|-|-|-|-|-|-|
 | A visitor, or someone waiting for a role | no | no | no | no | no | no |
 | Viewer | yes | no | no | no | no | no |
@@ -70,14 +72,20 @@ There are none.
 - The draft of the next closing has a row for each investor whose usable amount today is above €0, and admits them for that amount. Rows go by what's added, largest first, and then by name as a reader would sort them, whatever the case or accents.
 - A row is a newcomer's if they had nothing before, a top-up if they had something and get more, and otherwise unchanged.
 - There's no draft while any admitted investor doesn't count. Each of them is named, with what they need: counsel's confirmation, a signature or both.
-- The admin is warned that a closing is final. Its date is today in Luxembourg unless they change it, and can't be in the future or before the last closing's. Closings are numbered from 1.
-- A closing is refused in words if there's no draft, if it adds nothing, or if the draft's rows are no longer those on the admin's screen. A change that leaves the rows alone doesn't stop it. If they change on the screen while it's open, the admin's next press is stopped once, even if they've changed back.
+- The admin is warned that a closing is final unless it's annulled. Its date is today in Luxembourg unless they change it, and can't be in the future or before that of the latest closing that stands. Closings are numbered from 1.
+- A closing is refused in words if there's no draft, if it adds nothing, or if the draft's number or rows are no longer those on the admin's screen. So a late request can't bring back a closing that was annulled. A change that leaves both alone doesn't stop it. If they change on the screen while it's open, the admin's next press is stopped once, even if they've changed back.
 - A held closing keeps its number, its date, who held it, and its rows as they were then. Anyone with a role can download the rows.
 - Each investor whose admitted amount grows gets one line of history, in the admin's name, with the closing's number, what was added and what they now have. It bears the time when the closing was held, whatever date that was given.
 
+### Annulling a closing
+- An admin may annul the latest closing that stands, with a reason that isn't blank. Each admitted amount goes back to that closing's "admitted before". The closing that stands before it is then the latest, and can be annulled in turn.
+- It's refused in words if the chosen closing is already annulled, or a later one stands. It's also refused if it would leave anyone over their present limit, confirmed or not. That refusal names each of them, with the lowest limit that would allow it.
+- An annulled closing is marked with who annulled it, when and why. Its download has the same rows, and "annulled" in its name.
+- Each investor whose amount falls gets one line of history, in the admin's name, with the closing's number, the reason, what was taken back and what they now have.
+
 ### Once admitted
-- An investor is admitted once a closing has given them more than €0.
+- An investor is admitted while the closings that stand give them more than €0.
 - An edit is refused if their admitted amount would be over the new promise, or over the new limit's percentage of the admitted total. Exactly at either is allowed. The refusal gives the lowest amount or limit that's allowed, or both if both are too low.
 - Any other edit, or sending their terms back, stops them counting towards the usable total, but they stay admitted. Both forms warn that this holds up the next closing.
-- Once there's a closing, the overview has the admitted total, with what the next closing would add or who holds it up.
-- The list of investors and its spreadsheet have a column of admitted amounts, even before the first closing. An admitted investor's screen has theirs, and each closing that added to it.
+- While a closing stands, the overview has the admitted total, with what the next closing would add or who holds it up.
+- The list of investors and its spreadsheet have a column of admitted amounts, even before the first closing. An admitted investor's screen has theirs, and each standing closing that added to it.
