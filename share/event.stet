@@ -14,3 +14,4 @@ pub type Event =
   | handed_over(manager: Text)
   | noted(Text)
   | admitted(closing: Int, added: Int, now: Int)  // A closing gave them more.
+  | annulled(closing: Int, taken_back: Int, now: Int)  // The reason is saved with the closing.

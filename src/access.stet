@@ -21,16 +21,18 @@ fn teammate(id: Str, rank: Int) -> Teammate {
   Teammate { id, role }
 }
 
-pub type Action = add_investor | set_fund | hold_closing
+pub type Action = add_investor | set_fund | hold_closing | annul_closing
 
 // Returns why the action isn't allowed, or none if it is. The first row that matches wins.
 table refusal(action: Action, role: Role) -> Str? {
-  :add_investor | :manager or :admin => none
-  :add_investor | _                  => "Only a relationship manager or an admin can add an investor."
-  :set_fund     | :admin             => none
-  :set_fund     | _                  => "Only an admin can set the fund's name and target."
-  :hold_closing | :admin             => none
-  :hold_closing | _                  => "Only an admin can hold a closing."
+  :add_investor  | :manager or :admin => none
+  :add_investor  | _                  => "Only a relationship manager or an admin can add an investor."
+  :set_fund      | :admin             => none
+  :set_fund      | _                  => "Only an admin can set the fund's name and target."
+  :hold_closing  | :admin             => none
+  :hold_closing  | _                  => "Only an admin can hold a closing."
+  :annul_closing | :admin             => none
+  :annul_closing | _                  => "Only an admin can annul a closing."
 }
 
 // The page is sent these answers, so it offers only what the server would allow.
@@ -105,7 +107,15 @@ pub fn State.all_closings(self, _teammate: Teammate) -> List<(Int, Held)> {
 
 pub fn State.held_closing(self, _teammate: Teammate, number: Int) -> Held? { @closings.get(number) }
 
-pub fn State.last_closing(self, _teammate: Teammate) -> Held? { @closings.get(@closings.size()) }
+// The latest closing that stands.
+pub fn State.last_closing(self, _teammate: Teammate) -> Held? { @closings.get(@latest_number()) }
+
+// Its number, or 0 if none stands.
+pub fn State.last_closing_number(self, _teammate: Teammate) -> Int { @latest_number() }
+
+pub fn State.annulment_of(self, _teammate: Teammate, number: Int) -> Annulment? {
+  try @closings.read(number, held => copy held.annulment)
+}
 
 pub fn State.admitted_total(self, _teammate: Teammate) -> Int { @last_total() }
 
@@ -126,7 +136,7 @@ fn is_change_to(event: Event, subject: Subject) -> Bool {
     :confirmed(_) | :sent_back(_) => subject is :review
     :moved(_) => subject is :progress
     :handed_over(_) => subject is :assignment
-    :added(_) | :planned(_) | :noted(_) | :admitted(_, _, _) => false
+    :added(_) | :planned(_) | :noted(_) | :admitted(_, _, _) | :annulled(_, _, _) => false
   }
 }
 

@@ -152,7 +152,7 @@ fn set_up_users(name: Str) -> Customer {
     staff: [copy admin, lawyer],
     staff_only: [
       "/_calls/people/*", "/_calls/review/confirm", "/_calls/review/send_back",
-      "/_calls/overview/set_fund", "/_calls/register/hold",
+      "/_calls/overview/set_fund", "/_calls/register/hold", "/_calls/register/annul",
     ],
     refused: [(signed_out, "/_calls/account/me"), (waiting, only_for_team)],
     leavers: [(leaver, admin.new_call(Server.people.set_disabled(leaver_id, true)))],

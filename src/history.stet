@@ -14,6 +14,7 @@ pub data Happening {
   by: Text,
   at: Moment,
   event: Event,
+  annulment_reason: Text?,
   total_before: Int,
   total_after: Int,
 }
@@ -35,6 +36,10 @@ fn happening(db: State, me: Teammate, key: (Text, Text), entry: Entry) -> Happen
     by: account.name_of(db, entry.author_id),
     at: entry.at,
     event: entry.event,
+    annulment_reason: match entry.event {
+      :annulled(number, _, _) => db.annulment_of(me, number).map(it => Text(it.reason))
+      else => none
+    },
     total_before: entry.total_before,
     total_after: entry.total_after,
   }

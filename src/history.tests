@@ -132,6 +132,11 @@ fn to_be_told(event: Event) -> List<Text> {
       "added €{added.with_commas()}",
       "for €{now.with_commas()}",
     ]
+    :annulled(number, taken_back, now) => [
+      "annulled closing {number}",
+      "took back €{taken_back.with_commas()}",
+      "for €{now.with_commas()}",
+    ]
   }
 }
 
@@ -191,6 +196,10 @@ test "the page leaves out no part of any change" with scenarios, test_tabs {
       hold_closing(ada)
       expect_newest_is_told(ada, tab)
     }
+
+    team.annul_closing(ada, 2)
+    expect_newest_is_told(ada, tab)
+    expect tab.texts(css(".timeline > li:first-child blockquote")) == ["Damson never signed"]
   })
 }
 

@@ -32,8 +32,8 @@ pub fn signature_keeps_its_terms(was: Investor?, now: Investor) -> Bool {
 }
 
 // Only an edit that takes back their signature moves an admitted investor anywhere but Signed.
-pub fn admission_stands(was: Investor, now: Investor) -> Bool {
-  now.admitted >= was.admitted
+pub fn admission_stands(was: Investor, now: Investor, is_annulling: Bool) -> Bool {
+  (now.admitted >= was.admitted or is_annulling)
     and (now.admitted == 0
       or now.stage == was.stage
       or now.stage is :signed
@@ -98,6 +98,9 @@ pub fn is_told_by(event: Event, was: Investor?, now: Investor, manager: Str) -> 
       and added == admitted - previous.admitted
       and previous.stage is :signed
       and previous.review is :confirmed(_)
+      and now == Investor { ..previous, admitted }
+    :annulled(_, taken_back, admitted) => taken_back > 0
+      and taken_back == previous.admitted - admitted
       and now == Investor { ..previous, admitted }
   }
 }

@@ -31,7 +31,7 @@ pub data Overview {
   may_set_fund: Bool,
   has_investors: Bool,
   today: Explained,
-  admitted: AdmittedSoFar?,     // This is none before the first closing.
+  admitted: AdmittedSoFar?,     // This is none unless a closing stands.
   candidates: List<Candidate>,  // Those who would release the most come first.
   total_if_all_sign: Int,
   signed_unconfirmed: List<Promise>,

@@ -13,7 +13,7 @@ import ./drafting { Draft }
 import ./history { Note }
 import ./overview { FundDetails }
 import ./pipeline { Assignment, Progress }
-import ./register
+import ./register { AnnulmentReason }
 import ./review { Reason, Submission }
 import ./state { State }
 import ./what_if { Newcomer }
@@ -42,6 +42,7 @@ pub type Mutation =
   | send_back(seen: Seen<Submission>, reason: Reason)
   | add_note(id: Text, note: Note)
   | hold(seen: Seen<Draft>, date: time.Date)
+  | annul(number: Int, reason: AnnulmentReason)
 
 pub fn no_query_answers_an_outsider(user: User, db: State, now: Now, query: Query) -> Bool
     fails nothing {
@@ -78,6 +79,7 @@ pub fn no_mutation_answers_an_outsider(edit db: State, edit tx: Tx, mutation: Mu
     :send_back(seen, reason) => review.send_back(edit db, edit tx, seen, reason)
     :add_note(id, note) => history.add_note(edit db, edit tx, id, note)
     :hold(seen, date) => _ = register.hold(edit db, edit tx, seen, date)
+    :annul(number, reason) => register.annul(edit db, edit tx, number, reason)
   })
 }
 

@@ -9,7 +9,17 @@ import ./drafting { Draft }
 import ./fund_time
 import ./state { State, Teammate }
 
-pub data HeldClosing { key number: Int, date: time.Date, by: Text, rows: List<Admission> }
+pub type AnnulmentReason = state.AnnulmentReason
+
+pub data Annulled { by: Text, at: Moment, reason: Text }
+
+pub data HeldClosing {
+  key number: Int,
+  date: time.Date,
+  by: Text,
+  rows: List<Admission>,
+  annulled: Annulled?,
+}
 
 pub data Register {
   draft: Draft,
@@ -33,6 +43,11 @@ export query read(user: User, db: State) -> Register {
     date: saved.date,
     by: account.name_of(db, saved.stamp.by),
     rows: saved.rows,
+    annulled: saved.annulment.map(it => Annulled {
+      by: account.name_of(db, it.stamp.by),
+      at: it.stamp.at,
+      reason: it.reason,
+    }),
   })
 
   Register { draft: drafting.draft(db.all_investors(me)), held, may_hold: me.may(:hold_closing) }
@@ -86,4 +101,24 @@ fn check_date(date: time.Date, today: time.Date, last: time.Date?) {
       field: "date",
     )
   }
+}
+
+// The number says all that the admin saw, since a closing's rows never change, and its number is
+// never used again.
+export mutation annul(edit db: State, edit tx: Tx, number: Int, reason: AnnulmentReason) {
+  me = state.actor(tx)
+  me.permit(:annul_closing)
+  held = db.held_closing(me, number) else fail calls.not_found("There's no such closing.")
+  if held.annulment is not none {
+    fail calls.invalid("Closing {number} has already been annulled.")
+  }
+
+  latest = db.last_closing_number(me)
+  if number != latest {
+    fail calls.invalid(
+      "Closing {number} can't be annulled while a later one, closing {latest}, stands."
+    )
+  }
+
+  db.annul(edit tx, number, reason)
 }

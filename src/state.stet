@@ -47,8 +47,18 @@ pub EntryIndexes is store.Indexes<(Text, Text), Entry> {
   fn add_keys(edit self, key: (Text, Text), _entry: Entry) { @order.add(key.1) }
 }
 
+pub type AnnulmentReason = Text where not it.is_blank(), "Give a reason."
+
+pub data Annulment { stamp: Stamp, reason: AnnulmentReason }
+
 // A closing that was held. `total` is all that it leaves admitted, and not just what it added.
-pub data Held { date: time.Date, stamp: Stamp, total: Int, rows: List<Admission> }
+pub data Held {
+  date: time.Date,
+  stamp: Stamp,
+  total: Int,
+  rows: List<Admission>,
+  annulment: Annulment? = none,  // This is none while it stands.
+}
 
 // All but the team's names is private to this module, whose methods ask for a Teammate.
 pub type State {
@@ -118,8 +128,10 @@ pub State is saved_state.Stored {
       tx.keeps_rule("no signature outlives its name, amount or limit", are_signed_for)
     proved require kept_signatures
 
+    latest = before.latest_number()
+    is_annulling = after.is_annulled(latest) and not before.is_annulled(latest)
     stay_admitted = investors.all_changes(before.investors, (_, was, now) => {
-      investor_rules.admission_stands(was else return true, now else return true)
+      investor_rules.admission_stands(was else return true, now else return true, is_annulling)
     })
 
     kept_admitted =
@@ -159,35 +171,59 @@ pub State is saved_state.Stored {
     kept_truth = tx.keeps_rule("a line of history tells its own change, once", are_true)
     proved require kept_truth
 
-    are_final = closings.all_changes(before.closings, (_, was, _) => was is none)
-    kept_closings = tx.keeps_rule("a held closing is never altered", are_final)
+    are_final = closings.all_changes(before.closings, (_, was, now) => {
+      held = now else return false
+      was is none or (held.annulment is not none and was == Held { ..held, annulment: none })
+    })
+
+    kept_closings =
+      tx.keeps_rule("a held closing is never altered, except to annul it once", are_final)
     proved require kept_closings
 
-    by_admin = closings.all_changes(before.closings, (_, _, now) => {
-      role is :admin and now?.stamp == Stamp { by: tx.user_id, at: tx.now }
+    own_stamp = Stamp { by: tx.user_id, at: tx.now }
+    by_admin = closings.all_changes(before.closings, (_, was, now) => {
+      was is not none or (role is :admin and now?.stamp == own_stamp)
     })
 
     kept_admin = tx.keeps_rule("only an admin holds a closing, in their own name", by_admin)
     proved require kept_admin
 
-    are_in_order = closings.all_changes(before.closings, (number, _, now) => {
+    annul_the_latest = closings.all_changes(before.closings, (number, was, now) => {
+      annulment = (now else return true).annulment else return true
+      was is not none and number == latest and role is :admin and annulment.stamp == own_stamp
+    })
+
+    kept_annulments = tx.keeps_rule(
+      "only an admin annuls a closing, in their own name, and only the latest that stands",
+      annul_the_latest,
+    )
+    proved require kept_annulments
+
+    are_in_order = closings.all_changes(before.closings, (number, was, now) => {
+      if was is not none { return true }
       date = (now else return true).date
       number == before.closings.size() + 1
         and date <= fund_time.today(tx.now)
-        and (if before.closings.get(number - 1) is some(last) { last.date <= date } else { true })
+        and (if before.closings.get(latest) is some(last) { last.date <= date } else { true })
     })
 
     kept_order =
       tx.keeps_rule("closings are numbered and dated in order, up to today", are_in_order)
     proved require kept_order
 
-    // With the rule on what a line tells, this lets nothing but a closing change what's admitted.
+    // With the rule on what a line tells, this lets nothing else change what's admitted.
     name_their_closing = history.all_changes(before.history, (_, _, line) => {
-      :admitted(number, _, _) = (line else return true).event else return true
-      closings.has(number) and not before.closings.has(number)
+      match (line else return true).event {
+        :admitted(number, _, _) => closings.has(number) and not before.closings.has(number)
+        :annulled(number, _, _) => is_annulling and number == latest
+        else => true
+      }
     })
 
-    kept_admissions = tx.keeps_rule("only a closing admits money", name_their_closing)
+    kept_admissions = tx.keeps_rule(
+      "only a closing admits money, and only its annulment takes it back",
+      name_their_closing,
+    )
     proved require kept_admissions
 
     // This has no guard, which would trim the whole fund twice more for each change.
@@ -245,8 +281,8 @@ fn State.has_own_ids(self) -> Bool {
   @investors.all().to_list().all(((id, investor)) => investor.id == id)
 }
 
-// Whether the admitted amounts are within their investors' terms, and add up to the last closing's
-// total.
+// Whether the admitted amounts are within their investors' terms, and add up to the total of the
+// latest closing that stands.
 pub spec fn State.admissions_hold(self) -> Bool {
   figures.is_admitted_total(@saved_investors(), @saved_admitted_total())
 }
@@ -261,7 +297,7 @@ fn State.has_sound_admissions(self) -> Bool {
 
 // `last_total`, for claims to speak of.
 pub spec fn State.saved_admitted_total(self) -> Int {
-  @closings.row(@closings.size())?.total else 0
+  @closings.row(@latest_number())?.total else 0
 }
 
 pub proof fn new_state_is_valid() { claim State {}.is_valid() and State {}.admissions_hold() }
@@ -358,16 +394,29 @@ fn State.admit_everyone(edit self, edit tx: Tx, number: Int, total: Int) {
     prove investor_rules.is_told_by(event, start.investors.row(id), raised, "")
     @investors.put(id, raised)
 
-    // `record` would trim the whole fund again for each line, to find the same total.
-    entry = Entry {
-      author_id: tx.user_id,
-      at: tx.now,
-      event,
-      total_before: total,
-      total_after: total,
-    }
+    @record_at_total(edit tx, id, event, total)
+  }
+}
 
-    @history.insert((id, tx.new_id()), entry)
+// Marks the closing as annulled, and takes back all that it added.
+pub fn State.annul(edit self, edit tx: Tx, number: Int, reason: AnnulmentReason) {
+  held = @closings.get(number) else panic("only a held closing is annulled")
+  @take_back(edit tx, number, held.rows, @usable_total())
+  annulment = Annulment { stamp: Stamp { by: tx.user_id, at: tx.now }, reason }
+  @closings.put(number, Held { ..held, annulment })
+}
+
+// Lowers each admitted amount to its row's "admitted before", with a line of history.
+fn State.take_back(edit self, edit tx: Tx, number: Int, rows: [Admission], total: Int) {
+  amounts_before = Map.of(rows, row => (copy row.id, row.before))
+  for id in @investors.all().keys() {
+    saved = @investors.get(id) else panic("no investor is deleted")
+    admitted = amounts_before.get(id) else saved.admitted
+    if admitted > saved.admitted { panic("no closing that stands has been taken back") }
+    if admitted == saved.admitted { continue }
+    event: Event = :annulled(number, saved.admitted - admitted, admitted)
+    @investors.put(id, Investor { ..saved, admitted })
+    @record_at_total(edit tx, id, event, total)
   }
 }
 
@@ -407,8 +456,33 @@ fn State.record(edit self, edit tx: Tx, investor_id: Str, take event: Event, tot
   @history.insert((investor_id, tx.new_id()), entry)
 }
 
-// The admitted total, which is 0 before the first closing.
-fn State.last_total(self) -> Int { @closings.get(@closings.size())?.total else 0 }
+// For a change that moves no usable amount. `record` would trim the whole fund again for each line,
+// to find the same total.
+fn State.record_at_total(edit self, edit tx: Tx, investor_id: Str, take event: Event, total: Int) {
+  entry = Entry {
+    author_id: tx.user_id,
+    at: tx.now,
+    event,
+    total_before: total,
+    total_after: total,
+  }
+
+  @history.insert((investor_id, tx.new_id()), entry)
+}
+
+fn State.is_annulled(self, number: Int) -> Bool {
+  @closings.read(number, held => held.annulment is not none) else false
+}
+
+// The number of the latest closing that stands, or 0 if none does.
+fn State.latest_number(self) -> Int {
+  var number = @closings.size()
+  while number > 0 and @is_annulled(number) { number -= 1 }
+  number
+}
+
+// The admitted total, which is 0 if no closing stands.
+fn State.last_total(self) -> Int { @closings.read(@latest_number(), held => held.total) else 0 }
 
 fn State.usable_total(self) -> Int {
   claim @has_total(result)

@@ -283,6 +283,9 @@ test "a signature that an earlier release left standing lasts until the next edi
 const admitted_rule =
   "what's admitted is within each investor's terms, and adds up to the last closing's total"
 
+const final_rule = "a held closing is never altered, except to annul it once"
+const money_rule = "only a closing admits money, and only its annulment takes it back"
+
 fn day(number: Int) -> time.Date {
   time.date(Moment.epoch()).plus_days(number) else panic("a day")
 }
@@ -315,7 +318,7 @@ fn edit_closing(edit db: State, number: Int, make_edit: fn(edit Held)) {
 }
 
 test "a held closing is never altered" {
-  rule: Text = "a held closing is never altered"
+  rule: Text = final_rule
   expect broken_after_closing("ada", :admin, db => db.closings.remove(1)) == rule
   expect broken_after_closing("ada", :admin, db => {
     edit_closing(edit db, 1, held => { held.rows[0].name = "Aspen" })
@@ -355,8 +358,7 @@ test "only a closing admits money, and its line says how much" {
     }) else ""
   })
 
-  expect broken_with
-    == ["only a closing admits money", "only a closing admits money", truth_rule, truth_rule]
+  expect broken_with == [money_rule, money_rule, truth_rule, truth_rule]
   expect broken_by("mia", :manager, alder(), Investor { ..birch(), admitted: 1 }) == truth_rule
 }
 
@@ -405,4 +407,74 @@ test "a closing admits nobody whose terms aren't signed and confirmed" {
     db.history.put(("1", "second"), Entry { ..entry("ada"), event: :admitted(1, 5, 5) })
     db.closings.insert(1, Held { date: day(0), stamp: stamp("ada"), total: 5, rows: [] })
   }) == truth_rule
+}
+
+// ## Annulments
+
+const annulment_rule =
+  "only an admin annuls a closing, in their own name, and only the latest that stands"
+
+// Annuls the closing as `user_id`, without the mutation's tests.
+fn annul_as(edit db: State, user_id: Str, number: Int) {
+  var tx = saved_state.fake_tx(user_id, Moment.epoch(), Role.admin.rank())
+  _ = tx.new_id()  // Each fake starts with the same id, which the closing's line already has.
+  db.annul(edit tx, number, "A slip")
+}
+
+// Today's closing added Birch's €5m.
+fn after_two_closings() -> State {
+  var db = after_a_closing()
+  hold_draft(edit db, "ada", day(0))
+  db
+}
+
+test "only an admin annuls a closing, in their own name, and only the latest that stands" {
+  both = after_two_closings()
+  expect broken_from(both, "ada", :admin, db => annul_as(edit db, "ada", 2)) is none
+  expect broken_from(both, "mia", :manager, db => annul_as(edit db, "mia", 2)) == annulment_rule
+  expect broken_from(both, "ada", :admin, db => {
+    annul_as(edit db, "ada", 2)
+    edit_closing(edit db, 2, held => { held.annulment = annulled_by("abe") })
+  }) == annulment_rule
+
+  expect broken_from(both, "ada", :admin, db => {
+    edit_closing(edit db, 1, held => { held.annulment = annulled_by("ada") })
+  }) == annulment_rule
+}
+
+fn annulled_by(user_id: Str) -> Annulment { Annulment { stamp: stamp(user_id), reason: "Wrong" } }
+
+test "annulling alters nothing else of a closing, and can't be undone or done again" {
+  var db = after_two_closings()
+  expect broken_from(db, "ada", :admin, changed => {
+    annul_as(edit changed, "ada", 2)
+    edit_closing(edit changed, 2, held => { held.rows.clear() })
+  }) == final_rule
+
+  annul_as(edit db, "ada", 2)
+  expect broken_from(db, "ada", :admin, changed => changed.closings.remove(2)) == final_rule
+  expect broken_from(db, "ada", :admin, changed => {
+    edit_closing(edit changed, 2, held => { held.annulment = each(none, some(annulled_by("ada"))) })
+  }) == final_rule
+}
+
+test "an annulment takes the money back, and its line says how much, and of which closing" {
+  both = after_two_closings()
+  mark = annulled_by("ada")
+  expect broken_from(both, "ada", :admin, db => {
+    edit_closing(edit db, 2, held => { held.annulment = mark })
+  }) == admitted_rule
+
+  broken_with = [
+    Event.annulled(2, 5_000_000, 0), :annulled(1, 5_000_000, 0), :annulled(2, 4_000_000, 0),
+    :annulled(2, 4_000_000, 1_000_000), :noted("Refunded"),
+  ].map(event => {
+    broken_from(both, "ada", :admin, db => {
+      edit_closing(edit db, 2, held => { held.annulment = mark })
+      db.investors.put("2", signed(birch()))
+      db.history.put(("2", "second"), Entry { ..entry("ada"), event })
+    }) else ""
+  })
+
+  expect broken_with == ["", money_rule, truth_rule, truth_rule, truth_rule]
 }

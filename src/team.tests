@@ -86,6 +86,20 @@ pub fn hold_closing(client: TestClient, date: time.Date = march(1)) {
   _ = client.send(Server.register.hold(Seen.of(draft_of(client)), date))
 }
 
+// The fund of `set_up_fund`, in which closing 1, two days ago, admitted Alder, Birch and Cedar for
+// €55m, €25m and €20m. Today's closing 2 added €11m for Damson, €5m for Birch and €4m for Cedar.
+pub fn set_up_two_closings(mia: TestClient, carl: TestClient, ada: TestClient) -> Map<Text, Text> {
+  ids = set_up_fund(mia, carl)
+  hold_closing(ada, march(-1))
+  move_to(mia, ids["Damson"], :signed)
+  hold_closing(ada)
+  ids
+}
+
+pub fn annul_closing(client: TestClient, number: Int) {
+  client.send(Server.register.annul(number, "Damson never signed"))
+}
+
 // A spreadsheet's lines, without their quotes.
 pub fn lines_of(client: TestClient, path: Str) -> List<Text> {
   client.get(path).body.replace("\"", "").lines().map(line => Text(line.trim()))

@@ -19,7 +19,7 @@ pub view Timeline(happenings: List<Happening>, names_investors: Bool = false) {
             <a href="/investors/{happening.investor_id}">{happening.investor}</a>
           }
           <p class="told">"{happening.by} {sentence(happening.event)}"</p>
-          if quotation(happening.event) is some(quoted) { <blockquote>{quoted}</blockquote> }
+          if quotation(happening) is some(quoted) { <blockquote>{quoted}</blockquote> }
           if happening.event is :edited(was, now) | :edited_and_unsigned(was, now)
               and was.wording != now.wording {
             <blockquote><WordingChange was={was.wording} now={now.wording}/></blockquote>
@@ -60,14 +60,17 @@ fn sentence(happened: Event) -> Text {
     :noted(_) => "wrote a note."
     :admitted(number, added, now) =>
       "held closing {number}, which added {euros(added)}. They're now admitted for {euros(now)}."
+    :annulled(number, taken_back, now) =>
+      "annulled closing {number}, which took back {euros(taken_back)}. They're now admitted for {euros(now)}."
   }
 }
 
-fn quotation(happened: Event) -> Text? {
-  match happened {
+fn quotation(happening: Happening) -> Text? {
+  match happening.event {
     :sent_back(said) | :noted(said) => copy said
     :added(promised) | :confirmed(promised) if not promised.wording.is_blank() =>
       copy promised.wording
+    :annulled(_, _, _) => copy happening.annulment_reason
     else => none
   }
 }
