@@ -23,7 +23,7 @@ pub fn check_terms(new_terms: Terms, admitted: Int, total: Int) {
   }
 
   if admitted == 0 { return }
-  lowest_limit = Percent.units((admitted * trimming.whole).ceil_div(total))
+  lowest_limit = lowest_limit_for(admitted, total)
   amount_is_low = new_terms.amount.euros < admitted
   limit_is_low = new_terms.limit is some(limit) and limit < lowest_limit
   var lowest = List<Text>()
@@ -40,4 +40,28 @@ pub fn check_terms(new_terms: Terms, admitted: Int, total: Int) {
     "They've been admitted for {euros(admitted)} of {euros(total)}, so {lowest.join(" and ")}.",
     field: if amount_is_low { "amount" } else { "limit" },
   )
+}
+
+// An annulment lowers the admitted total, so it can put someone over a limit that was cut after the
+// closing. `investors` and `total` are as it would leave them.
+pub fn check_annulment(number: Int, investors: [Investor], total: Int) {
+  over = investors.filter(it => {
+    it.is_admitted()
+      and it.terms.limit is some(limit)
+      and limit < lowest_limit_for(it.admitted, total)
+  })
+
+  if over.is_empty() { return }
+  needs = over.map(it => {
+    lowest = percent(lowest_limit_for(it.admitted, total))
+    "{it.terms.name} would have {euros(it.admitted)} of {euros(total)}, so their limit has to be at least {lowest}."
+  })
+
+  fail calls.invalid(
+    "Closing {number} can't be annulled while that would put anyone over their limit. {needs.join(" ")}"
+  )
+}
+
+fn lowest_limit_for(admitted: Int, total: Int) -> Percent {
+  Percent.units((admitted * trimming.whole).ceil_div(total))
 }

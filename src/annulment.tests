@@ -1,5 +1,5 @@
 // Annulling a closing. The cases start from `set_up_two_closings`.
-import calls { Seen }
+import calls { Edit, Seen }
 import tasks
 import server/scenarios { TestClient, kill, start }
 import ./account { signed_in }
@@ -12,8 +12,8 @@ import ./pipeline
 import ./register
 import ./review
 import ./team {
-  annul_closing, counsel, draft_of, hold_closing, lines_of, manager, march, move_to,
-  set_up_two_closings, submission_of,
+  annul_closing, change_terms, confirm_terms, terms_of, counsel, draft_of, hold_closing, lines_of,
+  manager, march, move_to, set_up_two_closings, submission_of,
 }
 
 // What Alder, Birch, Cedar, Damson and Elm are admitted for.
@@ -190,5 +190,55 @@ test "an investor who is back at nothing no longer holds up the next closing" wi
     expect file.progress.stage is :signed and file.matter.submission.verdict is :sent_back(_, _)
     expect totals(mia) == (100_000_000, AdmittedSoFar { total: 100_000_000, next: :adds(0) })
     expect drafted(mia).size == 3 and drafted(mia).all(((_, before, after)) => before == after)
+  })
+}
+
+test "an annulment is refused while it would put anyone over a limit that was cut since"
+    with scenarios {
+  is_confirmed = each(false, true)
+  play(() => {
+    (mia, carl, ada) = (manager(), counsel(), signed_in("admin"))
+    ids = set_up_two_closings(mia, carl, ada)
+    move_to(mia, ids["Elm"], :signed)
+    hold_closing(ada)
+
+    // Both are allowed of €160m, and neither is of €120m.
+    for cut in [terms_of("Alder", 55, 34.38), terms_of("Cedar", 30, 18.75)] {
+      change_terms(mia, ids[cut.name], cut)
+      if is_confirmed { confirm_terms(carl, ids[cut.name]) }
+    }
+
+    before = everything(mia)
+    expect annul_closing(ada, 3) fails e
+      and e.message
+        == "Closing 3 can't be annulled while that would put anyone over their limit. "
+          + "Alder would have €55,000,000 of €120,000,000, so their limit has to be at least 45.84%. "
+          + "Cedar would have €24,000,000 of €120,000,000, so their limit has to be at least 20%."
+    expect everything(mia) == before
+
+    change_terms(mia, ids["Cedar"], terms_of("Cedar", 30, 20))
+    change_terms(mia, ids["Alder"], terms_of("Alder", 55, 45.83))
+    expect annul_closing(ada, 3) fails e and e.message.ends_with("at least 45.84%.")
+    change_terms(mia, ids["Alder"], terms_of("Alder", 55, 45.84))
+    annul_closing(ada, 3)
+    expect amounts(mia) == [55_000_000, 30_000_000, 24_000_000, 11_000_000, 0]
+  })
+}
+
+test "of an annulment and a cut of a limit that race, just one goes through" with scenarios {
+  play(() => {
+    (mia, ada) = (manager(), signed_in("admin"))
+    alder = copy set_up_two_closings(mia, counsel(), ada)["Alder"]
+    cut = Edit.of(terms_of("Alder", 55), terms_of("Alder", 55, 45.84))
+    (was_annulled, was_cut) = simulate(
+      only: [],
+      () => tasks.all(
+        () => annul_closing(ada, 2) succeeds,
+        () => mia.send(Server.pipeline.edit_terms(alder, cut)) succeeds,
+      ),
+    )
+
+    expect was_annulled != was_cut
+    expect amounts(mia).sum() == if was_cut { 120_000_000 } else { 100_000_000 }
   })
 }

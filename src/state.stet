@@ -13,6 +13,7 @@ import ../share/amount { Amount }
 import ../share/event { Event }
 import ../share/roles { Role }
 import ../share/terms { name_key }
+import ./admitted { check_annulment }
 import ./closing
 import ./figures
 import ./fund_time
@@ -398,12 +399,14 @@ fn State.admit_everyone(edit self, edit tx: Tx, number: Int, total: Int) {
   }
 }
 
-// Marks the closing as annulled, and takes back all that it added.
+// Marks the closing as annulled, and takes back all that it added. If that's refused, the store
+// saves none of it.
 pub fn State.annul(edit self, edit tx: Tx, number: Int, reason: AnnulmentReason) {
   held = @closings.get(number) else panic("only a held closing is annulled")
   @take_back(edit tx, number, held.rows, @usable_total())
   annulment = Annulment { stamp: Stamp { by: tx.user_id, at: tx.now }, reason }
   @closings.put(number, Held { ..held, annulment })
+  check_annulment(number, @investors.all().values(), @last_total())
 }
 
 // Lowers each admitted amount to its row's "admitted before", with a line of history.

@@ -418,7 +418,7 @@ const annulment_rule =
 fn annul_as(edit db: State, user_id: Str, number: Int) {
   var tx = saved_state.fake_tx(user_id, Moment.epoch(), Role.admin.rank())
   _ = tx.new_id()  // Each fake starts with the same id, which the closing's line already has.
-  db.annul(edit tx, number, "A slip")
+  db.annul(edit tx, number, "A slip") catch refusal { panic("{refusal.message}") }
 }
 
 // Today's closing added Birch's €5m.
