@@ -148,6 +148,8 @@ blockquote { flex-basis: 100%; margin: .25rem 0 0; padding: .45rem .75rem; borde
 
 /* Closings */
 .draft > .row > h2 { margin: 0 }
+.annulled h2 > .badge { vertical-align: middle; font-family: var(--font-sans) }
+.annulled .stats > div > dd:first-of-type { color: var(--muted-foreground); text-decoration: line-through }
 .kind { margin-inline-start: .25rem }
 .holdups { margin-block: .5rem 0; overflow-wrap: anywhere }
 

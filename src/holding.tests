@@ -24,7 +24,7 @@ test "an admin is warned, mends the date, and holds two closings" with scenarios
     tab = ada.open_tab("/closings")
     tab.click("Hold this closing")
     expect tab.texts(css("dialog form > p")) == [
-      "A closing is final. It can't be changed or undone, and those it admits can't be withdrawn.",
+      "A closing is final unless an admin annuls it, which stays on record. It can't be changed, and those it admits can't be withdrawn while it stands.",
       "It adds €100,000,000, for an admitted total of €100,000,000.",
     ]
     tab.type("Date of the closing", "2027-03-02")

@@ -19,6 +19,7 @@ pub data HeldClosing {
   by: Text,
   rows: List<Admission>,
   annulled: Annulled?,
+  may_annul: Bool,
 }
 
 pub data Register {
@@ -38,6 +39,7 @@ export query read(user: User, db: State) -> Register {
   }
 
   me = state.viewer(user)
+  latest = db.last_closing_number(me)
   held = db.all_closings(me).map(((number, saved)) => HeldClosing {
     number,
     date: saved.date,
@@ -48,6 +50,7 @@ export query read(user: User, db: State) -> Register {
       at: it.stamp.at,
       reason: it.reason,
     }),
+    may_annul: number == latest and me.may(:annul_closing),
   })
 
   Register { draft: drafting.draft(db.all_investors(me)), held, may_hold: me.may(:hold_closing) }

@@ -5,7 +5,7 @@ import locale
 import time
 import ../../share/amount { euros }
 import ../../src/drafting { Draft }
-import ../../src/register { HeldClosing }
+import ../../src/register { AnnulmentReason, HeldClosing }
 import ./admissions { Admissions, Holdups }
 import ./layout { Field, FormDialog, Shell }
 
@@ -57,7 +57,8 @@ view NextClosing(draft: Draft, number: Int, may_hold: Bool) {
       <h2>"Hold closing {number}"</h2>
       <form on.submit={hold(form)} data-never-store="">
         <p class="alert warning">
-          "A closing is final. It can't be changed or undone, and those it admits can't be withdrawn."
+          "A closing is final unless an admin annuls it, which stays on record. "
+          "It can't be changed, and those it admits can't be withdrawn while it stands."
         </p>
         if draft is :rows(rows) {
           <p>
@@ -76,21 +77,73 @@ view NextClosing(draft: Draft, number: Int, may_hold: Bool) {
 }
 
 view PastClosing(held: HeldClosing) {
-  <section class="held">
+  var is_annulling = false
+
+  <section class="held" class.annulled={held.annulled is not none}>
     <div class="row">
       <hgroup>
-        <h2>"Closing {held.number}"</h2>
+        <h2>
+          "Closing {held.number}"
+          if held.annulled is not none { " " <span class="badge danger">"Annulled"</span> }
+        </h2>
         <p>"{locale.date(held.date)}, held by {held.by}"</p>
       </hgroup>
-      <a
-        class="button ghost end"
-        href="/closings/{held.number}/rows.csv"
-        download=""
-        aria-label="Download closing {held.number}"
-      >
-        <Icon name={icons.download}/>"Download"
-      </a>
+      <div class="row end">
+        if held.may_annul {
+          <button class="ghost" aria-label="Annul closing {held.number}" on.click={@is_annulling = true}>
+            <Icon name={icons.ban}/>"Annul"
+          </button>
+        }
+        <a
+          class="button ghost"
+          href="/closings/{held.number}/rows.csv"
+          download=""
+          aria-label="Download closing {held.number}"
+        >
+          <Icon name={icons.download}/>"Download"
+        </a>
+      </div>
     </div>
+    if held.annulled is some(annulled) {
+      <div class="verdict">
+        <span class="status danger">
+          "Annulled by {annulled.by} on {locale.date_time(annulled.at)}"
+        </span>
+        <blockquote>{annulled.reason}</blockquote>
+      </div>
+    }
     <Admissions admissions={held.rows} label="Closing {held.number}" added="Added"/>
   </section>
+
+  // This stays open if another admin holds or annuls a closing, so that the refusal can say so.
+  if @is_annulling { <AnnulDialog held={held} on.close={@is_annulling = false}/> }
+}
+
+view AnnulDialog(held: HeldClosing, on.close) {
+  action annul(reason: AnnulmentReason) {
+    skip if running
+
+    await Server.register.annul(held.number, reason)
+    await on.close()
+  }
+
+  <FormDialog label="Annul closing {held.number}" on.close={on.close()}>
+    <h2>"Annul closing {held.number}"</h2>
+    <form on.submit={annul(form)} data-never-store="">
+      <p class="alert warning">
+        "It stays on record as annulled, and can't be brought back. No terms or signatures change."
+      </p>
+      <p>
+        "This takes back {euros(held.rows.sum(row => row.added()))}, "
+        "and leaves {euros(held.rows.sum(row => row.before))} admitted."
+      </p>
+      <div>
+        <label>"Reason" <textarea name="reason" rows="3" required autofocus></textarea></label>
+      </div>
+      <footer>
+        <button type="button" on.click={on.close()}>"Cancel"</button>
+        <button class="danger">"Annul it"</button>
+      </footer>
+    </form>
+  </FormDialog>
 }
