@@ -17,7 +17,7 @@ pub data Release { id: Text, name: Text, euros: Int }
 // The closing with this investor, against the one without.
 pub data Impact { needs: Needs, preview: Preview, releases: List<Release> }
 
-// What one closing added to an investor's admitted amount.
+// What one closing that stands added to an investor's admitted amount.
 pub data Addition { key closing: Int, euros: Int }
 
 pub data Dossier {
@@ -78,6 +78,7 @@ export query open(user: User, db: State, now: Now, id: Text) -> Dossier {
 fn additions(db: State, me: Teammate, id: Str) -> List<Addition> {
   db.history_of(me, id).reversed().filter_map(((_, entry)) => {
     :admitted(number, euros, _) = entry.event else return none
+    if db.annulment_of(me, number) is not none { return none }
     some(Addition { closing: number, euros })
   })
 }

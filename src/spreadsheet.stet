@@ -23,7 +23,8 @@ pub fn add_downloads(edit router: backend.Router) {
     me = downloader(user)
     database.read(request, db => {
       held = error.found(db.held_closing(me, number))
-      sheets.download("closing-{number}.csv", closing_sheet(held.rows))
+      mark = if held.annulment is none { "" } else { "-annulled" }
+      sheets.download("closing-{number}{mark}.csv", closing_sheet(held.rows))
     })
   })
 }

@@ -4,8 +4,8 @@ import ./account { joined, signed_in }
 import ./main { play }
 import ./people { invited }
 import ./team {
-  change_terms, confirm_terms, counsel, hold_closing, lines_of, manager, move_to, set_up_fund,
-  terms_of,
+  annul_closing, set_up_two_closings, change_terms, confirm_terms, counsel, hold_closing, lines_of,
+  manager, move_to, set_up_fund, terms_of,
 }
 
 test "the team can download every investor's figures, and nobody else can" with scenarios {
@@ -63,6 +63,19 @@ test "the team can download each closing as it was held, and nobody else can"
       path: Text = "/closings/{number}/rows.csv"
       expect vera.get(path).status() == if number is 1 | 2 { 200 } else { 404 }
       expect (stranger.get(path).status(), anonymous().get(path).status()) == (403, 401)
+    }
+  })
+}
+
+test "an annulled closing's download has the same rows, and says so in its name" with scenarios {
+  play(() => {
+    (mia, ada) = (manager(), signed_in("admin"))
+    _ = set_up_two_closings(mia, counsel(), ada)
+    as_held = lines_of(mia, "/closings/2/rows.csv")
+    annul_closing(ada, 2)
+    expect as_held.size == 5 and lines_of(mia, "/closings/2/rows.csv") == as_held
+    for (number, name) in [(1, "closing-1.csv"), (2, "closing-2-annulled.csv")] {
+      expect mia.get("/closings/{number}/rows.csv").header("content-disposition").contains(name)
     }
   })
 }
