@@ -13,5 +13,5 @@ pub type Event =
   | planned(FollowUp)
   | handed_over(manager: Text)
   | noted(Text)
-  | admitted(closing: Int, added: Int, now: Int)  // A closing gave them more.
+  | admitted(closing: Int, added: Int, now: Int)       // A closing gave them more.
   | annulled(closing: Int, taken_back: Int, now: Int)  // The reason is saved with the closing.

@@ -113,6 +113,9 @@ pub fn State.last_closing(self, _teammate: Teammate) -> Held? { @closings.get(@l
 // Its number, or 0 if none stands.
 pub fn State.last_closing_number(self, _teammate: Teammate) -> Int { @latest_number() }
 
+// An annulled closing stays on record, so its number isn't used again.
+pub fn State.next_closing_number(self, _teammate: Teammate) -> Int { @closings.size() + 1 }
+
 pub fn State.annulment_of(self, _teammate: Teammate, number: Int) -> Annulment? {
   try @closings.read(number, held => copy held.annulment)
 }

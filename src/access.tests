@@ -7,7 +7,7 @@ import ./account { joined, signed_in }
 import ./main { play }
 import ./people { id_of, invited }
 import ./team {
-  add_signed, assignment_of, confirm_terms, counsel, draft_of, hold_closing, march, move_to,
+  add_signed, assignment_of, confirm_terms, counsel, hold_closing, march, move_to, next_closing,
   submission_of, terms_of,
 }
 import ./pipeline
@@ -51,7 +51,7 @@ test "only an admin can tell what a member's email address is" with scenarios {
     )
     terms = terms_of("Alder", 9)
     _ = bo.post_call(Server.pipeline.edit_terms("some-id", Edit.of(terms, terms)))
-    _ = bo.post_call(Server.register.hold(Seen.of(draft_of(bo)), march(1)))
+    _ = bo.post_call(Server.register.hold(Seen.of(next_closing(bo)), march(1)))
   })
 }
 
@@ -61,7 +61,7 @@ test "nobody outside the team can tell what's been promised, or by whom" with sc
     (mia, stranger) = (invited("mia", :manager).0, joined("stranger"))
     id = add_signed(mia, counsel(), terms_of("Alder", 9))
     hold_closing(signed_in("admin"))
-    draft = draft_of(mia)
+    draft = next_closing(mia)
     _ = worlds.secretly_either(
       owner: mia,
       outsiders: [copy stranger, anonymous()],

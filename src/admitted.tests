@@ -14,7 +14,7 @@ import ./pipeline
 import ./register
 import ./team {
   add_signed, change_terms, confirm_terms, counsel, draft_of, hold_closing, lines_of, manager,
-  march, move_to, set_up_fund, terms_of,
+  march, move_to, next_closing, set_up_fund, terms_of,
 }
 
 fn promising(name: Str, amount: Int, limit: terms.Limit?) -> Terms {
@@ -108,7 +108,7 @@ test "of a closing and a withdrawal or a cut that race, just one goes through" w
   play(() => {
     (mia, ada) = (manager(), signed_in("admin"))
     birch = copy set_up_fund(mia, counsel())["Birch"]
-    (draft, progress) = (draft_of(ada), copy mia.send(Server.dossier.open(birch)).progress)
+    (draft, progress) = (next_closing(ada), copy mia.send(Server.dossier.open(birch)).progress)
     cut = Edit.of(progress.terms, terms_of("Birch", 24, 25))
     (was_held, was_changed) = simulate(
       only: [],

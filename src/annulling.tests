@@ -51,6 +51,10 @@ test "an admin annuls one closing and then the other, and both stay on the scree
       == ["€0", "€120,000,000", "4 newcomers, 0 top-ups", "€120,000,000"]
     wait(5s)
     expect overview_tab.texts(css(".headline .total")) == ["€120,000,000"]
+
+    tab.click("Hold this closing")
+    tab.click("Hold it")
+    expect tab.texts(css("section h2"))[..2] == ["Draft of closing 4", "Closing 3"]
   })
 }
 

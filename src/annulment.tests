@@ -12,8 +12,8 @@ import ./pipeline
 import ./register
 import ./review
 import ./team {
-  annul_closing, change_terms, confirm_terms, terms_of, counsel, draft_of, hold_closing, lines_of,
-  manager, march, move_to, set_up_two_closings, submission_of,
+  annul_closing, change_terms, confirm_terms, counsel, draft_of, hold_closing, lines_of, manager,
+  march, move_to, next_closing, set_up_two_closings, submission_of, terms_of,
 }
 
 // What Alder, Birch, Cedar, Damson and Elm are admitted for.
@@ -147,7 +147,7 @@ test "of an annulment and the next closing that race, just one goes through" wit
   play(() => {
     (mia, ada, abe) = (manager(), signed_in("admin"), invited("abe", :admin).0)
     move_to(mia, set_up_two_closings(mia, counsel(), ada)["Elm"], :signed)
-    seen = Seen.of(draft_of(abe))
+    seen = Seen.of(next_closing(abe))
     (was_annulled, was_held) = simulate(
       only: [],
       () => tasks.all(
@@ -240,5 +240,20 @@ test "of an annulment and a cut of a limit that race, just one goes through" wit
 
     expect was_annulled != was_cut
     expect amounts(mia).sum() == if was_cut { 120_000_000 } else { 100_000_000 }
+  })
+}
+
+test "a late request to hold a closing doesn't bring it back once it's annulled" with scenarios {
+  play(() => {
+    (mia, ada, abe) = (manager(), signed_in("admin"), invited("abe", :admin).0)
+    move_to(mia, set_up_two_closings(mia, counsel(), ada)["Elm"], :signed)
+    (late, rows) = (Seen.of(next_closing(abe)), drafted(abe))
+    hold_closing(ada)
+    annul_closing(ada, 3)
+    expect drafted(abe) == rows
+    expect abe.send(Server.register.hold(late, march(1))) fails e
+      and e.message == "The draft changed after you opened it. Read it again."
+    hold_closing(abe)
+    expect standing(mia) == [4, 2, 1]
   })
 }

@@ -8,15 +8,14 @@ import ../share/event { Event }
 import ../share/stage { Stage }
 import ../share/terms { Limit, Terms }
 import ./account { signed_in }
-import ./drafting { Draft }
 import ./history
 import ./main { play }
 import ./overview
 import ./people { id_of, invited }
 import ./pipeline
-import ./register
+import ./register { Upcoming }
 import ./review
-import ./team { assignment_of, draft_of, lines_of, march, submission_of }
+import ./team { assignment_of, lines_of, march, next_closing, submission_of }
 import ./dossier
 
 type Person = ada | mia | max | carl | vera
@@ -212,7 +211,7 @@ fn Model.apply(edit self, by: Person, deed: Deed, at: Int, id: Str) {
 }
 
 // Returns the id of the investor that it was done to.
-fn send(client: TestClient, deed: Deed, row: Row, max_id: Str, drafts: [Draft]) -> Text {
+fn send(client: TestClient, deed: Deed, row: Row, max_id: Str, drafts: [Upcoming]) -> Text {
   id = row.id
   match deed {
     :add(offer) => return client.send(Server.pipeline.add(offer.terms()))
@@ -255,7 +254,7 @@ fn expect_same(model: Model, reader: TestClient) {
   book = reader.send(Server.register.read())
   expect book.held.reversed().map(it => copy it.rows) == model.closings
   expect listed.sum(it => it.admitted) == model.admitted_total()
-  match book.draft {
+  match book.next.draft {
     :rows(drafted) => expect model.draft() == drafted
     :held_up(holdups) => {
       named = holdups.map(
@@ -347,10 +346,10 @@ fn play_beside_model(steps: [Step]) {
       invited("vera", :viewer).0,
     ]
 
-    var model = Model {}, drafts = List<Draft>()
+    var model = Model {}, drafts = List<Upcoming>()
     for step in steps {
       model.drafts.push(model.draft())
-      drafts.push(draft_of(clients[Int(Person.ada)]))
+      drafts.push(next_closing(clients[Int(Person.ada)]))
       at = Int(step.row) % max(model.rows.size, 1)
       row = copy model.rows.get(at) else Row {
         id: "",

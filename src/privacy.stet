@@ -9,11 +9,10 @@ import ../share/roles { Role }
 import ../share/stage { Stage }
 import ../share/terms { Terms }
 import ./dossier
-import ./drafting { Draft }
 import ./history { Note }
 import ./overview { FundDetails }
 import ./pipeline { Assignment, Progress }
-import ./register { AnnulmentReason }
+import ./register { AnnulmentReason, Upcoming }
 import ./review { Reason, Submission }
 import ./state { State }
 import ./what_if { Newcomer }
@@ -41,7 +40,7 @@ pub type Mutation =
   | confirm(Seen<Submission>)
   | send_back(seen: Seen<Submission>, reason: Reason)
   | add_note(id: Text, note: Note)
-  | hold(seen: Seen<Draft>, date: time.Date)
+  | hold(seen: Seen<Upcoming>, date: time.Date)
   | annul(number: Int, reason: AnnulmentReason)
 
 pub fn no_query_answers_an_outsider(user: User, db: State, now: Now, query: Query) -> Bool

@@ -22,15 +22,26 @@ pub data HeldClosing {
   may_annul: Bool,
 }
 
+// What an admin saw when they held a closing. An annulment can bring the same rows back, so without
+// the number, a late request would hold the annulled closing again.
+pub data Upcoming { number: Int, draft: Draft }
+
+fn upcoming(db: State, me: Teammate) -> Upcoming {
+  Upcoming { number: db.next_closing_number(me), draft: drafting.draft(db.all_investors(me)) }
+}
+
 pub data Register {
-  draft: Draft,
+  next: Upcoming,
   held: List<HeldClosing>,  // The newest comes first.
   may_hold: Bool,
 }
 
 export query read(user: User, db: State) -> Register {
   claim succeeds == (roles.with_rank(user.role) is not :waiting)
-  claim if succeeds { drafting.is_draft_of(db.saved_investors(), result.draft) }
+  claim if succeeds {
+    drafting.is_draft_of(db.saved_investors(), result.next.draft)
+  }
+
   claim if succeeds {
     every shown in result.held {
       db.saved_closing(shown.number) is some(saved)
@@ -53,7 +64,7 @@ export query read(user: User, db: State) -> Register {
     may_annul: number == latest and me.may(:annul_closing),
   })
 
-  Register { draft: drafting.draft(db.all_investors(me)), held, may_hold: me.may(:hold_closing) }
+  Register { next: upcoming(db, me), held, may_hold: me.may(:hold_closing) }
 }
 
 // The date that a closing has unless the admin changes it.
@@ -64,22 +75,22 @@ export query today(user: User, now: Now) -> time.Date {
 
 const has_changed = "The draft changed after you opened it. Read it again."
 
-// Returns the closing's number. A draft needs no revision: a closing changes its own rows for good,
-// so a late request can't hold it twice.
-export mutation hold(edit db: State, edit tx: Tx, seen: Seen<Draft>, date: time.Date) -> Int {
+// Returns the closing's number.
+export mutation hold(edit db: State, edit tx: Tx, seen: Seen<Upcoming>, date: time.Date) -> Int {
   // `State.rules` says that a closing's rows are what it admits.
   claim if succeeds {
     (old db).saved_closing(result) is none
       and db.saved_closing(result) is some(held)
-      and seen.value == :rows(held.rows)
+      and seen.value.number == result
+      and seen.value.draft == :rows(held.rows)
       and held.date == date
       and any row in held.rows { row.after > row.before }
   }
 
   me = state.actor(tx)
   me.permit(:hold_closing)
-  draft = drafting.draft(db.all_investors(me))
-  rows = match draft {
+  next = upcoming(db, me)
+  rows = match next.draft {
     :rows(rows) => rows
     :held_up(holdups) => {
       reasons = holdups.map(it => "{it.name} needs {it.needs.label}.")
@@ -87,7 +98,7 @@ export mutation hold(edit db: State, edit tx: Tx, seen: Seen<Draft>, date: time.
     }
   }
 
-  seen.check_unchanged(draft, message: has_changed)
+  seen.check_unchanged(next, message: has_changed)
   if not rows.any(row => row.added() > 0) { fail calls.invalid("This closing would add nothing.") }
   check_date(date, fund_time.today(tx.now), db.last_closing(me)?.date)
   db.hold(edit tx, date, rows)

@@ -10,7 +10,7 @@ import ./history
 import ./review
 import ./team {
   add_signed, change_terms, confirm_terms, counsel, draft_of, hold_closing, manager, march, move_to,
-  set_up_fund, submission_of, terms_of,
+  next_closing, set_up_fund, submission_of, terms_of,
 }
 
 // Each row's cells, joined.
@@ -139,7 +139,7 @@ test "a draft that has changed is refused, and of two admins who hold one at onc
     ids = set_up_fund(mia, counsel())
     hold_closing(ada)
     move_to(mia, ids["Damson"], :signed)
-    stale = Seen.of(draft_of(ada))
+    stale = Seen.of(next_closing(ada))
     move_to(mia, ids["Elm"], :signed)
     expect ada.send(Server.register.hold(stale, march(1))) fails e and e.message == has_changed
     rows: List<Text> = [
@@ -148,7 +148,7 @@ test "a draft that has changed is refused, and of two admins who hold one at onc
     ]
     expect drafted(ada) == rows
 
-    seen = Seen.of(draft_of(ada))
+    seen = Seen.of(next_closing(ada))
     mia.send(Server.history.add_note(ids["Birch"], "Called"))
     change_terms(mia, ids["Fir"], terms_of("Fir", 23))
     (by_ada, by_abe) = simulate(
@@ -174,9 +174,9 @@ test "a closing waits for an admitted investor's terms, and an earlier one keeps
     hold_closing(ada)
     first = copy held(mia)[0]
     move_to(mia, ids["Damson"], :signed)
-    stale = Seen.of(draft_of(ada))
+    stale = Seen.of(next_closing(ada))
     carl.send(Server.review.send_back(Seen.of(submission_of(carl, cedar)), "Wrong entity"))
-    for seen in [stale, Seen.of(draft_of(ada))] {
+    for seen in [stale, Seen.of(next_closing(ada))] {
       expect ada.send(Server.register.hold(seen, march(1))) fails e
         and e.message == "There's no draft to hold. Cedar needs counsel's confirmation."
     }

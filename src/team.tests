@@ -80,10 +80,14 @@ pub fn march(day: Int) -> time.Date {
   time.Date.parse("2027-02-28")?.plus_days(day) else panic("there's such a day")
 }
 
-pub fn draft_of(client: TestClient) -> Draft { copy client.send(Server.register.read()).draft }
+pub fn next_closing(client: TestClient) -> register.Upcoming {
+  copy client.send(Server.register.read()).next
+}
+
+pub fn draft_of(client: TestClient) -> Draft { copy next_closing(client).draft }
 
 pub fn hold_closing(client: TestClient, date: time.Date = march(1)) {
-  _ = client.send(Server.register.hold(Seen.of(draft_of(client)), date))
+  _ = client.send(Server.register.hold(Seen.of(next_closing(client)), date))
 }
 
 // The fund of `set_up_fund`, in which closing 1, two days ago, admitted Alder, Birch and Cedar for

@@ -22,11 +22,12 @@ with tempfile.TemporaryDirectory() as folder:
         admin.call("account/sign_in", email="admin@example.com", password=PASSWORD)
         overview, register = admin.call("overview/read"), admin.call("register/read")
         assert overview["today"]["closing"]["total"] == 100_000_000 and not overview.get("admitted")
+        rows = register["next"]["draft"]["rows"]
         assert register["held"] == [] and admitted(admin) == [0] * 6
-        assert [(row["name"], row["before"], row["after"]) for row in register["draft"]["rows"]] == [
+        assert [(row["name"], row["before"], row["after"]) for row in rows] == [
             ("Alder", 0, 55_000_000), ("Birch", 0, 25_000_000), ("Cedar", 0, 20_000_000)]
-        admin.call("register/hold", seen=register["draft"], date=admin.call("register/today"))
+        admin.call("register/hold", seen=register["next"], date=admin.call("register/today"))
 
     with serving(folder):
         assert admitted(admin) == [55_000_000, 25_000_000, 20_000_000, 0, 0, 0]
-        assert admin.call("register/read")["held"][0]["rows"] == register["draft"]["rows"]
+        assert admin.call("register/read")["held"][0]["rows"] == rows

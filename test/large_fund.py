@@ -92,11 +92,11 @@ def check(admin, counsel):
 def check_closing(admin, promises):
     total = trim_repeatedly(promises)
     usable = [min(euros, total * (share or 10_000) // 10_000) for euros, share in promises]
-    draft, today = admin.call("register/read")["draft"], admin.call("register/today")
+    upcoming, today = admin.call("register/read")["next"], admin.call("register/today")
     began = time.monotonic()
-    admin.call("register/hold", seen=draft, date=today)
+    admin.call("register/hold", seen=upcoming, date=today)
     print(f"A closing of {len(promises)} rows took {time.monotonic() - began:.2f} s.")
-    assert admin.call("register/read")["held"][0]["rows"] == draft["rows"]
+    assert admin.call("register/read")["held"][0]["rows"] == upcoming["draft"]["rows"]
     admitted = [investor["admitted"] for investor in admin.call("pipeline/list")["investors"]]
     assert admitted == usable + [0] * (len(admitted) - len(usable))
 

@@ -4,8 +4,7 @@ import icons { Icon }
 import locale
 import time
 import ../../share/amount { euros }
-import ../../src/drafting { Draft }
-import ../../src/register { AnnulmentReason, HeldClosing }
+import ../../src/register { AnnulmentReason, HeldClosing, Upcoming }
 import ./admissions { Admissions, Holdups }
 import ./layout { Field, FormDialog, Shell }
 
@@ -19,12 +18,12 @@ view ClosingsScreen() at "/closings" in Shell {
       <p>"Each admits investors for what's usable that day, and tops up those who were trimmed."</p>
     </hgroup>
   </header>
-  <NextClosing draft={@book.draft} number={@book.held.size + 1} may_hold={@book.may_hold}/>
+  <NextClosing next={@book.next} may_hold={@book.may_hold}/>
   for held in @book.held { <PastClosing held={held}/> }
 }
 
-view NextClosing(draft: Draft, number: Int, may_hold: Bool) {
-  live decision = calls.deciding_on(draft)
+view NextClosing(next: Upcoming, may_hold: Bool) {
+  live decision = calls.deciding_on(next)
   var default_date: time.Date? = none  // The dialog is open while there is one.
 
   action hold(date: time.Date) {
@@ -36,15 +35,15 @@ view NextClosing(draft: Draft, number: Int, may_hold: Bool) {
 
   <section class="draft">
     <div class="row">
-      <h2>"Draft of closing {number}"</h2>
-      if may_hold and draft is :rows(_) {
+      <h2>"Draft of closing {next.number}"</h2>
+      if may_hold and next.draft is :rows(_) {
         // The screen may have been open since yesterday, so this asks for the date afresh.
         <button class="primary end" on.click={@default_date = await Server.register.today()}>
           <Icon name={icons.book_check}/>"Hold this closing"
         </button>
       }
     </div>
-    match draft {
+    match next.draft {
       :rows(rows) => <Admissions admissions={rows} label="Draft" added="Added now"/>
       :held_up(holdups) => {
         <p class="alert warning">"There's no draft until every admitted investor counts again."</p>
@@ -53,14 +52,14 @@ view NextClosing(draft: Draft, number: Int, may_hold: Bool) {
     }
   </section>
   if @default_date is some(today) {
-    <FormDialog label="Hold closing {number}" on.close={@default_date = none}>
-      <h2>"Hold closing {number}"</h2>
+    <FormDialog label="Hold closing {next.number}" on.close={@default_date = none}>
+      <h2>"Hold closing {next.number}"</h2>
       <form on.submit={hold(form)} data-never-store="">
         <p class="alert warning">
           "A closing is final unless an admin annuls it, which stays on record. "
           "It can't be changed, and those it admits can't be withdrawn while it stands."
         </p>
-        if draft is :rows(rows) {
+        if next.draft is :rows(rows) {
           <p>
             "It adds {euros(rows.sum(row => row.added()))}, "
             "for an admitted total of {euros(rows.sum(row => row.after))}."
@@ -90,7 +89,11 @@ view PastClosing(held: HeldClosing) {
       </hgroup>
       <div class="row end">
         if held.may_annul {
-          <button class="ghost" aria-label="Annul closing {held.number}" on.click={@is_annulling = true}>
+          <button
+            class="ghost"
+            aria-label="Annul closing {held.number}"
+            on.click={@is_annulling = true}
+          >
             <Icon name={icons.ban}/>"Annul"
           </button>
         }
@@ -116,7 +119,9 @@ view PastClosing(held: HeldClosing) {
   </section>
 
   // This stays open if another admin holds or annuls a closing, so that the refusal can say so.
-  if @is_annulling { <AnnulDialog held={held} on.close={@is_annulling = false}/> }
+  if @is_annulling {
+    <AnnulDialog held={held} on.close={@is_annulling = false}/>
+  }
 }
 
 view AnnulDialog(held: HeldClosing, on.close) {

@@ -60,8 +60,7 @@ fn sentence(happened: Event) -> Text {
     :noted(_) => "wrote a note."
     :admitted(number, added, now) =>
       "held closing {number}, which added {euros(added)}. They're now admitted for {euros(now)}."
-    :annulled(number, taken_back, now) =>
-      "annulled closing {number}, which took back {euros(taken_back)}. They're now admitted for {euros(now)}."
+    :annulled(number, taken_back, now) => "annulled closing {number}, which took back {euros(taken_back)}. They're now admitted for {euros(now)}."
   }
 }
 
