@@ -73,6 +73,7 @@ test "nobody outside the team can tell what's been promised, or by whom" with sc
     fund = mia.send(Server.overview.read()).fund
     _ = stranger.post_call(Server.overview.set_fund(Edit.of(fund, fund)))
     _ = stranger.post_call(Server.register.hold(Seen.of(draft), march(1)))
+    _ = stranger.post_call(Server.register.annul(1, "A slip"))
 
     // A name that's taken would give an investor away.
     _ = stranger.post_call(Server.pipeline.add(terms_of("Birch", 1)))

@@ -9,7 +9,7 @@ import ./main { play }
 import ./people { id_of, invited }
 import ./pipeline
 import ./review
-import ./team { add_signed, counsel, hold_closing, terms_of }
+import ./team { add_signed, annul_closing, counsel, hold_closing, terms_of }
 
 type Deed =
   | write_9m
@@ -101,5 +101,19 @@ test "a closing stops no late decision but one that would move an investor it ad
     on_screen = office.open(add_signed(ada, office.carl, terms_of("Alder", 9)))
     hold_closing(ada)
     expect (office.send(decision, on_screen) succeeds) == (decision is not :take_signature_back)
+  })
+}
+
+test "an annulment stops no late decision" with scenarios {
+  decision = each(Deed.send_back, Deed.hand_to_max, Deed.write_90m, Deed.take_signature_back)
+  play(() => {
+    ada = signed_in("admin")
+    (ada_id, max_id) = (id_of(ada, "admin"), invited("max", :manager).1)
+    office = Office { ada, carl: counsel(), ada_id, max_id }
+    id = add_signed(ada, office.carl, terms_of("Alder", 9))
+    hold_closing(ada)
+    on_screen = office.open(id)
+    annul_closing(ada, 1)
+    expect office.send(decision, on_screen) succeeds
   })
 }

@@ -27,6 +27,8 @@ data Offer { name: Name, tens: Int where 1 <= it <= 9, share: Share }
 
 type StepsAgo = Int where 1 <= it <= 3
 
+type ClosingNumber = Int where 1 <= it <= 4
+
 type Deed =
   | add(Offer)
   | edit_terms(Offer)
@@ -38,6 +40,8 @@ type Deed =
   | note
   | hold
   | hold_as_seen(StepsAgo)
+  | annul_latest
+  | annul(ClosingNumber)
 
 // With no `by`, it's someone who would usually do that, so that most steps are accepted.
 data Step { deed: Deed, row: u8, by: Person? }
@@ -58,7 +62,8 @@ type Model {
   rows: List<Row> = [],
   history: List<Told> = [],
   closings: List<List<Admission>> = [],
-  drafts: List<List<Admission>?> = [],  // as it was before each step
+  annulled: Set<Int> = Set(),
+  drafts: List<(Int, List<Admission>?)> = [],  // its number and rows before each step
 }
 
 fn Offer.terms(self) -> Terms {
@@ -94,7 +99,14 @@ fn Row.counts(self) -> Bool { @is_confirmed and @stage is :signed }
 
 fn Model.total(self) -> Int { trim_repeatedly(@rows).sum() }
 
-fn Model.admitted_total(self) -> Int { @closings.last()?.sum(row => row.after) else 0 }
+// The number of the latest closing that stands.
+fn Model.latest(self) -> Int? {
+  List.filled_by(@closings.size, i => i + 1).filter(number => not @annulled.has(number)).max()
+}
+
+fn Model.admitted_total(self) -> Int {
+  @closings[(@latest() else return 0) - 1].sum(row => row.after)
+}
 
 fn Model.holding_up(self) -> List<Row> {
   @rows.filter(row => row.admitted > 0 and not row.counts())
@@ -112,6 +124,8 @@ fn Model.draft(self) -> List<Admission>? {
 
   drafted.sorted_by(row => (row.before - row.after, copy row.name))
 }
+
+fn Model.next(self) -> (Int, List<Admission>?) { (@closings.size + 1, @draft()) }
 
 fn Model.would_add(self) -> Bool { @draft()?.any(row => row.after > row.before) == true }
 
@@ -133,6 +147,26 @@ fn Model.hold(edit self) {
   @closings.push(drafted)
 }
 
+fn Model.annul(edit self) {
+  (number, total) = (@latest() else panic("no closing stands"), @total())
+  for edit row in @rows {
+    before = @closings[number - 1].first_where(it => it.id == row.id)?.before else 0
+    was = replace(edit row.admitted, before)
+    if before == was { continue }
+    event: Event = :annulled(number, was - before, before)
+    @history.push(Told { id: row.id, event, by: "Admin", before: total, after: total })
+  }
+
+  @annulled.add(number)
+}
+
+fn Model.can_annul(self, number: Int?) -> Bool {
+  if number is none or number != @latest() { return false }
+  var then = copy self
+  then.annul()
+  then.rows.all(row => then.fits(row.admitted, row.terms))
+}
+
 fn Model.is_taken(self, name: Name, except_id: Str) -> Bool {
   @rows.any(row => row.terms.name == name.name and row.id != except_id)
 }
@@ -150,8 +184,9 @@ fn Model.allows(self, by: Person, deed: Deed, row: Row) -> Bool {
     :send_back => may_review
     :note => by is not :vera
     :hold => by is :ada and @would_add()
-    :hold_as_seen(ago) =>
-      by is :ada and @would_add() and @drafts[@drafts.size - 1 - ago] == @draft()
+    :hold_as_seen(ago) => by is :ada and @would_add() and @drafts[@drafts.size - 1 - ago] == @next()
+    :annul_latest => by is :ada and @can_annul(@latest())
+    :annul(number) => by is :ada and @can_annul(number)
   }
 }
 
@@ -204,6 +239,7 @@ fn Model.apply(edit self, by: Person, deed: Deed, at: Int, id: Str) {
     }
     :note => :noted("Called")
     :hold | :hold_as_seen(_) => return @hold()
+    :annul_latest | :annul(_) => return @annul()
   }
 
   name = if by is :ada { "Admin" } else { by.name }
@@ -233,6 +269,11 @@ fn send(client: TestClient, deed: Deed, row: Row, max_id: Str, drafts: [Upcoming
     :hold => team.hold_closing(client)
     :hold_as_seen(ago) =>
       _ = client.send(Server.register.hold(Seen.of(drafts[drafts.size - 1 - ago]), march(1)))
+    :annul_latest => {
+      latest = copy client.send(Server.register.read()).held.first_where(it => it.annulled is none)
+      team.annul_closing(client, latest?.number else 0)
+    }
+    :annul(number) => team.annul_closing(client, number)
   }
 
   copy id
@@ -249,10 +290,14 @@ fn expect_same(model: Model, reader: TestClient) {
     expect lines[i].starts_with("{row.terms.name},")
       and lines[i].ends_with(",{usable[i]},{row.admitted}")
     expect listed[i].admitted == row.admitted and model.fits(row.admitted, row.terms)
+    additions = reader.send(Server.dossier.open(row.id)).additions
+    expect additions.sum(it => it.euros) == row.admitted
   }
 
   book = reader.send(Server.register.read())
   expect book.held.reversed().map(it => copy it.rows) == model.closings
+  expect book.held.all(it => (it.annulled is not none) == model.annulled.has(it.number))
+  expect book.next.number == model.next().0
   expect listed.sum(it => it.admitted) == model.admitted_total()
   match book.next.draft {
     :rows(drafted) => expect model.draft() == drafted
@@ -268,8 +313,7 @@ fn expect_same(model: Model, reader: TestClient) {
 
   shown = reader.send(Server.overview.read())
   expect shown.today.closing.total == usable.sum()
-  expect shown.admitted?.total
-    == if model.closings.is_empty() { none } else { model.admitted_total() }
+  expect shown.admitted?.total == if model.latest() is none { none } else { model.admitted_total() }
   if shown.admitted is some(so_far) {
     added: Int? = if so_far.next is :adds(euros) { euros } else { none }
     expect added == model.draft()?.sum(row => row.after - row.before)
@@ -335,6 +379,22 @@ test "the server agrees with a plain list after a closing" (steps: Steps) with s
   play_beside_model(opening() + first_closing() + steps)
 }
 
+// Alder then has €40,004 of about €180,000, and cuts their limit to a third, which the first
+// closing's total wouldn't allow.
+fn second_closing() -> List<Step> {
+  cut = Offer { name: :alder, tens: 4, share: :third }
+  [Step { deed: :hold, row: 0, by: none }, Step { deed: :edit_terms(cut), row: 0, by: none }]
+}
+
+test "the server agrees with a plain list after two closings" (steps: Steps, is_cut: Bool)
+    with scenarios {
+  set_time_limit(5m)
+  annul = Step { deed: :annul_latest, row: 0, by: none }
+  play_beside_model(
+    opening() + first_closing() + second_closing()[..if is_cut { 2 } else { 1 }] + [annul] + steps
+  )
+}
+
 fn play_beside_model(steps: [Step]) {
   play(() => {
     (other_manager, max_id) = invited("max", :manager)
@@ -348,7 +408,7 @@ fn play_beside_model(steps: [Step]) {
 
     var model = Model {}, drafts = List<Upcoming>()
     for step in steps {
-      model.drafts.push(model.draft())
+      model.drafts.push(model.next())
       drafts.push(next_closing(clients[Int(Person.ada)]))
       at = Int(step.row) % max(model.rows.size, 1)
       row = copy model.rows.get(at) else Row {
@@ -361,12 +421,18 @@ fn play_beside_model(steps: [Step]) {
 
       by = step.by else match step.deed {
         :confirm | :send_back => Person.carl
-        :hold | :hold_as_seen(_) => Person.ada
+        :hold | :hold_as_seen(_) | :annul_latest | :annul(_) => Person.ada
         else => row.manager
       }
 
       id: Text? = send(clients[Int(by)], step.deed, row, max_id, drafts) catch refusal {
-        expect refusal.kind is :forbidden | :invalid
+        is_unheld = match step.deed {
+          :annul(number) => number > model.closings.size
+          :annul_latest => model.latest() is none
+          else => false
+        }
+
+        expect refusal.kind is :forbidden | :invalid or (is_unheld and refusal.kind is :not_found)
         none
       }
 
