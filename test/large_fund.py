@@ -1,6 +1,6 @@
 #!/usr/bin/env python3
-"""Fills the built server with 1,000 investors, and checks its figures and two closings
-against a plain version.
+"""Fills the built server with 1,000 investors, and checks its figures, two closings and their
+annulments against a plain version.
 
 The first three investors' limits add up to 99.97%, and the rest are tiny beside them. Such a fund is
 slow to trim, since it sheds the euros that are lost to rounding one round at a time.
@@ -80,13 +80,19 @@ def check(admin, counsel):
     assert overview["total_if_all_sign"] == trim_repeatedly(signed + unsigned)
     best = overview["candidates"][0]["preview"]["total"]
     assert best == trim_repeatedly(signed + [max(unsigned, key=lambda promise: promise[0])])
-    check_closing(admin, signed)
+    after_first = check_closing(admin, signed)
 
     # This tops up the first three.
     for candidate in overview["candidates"]:
         progress = admin.call("dossier/open", id=candidate["promise"]["id"])["progress"]
         admin.call("pipeline/move", seen=progress, stage="signed")
     check_closing(admin, signed + unsigned)
+    check_annulment(admin, 2, after_first)
+    check_annulment(admin, 1, [0] * len(after_first))
+
+
+def admitted_amounts(admin):
+    return [investor["admitted"] for investor in admin.call("pipeline/list")["investors"]]
 
 
 def check_closing(admin, promises):
@@ -97,8 +103,19 @@ def check_closing(admin, promises):
     admin.call("register/hold", seen=upcoming, date=today)
     print(f"A closing of {len(promises)} rows took {time.monotonic() - began:.2f} s.")
     assert admin.call("register/read")["held"][0]["rows"] == upcoming["draft"]["rows"]
-    admitted = [investor["admitted"] for investor in admin.call("pipeline/list")["investors"]]
+    admitted = admitted_amounts(admin)
     assert admitted == usable + [0] * (len(admitted) - len(usable))
+    return admitted
+
+
+def check_annulment(admin, number, expected):
+    # This is nearly all that a request may hold, and too much to save again for each investor.
+    reason = "A slip. " * 249_000
+    began = time.monotonic()
+    admin.call("register/annul", number=number, reason=reason)
+    print(f"Annulling closing {number} took {time.monotonic() - began:.2f} s.")
+    assert admitted_amounts(admin) == expected
+    assert admin.call("register/read")["held"][-number]["annulled"]["reason"] == reason
 
 
 @contextlib.contextmanager
