@@ -265,3 +265,20 @@ test "the list and its spreadsheet have each admitted amount beside the usable o
     expect lines[4] == "Damson,mia,Signed,Yes,11000000,,11000000,0"
   })
 }
+
+test "going back to the terms that were signed clears an investor who won't sign new ones"
+    with scenarios {
+  play(() => {
+    (mia, carl, ada) = (manager(), counsel(), signed_in("admin"))
+    ids = set_up_fund(mia, carl)
+    hold_closing(ada)
+    move_to(mia, ids["Damson"], :signed)
+    change_terms(mia, ids["Birch"], terms_of("Birch", 95, 30))
+    expect needed(mia) == "Birch: both"
+    change_terms(mia, ids["Birch"], terms_of("Birch", 90, 25))
+    confirm_terms(carl, ids["Birch"])
+    move_to(mia, ids["Birch"], :signed)
+    hold_closing(ada)
+    expect ada.send(Server.overview.read()).admitted?.total == 120_000_000
+  })
+}
