@@ -3,6 +3,7 @@ import calls
 import ../share/amount { euros }
 import ../share/stage { Stage }
 import ../share/terms { Percent, Terms, percent }
+import ./figures
 import ./investor { Investor }
 import ./trimming
 
@@ -45,6 +46,11 @@ pub fn check_terms(new_terms: Terms, admitted: Int, total: Int) {
 // An annulment lowers the admitted total, so it can put someone over a limit that was cut after the
 // closing. `investors` and `total` are as it would leave them.
 pub fn check_annulment(number: Int, investors: [Investor], total: Int) {
+  claim if total >= 0
+      and (every it in investors { it.admitted <= min(total, it.terms.amount.euros) }) {
+    succeeds == every it in investors { figures.is_within_terms(it, total) }
+  }
+
   over = investors.filter(it => {
     it.is_admitted()
       and it.terms.limit is some(limit)

@@ -114,6 +114,22 @@ pub spec fn are_topped_up(was: [Investor], total: Int, now: [Investor]) -> Bool 
   now.size == was.size and every i, it in was { is_topped_up(it, total, now[i]) }
 }
 
+// Whether all that has changed is that they're back at their row's "admitted before", if they have
+// a row.
+pub spec fn is_taken_back(was: Investor, rows: [Admission], now: Investor) -> Bool {
+  identical(now, Investor { ..was, admitted: now.admitted })
+    and now.admitted <= was.admitted
+    and if any row in rows { row.id == was.id } {
+      any row in rows { row.id == was.id and row.before == now.admitted }
+    } else {
+      now.admitted == was.admitted
+    }
+}
+
+pub spec fn are_taken_back(was: [Investor], rows: [Admission], now: [Investor]) -> Bool {
+  now.size == was.size and every i, it in was { is_taken_back(it, rows, now[i]) }
+}
+
 // ## What follows from those
 
 // So two replies that each claim to have the total agree on it.
@@ -172,5 +188,29 @@ proof fn top_ups_add_up(was: [Investor], total: Int, now: [Investor]) {
 
   if was.size > 0 {
     top_ups_add_up(was[..was.size - 1], total, now[..now.size - 1])
+  }
+}
+
+// An annulment changes nobody's usable amount, since the same promises count.
+pub proof fn taking_back(was: [Investor], rows: [Admission], now: [Investor]) {
+  require are_taken_back(was, rows, now)
+  claim identical(counting(now), counting(was))
+
+  if was.size > 0 { taking_back(was[..was.size - 1], rows, now[..now.size - 1]) }
+}
+
+// So only a limit can be in an annulment's way.
+pub proof fn taken_back_amounts_fit(
+  was: [Investor],
+  admitted: Int,
+  rows: [Admission],
+  now: [Investor],
+) {
+  require are_taken_back(was, rows, now)
+  claim now.sum(it => it.admitted) >= 0
+  claim if is_admitted_total(was, admitted) {
+    every it in now {
+      it.admitted <= min(now.sum(other => other.admitted), it.terms.amount.euros)
+    }
   }
 }

@@ -20,11 +20,14 @@ pub data Happening {
 }
 
 // Whether it's a saved line of that investor's history, with the event and the totals that were
-// saved.
+// saved, and an annulment's own reason.
 spec fn is_saved(db: State, shown: Happening) -> Bool {
   db.saved_line((shown.investor_id, shown.id)) is some(entry)
     and (shown.event, shown.at) == (entry.event, entry.at)
     and (shown.total_before, shown.total_after) == (entry.total_before, entry.total_after)
+    and if entry.event is :annulled(number, _, _) {
+      shown.annulment_reason == db.saved_closing(number)?.annulment?.reason
+    }
 }
 
 fn happening(db: State, me: Teammate, key: (Text, Text), entry: Entry) -> Happening {

@@ -66,6 +66,10 @@ export query read(user: User, db: State) -> Overview {
       and every it in result.candidates { figures.is_preview(today, it.promise, it.preview) }
   }
 
+  claim if succeeds {
+    (result.admitted is none) == (db.saved_closing(db.saved_latest_number()) is none)
+  }
+
   claim if succeeds and result.admitted is some(shown) {
     shown.total == db.saved_admitted_total() and match shown.next {
       :adds(added) => figures.holding_up(db.saved_investors()).is_empty()

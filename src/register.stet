@@ -46,6 +46,8 @@ export query read(user: User, db: State) -> Register {
     every shown in result.held {
       db.saved_closing(shown.number) is some(saved)
         and (shown.date, shown.rows) == (saved.date, saved.rows)
+        and shown.annulled?.at == saved.annulment?.stamp.at
+        and shown.annulled?.reason == saved.annulment?.reason
     }
   }
 
@@ -120,6 +122,16 @@ fn check_date(date: time.Date, today: time.Date, last: time.Date?) {
 // The number says all that the admin saw, since a closing's rows never change, and its number is
 // never used again.
 export mutation annul(edit db: State, edit tx: Tx, number: Int, reason: AnnulmentReason) {
+  // `State.rules` says who may, which closing they may, and what it takes back.
+  claim if succeeds {
+    (old db).saved_closing(number) is some(was)
+      and was.annulment is none
+      and db.saved_closing(number)?.annulment?.reason == reason
+      and every other: Int {
+        other == number or db.saved_closing(other) == (old db).saved_closing(other)
+      }
+  }
+
   me = state.actor(tx)
   me.permit(:annul_closing)
   held = db.held_closing(me, number) else fail calls.not_found("There's no such closing.")

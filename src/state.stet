@@ -235,7 +235,8 @@ pub State is saved_state.Stored {
         }
       }
 
-      // `invariants` guards this. Here it's proved that no change has to be stopped by that.
+      // `invariants` guards this. Here it's proved that no change has to be stopped by that, though
+      // `annul` has its own test of the sum.
       proved require if before.admissions_hold() { after.admissions_hold() }
 
       // A closing's rows are the draft of that moment, and say what everyone is then admitted for.
@@ -245,6 +246,15 @@ pub State is saved_state.Stored {
             and closings.row(number) is some(held) {
           figures.is_draft(before.saved_investors(), held.total, held.rows)
             and figures.admits_usable(before.saved_investors(), held.total, after.saved_investors())
+        }
+      }
+
+      // An annulment takes back all of its closing, and changes nothing else about anyone.
+      proved require every number: Int {
+        if before.closings.row(number) is some(held)
+            and held.annulment is none
+            and closings.row(number)?.annulment is not none {
+          figures.are_taken_back(before.saved_investors(), held.rows, after.saved_investors())
         }
       }
     }
@@ -298,7 +308,19 @@ fn State.has_sound_admissions(self) -> Bool {
 
 // `last_total`, for claims to speak of.
 pub spec fn State.saved_admitted_total(self) -> Int {
-  @closings.row(@latest_number())?.total else 0
+  @closings.row(@saved_latest_number())?.total else 0
+}
+
+// `latest_number`, for claims to speak of.
+pub spec fn State.saved_latest_number(self) -> Int { standing_up_to(@closings, @closings.size()) }
+
+// The highest number up to this one whose closing isn't annulled, or 0.
+spec fn standing_up_to(closings: store.Table<Int, Held>, number: Int) -> Int {
+  claim result <= number and (result <= 0 or closings.row(result)?.annulment is none)
+  claim every later in result + 1..=number { closings.row(later)?.annulment is not none }
+
+  is_annulled = number > 0 and closings.row(number)?.annulment is not none
+  if is_annulled { standing_up_to(closings, number - 1) } else { number }
 }
 
 pub proof fn new_state_is_valid() { claim State {}.is_valid() and State {}.admissions_hold() }
@@ -341,8 +363,8 @@ pub fn State.hold(edit self, edit tx: Tx, date: time.Date, take rows: List<Admis
   claim @closings.row(result) is some(held)
     and (old self).has_total(held.total)
     and @has_total(held.total)
-    and @has_a_line_for_each_raise(old self)
-    and @has_only_lines_of(old self, result, held.total, tx.now)
+    and @has_a_line_for_each_change(old self)
+    and @has_only_lines_of(old self, result, held.total, tx.now, :holding)
   claim if (old self).admissions_hold()
       and figures.holding_up((old self).saved_investors()).is_empty() {
     @admissions_hold()
@@ -366,7 +388,8 @@ pub fn State.hold(edit self, edit tx: Tx, date: time.Date, take rows: List<Admis
 // Raises each admitted amount to the usable one, with a line of history.
 fn State.admit_everyone(edit self, edit tx: Tx, number: Int, total: Int) {
   require total >= 0
-  claim @has_a_line_for_each_raise(old self) and @has_only_lines_of(old self, number, total, tx.now)
+  claim @has_a_line_for_each_change(old self)
+    and @has_only_lines_of(old self, number, total, tx.now, :holding)
   claim figures.are_topped_up((old self).saved_investors(), total, @saved_investors())
   claim identical(@closings, old @closings) and identical(@names, old @names)
 
@@ -383,8 +406,8 @@ fn State.admit_everyone(edit self, edit tx: Tx, number: Int, total: Int) {
         }
     }
 
-    invariant @has_a_line_for_each_raise(start)
-    invariant @has_only_lines_of(start, number, total, tx.now)
+    invariant @has_a_line_for_each_change(start)
+    invariant @has_only_lines_of(start, number, total, tx.now, :holding)
 
     saved = @investors.get(id) else panic("no investor is deleted")
     admitted = closing.usable_amount(saved, total) else 0
@@ -402,37 +425,83 @@ fn State.admit_everyone(edit self, edit tx: Tx, number: Int, total: Int) {
 // Marks the closing as annulled, and takes back all that it added. If that's refused, the store
 // saves none of it.
 pub fn State.annul(edit self, edit tx: Tx, number: Int, reason: AnnulmentReason) {
+  claim if succeeds and (old self).admissions_hold() { @admissions_hold() }
+
   held = @closings.get(number) else panic("only a held closing is annulled")
-  @take_back(edit tx, number, held.rows, @usable_total())
+  total = @usable_total()
+  spec was = @saved_investors()
+  spec admitted_before = @saved_admitted_total()
+  @take_back(edit tx, number, held.rows, total)
+  proof figures.taking_back(was, held.rows, @saved_investors())
+  proof figures.taken_back_amounts_fit(was, admitted_before, held.rows, @saved_investors())
   annulment = Annulment { stamp: Stamp { by: tx.user_id, at: tx.now }, reason }
   @closings.put(number, Held { ..held, annulment })
-  check_annulment(number, @investors.all().values(), @last_total())
+  (investors, admitted) = (@investors.all().values(), @last_total())
+  if investors.sum(it => it.admitted) != admitted {
+    panic("a closing's rows start from the one that stands before it")
+  }
+
+  prove identical(investors, @saved_investors()) and admitted == @saved_admitted_total()
+  check_annulment(number, investors, admitted)
 }
 
 // Lowers each admitted amount to its row's "admitted before", with a line of history.
 fn State.take_back(edit self, edit tx: Tx, number: Int, rows: [Admission], total: Int) {
+  claim @has_a_line_for_each_change(old self)
+    and @has_only_lines_of(old self, number, total, tx.now, :annulling)
+  claim figures.are_taken_back((old self).saved_investors(), rows, @saved_investors())
+  claim identical(@closings, old @closings) and identical(@names, old @names)
+
+  spec start = self
+  spec entries = @investors.entries()
   amounts_before = Map.of(rows, row => (copy row.id, row.before))
-  for id in @investors.all().keys() {
+  for done, id in @investors.all().keys() {
+    invariant @investors.entries().size == entries.size
+    invariant every i, (key, now) in @investors.entries() {
+      key == entries[i].0
+        and if i < done {
+          figures.is_taken_back(entries[i].1, rows, now)
+        } else {
+          identical(now, entries[i].1)
+        }
+    }
+
+    invariant @has_a_line_for_each_change(start)
+    invariant @has_only_lines_of(start, number, total, tx.now, :annulling)
+
     saved = @investors.get(id) else panic("no investor is deleted")
-    admitted = amounts_before.get(id) else saved.admitted
+    admitted = amounts_before.get(saved.id) else saved.admitted
     if admitted > saved.admitted { panic("no closing that stands has been taken back") }
     if admitted == saved.admitted { continue }
+    prove identical(start.investors.row(id), some(saved))
     event: Event = :annulled(number, saved.admitted - admitted, admitted)
-    @investors.put(id, Investor { ..saved, admitted })
+    lowered = Investor { ..saved, admitted }
+    prove investor_rules.is_told_by(event, start.investors.row(id), lowered, "")
+    @investors.put(id, lowered)
     @record_at_total(edit tx, id, event, total)
   }
 }
 
 // Whether each investor who has changed since `start` has one more line, and nobody else has.
-spec fn State.has_a_line_for_each_raise(self, start: State) -> Bool {
+spec fn State.has_a_line_for_each_change(self, start: State) -> Bool {
   every id: Text {
     new_lines = @history.count_in(:under(id)) - start.history.count_in(:under(id))
     new_lines == if identical(@investors.row(id), start.investors.row(id)) { 0 } else { 1 }
   }
 }
 
-// Whether each line that's new since `start` tells what this closing gave its investor.
-spec fn State.has_only_lines_of(self, start: State, number: Int, total: Int, at: Moment) -> Bool {
+type Act = holding | annulling
+
+// Whether each line that's new since `start` tells what this closing gave its investor, or what
+// its annulment took back.
+spec fn State.has_only_lines_of(
+  self,
+  start: State,
+  number: Int,
+  total: Int,
+  at: Moment,
+  act: Act,
+) -> Bool {
   every key: (Text, Text) {
     identical(@history.row(key), start.history.row(key))
       or (@history.row(key) is some(entry)
@@ -441,7 +510,8 @@ spec fn State.has_only_lines_of(self, start: State, number: Int, total: Int, at:
         and (entry.total_before, entry.total_after) == (total, total)
         and start.investors.row(key.0) is some(was)
         and @investors.row(key.0) is some(now)
-        and entry.event is :admitted(closing_number, _, _)
+        and entry.event is :admitted(closing_number, _, _) | :annulled(closing_number, _, _)
+        and (entry.event is :annulled(_, _, _)) == (act is :annulling)
         and closing_number == number
         and investor_rules.is_told_by(entry.event, was, now, ""))
   }
@@ -479,8 +549,15 @@ fn State.is_annulled(self, number: Int) -> Bool {
 
 // The number of the latest closing that stands, or 0 if none does.
 fn State.latest_number(self) -> Int {
+  claim result == @saved_latest_number()
+
   var number = @closings.size()
-  while number > 0 and @is_annulled(number) { number -= 1 }
+  while number > 0 and @is_annulled(number) {
+    invariant standing_up_to(@closings, number) == @saved_latest_number()
+
+    number -= 1
+  }
+
   number
 }
 
