@@ -2,21 +2,25 @@
 
 Investors in a new fund often promise an amount on condition that they hold no more than a certain percentage of it. Trimming one promise shrinks the fund, which can put others over their limits. This web app keeps the list of investors, and works out how much of their money is usable once every limit holds.
 
-- **Overview** has the usable total, how the trimming went, and how much each next signature would release. Once there's a closing, it has the admitted total too.
+- **Overview** has the usable total, how the trimming went, and how much each next signature would release. While a closing stands, it has the admitted total too.
 - **Investors** is where relationship managers record promises and follow them to signature.
 - **Review** is where legal counsel confirms terms or sends them back, and sees what changed since last time, and any objection that still stands.
-- **Closings** has a draft of the next closing, which an admin can hold, over those that were held. Each can be downloaded.
+- **Closings** has a draft of the next closing, which an admin can hold, over those that were held. Each can be downloaded, and an admin can annul the latest that stands.
 - **What if** tries several signatures at once, an investor dropping out, or a new one.
 - **Activity** says who did what, and what it did to the total.
 
-A closing admits each investor for what's usable that day, and later ones top up those who were trimmed. It's final: an admitted investor can't be withdrawn, and their terms can't be cut below what they were admitted for. **Transfers and defaults aren't handled.** Nothing passes admitted money to another investor, or takes it back from one who doesn't pay, and an admitted investor who never signs their edited terms holds up every later closing.
+A closing admits each investor for what's usable that day, and later ones top up those who were trimmed. While it stands, an admitted investor can't be withdrawn, and their terms can't be cut below what they were admitted for. **Transfers and defaults aren't handled.** Nothing passes admitted money to another investor, or takes it back from one who doesn't pay.
+
+A closing is final, unless it was held by mistake and an admin annuls it, giving a reason. Everyone's admitted amount then goes back to what it was before. The closing stays on record, marked as annulled, and the one before it can be annulled in turn. Annulling changes no terms or stage, so take back a mistaken signature afterwards, or the next closing will count it again. It's refused if the smaller total would put someone over a limit that was cut since. The refusal says how far that limit has to be raised first.
+
+An admitted investor who won't sign their edited terms holds up the next closing. The way out is to edit the terms back to those they signed, have counsel confirm them, and record that signature again.
 
 No investor is listed twice. Two names are the same if they have the same letters and digits in the same order, ignoring case, accents on Latin letters, and full-width forms. That rule has limits: "Fund I-A" and "Fund IA" are one, while "Alder" and "Alder S.A." are two. So are names with letters that only look alike, such as a Latin A and a Cyrillic one.
 
 [NOTES.md](NOTES.md) has the rules, and who may do what.
 
 ## Starting it
-It's written in Stet, and needs Node 22.15 or later. Two test scripts need Python 3.9 or later.
+It's written in Stet, and needs Node 22.15 or later. Three test scripts need Python 3.9 or later.
 
     ADMIN_NAME=Ada ADMIN_EMAIL=ada@example.com ADMIN_PASSWORD=… stet run --watch
 
@@ -41,10 +45,10 @@ Of the figures that the server sends, in the words of src/figures.stet:
 - The overview has the total of the saved investors who count, and each one's own usable amount. It previews everyone who is ready to sign, once, with their own figures. Its forecast, its sum of promises and its list of those who are signed but unconfirmed are right too.
 - If the next change records a signature that the overview previewed, the overview then has that total and that amount, the others have gained what it said, and none has lost (src/signing.stet).
 - The list of investors and the spreadsheet's cells have a row for each investor, with their own name, amount, limit, admitted amount and usable amount, at that same total.
-- The draft has a row for each investor with usable money, with their own terms, their admitted amount and their usable one, and no other rows. There's none just if an admitted investor doesn't count, and then each is named with what they need. Each held closing that's sent has its saved date and rows.
-- An admitted total on the overview is the last closing's, with what the next would add or who holds it up. An investor's screen has their own admitted amount.
+- The draft has a row for each investor with usable money, with their own terms, their admitted amount and their usable one, and no other rows. There's none just if an admitted investor doesn't count, and then each is named with what they need. Each held closing that's sent has its saved date and rows, and is marked as annulled just if it was, with the saved time and reason.
+- The overview has an admitted total just if a closing stands. It's that of the latest that does, with what the next would add or who holds it up. An investor's screen has their own admitted amount.
 - The preview on an investor's screen, each gain that it lists for another investor, each gain in counsel's queue, and What if's totals and amounts are those of the terms in question.
-- Each line of history that's sent is a saved one, with its event and its totals.
+- Each line of history that's sent is a saved one, with its event and its totals. An annulment's has that annulment's reason.
 
 Of every change to the saved data, whichever mutation makes it, in src/state.stet and src/investor_rules.stet:
 - New or changed terms are unconfirmed.
@@ -54,22 +58,26 @@ Of every change to the saved data, whichever mutation makes it, in src/state.ste
 - Each change to an investor adds one line to their history, in the name of whoever made it. That line tells that change and all of it, so an edit's says that it took back a signature just if it did. No line is altered or removed.
 - A new line's totals are those of the investors who counted just before and just after. Lines that are already saved aren't checked again.
 - Only an admin sets the fund's name and target.
-- Every admitted amount stays within its investor's present promise and percentage of the admitted total, and the amounts add up to that total, which is the last closing's.
-- Only a closing changes an admitted amount, and never downwards. Nothing moves an admitted investor to a stage other than Signed, except an edit, to Documents out.
+- Every admitted amount stays within its investor's present promise and percentage of the admitted total, and the amounts add up to that total, which is that of the latest closing that stands. For an annulment, the sum is checked on every call, and not proved.
+- Only a closing raises an admitted amount, and only an annulment lowers one. Nothing moves an admitted investor to a stage other than Signed, except an edit, to Documents out.
 - A closing's rows are the draft of that moment. It leaves every investor admitted for just their usable amount, so only on signed and confirmed terms, and changes nothing else about them.
-- Only an admin holds a closing, in their own name. It takes the next number, and a date from the last closing's up to today. Which day that is in Luxembourg is only tested. No held closing is altered or removed.
+- Only an admin holds a closing, in their own name. It takes the next number, and a date from that of the latest that stands up to today. Which day that is in Luxembourg is only tested.
+- Only an admin annuls a closing, in their own name, and only the latest that stands. That puts everyone who has a row in it back at their "admitted before", and changes nothing else about any investor.
+- No held closing is removed, or altered except to mark it as annulled. That mark is never changed or removed.
 
 Of what people ask for, in src/review.stet, src/pipeline.stet, src/register.stet and src/privacy.stet:
 - Counsel's decision is accepted exactly when they may make it, and the saved terms, verdict and revision are the ones that their page sent as seen. It changes only that investor's review. Changes take effect one at a time, so no edit can come between that check and the save.
 - Any mutation that confirms terms through `State.record`, as all do, confirms the ones that the page sent as seen (src/main.stet).
 - New and edited terms are saved as they were sent. A stage is too, and only on the terms and revision that the page sent as seen.
 - An edit of a signed investor's name, amount or limit moves them to Documents out. Any other edit keeps their stage.
-- The test of an admitted investor's new terms refuses just those that their admitted amount would be over (src/admitted.stet).
-- A closing that's held has the rows that the page sent as seen, and the date that was given, and adds something.
+- The test of an admitted investor's new terms refuses just those that their admitted amount would be over. The test of an annulment refuses just one that would leave someone over their limit (src/admitted.stet).
+- A closing that's held has the number and rows that the page sent as seen, and the date that was given, and adds something.
+- An annulment is of the closing that was asked for, and no other, and has the reason that was given.
 - Anyone with a role gets the overview, the list and the closings. Someone with none gets one and the same refusal from each query and mutation that src/privacy.stet lists, whatever is saved. That's all of those about the fund, but for the list of managers and the downloads.
 
 ## What's checked as it runs
-- The rules about every change are also checked on each change, but for a history line's totals and that a closing is its draft, which are only proved. A new release checks the admitted amounts on the data that it starts with.
+- The rules about every change are also checked on each change, but for a history line's totals, that a closing is its draft, and that an annulment follows its rows, which are only proved. A new release checks the admitted amounts on the data that it starts with.
+- On each annulment, that it raises nobody's amount, and that the amounts then add up to the total of the closing that stands before it, or to €0. Otherwise it panics, and saves nothing.
 - On each change, that no two investors have the same name, as NOTES.md compares names.
 - On each change, that each investor is saved under their own id, which the proof about a signature rests on. A new release checks this and the names on the data that it starts with.
 - On each change, that only an admin sets someone else's name.
@@ -77,8 +85,8 @@ Of what people ask for, in src/review.stet, src/pipeline.stet, src/register.stet
 ## What's only tested
 - All that the page does. That includes showing what the server sent, such as each part of a line of history, and sending back as seen the terms that were on the screen.
 - Turning the spreadsheet's cells into a file, and the headings over them. All of a closing's download.
-- That a closing is accepted whenever it should be, the words of each refusal, and the lowest amount or limit that one gives.
-- What each closing added, on an investor's screen. That the Closings screen leaves out no closing, and that the overview has the admitted total whenever there is one.
+- That a closing or an annulment is accepted whenever it should be, the words of each refusal, and the lowest amount or limit that one gives.
+- What each closing that stands added, on an investor's screen. That the Closings screen leaves out no closing, and who is offered Annul.
 - The rounds, the money that would release everything, the order of each list, and the names of the team that are shown. Also who is in counsel's queue and among What if's choices, and that the history's pages leave out no line.
 - That managers and admins can do what their roles allow, and that a follow-up, a handover or a note is saved as it was sent.
 - That a late decision is refused after a change that was undone, and that other changes don't stop it (src/decisions.tests). No claim says when a revision goes up.
@@ -87,8 +95,8 @@ Of what people ask for, in src/review.stet, src/pipeline.stet, src/register.stet
 - That a visitor learns nothing about the investors, and that the list of managers and the downloads refuse someone with no role. Those tables are private to one module, and reading them takes a `Teammate`, which only src/access.stet can make.
 - Which spellings are one name, and that a clash is refused in words, also in a rename or a race.
 - Reading amounts such as "25m", lost replies, crashes, restarts, invitations and accounts.
-- A list of 1,000 investors, and two closings of it, against a plain version of the trimming (test/large_fund.py).
-- That data from before there were closings opens with none, and with nobody admitted (test/before_closings.py).
+- A list of 1,000 investors, two closings of it and their annulments, against a plain version of the trimming (test/large_fund.py).
+- That data from before there were closings opens with none, and with nobody admitted (test/before_closings.py). That closings from before there were annulments stand, and can be annulled (test/before_annulments.py).
 
 ## Stet's parts
 The page uses the starter's look, extra/data_table, extra/diff_view, icons, avatars, dialogs, menus and toasts. It leaves out extra/sortable's board for the stages, since a signature moves the total and shouldn't be recorded by a stray drag, and widgets/combobox for handing over, since there are only a few managers to choose from. The bars are drawn by hand, as there's no part for charts.
@@ -111,3 +119,4 @@ When you upgrade:
 - Investors who are already saved keep their stage, so no total changes. Their signature may predate an edit of their name, amount or limit, which their history shows.
 - Once an edit has taken back a signature, going back to a release from before that rule takes a backup.
 - Saved data starts with no closings. Once one has been held, going back to a release without closings takes a backup.
+- Closings that are already saved all stand. Once one has been annulled, going back to a release without annulments takes a backup.
