@@ -1,7 +1,7 @@
 # Notes
 
 ## Open questions
-- Should a closing be annulled even if that puts someone over their limit? Annulling lowers the admitted total, and a limit may have been cut since the closing. An investor with €55m of €120m may cut theirs to 45.84%, and would then have 55% of €100m. The ticket on annulling doesn't cover this, and the rule that admitted amounts stay within present limits must always hold. So such an annulment is refused until that limit is raised.
+- Should a closing be annulled even if that puts someone over their limit? Annulling lowers the admitted total, and a limit may have been cut since the closing. An investor with €55m of €120m may cut theirs to 45.84%, and would then have 55% of €100m. The ticket on annulling doesn't cover this, and the rule that admitted amounts stay within present limits must always hold. So such an annulment is refused until that limit is raised. That's an edit like any other, so it takes back their signature, and they hold up the next closing until they've signed a limit that's high enough.
 
 ## Rules that must always hold
 ### The money

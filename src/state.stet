@@ -471,7 +471,7 @@ fn State.take_back(edit self, edit tx: Tx, number: Int, rows: [Admission], total
 
     saved = @investors.get(id) else panic("no investor is deleted")
     admitted = amounts_before.get(saved.id) else saved.admitted
-    if admitted > saved.admitted { panic("no closing that stands has been taken back") }
+    if admitted > saved.admitted { panic("an annulment raises nobody's amount") }
     if admitted == saved.admitted { continue }
     prove identical(start.investors.row(id), some(saved))
     event: Event = :annulled(number, saved.admitted - admitted, admitted)
