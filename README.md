@@ -31,7 +31,7 @@ Anyone can create an account, and sees nothing about the fund until an admin giv
 To check it, run `stet prove --thorough` and `stet test --thorough --scripts`. One test needs Chromium, and only runs with `stet test --browser src/dossier.tests`.
 
 ## What's proved
-The proofs are about the server. They take Stet's store and sign-in on trust, and say nothing of a call that panics, as one would if its sums overflowed, which takes some €900 trillion of promises. No change skips them.
+The proofs are about the server, and no change skips them. They take Stet's store and sign-in on trust. They go by each account's role, and who can give a role is only tested. They say nothing of a call that panics, as one would if the promises came to some €900 trillion.
 
 Of the calculation, in src/closing.stet and src/trimming.stet, for any list of investors:
 - It counts just those who are marked as signed and whose terms are confirmed, with the amounts and limits in those terms.
@@ -39,41 +39,44 @@ Of the calculation, in src/closing.stet and src/trimming.stet, for any list of i
 - No other amounts in whole euros keep everyone's terms and come to more.
 - The order of the list makes no difference to the total, or to anyone's amount.
 - The trimming always ends.
-- A preview gives the total and the newcomer's usable amount that closing with them does, wherever they stand in the list, and nobody else's amount goes down.
+- A preview of one more investor has the total and the usable amount that adding them gives. Adding them lowers nobody else's amount.
 
-Of the figures that the server sends, in the words of src/figures.stet:
+Of the figures that the server sends, as src/figures.stet defines them:
 - The overview has the total of the saved investors who count, and each one's own usable amount. It previews everyone who is ready to sign, once, with their own figures. Its forecast, its sum of promises and its list of those who are signed but unconfirmed are right too.
 - If the next change records a signature that the overview previewed, the overview then has that total and that amount, the others have gained what it said, and none has lost (src/signing.stet).
 - The list of investors and the spreadsheet's cells have a row for each investor, with their own name, amount, limit, admitted amount and usable amount, at that same total.
-- The draft has a row for each investor with usable money, with their own terms, their admitted amount and their usable one, and no other rows. There's none just if an admitted investor doesn't count, and then each is named with what they need. Each held closing that's sent has its saved date and rows, and is marked as annulled just if it was, with the saved time and reason.
-- The overview has an admitted total just if a closing stands. It's that of the latest that does, with what the next would add or who holds it up. An investor's screen has their own admitted amount.
-- The preview on an investor's screen, each gain that it lists for another investor, each gain in counsel's queue, and What if's totals and amounts are those of the terms in question.
+- The draft of the next closing has a row for each investor with usable money, and no others. Each row has that investor's own terms, admitted amount and usable amount.
+- The draft is withheld only while an admitted investor doesn't count, and always then. Each such investor is named, with what they need.
+- Each held closing that's sent has its saved date and rows. It's marked as annulled exactly when it was annulled, with the saved time and reason.
+- While a closing stands, and only then, the overview has the admitted total, with what the next closing would add or who holds it up. An investor's screen has their own admitted amount.
+- The previews on an investor's screen, in counsel's queue and in What if are right for the terms that they're about. So is each gain that an investor's screen lists for someone else.
 - Each line of history that's sent is a saved one, with its event and its totals. An annulment's has that annulment's reason.
 
-Of every change to the saved data, whichever mutation makes it, in src/state.stet and src/investor_rules.stet:
+Of every change to the saved data, whatever code makes it, in src/state.stet and src/investor_rules.stet:
 - New or changed terms are unconfirmed.
 - No change to an investor's name, amount or limit leaves them signed. A signature that an earlier release saved may predate an edit.
 - Only counsel confirms terms or sends them back, in their own name. Nobody confirms terms that they were the last to write.
 - Only an investor's manager or an admin changes anything else about them, and nobody deletes one.
-- Each change to an investor adds one line to their history, in the name of whoever made it. That line tells that change and all of it, so an edit's says that it took back a signature just if it did. No line is altered or removed.
+- Each change to an investor adds one line to their history, in the name of whoever made it. That line tells the whole change truly, including whether an edit took back a signature. No line is altered or removed.
 - A new line's totals are those of the investors who counted just before and just after. Lines that are already saved aren't checked again.
 - Only an admin sets the fund's name and target.
-- Every admitted amount stays within its investor's present promise and percentage of the admitted total, and the amounts add up to that total, which is that of the latest closing that stands. For an annulment, the sum is checked on every call, and not proved.
-- Only a closing raises an admitted amount, and only an annulment lowers one. Nothing moves an admitted investor to a stage other than Signed, except an edit, to Documents out.
+- Every admitted amount stays within its investor's promise, and their percentage of the admitted total. That goes by their terms as last edited, even if those aren't yet confirmed or signed.
+- The admitted amounts add up to the total of the latest closing that stands. Only a closing raises one, and only an annulment lowers one. That an annulment raises nobody's amount, and leaves the right sum, is checked on every call, and not proved.
+- An admitted investor can only be moved to Signed, or by an edit to Documents out.
 - A closing's rows are the draft of that moment. It leaves every investor admitted for just their usable amount, so only on signed and confirmed terms, and changes nothing else about them.
-- Only an admin holds a closing, in their own name. It takes the next number, and a date from that of the latest that stands up to today. Which day that is in Luxembourg is only tested.
+- Only an admin holds a closing, in their own name. It takes the next number. Its date is no later than today, and no earlier than the latest closing that stands. Which day it is in Luxembourg is only tested.
 - Only an admin annuls a closing, in their own name, and only the latest that stands. That puts everyone who has a row in it back at their "admitted before", and changes nothing else about any investor.
 - No held closing is removed, or altered except to mark it as annulled. That mark is never changed or removed.
 
-Of what people ask for, in src/review.stet, src/pipeline.stet, src/register.stet and src/privacy.stet:
-- Counsel's decision is accepted exactly when they may make it, and the saved terms, verdict and revision are the ones that their page sent as seen. It changes only that investor's review. Changes take effect one at a time, so no edit can come between that check and the save.
-- Any mutation that confirms terms through `State.record`, as all do, confirms the ones that the page sent as seen (src/main.stet).
-- New and edited terms are saved as they were sent. A stage is too, and only on the terms and revision that the page sent as seen.
+Of what people ask for, in src/review.stet, src/pipeline.stet, src/register.stet, src/admitted.stet and src/privacy.stet:
+- Counsel's decision is accepted exactly when they may make it and their page is up to date: it has the saved terms, the last decision on them, and the count of changes to both. No edit can come between that check and the save, and nothing changes but that investor's review.
+- Any other code that recorded a confirmation in the same way, by `State.record`, would also have to confirm just the terms that the page had (src/main.stet).
+- New and edited terms are saved as they were sent. So is a stage, such as Signed, and only if the page had the saved terms and the count of changes. For this and for counsel's decisions, that the count catches a change that was undone is only tested.
 - An edit of a signed investor's name, amount or limit moves them to Documents out. Any other edit keeps their stage.
-- The test of an admitted investor's new terms refuses just those that their admitted amount would be over. The test of an annulment refuses just one that would leave someone over their limit (src/admitted.stet).
-- A closing that's held has the number and rows that the page sent as seen, and the date that was given, and adds something.
+- The check on an admitted investor's new terms refuses only those that their admitted amount would be over. The check on an annulment's limits refuses only one that would leave someone over theirs. That these checks are given the right amounts, and so refuse nothing more, is only tested.
+- A closing that's held has the number and rows that the page had, and the date that was given, and adds something.
 - An annulment is of the closing that was asked for, and no other, and has the reason that was given.
-- Anyone with a role gets the overview, the list and the closings. Someone with none gets one and the same refusal from each query and mutation that src/privacy.stet lists, whatever is saved. That's all of those about the fund, but for the list of managers and the downloads.
+- Anyone with a role gets the overview, the list and the closings. Someone with none always gets the same refusal, whatever they ask about the fund and whatever is saved. For the list of managers and the downloads, that's only tested.
 
 ## What's checked as it runs
 - The rules about every change are also checked on each change, but for a history line's totals, that a closing is its draft, and that an annulment follows its rows, which are only proved. A new release checks the admitted amounts on the data that it starts with.
@@ -83,18 +86,18 @@ Of what people ask for, in src/review.stet, src/pipeline.stet, src/register.stet
 - On each change, that only an admin sets someone else's name.
 
 ## What's only tested
-- All that the page does. That includes showing what the server sent, such as each part of a line of history, and sending back as seen the terms that were on the screen.
+- All that the page does. That includes showing what the server sent, such as each part of a line of history, and sending, with a decision, the terms that were on the screen.
 - Turning the spreadsheet's cells into a file, and the headings over them. All of a closing's download.
 - That a closing or an annulment is accepted whenever it should be, the words of each refusal, and the lowest amount or limit that one gives.
 - What each closing that stands added, on an investor's screen. That the Closings screen leaves out no closing, and who is offered Annul.
 - The rounds, the money that would release everything, the order of each list, and the names of the team that are shown. Also who is in counsel's queue and among What if's choices, and that the history's pages leave out no line.
 - That managers and admins can do what their roles allow, and that a follow-up, a handover or a note is saved as it was sent.
-- That a late decision is refused after a change that was undone, and that other changes don't stop it (src/decisions.tests). No claim says when a revision goes up.
+- That a late decision is refused after a change that was undone, and that other changes don't stop it (src/decisions.tests).
 - That an objection stays on the card until a confirmation or a newer objection follows it (src/objections.tests).
 - The server as a whole, against a plain list, on generated steps by each role (src/model.tests).
 - That a visitor learns nothing about the investors, and that the list of managers and the downloads refuse someone with no role. Those tables are private to one module, and reading them takes a `Teammate`, which only src/access.stet can make.
 - Which spellings are one name, and that a clash is refused in words, also in a rename or a race.
-- Reading amounts such as "25m", lost replies, crashes, restarts, invitations and accounts.
+- Reading amounts such as "25m", lost replies, crashes, restarts, invitations, accounts and giving roles.
 - A list of 1,000 investors, two closings of it and their annulments, against a plain version of the trimming (test/large_fund.py).
 - That data from before there were closings opens with none, and with nobody admitted (test/before_closings.py). That closings from before there were annulments stand, and can be annulled (test/before_annulments.py).
 
