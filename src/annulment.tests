@@ -2,6 +2,7 @@
 import calls { Edit, Seen }
 import tasks
 import server/scenarios { TestClient, kill, start }
+import ../share/terms { Limit }
 import ./account { signed_in }
 import ./dossier
 import ./history { Happening }
@@ -12,8 +13,8 @@ import ./pipeline
 import ./register
 import ./review
 import ./team {
-  annul_closing, change_terms, confirm_terms, counsel, draft_of, hold_closing, lines_of, manager,
-  march, move_to, next_closing, set_up_two_closings, submission_of, terms_of,
+  agree_terms, annul_closing, change_terms, confirm_terms, counsel, draft_of, hold_closing,
+  lines_of, manager, march, move_to, next_closing, set_up_two_closings, submission_of, terms_of,
 }
 
 // What Alder, Birch, Cedar, Damson and Elm are admitted for.
@@ -222,6 +223,91 @@ test "an annulment is refused while it would put anyone over a limit that was cu
     change_terms(mia, ids["Alder"], terms_of("Alder", 55, 45.84))
     annul_closing(ada, 3)
     expect amounts(mia) == [55_000_000, 30_000_000, 24_000_000, 11_000_000, 0]
+  })
+}
+
+// Alder signs a confirmed limit of 45.84%, which €55m is within only while closing 2 stands. It's
+// then edited to `limit`. Returns each investor's id, by name.
+fn set_up_unsigned_limit(
+  mia: TestClient,
+  carl: TestClient,
+  ada: TestClient,
+  limit: Limit?,
+) -> Map<Text, Text> {
+  ids = set_up_two_closings(mia, carl, ada)
+  agree_terms(mia, carl, ids["Alder"], terms_of("Alder", 55, 45.84))
+  change_terms(mia, ids["Alder"], terms_of("Alder", 55, limit))
+  ids
+}
+
+fn expect_alder_in_the_way(ada: TestClient) {
+  before = everything(ada)
+  expect annul_closing(ada, 2) fails e
+    and e.message
+      == "Closing 2 can't be annulled while that would put anyone over their limit. "
+        + "Alder would have €55,000,000 of €100,000,000, so their limit has to be at least 55%. "
+        + "A higher limit has to be confirmed and signed."
+  expect everything(ada) == before and totals(ada).1?.total == 120_000_000
+}
+
+test "a higher limit lets an annulment through only once it's both confirmed and signed"
+    with scenarios {
+  limit: Limit? = each(some(55), none)
+  is_confirmed_first = each(false, true)
+  play(() => {
+    (mia, carl, ada) = (manager(), counsel(), signed_in("admin"))
+    alder = copy set_up_unsigned_limit(mia, carl, ada, limit)["Alder"]
+    for is_confirming in [is_confirmed_first, not is_confirmed_first] {
+      expect_alder_in_the_way(ada)
+      if is_confirming { confirm_terms(carl, alder) } else { move_to(mia, alder, :signed) }
+    }
+
+    annul_closing(ada, 2)
+    expect amounts(mia) == after_first and totals(mia).1?.total == 100_000_000
+  })
+}
+
+test "an investor who won't sign the higher limit can go back to the one they signed"
+    with scenarios {
+  play(() => {
+    (mia, carl, ada) = (manager(), counsel(), signed_in("admin"))
+    ids = set_up_unsigned_limit(mia, carl, ada, 55)
+    expect_alder_in_the_way(ada)
+    agree_terms(mia, carl, ids["Alder"], terms_of("Alder", 55, 45.84))
+    move_to(mia, ids["Elm"], :signed)
+    expect next_closing(mia).number == 3
+    expect drafted(mia) == [
+      ("Elm", 0, 24_000_000),
+      ("Birch", 30_000_000, 40_000_000),
+      ("Cedar", 24_000_000, 30_000_000),
+      ("Alder", 55_000_000, 55_000_000),
+      ("Damson", 11_000_000, 11_000_000),
+    ]
+  })
+}
+
+test "investors who don't count don't stop an annulment that's within their limits" with scenarios {
+  play(() => {
+    (mia, carl, ada) = (manager(), counsel(), signed_in("admin"))
+    ids = set_up_two_closings(mia, carl, ada)
+    carl.send(Server.review.send_back(Seen.of(submission_of(carl, ids["Alder"])), "Wrong entity"))
+    change_terms(mia, ids["Birch"], terms_of("Birch", 95, 25))
+    expect draft_of(mia) is :held_up([_, _])
+    annul_closing(ada, 2)
+    annul_closing(ada, 1)
+    expect amounts(mia) == [0, 0, 0, 0, 0]
+  })
+}
+
+test "a cut that nobody signed stops an annulment only until it's undone" with scenarios {
+  play(() => {
+    (mia, ada) = (manager(), signed_in("admin"))
+    alder = copy set_up_two_closings(mia, counsel(), ada)["Alder"]
+    change_terms(mia, alder, terms_of("Alder", 55, 50))
+    expect_alder_in_the_way(ada)
+    change_terms(mia, alder, terms_of("Alder", 55))
+    annul_closing(ada, 2)
+    expect amounts(mia) == after_first
   })
 }
 

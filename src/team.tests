@@ -44,6 +44,13 @@ pub fn move_to(client: TestClient, id: Str, stage: Stage) {
   client.send(Server.pipeline.move(Seen.of(progress), stage))
 }
 
+// Edits an investor's terms, has them confirmed, and records their signature.
+pub fn agree_terms(by: TestClient, lawyer: TestClient, id: Str, terms: Terms) {
+  change_terms(by, id, terms)
+  confirm_terms(lawyer, id)
+  move_to(by, id, :signed)
+}
+
 // Adds an investor, has their terms confirmed, and records their signature. Returns their id.
 pub fn add_signed(by: TestClient, lawyer: TestClient, terms: Terms) -> Text {
   id = by.send(Server.pipeline.add(terms))

@@ -1,0 +1,49 @@
+#!/usr/bin/env python3
+"""Opens data that was saved by the last release whose annulments went by the present limit alone.
+
+before_signed_limits.tar.gz has two of that release's stores. Both have before_annulments.py's fund,
+in which Alder then signed a confirmed limit of 45.84%, which was edited to 55%.
+- In edited/, closing 2 stands. Bo is an admin, and has invited Bea as another. That link was made to
+  last for a century, so that this script doesn't go stale after a week.
+- In annulled/, closing 2 was annulled, with a reason of 5,000 characters, and closing 1 is dated 1927.
+"""
+import pathlib, subprocess, tempfile, urllib.error
+from large_fund import PASSWORD, Client, admitted_amounts, serving
+
+
+def signed_in(name):
+    client = Client()
+    client.call("account/sign_in", email=f"{name}@example.com", password=PASSWORD)
+    return client
+
+
+def refusal(client, path, **arguments):
+    try:
+        client.call(path, **arguments)
+    except urllib.error.HTTPError as error:
+        assert error.code == 400, error.code
+        return error.read().decode()
+    raise AssertionError(f"{path} was accepted")
+
+
+def check_edited(admin):
+    said = refusal(admin, "register/annul", number=2, reason="A slip")
+    assert "Alder would have" in said and "at least 55%" in said and "confirmed and signed" in said
+    assert admin.call("overview/read")["admitted"]["total"] == 120_000_000
+
+
+def check_annulled(admin):
+    assert admin.call("overview/read")["admitted"]["total"] == 100_000_000
+    second, first = admin.call("register/read")["held"]
+    assert second["annulled"]["reason"] == "A slip. " * 625 and first["date"] == "1927-01-09"
+    assert admin.call("history/of_fund")["happenings"][0]["annulment_reason"] == "A slip. " * 625
+    admin.call("register/annul", number=1, reason="The wrong year")
+    assert admitted_amounts(admin) == [0] * 5
+
+
+with tempfile.TemporaryDirectory() as folder:
+    subprocess.run(["tar", "-xzf", pathlib.Path(__file__).with_suffix(".tar.gz"), "-C", folder], check=True)
+    for store, check in [("edited", check_edited), ("annulled", check_annulled)]:
+        pathlib.Path(folder, store, "data").chmod(0o700)
+        with serving(f"{folder}/{store}"):
+            check(signed_in("admin"))
