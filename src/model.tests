@@ -54,6 +54,7 @@ data Row {
   is_confirmed: Bool,
   stage: Stage,
   admitted: Int = 0,
+  last_counted: Terms? = none,
 }
 
 data Told { id: Text, event: Event, by: Text, before: Int, after: Int }
@@ -164,7 +165,9 @@ fn Model.can_annul(self, number: Int?) -> Bool {
   if number is none or number != @latest() { return false }
   var then = copy self
   then.annul()
-  then.rows.all(row => then.fits(row.admitted, row.terms))
+  then.rows.all(row => {
+    then.fits(row.admitted, row.terms) and then.fits(row.admitted, row.last_counted else row.terms)
+  })
 }
 
 fn Model.is_taken(self, name: Name, except_id: Str) -> Bool {
@@ -242,6 +245,7 @@ fn Model.apply(edit self, by: Person, deed: Deed, at: Int, id: Str) {
     :annul_latest | :annul(_) => return @annul()
   }
 
+  if @rows[at].counts() { @rows[at].last_counted = @rows[at].terms }
   name = if by is :ada { "Admin" } else { by.name }
   @history.push(Told { id, event, by: name, before, after: @total() })
 }
@@ -393,6 +397,30 @@ test "the server agrees with a plain list after two closings" (steps: Steps, is_
   play_beside_model(
     opening() + first_closing() + second_closing()[..if is_cut { 2 } else { 1 }] + [annul] + steps
   )
+}
+
+// All that bears on which limit Alder last counted with. Their share of the first closing is a half.
+type Turn = limit_to(Share) | reword | confirm | send_back | sign
+type Turns = List<Turn> where it.size <= 8
+
+test "the server agrees with a plain list on which limits stop an annulment" (turns: Turns)
+    with scenarios {
+  set_time_limit(5m)
+  var deeds: List<Deed> = [:confirm, :move(:signed)]
+  for turn in turns {
+    deeds.push(match turn {
+      :limit_to(share) => :edit_terms(Offer { name: :alder, tens: 4, share })
+      :reword => :reword
+      :confirm => :confirm
+      :send_back => :send_back
+      :sign => :move(:signed)
+    })
+
+    deeds.push(:annul(2))
+  }
+
+  steps = deeds.map(deed => Step { deed, row: 0, by: none })
+  play_beside_model(opening() + first_closing() + second_closing() + steps)
 }
 
 fn play_beside_model(steps: [Step]) {

@@ -12,8 +12,9 @@ import ../share/admission { Admission }
 import ../share/amount { Amount }
 import ../share/event { Event }
 import ../share/roles { Role }
-import ../share/terms { name_key }
+import ../share/terms { Limit, name_key }
 import ./admitted { check_annulment }
+import ./agreed
 import ./closing
 import ./figures
 import ./fund_time
@@ -200,6 +201,13 @@ pub State is saved_state.Stored {
     )
     proved require kept_annulments
 
+    // This isn't among the invariants, since an earlier release's annulment may have broken it.
+    kept_agreed = tx.keeps_rule(
+      "an annulment leaves nobody over the limit that they last counted with",
+      not is_annulling or after.is_within_agreed_limits(),
+    )
+    proved require kept_agreed
+
     are_in_order = closings.all_changes(before.closings, (number, was, now) => {
       if was is not none { return true }
       date = (now else return true).date
@@ -304,6 +312,19 @@ fn State.has_sound_admissions(self) -> Bool {
   (investors, total) = (@investors.all().values(), @last_total())
   investors.sum(it => it.admitted) == total
     and investors.all(it => investor_rules.allows_admitted(it, total))
+}
+
+fn State.is_within_agreed_limits(self) -> Bool {
+  total = @last_total()
+  @investors.all().values().all(it => {
+    it.admitted * 10_000 <= (@agreed_limit(it.id)?.units else 10_000) * total
+  })
+}
+
+// The limit that an investor had when they last counted, signed and confirmed.
+fn State.agreed_limit(self, id: Str) -> Limit? {
+  events = @history.all().under(id).values().map(entry => copy entry.event)
+  (try agreed.last_counted(events)).limit
 }
 
 // `last_total`, for claims to speak of.

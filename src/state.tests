@@ -478,3 +478,28 @@ test "an annulment takes the money back, and its line says how much, and of whic
 
   expect broken_with == ["", money_rule, truth_rule, truth_rule, truth_rule]
 }
+
+test "an annulment leaves nobody over the limit that they last counted with" {
+  rule: Text = "an annulment leaves nobody over the limit that they last counted with"
+  for limit in [terms.Limit(99.99), 100] {
+    var both = after_two_closings()
+    agreed_terms = terms_of("Alder", 9, limit)
+    events: List<Event> = [
+      :confirmed(agreed_terms),
+      :moved(:signed),
+      :edited_and_unsigned(agreed_terms, alder().terms),
+    ]
+    for i, event in events {
+      both.history.insert(("1", "{i}"), Entry { ..entry("mia"), event })
+    }
+
+    // This leaves Alder with all of the fund.
+    broken = broken_from(both, "ada", :admin, db => {
+      edit_closing(edit db, 2, held => { held.annulment = annulled_by("ada") })
+      db.investors.put("2", signed(birch()))
+      db.history.put(("2", "second"), Entry { ..entry("ada"), event: :annulled(2, 5_000_000, 0) })
+    })
+
+    expect if limit == 100 { broken is none } else { broken == rule }
+  }
+}
