@@ -1,7 +1,7 @@
 # Notes
 
 ## Open questions
-- Should a closing be annulled even if that puts someone over their limit? Annulling lowers the admitted total, and a limit may have been cut since the closing. An investor with €55m of €120m may cut theirs to 45.84%, and would then have 55% of €100m. The ticket on annulling doesn't cover this, and the rule that admitted amounts stay within present limits must always hold. So such an annulment is refused until that limit is raised. That's an edit like any other, so it takes back their signature, and they hold up the next closing until they've signed a limit that's high enough.
+There are none.
 
 ## Rules that must always hold
 ### The money
@@ -21,6 +21,7 @@
 - Holding a closing changes no terms, stage, confirmation or usable amount.
 - Nothing that happens later alters a held closing, except to mark it as annulled. It then stays on record with its rows as they were, can't be brought back, and its number is never used again.
 - Only an admin annuls a closing, and just the one that they chose, all of it or none. Nothing else lowers an admitted amount.
+- No annulment leaves an investor over their present limit, or over the one that they had when they last counted, signed and confirmed, in whatever order requests arrive. A limit outranks an annulment, even if the closing then has to stand. One that an earlier release let through stays.
 - Annulling a closing changes no terms, stage, confirmation or usable amount.
 - Nobody withdraws an admitted investor, or moves them by hand to any stage but Signed, not even an admin.
 
@@ -79,7 +80,7 @@
 
 ### Annulling a closing
 - An admin may annul the latest closing that stands, with a reason that isn't blank. Each admitted amount goes back to that closing's "admitted before". The closing that stands before it is then the latest, and can be annulled in turn.
-- It's refused in words if the chosen closing is already annulled, or a later one stands. It's also refused if it would leave anyone over their present limit, confirmed or not. That refusal names each of them, with the lowest limit that would allow it.
+- It's refused in words if the chosen closing is already annulled, or a later one stands. It's also refused if it would leave anyone over their present limit, confirmed or not, or over the one that they last counted with. That refusal names each of them, with the lowest limit that would allow it, and says that a higher limit has to be confirmed and signed. An investor who is within both doesn't stop it, whether or not they count today.
 - An annulled closing is marked with who annulled it, when and why. Its download has the same rows, and "annulled" in its name.
 - Each investor whose amount falls gets one line of history, in the admin's name, with the closing's number, the reason, what was taken back and what they now have.
 

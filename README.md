@@ -11,7 +11,9 @@ Investors in a new fund often promise an amount on condition that they hold no m
 
 A closing admits each investor for what's usable that day, and later ones top up those who were trimmed. While it stands, an admitted investor can't be withdrawn, and their terms can't be cut below what they were admitted for. **Transfers and defaults aren't handled.** Nothing passes admitted money to another investor, or takes it back from one who doesn't pay.
 
-A closing is final, unless it was held by mistake and an admin annuls it, giving a reason. Everyone's admitted amount then goes back to what it was before. The closing stays on record, marked as annulled, and the one before it can be annulled in turn. Annulling changes no terms or stage, so take back a mistaken signature afterwards, or the next closing will count it again. It's refused if the smaller total would put someone over a limit that was cut since. The refusal says how far that limit has to be raised first.
+A closing is final, unless it was held by mistake and an admin annuls it, giving a reason. Everyone's admitted amount then goes back to what it was before. The closing stays on record, marked as annulled, and the one before it can be annulled in turn. Annulling changes no terms or stage, so take back a mistaken signature afterwards, or the next closing will count it again.
+
+**A limit outranks an annulment, even if the closing then has to stand.** An annulment is refused if the smaller total would put someone over their present limit, or over the one that they had when they last counted, signed and confirmed. The refusal gives the lowest limit that would allow it. A higher limit than the one they signed only helps once counsel has confirmed it and they've signed it.
 
 An admitted investor who won't sign their edited terms holds up the next closing. The way out is to edit the terms back to those they signed, have counsel confirm them, and record that signature again.
 
@@ -20,7 +22,7 @@ No investor is listed twice. Two names are the same if they have the same letter
 [NOTES.md](NOTES.md) has the rules, and who may do what.
 
 ## Starting it
-It's written in Stet, and needs Node 22.15 or later. Three test scripts need Python 3.9 or later.
+It's written in Stet, and needs Node 22.15 or later. Four test scripts need Python 3.9 or later.
 
     ADMIN_NAME=Ada ADMIN_EMAIL=ada@example.com ADMIN_PASSWORD=… stet run --watch
 
@@ -66,6 +68,7 @@ Of every change to the saved data, whatever code makes it, in src/state.stet and
 - A closing's rows are the draft of that moment. It leaves every investor admitted for just their usable amount, so only on signed and confirmed terms, and changes nothing else about them.
 - Only an admin holds a closing, in their own name. It takes the next number. Its date is no later than today, and no earlier than the latest closing that stands. Which day it is in Luxembourg is only tested.
 - Only an admin annuls a closing, in their own name, and only the latest that stands. That puts everyone who has a row in it back at their "admitted before", and changes nothing else about any investor.
+- An annulment leaves nobody over the limit that they had when they last counted. That limit is read from their history, and each true line is proved to be read rightly (src/agreed.stet). That the reading is given all of their lines, in order, is only tested. An earlier release's annulments aren't checked.
 - No held closing is removed, or altered except to mark it as annulled. That mark is never changed or removed.
 
 Of what people ask for, in src/review.stet, src/pipeline.stet, src/register.stet, src/admitted.stet and src/privacy.stet:
@@ -73,7 +76,7 @@ Of what people ask for, in src/review.stet, src/pipeline.stet, src/register.stet
 - Any other code that recorded a confirmation in the same way, by `State.record`, would also have to confirm just the terms that the page had (src/main.stet).
 - New and edited terms are saved as they were sent. So is a stage, such as Signed, and only if the page had the saved terms and the count of changes. For this and for counsel's decisions, that the count catches a change that was undone is only tested.
 - An edit of a signed investor's name, amount or limit moves them to Documents out. Any other edit keeps their stage.
-- The check on an admitted investor's new terms refuses only those that their admitted amount would be over. The check on an annulment's limits refuses only one that would leave someone over theirs. That these checks are given the right amounts, and so refuse nothing more, is only tested.
+- The check on an admitted investor's new terms refuses only those that their admitted amount would be over. The check on an annulment's limits refuses only one that would leave someone over their present limit, or the one that they last counted with. That these checks are given the right amounts, and so refuse nothing more, is only tested.
 - A closing that's held has the number and rows that the page had, and the date that was given, and adds something.
 - An annulment is of the closing that was asked for, and no other, and has the reason that was given.
 - Anyone with a role gets the overview, the list and the closings. Someone with none always gets the same refusal, whatever they ask about the fund and whatever is saved. For the list of managers and the downloads, that's only tested.
@@ -99,7 +102,7 @@ Of what people ask for, in src/review.stet, src/pipeline.stet, src/register.stet
 - Which spellings are one name, and that a clash is refused in words, also in a rename or a race.
 - Reading amounts such as "25m", lost replies, crashes, restarts, invitations, accounts and giving roles.
 - A list of 1,000 investors, two closings of it and their annulments, against a plain version of the trimming (test/large_fund.py).
-- That data from before there were closings opens with none, and with nobody admitted (test/before_closings.py). That closings from before there were annulments stand, and can be annulled (test/before_annulments.py).
+- That data from before there were closings opens with none, and with nobody admitted (test/before_closings.py). That closings from before there were annulments stand, and can be annulled (test/before_annulments.py). That a limit which was signed under an earlier release stops an annulment, and that one which went through still opens (test/before_signed_limits.py).
 
 ## Stet's parts
 The page uses the starter's look, extra/data_table, extra/diff_view, icons, avatars, dialogs, menus and toasts. It leaves out extra/sortable's board for the stages, since a signature moves the total and shouldn't be recorded by a stray drag, and widgets/combobox for handing over, since there are only a few managers to choose from. The bars are drawn by hand, as there's no part for charts.

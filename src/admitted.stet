@@ -2,7 +2,7 @@
 import calls
 import ../share/amount { euros }
 import ../share/stage { Stage }
-import ../share/terms { Percent, Terms, percent }
+import ../share/terms { Limit, Percent, Terms, percent }
 import ./figures
 import ./investor { Investor }
 import ./trimming
@@ -43,29 +43,48 @@ pub fn check_terms(new_terms: Terms, admitted: Int, total: Int) {
   )
 }
 
+// An investor as an annulment would leave them, and the limit that they had when they last counted.
+pub data Stake { investor: Investor, agreed_limit: Limit? }
+
+spec fn Stake.is_within_agreed_limit(self, total: Int) -> Bool {
+  if @agreed_limit is some(limit) { @investor.admitted * 100 * 100 <= limit.units * total }
+}
+
 // An annulment lowers the admitted total, so it can put someone over a limit that was cut after the
-// closing. `investors` and `total` are as it would leave them.
-pub fn check_annulment(number: Int, investors: [Investor], total: Int) {
-  claim if total >= 0
-      and (every it in investors { it.admitted <= min(total, it.terms.amount.euros) }) {
-    succeeds == every it in investors { figures.is_within_terms(it, total) }
+// closing. `total` is what it would leave admitted.
+pub fn check_annulment(number: Int, stakes: [Stake], total: Int) {
+  claim if succeeds and total >= 0 {
+    every it in stakes { it.is_within_agreed_limit(total) }
   }
 
-  over = investors.filter(it => {
-    it.is_admitted()
-      and it.terms.limit is some(limit)
-      and limit < lowest_limit_for(it.admitted, total)
+  claim if total >= 0
+      and (every it in stakes {
+        it.investor.admitted <= min(total, it.investor.terms.amount.euros)
+      }) {
+    succeeds == every it in stakes {
+      figures.is_within_terms(it.investor, total) and it.is_within_agreed_limit(total)
+    }
+  }
+
+  over = stakes.filter(it => {
+    is_over(it.investor.terms.limit, it.investor.admitted, total)
+      or is_over(it.agreed_limit, it.investor.admitted, total)
   })
 
   if over.is_empty() { return }
   needs = over.map(it => {
-    lowest = percent(lowest_limit_for(it.admitted, total))
-    "{it.terms.name} would have {euros(it.admitted)} of {euros(total)}, so their limit has to be at least {lowest}."
+    (name, admitted) = (it.investor.terms.name, it.investor.admitted)
+    lowest = percent(lowest_limit_for(admitted, total))
+    "{name} would have {euros(admitted)} of {euros(total)}, so their limit has to be at least {lowest}."
   })
 
   fail calls.invalid(
-    "Closing {number} can't be annulled while that would put anyone over their limit. {needs.join(" ")}"
+    "Closing {number} can't be annulled while that would put anyone over their limit. {needs.join(" ")} A higher limit has to be confirmed and signed."
   )
+}
+
+fn is_over(limit: Limit?, admitted: Int, total: Int) -> Bool {
+  admitted > 0 and limit is some(share) and share < lowest_limit_for(admitted, total)
 }
 
 fn lowest_limit_for(admitted: Int, total: Int) -> Percent {

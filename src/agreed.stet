@@ -13,7 +13,8 @@ pub fn last_counted(oldest_first: [Event]) -> Terms? {
   so_far.counted
 }
 
-// What a history has told, up to some line. `confirmed` is none unless the terms are confirmed then.
+// What a history has told, up to some line. `confirmed` is none unless the terms are confirmed
+// then.
 pub data SoFar { confirmed: Terms? = none, is_signed: Bool = false, counted: Terms? = none }
 
 fn SoFar.after(self, event: Event) -> SoFar {

@@ -118,7 +118,7 @@ test "the form says whose limit is in the way, and a lost reply annuls one closi
     submit(tab, "A slip")
     expect tab.has_text(
       css("dialog .form-error"),
-      "Alder would have €55,000,000 of €100,000,000, so their limit has to be at least 55%.",
+      "Alder would have €55,000,000 of €100,000,000, so their limit has to be at least 55%. A higher limit has to be confirmed and signed.",
     )
 
     change_terms(mia, alder, terms_of("Alder", 55, 55))

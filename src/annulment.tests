@@ -214,12 +214,14 @@ test "an annulment is refused while it would put anyone over a limit that was cu
       and e.message
         == "Closing 3 can't be annulled while that would put anyone over their limit. "
           + "Alder would have €55,000,000 of €120,000,000, so their limit has to be at least 45.84%. "
-          + "Cedar would have €24,000,000 of €120,000,000, so their limit has to be at least 20%."
+          + "Cedar would have €24,000,000 of €120,000,000, so their limit has to be at least 20%. "
+          + "A higher limit has to be confirmed and signed."
     expect everything(mia) == before
 
     change_terms(mia, ids["Cedar"], terms_of("Cedar", 30, 20))
     change_terms(mia, ids["Alder"], terms_of("Alder", 55, 45.83))
-    expect annul_closing(ada, 3) fails e and e.message.ends_with("at least 45.84%.")
+    expect annul_closing(ada, 3) fails e
+      and e.message.ends_with("at least 45.84%. A higher limit has to be confirmed and signed.")
     change_terms(mia, ids["Alder"], terms_of("Alder", 55, 45.84))
     annul_closing(ada, 3)
     expect amounts(mia) == [55_000_000, 30_000_000, 24_000_000, 11_000_000, 0]
@@ -326,6 +328,28 @@ test "of an annulment and a cut of a limit that race, just one goes through" wit
 
     expect was_annulled != was_cut
     expect amounts(mia).sum() == if was_cut { 120_000_000 } else { 100_000_000 }
+  })
+}
+
+test "an annulment that races an unsigned raise of a signed limit never goes through"
+    with scenarios {
+  play(() => {
+    (mia, carl, ada) = (manager(), counsel(), signed_in("admin"))
+    alder = copy set_up_unsigned_limit(mia, carl, ada, 50)["Alder"]
+    raise = Edit.of(terms_of("Alder", 55, 50), terms_of("Alder", 55, 55))
+    late_signature = Seen.of(mia.send(Server.dossier.open(alder)).progress)
+    (was_annulled, _, _) = simulate(
+      only: [],
+      () => tasks.all(
+        () => annul_closing(ada, 2) succeeds,
+        () => mia.send(Server.pipeline.edit_terms(alder, raise)),
+        () => mia.send(Server.pipeline.move(late_signature, :signed)) succeeds,
+      ),
+    )
+
+    expect not was_annulled
+    confirm_terms(carl, alder)
+    expect_alder_in_the_way(ada)
   })
 }
 

@@ -399,7 +399,8 @@ test "the server agrees with a plain list after two closings" (steps: Steps, is_
   )
 }
 
-// All that bears on which limit Alder last counted with. Their share of the first closing is a half.
+// All that bears on which limit Alder last counted with. Their share of the first closing is a
+// half.
 type Turn = limit_to(Share) | reword | confirm | send_back | sign
 type Turns = List<Turn> where it.size <= 8
 

@@ -13,7 +13,7 @@ import ../share/amount { Amount }
 import ../share/event { Event }
 import ../share/roles { Role }
 import ../share/terms { Limit, name_key }
-import ./admitted { check_annulment }
+import ./admitted { Stake, check_annulment }
 import ./agreed
 import ./closing
 import ./figures
@@ -317,7 +317,8 @@ fn State.has_sound_admissions(self) -> Bool {
 fn State.is_within_agreed_limits(self) -> Bool {
   total = @last_total()
   @investors.all().values().all(it => {
-    it.admitted * 10_000 <= (@agreed_limit(it.id)?.units else 10_000) * total
+    limit = @agreed_limit(it.id) else return true
+    it.admitted * 10_000 <= limit.units * total
   })
 }
 
@@ -447,6 +448,13 @@ fn State.admit_everyone(edit self, edit tx: Tx, number: Int, total: Int) {
 // saves none of it.
 pub fn State.annul(edit self, edit tx: Tx, number: Int, reason: AnnulmentReason) {
   claim if succeeds and (old self).admissions_hold() { @admissions_hold() }
+  claim if succeeds { @is_within_agreed_limits() }
+  claim if succeeds and (old self).is_valid() { @is_valid() }
+  claim if succeeds {
+    @has_a_line_for_each_change(old self) and any usable: Int {
+      @has_only_lines_of(old self, number, usable, tx.now, :annulling)
+    }
+  }
 
   held = @closings.get(number) else panic("only a held closing is annulled")
   total = @usable_total()
@@ -462,14 +470,17 @@ pub fn State.annul(edit self, edit tx: Tx, number: Int, reason: AnnulmentReason)
     panic("a closing's rows start from the one that stands before it")
   }
 
+  prove @has_only_lines_of(old self, number, total, tx.now, :annulling)
   prove identical(investors, @saved_investors()) and admitted == @saved_admitted_total()
-  check_annulment(number, investors, admitted)
+  stakes = investors.map(investor => Stake { investor, agreed_limit: @agreed_limit(investor.id) })
+  check_annulment(number, stakes, admitted)
 }
 
 // Lowers each admitted amount to its row's "admitted before", with a line of history.
 fn State.take_back(edit self, edit tx: Tx, number: Int, rows: [Admission], total: Int) {
   claim @has_a_line_for_each_change(old self)
     and @has_only_lines_of(old self, number, total, tx.now, :annulling)
+  claim if (old self).is_valid() { @is_valid() }
   claim figures.are_taken_back((old self).saved_investors(), rows, @saved_investors())
   claim identical(@closings, old @closings) and identical(@names, old @names)
 
@@ -489,6 +500,7 @@ fn State.take_back(edit self, edit tx: Tx, number: Int, rows: [Admission], total
 
     invariant @has_a_line_for_each_change(start)
     invariant @has_only_lines_of(start, number, total, tx.now, :annulling)
+    invariant if start.is_valid() { @is_valid() }
 
     saved = @investors.get(id) else panic("no investor is deleted")
     admitted = amounts_before.get(saved.id) else saved.admitted
