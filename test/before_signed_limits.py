@@ -10,6 +10,8 @@ in which Alder then signed a confirmed limit of 45.84%, which was edited to 55%.
 import pathlib, subprocess, tempfile, urllib.error
 from large_fund import PASSWORD, Client, admitted_amounts, serving
 
+BEAS_CODE = "25c01367f6286f5e6f41b58e22119dbn"
+
 
 def signed_in(name):
     client = Client()
@@ -30,6 +32,12 @@ def check_edited(admin):
     said = refusal(admin, "register/annul", number=2, reason="A slip")
     assert "Alder would have" in said and "at least 55%" in said and "confirmed and signed" in said
     assert admin.call("overview/read")["admitted"]["total"] == 120_000_000
+
+    # That release didn't save who sent an invitation, so this one outlasts Bo.
+    bo = next(person for person in admin.call("people/list") if person["name"] == "Bo")
+    admin.call("people/set_disabled", id=bo["id"], is_disabled=True)
+    Client().call("reset/set_password", code=BEAS_CODE, password=PASSWORD)
+    assert signed_in("bea").call("account/me")["role"] == "admin"
 
 
 def check_annulled(admin):
