@@ -87,3 +87,81 @@ test "an invitation that races its sender's removal doesn't outlast it" with sce
     expect listed(ada) == if is_accepted { ["Admin", "bea", "bo"] } else { ["Admin", "bo"] }
   })
 }
+
+// ## Against a plain list
+
+// Ada stays an admin, and does all but the inviting.
+type Sender = ada | bo | cy
+type Guest = gil | hal
+
+type Deed =
+  | invite(Sender, Guest, Role)
+  | accept(Guest)
+  | withdraw(Guest)
+  | suspend(Guest)
+  | set_disabled(Sender, Bool)
+  | set_role(Sender, Role)
+
+type Deeds = List<Deed> where it.size <= 10
+
+data Account { id: Text, role: Role = :admin, is_disabled: Bool = false }
+data Offer { sender: Sender, role: Role, code: Text, is_suspended: Bool = false }
+
+fn Account.is_admin(self) -> Bool { @role is :admin and not @is_disabled }
+
+test "a link works just while its last sender has been an admin ever since" (deeds: Deeds)
+    with scenarios {
+  set_time_limit(5m)
+  play(() => {
+    ada = signed_in("admin")
+    ids = [id_of(ada, "admin"), invited("bo", :admin).1, invited("cy", :admin).1]
+    var clients = [copy ada, signed_in("bo"), signed_in("cy")]
+    var accounts = ids.map(id => Account { id })
+    var open = Map<Guest, Offer>(), accepted = Map<Guest, Role>(), codes = List<Text>()
+    opening: List<Deed> = [:invite(:bo, :gil, :admin), :invite(:cy, :hal, :viewer)]
+    for deed in opening + deeds + [:accept(:gil), :accept(:hal)] {
+      match deed {
+        :invite(sender, guest, role) => {
+          if not accounts[Int(sender)].is_admin() or accepted.has(guest) { continue }
+          if open.get(guest)?.is_suspended == true { continue }
+          open[guest] = Offer { sender, role, code: invite(clients[Int(sender)], guest.name, role) }
+          codes.push(open[guest].code)
+        }
+        :accept(guest) => {
+          if open.get(guest)?.is_suspended != false { continue }
+          offer = open.swap_remove(guest) else panic("it's open")
+          expect accepts(offer.code)
+          accepted[guest] = offer.role
+        }
+        :withdraw(guest) => if open.swap_remove(guest) is not none {
+          ada.send(Server.people.withdraw(id_of(ada, guest.name)))
+        }
+        :suspend(guest) => if edit open.get(guest) is some(offer) {
+          ada.send(Server.people.set_disabled(id_of(ada, guest.name), true))
+          offer.is_suspended = true
+        }
+        :set_disabled(:ada, _) | :set_role(:ada, _) => continue
+        :set_disabled(sender, is_disabled) => {
+          ada.send(Server.people.set_disabled(ids[Int(sender)], is_disabled))
+          accounts[Int(sender)].is_disabled = is_disabled
+          if not is_disabled { clients[Int(sender)] = signed_in(sender.name) }
+        }
+        :set_role(sender, role) => {
+          ada.send(Server.people.set_role(ids[Int(sender)], role))
+          accounts[Int(sender)].role = role
+        }
+      }
+
+      open.retain((_, offer) => accounts[Int(offer.sender)].is_admin())
+      everyone = ada.send(Server.people.list())
+      for guest in Guest.all {
+        shown = everyone.first_where(it => it.name == guest.name)
+        expect (shown?.is_invited == true) == open.has(guest)
+        expect shown?.role
+          == if open.has(guest) { open.get(guest)?.role } else { accepted.get(guest) }
+      }
+    }
+
+    expect not codes.any(code => accepts(code))
+  })
+}

@@ -62,9 +62,14 @@ pub data Held {
   annulment: Annulment? = none,  // This is none while it stands.
 }
 
-// All but the team's names is private to this module, whose methods ask for a Teammate.
+// All but the team's names and invitations is private to this module, whose methods ask for a
+// Teammate.
 pub type State {
   pub names: store.Table<Text, UserName> = store.Table(),  // by account id
+
+  // Who last sent each open invitation, by the invitee's account id. Earlier releases didn't say.
+  pub senders: store.Table<Text, Text> = store.Table(),
+
   fund: Fund = Fund {},
   investors: store.Table<Text, Investor, store.InMemory, InvestorIndexes> = store.Table(),
   history: store.Table<(Text, Text), Entry, store.InMemory, EntryIndexes> = store.Table(),
@@ -91,11 +96,27 @@ pub State is saved_state.Stored {
 
   // This runs after every change, and if a rule is broken, nothing is saved.
   fn rules(before: State, after: State, edit tx: Tx) {
-    State { names, fund, investors, history, closings } = after
+    State { names, senders, fund, investors, history, closings } = after
     role = roles.with_rank(tx.role)
 
     only_own_name = names.all_changes(before.names, (member_id, _, _) => member_id == tx.user_id)
     tx.guard_rule("only an admin can set someone else's name", only_own_name or role is :admin)
+
+    has_true_sender = senders.all_changes(before.senders, (invitee_id, _, now) => {
+      is_open = tx.members.get(invitee_id)?.invited == true
+      if is_open { now == tx.user_id } else { now is none }
+    })
+
+    tx.guard_rule("an open invitation belongs to whoever last sent it", has_true_sender)
+
+    // The accounts aren't in State, so any change may have removed an admin.
+    are_from_admins = senders.all().values().all(id => {
+      tx.members.get(id) is some(sender)
+        and sender.role == Role.admin.rank()
+        and not sender.disabled
+    })
+
+    tx.guard_rule("no invitation outlasts its sender's time as an admin", are_from_admins)
 
     kept_fund = tx.keeps_rule(
       "only an admin sets the fund's name and target",

@@ -503,3 +503,19 @@ test "an annulment leaves nobody over the limit that they last counted with" {
     expect if limit == 100 { broken is none } else { broken == rule }
   }
 }
+
+// ## Invitations
+
+// A fake change has no accounts, so nobody in it is an admin, or invited.
+test "no invitation outlasts its sender's time as an admin" {
+  var before = State {}
+  before.senders.insert("bea", "bo")
+  expect broken_from(before, "ada", :admin, db => db.names.put("bo", "Bo"))
+    == "no invitation outlasts its sender's time as an admin"
+  expect broken_from(before, "ada", :admin, db => db.senders.remove("bea")) is none
+}
+
+test "only an open invitation has a sender" {
+  expect broken_from(State {}, "ada", :admin, db => db.senders.put("bea", "ada"))
+    == "an open invitation belongs to whoever last sent it"
+}
