@@ -46,6 +46,8 @@ There are none.
 | Legal counsel | yes | yes | no | no | yes | no |
 | Admin | yes | yes | yes | any | no | yes |
 
+Nobody gets a role by accepting an invitation whose known sender has since been disabled or demoted.
+
 ## Other rules
 - Amounts are whole euros, from €1 to €100 billion. A trimmed amount is rounded down, so that it's never over its limit.
 - A limit is from 0.01% to 100%, with at most two decimals. A blank one means no limit.
@@ -67,6 +69,8 @@ There are none.
 - The number beside Review counts the terms that wait for that person: for counsel, those to confirm, and for a manager or an admin, those that were sent back and that they may edit.
 - An investor can be handed to a relationship manager or an admin who has accepted their invitation and isn't disabled. Someone who leaves keeps their investors until an admin hands them over.
 - An admin may withdraw an invitation until it's accepted. That ends its link, and whoever then joins with that address has no role.
+- An invitation belongs to whoever last sent it. Changing its role doesn't send it, and nor does the invitee's asking for a new link.
+- When an admin is disabled or given another role, each invitation of theirs that isn't yet accepted is withdrawn with it, whatever role it offers. Enabling or promoting them again brings none back. Accounts that were accepted stay, and so do invitations with no known sender.
 - Admins are trusted to stay out of counsel's work. Nothing stops one from making a second account of their own counsel, and Activity doesn't show who gave whom a role.
 
 ### Holding a closing

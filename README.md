@@ -28,7 +28,7 @@ It's written in Stet, and needs Node 22.15 or later. Four test scripts need Pyth
 
 Sign in at http://127.0.0.1:8081, and under People, invite someone as legal counsel. `stet run` prints the mail that it would send. An admin can record promises, but nothing counts until counsel has confirmed it.
 
-Anyone can create an account, and sees nothing about the fund until an admin gives it a role. Admins can demote or disable each other. They could also give the role of counsel to a second account of their own, which the app can't tell from another person.
+Anyone can create an account, and sees nothing about the fund until an admin gives it a role. Admins can demote or disable each other, which withdraws the open invitations of the one who goes. Accounts that were already accepted stay, so look through People then. Admins could also give the role of counsel to a second account of their own, which the app can't tell from another person.
 
 To check it, run `stet prove --thorough` and `stet test --thorough --scripts`. One test needs Chromium, and only runs with `stet test --browser src/dossier.tests`.
 
@@ -87,6 +87,7 @@ Of what people ask for, in src/review.stet, src/pipeline.stet, src/register.stet
 - On each change, that no two investors have the same name, as NOTES.md compares names.
 - On each change, that each investor is saved under their own id, which the proof about a signature rests on. A new release checks this and the names on the data that it starts with.
 - On each change, that only an admin sets someone else's name.
+- On each change, that every open invitation with a known sender is from an admin who isn't disabled, and that a sender is only saved in their own name, and kept while the invitation is open.
 
 ## What's only tested
 - All that the page does. That includes showing what the server sent, such as each part of a line of history, and sending, with a decision, the terms that were on the screen.
@@ -101,6 +102,7 @@ Of what people ask for, in src/review.stet, src/pipeline.stet, src/register.stet
 - That a visitor learns nothing about the investors, and that the list of managers and the downloads refuse someone with no role. Those tables are private to one module, and reading them takes a `Teammate`, which only src/access.stet can make.
 - Which spellings are one name, and that a clash is refused in words, also in a rename or a race.
 - Reading amounts such as "25m", lost replies, crashes, restarts, invitations, accounts and giving roles.
+- That each new invitation gets a sender, and that removing an admin ends just their open ones, links and all (src/invitations.tests). That one from an earlier release stays open (test/before_signed_limits.py).
 - A list of 1,000 investors, two closings of it and their annulments, against a plain version of the trimming (test/large_fund.py).
 - That data from before there were closings opens with none, and with nobody admitted (test/before_closings.py). That closings from before there were annulments stand, and can be annulled (test/before_annulments.py). That a limit which was signed under an earlier release stops an annulment, and that one which went through still opens (test/before_signed_limits.py).
 
@@ -126,3 +128,5 @@ When you upgrade:
 - Once an edit has taken back a signature, going back to a release from before that rule takes a backup.
 - Saved data starts with no closings. Once one has been held, going back to a release without closings takes a backup.
 - Closings that are already saved all stand. Once one has been annulled, going back to a release without annulments takes a backup.
+- **Admins should check the open invitations,** which People marks as Invited. Those from a release that didn't save their senders stay open, even when whoever sent them is disabled or demoted. Withdraw any that you don't expect, and send the others again to make them yours.
+- While an invitation with a known sender is open, a release from before that rule refuses the data.
