@@ -66,6 +66,7 @@ Nobody gets a role by accepting an invitation whose known sender has since been 
 - An amount may be typed as 25,000,000, 25 000 000, 25m, 250k or 1.2bn. One that could be misread, such as 25.000, 2,5m or 1.500m, is refused.
 - The overview previews only investors whose terms are confirmed. An investor's own screen, the review queue and What if also show what unconfirmed terms would do, and say that they're unconfirmed.
 - The fund's target is compared with the usable total, and has no bearing on the trimming.
+- On every screen, from 320 pixels wide, each total of up to €999,999,999,999 is whole, on one line and clear of its neighbours, and the page doesn't scroll sideways. Totals that don't fit side by side go under each other. A table that's too wide scrolls in its own box.
 - The number beside Review counts the terms that wait for that person: for counsel, those to confirm, and for a manager or an admin, those that were sent back and that they may edit.
 - An investor can be handed to a relationship manager or an admin who has accepted their invitation and isn't disabled. Someone who leaves keeps their investors until an admin hands them over.
 - An admin may withdraw an invitation until it's accepted. That ends its link, and whoever then joins with that address has no role.

@@ -30,7 +30,7 @@ Sign in at http://127.0.0.1:8081, and under People, invite someone as legal coun
 
 Anyone can create an account, and sees nothing about the fund until an admin gives it a role. Admins can demote or disable each other, which withdraws the open invitations of the one who goes. Accounts that were already accepted stay, so look through People then. Admins could also give the role of counsel to a second account of their own, which the app can't tell from another person.
 
-To check it, run `stet prove --thorough` and `stet test --thorough --scripts`. One test needs Chromium, and only runs with `stet test --browser src/dossier.tests`.
+To check it, run `stet prove --thorough` and `stet test --thorough --scripts`. The tests in src/phones.tests need Chromium. So does one other, which only runs with `stet test --browser src/dossier.tests`.
 
 ## What's proved
 The proofs are about the server, and no change skips them. They take Stet's store and sign-in on trust. They go by each account's role, and who can give a role is only tested. They say nothing of a call that panics, as one would if the promises came to some €900 trillion.
@@ -91,6 +91,7 @@ Of what people ask for, in src/review.stet, src/pipeline.stet, src/register.stet
 
 ## What's only tested
 - All that the page does. That includes showing what the server sent, such as each part of a line of history, and sending, with a decision, the terms that were on the screen.
+- That totals of twelve digits are whole and apart on each screen, at 15 widths from 320 pixels, in Chromium with the fonts that it has (src/phones.tests).
 - Turning the spreadsheet's cells into a file, and the headings over them. All of a closing's download.
 - That a closing or an annulment is accepted whenever it should be, the words of each refusal, and the lowest amount or limit that one gives.
 - What each closing that stands added, on an investor's screen. That the Closings screen leaves out no closing, and who is offered Annul.

@@ -34,6 +34,12 @@ fieldset[name=code] { display: contents }
 .short-form { max-width: 36rem }
 hgroup > p { color: var(--muted-foreground) }
 
+/* A total is never broken or cut off, so figures that don't fit side by side go under each other. */
+.stats { display: flex; flex-wrap: wrap }
+.stats > div { flex: 1 1 8rem; min-width: min-content }
+.stats .names { overflow-wrap: anywhere }
+@media (max-width: 24rem) { .stats > div > dd:first-of-type { font-size: 1.4rem } }
+
 /* Bars */
 .bar { position: relative; display: flex; gap: 1px; height: 6px; margin-top: .4rem }
 .bar > span { min-width: 2px; border-radius: 2px }
@@ -41,13 +47,14 @@ hgroup > p { color: var(--muted-foreground) }
 .released { background: var(--released) }
 .trimmed { background: repeating-linear-gradient(135deg, var(--trimmed) 0 4px, color-mix(in srgb, var(--trimmed) 45%, transparent) 4px 7px) }
 .key { display: inline-flex; align-items: center; gap: .4em }
-.key > i { width: .7em; height: .7em; border-radius: 2px }
+.key > i { flex: none; width: .7em; height: .7em; border-radius: 2px }
 
 /* The overview */
-.headline { --usable: #8fb8f0; display: grid; gap: .9rem; padding: clamp(1.25rem, 3vw, 2rem); border-radius: 10px; background: #12294a; color: #c9d7ea; print-color-adjust: exact }
+.headline { --usable: #8fb8f0; container-type: inline-size; display: grid; gap: .9rem; padding: clamp(1.25rem, 3vw, 2rem); border-radius: 10px; background: #12294a; color: #c9d7ea; print-color-adjust: exact }
 .headline p { margin: 0 }
 .headline h2 { margin: 0; font: 500 .8rem var(--font-sans); letter-spacing: .08em; text-transform: uppercase; color: #e2b75c }
-.headline .total { font: 600 clamp(2rem, 6vw, 3.5rem) / 1.15 var(--font-heading); font-variant-numeric: lining-nums; color: white }
+/* Twelve digits fit across the box at 10cqi, even in a wide font. */
+.headline .total { font: 600 min(clamp(2rem, 6vw, 3.5rem), 10cqi) / 1.15 var(--font-heading); font-variant-numeric: lining-nums; color: white }
 .headline .totals { display: flex; flex-wrap: wrap; justify-content: space-between; gap: 1rem 3rem }
 .headline .admitted a { color: white }
 .headline .bar { height: 22px; border-radius: 2px; background: #ffffff14 }
@@ -61,7 +68,8 @@ hgroup > p { color: var(--muted-foreground) }
 .candidates > li + li { border-top: 1px solid var(--border) }
 .candidates > li > div { flex: 1 1 18rem; min-width: 0 }
 .candidates small { display: block; color: var(--muted-foreground) }
-.candidates dl { display: grid; flex: 0 1 26rem; grid-template-columns: repeat(3, 1fr); gap: .75rem; margin: 0; text-align: end }
+.candidates dl { display: flex; flex: 0 1 26rem; flex-wrap: wrap; gap: .25rem .75rem; margin: 0; text-align: end }
+.candidates dl > div { flex: 1 }
 .candidates dt { display: flex; justify-content: end; font-size: .8rem; font-weight: 400; color: var(--muted-foreground) }
 .candidates dd { margin: 0; font-weight: 600; font-variant-numeric: tabular-nums }
 .candidates a, td a { font-weight: 550; color: inherit; text-decoration: none }
@@ -87,14 +95,16 @@ hgroup > p { color: var(--muted-foreground) }
 .hint { display: block; margin-top: .25rem; color: var(--muted-foreground) }
 
 /* One investor */
-h1, td.wrap, .terms dd, .facts dd, .candidates a { overflow-wrap: anywhere }
+h1, td.wrap, .terms .long dd, .sum .part dt, .facts dd, .candidates a { overflow-wrap: anywhere }
 .dossier { --column-width: 22rem; align-items: stretch }
 .card.stack { align-content: start }
 .card > .row:empty { display: none }
-.terms { display: grid; grid-template-columns: 3fr 2fr; gap: 1rem; margin: 0 }
+.terms { display: flex; flex-wrap: wrap; gap: 1rem; margin: 0 }
+.terms > div { flex: 2 1 6rem }
+.terms > .promised { flex-grow: 3 }
 .terms dt { font-size: .85rem; font-weight: 400; color: var(--muted-foreground) }
 .terms dd { margin: 0; font: 600 1.5rem / 1.3 var(--font-heading); font-variant-numeric: lining-nums }
-.terms .long { grid-column: 1 / -1 }
+.terms > .long { flex: 0 0 100% }
 .terms .long dd { font: inherit; white-space: pre-wrap }
 .terms > div > dd.was { font: .85rem / 1.4 var(--font-sans); color: var(--muted-foreground) }
 .verdict { display: flex; flex-wrap: wrap; align-items: center; gap: .4rem .6rem }
@@ -103,9 +113,9 @@ blockquote { flex-basis: 100%; margin: .25rem 0 0; padding: .45rem .75rem; borde
 .others { background: light-dark(#b9c4d3, #4a586c) }
 .bar.tall { height: 14px }
 .sum { display: grid; gap: .45rem; margin: 0 }
-.sum > div { display: flex; justify-content: space-between; gap: 1rem }
-.sum dt { font-size: inherit; font-weight: inherit; color: inherit }
-.sum dd { flex: none; margin: 0; font-variant-numeric: tabular-nums }
+.sum > div { display: flex; flex-wrap: wrap; align-items: start; gap: 0 1rem }
+.sum dt { flex: 1; font-size: inherit; font-weight: inherit; color: inherit }
+.sum dd { flex: none; margin: 0; margin-inline-start: auto; font-variant-numeric: tabular-nums }
 .sum .part, .sum .under { padding-inline-start: 1.1rem; font-size: .85rem; color: var(--muted-foreground) }
 .sum .result { padding-top: .5rem; border-top: 1px solid var(--border); font-weight: 650 }
 
@@ -117,7 +127,7 @@ blockquote { flex-basis: 100%; margin: .25rem 0 0; padding: .45rem .75rem; borde
 .steps > [aria-current] { font-weight: 650; color: var(--foreground) }
 .steps > .exit { margin-inline-start: clamp(0px, 2vw, 1.5rem) }
 .steps > .exit[aria-current] { border-color: var(--destructive) }
-@media (max-width: 30rem) { .steps { font-size: .8rem } }
+@media (max-width: 30rem) { .steps { font-size: min(.8rem, 3.5vw) } }
 
 .facts { display: grid; gap: .75rem; margin-block: 0 1rem }
 .facts dt { font-size: .85rem; font-weight: 400; color: var(--muted-foreground) }

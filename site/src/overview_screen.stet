@@ -136,7 +136,9 @@ view Figures(overview: Overview) {
       <dt>"Signed, but not confirmed"</dt>
       <dd>{euros(@held_up.sum(promise => promise.euros))}</dd>
       if not @held_up.is_empty() {
-        <dd>"Not counted: {locale.list(@held_up.map(promise => copy promise.name))}"</dd>
+        <dd class="names">
+          "Not counted: {locale.list(@held_up.map(promise => copy promise.name))}"
+        </dd>
       }
     </div>
     <div>

@@ -101,7 +101,12 @@ view TermsList(now: Terms, was: Terms?) {
     if @earlier.name != now.name {
       <Term label="Legal name" now={now.name} was={@earlier.name} class="long"/>
     }
-    <Term label="Promised" now={euros(now.amount.euros)} was={euros(@earlier.amount.euros)}/>
+    <Term
+      label="Promised"
+      now={euros(now.amount.euros)}
+      was={euros(@earlier.amount.euros)}
+      class="promised"
+    />
     <Term label="Limit" now={limit_text(now.limit)} was={limit_text(@earlier.limit)}/>
     if not (now.wording.is_blank() and @earlier.wording.is_blank()) {
       <Wording now={now.wording} was={@earlier.wording}/>
