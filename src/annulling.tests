@@ -81,6 +81,27 @@ test "nobody but an admin is offered it, and a blank reason is refused" with sce
   })
 }
 
+test "a reason of over 1,000 characters is refused, and stays in the form"
+    with scenarios, test_tabs {
+  play(() => {
+    (mia, ada) = (manager(), signed_in("admin"))
+    _ = set_up_two_closings(mia, counsel(), ada)
+    (longest, too_long) = ("é".repeat(1_000), "x".repeat(1_001))
+    sender = ada.with_header("idempotency-key", "a-key-of-the-usual-length")
+    refusal = sender.post("/_calls/register/annul", "\{\"number\": 2, \"reason\": \"{too_long}\"}")
+    expect refusal.status() == 400 and refusal.contains("Give a reason of up to 1,000 characters.")
+
+    tab = ada.open_tab("/closings")
+    tab.click("Annul closing 2")
+    submit(tab, too_long)
+    expect tab.is_visible("Give a reason of up to 1,000 characters.")
+    expect tab.value("Reason") == too_long and admitted_total(ada) == 120_000_000
+    submit(tab, longest)
+    expect tab.texts(css(".annulled blockquote")) == [longest]
+    expect admitted_total(ada) == 100_000_000
+  })
+}
+
 test "an open form annuls only the closing that it was opened for" with scenarios, test_tabs {
   is_overtaken = each(false, true)
   play(() => {
