@@ -222,6 +222,13 @@ pub State is saved_state.Stored {
     )
     proved require kept_annulments
 
+    are_brief = closings.all_changes(before.closings, (_, _, now) => {
+      ((now else return true).annulment else return true).reason.char_count() <= 1_000
+    })
+
+    kept_reasons = tx.keeps_rule("an annulment's reason has at most 1,000 characters", are_brief)
+    proved require kept_reasons
+
     // This isn't among the invariants, since an earlier release's annulment may have broken it.
     kept_agreed = tx.keeps_rule(
       "an annulment leaves nobody over the limit that they last counted with",

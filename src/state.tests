@@ -504,6 +504,19 @@ test "an annulment leaves nobody over the limit that they last counted with" {
   }
 }
 
+test "an annulment's reason has at most 1,000 characters" {
+  size = each(1_000, 1_001)
+  broken = broken_from(after_two_closings(), "ada", :admin, db => {
+    annul_as(edit db, "ada", 2)
+    edit_closing(edit db, 2, held => {
+      held.annulment = Annulment { stamp: stamp("ada"), reason: "é".repeat(size) }
+    })
+  })
+
+  rule: Text = "an annulment's reason has at most 1,000 characters"
+  expect if size == 1_000 { broken is none } else { broken == rule }
+}
+
 // ## Invitations
 
 // A fake change has no accounts, so nobody in it is an admin, or invited.
