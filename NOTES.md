@@ -84,7 +84,7 @@ Nobody gets a role by accepting an invitation whose known sender has since been 
 - Each investor whose admitted amount grows gets one line of history, in the admin's name, with the closing's number, what was added and what they now have. It bears the time when the closing was held, whatever date that was given.
 
 ### Annulling a closing
-- An admin may annul the latest closing that stands, with a reason that isn't blank. Each admitted amount goes back to that closing's "admitted before". The closing that stands before it is then the latest, and can be annulled in turn.
+- An admin may annul the latest closing that stands, with a reason that isn't blank and has at most 1,000 characters. A longer one that an earlier release saved is shown whole. Each admitted amount goes back to that closing's "admitted before". The closing that stands before it is then the latest, and can be annulled in turn.
 - It's refused in words if the chosen closing is already annulled, or a later one stands. It's also refused if it would leave anyone over their present limit, confirmed or not, or over the one that they last counted with. That refusal names each of them, with the lowest limit that would allow it, and says that a higher limit has to be confirmed and signed. An investor who is within both doesn't stop it, whether or not they count today.
 - An annulled closing is marked with who annulled it, when and why. Its download has the same rows, and "annulled" in its name.
 - Each investor whose amount falls gets one line of history, in the admin's name, with the closing's number, the reason, what was taken back and what they now have.

@@ -67,7 +67,7 @@ Of every change to the saved data, whatever code makes it, in src/state.stet and
 - An admitted investor can only be moved to Signed, or by an edit to Documents out.
 - A closing's rows are the draft of that moment. It leaves every investor admitted for just their usable amount, so only on signed and confirmed terms, and changes nothing else about them.
 - Only an admin holds a closing, in their own name. It takes the next number. Its date is no later than today, and no earlier than the latest closing that stands. Which day it is in Luxembourg is only tested.
-- Only an admin annuls a closing, in their own name, and only the latest that stands. That puts everyone who has a row in it back at their "admitted before", and changes nothing else about any investor.
+- Only an admin annuls a closing, in their own name, and only the latest that stands, with a reason of at most 1,000 characters. That puts everyone who has a row in it back at their "admitted before", and changes nothing else about any investor.
 - An annulment leaves nobody over the limit that they had when they last counted. That limit is read from their history, and each true line is proved to be read rightly (src/agreed.stet). That the reading is given all of their lines, in order, is only tested. An earlier release's annulments aren't checked.
 - No held closing is removed, or altered except to mark it as annulled. That mark is never changed or removed.
 

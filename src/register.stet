@@ -9,7 +9,8 @@ import ./drafting { Draft }
 import ./fund_time
 import ./state { State, Teammate }
 
-pub type AnnulmentReason = state.AnnulmentReason
+pub type AnnulmentReason = state.SavedReason
+  where it.char_count() <= 1_000, "Give a reason of up to 1,000 characters."
 
 pub data Annulled { by: Text, at: Moment, reason: Text }
 

@@ -49,9 +49,10 @@ pub EntryIndexes is store.Indexes<(Text, Text), Entry> {
   fn add_keys(edit self, key: (Text, Text), _entry: Entry) { @order.add(key.1) }
 }
 
-pub type AnnulmentReason = Text where not it.is_blank(), "Give a reason."
+// This has no limit, since earlier releases saved reasons of any length. `rules` limits new ones.
+pub type SavedReason = Text where not it.is_blank(), "Give a reason."
 
-pub data Annulment { stamp: Stamp, reason: AnnulmentReason }
+pub data Annulment { stamp: Stamp, reason: SavedReason }
 
 // A closing that was held. `total` is all that it leaves admitted, and not just what it added.
 pub data Held {
@@ -474,7 +475,7 @@ fn State.admit_everyone(edit self, edit tx: Tx, number: Int, total: Int) {
 
 // Marks the closing as annulled, and takes back all that it added. If that's refused, the store
 // saves none of it.
-pub fn State.annul(edit self, edit tx: Tx, number: Int, reason: AnnulmentReason) {
+pub fn State.annul(edit self, edit tx: Tx, number: Int, reason: SavedReason) {
   claim if succeeds and (old self).admissions_hold() { @admissions_hold() }
   claim if succeeds { @is_within_agreed_limits() }
   claim if succeeds and (old self).is_valid() { @is_valid() }

@@ -7,8 +7,8 @@ in which Alder then signed a confirmed limit of 45.84%, which was edited to 55%.
   last for a century, so that this script doesn't go stale after a week.
 - In annulled/, closing 2 was annulled, with a reason of 5,000 characters, and closing 1 is dated 1927.
 """
-import pathlib, subprocess, tempfile, urllib.error
-from large_fund import PASSWORD, Client, admitted_amounts, serving
+import pathlib, subprocess, tempfile
+from large_fund import PASSWORD, Client, admitted_amounts, refusal, serving
 
 BEAS_CODE = "25c01367f6286f5e6f41b58e22119dbn"
 
@@ -17,15 +17,6 @@ def signed_in(name):
     client = Client()
     client.call("account/sign_in", email=f"{name}@example.com", password=PASSWORD)
     return client
-
-
-def refusal(client, path, **arguments):
-    try:
-        client.call(path, **arguments)
-    except urllib.error.HTTPError as error:
-        assert error.code == 400, error.code
-        return error.read().decode()
-    raise AssertionError(f"{path} was accepted")
 
 
 def check_edited(admin):

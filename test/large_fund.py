@@ -5,7 +5,7 @@ annulments against a plain version.
 The first three investors' limits add up to 99.97%, and the rest are tiny beside them. Such a fund is
 slow to trim, since it sheds the euros that are lost to rounding one round at a time.
 """
-import contextlib, json, os, random, re, subprocess, tempfile, time, urllib.request, uuid
+import contextlib, json, os, random, re, subprocess, tempfile, time, urllib.error, urllib.request, uuid
 from decimal import Decimal
 
 URL = os.environ["URL"]
@@ -23,6 +23,15 @@ class Client:
         with urllib.request.urlopen(request, timeout=60) as reply:
             self.cookie = reply.headers.get("set-cookie", self.cookie).split(";")[0]
             return json.loads(reply.read() or "null", parse_float=Decimal)
+
+
+def refusal(client, path, **arguments):
+    try:
+        client.call(path, **arguments)
+    except urllib.error.HTTPError as error:
+        assert error.code == 400, error.code
+        return error.read().decode()
+    raise AssertionError(f"{path} was accepted")
 
 
 def wait_for(find):
@@ -109,13 +118,15 @@ def check_closing(admin, promises):
 
 
 def check_annulment(admin, number, expected):
-    # This is nearly all that a request may hold, and too much to save again for each investor.
-    reason = "A slip. " * 249_000
+    # The first is nearly all that a request may hold, and the second is the most that's allowed.
+    assert "up to 1,000 characters" in refusal(admin, "register/annul", number=number, reason="A slip. " * 249_000)
+    reason = "\N{SCROLL}" * 1_000
     began = time.monotonic()
     admin.call("register/annul", number=number, reason=reason)
     print(f"Annulling closing {number} took {time.monotonic() - began:.2f} s.")
     assert admitted_amounts(admin) == expected
     assert admin.call("register/read")["held"][-number]["annulled"]["reason"] == reason
+    assert len(json.dumps(admin.call("history/of_fund"), default=float, ensure_ascii=False).encode()) < 200_000
 
 
 @contextlib.contextmanager
