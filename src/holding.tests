@@ -1,6 +1,7 @@
 // Holding a closing from the Closings screen.
 import calls { Seen }
 import test_tabs { BrowserTab, css, wait }
+import time
 import server/scenarios { TestClient, move_clock }
 import ./account { signed_in }
 import ./history
@@ -8,8 +9,8 @@ import ./main { play }
 import ./register { rows_on }
 import ./review
 import ./team {
-  change_terms, confirm_terms, counsel, hold_closing, manager, march, move_to, set_up_fund,
-  submission_of, terms_of,
+  annul_closing, change_terms, confirm_terms, counsel, hold_closing, manager, march, move_to,
+  set_up_fund, set_up_two_closings, submission_of, terms_of,
 }
 
 fn dates_held(client: TestClient) -> List<Text> {
@@ -58,6 +59,31 @@ test "an admin is warned, mends the date, and holds two closings" with scenarios
     expect rows_on(tab, ".held")[..4] == rows
     expect rows_on(tab, ".held")[4..].map(row => Text(row.cut(' ').0))
       == ["Alder", "Birch", "Cedar"]
+  })
+}
+
+test "a date before 2000 is refused, even when no closing stands" with scenarios, test_tabs {
+  play(() => {
+    (mia, ada) = (manager(), signed_in("admin"))
+    _ = set_up_two_closings(mia, counsel(), ada)
+    annul_closing(ada, 2)
+    annul_closing(ada, 1)
+    tab = ada.open_tab("/closings")
+    tab.click("Hold this closing")
+    for date in ["0027-01-09", "1927-01-09", "1999-12-31"] {
+      too_early: Text = "A closing can't be dated before 1 January 2000."
+      day = time.Date.parse(date) else panic("it's a date")
+      expect hold_closing(ada, day) fails e and e.message == too_early
+
+      // The form itself stops a year that's too short.
+      tab.type("Date of the closing", date)
+      tab.click("Hold it")
+      expect tab.is_visible(if day.year == 27 { "Enter the year in full." } else { too_early })
+    }
+
+    tab.type("Date of the closing", "2000-01-01")
+    tab.click("Hold it")
+    expect dates_held(ada) == ["2000-01-01", "2027-03-01", "2027-02-27"]
   })
 }
 

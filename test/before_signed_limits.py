@@ -36,13 +36,24 @@ def check_annulled(admin):
     second, first = admin.call("register/read")["held"]
     assert second["annulled"]["reason"] == "A slip. " * 625 and first["date"] == "1927-01-09"
     assert admin.call("history/of_fund")["happenings"][0]["annulment_reason"] == "A slip. " * 625
+
+    # A closing from 1927 that still stands doesn't let the next one be dated before 2000.
+    alder = admin.call("pipeline/list")["investors"][0]["id"]
+    counsel = signed_in("carl")
+    counsel.call("review/confirm", seen=counsel.call("dossier/open", id=alder)["matter"]["submission"])
+    admin.call("pipeline/move", seen=admin.call("dossier/open", id=alder)["progress"], stage="signed")
+    upcoming = admin.call("register/read")["next"]
+    assert "before 1 January 2000" in refusal(admin, "register/hold", seen=upcoming, date="1999-12-31")
+
+
+def check_annulled_in_turn(admin):
     admin.call("register/annul", number=1, reason="The wrong year")
     assert admitted_amounts(admin) == [0] * 5
 
 
-with tempfile.TemporaryDirectory() as folder:
-    subprocess.run(["tar", "-xzf", pathlib.Path(__file__).with_suffix(".tar.gz"), "-C", folder], check=True)
-    for store, check in [("edited", check_edited), ("annulled", check_annulled)]:
+for store, check in [("edited", check_edited), ("annulled", check_annulled), ("annulled", check_annulled_in_turn)]:
+    with tempfile.TemporaryDirectory() as folder:
+        subprocess.run(["tar", "-xzf", pathlib.Path(__file__).with_suffix(".tar.gz"), "-C", folder], check=True)
         pathlib.Path(folder, store, "data").chmod(0o700)
         with serving(f"{folder}/{store}"):
             check(signed_in("admin"))
