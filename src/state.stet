@@ -249,6 +249,13 @@ pub State is saved_state.Stored {
       tx.keeps_rule("closings are numbered and dated in order, up to today", are_in_order)
     proved require kept_order
 
+    are_recent = closings.all_changes(before.closings, (_, was, now) => {
+      was is not none or (now else return true).date.year >= 2000
+    })
+
+    kept_years = tx.keeps_rule("no closing is dated before 2000", are_recent)
+    proved require kept_years
+
     // With the rule on what a line tells, this lets nothing else change what's admitted.
     name_their_closing = history.all_changes(before.history, (_, _, line) => {
       match (line else return true).event {

@@ -9,16 +9,18 @@ import ./investor { Stamp }
 import ./pipeline
 import ./team { terms_of }
 
+const present = Moment.epoch() + 500_000h  // in January 2027
+
 pub fn empty() -> State { State {} }
 
 fn alder() -> Investor {
   Investor { id: "1", terms: terms_of("Alder", 9), author_id: "mia", manager_id: "mia" }
 }
 
-fn stamp(by: Str) -> Stamp { Stamp { by, at: Moment.epoch() } }
+fn stamp(by: Str) -> Stamp { Stamp { by, at: present } }
 
 fn entry(author_id: Str) -> Entry {
-  Entry { author_id, at: Moment.epoch(), event: :noted("Called"), total_before: 0, total_after: 0 }
+  Entry { author_id, at: present, event: :noted("Called"), total_before: 0, total_after: 0 }
 }
 
 fn confirmed() -> Investor { Investor { ..alder(), review: :confirmed(stamp("carl")) } }
@@ -38,7 +40,7 @@ fn broken_rule(user_id: Str, role: Role, was: Investor, make_edit: fn(edit State
 }
 
 fn broken_from(before: State, user_id: Str, role: Role, make_edit: fn(edit State)) -> Text? {
-  var after = copy before, tx = saved_state.fake_tx(user_id, Moment.epoch(), role.rank())
+  var after = copy before, tx = saved_state.fake_tx(user_id, present, role.rank())
   make_edit(edit after)
   saved_state.run_rules(before, after, edit tx)
   tx.broken_rule.map(error => Text(error.text()))
@@ -242,7 +244,7 @@ test "a line of history says that an edit took back a signature just if it did" 
 }
 
 test "a line of history can't be backdated, doubled, or about nobody" {
-  backdated = Entry { ..entry("mia"), at: Moment.epoch() - 1s }
+  backdated = Entry { ..entry("mia"), at: present - 1s }
   expect broken_rule("mia", :manager, alder(), db => db.history.put(("1", "second"), backdated))
     == truth_rule
   expect broken_rule("mia", :manager, alder(), db => db.history.put(("2", "second"), entry("mia")))
@@ -273,7 +275,7 @@ test "a signature that an earlier release left standing lasts until the next edi
   expect db.usable_total() == 12_000_000
   expect broken_by("mia", :manager, saved, Investor { ..saved, manager_id: "max" }) is none
 
-  var tx = saved_state.fake_tx("mia", Moment.epoch(), Role.manager.rank())
+  var tx = saved_state.fake_tx("mia", present, Role.manager.rank())
   _ = pipeline.edit_terms(edit db, edit tx, "1", Edit.of(twelve, terms_of("Alder", 13)))
   expect db.investors.get("1")?.stage == :documents_out
 }
@@ -286,9 +288,7 @@ const admitted_rule =
 const final_rule = "a held closing is never altered, except to annul it once"
 const money_rule = "only a closing admits money, and only its annulment takes it back"
 
-fn day(number: Int) -> time.Date {
-  time.date(Moment.epoch()).plus_days(number) else panic("a day")
-}
+fn day(number: Int) -> time.Date { time.date(present).plus_days(number) else panic("a day") }
 
 fn signed(investor: Investor) -> Investor {
   Investor { ..investor, review: confirmed().review, stage: :signed }
@@ -296,7 +296,7 @@ fn signed(investor: Investor) -> Investor {
 
 // Holds the draft as `user_id`, without the mutation's tests.
 fn hold_draft(edit db: State, user_id: Str, date: time.Date) {
-  var tx = saved_state.fake_tx(user_id, Moment.epoch(), Role.admin.rank())
+  var tx = saved_state.fake_tx(user_id, present, Role.admin.rank())
   _ = db.hold(edit tx, date, drafting.rows_at(db.investors.all().values(), db.usable_total()))
 }
 
@@ -345,6 +345,17 @@ test "closings are numbered and dated in order, up to today" {
   expect broken_after_closing("ada", :admin, db => {
     db.closings.insert(3, db.closings.get(1) else panic("it was held"))
   }) == rule
+}
+
+test "no closing is dated before 2000" {
+  text = each("0027-01-09", "1999-12-31", "2000-01-01")
+  date = time.Date.parse(text) else panic("it's a date")
+  broken = broken_rule("ada", :admin, signed(alder()), db => hold_draft(edit db, "ada", date))
+  expect if text == "2000-01-01" {
+    broken is none
+  } else {
+    broken == "no closing is dated before 2000"
+  }
 }
 
 test "only a closing admits money, and its line says how much" {
@@ -416,7 +427,7 @@ const annulment_rule =
 
 // Annuls the closing as `user_id`, without the mutation's tests.
 fn annul_as(edit db: State, user_id: Str, number: Int) {
-  var tx = saved_state.fake_tx(user_id, Moment.epoch(), Role.admin.rank())
+  var tx = saved_state.fake_tx(user_id, present, Role.admin.rank())
   _ = tx.new_id()  // Each fake starts with the same id, which the closing's line already has.
   db.annul(edit tx, number, "A slip") catch refusal { panic("{refusal.message}") }
 }
