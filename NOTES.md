@@ -78,7 +78,7 @@ Nobody gets a role by accepting an invitation whose known sender has since been 
 - The draft of the next closing has a row for each investor whose usable amount today is above €0, and admits them for that amount. Rows go by what's added, largest first, and then by name as a reader would sort them, whatever the case or accents.
 - A row is a newcomer's if they had nothing before, a top-up if they had something and get more, and otherwise unchanged.
 - There's no draft while any admitted investor doesn't count. Each of them is named, with what they need: counsel's confirmation, a signature or both.
-- The admin is warned that a closing is final unless it's annulled. Its date is today in Luxembourg unless they change it, and can't be in the future or before that of the latest closing that stands. Closings are numbered from 1.
+- The admin is warned that a closing is final unless it's annulled. Its date is today in Luxembourg unless they change it, and can't be in the future, before 1 January 2000, or before that of the latest closing that stands. Closings are numbered from 1.
 - A closing is refused in words if there's no draft, if it adds nothing, or if the draft's number or rows are no longer those on the admin's screen. So a late request can't bring back a closing that was annulled. A change that leaves both alone doesn't stop it. If they change on the screen while it's open, the admin's next press is stopped once, even if they've changed back.
 - A held closing keeps its number, its date, who held it, and its rows as they were then. Anyone with a role can download the rows.
 - Each investor whose admitted amount grows gets one line of history, in the admin's name, with the closing's number, what was added and what they now have. It bears the time when the closing was held, whatever date that was given.

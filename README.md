@@ -11,6 +11,8 @@ Investors in a new fund often promise an amount on condition that they hold no m
 
 A closing admits each investor for what's usable that day, and later ones top up those who were trimmed. While it stands, an admitted investor can't be withdrawn, and their terms can't be cut below what they were admitted for. **Transfers and defaults aren't handled.** Nothing passes admitted money to another investor, or takes it back from one who doesn't pay.
 
+A closing can't be dated in the future, before the latest one that stands, or before 1 January 2000. **A wrong year after that isn't caught,** such as 2017 for 2027 on a first closing, and only an annulment can mend it.
+
 A closing is final, unless it was held by mistake and an admin annuls it, giving a reason. Everyone's admitted amount then goes back to what it was before. The closing stays on record, marked as annulled, and the one before it can be annulled in turn. Annulling changes no terms or stage, so take back a mistaken signature afterwards, or the next closing will count it again.
 
 **A limit outranks an annulment, even if the closing then has to stand.** An annulment is refused if the smaller total would put someone over their present limit, or over the one that they had when they last counted, signed and confirmed. The refusal gives the lowest limit that would allow it. A higher limit than the one they signed only helps once counsel has confirmed it and they've signed it.
@@ -66,7 +68,7 @@ Of every change to the saved data, whatever code makes it, in src/state.stet and
 - The admitted amounts add up to the total of the latest closing that stands. Only a closing raises one, and only an annulment lowers one. That an annulment raises nobody's amount, and leaves the right sum, is checked on every call, and not proved.
 - An admitted investor can only be moved to Signed, or by an edit to Documents out.
 - A closing's rows are the draft of that moment. It leaves every investor admitted for just their usable amount, so only on signed and confirmed terms, and changes nothing else about them.
-- Only an admin holds a closing, in their own name. It takes the next number. Its date is no later than today, and no earlier than the latest closing that stands. Which day it is in Luxembourg is only tested.
+- Only an admin holds a closing, in their own name. It takes the next number. Its date is no later than today, and no earlier than 1 January 2000 or the latest closing that stands. Which day it is in Luxembourg is only tested.
 - Only an admin annuls a closing, in their own name, and only the latest that stands, with a reason of at most 1,000 characters. That puts everyone who has a row in it back at their "admitted before", and changes nothing else about any investor.
 - An annulment leaves nobody over the limit that they had when they last counted. That limit is read from their history, and each true line is proved to be read rightly (src/agreed.stet). That the reading is given all of their lines, in order, is only tested. An earlier release's annulments aren't checked.
 - No held closing is removed, or altered except to mark it as annulled. That mark is never changed or removed.
@@ -105,7 +107,7 @@ Of what people ask for, in src/review.stet, src/pipeline.stet, src/register.stet
 - Reading amounts such as "25m", lost replies, crashes, restarts, invitations, accounts and giving roles.
 - That each new invitation gets a sender, and that removing an admin ends just their open ones, links and all (src/invitations.tests). That one from an earlier release stays open (test/before_signed_limits.py).
 - A list of 1,000 investors, two closings of it and their annulments, against a plain version of the trimming (test/large_fund.py).
-- That data from before there were closings opens with none, and with nobody admitted (test/before_closings.py). That closings from before there were annulments stand, and can be annulled (test/before_annulments.py). That a limit which was signed under an earlier release stops an annulment, and that one which went through still opens (test/before_signed_limits.py).
+- That data from before there were closings opens with none, and with nobody admitted (test/before_closings.py). That closings from before there were annulments stand, and can be annulled (test/before_annulments.py). That a limit which was signed under an earlier release stops an annulment, and that data still opens with one that went through, a longer reason or an earlier date (test/before_signed_limits.py).
 
 ## Stet's parts
 The page uses the starter's look, extra/data_table, extra/diff_view, icons, avatars, dialogs, menus and toasts. It leaves out extra/sortable's board for the stages, since a signature moves the total and shouldn't be recorded by a stray drag, and widgets/combobox for handing over, since there are only a few managers to choose from. The bars are drawn by hand, as there's no part for charts.
@@ -129,5 +131,6 @@ When you upgrade:
 - Once an edit has taken back a signature, going back to a release from before that rule takes a backup.
 - Saved data starts with no closings. Once one has been held, going back to a release without closings takes a backup.
 - Closings that are already saved all stand. Once one has been annulled, going back to a release without annulments takes a backup.
+- What's already saved stays as it is, even an annulment that would now be refused, a reason of over 1,000 characters, or a date before 2000.
 - **Admins should check the open invitations,** which People marks as Invited. Those from a release that didn't save their senders stay open, even when whoever sent them is disabled or demoted. Withdraw any that you don't expect, and send the others again to make them yours.
 - While an invitation with a known sender is open, a release from before that rule refuses the data.

@@ -118,6 +118,10 @@ fn check_date(date: time.Date, today: time.Date, last: time.Date?) {
       field: "date",
     )
   }
+
+  if date.year < 2000 {
+    fail calls.invalid("A closing can't be dated before 1 January 2000.", field: "date")
+  }
 }
 
 // The number says all that the admin saw, since a closing's rows never change, and its number is
