@@ -5,14 +5,13 @@ import server/scenarios { anonymous }
 import server/two_worlds
 import ./account { joined, signed_in }
 import ./main { play }
-import ./people { id_of, invited }
+import ./people { id_of, invited, send_invitation }
 import ./team {
   add_signed, assignment_of, confirm_terms, counsel, hold_closing, march, move_to, next_closing,
-  submission_of, terms_of,
+  send_terms_back, terms_of,
 }
 import ./pipeline
 import ./register
-import ./review
 import ./overview
 
 // This fails if a user can see or change what's another's, or use what's only for admins. It finds
@@ -115,11 +114,11 @@ fn play_after_a_closing(scene: fn()) {
 // The search replays its set-up, and wouldn't come upon an open invitation or a closing by chance.
 fn set_up_for_search(name: Str) -> Customer {
   admin = signed_in("admin")
-  admin.send(Server.people.invite("Gone", "gone-{name}@example.com", :viewer))
+  _ = send_invitation(admin, "gone-{name}", :viewer)
   id = id_of(admin, "gone-{name}")
   admin.send(Server.people.set_role(id, :counsel))
   admin.send(Server.people.withdraw(id))
-  admin.send(Server.people.invite("Late", "late-{name}@example.com", :viewer))
+  _ = send_invitation(admin, "late-{name}", :viewer)
   customer = set_up_users(name)
   (user, lawyer) = (customer.people[0], customer.staff[1])
   _ = add_signed(user, lawyer, terms_of("{name} trust", 3))
@@ -147,7 +146,7 @@ fn set_up_users(name: Str) -> Customer {
   id = user.send(Server.pipeline.add(terms_of("{name} pensions", 9)))
   move_to(user, id, :documents_out)
   confirm_terms(lawyer, id)
-  lawyer.send(Server.review.send_back(Seen.of(submission_of(lawyer, id)), "Ask {name}."))
+  send_terms_back(lawyer, id, "Ask {name}.")
   Customer {
     people: [user],
     staff: [copy admin, lawyer],

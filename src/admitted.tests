@@ -9,19 +9,16 @@ import ./account { signed_in }
 import ./dossier
 import ./history
 import ./main { play }
-import ./overview
 import ./pipeline
 import ./register
 import ./team {
-  add_signed, change_terms, confirm_terms, counsel, draft_of, hold_closing, lines_of, manager,
-  march, move_to, next_closing, set_up_fund, terms_of,
+  add_signed, admitted_total, change_terms, confirm_terms, counsel, draft_of, hold_closing,
+  lines_of, manager, march, move_to, next_closing, set_up_fund, terms_of, usable_total,
 }
 
 fn promising(name: Str, amount: Int, limit: terms.Limit?) -> Terms {
   Terms { name, amount: Amount { euros: amount }, limit }
 }
-
-fn usable(client: TestClient) -> Int { client.send(Server.overview.read()).today.closing.total }
 
 // What the one investor who holds up the next closing needs.
 fn needed(client: TestClient) -> Text {
@@ -81,11 +78,11 @@ test "an investor whose terms are edited stays admitted, and holds up the next c
     expect mia.send(Server.dossier.open(alder)).progress.stage == :documents_out
     expect move_to(mia, alder, each(:withdrawn, :in_talks)) fails e
       and e.message.contains("admitted")
-    expect (usable(mia), needed(mia)) == (20_000_000, "Alder: both")
+    expect (usable_total(mia), needed(mia)) == (20_000_000, "Alder: both")
     confirm_terms(carl, alder)
     expect needed(mia) == "Alder: signature"
     move_to(mia, alder, :signed)
-    expect usable(mia) == 120_000_000
+    expect usable_total(mia) == 120_000_000
     expect draft_of(mia) is :rows(rows) and rows.size == 4 and rows.all(row => row.added() == 0)
   })
 }
@@ -279,6 +276,6 @@ test "going back to the terms that were signed clears an investor who won't sign
     confirm_terms(carl, ids["Birch"])
     move_to(mia, ids["Birch"], :signed)
     hold_closing(ada)
-    expect ada.send(Server.overview.read()).admitted?.total == 120_000_000
+    expect admitted_total(ada) == 120_000_000
   })
 }

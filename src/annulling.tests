@@ -1,18 +1,12 @@
 // Annulling a closing from the Closings screen. The cases start from `set_up_two_closings`.
 import test_tabs { BrowserTab, css, wait }
-import server/scenarios { TestClient }
+import server/scenarios
 import ./account { signed_in }
 import ./main { play }
-import ./overview
 import ./people { invited }
-import ./register { rows_on }
 import ./team {
-  annul_closing, change_terms, counsel, hold_closing, manager, move_to, set_up_two_closings,
-  terms_of,
-}
-
-fn admitted_total(client: TestClient) -> Int? {
-  client.send(Server.overview.read()).admitted?.total
+  admitted_total, annul_closing, change_terms, counsel, hold_closing, manager, move_to, rows_on,
+  set_up_two_closings, terms_of,
 }
 
 fn submit(tab: BrowserTab, reason: Str) {

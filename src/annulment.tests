@@ -11,10 +11,10 @@ import ./overview { AdmittedSoFar }
 import ./people { invited }
 import ./pipeline
 import ./register
-import ./review
 import ./team {
-  agree_terms, annul_closing, change_terms, confirm_terms, counsel, draft_of, hold_closing,
-  lines_of, manager, march, move_to, next_closing, set_up_two_closings, submission_of, terms_of,
+  admitted_total, agree_terms, annul_closing, change_terms, confirm_terms, counsel, draft_of,
+  drafted, hold_closing, lines_of, manager, march, move_to, next_closing, send_terms_back,
+  set_up_two_closings, terms_of, usable_total,
 }
 
 // What Alder, Birch, Cedar, Damson and Elm are admitted for.
@@ -24,10 +24,9 @@ fn amounts(client: TestClient) -> List<Int> {
 
 const after_first: List<Int> = [55_000_000, 25_000_000, 20_000_000, 0, 0]
 
-// The overview's usable total, and what it says is admitted.
-fn totals(client: TestClient) -> (Int, AdmittedSoFar?) {
-  shown = client.send(Server.overview.read())
-  (shown.today.closing.total, shown.admitted)
+// What the overview says is admitted, and what it says comes next.
+fn admitted_so_far(client: TestClient) -> AdmittedSoFar? {
+  copy client.send(Server.overview.read()).admitted
 }
 
 fn standing(client: TestClient) -> List<Int> {
@@ -41,12 +40,6 @@ fn lines(client: TestClient) -> List<Happening> {
 
 fn everything(client: TestClient) -> (pipeline.Pipeline, register.Register, List<Happening>) {
   (client.send(Server.pipeline.list()), client.send(Server.register.read()), lines(client))
-}
-
-// Each row's name, and what it has before and after.
-fn drafted(client: TestClient) -> List<(Text, Int, Int)> {
-  :rows(rows) = draft_of(client) else panic("there's no draft")
-  rows.map(row => (copy row.name, Int(row.before), Int(row.after)))
 }
 
 test "an annulment takes back what the closing added, and outlasts a restart" with scenarios {
@@ -65,8 +58,8 @@ test "an annulment takes back what the closing added, and outlasts a restart" wi
       expect lines_of(mia, "/investors.csv")[1..5]
           .map(line => line.cut_last(',').1?.to_int() else -1)
         == after_first[..4]
-      expect totals(mia)
-        == (120_000_000, AdmittedSoFar { total: 100_000_000, next: :adds(20_000_000) })
+      expect usable_total(mia) == 120_000_000
+      expect admitted_so_far(mia) == AdmittedSoFar { total: 100_000_000, next: :adds(20_000_000) }
       for i, now in mia.send(Server.pipeline.list()).investors {
         expect now == pipeline.Listed { ..listed.investors[i], admitted: now.admitted }
       }
@@ -99,19 +92,19 @@ test "the next closing follows the one that stands, under a new number" with sce
     move_to(mia, ids["Damson"], :withdrawn)
     move_to(mia, ids["Elm"], :signed)
     expect drafted(mia) == [
-      ("Elm", 0, 20_625_000),
-      ("Birch", 25_000_000, 34_375_000),
-      ("Cedar", 20_000_000, 27_500_000),
-      ("Alder", 55_000_000, 55_000_000),
+      "Elm 0 + 20.625 = 20.625",
+      "Birch 25 + 9.375 = 34.375",
+      "Cedar 20 + 7.5 = 27.5",
+      "Alder 55 + 0 = 55",
     ]
     expect hold_closing(ada, march(-2)) fails e
       and e.message == "A closing can't be dated before the last one, on 2027-02-27."
     hold_closing(ada, march(0))
-    expect standing(mia) == [3, 1] and totals(mia).1?.total == 137_500_000
+    expect standing(mia) == [3, 1] and admitted_total(mia) == 137_500_000
 
     annul_closing(ada, 3)
     expect standing(mia) == [1] and amounts(mia) == after_first
-    expect totals(mia).1?.total == 100_000_000
+    expect admitted_total(mia) == 100_000_000
   })
 }
 
@@ -139,7 +132,7 @@ test "only an admin annuls, only the latest closing, and of two at once, one suc
 
     expect by_ada != by_abe
     expect annul_closing(ada, 2) fails e and e.message == "Closing 2 has already been annulled."
-    expect standing(mia) == [1] and totals(mia).1?.total == 100_000_000
+    expect standing(mia) == [1] and admitted_total(mia) == 100_000_000
     expect lines(mia)[3..] == before.2 and lines(mia)[0].by == if by_ada { "Admin" } else { "abe" }
   })
 }
@@ -168,12 +161,13 @@ test "once every closing is annulled, nobody is admitted" with scenarios {
     _ = set_up_two_closings(mia, counsel(), ada)
     annul_closing(ada, 2)
     annul_closing(ada, 1)
-    expect amounts(mia) == [0, 0, 0, 0, 0] and totals(mia) == (120_000_000, none)
+    expect amounts(mia) == [0, 0, 0, 0, 0]
+    expect usable_total(mia) == 120_000_000 and admitted_total(mia) is none
     expect drafted(mia) == [
-      ("Alder", 0, 55_000_000),
-      ("Birch", 0, 30_000_000),
-      ("Cedar", 0, 24_000_000),
-      ("Damson", 0, 11_000_000),
+      "Alder 0 + 55 = 55",
+      "Birch 0 + 30 = 30",
+      "Cedar 0 + 24 = 24",
+      "Damson 0 + 11 = 11",
     ]
     hold_closing(ada, march(-9))
     expect standing(mia) == [3]
@@ -184,13 +178,14 @@ test "an investor who is back at nothing no longer holds up the next closing" wi
   play(() => {
     (mia, carl, ada) = (manager(), counsel(), signed_in("admin"))
     damson = copy set_up_two_closings(mia, carl, ada)["Damson"]
-    carl.send(Server.review.send_back(Seen.of(submission_of(carl, damson)), "Wrong entity"))
+    send_terms_back(carl, damson, "Wrong entity")
     expect draft_of(mia) is :held_up([_])
     annul_closing(ada, 2)
     file = mia.send(Server.dossier.open(damson))
     expect file.progress.stage is :signed and file.matter.submission.verdict is :sent_back(_, _)
-    expect totals(mia) == (100_000_000, AdmittedSoFar { total: 100_000_000, next: :adds(0) })
-    expect drafted(mia).size == 3 and drafted(mia).all(((_, before, after)) => before == after)
+    expect usable_total(mia) == 100_000_000
+    expect admitted_so_far(mia) == AdmittedSoFar { total: 100_000_000, next: :adds(0) }
+    expect drafted(mia) == ["Alder 55 + 0 = 55", "Birch 25 + 0 = 25", "Cedar 20 + 0 = 20"]
   })
 }
 
@@ -249,7 +244,7 @@ fn expect_alder_in_the_way(ada: TestClient) {
       == "Closing 2 can't be annulled while that would put anyone over their limit. "
         + "Alder would have €55,000,000 of €100,000,000, so their limit has to be at least 55%. "
         + "A higher limit has to be confirmed and signed."
-  expect everything(ada) == before and totals(ada).1?.total == 120_000_000
+  expect everything(ada) == before and admitted_total(ada) == 120_000_000
 }
 
 test "a higher limit lets an annulment through only once it's both confirmed and signed"
@@ -265,7 +260,7 @@ test "a higher limit lets an annulment through only once it's both confirmed and
     }
 
     annul_closing(ada, 2)
-    expect amounts(mia) == after_first and totals(mia).1?.total == 100_000_000
+    expect amounts(mia) == after_first and admitted_total(mia) == 100_000_000
   })
 }
 
@@ -279,11 +274,11 @@ test "an investor who won't sign the higher limit can go back to the one they si
     move_to(mia, ids["Elm"], :signed)
     expect next_closing(mia).number == 3
     expect drafted(mia) == [
-      ("Elm", 0, 24_000_000),
-      ("Birch", 30_000_000, 40_000_000),
-      ("Cedar", 24_000_000, 30_000_000),
-      ("Alder", 55_000_000, 55_000_000),
-      ("Damson", 11_000_000, 11_000_000),
+      "Elm 0 + 24 = 24",
+      "Birch 30 + 10 = 40",
+      "Cedar 24 + 6 = 30",
+      "Alder 55 + 0 = 55",
+      "Damson 11 + 0 = 11",
     ]
   })
 }
@@ -292,7 +287,7 @@ test "investors who don't count don't stop an annulment that's within their limi
   play(() => {
     (mia, carl, ada) = (manager(), counsel(), signed_in("admin"))
     ids = set_up_two_closings(mia, carl, ada)
-    carl.send(Server.review.send_back(Seen.of(submission_of(carl, ids["Alder"])), "Wrong entity"))
+    send_terms_back(carl, ids["Alder"], "Wrong entity")
     change_terms(mia, ids["Birch"], terms_of("Birch", 95, 25))
     expect draft_of(mia) is :held_up([_, _])
     annul_closing(ada, 2)

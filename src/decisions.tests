@@ -25,6 +25,12 @@ type Deed =
 
 data Office { ada: TestClient, carl: TestClient, ada_id: Text, max_id: Text }
 
+fn Office.new() -> Office {
+  ada = signed_in("admin")
+  (ada_id, max_id) = (id_of(ada, "admin"), invited("max", :manager).1)
+  Office { ada, carl: counsel(), ada_id, max_id }
+}
+
 fn Office.open(self, id: Str) -> Dossier { @ada.send(Server.dossier.open(id)) }
 
 // Sends the deed as a page that showed `file` would.
@@ -65,12 +71,10 @@ test "a decision is accepted just if what it rests on has stayed the same all al
   decision = each(Deed.confirm, Deed.send_back, Deed.sign, Deed.hand_to_max)
   starts_signed = each(false, true)
   play(() => {
-    ada = signed_in("admin")
-    (ada_id, max_id) = (id_of(ada, "admin"), invited("max", :manager).1)
-    office = Office { ada, carl: counsel(), ada_id, max_id }
+    office = Office()
     for first in Deed.all {
       for second in Deed.all {
-        id = ada.send(Server.pipeline.add(terms_of("{first.name} {second.name}", 9)))
+        id = office.ada.send(Server.pipeline.add(terms_of("{first.name} {second.name}", 9)))
         if starts_signed { office.send(:sign, office.open(id)) }
         on_screen = office.open(id)
         var is_unchanged = true
@@ -95,11 +99,9 @@ test "a closing stops no late decision but one that would move an investor it ad
     with scenarios {
   decision = each(Deed.send_back, Deed.hand_to_max, Deed.write_90m, Deed.take_signature_back)
   play(() => {
-    ada = signed_in("admin")
-    (ada_id, max_id) = (id_of(ada, "admin"), invited("max", :manager).1)
-    office = Office { ada, carl: counsel(), ada_id, max_id }
-    on_screen = office.open(add_signed(ada, office.carl, terms_of("Alder", 9)))
-    hold_closing(ada)
+    office = Office()
+    on_screen = office.open(add_signed(office.ada, office.carl, terms_of("Alder", 9)))
+    hold_closing(office.ada)
     expect (office.send(decision, on_screen) succeeds) == (decision is not :take_signature_back)
   })
 }
@@ -107,13 +109,11 @@ test "a closing stops no late decision but one that would move an investor it ad
 test "an annulment stops no late decision" with scenarios {
   decision = each(Deed.send_back, Deed.hand_to_max, Deed.write_90m, Deed.take_signature_back)
   play(() => {
-    ada = signed_in("admin")
-    (ada_id, max_id) = (id_of(ada, "admin"), invited("max", :manager).1)
-    office = Office { ada, carl: counsel(), ada_id, max_id }
-    id = add_signed(ada, office.carl, terms_of("Alder", 9))
-    hold_closing(ada)
+    office = Office()
+    id = add_signed(office.ada, office.carl, terms_of("Alder", 9))
+    hold_closing(office.ada)
     on_screen = office.open(id)
-    annul_closing(ada, 1)
+    annul_closing(office.ada, 1)
     expect office.send(decision, on_screen) succeeds
   })
 }

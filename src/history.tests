@@ -11,10 +11,9 @@ import ./dossier
 import ./main { play }
 import ./people { invited }
 import ./pipeline
-import ./review
 import ./team {
   add_signed, assignment_of, change_terms, confirm_terms, counsel, hold_closing, manager, move_to,
-  submission_of, terms_of,
+  send_terms_back, terms_of,
 }
 
 test "the history says who did what, and what it did to the total" with scenarios {
@@ -185,7 +184,7 @@ test "the page leaves out no part of any change" with scenarios, test_tabs {
 
     confirm_terms(carl, id)
     expect_newest_is_told(ada, tab)
-    carl.send(Server.review.send_back(Seen.of(submission_of(carl, id)), "Unclear"))
+    send_terms_back(carl, id, "Unclear")
     expect_newest_is_told(ada, tab)
     ada.send(Server.pipeline.hand_over(Seen.of(assignment_of(ada, id)), max_id))
     expect_newest_is_told(ada, tab)

@@ -1,16 +1,14 @@
 // Holding a closing from the Closings screen.
-import calls { Seen }
-import test_tabs { BrowserTab, css, wait }
+import test_tabs { css, wait }
 import time
-import server/scenarios { TestClient, move_clock }
+import server/scenarios { TestClient }
 import ./account { signed_in }
 import ./history
 import ./main { play }
-import ./register { rows_on }
-import ./review
+import ./register
 import ./team {
-  annul_closing, change_terms, confirm_terms, counsel, hold_closing, manager, march, move_to,
-  set_up_fund, set_up_two_closings, submission_of, terms_of,
+  annul_closing, change_terms, counsel, hold_closing, manager, move_to, rows_on, send_terms_back,
+  set_up_fund, set_up_two_closings, terms_of,
 }
 
 fn dates_held(client: TestClient) -> List<Text> {
@@ -144,7 +142,7 @@ test "terms that are sent back take the draft away from under the admin" with sc
     move_to(mia, ids["Damson"], :signed)
     tab = ada.open_tab("/closings")
     tab.click("Hold this closing")
-    carl.send(Server.review.send_back(Seen.of(submission_of(carl, ids["Cedar"])), "Wrong entity"))
+    send_terms_back(carl, ids["Cedar"], "Wrong entity")
     wait(5s)
     tab.click("Hold it")
     expect dates_held(ada).size == 1 and tab.count(css("dialog .form-error")) == 1

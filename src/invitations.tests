@@ -1,23 +1,13 @@
 // What becomes of an admin's invitations when they leave. Ada is the first admin, and Bo another.
 import tasks
 import test_tabs
-import server/scenarios { TestClient, anonymous, checkpoint, kill, start }
+import server/scenarios { TestClient, kill, start }
 import ../share/roles { Role }
-import ./account { joined, mailed_code, signed_in }
+import ./account { joined, signed_in }
 import ./main { play }
-import ./people { id_of, invited }
-import ./reset
+import ./people { accept_invitation, id_of, invited, send_invitation }
 
-// Returns the code in their link.
-fn invite(admin: TestClient, name: Str, role: Role) -> Text {
-  since = checkpoint()
-  admin.send(Server.people.invite(name, "{name}@example.com", role))
-  mailed_code(name, since)
-}
-
-fn accepts(code: Str) -> Bool {
-  anonymous().send(Server.reset.set_password(code, "a-password")) succeeds
-}
+fn accepts(code: Str) -> Bool { accept_invitation(code) succeeds }
 
 fn role_of(client: TestClient) -> Role { client.send(Server.account.me()).role }
 
@@ -38,8 +28,8 @@ test "an admin's open invitations go with them, and don't come back" with scenar
   how = each(Removal.disabling, Removal.demoting)
   play(() => {
     (ada, (bo, bo_id)) = (signed_in("admin"), invited("bo", :admin))
-    dead_codes = [invite(bo, "bea", :admin), invite(bo, "vic", :viewer)]
-    max_code = invite(ada, "max", :manager)
+    dead_codes = [send_invitation(bo, "bea", :admin), send_invitation(bo, "vic", :viewer)]
+    max_code = send_invitation(ada, "max", :manager)
     kill()
     start([])
     for is_admin in [false, true] {
@@ -59,9 +49,9 @@ test "an invitation stays if it was accepted, or another admin sent it again" wi
   role = each(Role.viewer, Role.admin)
   play(() => {
     (ada, (bo, bo_id)) = (signed_in("admin"), invited("bo", :admin))
-    first_code = invite(bo, "bea", role)
-    expect accepts(invite(bo, "cy", role))
-    newer_code = invite(ada, "bea", role)
+    first_code = send_invitation(bo, "bea", role)
+    expect accepts(send_invitation(bo, "cy", role))
+    newer_code = send_invitation(ada, "bea", role)
     ada.send(Server.people.set_disabled(bo_id, true))
     expect role_of(signed_in("cy")) == role
     expect not accepts(first_code)
@@ -73,7 +63,7 @@ test "an invitation that races its sender's removal doesn't outlast it" with sce
   how = each(Removal.disabling, Removal.demoting)
   play(() => {
     (ada, (bo, bo_id)) = (signed_in("admin"), invited("bo", :admin))
-    code = invite(bo, "bea", :admin)
+    code = send_invitation(bo, "bea", :admin)
     (_, is_accepted, _) = simulate(
       only: [],
       () => tasks.all(
@@ -124,7 +114,12 @@ test "a link works just while its last sender has been an admin ever since" (dee
         :invite(sender, guest, role) => {
           if not accounts[Int(sender)].is_admin() or accepted.has(guest) { continue }
           if open.get(guest)?.is_suspended == true { continue }
-          open[guest] = Offer { sender, role, code: invite(clients[Int(sender)], guest.name, role) }
+          open[guest] = Offer {
+            sender,
+            role,
+            code: send_invitation(clients[Int(sender)], guest.name, role),
+          }
+
           codes.push(open[guest].code)
         }
         :accept(guest) => {

@@ -11,11 +11,11 @@ import ./account { signed_in }
 import ./history
 import ./main { play }
 import ./overview
-import ./people { id_of, invited }
+import ./people { invited }
 import ./pipeline
 import ./register { Upcoming }
 import ./review
-import ./team { assignment_of, lines_of, march, next_closing, submission_of }
+import ./team { assignment_of, lines_of, march, next_closing, send_terms_back, submission_of }
 import ./dossier
 
 type Person = ada | mia | max | carl | vera
@@ -265,8 +265,7 @@ fn send(client: TestClient, deed: Deed, row: Row, max_id: Str, drafts: [Upcoming
       client.send(Server.pipeline.move(seen, stage))
     }
     :confirm => client.send(Server.review.confirm(Seen.of(submission_of(client, id))))
-    :send_back =>
-      client.send(Server.review.send_back(Seen.of(submission_of(client, id)), "Unclear"))
+    :send_back => send_terms_back(client, id, "Unclear")
     :hand_to_max =>
       client.send(Server.pipeline.hand_over(Seen.of(assignment_of(client, id)), max_id))
     :note => client.send(Server.history.add_note(id, "Called"))

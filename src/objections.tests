@@ -1,16 +1,13 @@
 // An objection stays in front of counsel until a confirmation or a newer objection follows it.
-import calls { Seen }
 import test_tabs { css, wait }
-import server/scenarios { TestClient, kill, move_clock, start }
+import server/scenarios { kill, move_clock, start }
 import ../share/terms { Terms }
 import ./history
 import ./main { play }
 import ./pipeline
 import ./review
-import ./team { change_terms, confirm_terms, counsel, manager, move_to, submission_of, terms_of }
-
-fn send_back(client: TestClient, id: Str, reason: review.Reason) {
-  client.send(Server.review.send_back(Seen.of(submission_of(client, id)), reason))
+import ./team {
+  change_terms, confirm_terms, counsel, manager, move_to, send_terms_back, submission_of, terms_of,
 }
 
 test "an objection stays on the card through edits, until counsel decides again"
@@ -18,7 +15,7 @@ test "an objection stays on the card through edits, until counsel decides again"
   play(() => {
     (mia, carl, cleo) = (manager(), counsel("carl"), counsel("cleo"))
     id = mia.send(Server.pipeline.add(terms_of("Fir", 9)))
-    send_back(cleo, id, "The letter says 8m.")
+    send_terms_back(cleo, id, "The letter says 8m.")
     move_clock(24h)
     change_terms(mia, id, terms_of("Fir", 8))
     change_terms(mia, id, terms_of("Fir", 9))
@@ -38,7 +35,7 @@ test "an objection stays on the card through edits, until counsel decides again"
       ]
     }
 
-    send_back(carl, id, "Which letter?")
+    send_terms_back(carl, id, "Which letter?")
     wait(5s)
     for tab in [queue, screen] {
       expect tab.texts(css(".verdict > *"))
@@ -74,7 +71,7 @@ test "after any four deeds, the card has the latest objection unless a confirmat
         saved = submission_of(mia, id)
         match Deed.all[order / 5.pow(place) % 5] {
           :object => {
-            send_back(cleo, id, "Objection {place}")
+            send_terms_back(cleo, id, "Objection {place}")
             (on_card, is_edited_since) = (["Objection {place}"], false)
           }
           :confirm => {

@@ -7,11 +7,21 @@ import ./main { play }
 import ./people
 import ./reset
 
+// Returns the code in their link.
+pub fn send_invitation(admin: TestClient, name: Str, role: Role) -> Text {
+  since = checkpoint()
+  admin.send(Server.people.invite(name, "{name}@example.com", role))
+  mailed_code(name, since)
+}
+
+pub fn accept_invitation(code: Str) {
+  anonymous().send(Server.reset.set_password(code, "a-password"))
+}
+
 // Returns someone whom the admin has invited, and their account's id.
 pub fn invited(name: Str, role: Role = :waiting) -> (TestClient, Text) {
-  (admin, since) = (signed_in("admin"), checkpoint())
-  admin.send(Server.people.invite(name, "{name}@example.com", role))
-  anonymous().send(Server.reset.set_password(mailed_code(name, since), "a-password"))
+  admin = signed_in("admin")
+  accept_invitation(send_invitation(admin, name, role))
   (signed_in(name), id_of(admin, name))
 }
 
@@ -30,7 +40,7 @@ test "an admin invites someone as an admin, demotes them, and disables them"
     office.type("Their email", "ann@example.com")
     office.click(css("input[value=admin]"))
     office.click("Invite")
-    anonymous().send(Server.reset.set_password(mailed_code("ann", since), "a-password"))
+    accept_invitation(mailed_code("ann", since))
 
     ann = signed_in("ann")
     expect ann.send(Server.people.list()).size == 2
@@ -45,17 +55,15 @@ test "an admin invites someone as an admin, demotes them, and disables them"
 
 test "withdrawing an invitation ends its link, and frees its address" with scenarios, test_tabs {
   play(() => {
-    (admin, since) = (signed_in("admin"), checkpoint())
-    admin.send(Server.people.invite("ann", "ann@example.com", :counsel))
-    code = mailed_code("ann", since)
+    admin = signed_in("admin")
+    code = send_invitation(admin, "ann", :counsel)
     office = admin.open_tab("/people")
     expect office.is_visible("Invited")
     office.click("Access for ann@example.com")
     office.click("Withdraw invitation")
     expect office.count(css(".people > li")) == 1
     expect admin.send(Server.people.list()).map(it => it.email) == ["admin@example.com"]
-    expect anonymous().send(Server.reset.set_password(code, "a-password")) fails e
-      and e.kind is :invalid
+    expect accept_invitation(code) fails e and e.kind is :invalid
 
     // Whoever joins with that address doesn't get the role that was offered.
     expect joined("ann").send(Server.account.me()) == Me { name: "ann", role: :waiting }
@@ -72,14 +80,13 @@ test "an invitation that has been accepted can't be withdrawn" with scenarios {
 
 test "if a withdrawal races the acceptance, just one of them happens" with scenarios {
   play(() => {
-    (admin, since) = (signed_in("admin"), checkpoint())
-    admin.send(Server.people.invite("ann", "ann@example.com", :counsel))
-    (code, id) = (mailed_code("ann", since), id_of(admin, "ann"))
+    admin = signed_in("admin")
+    (code, id) = (send_invitation(admin, "ann", :counsel), id_of(admin, "ann"))
     (is_withdrawn, is_accepted) = simulate(
       only: [],
       () => tasks.all(
         () => admin.send(Server.people.withdraw(id)) succeeds,
-        () => anonymous().send(Server.reset.set_password(code, "a-password")) succeeds,
+        () => accept_invitation(code) succeeds,
       ),
     )
 
@@ -94,12 +101,11 @@ test "only an admin can invite people, withdraw that, give roles or disable acco
     with scenarios {
   play(() => {
     ((_, bo_id), admin) = (invited("bo"), signed_in("admin"))
-    admin.send(Server.people.invite("di", "di@example.com", :viewer))
+    _ = send_invitation(admin, "di", :viewer)
     di_id = id_of(admin, "di")
     for role in [Role.waiting, :viewer, :manager, :counsel] {
       (client, id) = invited(role.name, role)
-      inviting = Server.people.invite("cy", "cy@example.com", :viewer)
-      expect client.send(inviting) fails e and e.kind is :forbidden
+      expect send_invitation(client, "cy", :viewer) fails e and e.kind is :forbidden
       expect client.send(Server.people.withdraw(di_id)) fails e and e.kind is :forbidden
       expect client.send(Server.people.set_role(id, :admin)) fails e and e.kind is :forbidden
       expect client.send(Server.people.set_disabled(bo_id, true)) fails e and e.kind is :forbidden

@@ -1,21 +1,15 @@
 // The cases start from `set_up_fund`, where Alder, Birch and Cedar have €55m, €25m and €20m usable.
 import calls { Seen }
 import tasks
-import test_tabs { BrowserTab, css }
-import server/scenarios { TestClient, anonymous, kill, move_clock, start }
+import test_tabs { css }
+import server/scenarios { TestClient, anonymous, kill, start }
 import ./account { joined, signed_in }
 import ./main { play }
 import ./people { invited }
 import ./history
-import ./review
 import ./team {
-  add_signed, change_terms, confirm_terms, counsel, draft_of, hold_closing, manager, march, move_to,
-  next_closing, set_up_fund, submission_of, terms_of,
-}
-
-// Each row's cells, joined.
-pub fn rows_on(tab: BrowserTab, section: Str) -> List<Text> {
-  tab.texts(css("{section} tbody td")).chunks(6).map(cells => cells.join(" | "))
+  add_signed, change_terms, confirm_terms, counsel, drafted, hold_closing, manager, march, move_to,
+  next_closing, rows_on, send_terms_back, set_up_fund, sums, terms_of,
 }
 
 test "everyone with a role sees the draft, and nobody else does" with scenarios, test_tabs {
@@ -52,19 +46,6 @@ test "rows that add the same go by name, whatever its case or accents" with scen
     tab.reload()
     expect tab.texts(css(".draft tbody a")) == ["Yew", "de Vries", "Épicéa", "Fir", "Ash"]
   })
-}
-
-// Each row as before + added = after, in millions.
-fn sums(rows: [Admission]) -> List<Text> {
-  rows.map(row => {
-    expect row.before % 1_000_000 == 0 and row.after % 1_000_000 == 0
-    "{row.name} {row.before / 1_000_000} + {row.added() / 1_000_000} = {row.after / 1_000_000}"
-  })
-}
-
-fn drafted(client: TestClient) -> List<Text> {
-  :rows(rows) = draft_of(client) else panic("there's no draft")
-  sums(rows)
 }
 
 fn held(client: TestClient) -> List<HeldClosing> { copy client.send(Server.register.read()).held }
@@ -175,7 +156,7 @@ test "a closing waits for an admitted investor's terms, and an earlier one keeps
     first = copy held(mia)[0]
     move_to(mia, ids["Damson"], :signed)
     stale = Seen.of(next_closing(ada))
-    carl.send(Server.review.send_back(Seen.of(submission_of(carl, cedar)), "Wrong entity"))
+    send_terms_back(carl, cedar, "Wrong entity")
     for seen in [stale, Seen.of(next_closing(ada))] {
       expect ada.send(Server.register.hold(seen, march(1))) fails e
         and e.message == "There's no draft to hold. Cedar needs counsel's confirmation."

@@ -7,7 +7,8 @@ import ./account { signed_in }
 import ./main { play }
 import ./people { invited }
 import ./team {
-  change_terms, confirm_terms, counsel, manager, set_up_fund, submission_of, terms_of,
+  change_terms, confirm_terms, counsel, manager, send_terms_back, set_up_fund, submission_of,
+  terms_of,
 }
 import ./history
 import ./pipeline
@@ -74,7 +75,7 @@ test "a confirmation that arrives late doesn't outlive an edit that was undone"
     tab.click("Confirm the terms of Alder")
     tab.set_network(:late_request(20s))
     tab.click("Yes, confirm")
-    cleo.send(Server.review.send_back(Seen.of(submission_of(cleo, id)), "The letter says 8m."))
+    send_terms_back(cleo, id, "The letter says 8m.")
     change_terms(mia, id, terms_of("Alder", 8))
     change_terms(mia, id, terms_of("Alder", 9))
     wait(40s)

@@ -14,7 +14,8 @@ import ./overview
 import ./pipeline
 import ./review
 import ./team {
-  add_signed, change_terms, confirm_terms, counsel, manager, move_to, submission_of, terms_of,
+  add_signed, change_terms, confirm_terms, counsel, manager, move_to, send_terms_back,
+  submission_of, terms_of, usable_total,
 }
 
 fn alder() -> Terms { terms_of("Alder", 30, 25) }
@@ -24,8 +25,6 @@ fn set_up(mia: TestClient, carl: TestClient) -> Text {
   _ = add_signed(mia, carl, terms_of("Oak", 60))
   add_signed(mia, carl, alder())
 }
-
-fn total(client: TestClient) -> Int { client.send(Server.overview.read()).today.closing.total }
 
 fn stage_of(client: TestClient, id: Str) -> Stage {
   client.send(Server.dossier.open(id)).progress.stage
@@ -37,9 +36,9 @@ test "money that nobody signed for doesn't count" with scenarios {
     id = add_signed(mia, carl, terms_of("Alder", 9))
     change_terms(mia, id, terms_of("Birch", 900))
     confirm_terms(carl, id)
-    expect total(mia) == 0
+    expect usable_total(mia) == 0
     move_to(mia, id, :signed)
-    expect total(mia) == 900_000_000
+    expect usable_total(mia) == 900_000_000
   })
 }
 
@@ -56,17 +55,15 @@ test "the least change of name, amount or limit takes back the signature, even o
       Terms { ..alder(), limit: none },
       Terms { ..alder(), limit: 24.99 },
     ] {
-      if was_sent_back {
-        carl.send(Server.review.send_back(Seen.of(submission_of(carl, id)), "Unclear"))
-      }
+      if was_sent_back { send_terms_back(carl, id, "Unclear") }
 
       change_terms(mia, id, edited)
       expect stage_of(mia, id) == :documents_out
       change_terms(mia, id, alder())
       confirm_terms(carl, id)
-      expect (stage_of(mia, id), total(mia)) == (:documents_out, 60_000_000)
+      expect (stage_of(mia, id), usable_total(mia)) == (:documents_out, 60_000_000)
       move_to(mia, id, :signed)
-      expect total(mia) == 80_000_000
+      expect usable_total(mia) == 80_000_000
     }
   })
 }
@@ -90,7 +87,7 @@ test "a manager is warned, edits signed terms, and records the new signature"
     tab.type("Limit (% of the fund)", "50")
     tab.click("Save for counsel")
     expect tab.texts(css(".steps [aria-current]")) == ["Documents out"]
-    expect tab.is_visible("Unconfirmed") and total(mia) == 60_000_000
+    expect tab.is_visible("Unconfirmed") and usable_total(mia) == 60_000_000
     expect tab.texts(css(".told"))[..2] == [
       "mia changed the amount from €30,000,000 to €50,000,000 and the limit from 25% to 50%,"
         + " which took back their signature.",
@@ -99,13 +96,13 @@ test "a manager is warned, edits signed terms, and records the new signature"
     expect tab.texts(css(".change > *"))[..2] == ["− €20,000,000", "to €60,000,000 usable"]
 
     confirm_terms(carl, id)
-    expect total(mia) == 60_000_000
+    expect usable_total(mia) == 60_000_000
     expect mia.send(Server.overview.read()).candidates.map(it => (it.preview.total, it.preview.own))
       == [(110_000_000, 50_000_000)]
     wait(5s)
     tab.click("They've signed")
     tab.click("Record the signature")
-    expect total(mia) == 110_000_000
+    expect usable_total(mia) == 110_000_000
   })
 }
 
@@ -122,7 +119,7 @@ test "the form warns of the signature whatever counsel has said, and only if the
     move_to(mia, id, :signed)
     wait(5s)
     expect tab.texts(css("dialog .alert")) == [signature_warning]
-    carl.send(Server.review.send_back(Seen.of(submission_of(carl, id)), "Unclear"))
+    send_terms_back(carl, id, "Unclear")
     wait(5s)
     expect tab.texts(css("dialog .alert")) == [signature_warning]
   })
@@ -136,15 +133,16 @@ test "a signature outlasts a save that changes nothing, and new wording" with sc
     tab.click("Edit terms")
     tab.type("Amount promised (€)", "30m")
     tab.click("Save for counsel")
-    expect (stage_of(mia, id), total(mia), tab.count(css(".told"))) == (:signed, 80_000_000, 3)
+    expect (stage_of(mia, id), usable_total(mia), tab.count(css(".told")))
+      == (:signed, 80_000_000, 3)
 
     tab.click("Edit terms")
     tab.type("Wording, for counsel", "Clause 4")
     tab.click("Save for counsel")
-    expect (stage_of(mia, id), total(mia)) == (:signed, 60_000_000)
+    expect (stage_of(mia, id), usable_total(mia)) == (:signed, 60_000_000)
     expect tab.texts(css(".told"))[0] == "mia changed the wording."
     confirm_terms(carl, id)
-    expect total(mia) == 80_000_000
+    expect usable_total(mia) == 80_000_000
   })
 }
 

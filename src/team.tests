@@ -1,8 +1,9 @@
-// The people and the terms that the scenes share.
+// The people, the funds and the steps that the scenes share.
 import calls { Edit, Seen }
 import test_tabs { BrowserTab, css }
 import time
 import server/scenarios { TestClient }
+import ../share/admission { Admission }
 import ../share/amount { Amount }
 import ../share/stage { Stage }
 import ../share/terms { Limit, Terms }
@@ -10,6 +11,7 @@ import ./people { invited }
 import ./review { Submission }
 import ./dossier
 import ./drafting { Draft }
+import ./overview
 import ./pipeline
 import ./register
 
@@ -31,6 +33,10 @@ pub fn assignment_of(client: TestClient, id: Str) -> pipeline.Assignment {
 
 pub fn confirm_terms(client: TestClient, id: Str) {
   client.send(Server.review.confirm(Seen.of(submission_of(client, id))))
+}
+
+pub fn send_terms_back(client: TestClient, id: Str, reason: review.Reason) {
+  client.send(Server.review.send_back(Seen.of(submission_of(client, id)), reason))
 }
 
 pub fn change_terms(client: TestClient, id: Str, new_terms: Terms) {
@@ -82,6 +88,15 @@ pub fn set_up_fund(mia: TestClient, carl: TestClient) -> Map<Text, Text> {
   ids
 }
 
+pub fn usable_total(client: TestClient) -> Int {
+  client.send(Server.overview.read()).today.closing.total
+}
+
+// This is none unless a closing stands.
+pub fn admitted_total(client: TestClient) -> Int? {
+  client.send(Server.overview.read()).admitted?.total
+}
+
 // A scene starts on the 1st, so day 0 is yesterday.
 pub fn march(day: Int) -> time.Date {
   time.Date.parse("2027-02-28")?.plus_days(day) else panic("there's such a day")
@@ -92,6 +107,22 @@ pub fn next_closing(client: TestClient) -> register.Upcoming {
 }
 
 pub fn draft_of(client: TestClient) -> Draft { copy next_closing(client).draft }
+
+pub fn drafted(client: TestClient) -> List<Text> {
+  :rows(rows) = draft_of(client) else panic("there's no draft")
+  sums(rows)
+}
+
+// Each row as before + added = after, in millions, such as "Birch 25 + 9.375 = 34.375".
+pub fn sums(rows: [Admission]) -> List<Text> {
+  rows.map(row => {
+    "{row.name} {in_millions(row.before)} + {in_millions(row.added())} = {in_millions(row.after)}"
+  })
+}
+
+fn in_millions(euros: Int) -> Text {
+  if euros % 1_000_000 == 0 { "{euros / 1_000_000}" } else { "{F64(euros) / 1_000_000.0}" }
+}
 
 pub fn hold_closing(client: TestClient, date: time.Date = march(1)) {
   _ = client.send(Server.register.hold(Seen.of(next_closing(client)), date))
@@ -114,6 +145,11 @@ pub fn annul_closing(client: TestClient, number: Int) {
 // A spreadsheet's lines, without their quotes.
 pub fn lines_of(client: TestClient, path: Str) -> List<Text> {
   client.get(path).body.replace("\"", "").lines().map(line => Text(line.trim()))
+}
+
+// The rows in a section of the Closings screen, each with its cells joined.
+pub fn rows_on(tab: BrowserTab, section: Str) -> List<Text> {
+  tab.texts(css("{section} tbody td")).chunks(6).map(cells => cells.join(" | "))
 }
 
 // How much of its bar a segment fills, such as "57.1%".

@@ -1,9 +1,8 @@
 import test_tabs { BrowserTab, css }
 import server/scenarios
 import ./main { play }
-import ./overview
 import ./people { invited }
-import ./team { counsel, manager, set_up_fund, width }
+import ./team { counsel, manager, set_up_fund, usable_total, width }
 
 fn headline(tab: BrowserTab) -> Text { tab.texts(css(".headline p")).join(" ") }
 
@@ -26,7 +25,7 @@ test "investors can be put in and left out, without changing the fund" with scen
     tab.click(css("input[aria-label=Alder]"))
     expect headline(tab) == "€0 of €120,000,000 promised, and €100,000,000 less than today"
     expect tab.has_text(css(".alert"), "add up to only 45%")
-    expect mia.send(Server.overview.read()).today.closing.total == 100_000_000
+    expect usable_total(mia) == 100_000_000
   })
 }
 
