@@ -1,11 +1,13 @@
 import calls { Edit, Seen }
 import test_tabs { browser_only, css, wait }
-import server/scenarios { TestClient }
+import server/scenarios { TestClient, kill, start }
+import ../share/stage { Stage }
 import ./account { signed_in }
 import ./main { play }
 import ./people { invited }
 import ./team {
-  change_terms, counsel, manager, move_to, set_up_fund, submission_of, terms_of, width,
+  annul_closing, change_terms, counsel, hold_closing, manager, move_to, set_up_fund,
+  set_up_two_closings, submission_of, terms_of, width,
 }
 import ./history
 
@@ -176,5 +178,57 @@ test "a click beside the form doesn't throw away the wording that was typed"
 
     tab.press("escape")
     expect tab.count(css("dialog")) == 0
+  })
+}
+
+test "an investor's screen has what each closing added, and offers no way out"
+    with scenarios, test_tabs {
+  play(() => {
+    (mia, ada) = (manager(), signed_in("admin"))
+    ids = set_up_fund(mia, counsel())
+    tab = mia.open_tab("/investors/{ids["Birch"]}")
+    expect tab.count(css(".admitted")) == 0 and not tab.is_disabled("Withdrawn")
+    hold_closing(ada)
+    move_to(mia, ids["Damson"], :signed)
+    hold_closing(ada)
+    kill()
+    start([])
+    tab.reload()
+    expect tab.texts(css(".admitted dt")) == ["From closing 1", "From closing 2", "Admitted in all"]
+    expect tab.texts(css(".admitted dd")) == ["+ €25,000,000", "+ €5,000,000", "€30,000,000"]
+    expect tab.texts(css(".told"))[0]
+      == "Admin held closing 2, which added €5,000,000. They're now admitted for €30,000,000."
+    expect Stage.all.all(stage => tab.is_disabled(stage.label))
+
+    tab.visit("/investors/{ids["Alder"]}")
+    expect tab.texts(css(".admitted dd")) == ["+ €55,000,000", "€55,000,000"]
+    change_terms(mia, ids["Alder"], terms_of("Alder", 56))
+    wait(5s)
+    expect tab.texts(css(".admitted dd")) == ["+ €55,000,000", "€55,000,000"]
+    expect Stage.all.filter(stage => not tab.is_disabled(stage.label)) == [:signed]
+  })
+}
+
+test "an investor's screen lists only the closings that stand" with scenarios, test_tabs {
+  play(() => {
+    (mia, ada) = (manager(), signed_in("admin"))
+    ids = set_up_two_closings(mia, counsel(), ada)
+    annul_closing(ada, 2)
+    tab = mia.open_tab("/investors/{ids["Damson"]}")
+    expect tab.count(css(".admitted")) == 0
+    tab.click("Withdrawn")
+    tab.click("Take it back")
+
+    tab.visit("/investors/{ids["Birch"]}")
+    expect tab.texts(css(".admitted .sum div > *"))
+      == ["From closing 1", "+ €25,000,000", "Admitted in all", "€25,000,000"]
+    expect tab.texts(css(".told"))[0]
+      == "Admin annulled closing 2, which took back €5,000,000. They're now admitted for €25,000,000."
+
+    move_to(mia, ids["Elm"], :signed)
+    hold_closing(ada)
+    wait(5s)
+    expect tab.texts(css(".admitted dt")) == ["From closing 1", "From closing 3", "Admitted in all"]
+    expect tab.texts(css(".admitted dd")) == ["+ €25,000,000", "+ €9,375,000", "€34,375,000"]
   })
 }

@@ -3,7 +3,8 @@ import server/scenarios { kill, start }
 import ./account { signed_in }
 import ./main { play }
 import ./team {
-  change_terms, counsel, manager, confirm_terms, move_to, set_up_fund, terms_of, width,
+  change_terms, confirm_terms, counsel, hold_closing, manager, move_to, set_up_fund, terms_of,
+  width,
 }
 import ./pipeline
 import ../share/terms { Terms }
@@ -131,5 +132,31 @@ test "only the best five signatures are shown, until the rest are asked for"
     expect tab.texts(css(".candidates a")) == ["6", "5", "4", "3", "2"]
     tab.click("Show all 6")
     expect tab.texts(css(".candidates a")) == ["6", "5", "4", "3", "2", "1"]
+  })
+}
+
+test "the overview has the admitted total, and what comes next" with scenarios, test_tabs {
+  play(() => {
+    (mia, carl, ada) = (manager(), counsel(), signed_in("admin"))
+    ids = set_up_fund(mia, carl)
+    tab = mia.open_tab("/")
+    expect tab.texts(css(".headline .total")) == ["€100,000,000"]
+    hold_closing(ada)
+    move_to(mia, ids["Damson"], :signed)
+    wait(5s)
+    expect tab.texts(css(".headline .total")) == ["€120,000,000", "€100,000,000"]
+    expect tab.is_visible("The next closing would add €20,000,000")
+
+    hold_closing(ada)
+    change_terms(mia, ids["Alder"], terms_of("Alder", 55, 45.84))
+    wait(5s)
+    expect tab.texts(css(".headline .total")) == ["€20,000,000", "€120,000,000"]
+    expect tab.texts(css(".holdups li")) == ["Alder needs counsel's confirmation and a signature."]
+    confirm_terms(carl, ids["Alder"])
+    change_terms(mia, ids["Cedar"], Terms { ..terms_of("Cedar", 30, 20), wording: "Clause 4" })
+    wait(5s)
+    expect tab.texts(css(".holdups li"))
+      == ["Alder needs a signature.", "Cedar needs counsel's confirmation."]
+    expect not tab.has_text(css(".headline"), "would add")
   })
 }

@@ -6,8 +6,8 @@ import ./account { joined, signed_in }
 import ./main { play }
 import ./people { invited }
 import ./team {
-  add_signed, assignment_of, change_terms, confirm_terms, counsel, manager, move_to, set_up_fund,
-  submission_of, terms_of,
+  add_signed, assignment_of, change_terms, confirm_terms, counsel, hold_closing, lines_of, manager,
+  move_to, set_up_fund, submission_of, terms_of,
 }
 import ./dossier
 import ./history
@@ -296,5 +296,24 @@ test "a follow-up is overdue once its day has ended in Luxembourg" with scenario
     expect mia.send(Server.pipeline.list()).investors[0].is_overdue
     move_to(mia, id, :withdrawn)
     expect not mia.send(Server.pipeline.list()).investors[0].is_overdue
+  })
+}
+
+test "the list and its spreadsheet have each admitted amount beside the usable one"
+    with scenarios, test_tabs {
+  play(() => {
+    mia = manager()
+    ids = set_up_fund(mia, counsel())
+    hold_closing(signed_in("admin"))
+    move_to(mia, ids["Damson"], :signed)
+    tab = mia.open_tab("/investors?sort=name")
+    expect tab.texts(css("tbody td:nth-child(4)"))[..4]
+      == ["€55,000,000", "€30,000,000", "€24,000,000", "€11,000,000"]
+    expect tab.texts(css("tbody td:nth-child(5)"))[..4]
+      == ["€55,000,000", "€25,000,000", "€20,000,000", "–"]
+    lines = lines_of(mia, "/investors.csv")
+    expect lines[0].ends_with(",Usable (EUR),Admitted (EUR)")
+    expect lines[2] == "Birch,mia,Signed,Yes,90000000,25.00,30000000,25000000"
+    expect lines[4] == "Damson,mia,Signed,Yes,11000000,,11000000,0"
   })
 }

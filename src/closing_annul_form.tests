@@ -1,4 +1,5 @@
-// Annulling a closing from the Closings screen. The cases start from `set_up_two_closings`.
+// Annulling a closing, by the form on the Closings screen. The cases start from
+// `set_up_two_closings`.
 import test_tabs { BrowserTab, css, wait }
 import server/scenarios
 import ./account { signed_in }
@@ -141,29 +142,5 @@ test "the form says whose limit is in the way, and a lost reply annuls one closi
     tab.click("Annul it")
     wait(1m)
     expect admitted_total(mia) == 100_000_000 and not tab.is_visible("Annul it")
-  })
-}
-
-test "an investor's screen lists only the closings that stand" with scenarios, test_tabs {
-  play(() => {
-    (mia, ada) = (manager(), signed_in("admin"))
-    ids = set_up_two_closings(mia, counsel(), ada)
-    annul_closing(ada, 2)
-    tab = mia.open_tab("/investors/{ids["Damson"]}")
-    expect tab.count(css(".admitted")) == 0
-    tab.click("Withdrawn")
-    tab.click("Take it back")
-
-    tab.visit("/investors/{ids["Birch"]}")
-    expect tab.texts(css(".admitted .sum div > *"))
-      == ["From closing 1", "+ €25,000,000", "Admitted in all", "€25,000,000"]
-    expect tab.texts(css(".told"))[0]
-      == "Admin annulled closing 2, which took back €5,000,000. They're now admitted for €25,000,000."
-
-    move_to(mia, ids["Elm"], :signed)
-    hold_closing(ada)
-    wait(5s)
-    expect tab.texts(css(".admitted dt")) == ["From closing 1", "From closing 3", "Admitted in all"]
-    expect tab.texts(css(".admitted dd")) == ["+ €25,000,000", "+ €9,375,000", "€34,375,000"]
   })
 }

@@ -1,4 +1,4 @@
-// Holding a closing from the Closings screen.
+// Holding a closing, by the form on the Closings screen.
 import test_tabs { css, wait }
 import time
 import server/scenarios { TestClient }

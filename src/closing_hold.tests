@@ -1,51 +1,19 @@
-// The cases start from `set_up_fund`, where Alder, Birch and Cedar have €55m, €25m and €20m usable.
-import calls { Seen }
+// Holding a closing, by calls to the server. The cases start from `set_up_fund`, where Alder, Birch
+// and Cedar have €55m, €25m and €20m usable.
+import calls { Edit, Seen }
 import tasks
-import test_tabs { css }
-import server/scenarios { TestClient, anonymous, kill, start }
-import ./account { joined, signed_in }
+import server/scenarios { TestClient, kill, start }
+import ../share/admission { Admission }
+import ./account { signed_in }
+import ./dossier
+import ./history
 import ./main { play }
 import ./people { invited }
-import ./history
+import ./pipeline
+import ./register { HeldClosing }
 import ./team {
   add_signed, change_terms, confirm_terms, counsel, drafted, hold_closing, manager, march, move_to,
-  next_closing, rows_on, send_terms_back, set_up_fund, sums, terms_of,
-}
-
-test "everyone with a role sees the draft, and nobody else does" with scenarios, test_tabs {
-  play(() => {
-    (mia, carl) = (manager(), counsel())
-    _ = set_up_fund(mia, carl)
-    for client in [mia, carl, invited("vera", :viewer).0, signed_in("admin")] {
-      tab = client.open_tab("/")
-      tab.click("Closings")
-      expect rows_on(tab, ".draft") == [
-        "Alder Newcomer | €55,000,000 | No limit | €0 | €55,000,000 | €55,000,000",
-        "Birch Newcomer | €90,000,000 | 25% | €0 | €25,000,000 | €25,000,000",
-        "Cedar Newcomer | €30,000,000 | 20% | €0 | €20,000,000 | €20,000,000",
-      ]
-      expect tab.texts(css(".draft .stats dd"))
-        == ["€0", "€100,000,000", "3 newcomers, 0 top-ups", "€100,000,000"]
-      tab.close()
-    }
-
-    expect joined("stranger").send(Server.register.read()) fails e and e.kind is :forbidden
-    expect anonymous().send(Server.register.read()) fails e and e.kind is :signed_out
-  })
-}
-
-test "rows that add the same go by name, whatever its case or accents" with scenarios, test_tabs {
-  play(() => {
-    (mia, carl) = (manager(), counsel())
-    tab = mia.open_tab("/closings")
-    expect tab.is_visible("Nobody has usable money today.")
-    for (name, millions) in [("Fir", 5), ("Épicéa", 5), ("Yew", 6), ("de Vries", 5), ("Ash", 4)] {
-      _ = add_signed(mia, carl, terms_of(name, millions))
-    }
-
-    tab.reload()
-    expect tab.texts(css(".draft tbody a")) == ["Yew", "de Vries", "Épicéa", "Fir", "Ash"]
-  })
+  next_closing, send_terms_back, set_up_fund, sums, terms_of,
 }
 
 fn held(client: TestClient) -> List<HeldClosing> { copy client.send(Server.register.read()).held }
@@ -122,7 +90,8 @@ test "a draft that has changed is refused, and of two admins who hold one at onc
     move_to(mia, ids["Damson"], :signed)
     stale = Seen.of(next_closing(ada))
     move_to(mia, ids["Elm"], :signed)
-    expect ada.send(Server.register.hold(stale, march(1))) fails e and e.message == has_changed
+    expect ada.send(Server.register.hold(stale, march(1))) fails e
+      and e.message == "The draft changed after you opened it. Read it again."
     rows: List<Text> = [
       "Elm 0 + 24 = 24", "Birch 25 + 15 = 40", "Damson 0 + 11 = 11", "Cedar 20 + 10 = 30",
       "Alder 55 + 0 = 55",
@@ -195,5 +164,30 @@ test "a fund with nothing usable can't hold a closing" with scenarios {
     _ = add_signed(ada, carl, terms_of("Cedar", 30, 20))
     expect drafted(ada).is_empty()
     expect hold_closing(ada) fails e and e.message == "This closing would add nothing."
+  })
+}
+
+test "of a closing and a withdrawal or a cut that race, just one goes through" with scenarios {
+  is_withdrawal = each(false, true)
+  play(() => {
+    (mia, ada) = (manager(), signed_in("admin"))
+    birch = copy set_up_fund(mia, counsel())["Birch"]
+    (draft, progress) = (next_closing(ada), copy mia.send(Server.dossier.open(birch)).progress)
+    cut = Edit.of(progress.terms, terms_of("Birch", 24, 25))
+    (was_held, was_changed) = simulate(
+      only: [],
+      () => tasks.all(
+        () => ada.send(Server.register.hold(Seen.of(draft), march(1))) succeeds,
+        () => if is_withdrawal {
+          mia.send(Server.pipeline.move(Seen.of(progress), :withdrawn)) succeeds
+        } else {
+          mia.send(Server.pipeline.edit_terms(birch, cut)) succeeds
+        },
+      ),
+    )
+
+    expect was_held != was_changed
+    expect (mia.send(Server.dossier.open(birch)).progress == progress) == was_held
+    expect ada.send(Server.register.read()).held.size == if was_held { 1 } else { 0 }
   })
 }

@@ -1,19 +1,20 @@
-// The cases start from `set_up_fund`, whose first closing admits Alder, Birch and Cedar for €55m,
-// €25m and €20m.
-import calls { Edit, Seen }
-import tasks
-import test_tabs { css, wait }
-import server/scenarios { TestClient, kill, start }
+// What can and can't be changed about an investor who has been admitted. The cases start from
+// `set_up_fund`, whose first closing admits Alder, Birch and Cedar for €55m, €25m and €20m.
+import calls { Edit }
+import test_tabs { css }
+import server/scenarios { TestClient }
 import ../share/amount { Amount }
+import ../share/stage { Stage }
+import ../share/terms { Percent, Terms, percent }
 import ./account { signed_in }
+import ./admitted { check_terms }
 import ./dossier
 import ./history
 import ./main { play }
 import ./pipeline
-import ./register
 import ./team {
-  add_signed, admitted_total, change_terms, confirm_terms, counsel, draft_of, hold_closing,
-  lines_of, manager, march, move_to, next_closing, set_up_fund, terms_of, usable_total,
+  admitted_total, change_terms, confirm_terms, counsel, draft_of, hold_closing, manager, move_to,
+  set_up_fund, terms_of, usable_total,
 }
 
 fn promising(name: Str, amount: Int, limit: terms.Limit?) -> Terms {
@@ -87,44 +88,6 @@ test "an investor whose terms are edited stays admitted, and holds up the next c
   })
 }
 
-test "an investor whose limit leaves them nothing isn't admitted" with scenarios {
-  play(() => {
-    (ada, carl) = (signed_in("admin"), counsel())
-    _ = add_signed(ada, carl, promising("Oak", 5_000, none))
-    pine = add_signed(ada, carl, terms_of("Pine", 1, 0.01))
-    hold_closing(ada)
-    expect ada.send(Server.register.read()).held[0].rows.map(row => (copy row.name, Int(row.after)))
-      == [("Oak", 5_000)]
-    move_to(ada, pine, :withdrawn)
-    expect draft_of(ada) is :rows([_])
-  })
-}
-
-test "of a closing and a withdrawal or a cut that race, just one goes through" with scenarios {
-  is_withdrawal = each(false, true)
-  play(() => {
-    (mia, ada) = (manager(), signed_in("admin"))
-    birch = copy set_up_fund(mia, counsel())["Birch"]
-    (draft, progress) = (next_closing(ada), copy mia.send(Server.dossier.open(birch)).progress)
-    cut = Edit.of(progress.terms, terms_of("Birch", 24, 25))
-    (was_held, was_changed) = simulate(
-      only: [],
-      () => tasks.all(
-        () => ada.send(Server.register.hold(Seen.of(draft), march(1))) succeeds,
-        () => if is_withdrawal {
-          mia.send(Server.pipeline.move(Seen.of(progress), :withdrawn)) succeeds
-        } else {
-          mia.send(Server.pipeline.edit_terms(birch, cut)) succeeds
-        },
-      ),
-    )
-
-    expect was_held != was_changed
-    expect (mia.send(Server.dossier.open(birch)).progress == progress) == was_held
-    expect ada.send(Server.register.read()).held.size == if was_held { 1 } else { 0 }
-  })
-}
-
 test "the limit that a refusal gives is the lowest that's allowed" (
   own: amount.Euros,
   others: u32,
@@ -139,34 +102,6 @@ test "the limit that a refusal gives is the lowest that's allowed" (
     admitted,
     total,
   ) fails e and e.message.ends_with(" is {percent(Percent.units(lowest))}.")
-}
-
-test "an investor's screen has what each closing added, and offers no way out"
-    with scenarios, test_tabs {
-  play(() => {
-    (mia, ada) = (manager(), signed_in("admin"))
-    ids = set_up_fund(mia, counsel())
-    tab = mia.open_tab("/investors/{ids["Birch"]}")
-    expect tab.count(css(".admitted")) == 0 and not tab.is_disabled("Withdrawn")
-    hold_closing(ada)
-    move_to(mia, ids["Damson"], :signed)
-    hold_closing(ada)
-    kill()
-    start([])
-    tab.reload()
-    expect tab.texts(css(".admitted dt")) == ["From closing 1", "From closing 2", "Admitted in all"]
-    expect tab.texts(css(".admitted dd")) == ["+ €25,000,000", "+ €5,000,000", "€30,000,000"]
-    expect tab.texts(css(".told"))[0]
-      == "Admin held closing 2, which added €5,000,000. They're now admitted for €30,000,000."
-    expect Stage.all.all(stage => tab.is_disabled(stage.label))
-
-    tab.visit("/investors/{ids["Alder"]}")
-    expect tab.texts(css(".admitted dd")) == ["+ €55,000,000", "€55,000,000"]
-    change_terms(mia, ids["Alder"], terms_of("Alder", 56))
-    wait(5s)
-    expect tab.texts(css(".admitted dd")) == ["+ €55,000,000", "€55,000,000"]
-    expect Stage.all.filter(stage => not tab.is_disabled(stage.label)) == [:signed]
-  })
 }
 
 test "both forms warn of holding up the next closing, but only for someone who is admitted"
@@ -215,51 +150,6 @@ test "the form gives the lowest amount and limit at their fields" with scenarios
 
     tab.click("Save for counsel")
     expect mia.send(Server.dossier.open(birch)).progress.terms == terms_of("Birch", 25, 25)
-  })
-}
-
-test "the overview has the admitted total, and what comes next" with scenarios, test_tabs {
-  play(() => {
-    (mia, carl, ada) = (manager(), counsel(), signed_in("admin"))
-    ids = set_up_fund(mia, carl)
-    tab = mia.open_tab("/")
-    expect tab.texts(css(".headline .total")) == ["€100,000,000"]
-    hold_closing(ada)
-    move_to(mia, ids["Damson"], :signed)
-    wait(5s)
-    expect tab.texts(css(".headline .total")) == ["€120,000,000", "€100,000,000"]
-    expect tab.is_visible("The next closing would add €20,000,000")
-
-    hold_closing(ada)
-    change_terms(mia, ids["Alder"], terms_of("Alder", 55, 45.84))
-    wait(5s)
-    expect tab.texts(css(".headline .total")) == ["€20,000,000", "€120,000,000"]
-    expect tab.texts(css(".holdups li")) == ["Alder needs counsel's confirmation and a signature."]
-    confirm_terms(carl, ids["Alder"])
-    change_terms(mia, ids["Cedar"], Terms { ..terms_of("Cedar", 30, 20), wording: "Clause 4" })
-    wait(5s)
-    expect tab.texts(css(".holdups li"))
-      == ["Alder needs a signature.", "Cedar needs counsel's confirmation."]
-    expect not tab.has_text(css(".headline"), "would add")
-  })
-}
-
-test "the list and its spreadsheet have each admitted amount beside the usable one"
-    with scenarios, test_tabs {
-  play(() => {
-    mia = manager()
-    ids = set_up_fund(mia, counsel())
-    hold_closing(signed_in("admin"))
-    move_to(mia, ids["Damson"], :signed)
-    tab = mia.open_tab("/investors?sort=name")
-    expect tab.texts(css("tbody td:nth-child(4)"))[..4]
-      == ["€55,000,000", "€30,000,000", "€24,000,000", "€11,000,000"]
-    expect tab.texts(css("tbody td:nth-child(5)"))[..4]
-      == ["€55,000,000", "€25,000,000", "€20,000,000", "–"]
-    lines = lines_of(mia, "/investors.csv")
-    expect lines[0].ends_with(",Usable (EUR),Admitted (EUR)")
-    expect lines[2] == "Birch,mia,Signed,Yes,90000000,25.00,30000000,25000000"
-    expect lines[4] == "Damson,mia,Signed,Yes,11000000,,11000000,0"
   })
 }
 
