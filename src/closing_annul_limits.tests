@@ -14,6 +14,20 @@ import ./team {
   terms_of,
 }
 
+const alder_of_100m =
+  "Alder would have €55,000,000 of €100,000,000, so their limit has to be at least 55%."
+
+const alder_of_120m =
+  "Alder would have €55,000,000 of €120,000,000, so their limit has to be at least 45.84%."
+
+const cedar_of_120m =
+  "Cedar would have €24,000,000 of €120,000,000, so their limit has to be at least 20%."
+
+fn refusal(number: Int, needs: [Str]) -> Text {
+  "Closing {number} can't be annulled while that would put anyone over their limit. "
+    + "{needs.join(" ")} A higher limit has to be confirmed and signed."
+}
+
 test "an annulment is refused while it would put anyone over a limit that was cut since"
     with scenarios {
   is_confirmed = each(false, true)
@@ -30,12 +44,7 @@ test "an annulment is refused while it would put anyone over a limit that was cu
     }
 
     before = everything(mia)
-    expect annul_closing(ada, 3) fails e
-      and e.message
-        == "Closing 3 can't be annulled while that would put anyone over their limit. "
-          + "Alder would have €55,000,000 of €120,000,000, so their limit has to be at least 45.84%. "
-          + "Cedar would have €24,000,000 of €120,000,000, so their limit has to be at least 20%. "
-          + "A higher limit has to be confirmed and signed."
+    expect annul_closing(ada, 3) fails e and e.message == refusal(3, [alder_of_120m, cedar_of_120m])
     expect everything(mia) == before
 
     change_terms(mia, ids["Cedar"], terms_of("Cedar", 30, 20))
@@ -45,6 +54,31 @@ test "an annulment is refused while it would put anyone over a limit that was cu
     change_terms(mia, ids["Alder"], terms_of("Alder", 55, 45.84))
     annul_closing(ada, 3)
     expect amounts(mia) == [55_000_000, 30_000_000, 24_000_000, 11_000_000, 0]
+  })
+}
+
+test "one refusal names those who'd be over their agreed limit or their present one"
+    with scenarios {
+  play(() => {
+    (mia, carl, ada) = (manager(), counsel(), signed_in("admin"))
+    ids = set_up_two_closings(mia, carl, ada)
+    (alder, cedar) = (ids["Alder"], ids["Cedar"])
+    move_to(mia, ids["Elm"], :signed)
+    hold_closing(ada)
+    expect admitted_total(mia) == 160_000_000
+
+    agree_terms(mia, carl, alder, terms_of("Alder", 55, 34.38))
+    change_terms(mia, alder, terms_of("Alder", 55))
+    change_terms(mia, cedar, terms_of("Cedar", 30, 18.75))
+    expect annul_closing(ada, 3) fails e and e.message == refusal(3, [alder_of_120m, cedar_of_120m])
+    confirm_terms(carl, alder)
+    move_to(mia, alder, :signed)
+    expect annul_closing(ada, 3) fails e and e.message == refusal(3, [cedar_of_120m])
+
+    change_terms(mia, cedar, terms_of("Cedar", 30, 20))
+    annul_closing(ada, 3)
+    expect admitted_total(mia) == 120_000_000 and next_closing(mia).number == 4
+    expect draft_of(mia) is :held_up([holdup]) and (holdup.name, holdup.needs) == ("Cedar", :both)
   })
 }
 
@@ -64,11 +98,7 @@ fn set_up_unsigned_limit(
 
 fn expect_alder_in_the_way(ada: TestClient) {
   before = everything(ada)
-  expect annul_closing(ada, 2) fails e
-    and e.message
-      == "Closing 2 can't be annulled while that would put anyone over their limit. "
-        + "Alder would have €55,000,000 of €100,000,000, so their limit has to be at least 55%. "
-        + "A higher limit has to be confirmed and signed."
+  expect annul_closing(ada, 2) fails e and e.message == refusal(2, [alder_of_100m])
   expect everything(ada) == before and admitted_total(ada) == 120_000_000
 }
 

@@ -59,3 +59,18 @@ test "an investor whose limit leaves them nothing isn't admitted" with scenarios
     expect draft_of(ada) is :rows([_])
   })
 }
+
+test "a long draft shows 25 rows at first, and the totals of them all" with scenarios, test_tabs {
+  set_time_limit(2m)
+  play(() => {
+    (mia, carl) = (manager(), counsel())
+    for number in 1..=120 {
+      _ = add_signed(mia, carl, terms_of("Investor {number}", number))
+    }
+
+    tab = mia.open_tab("/closings")
+    expect tab.texts(css(".draft tbody a")) == List.filled_by(25, i => Text("Investor {120 - i}"))
+    expect tab.texts(css(".draft .stats dd"))
+      == ["€0", "€7,260,000,000", "120 newcomers, 0 top-ups", "€7,260,000,000"]
+  })
+}

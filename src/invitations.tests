@@ -59,6 +59,19 @@ test "an invitation stays if it was accepted, or another admin sent it again" wi
   })
 }
 
+test "changing an invitation's role doesn't change whose it is" with scenarios {
+  play(() => {
+    (ada, (bo, bo_id)) = (signed_in("admin"), invited("bo", :admin))
+    vic_code = send_invitation(ada, "vic", :viewer)
+    bo.send(Server.people.set_role(id_of(bo, "vic"), :manager))
+    bea_code = send_invitation(bo, "bea", :admin)
+    ada.send(Server.people.set_role(id_of(ada, "bea"), :viewer))
+    ada.send(Server.people.set_disabled(bo_id, true))
+    expect accepts(vic_code) and role_of(signed_in("vic")) is :manager
+    expect listed(ada) == ["Admin", "bo", "vic"] and not accepts(bea_code)
+  })
+}
+
 test "an invitation that races its sender's removal doesn't outlast it" with scenarios {
   how = each(Removal.disabling, Removal.demoting)
   play(() => {

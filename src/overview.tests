@@ -65,6 +65,22 @@ test "the signature that releases most comes first, and does what was previewed"
   })
 }
 
+test "someone who has withdrawn isn't previewed, and keeps their confirmation if they then sign"
+    with scenarios, test_tabs {
+  play(() => {
+    mia = manager()
+    elm = copy set_up_fund(mia, counsel())["Elm"]
+    move_to(mia, elm, :withdrawn)
+    tab = mia.open_tab("/")
+    expect tab.texts(css(".candidates a")) == ["Damson"]
+    move_to(mia, elm, :signed)
+    wait(5s)
+    expect total(tab) == "€137,500,000"
+    expect tab.texts(css(".closing tbody tr:nth-child(2) td"))[..4]
+      == ["Elm", "€80,000,000", "€59,375,000", "€20,625,000"]
+  })
+}
+
 test "an edit takes an investor out of the total, which may leave nothing"
     with scenarios, test_tabs {
   (edited, signed_unconfirmed) = each(

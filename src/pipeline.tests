@@ -4,7 +4,7 @@ import time
 import server/scenarios { anonymous, kill, move_clock, start, wait }
 import ./account { joined, signed_in }
 import ./main { play }
-import ./people { invited }
+import ./people { id_of, invited, send_invitation }
 import ./team {
   add_signed, assignment_of, change_terms, confirm_terms, counsel, hold_closing, lines_of, manager,
   move_to, set_up_fund, submission_of, terms_of,
@@ -279,6 +279,29 @@ test "an investor can only be handed to someone who can look after them" with sc
     for other_id in [carl_id, left_id, "nobody"] {
       expect mia.send(Server.pipeline.hand_over(seen, other_id)) fails e and e.kind is :invalid
     }
+  })
+}
+
+test "a manager who has left keeps their investors until an admin hands them to a colleague"
+    with scenarios, test_tabs {
+  play(() => {
+    (ada, (mia, mia_id), max) = (signed_in("admin"), invited("mia", :manager), manager("max"))
+    fir = mia.send(Server.pipeline.add(terms_of("Fir", 22)))
+    ada.send(Server.people.set_disabled(mia_id, true))
+    _ = send_invitation(ada, "ned", :manager)
+    tab = ada.open_tab("/investors/{fir}")
+    expect tab.texts(css(".facts dd")).last() == "mia"
+    expect move_to(max, fir, :due_diligence) fails e and e.kind is :forbidden
+
+    tab.click("Hand over")
+    expect tab.texts(css("dialog option")) == ["Choose…", "Admin", "max"]
+    to_ned = Server.pipeline.hand_over(Seen.of(assignment_of(ada, fir)), id_of(ada, "ned"))
+    expect ada.send(to_ned) fails e and e.message == "Choose a relationship manager or an admin."
+
+    tab.type("New manager", "max")
+    tab.click("Hand them over")
+    move_to(max, fir, :due_diligence)
+    expect max.send(Server.dossier.open(fir)).progress.stage is :due_diligence
   })
 }
 

@@ -14,8 +14,8 @@ import ./overview
 import ./pipeline
 import ./review
 import ./team {
-  add_signed, change_terms, confirm_terms, counsel, manager, move_to, send_terms_back,
-  submission_of, terms_of, usable_total,
+  add_signed, change_terms, confirm_terms, counsel, drafted, manager, move_to, send_terms_back,
+  set_up_fund, submission_of, terms_of, usable_total,
 }
 
 fn alder() -> Terms { terms_of("Alder", 30, 25) }
@@ -143,6 +143,19 @@ test "a signature outlasts a save that changes nothing, and new wording" with sc
     expect tab.texts(css(".told"))[0] == "mia changed the wording."
     confirm_terms(carl, id)
     expect usable_total(mia) == 80_000_000
+  })
+}
+
+test "a limit that's only in the wording keeps the signature, and trims nothing" with scenarios {
+  play(() => {
+    (mia, carl) = (manager(), counsel())
+    id = copy set_up_fund(mia, carl)["Alder"]
+    wording: Text = "Only if Alder holds no more than 10%."
+    change_terms(mia, id, Terms { ..terms_of("Alder", 55), wording })
+    expect (stage_of(mia, id), usable_total(mia)) == (:signed, 0)
+    confirm_terms(carl, id)
+    expect usable_total(mia) == 100_000_000
+    expect drafted(mia) == ["Alder 0 + 55 = 55", "Birch 0 + 25 = 25", "Cedar 0 + 20 = 20"]
   })
 }
 

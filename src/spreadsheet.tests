@@ -4,8 +4,8 @@ import ./account { joined, signed_in }
 import ./main { play }
 import ./people { invited }
 import ./team {
-  annul_closing, set_up_two_closings, change_terms, confirm_terms, counsel, hold_closing, lines_of,
-  manager, move_to, set_up_fund, terms_of,
+  add_signed, annul_closing, change_terms, confirm_terms, counsel, hold_closing, lines_of, manager,
+  move_to, set_up_fund, set_up_two_closings, terms_of,
 }
 
 test "the team can download every investor's figures, and nobody else can" with scenarios {
@@ -76,6 +76,20 @@ test "an annulled closing's download has the same rows, and says so in its name"
     expect as_held.size == 5 and lines_of(mia, "/closings/2/rows.csv") == as_held
     for (number, name) in [(1, "closing-1.csv"), (2, "closing-2-annulled.csv")] {
       expect mia.get("/closings/{number}/rows.csv").header("content-disposition").contains(name)
+    }
+  })
+}
+
+test "both downloads keep a spreadsheet from running a name, and quote one that needs it"
+    with scenarios {
+  play(() => {
+    (ada, carl) = (signed_in("admin"), counsel())
+    _ = add_signed(ada, carl, terms_of("=1+1", 5))
+    _ = add_signed(ada, carl, terms_of(`Oak, "Senior"`, 3))
+    hold_closing(ada)
+    for path in ["/investors.csv", "/closings/1/rows.csv"] {
+      lines = ada.get(path).body.lines().map(line => Text(line))
+      expect lines[1].starts_with(`"'=1+1",`) and lines[2].starts_with(`"Oak, ""Senior""",`)
     }
   })
 }
