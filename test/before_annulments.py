@@ -2,32 +2,22 @@
 """Opens data that was saved by the last release without annulments, and annuls its second closing.
 
 before_annulments.tar.gz has that release's store. Closing 1 admitted Alder, Birch and Cedar for 55m,
-25m and 20m. Closing 2 added 11m for Damson, 5m for Birch and 4m for Cedar. Elm hasn't signed. Its
-accounts are large_fund.py's.
+25m and 20m. Closing 2 added 11m for Damson, 5m for Birch and 4m for Cedar. Elm hasn't signed.
 """
-import pathlib, subprocess, tempfile
-from large_fund import PASSWORD, Client, serving
+from harness import admitted_amounts, admitted_total, serving, signed_in, unpacked
 
-
-def admitted(admin):
-    amounts = [investor["admitted"] for investor in admin.call("pipeline/list")["investors"]]
-    return admin.call("overview/read")["admitted"]["total"], amounts
-
-
-with tempfile.TemporaryDirectory() as folder:
-    data = pathlib.Path(folder, "data")
-    data.mkdir(mode=0o700)
-    subprocess.run(["tar", "-xzf", pathlib.Path(__file__).with_suffix(".tar.gz"), "-C", data], check=True)
-    admin = Client()
-    with serving(folder):
-        admin.call("account/sign_in", email="admin@example.com", password=PASSWORD)
+with unpacked("before_annulments.tar.gz") as data:
+    with serving(data):
+        admin = signed_in("admin")
         held = admin.call("register/read")["held"]
         assert [(closing["number"], closing.get("annulled")) for closing in held] == [(2, None), (1, None)]
-        assert admitted(admin) == (120_000_000, [55_000_000, 30_000_000, 24_000_000, 11_000_000, 0])
+        assert admitted_total(admin) == 120_000_000
+        assert admitted_amounts(admin) == [55_000_000, 30_000_000, 24_000_000, 11_000_000, 0]
         admin.call("register/annul", number=2, reason="Damson never signed")
 
-    with serving(folder):
-        assert admitted(admin) == (100_000_000, [55_000_000, 25_000_000, 20_000_000, 0, 0])
+    with serving(data):
+        assert admitted_total(admin) == 100_000_000
+        assert admitted_amounts(admin) == [55_000_000, 25_000_000, 20_000_000, 0, 0]
         second, first = admin.call("register/read")["held"]
         assert second["annulled"]["reason"] == "Damson never signed" and not first.get("annulled")
         assert [second["rows"], first["rows"]] == [closing["rows"] for closing in held]

@@ -7,32 +7,25 @@ in which Alder then signed a confirmed limit of 45.84%, which was edited to 55%.
   last for a century, so that this script doesn't go stale after a week.
 - In annulled/, closing 2 was annulled, with a reason of 5,000 characters, and closing 1 is dated 1927.
 """
-import pathlib, subprocess, tempfile
-from large_fund import PASSWORD, Client, admitted_amounts, refusal, serving
+from harness import accept_invitation, admitted_amounts, admitted_total, refusal, serving, signed_in, unpacked
 
 BEAS_CODE = "25c01367f6286f5e6f41b58e22119dbn"
-
-
-def signed_in(name):
-    client = Client()
-    client.call("account/sign_in", email=f"{name}@example.com", password=PASSWORD)
-    return client
 
 
 def check_edited(admin):
     said = refusal(admin, "register/annul", number=2, reason="A slip")
     assert "Alder would have" in said and "at least 55%" in said and "confirmed and signed" in said
-    assert admin.call("overview/read")["admitted"]["total"] == 120_000_000
+    assert admitted_total(admin) == 120_000_000
 
     # That release didn't save who sent an invitation, so this one outlasts Bo.
     bo = next(person for person in admin.call("people/list") if person["name"] == "Bo")
     admin.call("people/set_disabled", id=bo["id"], is_disabled=True)
-    Client().call("reset/set_password", code=BEAS_CODE, password=PASSWORD)
+    accept_invitation(BEAS_CODE)
     assert signed_in("bea").call("account/me")["role"] == "admin"
 
 
 def check_annulled(admin):
-    assert admin.call("overview/read")["admitted"]["total"] == 100_000_000
+    assert admitted_total(admin) == 100_000_000
     second, first = admin.call("register/read")["held"]
     assert second["annulled"]["reason"] == "A slip. " * 625 and first["date"] == "1927-01-09"
     assert admin.call("history/of_fund")["happenings"][0]["annulment_reason"] == "A slip. " * 625
@@ -52,8 +45,5 @@ def check_annulled_in_turn(admin):
 
 
 for store, check in [("edited", check_edited), ("annulled", check_annulled), ("annulled", check_annulled_in_turn)]:
-    with tempfile.TemporaryDirectory() as folder:
-        subprocess.run(["tar", "-xzf", pathlib.Path(__file__).with_suffix(".tar.gz"), "-C", folder], check=True)
-        pathlib.Path(folder, store, "data").chmod(0o700)
-        with serving(f"{folder}/{store}"):
-            check(signed_in("admin"))
+    with unpacked("before_signed_limits.tar.gz", f"{store}/data") as data, serving(data):
+        check(signed_in("admin"))

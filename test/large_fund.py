@@ -5,58 +5,14 @@ annulments against a plain version.
 The first three investors' limits add up to 99.97%, and the rest are tiny beside them. Such a fund is
 slow to trim, since it sheds the euros that are lost to rounding one round at a time.
 """
-import contextlib, json, os, random, re, subprocess, tempfile, time, urllib.error, urllib.request, uuid
-from decimal import Decimal
-
-URL = os.environ["URL"]
-PASSWORD = "a-long-test-password"
+import json, random, re, tempfile, time
+from harness import accept_invitation, admitted_amounts, refusal, serving, signed_in, wait_for
 
 
-class Client:
-    cookie = ""
-
-    def call(self, path, **arguments):
-        headers = {"content-type": "application/json", "origin": URL, "cookie": self.cookie,
-                   "idempotency-key": str(uuid.uuid4())}
-        body = json.dumps(arguments, default=float).encode()
-        request = urllib.request.Request(f"{URL}/_calls/{path}", body, headers)
-        with urllib.request.urlopen(request, timeout=60) as reply:
-            self.cookie = reply.headers.get("set-cookie", self.cookie).split(";")[0]
-            return json.loads(reply.read() or "null", parse_float=Decimal)
-
-
-def refusal(client, path, **arguments):
-    try:
-        client.call(path, **arguments)
-    except urllib.error.HTTPError as error:
-        assert error.code == 400, error.code
-        return error.read().decode()
-    raise AssertionError(f"{path} was accepted")
-
-
-def wait_for(find):
-    for _ in range(300):
-        if found := find():
-            return found
-        time.sleep(0.1)
-    raise TimeoutError("the server never got that far")
-
-
-def is_up():
-    try:
-        return urllib.request.urlopen(f"{URL}/healthz", timeout=5).status == 200
-    except OSError:
-        return False
-
-
-def sign_in_both(log_path):
-    admin, counsel = Client(), Client()
-    admin.call("account/sign_in", email="admin@example.com", password=PASSWORD)
+def invited_counsel(admin, log_path):
     admin.call("people/invite", name="Carl", email="carl@example.com", role="counsel")
-    code = wait_for(lambda: re.search(r"/reset#([\w-]+)", open(log_path).read()))[1]
-    counsel.call("reset/set_password", code=code, password=PASSWORD)
-    counsel.call("account/sign_in", email="carl@example.com", password=PASSWORD)
-    return admin, counsel
+    accept_invitation(wait_for(lambda: re.search(r"/reset#([\w-]+)", open(log_path).read()))[1])
+    return signed_in("carl")
 
 
 def trim_repeatedly(promises):
@@ -100,10 +56,6 @@ def check(admin, counsel):
     check_annulment(admin, 1, [0] * len(after_first))
 
 
-def admitted_amounts(admin):
-    return [investor["admitted"] for investor in admin.call("pipeline/list")["investors"]]
-
-
 def check_closing(admin, promises):
     total = trim_repeatedly(promises)
     usable = [min(euros, total * (share or 10_000) // 10_000) for euros, share in promises]
@@ -129,21 +81,6 @@ def check_annulment(admin, number, expected):
     assert len(json.dumps(admin.call("history/of_fund"), default=float, ensure_ascii=False).encode()) < 200_000
 
 
-@contextlib.contextmanager
-def serving(folder):
-    """Runs the built server on the data in folder/data, and gives the path of its log."""
-    settings = {"DATA": f"{folder}/data", "SMTP": "log",
-                "ADMIN_EMAIL": "admin@example.com", "ADMIN_PASSWORD": PASSWORD}
-    with open(f"{folder}/log", "w") as log:
-        server = subprocess.Popen([os.environ["PROGRAM"]], env=os.environ | settings, stdout=log, stderr=log)
-        try:
-            wait_for(is_up)
-            yield log.name
-        finally:
-            server.terminate()
-            server.wait()
-
-
-if __name__ == "__main__":
-    with tempfile.TemporaryDirectory() as folder, serving(folder) as log_path:
-        check(*sign_in_both(log_path))
+with tempfile.TemporaryDirectory() as folder, serving(f"{folder}/data") as log_path:
+    admin = signed_in("admin")
+    check(admin, invited_counsel(admin, log_path))
