@@ -37,7 +37,7 @@ To check it, run `stet prove --thorough` and `stet test --thorough --scripts`. T
 ## What's proved
 The proofs are about the server, and no change skips them. They take Stet's store and sign-in on trust. They go by each account's role, and who can give a role is only tested. They say nothing of a call that panics, as one would if the promises came to some €900 trillion.
 
-Of the calculation, in src/closing.stet and src/trimming.stet, for any list of investors:
+Of the calculation, in src/allocation.stet and src/trimming.stet, for any list of investors:
 - It counts just those who are marked as signed and whose terms are confirmed, with the amounts and limits in those terms.
 - No usable amount is over its investor's promise, or their percentage of the final total. That total is the sum of the usable amounts.
 - No other amounts in whole euros keep everyone's terms and come to more.

@@ -75,7 +75,7 @@ hgroup > p { color: var(--muted-foreground) }
 .candidates a, td a { font-weight: 550; color: inherit; text-decoration: none }
 .candidates a:hover, td a:hover { text-decoration: underline }
 
-@media (min-width: 48rem) { .closing td:first-child { width: 36%; padding-block: .6rem } }
+@media (min-width: 48rem) { .allocation td:first-child { width: 36%; padding-block: .6rem } }
 .rounds { display: grid; gap: .6rem; margin: 0; padding: 0; list-style: none; counter-reset: round }
 .rounds > li { position: relative; margin: 0; padding-inline-start: 2.25rem }
 .rounds > li::before { counter-increment: round; content: counter(round); position: absolute; inset-inline-start: 0; width: 1.5rem; border-radius: 50%; background: var(--muted); font-size: .8rem; line-height: 1.5rem; text-align: center }

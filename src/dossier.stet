@@ -3,7 +3,7 @@ import server/backend { Now, User }
 import ../share/follow_up { FollowUp }
 import ../share/needs { Needs }
 import ./account
-import ./closing { Preview, Promise }
+import ./allocation { Preview, Promise }
 import ./figures { counting, promise_of }
 import ./fund_time
 import ./investor { Investor }
@@ -14,7 +14,7 @@ import ./state { State, Teammate }
 // How much of another investor's trimmed money this one releases.
 pub data Release { id: Text, name: Text, euros: Int }
 
-// The closing with this investor, against the one without.
+// The allocation with this investor, against the one without.
 pub data Impact { needs: Needs, preview: Preview, releases: List<Release> }
 
 // What one closing that stands added to an investor's admitted amount.
@@ -59,7 +59,7 @@ export query open(user: User, db: State, now: Now, id: Text) -> Dossier {
 
   me = state.viewer(user)
   saved = db.investor_to(me, :read, id)
-  counted = closing.counted(db.all_investors(me)).filter(promise => promise.id != id)
+  counted = allocation.counted(db.all_investors(me)).filter(promise => promise.id != id)
   Dossier {
     matter: review.matter(db, me, saved),
     impact: if saved.stage is :withdrawn { none } else { impact(counted, saved) },
@@ -86,8 +86,8 @@ fn additions(db: State, me: Teammate, id: Str) -> List<Addition> {
 fn impact(others: [Promise], saved: Investor) -> Impact {
   claim is_impact(others, promise_of(saved), result)
 
-  preview = closing.preview(others, Promise.of(saved.id, saved.terms))
-  var releases = closing.close(others).lines.map(line => Release {
+  preview = allocation.preview(others, Promise.of(saved.id, saved.terms))
+  var releases = allocation.allocate(others).lines.map(line => Release {
     id: line.promise.id,
     name: line.promise.name,
     euros: line.promise.pledge().usable(preview.total) - line.usable,

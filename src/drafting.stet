@@ -2,7 +2,7 @@
 import extra/text_order
 import ../share/admission { Admission }
 import ../share/needs { Holdup }
-import ./closing
+import ./allocation
 import ./figures
 import ./investor { Investor }
 
@@ -21,7 +21,7 @@ pub fn draft(investors: [Investor]) -> Draft {
 
   waiting = holdups(investors)
   if not waiting.is_empty() { return :held_up(waiting) }
-  :rows(rows_at(investors, closing.total_of(closing.counted(investors))))
+  :rows(rows_at(investors, allocation.total_of(allocation.counted(investors))))
 }
 
 // A closing without these would have to lower their amounts, or admit them on terms that don't
@@ -60,6 +60,6 @@ fn row_for(investor: Investor, total: Int) -> Admission {
     promised: investor.terms.amount.euros,
     limit: investor.terms.limit,
     before: investor.admitted,
-    after: closing.usable_amount(investor, total) else 0,
+    after: allocation.usable_amount(investor, total) else 0,
   }
 }

@@ -1,19 +1,23 @@
-// Why a closing comes to what it does, for someone who has to explain it to an investor.
-import ./closing { Closing, Promise }
+// Why an allocation comes to what it does, for someone who has to explain it to an investor.
+import json { Json }
+import ./allocation { Allocation, Promise }
 import ./trimming
 
 // At the total `from`, these investors are found to be over their limits. Trimming them, and those
 // of earlier rounds, brings it down to `to`.
 pub data Round { from: Int, over: List<Text>, to: Int }
 
-pub data Explained { closing: Closing, promised: Int, rounds: List<Round>, shortfall: Int }
+pub data Explained { allocation: Allocation, promised: Int, rounds: List<Round>, shortfall: Int }
+
+// Pages that are already open, and scripts, read it under its earlier name.
+pub Explained is Json { allocation as "closing" }
 
 pub fn explain(promises: [Promise]) -> Explained {
-  claim result.closing == closing.close(promises)
+  claim result.allocation == allocation.allocate(promises)
   claim result.promised == promises.sum(promise => promise.euros)
 
   Explained {
-    closing: closing.close(promises),
+    allocation: allocation.allocate(promises),
     promised: promised(promises),
     rounds: rounds(promises),
     shortfall: shortfall(promises),

@@ -1,6 +1,6 @@
 import ../share/amount { Euros }
 import ../share/terms { Percent }
-import ./closing { promise }
+import ./allocation { promise }
 
 test "each round names those who are newly over their limits" {
   promises = [promise("Alder", 55), promise("Birch", 90, 25), promise("Cedar", 30, 20)]
@@ -28,7 +28,7 @@ test "the rounds lead from what's promised to the total" (drawn: List<(u16, u16)
     total = round.to
   }
 
-  expect total == explained.closing.total
+  expect total == explained.allocation.total
 }
 
 fn is_all_usable(promises: [Promise], extra_euros: Int) -> Bool {
@@ -37,7 +37,7 @@ fn is_all_usable(promises: [Promise], extra_euros: Int) -> Bool {
     all.push(Promise { id: "", name: "", euros, limit: none })
   }
 
-  closing.total_of(all) == promised(all)
+  allocation.total_of(all) == promised(all)
 }
 
 test "the shortfall releases everything, and a euro less doesn't" (drawn: List<(u16, u16)>) {

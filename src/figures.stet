@@ -2,7 +2,7 @@
 // They call none of the code that works the figures out, so a slip there can't pass for the rule.
 import ../share/admission { Admission }
 import ../share/needs { Holdup }
-import ./closing { Closing, Preview, Promise }
+import ./allocation { Allocation, Preview, Promise }
 import ./investor { Investor }
 
 pub spec fn counts(investor: Investor) -> Bool {
@@ -36,11 +36,11 @@ pub spec fn is_total(promises: [Promise], total: Int) -> Bool {
   }
 }
 
-// Whether the closing has that total, and a line for each promise with its own usable amount.
-pub spec fn is_closing(promises: [Promise], closed: Closing) -> Bool {
-  is_total(promises, closed.total)
-    and closed.lines.map(line => line.promise) == promises
-    and every line in closed.lines { line.usable == allowed(line.promise, closed.total) }
+// Whether the allocation has that total, and a line for each promise with its own usable amount.
+pub spec fn is_allocation(promises: [Promise], allocated: Allocation) -> Bool {
+  is_total(promises, allocated.total)
+    and allocated.lines.map(line => line.promise) == promises
+    and every line in allocated.lines { line.usable == allowed(line.promise, allocated.total) }
 }
 
 // Whether the preview has the total with the newcomer, their part of it, and what the others gain.

@@ -315,7 +315,7 @@ fn expect_same(model: Model, reader: TestClient) {
   }
 
   shown = reader.send(Server.overview.read())
-  expect shown.today.closing.total == usable.sum()
+  expect shown.today.allocation.total == usable.sum()
   expect shown.admitted?.total == if model.latest() is none { none } else { model.admitted_total() }
   if shown.admitted is some(so_far) {
     added: Int? = if so_far.next is :adds(euros) { euros } else { none }

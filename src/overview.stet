@@ -6,7 +6,7 @@ import ../share/needs { Holdup }
 import ../share/roles
 import ../share/stage { Stage }
 import ./account
-import ./closing { Preview, Promise }
+import ./allocation { Preview, Promise }
 import ./drafting
 import ./explanation { Explained }
 import ./figures { counting, promise_of }
@@ -54,7 +54,7 @@ export query read(user: User, db: State) -> Overview {
   spec unsigned = awaiting_signature(db.saved_investors())
   claim succeeds == (roles.with_rank(user.role) is not :waiting)
   claim if succeeds {
-    figures.is_closing(today, result.today.closing)
+    figures.is_allocation(today, result.today.allocation)
       and result.today.promised == today.sum(it => it.euros)
       and figures.is_total(today + unsigned, result.total_if_all_sign)
       and result.signed_unconfirmed == awaiting_counsel(db.saved_investors())
@@ -80,7 +80,7 @@ export query read(user: User, db: State) -> Overview {
 
   me = state.viewer(user)
   investors = db.all_investors(me)
-  counted = closing.counted(investors)
+  counted = allocation.counted(investors)
   ready = investors.filter(it => it.stage.is_open() and it.review is :confirmed(_))
   held_up = investors.filter(it => it.stage is :signed and not it.counts())
   var candidates = ready.map(it => candidate(db, counted, it))
@@ -96,9 +96,9 @@ export query read(user: User, db: State) -> Overview {
     has_investors: not investors.is_empty(),
     today: explained,
     admitted: db.last_closing(me)
-      .map(last => so_far(investors, last.total, explained.closing.total)),
+      .map(last => so_far(investors, last.total, explained.allocation.total)),
     candidates,
-    total_if_all_sign: closing.total_of(counted + ready.map(it => Promise.of(it.id, it.terms))),
+    total_if_all_sign: allocation.total_of(counted + ready.map(it => Promise.of(it.id, it.terms))),
     signed_unconfirmed: held_up.map(it => Promise.of(it.id, it.terms)),
   }
 }
@@ -118,7 +118,7 @@ fn candidate(db: State, counted: [Promise], investor: Investor) -> Candidate {
     promise,
     stage: investor.stage,
     manager: account.name_of(db, investor.manager_id),
-    preview: closing.preview(counted, promise),
+    preview: allocation.preview(counted, promise),
   }
 }
 

@@ -31,12 +31,12 @@ test "the overview adds up only what's signed and confirmed" with scenarios, tes
       "2 signatures to go",
     ]
 
-    expect tab.texts(css(".closing tbody td")) == [
+    expect tab.texts(css(".allocation tbody td")) == [
       "Birch", "€90,000,000", "€65,000,000", "€25,000,000", "25%", "25%",
       "Alder", "€55,000,000", "–", "€55,000,000", "55%", "No limit",
       "Cedar", "€30,000,000", "€10,000,000", "€20,000,000", "20%", "20%",
     ]
-    expect width(tab, ".closing tbody tr:first-of-type .usable") == "27.8%"
+    expect width(tab, ".allocation tbody tr:first-of-type .usable") == "27.8%"
 
     expect tab.texts(css(".rounds li")) == [
       "At €175,000,000, Birch is over their limit. Trimming brings the total to €113,333,333.",
@@ -76,7 +76,7 @@ test "someone who has withdrawn isn't previewed, and keeps their confirmation if
     move_to(mia, elm, :signed)
     wait(5s)
     expect total(tab) == "€137,500,000"
-    expect tab.texts(css(".closing tbody tr:nth-child(2) td"))[..4]
+    expect tab.texts(css(".allocation tbody tr:nth-child(2) td"))[..4]
       == ["Elm", "€80,000,000", "€59,375,000", "€20,625,000"]
   })
 }

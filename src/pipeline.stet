@@ -7,7 +7,7 @@ import ../share/stage { Stage }
 import ../share/terms { Terms }
 import ./account
 import ./admitted
-import ./closing
+import ./allocation
 import ./figures
 import ./fund_time
 import ./investor { Investor }
@@ -49,11 +49,11 @@ export query list(user: User, db: State, now: Now) -> Pipeline {
 
   (me, today) = (state.viewer(user), fund_time.today(now))
   saved = db.all_investors(me)
-  total = closing.total_of(closing.counted(saved))
+  total = allocation.total_of(allocation.counted(saved))
   investors = saved.map(investor => Listed {
     id: investor.id,
     terms: investor.terms,
-    usable: closing.usable_amount(investor, total),
+    usable: allocation.usable_amount(investor, total),
     admitted: investor.admitted,
     stage: investor.stage,
     verdict: review.verdict(db, investor),

@@ -5,7 +5,7 @@ import ../share/roles { Role }
 import ../share/stage { Stage }
 import ../share/terms { Terms }
 import ./account
-import ./closing { Preview, Promise }
+import ./allocation { Preview, Promise }
 import ./figures { counting }
 import ./investor { Investor, Review, Stamp }
 import ./state { Entry, State, Teammate }
@@ -105,7 +105,7 @@ spec fn is_gain(today: [Promise], shown: Pending) -> Bool {
 fn pending_for(db: State, me: Teammate, counted: [Promise], saved: Investor) -> Pending {
   claim is_gain(counted, result)
 
-  preview = closing.preview(counted, Promise.of(saved.id, saved.terms))
+  preview = allocation.preview(counted, Promise.of(saved.id, saved.terms))
   Pending {
     matter: matter(db, me, saved),
     stage: saved.stage,
@@ -121,7 +121,7 @@ export query queue(user: User, db: State) -> Queue {
 
   me = state.viewer(user)
   investors = db.all_investors(me)
-  counted = closing.counted(investors)
+  counted = allocation.counted(investors)
   unconfirmed =
     investors.filter(it => it.stage is not :withdrawn and it.review is not :confirmed(_))
   var pending = unconfirmed.map(saved => pending_for(db, me, counted, saved))

@@ -3,7 +3,7 @@
 // calls this code.
 import calls { Seen }
 import server/backend { Tx, User }
-import ./closing { Closing, Preview, Promise }
+import ./allocation { Allocation, Preview, Promise }
 import ./figures { counting, promise_of }
 import ./investor { Investor }
 import ./overview
@@ -41,22 +41,27 @@ pub fn signature_does_as_previewed(
     was.with_item_at(at, Investor { ..was[at], stage: :signed }),
   )
   after = overview.read(user, db)
-  (old_closing, new_closing) = (before.today.closing, after.today.closing)
+  (old_allocation, new_allocation) = (before.today.allocation, after.today.allocation)
   proof signing_adds_their_promise(was, at, db.saved_investors())
   proof as_previewed(
     counting(was),
     candidate.promise,
     candidate.preview,
     counting(db.saved_investors()),
-    old_closing,
-    new_closing,
+    old_allocation,
+    new_allocation,
   )
-  proof_only(is_as_previewed(old_closing, candidate.promise, candidate.preview, new_closing))
+  proof_only(is_as_previewed(old_allocation, candidate.promise, candidate.preview, new_allocation))
 }
 
 // The total and the newcomer's amount are the preview's, the others gain what it would release, and
 // none of them is the worse for it.
-spec fn is_as_previewed(was: Closing, newcomer: Promise, preview: Preview, now: Closing) -> Bool {
+spec fn is_as_previewed(
+  was: Allocation,
+  newcomer: Promise,
+  preview: Preview,
+  now: Allocation,
+) -> Bool {
   now.total == preview.total
     and now.total == was.total + preview.own + preview.released
     and (any line in now.lines { line.promise == newcomer and line.usable == preview.own })
@@ -88,12 +93,12 @@ proof fn as_previewed(
   newcomer: Promise,
   preview: Preview,
   after: [Promise],
-  was: Closing,
-  now: Closing,
+  was: Allocation,
+  now: Allocation,
 ) {
   require is_permutation(after, before + [newcomer])
-  require figures.is_closing(before, was)
-    and figures.is_closing(after, now)
+  require figures.is_allocation(before, was)
+    and figures.is_allocation(after, now)
     and figures.is_preview(before, newcomer, preview)
   claim is_as_previewed(was, newcomer, preview, now)
 

@@ -8,7 +8,7 @@ import server/sheets
 import server/verbs { Verbs }
 import ../share/admission { Admission }
 import ./account
-import ./closing
+import ./allocation
 import ./figures
 import ./investor { Investor }
 import ./state { database, State, Teammate }
@@ -56,7 +56,7 @@ fn rows(db: State, me: Teammate) -> List<List<Text>> {
   }
 
   investors = db.all_investors(me)
-  total = closing.total_of(closing.counted(investors))
+  total = allocation.total_of(allocation.counted(investors))
   investors.map(investor => cells(db, investor, total))
 }
 
@@ -71,7 +71,7 @@ fn cells(db: State, investor: Investor, total: Int) -> List<Text> {
     if investor.review is :confirmed(_) { "Yes" } else { "No" },
     "{investor.terms.amount.euros}",
     if investor.terms.limit is some(limit) { "{limit}" } else { "" },
-    "{closing.usable_amount(investor, total) else 0}",
+    "{allocation.usable_amount(investor, total) else 0}",
     "{investor.admitted}",
   ]
 }

@@ -15,7 +15,7 @@ import ../share/roles { Role }
 import ../share/terms { Limit, name_key }
 import ./admitted { Stake, check_annulment }
 import ./agreed
-import ./closing
+import ./allocation
 import ./figures
 import ./fund_time
 import ./investor { Investor, Stamp }
@@ -468,7 +468,7 @@ fn State.admit_everyone(edit self, edit tx: Tx, number: Int, total: Int) {
     invariant @has_only_lines_of(start, number, total, tx.now, :holding)
 
     saved = @investors.get(id) else panic("no investor is deleted")
-    admitted = closing.usable_amount(saved, total) else 0
+    admitted = allocation.usable_amount(saved, total) else 0
     if admitted <= saved.admitted { continue }
     prove identical(start.investors.row(id), some(saved))
     event: Event = :admitted(number, admitted - saved.admitted, admitted)
@@ -636,7 +636,7 @@ fn State.last_total(self) -> Int { @closings.read(@latest_number(), held => held
 fn State.usable_total(self) -> Int {
   claim @has_total(result)
 
-  closing.total_of(closing.counted(@investors.all().values()))
+  allocation.total_of(allocation.counted(@investors.all().values()))
 }
 
 // InvestorName can't say this, since the history may have such a name, and has to stay readable.

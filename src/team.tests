@@ -89,7 +89,7 @@ pub fn set_up_fund(mia: TestClient, carl: TestClient) -> Map<Text, Text> {
 }
 
 pub fn usable_total(client: TestClient) -> Int {
-  client.send(Server.overview.read()).today.closing.total
+  client.send(Server.overview.read()).today.allocation.total
 }
 
 // This is none unless a closing stands.

@@ -1,8 +1,8 @@
-// The closing as it would be with other investors in it. Nothing here is saved.
+// The allocation as it would be with other investors in it. Nothing here is saved.
 import server/backend { User }
 import ../share/amount { Amount }
 import ../share/terms { Limit }
-import ./closing { Promise }
+import ./allocation { Promise }
 import ./explanation { Explained }
 import ./figures { promise_of }
 import ./state { State }
@@ -32,12 +32,12 @@ spec fn made_up(newcomer: Newcomer?) -> [Promise] {
   [Promise { id: "", name: "A new investor", euros: new.amount.euros, limit: new.limit }]
 }
 
-// Closes with just the investors whose ids are given, as if each were confirmed and signed.
+// Allocates to just the investors whose ids are given, as if each were confirmed and signed.
 export query outcome(user: User, db: State, ids: List<Text>, newcomer: Newcomer?) -> Outcome {
   spec picked = db.saved_investors().filter(it => ids.has(it.id)).map(it => promise_of(it))
   claim if succeeds {
     db.has_total(result.total_today)
-      and figures.is_closing(picked + made_up(newcomer), result.imagined.closing)
+      and figures.is_allocation(picked + made_up(newcomer), result.imagined.allocation)
   }
 
   (investors, chosen) = (db.all_investors(state.viewer(user)), Set.of(ids))
@@ -53,6 +53,6 @@ export query outcome(user: User, db: State, ids: List<Text>, newcomer: Newcomer?
 
   Outcome {
     imagined: explanation.explain(promises),
-    total_today: closing.total_of(closing.counted(investors)),
+    total_today: allocation.total_of(allocation.counted(investors)),
   }
 }

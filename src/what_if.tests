@@ -41,7 +41,7 @@ test "someone new is tried with their limit, or left out if it's unreadable"
     expect headline(tab)
       == "€360,000,000 of €360,000,000 promised, and €260,000,000 more than today"
     tab.type("Limit (%)", "5")
-    expect tab.texts(css(".closing tbody td"))[..6]
+    expect tab.texts(css(".allocation tbody td"))[..6]
       == ["A new investor", "€185,000,000", "€179,500,000", "€5,500,000", "5%", "5%"]
     tab.type("Limit (%)", "five")
     expect headline(tab).ends_with("the same as today")
@@ -58,7 +58,7 @@ test "the page can work with the largest amount under the tightest limit"
     tab.type("Amount (€)", "100bn")
     expect tab.texts(css(".total")) == ["€100,175,000,000"]
     tab.type("Limit (%)", "0.01")
-    expect tab.texts(css(".closing tbody td"))[..6]
+    expect tab.texts(css(".allocation tbody td"))[..6]
       == ["A new investor", "€100,000,000,000", "€99,999,989,999", "€10,001", "0.01%", "0.01%"]
   })
 }

@@ -6,7 +6,7 @@ import ../../share/terms { limit_text }
 import ../../src/overview { AdmittedSoFar, Candidate, Overview }
 import ./admissions { Holdups }
 import ./bars { Bar, Key, Segment, percent_of }
-import ./closing_parts { ClosingTable, Rounds, WhyZero }
+import ./allocation_parts { AllocationTable, Rounds, WhyZero }
 import ./fund_form { FundDialog }
 import ./layout { Shell }
 
@@ -47,7 +47,7 @@ view FirstSteps() {
 
 view Details(overview: Overview) {
   <Figures overview={overview}/>
-  <WhyZero closing={overview.today.closing}/>
+  <WhyZero allocation={overview.today.allocation}/>
   <section>
     <hgroup>
       <h2>"One more signature"</h2>
@@ -60,7 +60,7 @@ view Details(overview: Overview) {
       <h2>"Who counts"</h2>
       <p>"Investors who have signed, on terms that counsel has confirmed."</p>
     </hgroup>
-    <ClosingTable closing={overview.today.closing}/>
+    <AllocationTable allocation={overview.today.allocation}/>
   </section>
   if not overview.today.rounds.is_empty() {
     <section>
@@ -71,7 +71,7 @@ view Details(overview: Overview) {
 }
 
 view Headline(overview: Overview) {
-  live usable = overview.today.closing.total
+  live usable = overview.today.allocation.total
   live promised = overview.today.promised
   live target = overview.fund.target?.euros
   live scale = max(@promised, @target else 0)
@@ -127,7 +127,7 @@ view Figures(overview: Overview) {
   <dl class="stats">
     <div>
       <dt>"Trimmed by limits"</dt>
-      <dd>{euros(overview.today.promised - overview.today.closing.total)}</dd>
+      <dd>{euros(overview.today.promised - overview.today.allocation.total)}</dd>
       if overview.today.shortfall > 0 {
         <dd>"{euros(overview.today.shortfall)} more with no limit would release it all"</dd>
       }

@@ -1,11 +1,11 @@
-// Trying out other closings: several signatures at once, an investor dropping out, or a new one.
+// Trying out other allocations: several signatures at once, an investor dropping out, or a new one.
 import calls
 import locale
 import ../../share/amount { Amount, euros }
 import ../../share/terms { Limit, limit_text }
 import ../../src/what_if { Choice, Newcomer, Outcome }
 import ./bars { Bar, Segment }
-import ./closing_parts { ClosingTable, Rounds, WhyZero }
+import ./allocation_parts { AllocationTable, Rounds, WhyZero }
 import ./layout { Field, Shell }
 
 view WhatIfScreen() at "/what-if" in Shell {
@@ -112,7 +112,7 @@ fn read_newcomer(amount_text: Str, limit_typed: Str) -> Newcomer? {
 }
 
 view Result(outcome: Outcome, unconfirmed: List<Choice>) {
-  live usable = outcome.imagined.closing.total
+  live usable = outcome.imagined.allocation.total
   live promised = outcome.imagined.promised
 
   <div class="headline imagined">
@@ -133,8 +133,8 @@ view Result(outcome: Outcome, unconfirmed: List<Choice>) {
       "This assumes that counsel confirms the terms of {locale.list(unconfirmed.map(it => copy it.promise.name))}."
     </p>
   }
-  <WhyZero closing={outcome.imagined.closing}/>
-  <ClosingTable closing={outcome.imagined.closing}/>
+  <WhyZero allocation={outcome.imagined.allocation}/>
+  <AllocationTable allocation={outcome.imagined.allocation}/>
   if not outcome.imagined.rounds.is_empty() { <Rounds explained={outcome.imagined}/> }
 }
 

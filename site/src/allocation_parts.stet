@@ -1,10 +1,10 @@
-// A closing's lines, and how they came about.
+// An allocation's lines, and how they came about.
 import fields
 import locale
 import extra/data_table
 import ../../share/amount { euros }
 import ../../share/terms { Limit, Percent, limit_text, percent }
-import ../../src/closing { Closing, Line }
+import ../../src/allocation { Allocation, Line }
 import ../../src/explanation { Explained }
 import ./bars { Bar, Segment }
 
@@ -32,8 +32,8 @@ fn row_for(line: Line, total: Int) -> Row {
   }
 }
 
-pub view ClosingTable(closing: Closing) {
-  live rows = closing.lines.map(line => row_for(line, closing.total))
+pub view AllocationTable(allocation: Allocation) {
+  live rows = allocation.lines.map(line => row_for(line, allocation.total))
   live largest = @rows.map(row => row.promised).max() else 0
   live columns = [
     data_table.column("name", "Investor", cell_class: "wrap"),
@@ -45,7 +45,7 @@ pub view ClosingTable(closing: Closing) {
   ]
   live table = data_table.table(@rows, row => row.id, @columns, default_sort: "-promised")
 
-  <data_table.Table table={@table} label="Who counts" class="closing" empty="Nobody counts yet.">
+  <data_table.Table table={@table} label="Who counts" class="allocation" empty="Nobody counts yet.">
     view cell(row, field) {
       match field {
         "name" => {
@@ -80,15 +80,15 @@ pub view Rounds(explained: Explained) {
         " Trimming brings the total to {euros(round.to)}."
       </li>
     }
-    <li>"At {euros(explained.closing.total)}, every limit holds."</li>
+    <li>"At {euros(explained.allocation.total)}, every limit holds."</li>
   </ol>
 }
 
 // Promises that come to nothing look like a fault, unless the reason is given.
-pub view WhyZero(closing: Closing) {
-  live limits = closing.lines.sum(line => Percent(line.promise.limit else 100))
+pub view WhyZero(allocation: Allocation) {
+  live limits = allocation.lines.sum(line => Percent(line.promise.limit else 100))
 
-  if closing.total == 0 and 0 < @limits < 100 {
+  if allocation.total == 0 and 0 < @limits < 100 {
     <p class="alert warning">
       "Nothing can close. Everyone who counts has a limit, and their limits add up to only {percent(@limits)}. Someone has to hold the rest of the fund."
     </p>

@@ -25,9 +25,9 @@ test "only an investor who has signed on confirmed terms counts" {
 }
 
 test "a limit with decimals is kept to the euro" {
-  closing = close([promise("Alder", 30), promise("Birch", 20, 24.9)])
-  expect closing.lines.map(line => line.usable) == [30 * million, 9_946_737]
-  expect closing.total == 39_946_737
+  allocated = allocate([promise("Alder", 30), promise("Birch", 20, 24.9)])
+  expect allocated.lines.map(line => line.usable) == [30 * million, 9_946_737]
+  expect allocated.total == 39_946_737
 }
 
 test "a preview tells the newcomer's own money from what they release" {
@@ -50,8 +50,8 @@ test "one signature can lift the total from zero, or fail to" {
 test "a preview is what then happens, wherever the newcomer is listed" {
   var promises: List<Promise> = [promise("Alder", 60), promise("Birch", 40, 25)]
   promises.insert(each(0..=2), promise("Cedar", 90, 25))
-  closed = close(promises)
-  expect closed.total == 120 * million
-  expect closed.lines.map(line => (line.promise.name, line.usable / million)).sorted()
+  allocated = allocate(promises)
+  expect allocated.total == 120 * million
+  expect allocated.lines.map(line => (line.promise.name, line.usable / million)).sorted()
     == [("Alder", 60), ("Birch", 30), ("Cedar", 30)]
 }

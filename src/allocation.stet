@@ -1,6 +1,6 @@
-// How much can really close: who counts, how much of each promise is usable, and what one more
-// signature would release. The claims here are worded from the investors' terms, and not from
-// trimming.stet's arithmetic.
+// Today's allocation: who counts, how much of each promise is usable, and what one more signature
+// would release. Nothing is admitted until a closing is held, which is register.stet's job. The
+// claims here are worded from the investors' terms, and not from trimming.stet's arithmetic.
 import ../share/amount { Euros }
 import ../share/terms { Limit, Terms }
 import ./figures
@@ -19,7 +19,8 @@ pub fn Promise.pledge(self) -> Pledge {
 
 pub data Line { promise: Promise, usable: Int }
 
-pub data Closing { total: Int, lines: List<Line> }
+// The usable total, and each investor's part of it.
+pub data Allocation { total: Int, lines: List<Line> }
 
 // Whether the line is within its investor's promise, and their percentage of a fund of this size.
 spec fn keeps_terms(line: Line, total: Int) -> Bool {
@@ -46,16 +47,16 @@ pub fn counted(investors: [Investor]) -> List<Promise> {
   investors.filter(it => it.counts()).map(it => Promise.of(it.id, it.terms))
 }
 
-pub fn close(promises: [Promise]) -> Closing {
+pub fn allocate(promises: [Promise]) -> Allocation {
   claim result.lines.map(line => line.promise) == promises
   claim every line in result.lines { keeps_terms(line, result.total) }
   claim result.total == result.lines.sum(line => line.usable)
   claim result.total == total_of(promises)
-  claim figures.is_closing(promises, result)
+  claim figures.is_allocation(promises, result)
 
   total = total_of(promises)
   lines = promises.map(promise => Line { promise, usable: promise.pledge().usable(total) })
-  Closing { total, lines }
+  Allocation { total, lines }
 }
 
 pub fn total_of(promises: [Promise]) -> Int {
@@ -78,7 +79,7 @@ pub fn usable_amount(investor: Investor, total: Int) -> Int? {
 pub proof fn nothing_is_trimmed_without_need(other: [Line], total: Int) {
   require total == other.sum(line => line.usable)
   require every line in other { keeps_terms(line, total) }
-  claim total <= close(other.map(line => line.promise)).total
+  claim total <= allocate(other.map(line => line.promise)).total
 
   pledges = other.map(line => line.promise).map(promise => promise.pledge())
   sum_le(other, line => line.usable, line => trimming.allowed(line.promise.pledge(), total))
@@ -106,9 +107,11 @@ pub fn preview(promises: [Promise], newcomer: Promise) -> Preview {
 // The order of the list makes no difference to the total, or to anyone's usable amount.
 pub proof fn order_is_ignored(one: [Promise], other: [Promise]) {
   require is_permutation(one, other)
-  claim close(one).total == close(other).total
-  claim every line in close(one).lines {
-    every same in close(other).lines { same.promise != line.promise or same.usable == line.usable }
+  claim allocate(one).total == allocate(other).total
+  claim every line in allocate(one).lines {
+    every same in allocate(other).lines {
+      same.promise != line.promise or same.usable == line.usable
+    }
   }
 
   permutation_map(one, other, promise => promise.pledge())
@@ -122,13 +125,13 @@ pub proof fn order_is_ignored(one: [Promise], other: [Promise]) {
 // for them.
 pub proof fn one_more_signature(before: [Promise], newcomer: Promise, after: [Promise]) {
   require is_permutation(after, before + [newcomer])
-  claim preview(before, newcomer).total == close(after).total
-  claim every line in close(after).lines {
+  claim preview(before, newcomer).total == allocate(after).total
+  claim every line in allocate(after).lines {
     line.promise != newcomer or line.usable == preview(before, newcomer).own
   }
 
-  claim every was in close(before).lines {
-    every now in close(after).lines { now.promise != was.promise or was.usable <= now.usable }
+  claim every was in allocate(before).lines {
+    every now in allocate(after).lines { now.promise != was.promise or was.usable <= now.usable }
   }
 
   prove total_of(before) <= total_of(after)
