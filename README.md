@@ -105,9 +105,9 @@ Of what people ask for, in src/review.stet, src/pipeline.stet, src/register.stet
 - That a visitor learns nothing about the investors, and that the list of managers and the downloads refuse someone with no role. Those tables are private to one module, and reading them takes a `Teammate`, which only src/access.stet can make.
 - Which spellings are one name, and that a clash is refused in words, also in a rename or a race.
 - Reading amounts such as "25m", lost replies, crashes, restarts, invitations, accounts and giving roles.
-- That each new invitation gets a sender, and that removing an admin ends just their open ones, links and all (src/invitations.tests). That one from an earlier release stays open (test/before_signed_limits.py).
+- That each new invitation gets a sender, and that removing an admin ends just their open ones, links and all (src/invitations.tests). That one from an earlier release stays open (test/before_agreed_limits.py).
 - A list of 1,000 investors, two closings of it and their annulments, against a plain version of the trimming (test/large_fund.py).
-- That data from before there were closings opens with none, and with nobody admitted (test/before_closings.py). That closings from before there were annulments stand, and can be annulled (test/before_annulments.py). That a limit which was signed under an earlier release stops an annulment, and that data still opens with one that went through, a longer reason or an earlier date (test/before_signed_limits.py).
+- That data from before there were closings opens with none, and with nobody admitted (test/before_closings.py). That closings from before there were annulments stand, and can be annulled (test/before_annulments.py). That a limit which was signed under an earlier release stops an annulment, and that data still opens with one that went through, a longer reason or an earlier date (test/before_agreed_limits.py).
 
 ## Stet's parts
 The page uses the starter's look, extra/data_table, extra/diff_view, icons, avatars, dialogs, menus and toasts. It leaves out extra/sortable's board for the stages, since a signature moves the total and shouldn't be recorded by a stray drag, and widgets/combobox for handing over, since there are only a few managers to choose from. The bars are drawn by hand, as there's no part for charts.

@@ -107,11 +107,14 @@ pub fn State.all_closings(self, _teammate: Teammate) -> List<(Int, Held)> {
 
 pub fn State.held_closing(self, _teammate: Teammate, number: Int) -> Held? { @closings.get(number) }
 
-// The latest closing that stands.
-pub fn State.last_closing(self, _teammate: Teammate) -> Held? { @closings.get(@latest_number()) }
+pub fn State.latest_standing_closing(self, _teammate: Teammate) -> Held? {
+  @closings.get(latest_standing_number(@closings))
+}
 
-// Its number, or 0 if none stands.
-pub fn State.last_closing_number(self, _teammate: Teammate) -> Int { @latest_number() }
+// This is 0 if no closing stands.
+pub fn State.latest_standing_number(self, _teammate: Teammate) -> Int {
+  latest_standing_number(@closings)
+}
 
 // An annulled closing stays on record, so its number isn't used again.
 pub fn State.next_closing_number(self, _teammate: Teammate) -> Int { @closings.size() + 1 }
@@ -120,7 +123,7 @@ pub fn State.annulment_of(self, _teammate: Teammate, number: Int) -> Annulment? 
   try @closings.read(number, held => copy held.annulment)
 }
 
-pub fn State.admitted_total(self, _teammate: Teammate) -> Int { @last_total() }
+pub fn State.admitted_total(self, _teammate: Teammate) -> Int { admitted_total(@closings) }
 
 // A line of the history, for claims to speak of.
 pub spec fn State.saved_line(self, key: (Text, Text)) -> Entry? { @history.row(key) }

@@ -43,7 +43,7 @@ pub fn check_terms(new_terms: Terms, admitted: Int, total: Int) {
   )
 }
 
-// An investor as an annulment would leave them, and the limit that they had when they last counted.
+// An investor as an annulment would leave them, and the limit in their agreed terms (agreed.stet).
 pub data Stake { investor: Investor, agreed_limit: Limit? }
 
 spec fn Stake.is_within_agreed_limit(self, total: Int) -> Bool {

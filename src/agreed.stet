@@ -1,5 +1,6 @@
-// The terms that an investor had when they last counted. An edit overwrites those, so they're read
-// from the investor's history, which also has them for data that an earlier release saved.
+// An investor's agreed terms are those that they had when they were last both signed and confirmed.
+// An edit overwrites those, so they're read from the investor's history, which also has them for
+// data that an earlier release saved.
 import ../share/event { Event }
 import ../share/terms { Terms }
 import ./figures
@@ -7,15 +8,15 @@ import ./investor { Investor }
 import ./investor_rules
 
 // Returns none if they've never counted.
-pub fn last_counted(oldest_first: [Event]) -> Terms? {
+pub fn terms_in(oldest_first: [Event]) -> Terms? {
   var so_far = SoFar {}
   for event in oldest_first { so_far = so_far.after(event) }
-  so_far.counted
+  so_far.agreed
 }
 
 // What a history has told, up to some line. `confirmed` is none unless the terms are confirmed
 // then.
-pub data SoFar { confirmed: Terms? = none, is_signed: Bool = false, counted: Terms? = none }
+pub data SoFar { confirmed: Terms? = none, is_signed: Bool = false, agreed: Terms? = none }
 
 fn SoFar.after(self, event: Event) -> SoFar {
   var next = copy self
@@ -28,7 +29,7 @@ fn SoFar.after(self, event: Event) -> SoFar {
     :admitted(_, _, _) | :annulled(_, _, _) => {}
   }
 
-  if next.is_signed and next.confirmed is not none { next.counted = next.confirmed }
+  if next.is_signed and next.confirmed is not none { next.agreed = next.confirmed }
   next
 }
 
@@ -37,7 +38,7 @@ spec fn SoFar.describes(self, investor: Investor?) -> Bool {
   if investor is some(it) {
     @is_signed == (it.stage is :signed)
       and (if it.review is :confirmed(_) { @confirmed == it.terms } else { @confirmed is none })
-      and (if figures.counts(it) { @counted == it.terms })
+      and (if figures.counts(it) { @agreed == it.terms })
   } else {
     self == SoFar {}
   }
@@ -55,5 +56,5 @@ pub proof fn follows_each_line(
   require so_far.describes(was) and investor_rules.is_told_by(event, was, now, manager)
   require was is not none or now.review is :waiting
   claim so_far.after(event).describes(now)
-  claim figures.counts(now) or so_far.after(event).counted == so_far.counted
+  claim figures.counts(now) or so_far.after(event).agreed == so_far.agreed
 }

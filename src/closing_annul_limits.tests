@@ -1,4 +1,5 @@
-// Which investors' limits stop an annulment. The cases start from `set_up_two_closings`.
+// Which limits stop an annulment: each investor's present one, and their agreed one. The cases
+// start from `set_up_two_closings`.
 import calls { Edit, Seen }
 import tasks
 import server/scenarios { TestClient }
@@ -82,9 +83,9 @@ test "one refusal names those who'd be over their agreed limit or their present 
   })
 }
 
-// Alder signs a confirmed limit of 45.84%, which €55m is within only while closing 2 stands. It's
+// Alder agrees a limit of 45.84%, which €55m is within only while closing 2 stands. It's
 // then edited to `limit`. Returns each investor's id, by name.
-fn set_up_unsigned_limit(
+fn set_up_edit_of_agreed_limit(
   mia: TestClient,
   carl: TestClient,
   ada: TestClient,
@@ -108,7 +109,7 @@ test "a higher limit lets an annulment through only once it's both confirmed and
   is_confirmed_first = each(false, true)
   play(() => {
     (mia, carl, ada) = (manager(), counsel(), signed_in("admin"))
-    alder = copy set_up_unsigned_limit(mia, carl, ada, limit)["Alder"]
+    alder = copy set_up_edit_of_agreed_limit(mia, carl, ada, limit)["Alder"]
     for is_confirming in [is_confirmed_first, not is_confirmed_first] {
       expect_alder_in_the_way(ada)
       if is_confirming { confirm_terms(carl, alder) } else { move_to(mia, alder, :signed) }
@@ -119,11 +120,10 @@ test "a higher limit lets an annulment through only once it's both confirmed and
   })
 }
 
-test "an investor who won't sign the higher limit can go back to the one they signed"
-    with scenarios {
+test "an investor who won't sign the higher limit can go back to their agreed one" with scenarios {
   play(() => {
     (mia, carl, ada) = (manager(), counsel(), signed_in("admin"))
-    ids = set_up_unsigned_limit(mia, carl, ada, 55)
+    ids = set_up_edit_of_agreed_limit(mia, carl, ada, 55)
     expect_alder_in_the_way(ada)
     agree_terms(mia, carl, ids["Alder"], terms_of("Alder", 55, 45.84))
     move_to(mia, ids["Elm"], :signed)
@@ -181,11 +181,11 @@ test "of an annulment and a cut of a limit that race, just one goes through" wit
   })
 }
 
-test "an annulment that races an unsigned raise of a signed limit never goes through"
+test "an annulment that races an unsigned raise of an agreed limit never goes through"
     with scenarios {
   play(() => {
     (mia, carl, ada) = (manager(), counsel(), signed_in("admin"))
-    alder = copy set_up_unsigned_limit(mia, carl, ada, 50)["Alder"]
+    alder = copy set_up_edit_of_agreed_limit(mia, carl, ada, 50)["Alder"]
     raise = Edit.of(terms_of("Alder", 55, 50), terms_of("Alder", 55, 55))
     late_signature = Seen.of(mia.send(Server.dossier.open(alder)).progress)
     (was_annulled, _, _) = simulate(

@@ -23,7 +23,7 @@ pub data Investor {
   review: Review = :waiting,
   stage: Stage = :in_talks,
   follow_up: FollowUp = FollowUp {},
-  admitted: Admitted = 0,  // what the closings so far have given them, in euros
+  admitted: Admitted = 0,  // in euros, from the closings that stand, so an annulment lowers it
 }
 
 pub fn Investor.counts(self) -> Bool { @stage is :signed and @review is :confirmed(_) }

@@ -54,7 +54,7 @@ data Row {
   is_confirmed: Bool,
   stage: Stage,
   admitted: Int = 0,
-  last_counted: Terms? = none,
+  agreed_terms: Terms? = none,
 }
 
 data Told { id: Text, event: Event, by: Text, before: Int, after: Int }
@@ -100,13 +100,12 @@ fn Row.counts(self) -> Bool { @is_confirmed and @stage is :signed }
 
 fn Model.total(self) -> Int { trim_repeatedly(@rows).sum() }
 
-// The number of the latest closing that stands.
-fn Model.latest(self) -> Int? {
+fn Model.latest_standing_number(self) -> Int? {
   List.filled_by(@closings.size, i => i + 1).filter(number => not @annulled.has(number)).max()
 }
 
 fn Model.admitted_total(self) -> Int {
-  @closings[(@latest() else return 0) - 1].sum(row => row.after)
+  @closings[(@latest_standing_number() else return 0) - 1].sum(row => row.after)
 }
 
 fn Model.holding_up(self) -> List<Row> {
@@ -149,7 +148,7 @@ fn Model.hold(edit self) {
 }
 
 fn Model.annul(edit self) {
-  (number, total) = (@latest() else panic("no closing stands"), @total())
+  (number, total) = (@latest_standing_number() else panic("no closing stands"), @total())
   for edit row in @rows {
     before = @closings[number - 1].first_where(it => it.id == row.id)?.before else 0
     was = replace(edit row.admitted, before)
@@ -162,11 +161,11 @@ fn Model.annul(edit self) {
 }
 
 fn Model.can_annul(self, number: Int?) -> Bool {
-  if number is none or number != @latest() { return false }
+  if number is none or number != @latest_standing_number() { return false }
   var then = copy self
   then.annul()
   then.rows.all(row => {
-    then.fits(row.admitted, row.terms) and then.fits(row.admitted, row.last_counted else row.terms)
+    then.fits(row.admitted, row.terms) and then.fits(row.admitted, row.agreed_terms else row.terms)
   })
 }
 
@@ -188,7 +187,7 @@ fn Model.allows(self, by: Person, deed: Deed, row: Row) -> Bool {
     :note => by is not :vera
     :hold => by is :ada and @would_add()
     :hold_as_seen(ago) => by is :ada and @would_add() and @drafts[@drafts.size - 1 - ago] == @next()
-    :annul_latest => by is :ada and @can_annul(@latest())
+    :annul_latest => by is :ada and @can_annul(@latest_standing_number())
     :annul(number) => by is :ada and @can_annul(number)
   }
 }
@@ -245,7 +244,7 @@ fn Model.apply(edit self, by: Person, deed: Deed, at: Int, id: Str) {
     :annul_latest | :annul(_) => return @annul()
   }
 
-  if @rows[at].counts() { @rows[at].last_counted = @rows[at].terms }
+  if @rows[at].counts() { @rows[at].agreed_terms = @rows[at].terms }
   name = if by is :ada { "Admin" } else { by.name }
   @history.push(Told { id, event, by: name, before, after: @total() })
 }
@@ -316,7 +315,8 @@ fn expect_same(model: Model, reader: TestClient) {
 
   shown = reader.send(Server.overview.read())
   expect shown.today.allocation.total == usable.sum()
-  expect shown.admitted?.total == if model.latest() is none { none } else { model.admitted_total() }
+  expect shown.admitted?.total
+    == if model.latest_standing_number() is none { none } else { model.admitted_total() }
   if shown.admitted is some(so_far) {
     added: Int? = if so_far.next is :adds(euros) { euros } else { none }
     expect added == model.draft()?.sum(row => row.after - row.before)
@@ -398,7 +398,7 @@ test "the server agrees with a plain list after two closings" (steps: Steps, is_
   )
 }
 
-// All that bears on which limit Alder last counted with. Their share of the first closing is a
+// All that bears on Alder's agreed limit. Their share of the first closing is a
 // half.
 type Turn = limit_to(Share) | reword | confirm | send_back | sign
 type Turns = List<Turn> where it.size <= 8
@@ -456,7 +456,7 @@ fn play_beside_model(steps: [Step]) {
       id: Text? = send(clients[Int(by)], step.deed, row, max_id, drafts) catch refusal {
         is_unheld = match step.deed {
           :annul(number) => number > model.closings.size
-          :annul_latest => model.latest() is none
+          :annul_latest => model.latest_standing_number() is none
           else => false
         }
 

@@ -67,7 +67,7 @@ export query read(user: User, db: State) -> Overview {
   }
 
   claim if succeeds {
-    (result.admitted is none) == (db.saved_closing(db.saved_latest_number()) is none)
+    (result.admitted is none) == (db.saved_closing(db.saved_latest_standing_number()) is none)
   }
 
   claim if succeeds and result.admitted is some(shown) {
@@ -82,7 +82,7 @@ export query read(user: User, db: State) -> Overview {
   investors = db.all_investors(me)
   counted = allocation.counted(investors)
   ready = investors.filter(it => it.stage.is_open() and it.review is :confirmed(_))
-  held_up = investors.filter(it => it.stage is :signed and not it.counts())
+  signed_unconfirmed = investors.filter(it => it.stage is :signed and not it.counts())
   var candidates = ready.map(it => candidate(db, counted, it))
   prove identical(ready.map(it => Promise.of(it.id, it.terms)), unsigned)
   prove identical(candidates.map(it => it.promise), unsigned)
@@ -95,11 +95,11 @@ export query read(user: User, db: State) -> Overview {
     may_set_fund: me.may(:set_fund),
     has_investors: not investors.is_empty(),
     today: explained,
-    admitted: db.last_closing(me)
-      .map(last => so_far(investors, last.total, explained.allocation.total)),
+    admitted: db.latest_standing_closing(me)
+      .map(held => so_far(investors, held.total, explained.allocation.total)),
     candidates,
     total_if_all_sign: allocation.total_of(counted + ready.map(it => Promise.of(it.id, it.terms))),
-    signed_unconfirmed: held_up.map(it => Promise.of(it.id, it.terms)),
+    signed_unconfirmed: signed_unconfirmed.map(it => Promise.of(it.id, it.terms)),
   }
 }
 

@@ -53,7 +53,7 @@ export query read(user: User, db: State) -> Register {
   }
 
   me = state.viewer(user)
-  latest = db.last_closing_number(me)
+  latest_standing = db.latest_standing_number(me)
   held = db.all_closings(me).map(((number, saved)) => HeldClosing {
     number,
     date: saved.date,
@@ -64,7 +64,7 @@ export query read(user: User, db: State) -> Register {
       at: it.stamp.at,
       reason: it.reason,
     }),
-    may_annul: number == latest and me.may(:annul_closing),
+    may_annul: number == latest_standing and me.may(:annul_closing),
   })
 
   Register { next: upcoming(db, me), held, may_hold: me.may(:hold_closing) }
@@ -103,16 +103,16 @@ export mutation hold(edit db: State, edit tx: Tx, seen: Seen<Upcoming>, date: ti
 
   seen.check_unchanged(next, message: has_changed)
   if not rows.any(row => row.added() > 0) { fail calls.invalid("This closing would add nothing.") }
-  check_date(date, fund_time.today(tx.now), db.last_closing(me)?.date)
+  check_date(date, fund_time.today(tx.now), db.latest_standing_closing(me)?.date)
   db.hold(edit tx, date, rows)
 }
 
-fn check_date(date: time.Date, today: time.Date, last: time.Date?) {
+fn check_date(date: time.Date, today: time.Date, latest_standing: time.Date?) {
   if date > today {
     fail calls.invalid("A closing can't be dated in the future.", field: "date")
   }
 
-  if last is some(earliest) and date < earliest {
+  if latest_standing is some(earliest) and date < earliest {
     fail calls.invalid(
       "A closing can't be dated before the last one, on {earliest}.",
       field: "date",
@@ -144,10 +144,10 @@ export mutation annul(edit db: State, edit tx: Tx, number: Int, reason: Annulmen
     fail calls.invalid("Closing {number} has already been annulled.")
   }
 
-  latest = db.last_closing_number(me)
-  if number != latest {
+  latest_standing = db.latest_standing_number(me)
+  if number != latest_standing {
     fail calls.invalid(
-      "Closing {number} can't be annulled while a later one, closing {latest}, stands."
+      "Closing {number} can't be annulled while a later one, closing {latest_standing}, stands."
     )
   }
 

@@ -63,6 +63,8 @@ pub data Held {
   annulment: Annulment? = none,  // This is none while it stands.
 }
 
+type Closings = store.Table<Int, Held>
+
 // All but the team's names and invitations is private to this module, whose methods ask for a
 // Teammate.
 pub type State {
@@ -152,8 +154,9 @@ pub State is saved_state.Stored {
       tx.keeps_rule("no signature outlives its name, amount or limit", are_signed_for)
     proved require kept_signatures
 
-    latest = before.latest_number()
-    is_annulling = after.is_annulled(latest) and not before.is_annulled(latest)
+    latest_standing = latest_standing_number(before.closings)
+    is_annulling =
+      is_annulled(closings, latest_standing) and not is_annulled(before.closings, latest_standing)
     stay_admitted = investors.all_changes(before.investors, (_, was, now) => {
       investor_rules.admission_stands(was else return true, now else return true, is_annulling)
     })
@@ -214,7 +217,10 @@ pub State is saved_state.Stored {
 
     annul_the_latest = closings.all_changes(before.closings, (number, was, now) => {
       annulment = (now else return true).annulment else return true
-      was is not none and number == latest and role is :admin and annulment.stamp == own_stamp
+      was is not none
+        and number == latest_standing
+        and role is :admin
+        and annulment.stamp == own_stamp
     })
 
     kept_annulments = tx.keeps_rule(
@@ -232,7 +238,7 @@ pub State is saved_state.Stored {
 
     // This isn't among the invariants, since an earlier release's annulment may have broken it.
     kept_agreed = tx.keeps_rule(
-      "an annulment leaves nobody over the limit that they last counted with",
+      "an annulment leaves nobody over their agreed limit",
       not is_annulling or after.is_within_agreed_limits(),
     )
     proved require kept_agreed
@@ -242,7 +248,11 @@ pub State is saved_state.Stored {
       date = (now else return true).date
       number == before.closings.size() + 1
         and date <= fund_time.today(tx.now)
-        and (if before.closings.get(latest) is some(last) { last.date <= date } else { true })
+        and (if before.closings.get(latest_standing) is some(earlier) {
+          earlier.date <= date
+        } else {
+          true
+        })
     })
 
     kept_order =
@@ -260,7 +270,7 @@ pub State is saved_state.Stored {
     name_their_closing = history.all_changes(before.history, (_, _, line) => {
       match (line else return true).event {
         :admitted(number, _, _) => closings.has(number) and not before.closings.has(number)
-        :annulled(number, _, _) => is_annulling and number == latest
+        :annulled(number, _, _) => is_annulling and number == latest_standing
         else => true
       }
     })
@@ -318,7 +328,7 @@ pub State is saved_state.Stored {
     proved require if before.is_valid() and checks.have_passed() { after.is_valid() }
 
     checks.guard_rule(
-      "what's admitted is within each investor's terms, and adds up to the last closing's total",
+      "what's admitted is within each investor's terms, and adds up to the admitted total",
       after.has_sound_admissions(),
     )
   }
@@ -345,40 +355,41 @@ pub spec fn State.admissions_hold(self) -> Bool {
 fn State.has_sound_admissions(self) -> Bool {
   claim result == @admissions_hold()
 
-  (investors, total) = (@investors.all().values(), @last_total())
+  (investors, total) = (@investors.all().values(), admitted_total(@closings))
   investors.sum(it => it.admitted) == total
     and investors.all(it => investor_rules.allows_admitted(it, total))
 }
 
 fn State.is_within_agreed_limits(self) -> Bool {
-  total = @last_total()
+  total = admitted_total(@closings)
   @investors.all().values().all(it => {
     limit = @agreed_limit(it.id) else return true
     it.admitted * 10_000 <= limit.units * total
   })
 }
 
-// The limit that an investor had when they last counted, signed and confirmed.
 fn State.agreed_limit(self, id: Str) -> Limit? {
   events = @history.all().under(id).values().map(entry => copy entry.event)
-  (try agreed.last_counted(events)).limit
+  (try agreed.terms_in(events)).limit
 }
 
-// `last_total`, for claims to speak of.
+// `admitted_total`, for claims to speak of.
 pub spec fn State.saved_admitted_total(self) -> Int {
-  @closings.row(@saved_latest_number())?.total else 0
+  @closings.row(@saved_latest_standing_number())?.total else 0
 }
 
-// `latest_number`, for claims to speak of.
-pub spec fn State.saved_latest_number(self) -> Int { standing_up_to(@closings, @closings.size()) }
+// `latest_standing_number`, for claims to speak of.
+pub spec fn State.saved_latest_standing_number(self) -> Int {
+  standing_up_to(@closings, @closings.size())
+}
 
 // The highest number up to this one whose closing isn't annulled, or 0.
-spec fn standing_up_to(closings: store.Table<Int, Held>, number: Int) -> Int {
+spec fn standing_up_to(closings: Closings, number: Int) -> Int {
   claim result <= number and (result <= 0 or closings.row(result)?.annulment is none)
   claim every later in result + 1..=number { closings.row(later)?.annulment is not none }
 
-  is_annulled = number > 0 and closings.row(number)?.annulment is not none
-  if is_annulled { standing_up_to(closings, number - 1) } else { number }
+  is_passed_over = number > 0 and closings.row(number)?.annulment is not none
+  if is_passed_over { standing_up_to(closings, number - 1) } else { number }
 }
 
 pub proof fn new_state_is_valid() { claim State {}.is_valid() and State {}.admissions_hold() }
@@ -501,7 +512,7 @@ pub fn State.annul(edit self, edit tx: Tx, number: Int, reason: SavedReason) {
   proof figures.taken_back_amounts_fit(was, admitted_before, held.rows, @saved_investors())
   annulment = Annulment { stamp: Stamp { by: tx.user_id, at: tx.now }, reason }
   @closings.put(number, Held { ..held, annulment })
-  (investors, admitted) = (@investors.all().values(), @last_total())
+  (investors, admitted) = (@investors.all().values(), admitted_total(@closings))
   if investors.sum(it => it.admitted) != admitted {
     panic("a closing's rows start from the one that stands before it")
   }
@@ -612,17 +623,17 @@ fn State.record_at_total(edit self, edit tx: Tx, investor_id: Str, take event: E
   @history.insert((investor_id, tx.new_id()), entry)
 }
 
-fn State.is_annulled(self, number: Int) -> Bool {
-  @closings.read(number, held => held.annulment is not none) else false
+fn is_annulled(closings: Closings, number: Int) -> Bool {
+  closings.read(number, held => held.annulment is not none) else false
 }
 
-// The number of the latest closing that stands, or 0 if none does.
-fn State.latest_number(self) -> Int {
-  claim result == @saved_latest_number()
+// The number of the latest closing that stands, or 0 if none does. Any later ones are annulled.
+fn latest_standing_number(closings: Closings) -> Int {
+  claim result == standing_up_to(closings, closings.size())
 
-  var number = @closings.size()
-  while number > 0 and @is_annulled(number) {
-    invariant standing_up_to(@closings, number) == @saved_latest_number()
+  var number = closings.size()
+  while number > 0 and is_annulled(closings, number) {
+    invariant standing_up_to(closings, number) == standing_up_to(closings, closings.size())
 
     number -= 1
   }
@@ -630,8 +641,10 @@ fn State.latest_number(self) -> Int {
   number
 }
 
-// The admitted total, which is 0 if no closing stands.
-fn State.last_total(self) -> Int { @closings.read(@latest_number(), held => held.total) else 0 }
+// The total of the latest closing that stands, or 0 if none does.
+fn admitted_total(closings: Closings) -> Int {
+  closings.read(latest_standing_number(closings), held => held.total) else 0
+}
 
 fn State.usable_total(self) -> Int {
   claim @has_total(result)

@@ -283,7 +283,7 @@ test "a signature that an earlier release left standing lasts until the next edi
 // ## Closings
 
 const admitted_rule =
-  "what's admitted is within each investor's terms, and adds up to the last closing's total"
+  "what's admitted is within each investor's terms, and adds up to the admitted total"
 
 const final_rule = "a held closing is never altered, except to annul it once"
 const money_rule = "only a closing admits money, and only its annulment takes it back"
@@ -404,7 +404,7 @@ test "what's admitted is within each investor's terms" {
   }) == admitted_rule
 }
 
-test "the admitted amounts add up to the last closing's total" {
+test "the admitted amounts add up to the admitted total" {
   expect broken_after_closing("ada", :admin, db => {
     hold_draft(edit db, "ada", day(0))
     edit_closing(edit db, 2, held => { held.total += 1 })
@@ -490,8 +490,8 @@ test "an annulment takes the money back, and its line says how much, and of whic
   expect broken_with == ["", money_rule, truth_rule, truth_rule, truth_rule]
 }
 
-test "an annulment leaves nobody over the limit that they last counted with" {
-  rule: Text = "an annulment leaves nobody over the limit that they last counted with"
+test "an annulment leaves nobody over their agreed limit" {
+  rule: Text = "an annulment leaves nobody over their agreed limit"
   for limit in [terms.Limit(99.99), 100] {
     var both = after_two_closings()
     agreed_terms = terms_of("Alder", 9, limit)

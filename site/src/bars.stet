@@ -3,7 +3,8 @@
 
 pub view Bar(children: view(), ...div) {<div class="bar" aria-hidden="true" ...>children()</div>}
 
-// `kind` is "usable", "trimmed" or "released", and `scale` is the amount that would fill the bar.
+// `kind` is "usable", "trimmed", "released" or "others", which is what the other investors would
+// have without this one. `scale` is the amount that would fill the bar.
 pub view Segment(kind: Literal, amount: Int, scale: Int) {
   if amount > 0 {
     <span class={kind} style.width="{percent_of(amount, scale)}%"></span>

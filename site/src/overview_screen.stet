@@ -122,7 +122,7 @@ fn distance(usable: Int, target: Int) -> Text {
 }
 
 view Figures(overview: Overview) {
-  live held_up = overview.signed_unconfirmed
+  live signed_unconfirmed = overview.signed_unconfirmed
 
   <dl class="stats">
     <div>
@@ -134,10 +134,10 @@ view Figures(overview: Overview) {
     </div>
     <div>
       <dt>"Signed, but not confirmed"</dt>
-      <dd>{euros(@held_up.sum(promise => promise.euros))}</dd>
-      if not @held_up.is_empty() {
+      <dd>{euros(@signed_unconfirmed.sum(promise => promise.euros))}</dd>
+      if not @signed_unconfirmed.is_empty() {
         <dd class="names">
-          "Not counted: {locale.list(@held_up.map(promise => copy promise.name))}"
+          "Not counted: {locale.list(@signed_unconfirmed.map(promise => copy promise.name))}"
         </dd>
       }
     </div>

@@ -1,8 +1,8 @@
 #!/usr/bin/env python3
 """Opens data that was saved by the last release whose annulments went by the present limit alone.
 
-before_signed_limits.tar.gz has two of that release's stores. Both have before_annulments.py's fund,
-in which Alder then signed a confirmed limit of 45.84%, which was edited to 55%.
+before_agreed_limits.tar.gz has two of that release's stores. Both have before_annulments.py's fund,
+in which Alder's agreed limit is 45.84%, which was then edited to 55%.
 - In edited/, closing 2 stands. Bo is an admin, and has invited Bea as another. That link was made to
   last for a century, so that this script doesn't go stale after a week.
 - In annulled/, closing 2 was annulled, with a reason of 5,000 characters, and closing 1 is dated 1927.
@@ -45,5 +45,5 @@ def check_annulled_in_turn(admin):
 
 
 for store, check in [("edited", check_edited), ("annulled", check_annulled), ("annulled", check_annulled_in_turn)]:
-    with unpacked("before_signed_limits.tar.gz", f"{store}/data") as data, serving(data):
+    with unpacked("before_agreed_limits.tar.gz", f"{store}/data") as data, serving(data):
         check(signed_in("admin"))
