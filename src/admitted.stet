@@ -23,17 +23,14 @@ pub fn check_terms(new_terms: Terms, admitted: Int, total: Int) {
         and (if new_terms.limit is some(limit) { admitted * 100 * 100 <= limit.units * total }))
   }
 
-  if admitted == 0 { return }
-  lowest_limit = lowest_limit_for(admitted, total)
   amount_is_low = new_terms.amount.euros < admitted
-  limit_is_low = new_terms.limit is some(limit) and limit < lowest_limit
   var lowest = List<Text>()
   if amount_is_low {
     lowest.push("the lowest amount allowed is {euros(admitted)}")
   }
 
-  if limit_is_low {
-    lowest.push("the lowest limit allowed is {percent(lowest_limit)}")
+  if is_over(new_terms.limit, admitted, total) {
+    lowest.push("the lowest limit allowed is {percent(lowest_limit_for(admitted, total))}")
   }
 
   if lowest.is_empty() { return }

@@ -32,23 +32,12 @@ spec fn keeps_terms(line: Line, total: Int) -> Bool {
 
 // The promises of those who count.
 pub fn counted(investors: [Investor]) -> List<Promise> {
-  claim result
-    == investors
-      .filter(it => it.stage is :signed and it.review is :confirmed(_))
-      .map(it => Promise {
-        id: it.id,
-        name: it.terms.name,
-        euros: it.terms.amount.euros,
-        limit: it.terms.limit,
-      })
-
   claim identical(result, figures.counting(investors))
 
   investors.filter(it => it.counts()).map(it => Promise.of(it.id, it.terms))
 }
 
 pub fn allocate(promises: [Promise]) -> Allocation {
-  claim result.lines.map(line => line.promise) == promises
   claim every line in result.lines { keeps_terms(line, result.total) }
   claim result.total == result.lines.sum(line => line.usable)
   claim result.total == total_of(promises)

@@ -3,11 +3,9 @@ import time
 import ../share/admission { Admitted }
 import ../share/follow_up { FollowUp }
 import ../share/needs { Needs }
+import ../share/reason { Reason }
 import ../share/stage { Stage }
 import ../share/terms { Terms }
-
-pub type Reason = Text
-  where not it.is_blank() and it.char_count() <= 1_000, "Give a reason of up to 1,000 characters."
 
 // Who made a decision, and when.
 pub data Stamp { by: Text, at: Moment }

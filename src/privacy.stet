@@ -5,6 +5,7 @@ import error
 import time
 import server/backend { Now, Tx, User }
 import ../share/follow_up { FollowUp }
+import ../share/reason { AnnulmentReason, Reason }
 import ../share/roles { Role }
 import ../share/stage { Stage }
 import ../share/terms { Terms }
@@ -12,8 +13,8 @@ import ./dossier
 import ./history { Note }
 import ./overview { FundDetails }
 import ./pipeline { Assignment, Progress }
-import ./register { AnnulmentReason, Upcoming }
-import ./review { Reason, Submission }
+import ./register { Upcoming }
+import ./review { Submission }
 import ./state { State }
 import ./what_if { Newcomer }
 

@@ -3,14 +3,12 @@ import calls { Seen }
 import time
 import server/backend { Now, Tx, User }
 import ../share/admission { Admission }
+import ../share/reason { AnnulmentReason }
 import ../share/roles
 import ./account
 import ./drafting { Draft }
 import ./fund_time
 import ./state { State, Teammate }
-
-pub type AnnulmentReason = state.SavedReason
-  where it.char_count() <= 1_000, "Give a reason of up to 1,000 characters."
 
 pub data Annulled { by: Text, at: Moment, reason: Text }
 

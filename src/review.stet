@@ -1,6 +1,7 @@
 // What legal counsel does: confirming an investor's terms, or sending them back.
 import calls { Seen }
 import server/backend { Tx, User }
+import ../share/reason { Reason }
 import ../share/roles { Role }
 import ../share/stage { Stage }
 import ../share/terms { Terms }
@@ -9,8 +10,6 @@ import ./allocation { Preview, Promise }
 import ./figures { counting }
 import ./investor { Investor, Review, Stamp }
 import ./state { Entry, State, Teammate }
-
-pub type Reason = investor.Reason
 
 pub data Decision { by: Text, at: Moment }
 

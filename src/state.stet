@@ -11,6 +11,7 @@ import server/store
 import ../share/admission { Admission }
 import ../share/amount { Amount }
 import ../share/event { Event }
+import ../share/reason { SavedReason }
 import ../share/roles { Role }
 import ../share/terms { Limit, name_key }
 import ./admitted { Stake, check_annulment }
@@ -48,9 +49,6 @@ pub data EntryIndexes { order: store.Index<Text> }
 pub EntryIndexes is store.Indexes<(Text, Text), Entry> {
   fn add_keys(edit self, key: (Text, Text), _entry: Entry) { @order.add(key.1) }
 }
-
-// This has no limit, since earlier releases saved reasons of any length. `rules` limits new ones.
-pub type SavedReason = Text where not it.is_blank(), "Give a reason."
 
 pub data Annulment { stamp: Stamp, reason: SavedReason }
 

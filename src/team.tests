@@ -5,6 +5,7 @@ import time
 import server/scenarios { TestClient }
 import ../share/admission { Admission }
 import ../share/amount { Amount }
+import ../share/reason { Reason }
 import ../share/stage { Stage }
 import ../share/terms { Limit, Terms }
 import ./people { invited }
@@ -35,7 +36,7 @@ pub fn confirm_terms(client: TestClient, id: Str) {
   client.send(Server.review.confirm(Seen.of(submission_of(client, id))))
 }
 
-pub fn send_terms_back(client: TestClient, id: Str, reason: review.Reason) {
+pub fn send_terms_back(client: TestClient, id: Str, reason: Reason) {
   client.send(Server.review.send_back(Seen.of(submission_of(client, id)), reason))
 }
 

@@ -4,7 +4,8 @@ import icons { Icon }
 import locale
 import time
 import ../../share/amount { euros }
-import ../../src/register { AnnulmentReason, HeldClosing, Upcoming }
+import ../../share/reason { AnnulmentReason }
+import ../../src/register { HeldClosing, Upcoming }
 import ./admissions { Admissions, Holdups }
 import ./layout { Field, FormDialog, Shell }
 

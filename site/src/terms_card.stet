@@ -6,8 +6,9 @@ import extra/diff_view
 import extra/prose_diff
 import widgets/dialog
 import ../../share/amount { euros }
+import ../../share/reason { Reason }
 import ../../share/terms { Terms, limit_text, summary }
-import ../../src/review { Decision, Matter, Objection, Reason, Verdict }
+import ../../src/review { Decision, Matter, Objection, Verdict }
 import ./badges { VerdictBadge }
 import ./layout { FormDialog }
 
