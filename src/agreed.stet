@@ -46,14 +46,8 @@ spec fn SoFar.describes(self, investor: Investor?) -> Bool {
 
 // An annulment's check and the store's rule both rest on this reading, so it has a claim of its
 // own. After any true line, it has the investor's terms if they count, and otherwise what it had.
-pub proof fn follows_each_line(
-  so_far: SoFar,
-  event: Event,
-  was: Investor?,
-  now: Investor,
-  manager: Str,
-) {
-  require so_far.describes(was) and investor_rules.is_told_by(event, was, now, manager)
+pub proof fn follows_each_line(so_far: SoFar, event: Event, was: Investor?, now: Investor) {
+  require so_far.describes(was) and investor_rules.is_told_by(event, was, now)
   require was is not none or now.review is :waiting
   claim so_far.after(event).describes(now)
   claim figures.counts(now) or so_far.after(event).agreed == so_far.agreed

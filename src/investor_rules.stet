@@ -56,9 +56,9 @@ pub fn is_reviewed_by(user_id: Str, role: Role, was: Investor?, now: Investor) -
   }
 }
 
-// Whether the event tells what happened to the investor, and all of it. `manager` is the name of
-// whoever now looks after them.
-pub fn is_told_by(event: Event, was: Investor?, now: Investor, manager: Str) -> Bool {
+// Whether the event tells what happened to the investor, and all of it. An investor doesn't have
+// their manager's name, so `State.rules` tests the one in a handover.
+pub fn is_told_by(event: Event, was: Investor?, now: Investor) -> Bool {
   previous = was
     else return event == :added(now.terms)
       and now.stage is :in_talks
@@ -90,8 +90,7 @@ pub fn is_told_by(event: Event, was: Investor?, now: Investor, manager: Str) -> 
     :moved(stage) => stage != previous.stage and now == Investor { ..previous, stage }
     :planned(follow_up) => follow_up != previous.follow_up
       and now == Investor { ..previous, follow_up }
-    :handed_over(name) => name == manager
-      and now.manager_id != previous.manager_id
+    :handed_over(_) => now.manager_id != previous.manager_id
       and now == Investor { ..previous, manager_id: now.manager_id }
     :noted(_) => now == previous
     :admitted(_, added, admitted) => added > 0

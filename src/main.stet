@@ -20,9 +20,8 @@ import ./signing
 import ./state { database }
 
 // Whichever mutation records a confirmation, it's of the investor and the terms that the page sent
-// as seen. `State.rules` allows none without a line of history, and only `record` writes a
-// confirmation's.
-claim before state.State.record(_, _, id, event, _) {
+// as seen. `State.rules` allows none without a line of history, and only `record` writes those.
+claim before state.State.record(_, _, id, event, _, _) {
   if event is :confirmed(terms) {
     any calls.Seen<review.Submission>.check_unchanged(seen, _, _) returned _ {
       seen.value.id == id and seen.value.terms == terms

@@ -8,7 +8,7 @@ import server/backend { User }
 import server/members
 import server/saved_state { Tx }
 import server/store
-import ../share/admission { Admission }
+import ../share/admission { Admission, Admitted }
 import ../share/amount { Amount }
 import ../share/event { Event }
 import ../share/reason { SavedReason }
@@ -187,10 +187,10 @@ pub State is saved_state.Stored {
     are_true = history.all_changes(before.history, (key, _, line) => {
       (id, entry) = (key.0, line else return true)
       now = investors.get(id) else return false
-      manager = names.get(now.manager_id) else ""
       entry.at == tx.now
         and history.count_under(id) == before.history.count_under(id) + 1
-        and investor_rules.is_told_by(entry.event, before.investors.get(id), now, manager)
+        and investor_rules.is_told_by(entry.event, before.investors.get(id), now)
+        and not (entry.event is :handed_over(name) and name != (names.get(now.manager_id) else ""))
     })
 
     kept_truth = tx.keeps_rule("a line of history tells its own change, once", are_true)
@@ -406,7 +406,7 @@ pub fn State.add(edit self, edit tx: Tx, investor: Investor) {
   @check_name_is_free(investor)
   total_before = @usable_total()
   @investors.insert(investor.id, investor)
-  @record(edit tx, investor.id, :added(investor.terms), total_before)
+  @record(edit tx, investor.id, :added(investor.terms), total_before, @usable_total())
 }
 
 pub fn State.save(edit self, edit tx: Tx, investor: Investor, take event: Event) {
@@ -422,7 +422,7 @@ pub fn State.save(edit self, edit tx: Tx, investor: Investor, take event: Event)
   @check_name_is_free(investor)
   total_before = @usable_total()
   @investors.put(investor.id, investor)
-  @record(edit tx, investor.id, event, total_before)
+  @record(edit tx, investor.id, event, total_before, @usable_total())
 }
 
 // Returns the closing's number.
@@ -431,7 +431,12 @@ pub fn State.hold(edit self, edit tx: Tx, date: time.Date, take rows: List<Admis
     and (old self).has_total(held.total)
     and @has_total(held.total)
     and @has_a_line_for_each_change(old self)
-    and @has_only_lines_of(old self, result, held.total, tx.now, :holding)
+    and @has_only_lines_of(old self, result, held.total, tx.now)
+  claim every key: (Text, Text) {
+    identical(@history.row(key), (old self).history.row(key))
+      or @history.row(key)?.event is some(:admitted(_, _, _))
+  }
+
   claim if (old self).admissions_hold()
       and figures.holding_up((old self).saved_investors()).is_empty() {
     @admissions_hold()
@@ -445,48 +450,18 @@ pub fn State.hold(edit self, edit tx: Tx, date: time.Date, take rows: List<Admis
   (number, total) = (@closings.size() + 1, @usable_total())
   spec was = @saved_investors()
   spec admitted_before = @saved_admitted_total()
-  @admit_everyone(edit tx, number, total)
+  amounts = @investors.all().values().map(it => topped_up(it, total))
+  @set_admitted(edit tx, number, amounts, total)
   proof figures.topping_up(was, admitted_before, total, @saved_investors())
   @closings.insert(number, Held { date, stamp: Stamp { by: tx.user_id, at: tx.now }, total, rows })
   prove @has_total(total) and @saved_admitted_total() == total
   number
 }
 
-// Raises each admitted amount to the usable one, with a line of history.
-fn State.admit_everyone(edit self, edit tx: Tx, number: Int, total: Int) {
+fn topped_up(investor: Investor, total: Int) -> Admitted {
   require total >= 0
-  claim @has_a_line_for_each_change(old self)
-    and @has_only_lines_of(old self, number, total, tx.now, :holding)
-  claim figures.are_topped_up((old self).saved_investors(), total, @saved_investors())
-  claim identical(@closings, old @closings) and identical(@names, old @names)
 
-  spec start = self
-  spec entries = @investors.entries()
-  for done, id in @investors.all().keys() {
-    invariant @investors.entries().size == entries.size
-    invariant every i, (key, now) in @investors.entries() {
-      key == entries[i].0
-        and if i < done {
-          figures.is_topped_up(entries[i].1, total, now)
-        } else {
-          identical(now, entries[i].1)
-        }
-    }
-
-    invariant @has_a_line_for_each_change(start)
-    invariant @has_only_lines_of(start, number, total, tx.now, :holding)
-
-    saved = @investors.get(id) else panic("no investor is deleted")
-    admitted = allocation.usable_amount(saved, total) else 0
-    if admitted <= saved.admitted { continue }
-    prove identical(start.investors.row(id), some(saved))
-    event: Event = :admitted(number, admitted - saved.admitted, admitted)
-    raised = Investor { ..saved, admitted }
-    prove investor_rules.is_told_by(event, start.investors.row(id), raised, "")
-    @investors.put(id, raised)
-
-    @record_at_total(edit tx, id, event, total)
-  }
+  max(investor.admitted, allocation.usable_amount(investor, total) else 0)
 }
 
 // Marks the closing as annulled, and takes back all that it added. If that's refused, the store
@@ -496,16 +471,15 @@ pub fn State.annul(edit self, edit tx: Tx, number: Int, reason: SavedReason) {
   claim if succeeds { @is_within_agreed_limits() }
   claim if succeeds and (old self).is_valid() { @is_valid() }
   claim if succeeds {
-    @has_a_line_for_each_change(old self) and any usable: Int {
-      @has_only_lines_of(old self, number, usable, tx.now, :annulling)
-    }
+    @has_a_line_for_each_change(old self)
+      and any usable: Int { @has_only_lines_of(old self, number, usable, tx.now) }
   }
 
   held = @closings.get(number) else panic("only a held closing is annulled")
   total = @usable_total()
   spec was = @saved_investors()
   spec admitted_before = @saved_admitted_total()
-  @take_back(edit tx, number, held.rows, total)
+  @set_admitted(edit tx, number, amounts_before(@investors.all().values(), held.rows), total)
   proof figures.taking_back(was, held.rows, @saved_investors())
   proof figures.taken_back_amounts_fit(was, admitted_before, held.rows, @saved_investors())
   annulment = Annulment { stamp: Stamp { by: tx.user_id, at: tx.now }, reason }
@@ -515,48 +489,72 @@ pub fn State.annul(edit self, edit tx: Tx, number: Int, reason: SavedReason) {
     panic("a closing's rows start from the one that stands before it")
   }
 
-  prove @has_only_lines_of(old self, number, total, tx.now, :annulling)
+  prove @has_only_lines_of(old self, number, total, tx.now)
   prove identical(investors, @saved_investors()) and admitted == @saved_admitted_total()
   stakes = investors.map(investor => Stake { investor, agreed_limit: @agreed_limit(investor.id) })
   check_annulment(number, stakes, admitted)
 }
 
-// Lowers each admitted amount to its row's "admitted before", with a line of history.
-fn State.take_back(edit self, edit tx: Tx, number: Int, rows: [Admission], total: Int) {
+// Each investor's "admitted before" in a closing's rows, or what they have if they have no row.
+fn amounts_before(investors: [Investor], rows: [Admission]) -> List<Admitted> {
+  claim result.size == investors.size and every i, was in investors {
+    figures.is_taken_back(was, rows, Investor { ..was, admitted: result[i] })
+  }
+
+  by_id = Map.of(rows, row => (copy row.id, row.before))
+  investors.map(investor => {
+    amount = by_id.get(investor.id) else investor.admitted
+    if amount > investor.admitted { panic("an annulment raises nobody's amount") }
+    amount
+  })
+}
+
+// Admits each saved investor for the amount at their place in `amounts`, because closing `number`
+// is held or annulled. That moves no usable amount, so each line of history has the same `total`
+// before and after, and the fund isn't trimmed again for it.
+fn State.set_admitted(edit self, edit tx: Tx, number: Int, amounts: [Admitted], total: Int) {
+  proved require amounts.size == @saved_investors().size
+    and every i, it in @saved_investors() { amounts[i] <= it.admitted or figures.counts(it) }
+
   claim @has_a_line_for_each_change(old self)
-    and @has_only_lines_of(old self, number, total, tx.now, :annulling)
+    and @has_only_lines_of(old self, number, total, tx.now)
+  claim @saved_investors().size == amounts.size and every i, was in (old self).saved_investors() {
+    identical(@saved_investors()[i], Investor { ..was, admitted: amounts[i] })
+  }
+
   claim if (old self).is_valid() { @is_valid() }
-  claim figures.are_taken_back((old self).saved_investors(), rows, @saved_investors())
   claim identical(@closings, old @closings) and identical(@names, old @names)
 
   spec start = self
   spec entries = @investors.entries()
-  amounts_before = Map.of(rows, row => (copy row.id, row.before))
   for done, id in @investors.all().keys() {
     invariant @investors.entries().size == entries.size
     invariant every i, (key, now) in @investors.entries() {
       key == entries[i].0
-        and if i < done {
-          figures.is_taken_back(entries[i].1, rows, now)
-        } else {
-          identical(now, entries[i].1)
-        }
+        and identical(
+          now,
+          if i < done { Investor { ..entries[i].1, admitted: amounts[i] } } else { entries[i].1 },
+        )
     }
 
     invariant @has_a_line_for_each_change(start)
-    invariant @has_only_lines_of(start, number, total, tx.now, :annulling)
+    invariant @has_only_lines_of(start, number, total, tx.now)
     invariant if start.is_valid() { @is_valid() }
 
     saved = @investors.get(id) else panic("no investor is deleted")
-    admitted = amounts_before.get(saved.id) else saved.admitted
-    if admitted > saved.admitted { panic("an annulment raises nobody's amount") }
+    admitted = amounts[done]
     if admitted == saved.admitted { continue }
+    event: Event = if admitted > saved.admitted {
+      :admitted(number, admitted - saved.admitted, admitted)
+    } else {
+      :annulled(number, saved.admitted - admitted, admitted)
+    }
+
     prove identical(start.investors.row(id), some(saved))
-    event: Event = :annulled(number, saved.admitted - admitted, admitted)
-    lowered = Investor { ..saved, admitted }
-    prove investor_rules.is_told_by(event, start.investors.row(id), lowered, "")
-    @investors.put(id, lowered)
-    @record_at_total(edit tx, id, event, total)
+    changed = Investor { ..saved, admitted }
+    prove investor_rules.is_told_by(event, start.investors.row(id), changed)
+    @investors.put(id, changed)
+    @record(edit tx, id, event, total, total)
   }
 }
 
@@ -568,18 +566,9 @@ spec fn State.has_a_line_for_each_change(self, start: State) -> Bool {
   }
 }
 
-type Act = holding | annulling
-
 // Whether each line that's new since `start` tells what this closing gave its investor, or what
 // its annulment took back.
-spec fn State.has_only_lines_of(
-  self,
-  start: State,
-  number: Int,
-  total: Int,
-  at: Moment,
-  act: Act,
-) -> Bool {
+spec fn State.has_only_lines_of(self, start: State, number: Int, total: Int, at: Moment) -> Bool {
   every key: (Text, Text) {
     identical(@history.row(key), start.history.row(key))
       or (@history.row(key) is some(entry)
@@ -589,35 +578,21 @@ spec fn State.has_only_lines_of(
         and start.investors.row(key.0) is some(was)
         and @investors.row(key.0) is some(now)
         and entry.event is :admitted(closing_number, _, _) | :annulled(closing_number, _, _)
-        and (entry.event is :annulled(_, _, _)) == (act is :annulling)
         and closing_number == number
-        and investor_rules.is_told_by(entry.event, was, now, ""))
+        and investor_rules.is_told_by(entry.event, was, now))
   }
 }
 
-fn State.record(edit self, edit tx: Tx, investor_id: Str, take event: Event, total_before: Int) {
-  entry = Entry {
-    author_id: tx.user_id,
-    at: tx.now,
-    event,
-    total_before,
-    total_after: @usable_total(),
-  }
-
-  @history.insert((investor_id, tx.new_id()), entry)
-}
-
-// For a change that moves no usable amount. `record` would trim the whole fund again for each line,
-// to find the same total.
-fn State.record_at_total(edit self, edit tx: Tx, investor_id: Str, take event: Event, total: Int) {
-  entry = Entry {
-    author_id: tx.user_id,
-    at: tx.now,
-    event,
-    total_before: total,
-    total_after: total,
-  }
-
+// Every line of history is written here, which main.stet's claim about confirmations rests on.
+fn State.record(
+  edit self,
+  edit tx: Tx,
+  investor_id: Str,
+  take event: Event,
+  total_before: Int,
+  total_after: Int,
+) {
+  entry = Entry { author_id: tx.user_id, at: tx.now, event, total_before, total_after }
   @history.insert((investor_id, tx.new_id()), entry)
 }
 
