@@ -5,7 +5,7 @@ import ../share/event { Event }
 import ../share/terms { Terms }
 import ./figures
 import ./investor { Investor }
-import ./investor_rules
+import ./state
 
 // Returns none if they've never counted.
 pub fn terms_in(oldest_first: [Event]) -> Terms? {
@@ -47,7 +47,7 @@ spec fn SoFar.describes(self, investor: Investor?) -> Bool {
 // An annulment's check and the store's rule both rest on this reading, so it has a claim of its
 // own. After any true line, it has the investor's terms if they count, and otherwise what it had.
 pub proof fn follows_each_line(so_far: SoFar, event: Event, was: Investor?, now: Investor) {
-  require so_far.describes(was) and investor_rules.is_told_by(event, was, now)
+  require so_far.describes(was) and state.is_told_by(event, was, now)
   require was is not none or now.review is :waiting
   claim so_far.after(event).describes(now)
   claim figures.counts(now) or so_far.after(event).agreed == so_far.agreed

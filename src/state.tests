@@ -1,9 +1,7 @@
 // These tests break each rule in `State.rules` on purpose. The mutations never do, so nothing else
 // would notice if a rule were weakened or removed.
 import calls { Edit }
-import ../share/follow_up { FollowUp }
 import ../share/stage { Stage }
-import ../share/terms { Terms }
 import ./drafting
 import ./investor { Stamp }
 import ./pipeline
@@ -71,6 +69,10 @@ fn event_for(was: Investor, now: Investor) -> Event {
   if now.stage != was.stage { return :moved(now.stage) }
   if now.follow_up != was.follow_up { return :planned(now.follow_up) }
   if now.manager_id != was.manager_id { return :handed_over("") }
+  if now.admitted < was.admitted {
+    return :annulled(1, was.admitted - now.admitted, now.admitted)
+  }
+
   if now.review == was.review { return :noted("Called") }
   if now.review is :sent_back(_, reason) { :sent_back(reason) } else { :confirmed(now.terms) }
 }
@@ -335,27 +337,26 @@ test "only an admin holds a closing, in their own name" {
   }) == rule
 }
 
-test "closings are numbered and dated in order, up to today" {
-  rule: Text = "closings are numbered and dated in order, up to today"
-  for number in -2..=1 {
-    broken = broken_after_closing("ada", :admin, db => hold_draft(edit db, "ada", day(number)))
-    expect if number is -1 | 0 { broken is none } else { broken == rule }
-  }
-
+test "a closing takes the next number" {
   expect broken_after_closing("ada", :admin, db => {
     db.closings.insert(3, db.closings.get(1) else panic("it was held"))
-  }) == rule
+  }) == "a closing takes the next number"
+}
+
+const date_rule = "a closing isn't dated before 2000, before the latest that stands, or after today"
+
+test "a closing isn't dated before the latest that stands, or after today" {
+  for number in -2..=1 {
+    broken = broken_after_closing("ada", :admin, db => hold_draft(edit db, "ada", day(number)))
+    expect if number is -1 | 0 { broken is none } else { broken == date_rule }
+  }
 }
 
 test "no closing is dated before 2000" {
   text = each("0027-01-09", "1999-12-31", "2000-01-01")
   date = time.Date.parse(text) else panic("it's a date")
   broken = broken_rule("ada", :admin, signed(alder()), db => hold_draft(edit db, "ada", date))
-  expect if text == "2000-01-01" {
-    broken is none
-  } else {
-    broken == "no closing is dated before 2000"
-  }
+  expect if text == "2000-01-01" { broken is none } else { broken == date_rule }
 }
 
 test "only a closing admits money, and its line says how much" {

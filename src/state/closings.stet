@@ -141,7 +141,7 @@ fn State.set_admitted(edit self, edit tx: Tx, number: Int, amounts: [Admitted], 
 
     prove identical(start.investors.row(id), some(saved))
     changed = Investor { ..saved, admitted }
-    prove investor_rules.is_told_by(event, start.investors.row(id), changed)
+    prove is_told_by(event, start.investors.row(id), changed)
     @investors.put(id, changed)
     @record(edit tx, id, event, total, total)
   }
@@ -168,7 +168,7 @@ spec fn State.has_only_lines_of(self, start: State, number: Int, total: Int, at:
         and @investors.row(key.0) is some(now)
         and entry.event is :admitted(closing_number, _, _) | :annulled(closing_number, _, _)
         and closing_number == number
-        and investor_rules.is_told_by(entry.event, was, now))
+        and is_told_by(entry.event, was, now))
   }
 }
 
